@@ -1,0 +1,21 @@
+# Notes
+
+## Open questions
+- **Is a call to a repeated service a "cut connection"?** We say no. It's drawn whole, to a small
+  reference that names the service's home page and square, and it has no tabs. The index lists every
+  reference. `--repeat-from` sets how many callers make a service "heavily used".
+- **What if one service has more tabs than a page can hold,** as a gateway that calls a hundred
+  others does? We repeat it too, on the pages of the services at the other end.
+- **What does a tab point toward?** We take the pages to be hung on a wall in rows, as the overview
+  shows them. A tab points up, down, left or right, toward its partner's page on that wall.
+
+## Rules that must always hold
+1. Every service has exactly one home page.
+2. A call that's cut has two tabs with the same number. Each names the other's page and grid square,
+   and points toward it.
+3. Services that I marked to stay together are on the same page.
+4. No text is smaller than the size that I chose. If something can't fit, I'm told so.
+5. I can follow every call that I listed from its caller to its callee, and I can't follow one that
+   I didn't list.
+6. Nothing is printed over a name, and no name is cut short or runs off the paper.
+7. The index and the references send me to the square where the service really is.
