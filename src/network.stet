@@ -1,0 +1,126 @@
+// The services and the calls between them, and the text format that they're read from.
+import unicode
+
+// Both ends are positions in the network's list of names.
+pub data Call { caller: Size, callee: Size }
+
+pub data Network {
+  title: Text,
+  names: List<Text>,
+  calls: List<Call>,
+  groups: List<List<Size>>,  // Each lists services that have to share a page.
+}
+
+pub type Problem =
+  | unknown_line
+  | chained_call
+  | blank_name
+  | reserved_name(Text)
+  | unprintable
+  | second_title
+  | listed_twice(Text)
+  | unknown_service(Text)
+
+pub data BadLine { number: Int, problem: Problem }
+
+pub fn Problem.message(self) -> Text {
+  match self {
+    :unknown_line => "expected `title:`, `services:`, `together:` or `caller -> callee`"
+    :chained_call => "a line can have only one `->`"
+    :blank_name => "a name is missing"
+    :reserved_name(name) => "\"{name}\" can't be a name, since it reads as another kind of line"
+    :unprintable => "the line has a character that can't be printed"
+    :second_title => "there's already a title"
+    :listed_twice(name) => "the service \"{name}\" is already listed"
+    :unknown_service(name) => "\"{name}\" isn't on any `services:` line"
+  }
+}
+
+type Line =
+  | title(Text)
+  | services(List<Text>)
+  | together(List<Text>)
+  | calls(callers: List<Text>, callees: List<Text>)
+
+const line_starts: List<Text> = ["#", "title:", "services:", "together:"]
+
+// Gives one spelling to texts that would look the same on paper.
+fn tidy(text: Str) -> Text {
+  tidied = unicode.nfc(unicode.words(text).join(" "))
+  if tidied.chars.any(c => c.is_unsafe_to_print()) { fail Problem.unprintable }
+  tidied
+}
+
+fn parse_name(text: Str) -> Text {
+  name = tidy(text)
+  if unicode.display_width(name) == 0 { fail Problem.blank_name }
+  if name.contains("->") or line_starts.any(start => name.starts_with(start)) {
+    fail Problem.reserved_name(name)
+  }
+
+  name
+}
+
+fn parse_names(text: Str) -> List<Text> { text.split(',').map(part => parse_name(part)) }
+
+fn parse_line(line: Str) -> Line {
+  if line.strip_prefix("title:") is some(rest) { return :title(tidy(rest)) }
+  if line.strip_prefix("services:") is some(rest) { return :services(parse_names(rest)) }
+  if line.strip_prefix("together:") is some(rest) { return :together(parse_names(rest)) }
+
+  (callers, some(callees)) = line.cut_text("->") else fail Problem.unknown_line
+  if callees.contains("->") { fail Problem.chained_call }
+  :calls(parse_names(callers), parse_names(callees))
+}
+
+// Returns the lines that say something, with their numbers.
+fn parse_lines(text: Str) -> List<(Int, Line)> {
+  var lines = List<(Int, Line)>()
+  for index, raw_line in text.trim_prefix("\u{feff}").lines() {
+    trimmed = unicode.trim(raw_line)
+    if trimmed.is_empty() or trimmed.starts_with("#") { continue }
+
+    number = index + 1
+    line = parse_line(trimmed) catch problem { fail BadLine { number, problem } }
+    lines.push((number, line))
+  }
+
+  lines
+}
+
+fn look_up(services: Map<Text, Size>, names: [Text], number: Int) -> List<Size> {
+  names.map(name => {
+    services.get(name) else fail BadLine { number, problem: :unknown_service(name) }
+  })
+}
+
+pub fn parse(text: Str) -> Network {
+  lines = parse_lines(text)
+
+  // The services are gathered first, so that a call may come before its services' lines.
+  var services = Map<Text, Size>()
+  for (number, line) in lines {
+    :services(names) = line else continue
+    for name in names {
+      if services.has(name) { fail BadLine { number, problem: :listed_twice(name) } }
+      services[name] = services.size
+    }
+  }
+
+  var title: Text? = none, calls = Set<Call>(), groups = List<List<Size>>()
+  for (number, line) in lines {
+    match line {
+      :services(_) => {}
+      :title(words) => {
+        if title is not none { fail BadLine { number, problem: :second_title } }
+        title = words
+      }
+      :together(names) => groups.push(look_up(services, names, number))
+      :calls(callers, callees) => for caller in look_up(services, callers, number) {
+        for callee in look_up(services, callees, number) { calls.add(Call { caller, callee }) }
+      }
+    }
+  }
+
+  Network { title: title else "Service atlas", names: services.keys(), calls: calls.keys(), groups }
+}

@@ -1,0 +1,58 @@
+test "reads a title, services, calls and groups" {
+  text = """
+    # A comment
+    title: Shop -> Warehouse
+    web, Order API -> db
+
+    services: web,  Order   API
+    services: db
+    together: db, web
+    """
+  expect parse(text) == Network {
+    title: "Shop -> Warehouse",
+    names: ["web", "Order API", "db"],
+    calls: [Call { caller: 0, callee: 2 }, Call { caller: 1, callee: 2 }],
+    groups: [[2, 0]],
+  }
+}
+
+test "a repeated call counts once, and its reverse is another call" {
+  expect parse("services: a, b\na -> b, b\na->b\nb -> a").calls
+    == [Call { caller: 0, callee: 1 }, Call { caller: 1, callee: 0 }]
+}
+
+test "reads a file from Windows, and two spellings of one accent" {
+  expect parse("\u{feff}services: caf\u{e9}\r\ncafe\u{301} -> caf\u{e9}\r\n").calls.size == 1
+}
+
+table Mistake  | line: Str            | problem: Problem {
+  no_arrow     | "a b"                | :unknown_line
+  chain        | "a -> b -> a"        | :chained_call
+  no_callee    | "a -> "              | :blank_name
+  extra_comma  | "services: c,"       | :blank_name
+  invisible    | "services: \u{200b}" | :blank_name
+  comment_name | "services: #c"       | :reserved_name("#c")
+  arrow_name   | "services: c->d"     | :reserved_name("c->d")
+  escape       | "services: c\u{1b}"  | :unprintable
+  two_titles   | "title: Other"       | :second_title
+  twice        | "services: a"        | :listed_twice("a")
+  typo         | "a -> B"             | :unknown_service("B")
+  group_typo   | "together: a, c"     | :unknown_service("c")
+}
+
+test "a mistake is reported with its line" {
+  mistake = each(Mistake.all)
+  _ = parse("title: T\nservices: a, b\n{mistake.line}") catch e {
+    expect e == BadLine { number: 3, problem: mistake.problem }
+    return
+  }
+
+  expect false
+}
+
+test "damaged text is read or refused" (position: u8, insert: Text) {
+  valid = "title: T\nservices: a, b\na -> b\ntogether: a, b\n"
+  at = Int(position) % valid.size
+  network = parse("{valid[..at]}{insert}{valid[at..]}") catch _ { return }
+  expect network.calls.all(call => max(call.caller, call.callee) < network.names.size)
+}
