@@ -1,0 +1,138 @@
+// Keeps count of how full each page is, and of what the cuts cost a reader, as units move between
+// pages. A move takes time in proportion to the unit's calls.
+import ./crossing { Crossing }
+import ./network { Call }
+import ./units { Units }
+
+// What each thing on a page adds to its load.
+pub const box_load = 3
+const wire_load = 1
+
+// What each thing costs a reader.
+pub const cut_cost = 10
+const reference_cost = 5
+const referred_call_cost = 1
+const page_cost = 15
+
+// A call between two units.
+pub data Link { call: Call, crossing: Crossing, from: Size, to: Size }
+
+// The network as the cutting sees it.
+pub data Workload {
+  links: List<Link>,
+  links_of: List<List<Size>>,  // for each unit
+  weights: List<Int>,          // what each unit adds to a page's load, apart from its links
+  budget: Int,                 // the load that a page can take and still be easy to read
+}
+
+pub fn Workload.new(units: Units, calls: [Call], crossings: [Crossing], budget: Int) -> Workload {
+  var links = List<Link>(), links_of = List.filled(units.count, List<Size>())
+  var weights = List.filled(units.count, 0)
+  for unit in units.unit_of { weights[unit] += box_load }
+
+  for index, call in calls {
+    from = units.unit_of[call.caller]
+    to = units.unit_of[call.callee]
+    if from == to {
+      weights[from] += wire_load
+      continue
+    }
+
+    links_of[from].push(links.size)
+    links_of[to].push(links.size)
+    links.push(Link { call, crossing: crossings[index], from, to })
+  }
+
+  Workload { links, links_of, weights, budget }
+}
+
+pub fn Workload.unit_count(self) -> Size { @weights.size }
+
+pub fn Link.other_end(self, unit: Size) -> Size {
+  if @from == unit { @to } else { @from }
+}
+
+// There are as many page numbers as units, and most of those pages stay empty.
+pub type Tally {
+  pub readonly page_of: List<Size>,
+  pub readonly units_on: List<List<Size>>,
+  pub readonly loads: List<Int>,
+  pub readonly cost: Int = 0,
+  pub readonly overload: Int = 0,                  // the load beyond the budget, over all pages
+  reference_uses: Map<(Size, Size), Int> = Map(),  // by page and repeated service
+}
+
+// Starts with each unit on a page of its own.
+pub fn Tally.new(work: Workload) -> Tally {
+  count = work.unit_count()
+  var tally = Tally {
+    page_of: List.filled_by(count, unit => unit),
+    units_on: List.filled_by(count, unit => [unit]),
+    loads: List.filled(count, 0),
+    cost: count * page_cost,
+  }
+
+  for unit, weight in work.weights { tally.add_load(work, unit, weight) }
+  for link in work.links { tally.count_link(work, link, 1) }
+  tally
+}
+
+fn Tally.add_load(edit self, work: Workload, page: Size, load: Int) {
+  @overload -= max(@loads[page] - work.budget, 0)
+  @loads[page] += load
+  @overload += max(@loads[page] - work.budget, 0)
+}
+
+fn Tally.count_reference(edit self, work: Workload, page: Size, service: Size, sign: Int) {
+  before = @reference_uses.get((page, service)) else 0
+  after = before + sign
+  if after == 0 {
+    _ = @reference_uses.swap_remove((page, service))
+  } else {
+    @reference_uses[(page, service)] = after
+  }
+
+  boxes = Int(after > 0) - Int(before > 0)
+  @add_load(work, page, boxes * box_load + sign * wire_load)
+  @cost += boxes * reference_cost + sign * referred_call_cost
+}
+
+// Adds a link to the counts if `sign` is 1, and takes it out if it's -1.
+fn Tally.count_link(edit self, work: Workload, link: Link, sign: Int) {
+  from_page = @page_of[link.from]
+  to_page = @page_of[link.to]
+  if from_page == to_page { return @add_load(work, from_page, sign * wire_load) }
+
+  match link.crossing {
+    :tabs => {
+      @add_load(work, from_page, sign * (box_load + wire_load))
+      @add_load(work, to_page, sign * (box_load + wire_load))
+      @cost += sign * cut_cost
+    }
+    :repeat_callee => @count_reference(work, from_page, link.call.callee, sign)
+    :repeat_caller => @count_reference(work, to_page, link.call.caller, sign)
+  }
+}
+
+pub fn Tally.move(edit self, work: Workload, unit: Size, page: Size) {
+  old_page = @page_of[unit]
+  for link in work.links_of[unit] { @count_link(work, work.links[link], -1) }
+  @add_load(work, old_page, -work.weights[unit])
+  @units_on[old_page].retain(other => other != unit)
+  if @units_on[old_page].is_empty() { @cost -= page_cost }
+
+  if @units_on[page].is_empty() { @cost += page_cost }
+  @units_on[page].push(unit)
+  @page_of[unit] = page
+  @add_load(work, page, work.weights[unit])
+  for link in work.links_of[unit] { @count_link(work, work.links[link], 1) }
+}
+
+pub fn Tally.used_pages(self) -> List<Size> {
+  var pages = List<Size>()
+  for page, units in @units_on {
+    if not units.is_empty() { pages.push(page) }
+  }
+
+  pages
+}
