@@ -21,5 +21,55 @@ pub fn Rect.grown(self, by: Int) -> Rect {
   Rect { left: @left - by, top: @top - by, right: @right + by, bottom: @bottom + by }
 }
 
+pub table Side | dx: Int | dy: Int {
+  left         | -1      | 0
+  right        | 1       | 0
+  top          | 0       | -1
+  bottom       | 0       | 1
+}
+
+pub table opposite(side: Side) -> Side {
+  :left   => :right
+  :right  => :left
+  :top    => :bottom
+  :bottom => :top
+}
+
+pub fn Point.moved(self, side: Side, steps: Int) -> Point {
+  Point { x: @x + side.dx * steps, y: @y + side.dy * steps }
+}
+
+// A point on a diagonal counts as being to the left or the right, since those edges of a page have
+// more squares.
+pub fn side_toward(from: Point, to: Point) -> Side {
+  // Going that way brings you closer, and no other way is more direct.
+  claim every side: Side { progress(from, to, result) >= progress(from, to, side) }
+  claim if from != to { progress(from, to, result) > 0 }
+
+  across = to.x - from.x
+  down = to.y - from.y
+  if across.abs() >= down.abs() {
+    if across < 0 { :left } else { :right }
+  } else {
+    if down < 0 { :top } else { :bottom }
+  }
+}
+
+// How far `to` lies beyond `from`, in the direction of `side`.
+pub spec fn progress(from: Point, to: Point, side: Side) -> Int {
+  match side {
+    :left => from.x - to.x
+    :right => to.x - from.x
+    :top => from.y - to.y
+    :bottom => to.y - from.y
+  }
+}
+
+test "two points face each other" (a: (i8, i8), b: (i8, i8)) {
+  from = Point { x: a.0, y: a.1 }
+  to = Point { x: b.0, y: b.1 }
+  expect from == to or side_toward(to, from) == opposite(side_toward(from, to))
+}
+
 expect Rect { left: 2, top: 2, right: 6, bottom: 4 }.center() == Point { x: 4, y: 3 }
 expect Rect { left: 2, top: 2, right: 6, bottom: 4 }.grown(1).has(Point { x: 7, y: 1 })
