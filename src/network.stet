@@ -9,7 +9,7 @@ pub data Network {
   names: List<Text>,
   calls: List<Call>,
   groups: List<List<Size>>,  // Each lists services that have to share a page.
-}
+} where groups.all(group => group.all(service => service < names.size))
 
 pub type Problem =
   | unknown_line

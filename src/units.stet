@@ -15,14 +15,27 @@ pub spec fn keeps_together(groups: [List<Size>], labels: [Size]) -> Bool {
   }
 }
 
+spec fn is_joined(sets: graph.UnionFind, group: [Size]) -> Bool {
+  every service in group {
+    sets.smallest_in_set(service) == sets.smallest_in_set(group[0])
+  }
+}
+
 // Groups that share a service become one unit.
 pub fn Units.of(network: Network) -> Units {
   claim result.unit_of.size == network.names.size
   claim keeps_together(network.groups, result.unit_of)
 
   var sets = graph.UnionFind.new()
-  for group in network.groups {
-    for service in group { _ = sets.union(group[0], service) }
+  for done, group in network.groups {
+    invariant every earlier in network.groups[..done] { is_joined(sets, earlier) }
+
+    for at, service in group {
+      invariant every earlier in network.groups[..done] { is_joined(sets, earlier) }
+      invariant is_joined(sets, group[..at])
+
+      _ = sets.union(group[0], service)
+    }
   }
 
   roots = sets.labels(network.names.size)

@@ -1,0 +1,184 @@
+// What goes on each page: the figures, and the arrows between them. It doesn't say where on the
+// page.
+import ./crossing { Crossing }
+import ./network { Call }
+
+pub data Tab {
+  number: Int,
+  partner: Size,      // the other tab's position among the plan's figures
+  far_service: Size,  // the service that the other tab is joined to
+}
+
+pub type Role = home(Size) | reference(Size) | tab(Tab)
+
+pub data Figure { page: Size, role: Role }
+
+// Both ends are positions among the plan's figures.
+pub data Arrow { from: Size, to: Size }
+
+pub type Drawing =
+  | whole(Arrow)
+  | cut(leaving: Arrow, arriving: Arrow)  // from the caller to a tab, and from its partner onward
+
+pub data Plan {
+  figures: List<Figure>,    // The services' homes come first, in order.
+  drawings: List<Drawing>,  // for each call
+}
+
+// The service whose name a figure shows.
+pub fn Figure.service(self) -> Size {
+  match @role {
+    :home(service) | :reference(service) => service
+    :tab(tab) => tab.far_service
+  }
+}
+
+// Service n's home is figure n, on the page that it was given, and no other figure is a home.
+pub spec fn has_one_home_each(figures: [Figure], homes: [Size]) -> Bool {
+  figures.size >= homes.size and every at, figure in figures {
+    if at < homes.size {
+      figure.role is :home(service) and service == at and figure.page == homes[at]
+    } else {
+      figure.role is not :home(_)
+    }
+  }
+}
+
+// Each tab has a partner on another page, which has its number and has it as a partner in turn.
+pub spec fn are_tabs_paired(figures: [Figure]) -> Bool {
+  every at, figure in figures {
+    if figure.role is :tab(tab) {
+      tab.partner < figures.size
+        and figures[tab.partner].page != figure.page
+        and figures[tab.partner].role is :tab(other)
+        and other.partner == at
+        and other.number == tab.number
+    }
+  }
+}
+
+pub spec fn are_tab_numbers_unique(figures: [Figure]) -> Bool {
+  every a in 0..figures.size {
+    every b in 0..figures.size {
+      if figures[a].role is :tab(one)
+          and figures[b].role is :tab(other)
+          and one.number == other.number {
+        b == a or b == one.partner
+      }
+    }
+  }
+}
+
+// The arrow stays on one page, and runs from a figure with the caller's name to one with the
+// callee's.
+spec fn shows(figures: [Figure], arrow: Arrow, call: Call) -> Bool {
+  arrow.from < figures.size
+    and arrow.to < figures.size
+    and figures[arrow.from].page == figures[arrow.to].page
+    and figures[arrow.from].service() == call.caller
+    and figures[arrow.to].service() == call.callee
+}
+
+// A whole arrow touches no tab. A cut one leads from the caller's home to a tab, and from that
+// tab's partner to the callee's home.
+pub spec fn can_follow(figures: [Figure], drawing: Drawing, call: Call) -> Bool {
+  match drawing {
+    :whole(arrow) => shows(figures, arrow, call)
+      and figures[arrow.from].role is not :tab(_)
+      and figures[arrow.to].role is not :tab(_)
+    :cut(leaving, arriving) => shows(figures, leaving, call)
+      and shows(figures, arriving, call)
+      and leaving.from == call.caller
+      and arriving.to == call.callee
+      and figures[leaving.to].role is :tab(tab)
+      and tab.partner == arriving.from
+  }
+}
+
+// A page has one reference to a service, however many arrows it has.
+fn reference_to(edit figures: List<Figure>, service: Size, page: Size) -> Size {
+  wanted = Figure { page, role: :reference(service) }
+  if figures.find(wanted) is some(at) { return at }
+  figures.push(wanted)
+  figures.size - 1
+}
+
+fn add_tabs(edit figures: List<Figure>, call: Call, number: Int) -> Drawing {
+  first = figures.size
+  second = first + 1
+  leaving = Tab { number, partner: second, far_service: call.callee }
+  arriving = Tab { number, partner: first, far_service: call.caller }
+  figures.push(Figure { page: figures[call.caller].page, role: :tab(leaving) })
+  figures.push(Figure { page: figures[call.callee].page, role: :tab(arriving) })
+  :cut(Arrow { from: call.caller, to: first }, Arrow { from: second, to: call.callee })
+}
+
+// `homes` has each service's page. Tabs are numbered from 1, in the order of the calls.
+pub fn Plan.new(homes: [Size], calls: [Call], crossings: [Crossing]) -> Plan {
+  claim has_one_home_each(result.figures, homes)
+  claim are_tabs_paired(result.figures), are_tab_numbers_unique(result.figures)
+  claim result.drawings.size == calls.size
+  claim every at, call in calls { can_follow(result.figures, result.drawings[at], call) }
+
+  var figures = List.filled_by(homes.size, at => Figure { page: homes[at], role: :home(at) })
+  var drawings = List<Drawing>(), cut_count = 0
+  for at, call in calls {
+    invariant has_one_home_each(figures, homes)
+    invariant are_tabs_paired(figures), are_tab_numbers_unique(figures)
+    invariant every figure in figures {
+      if figure.role is :tab(tab) { tab.number <= cut_count }
+    }
+
+    invariant drawings.size == at
+    invariant every done in 0..at { can_follow(figures, drawings[done], calls[done]) }
+
+    caller_page = homes[call.caller]
+    callee_page = homes[call.callee]
+    drawing: Drawing = if caller_page == callee_page {
+      :whole(Arrow { from: call.caller, to: call.callee })
+    } else {
+      match crossings[at] {
+        :repeat_callee => :whole(Arrow {
+          from: call.caller,
+          to: reference_to(edit figures, call.callee, caller_page),
+        })
+        :repeat_caller => :whole(Arrow {
+          from: reference_to(edit figures, call.caller, callee_page),
+          to: call.callee,
+        })
+        :tabs => {
+          cut_count += 1
+          add_tabs(edit figures, call, cut_count)
+        }
+      }
+    }
+
+    drawings.push(drawing)
+  }
+
+  Plan { figures, drawings }
+}
+
+pub fn Plan.arrows(self) -> List<Arrow> {
+  var arrows = List<Arrow>()
+  for drawing in @drawings {
+    match drawing {
+      :whole(arrow) => arrows.push(arrow)
+      :cut(leaving, arriving) => arrows.extend([leaving, arriving])
+    }
+  }
+
+  arrows
+}
+
+test "a cut call gets two tabs, and two calls share a reference" {
+  calls = network.parse("services: a, b, c, log\na -> b, c, log\nb -> log").calls
+  plan = Plan.new([0, 0, 1, 1], calls, [:tabs, :tabs, :repeat_callee, :repeat_callee])
+  expect plan.figures[4..] == [
+    Figure { page: 0, role: :tab(Tab { number: 1, partner: 5, far_service: 2 }) },
+    Figure { page: 1, role: :tab(Tab { number: 1, partner: 4, far_service: 0 }) },
+    Figure { page: 0, role: :reference(3) },
+  ]
+  expect plan.arrows().map(arrow => (arrow.from, arrow.to))
+    == [(0, 1), (0, 4), (5, 2), (0, 6), (1, 6)]
+}
