@@ -1,0 +1,27 @@
+import ./geometry { Rect }
+
+const five_by_seven = Grid {
+  area: Rect { left: 0, top: 0, right: 120, bottom: 77 },
+  columns: 5,
+  rows: 7,
+  name_width: 16,
+}
+
+test "each tab is at the edge that it points to" {
+  arrows = List.filled_by(4, tab => Arrow { from: 4, to: tab })
+  squares = place(five_by_seven, [:left, :right, :top, :bottom, none], arrows, each(0..3))
+  expect (squares[0].column, squares[1].column, squares[2].row, squares[3].row) == (0, 4, 0, 6)
+}
+
+test "a chain of calls runs through adjacent squares" {
+  arrows = List.filled_by(5, from => Arrow { from, to: from + 1 })
+  squares = place(five_by_seven, List.filled(6, none), arrows, 0)
+  for arrow in arrows {
+    (from, to) = (squares[arrow.from], squares[arrow.to])
+    expect (from.column - to.column).abs() + (from.row - to.row).abs() == 1
+  }
+}
+
+test "a full page uses every square" {
+  expect Set.of(place(five_by_seven, List.filled(35, none), [], 0)).size == 35
+}
