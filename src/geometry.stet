@@ -17,6 +17,17 @@ pub fn Rect.has(self, point: Point) -> Bool {
   @left <= point.x <= @right and @top <= point.y <= @bottom
 }
 
+// Returns the smallest rectangle that has all of the points.
+pub fn Rect.around(points: [Point]) -> Rect? {
+  xs = points.map(point => point.x)
+  ys = points.map(point => point.y)
+  Rect { left: try xs.min(), top: try ys.min(), right: try xs.max(), bottom: try ys.max() }
+}
+
+pub fn Rect.distance(self, point: Point) -> Int {
+  max(max(@left - point.x, point.x - @right), 0) + max(max(@top - point.y, point.y - @bottom), 0)
+}
+
 pub fn Rect.grown(self, by: Int) -> Rect {
   Rect { left: @left - by, top: @top - by, right: @right + by, bottom: @bottom + by }
 }
