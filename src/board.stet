@@ -108,6 +108,8 @@ fn Board.entry_cost(self, track: Size, bundle: Size) -> Int? {
 fn Board.open_ports(self, ports: [Port]) -> Map<Size, (Port, Int)> {
   var open = Map<Size, (Port, Int)>()
   for port in ports {
+    if not @area.has(port.door()) { continue }
+
     track = @track(port.door(), port.side)
     if @uses[track] is :free { open[track] = (port, port.off_center * off_center_cost) }
   }
