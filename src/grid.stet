@@ -56,7 +56,8 @@ fn grid_for_width(names: [Text], area: Rect, name_width: Int) -> Grid {
   }
 }
 
-// Wraps the names to the width that gives the most squares, or the greatest of those widths.
+// Wrapping the names more tightly can give more squares, but they're easier to read unbroken. So
+// this takes the greatest width that gives up no more than an eighth of the squares.
 pub fn Grid.new(sheet: Sheet, network: Network) -> Grid {
   area = sheet.body().grown(-ruler_width)
   if area.height() < 0 { fail TextTooLarge {} }
@@ -64,14 +65,14 @@ pub fn Grid.new(sheet: Sheet, network: Network) -> Grid {
   longest_word = network.names.map(name => lettering.longest_word(name)).max() else 0
   narrowest = max(caption_width(network, area), min(longest_word, longest_unbroken_word))
   widest = max(narrowest, min(lettering.widest(network.names), area.width()))
-  var best = grid_for_width(network.names, area, narrowest)
-  for name_width in narrowest + 1..=widest {
-    grid = grid_for_width(network.names, area, name_width)
-    if grid.square_count() >= best.square_count() { best = grid }
+  var grids = List<Grid>()
+  for name_width in narrowest..=widest {
+    grids.push(grid_for_width(network.names, area, name_width))
   }
 
-  if best.square_count() == 0 { fail TextTooLarge {} }
-  best
+  most = grids.map(grid => grid.square_count()).max() else panic("there's at least one width")
+  if most == 0 { fail TextTooLarge {} }
+  grids.last_where(grid => 8 * grid.square_count() >= 7 * most) else panic("one has the most")
 }
 
 pub fn Grid.square_count(self) -> Int { @columns * @rows }

@@ -1,0 +1,123 @@
+// The atlas once its pages are cut and numbered: what each figure says, how large it is, and how
+// one page is laid out.
+import ./board { Shape }
+import ./geometry { Point, Side }
+import ./grid { Grid, Square, box_size }
+import ./lettering
+import ./network { Network }
+import ./placement
+import ./plan { Arrow, Plan }
+import ./routing { Wiring }
+import ./wall { Wall }
+
+pub data Draft { network: Network, grid: Grid, wall: Wall, plan: Plan }
+
+// Pages are counted from 0 here, and from 1 on paper.
+pub data Spot { page: Size, square: Square }
+
+pub fn Spot.name(self) -> Text { "p{@page + 1} {@square.name()}" }
+
+// The words in a figure. An inline caption follows the name, and any other has a line below it.
+pub data Label { name_lines: List<Text>, caption: Text?, is_inline: Bool = false }
+
+// The squares are those of `figures`, which are positions in the plan.
+pub data Layout { figures: List<Size>, squares: List<Square>, wiring: Wiring }
+
+const layout_attempts = 4
+const smallest_home = Point { x: 12, y: 6 }  // so that a reference looks small beside it
+
+// The figure that this one sends the reader to: a tab's partner, or the home of its service.
+pub fn Draft.destination(self, figure: Size) -> Size {
+  match @plan.figures[figure].role {
+    :home(service) | :reference(service) => service
+    :tab(tab) => tab.partner
+  }
+}
+
+// The way that a tab points, or none for any other figure.
+pub fn Draft.facing(self, figure: Size) -> Side? {
+  :tab(tab) = @plan.figures[figure].role else return none
+  here = @wall.position(@plan.figures[figure].page)
+  geometry.side_toward(here, @wall.position(@plan.figures[tab.partner].page))
+}
+
+// The references to a service, in page order.
+pub fn Draft.references_to(self, service: Size) -> List<Size> {
+  var found = List<Size>()
+  for at, figure in @plan.figures {
+    if figure.role == :reference(service) { found.push(at) }
+  }
+
+  found.sorted_by(at => @plan.figures[at].page)
+}
+
+fn Draft.address(self, figure: Size, square: Square) -> Text {
+  Spot { page: @plan.figures[@destination(figure)].page, square }.name()
+}
+
+// No square has a longer name than the last one.
+fn Draft.last_square(self) -> Square { @grid.square_at(@grid.square_count() - 1) }
+
+// `square` is where the figure's destination is.
+pub fn Draft.label(self, figure: Size, square: Square) -> Label {
+  name = @network.names[@plan.figures[figure].service()]
+  name_lines = lettering.wrap(name, @grid.name_width)
+  match @plan.figures[figure].role {
+    :home(service) => {
+      count = @references_to(service).size
+      Label {
+        name_lines,
+        caption: if count > 0 { count.with_noun("repeat", "repeats") } else { none },
+      }
+    }
+    :reference(_) => {
+      one_line = "{name} {@address(figure, @last_square())}"
+      is_inline = lettering.width(one_line) <= @grid.name_width
+      Label { name_lines, caption: @address(figure, square), is_inline }
+    }
+    :tab(tab) => Label { name_lines, caption: "#{tab.number} {@address(figure, square)}" }
+  }
+}
+
+fn Label.box_size(self) -> Point {
+  name_width = lettering.widest(@name_lines)
+  caption = @caption else return box_size(name_width, @name_lines.size)
+  if @is_inline { return box_size(name_width + 1 + caption.size, 1) }
+  box_size(max(name_width, caption.size), @name_lines.size + 1)
+}
+
+// A figure has room to name any square, so each page can be laid out without the others.
+pub fn Draft.shape(self, figure: Size, square: Square) -> Shape {
+  var size = @label(figure, @last_square()).box_size()
+  if @plan.figures[figure].role is :home(_) {
+    size = Point { x: max(size.x, smallest_home.x), y: max(size.y, smallest_home.y) }
+  }
+
+  Shape { body: @grid.box_in(square, size), tip: @facing(figure) }
+}
+
+// Returns the least tangled of several layouts, or none if the page is too full to draw.
+pub fn Draft.lay_out(self, page: Size) -> Layout? {
+  var positions = Map<Size, Size>()
+  for at, figure in @plan.figures {
+    if figure.page == page { positions[at] = positions.size }
+  }
+
+  figures = positions.keys()
+  if figures.size > @grid.square_count() { return none }
+
+  arrows = @plan.arrows().filter_map(arrow => {
+    Arrow { from: try positions.get(arrow.from), to: positions[arrow.to] }
+  })
+
+  facings = figures.map(figure => @facing(figure))
+  var layouts = List<Layout>()
+  for seed in 0..layout_attempts {
+    squares = placement.place(@grid, facings, arrows, seed)
+    shapes = List.filled_by(figures.size, at => @shape(figures[at], squares[at]))
+    wiring = routing.route(@grid.area, shapes, arrows) else continue
+    layouts.push(Layout { figures, squares, wiring })
+  }
+
+  layouts.min_by(layout => layout.wiring.tangle)
+}

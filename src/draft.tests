@@ -1,0 +1,32 @@
+import ./sheet { Sheet }
+
+// Figures 0 to 3 are homes, 4 and 5 are tabs, and 6 is a reference to log.
+fn two_pages() -> Draft {
+  services =
+    network.parse("services: web, cart, order-history, log\nweb -> cart, order-history, log")
+  Draft {
+    network: services,
+    grid: Grid.new(Sheet.new(:a4, false, 8), services),
+    wall: Wall { page_count: 2, columns: 2 },
+    plan: Plan.new([0, 0, 1, 1], services.calls, [:tabs, :tabs, :repeat_callee]),
+  }
+}
+
+const c2 = Square { column: 2, row: 1 }
+
+test "each kind of figure has its caption" {
+  draft = two_pages()
+  expect draft.label(0, c2) == Label { name_lines: ["web"], caption: none }
+  expect draft.label(3, c2) == Label { name_lines: ["log"], caption: "1 repeat" }
+  expect draft.label(5, c2) == Label { name_lines: ["web"], caption: "#1 p1 C2" }
+  expect draft.label(6, c2) == Label { name_lines: ["log"], caption: "p2 C2", is_inline: true }
+}
+
+test "a page is laid out with its own figures, and its tab faces the other page" {
+  draft = two_pages()
+  expect draft.facing(4) == :right and draft.facing(5) == :left
+  expect draft.lay_out(0) is some(layout)
+    and layout.figures == [0, 1, 4, 6]
+    and layout.squares[2].column == draft.grid.columns - 1
+    and layout.wiring.bundles.sum(bundle => bundle.wires.size) == 3
+}
