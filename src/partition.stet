@@ -6,6 +6,7 @@ import ./tally { Tally, Workload, cut_cost }
 
 const attempts = 4
 const moves_per_unit = 1500
+const largest_cluster = 12
 
 // Moves all of one page's units to another, unless they don't fit there.
 fn try_merge(edit tally: Tally, work: Workload, from: Size, to: Size) -> Bool {
@@ -69,6 +70,23 @@ fn propose_page(tally: Tally, work: Workload, unit: Size, edit rng: random.Rng) 
   if roll == 0 { other } else { tally.page_of[other] }
 }
 
+// Returns a unit and its nearest neighbors on its page, up to `size` in all.
+fn cluster_around(tally: Tally, work: Workload, unit: Size, size: Int) -> List<Size> {
+  var cluster: List<Size> = [unit], next = 0
+  while next < cluster.size < size {
+    for index in work.links_of[cluster[next]] {
+      link = work.links[index]
+      other = link.other_end(cluster[next])
+      is_near = link.crossing is :tabs and tally.page_of[other] == tally.page_of[unit]
+      if is_near and cluster.size < size { _ = cluster.push_unique(other) }
+    }
+
+    next += 1
+  }
+
+  cluster
+}
+
 // Pages may go over their budget here, at a rising price, so that full pages can trade units.
 fn anneal(edit tally: Tally, work: Workload, edit rng: random.Rng) {
   move_count = moves_per_unit * work.unit_count()
@@ -78,16 +96,16 @@ fn anneal(edit tally: Tally, work: Workload, edit rng: random.Rng) {
     to = propose_page(tally, work, unit, edit rng)
     if to == from { continue }
 
+    // A close-knit team could never cross one unit at a time, so some moves take several.
+    size = if rng.below(4) == 0 { rng.between(2, largest_cluster) } else { 1 }
+    cluster = cluster_around(tally, work, unit, size)
     price = 1 + 8 * move / move_count
     before = tally.cost + price * tally.overload
-    tally.move(work, unit, to)
+    for member in cluster { tally.move(work, member, to) }
     added_cost = tally.cost + price * tally.overload - before
-    if not annealing.accepts(
-      edit rng,
-      added_cost,
-      annealing.temperature(9.0, 1.0, move, move_count),
-    ) {
-      tally.move(work, unit, from)
+    temperature = annealing.temperature(9.0, 1.0, move, move_count)
+    if not annealing.accepts(edit rng, added_cost, temperature) {
+      for member in cluster { tally.move(work, member, from) }
     }
   }
 }

@@ -1,0 +1,142 @@
+// Takes a network all the way to pages that are ready to draw.
+import parallel
+import ./crossing { Crossing }
+import ./draft { Draft, Label, Layout, Spot }
+import ./grid { Grid, Square }
+import ./network { Network }
+import ./partition
+import ./plan { Plan }
+import ./sheet { Sheet }
+import ./tally { Tally, Workload }
+import ./units { Units }
+import ./wall { Wall }
+
+pub data Atlas {
+  sheet: Sheet,
+  draft: Draft,
+  layouts: List<Layout>,  // for each page
+  squares: List<Square>,  // for each figure
+}
+
+// Services that have to share a page, and don't fit on one with their calls.
+pub data TooCrowded { names: List<Text> }
+
+// In loads for each four squares of the grid. A page within the budget has a little over half of
+// its squares filled, and one over the limit has little chance of being drawn.
+const budget_per_four_squares = 9
+const limit_per_four_squares = 16
+
+pub fn Atlas.spot(self, figure: Size) -> Spot {
+  Spot { page: @draft.plan.figures[figure].page, square: @squares[figure] }
+}
+
+pub fn Atlas.label(self, figure: Size) -> Label {
+  @draft.label(figure, @squares[@draft.destination(figure)])
+}
+
+// The decisions that may have to be revised when a page can't be drawn.
+type Cutting { network: Network, grid: Grid, units: Units, crossings: List<Crossing> }
+
+fn Cutting.workload(self) -> Workload {
+  budget = @grid.square_count() * budget_per_four_squares / 4
+  Workload.new(@units, @network.calls, @crossings, budget)
+}
+
+fn Cutting.too_crowded(self, unit: Size) -> TooCrowded {
+  var names = List<Text>()
+  for service, name in @network.names {
+    if @units.unit_of[service] == unit { names.push(name) }
+  }
+
+  TooCrowded { names }
+}
+
+// Doing this before the pages are cut lets the cuts make use of the new references.
+fn Cutting.relieve_hopeless_units(edit self) {
+  limit = @grid.square_count() * limit_per_four_squares / 4
+  for unit, load in Tally.new(@workload()).loads {
+    if load > limit {
+      _ = crossing.relieve(edit @crossings, @network.calls, @units.unit_of, unit)
+    }
+  }
+}
+
+// Numbers the pages, each of which is given as its units.
+fn Cutting.draft(self, pages: [List<Size>]) -> Draft {
+  var page_of = List.filled(@units.count, Size(0))
+  for page, units in pages {
+    for unit in units { page_of[unit] = page }
+  }
+
+  unordered = @units.homes(page_of)
+  var ends = List<(Size, Size)>()
+  for at, call in @network.calls {
+    if @crossings[at] is :tabs { ends.push((unordered[call.caller], unordered[call.callee])) }
+  }
+
+  hung = Wall.new(pages.size, @grid)
+  places = hung.arrange(wall.ties(ends))
+  homes = @units.homes(page_of.map(page => places[page]))
+  Draft {
+    network: @network,
+    grid: @grid,
+    wall: hung,
+    plan: Plan.new(homes, @network.calls, @crossings),
+  }
+}
+
+// Returns what takes the place of a page that couldn't be drawn.
+fn Cutting.loosen(edit self, page: [Size]) -> List<List<Size>> {
+  if page is [unit] {
+    if not crossing.relieve(edit @crossings, @network.calls, @units.unit_of, unit) {
+      fail @too_crowded(unit)
+    }
+
+    return [[unit]]
+  }
+
+  (first, second) = partition.halve(@workload(), page)
+  [first, second]
+}
+
+fn gather_squares(layouts: [Layout], figure_count: Size) -> List<Square> {
+  var squares = Map<Size, Square>()
+  for layout in layouts {
+    for at, figure in layout.figures { squares[figure] = layout.squares[at] }
+  }
+
+  List.filled_by(figure_count, figure => squares[figure])
+}
+
+pub fn build(network: Network, sheet: Sheet, repeat_from: Int) -> Atlas {
+  require not network.names.is_empty()
+
+  var cutting = Cutting {
+    network,
+    grid: Grid.new(sheet, network),
+    units: Units.of(network),
+    crossings: crossing.choose(network, repeat_from),
+  }
+
+  cutting.relieve_hopeless_units()
+  var pages = partition.cut(cutting.workload())
+
+  // Each round that fails splits a page or relieves a unit, and neither can go on forever.
+  loop {
+    draft = cutting.draft(pages)
+    attempts = parallel.filled_by(pages.size, page => draft.lay_out(page))
+    layouts = attempts.filter_map(attempt => attempt)
+    if layouts.size == pages.size {
+      squares = gather_squares(layouts, draft.plan.figures.size)
+      return Atlas { sheet, draft, layouts, squares }
+    }
+
+    var failed_units = Set<Size>()
+    for service, unit in cutting.units.unit_of {
+      if attempts[draft.plan.figures[service].page] is none { failed_units.add(unit) }
+    }
+
+    pages =
+      pages.flat_map(page => if failed_units.has(page[0]) { cutting.loosen(page) } else { [page] })
+  }
+}

@@ -1,0 +1,41 @@
+import ./samples
+
+fn built(text: Str, text_size: Int = 8, repeat_from: Int = 8) -> Atlas {
+  build(network.parse(text), Sheet.new(:a4, false, text_size), repeat_from)
+}
+
+fn Atlas.tab_count(self) -> Int { @draft.plan.figures.count(figure => figure.role is :tab(_)) }
+
+test "a small network has one page, and no tabs or references" {
+  atlas = built(samples.teams(2))
+  expect atlas.layouts.size == 1 and atlas.draft.plan.figures.size == 17
+}
+
+test "a heavily used service is repeated on every other page, and a ring is cut once for each page" {
+  atlas = built(samples.teams(12))
+  expect 1 < atlas.layouts.size <= 6
+  expect atlas.draft.references_to(0).size == atlas.layouts.size - 1
+  expect atlas.tab_count() == 2 * atlas.layouts.size
+}
+
+test "a service with more calls than a page has squares is repeated" {
+  atlas = built(samples.gateway(200))
+  expect atlas.tab_count() == 0
+  expect atlas.draft.references_to(0).size == atlas.layouts.size - 1
+}
+
+test "services from different teams are kept together" {
+  atlas =
+    built(samples.teams(12) + "together: service-3, service-50\ntogether: service-50, service-77")
+  expect Set.of([4, 51, 78].map(service => atlas.spot(service).page)).size == 1
+}
+
+test "a group that no page can hold is refused" {
+  text = "services: other, {samples.numbered("s", 30)}\ntogether: {samples.numbered("s", 30)}"
+  _ = built(text, text_size: 14) catch TooCrowded(e) {
+    expect e.names.size == 30
+    return
+  }
+
+  expect false
+}

@@ -1,0 +1,21 @@
+// Networks that several tests use, as the text that a user would write.
+
+pub fn numbered(prefix: Str, count: Size) -> Text {
+  List.filled_by(count, at => "{prefix}{at}").join(", ")
+}
+
+// Teams of eight, which each call the next team once, and all of whose services call `log`.
+pub fn teams(count: Size) -> Text {
+  all = numbered("service-", 8 * count)
+  var text = "services: log, {all}\n{all} -> log\n"
+  for at in 0..8 * count {
+    caller = if at % 8 == 0 { (at + 9) % (8 * count) } else { at / 8 * 8 + (at % 8 - 1) / 2 }
+    text += "service-{caller} -> service-{at}\n"
+  }
+
+  text
+}
+
+pub fn gateway(callees: Size) -> Text {
+  "services: gateway, {numbered("s", callees)}\ngateway -> {numbered("s", callees)}\n"
+}
