@@ -4,6 +4,8 @@ pub data Point { x: Int, y: Int }
 
 pub fn Point.distance(self, other: Point) -> Int { (@x - other.x).abs() + (@y - other.y).abs() }
 
+pub fn Point.scaled(self, factor: Int) -> Point { Point { x: @x * factor, y: @y * factor } }
+
 // A rectangle includes its edges.
 pub data Rect { left: Int, top: Int, right: Int, bottom: Int }
 
@@ -26,6 +28,23 @@ pub fn Rect.around(points: [Point]) -> Rect? {
 
 pub fn Rect.distance(self, point: Point) -> Int {
   max(max(@left - point.x, point.x - @right), 0) + max(max(@top - point.y, point.y - @bottom), 0)
+}
+
+// Clockwise, from the top right.
+pub fn Rect.corners(self) -> List<Point> {
+  [(@right, @top), (@right, @bottom), (@left, @bottom), (@left, @top)].map(((x, y)) => Point {
+    x,
+    y,
+  })
+}
+
+pub fn Rect.scaled(self, factor: Int) -> Rect {
+  Rect {
+    left: @left * factor,
+    top: @top * factor,
+    right: @right * factor,
+    bottom: @bottom * factor,
+  }
 }
 
 pub fn Rect.grown(self, by: Int) -> Rect {
