@@ -1,5 +1,7 @@
 // Takes a network all the way to pages that are ready to draw.
+import crc
 import parallel
+import ./board { Shape }
 import ./crossing { Crossing }
 import ./draft { Draft, Label, Layout, Spot }
 import ./grid { Grid, Square }
@@ -16,6 +18,7 @@ pub data Atlas {
   draft: Draft,
   layouts: List<Layout>,  // for each page
   squares: List<Square>,  // for each figure
+  edition: Text,          // Sheets with different codes don't belong together.
 }
 
 // Services that have to share a page, and don't fit on one with their calls.
@@ -32,6 +35,26 @@ pub fn Atlas.spot(self, figure: Size) -> Spot {
 
 pub fn Atlas.label(self, figure: Size) -> Label {
   @draft.label(figure, @squares[@draft.destination(figure)])
+}
+
+pub fn Atlas.shape(self, figure: Size) -> Shape { @draft.shape(figure, @squares[figure]) }
+
+// Names a page by the few services with the most arrows on it.
+pub fn Atlas.main_services(self, page: Size) -> List<Text> {
+  layout = @layouts[page]
+  var arrow_counts = List.filled(layout.figures.size, 0)
+  for bundle in layout.wiring.bundles {
+    arrow_counts[bundle.root] += bundle.leaves.size
+    for leaf in bundle.leaves { arrow_counts[leaf] += 1 }
+  }
+
+  var homes = List<(Int, Text)>()
+  for at, figure in layout.figures {
+    :home(service) = @draft.plan.figures[figure].role else continue
+    homes.push((-arrow_counts[at], @draft.network.names[service]))
+  }
+
+  homes.sorted().first_items(3).map(home => home.1)
 }
 
 // The decisions that may have to be revised when a page can't be drawn.
@@ -128,7 +151,8 @@ pub fn build(network: Network, sheet: Sheet, repeat_from: Int) -> Atlas {
     layouts = attempts.filter_map(attempt => attempt)
     if layouts.size == pages.size {
       squares = gather_squares(layouts, draft.plan.figures.size)
-      return Atlas { sheet, draft, layouts, squares }
+      edition = crc.crc32(0, "{sheet}{network}{draft.plan}{squares}").hex(8)
+      return Atlas { sheet, draft, layouts, squares, edition }
     }
 
     var failed_units = Set<Size>()

@@ -160,6 +160,8 @@ fn Board.cheapest_path(
   goal = @uses.size
   target = try Rect.around(exits.keys().map(track => @point(track)))
   first_steps = starts.map(((track, cost)) => @step_to(track, cost, target))
+
+  // allow(slow-guard): It's one more pass over the starts, which the search visits anyway.
   @search.start(first_steps)
   while @search.next() is some((track, _)) {
     if track == goal {

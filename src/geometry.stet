@@ -9,6 +9,10 @@ pub fn Point.scaled(self, factor: Int) -> Point { Point { x: @x * factor, y: @y 
 // A rectangle includes its edges.
 pub data Rect { left: Int, top: Int, right: Int, bottom: Int }
 
+pub fn Rect.at(point: Point) -> Rect {
+  Rect { left: point.x, top: point.y, right: point.x, bottom: point.y }
+}
+
 pub fn Rect.width(self) -> Int { @right - @left }
 
 pub fn Rect.height(self) -> Int { @bottom - @top }

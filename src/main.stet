@@ -1,18 +1,30 @@
-// atlas FILE
+// atlas FILE --out FOLDER
 import cli
 import io
 import system
+import ./atlas { Atlas, TooCrowded }
+import ./book
 import ./network { Network }
+import ./sheet { Paper, Sheet, TextSize, TextTooLarge }
 
 // Cuts a map of services and their calls into pages that can be printed.
 data Options {
-  file: cli.FileOrDash,  // the services and calls, or - for standard input
+  file: cli.FileOrDash,          // the services and calls, or - for standard input
+  out: cli.File,                 // the folder to save the atlas in
+  paper: Paper = :a4,            // the size of the paper
+  portrait: Bool,                // turn the paper upright
+  text_size: TextSize = 8,       // the size of the smallest text
+  repeat_from: CallerCount = 8,  // repeat a service that has this many callers
 }
 
-Options is cli.Cli { file as "FILE" }
+type CallerCount = Int where it >= 1, "has to be 1 or more"
+
+Options is cli.Cli {
+  file as "FILE", out as "-o --out FOLDER", paper as "--paper", text_size as "--text-size POINTS"
+}
 
 // The ways that a run can fail. Each one holds the message for the user.
-type Failure = bad_network(Text) | read_failed(Text)
+type Failure = bad_network(Text) | does_not_fit(Text) | read_failed(Text) | write_failed(Text)
 
 fn read_network(file: cli.FileOrDash) -> Network {
   bytes = io.reader_or_stdin(file.path()).read_all() catch e { fail Failure.read_failed("{e}") }
@@ -25,9 +37,49 @@ fn read_network(file: cli.FileOrDash) -> Network {
   parsed
 }
 
+fn describe(crowded: TooCrowded) -> Text {
+  first = "\"{crowded.names[0]}\""
+  if crowded.names.size == 1 { return "{first} and its calls don't fit on one page" }
+  "the {crowded.names.size} services that stay together with {first} don't fit on one page"
+}
+
+fn make_atlas(services: Network, options: Options) -> Atlas {
+  atlas.build(
+    services,
+    Sheet.new(options.paper, options.portrait, options.text_size),
+    options.repeat_from,
+  ) catch e {
+    problem = match e {
+      TextTooLarge(_) => "a page has no room for the longest name at {options.text_size} points"
+      TooCrowded(crowded) => describe(crowded)
+    }
+
+    fail Failure.does_not_fit("{problem}; try a larger --paper or a smaller --text-size")
+  }
+}
+
+fn save(folder: Path, files: [book.File]) {
+  io.make_folders(folder)
+  for file in files { io.save("{folder}/{file.name}", file.contents) }
+}
+
+fn summary(made: Atlas) -> Text {
+  figures = made.draft.plan.figures
+  services = made.draft.network.names.size.with_noun("service", "services")
+  pages = made.layouts.size.with_noun("page", "pages")
+  cut_count = figures.count(figure => figure.role is :tab(_)) / 2
+  calls = made.draft.network.calls.size.with_noun("call", "calls")
+  references = figures.count(figure => figure.role is :reference(_)).with_noun("repeat", "repeats")
+  "{services} on {pages}, with {cut_count} of {calls} cut and {references}"
+}
+
 fn run(options: Options) {
-  services = read_network(options.file)
-  Console.print("{services.names.size} services, {services.calls.size} calls")
+  made = make_atlas(read_network(options.file), options)
+  save(options.out.path(), book.files(made)) catch e {
+    fail Failure.write_failed("the atlas is incomplete: {e}")
+  }
+
+  Console.print(summary(made))
 }
 
 fn report_error(exit_code: u8, message: Str) -> u8 {
@@ -38,8 +90,9 @@ fn main() -> u8 {
   options = cli.read<Options>("atlas") catch e { return cli.report(e) }
   run(options) catch failure {
     return match failure {
-      :bad_network(message) => report_error(1, message)
+      :bad_network(message) | :does_not_fit(message) => report_error(1, message)
       :read_failed(message) => report_error(2, message)
+      :write_failed(message) => report_error(3, message)
     }
   }
 

@@ -1,23 +1,42 @@
 // These tests run the real main on a simulated machine.
-import server/scenarios { CommandResult, run_command }
+import server/scenarios { CommandResult, read_file, run_command }
 
 fn with_tool(scene: fn()) {
   scenarios.run(main, autostart: false, files: [("in", "services: web, db\nweb -> db\n")], scene)
 }
 
-test "says what it read" with scenarios {
+test "saves the pages, and says what it made" with scenarios {
   with_tool(() => {
-    expect run_command("in") == CommandResult { stdout: "2 services, 1 calls\n" }
+    expect run_command("in -o out")
+      == CommandResult { stdout: "2 services on 1 page, with 0 of 1 call cut and 0 repeats\n" }
+    expect read_file("out/page-1.svg") is some(page) and page.contains(">web</text>")
   })
+}
+
+test "text that's too large is refused, and not shrunk" with scenarios {
+  with_tool(() => {
+    expect run_command("in -o out --text-size 60") == CommandResult {
+      exit_code: 1,
+      stderr: "atlas: a page has no room for the longest name at 60 points; "
+        + "try a larger --paper or a smaller --text-size\n",
+    }
+
+    expect run_command("in -o out --text-size 3").exit_code == 2
+    expect read_file("out/page-1.svg") is none
+  })
+}
+
+test "a folder that can't be written is reported" with scenarios {
+  with_tool(() => { expect run_command("in -o in/out").exit_code == 3 })
 }
 
 test "input that's missing or wrong is refused" with scenarios {
   with_tool(() => {
-    expect run_command("x")
+    expect run_command("x -o out")
       == CommandResult { exit_code: 2, stderr: "atlas: \"x\": no such file or folder\n" }
-    expect run_command("-", input: "")
+    expect run_command("- -o out", input: "")
       == CommandResult { exit_code: 1, stderr: "atlas: there's no `services:` line\n" }
-    expect run_command("-", input: "services: a\na -> b") == CommandResult {
+    expect run_command("- -o out", input: "services: a\na -> b") == CommandResult {
       exit_code: 1,
       stderr: "atlas: line 2: \"b\" isn't on any `services:` line\n",
     }

@@ -19,10 +19,11 @@ expect_text() {
 }
 
 printf 'services: web, db\nweb -> db\n' > in
-expect_exit 0 "$PROGRAM" in
+expect_exit 0 "$PROGRAM" in -o atlas
 expect_text out '2 services'
+expect_text atlas/page-1.svg '>web<'
 
-expect_exit 2 "$PROGRAM" missing
+expect_exit 2 "$PROGRAM" missing -o atlas
 expect_text err 'no such file or folder'
 
 expect_exit 0 "$PROGRAM" --help
