@@ -9,13 +9,15 @@ import ./plan { Arrow }
 // Costs are in steps of wire.
 const bend_cost = 8
 const uphill_cost = 4  // Callers look best above their callees.
-const crossing_cost = 22
-const tab_pull = 4  // for each step between a tab and its edge
+const crossing_cost = 40
+const crowding_cost = 3  // for each figure in one of the eight squares around
+const tab_pull = 4       // for each step between a tab and its edge
 const moves_per_figure = 1500
 
 type Scene {
-  centers: List<Point>,  // of each square
-  facings: List<Side?>,  // of each figure. Only tabs have one.
+  squares: List<Square>,  // in reading order
+  centers: List<Point>,   // of each square
+  facings: List<Side?>,   // of each figure. Only tabs have one.
   arrows: List<Arrow>,
   arrows_of: List<List<Arrow>>,
   grid: Grid,
@@ -26,8 +28,12 @@ fn turn(a: Point, b: Point, c: Point) -> Int {
   ((b.x - a.x) * (c.y - a.y) - (b.y - a.y) * (c.x - a.x)).sign()
 }
 
+// A line that runs over the end of another counts too, since its wire has to go around that box.
 fn do_cross(a: Point, b: Point, c: Point, d: Point) -> Bool {
-  turn(a, b, c) * turn(a, b, d) < 0 and turn(c, d, a) * turn(c, d, b) < 0
+  if a == c or a == d or b == c or b == d { return false }
+  if max(a.x, b.x) < min(c.x, d.x) or max(c.x, d.x) < min(a.x, b.x) { return false }
+  if max(a.y, b.y) < min(c.y, d.y) or max(c.y, d.y) < min(a.y, b.y) { return false }
+  turn(a, b, c) * turn(a, b, d) <= 0 and turn(c, d, a) * turn(c, d, b) <= 0
 }
 
 fn Scene.arrow_cost(self, arrow: Arrow, slots: [Size]) -> Int {
@@ -58,7 +64,12 @@ fn Scene.cost_of(self, figure: Size, slots: [Size]) -> Int {
     some(:bottom) => tab_pull * (@grid.area.bottom - at.y)
   }
 
-  pull + @arrows_of[figure].sum(arrow => @arrow_cost(arrow, slots))
+  here = @squares[slots[figure]]
+  near = slots[..@facings.size].count(slot => {
+    (@squares[slot].column - here.column).abs() <= 1 and (@squares[slot].row - here.row).abs() <= 1
+  })
+
+  pull + crowding_cost * near + @arrows_of[figure].sum(arrow => @arrow_cost(arrow, slots))
 }
 
 spec fn are_distinct(slots: [Size]) -> Bool {
@@ -81,7 +92,7 @@ fn Scene.anneal(self, seed: Int) -> List<Size> {
     before = @cost_of(a, slots) + @cost_of(b, slots)
     slots.swap(a, b)
     added_cost = @cost_of(a, slots) + @cost_of(b, slots) - before
-    temperature = annealing.temperature(60.0, 1.5, move, move_count)
+    temperature = annealing.temperature(150.0, 4.0, move, move_count)
     if not annealing.accepts(edit rng, added_cost, temperature) { slots.swap(a, b) }
   }
 
@@ -102,7 +113,8 @@ pub fn place(grid: Grid, facings: [Side?], arrows: [Arrow], seed: Int) -> List<S
     arrows_of[arrow.to].push(arrow)
   }
 
-  centers = List.filled_by(grid.square_count(), slot => grid.bounds(grid.square_at(slot)).center())
-  slots = Scene { centers, facings, arrows, arrows_of, grid }.anneal(seed)
+  squares = List.filled_by(grid.square_count(), slot => grid.square_at(slot))
+  centers = squares.map(square => grid.bounds(square).center())
+  slots = Scene { squares, centers, facings, arrows, arrows_of, grid }.anneal(seed)
   slots[..facings.size].map(slot => grid.square_at(slot))
 }

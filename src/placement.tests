@@ -25,3 +25,9 @@ test "a chain of calls runs through adjacent squares" {
 test "a full page uses every square" {
   expect Set.of(place(five_by_seven, List.filled(35, none), [], 0)).size == 35
 }
+
+test "lines cross if they meet anywhere but at a shared end" {
+  [a, b, c, d] = [0, 10, 20, 30].map(x => Point { x, y: 0 }) else panic("there are four")
+  expect do_cross(a, c, b, Point { x: 10, y: 9 })
+  expect not do_cross(a, b, b, c) and not do_cross(a, b, c, d)
+}
