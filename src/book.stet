@@ -1,20 +1,28 @@
 // The files of a finished atlas, in the order that they're printed.
 import ./atlas { Atlas }
+import ./canvas { Canvas }
+import ./index
 import ./map_page
 
 pub data File { name: Text, contents: Text }
 
+type Section = page | index
+
 // The numbers are padded, so that the names sort in order.
-fn sheet_name(kind: Str, at: Size, count: Size) -> Text {
-  "{kind}-{(at + 1).zero_pad("{count}".size)}.svg"
+fn sheet_name(section: Section, at: Size, count: Size) -> Text {
+  "{section.name}-{(at + 1).zero_pad("{count}".size)}.svg"
 }
 
-pub fn files(atlas: Atlas) -> List<File> {
-  count = atlas.layouts.size
-  List.filled_by(count, page => File {
-    name: sheet_name("page", page, count),
-    contents: map_page.draw(atlas, page).svg(),
+fn section_files(section: Section, sheets: [Canvas]) -> List<File> {
+  List.filled_by(sheets.size, at => File {
+    name: sheet_name(section, at, sheets.size),
+    contents: sheets[at].svg(),
   })
 }
 
-expect sheet_name("page", 0, 12) == "page-01.svg"
+pub fn files(atlas: Atlas) -> List<File> {
+  pages = List.filled_by(atlas.layouts.size, page => map_page.draw(atlas, page))
+  section_files(:page, pages) + section_files(:index, index.draw(atlas))
+}
+
+expect sheet_name(:page, 0, 12) == "page-01.svg"

@@ -8,6 +8,7 @@ import ./sheet { Sheet, line_height }
 
 pub const ticks_per_step = 6
 pub const line_ticks = line_height * ticks_per_step
+pub const baseline_ticks = 9  // from the top of a line
 
 pub fn in_ticks(steps: Point) -> Point { steps.scaled(ticks_per_step) }
 
@@ -24,6 +25,7 @@ pub table Ink    | fill: Str | stroke: Str | pen: Int | is_dashed: Bool = false 
   faint_wire_end | "#4f9c85" | "none"      | 0
   wire_casing    | "none"    | "#ffffff"   | 50
   grid_line      | "none"    | "#e6e6e6"   | 5
+  leader         | "none"    | "#b4b8bf"   | 5        | true
   frame          | "none"    | "#8a8f98"   | 7
 }
 
@@ -67,7 +69,7 @@ fn Canvas.pair(self, point: Point) -> Text { "{@x(point.x)},{@y(point.y)}" }
 // `top` is at the top of the line of text.
 pub fn Canvas.write(edit self, text: Str, top: Point, style: Style, anchor: Anchor = :start) {
   scale = if style.is_double { 2 } else { 1 }
-  baseline = Point { x: top.x, y: top.y + 9 * scale }
+  baseline = Point { x: top.x, y: top.y + baseline_ticks * scale }
   @inscriptions.push(Inscription {
     text,
     baseline,

@@ -13,6 +13,11 @@ fn listed(names: [Text], columns: Int) -> Text {
   names[..count].join(", ")
 }
 
+// The heading for one of several sheets, counted from 0.
+pub fn numbered(heading: Str, at: Size, count: Size) -> Text {
+  if count == 1 { heading } else { "{heading} {at + 1}" }
+}
+
 // The heading is followed by `topics`, if there's room.
 pub fn new_sheet(atlas: Atlas, heading: Str, topics: [Text] = []) -> Canvas {
   sheet = atlas.sheet

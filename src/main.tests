@@ -10,6 +10,7 @@ test "saves the pages, and says what it made" with scenarios {
     expect run_command("in -o out")
       == CommandResult { stdout: "2 services on 1 page, with 0 of 1 call cut and 0 repeats\n" }
     expect read_file("out/page-1.svg") is some(page) and page.contains(">web</text>")
+    expect read_file("out/index-1.svg") is some(index) and index.contains(">web</text>")
   })
 }
 

@@ -1,0 +1,124 @@
+// The index: each service's home page and square, and those of its repeats.
+import unicode
+import ./atlas { Atlas }
+import ./canvas { Canvas, baseline_ticks, in_ticks }
+import ./furniture
+import ./geometry { Point }
+import ./lettering
+import ./sheet { line_height }
+
+// In steps.
+const gutter = 4
+const leader_room = 3
+const indent = 2
+const narrowest_column = 22
+const longest_unbroken_name = 36
+
+type Line =
+  | name(Text)  // the start of a name that's too long for one line
+  | entry(name: Text, address: Text)
+  | repeats(Text)
+  | blank
+
+// Ignores case and accents, and puts "node-2" before "node-10".
+fn sort_key(name: Str) -> Text {
+  var key = "", digits = ""
+  for c in (unicode.nfd(unicode.fold_full(name)) + " ").chars {
+    if c.is_digit() {
+      digits.push_char(c)
+    } else if unicode.char_width(c) > 0 {
+      if not digits.is_empty() { key += replace(edit digits, "").pad_start(20, '0') }
+      key.push_char(c)
+    }
+  }
+
+  key
+}
+
+// Never breaks a line between a page and its square.
+fn repeat_lines(addresses: [Text], columns: Int) -> List<Line> {
+  var lines = List<Line>(), line = "also"
+  for at, address in addresses {
+    item = if at < addresses.size - 1 { "{address}," } else { address }
+    if line.size + 1 + item.size > columns {
+      lines.push(:repeats(replace(edit line, item)))
+    } else {
+      line += " {item}"
+    }
+  }
+
+  if not addresses.is_empty() { lines.push(:repeats(line)) }
+  lines
+}
+
+fn entry_lines(atlas: Atlas, service: Size, name_width: Int, column_width: Int) -> List<Line> {
+  var name_lines = lettering.wrap(atlas.draft.network.names[service], name_width)
+  last = name_lines.pop() else panic("a name has at least one line")
+  addresses = atlas.draft.references_to(service).map(figure => atlas.spot(figure).name())
+  name_lines.map(line => Line.name(line))
+    + [Line.entry(last, atlas.spot(service).name())]
+    + repeat_lines(addresses, column_width - indent)
+}
+
+// An entry that fits in a column is never split between two.
+fn fill_columns(entries: [List<Line>], height: Int) -> List<List<Line>> {
+  var columns = List<List<Line>>(), column = List<Line>()
+  for entry in entries {
+    if entry.size <= height < column.size + entry.size { columns.push(replace(edit column, [])) }
+
+    for line in entry {
+      if column.size == height { columns.push(replace(edit column, [])) }
+      if line is not :blank or not column.is_empty() { column.push(line) }
+    }
+  }
+
+  columns + [column]
+}
+
+fn write_line(edit canvas: Canvas, line: Line, start: Point, column_width: Int) {
+  match line {
+    :blank => {}
+    :name(name) => canvas.write(name, in_ticks(start), :plain)
+    :repeats(text) => canvas.write(text, in_ticks(start.moved(:right, indent)), :quiet)
+    :entry(name, address) => {
+      canvas.write(name, in_ticks(start), :plain)
+      canvas.write(address, in_ticks(start.moved(:right, column_width)), :strong, :end)
+      from = in_ticks(start.moved(:right, lettering.width(name) + 1))
+      to = in_ticks(start.moved(:right, column_width - address.size - 1))
+      canvas.line(from.moved(:bottom, baseline_ticks), to.moved(:bottom, baseline_ticks), :leader)
+    }
+  }
+}
+
+pub fn draw(atlas: Atlas) -> List<Canvas> {
+  names = atlas.draft.network.names
+  body = atlas.sheet.body()
+  address_width =
+    lettering.widest(List.filled_by(names.size, service => atlas.spot(service).name()))
+  wanted = min(lettering.widest(names), longest_unbroken_name) + leader_room + address_width
+  column_count = max((body.width() + gutter) / (max(wanted, narrowest_column) + gutter), 1)
+  column_width = (body.width() + gutter) / column_count - gutter
+
+  keyed = List.filled_by(names.size, service => (sort_key(names[service]), service)).sorted()
+  var entries = List<List<Line>>()
+  for at, (key, service) in keyed {
+    if at > 0 and key[0] != keyed[at - 1].0[0] { entries.push([:blank]) }
+    entries.push(
+      entry_lines(atlas, service, column_width - leader_room - address_width, column_width)
+    )
+  }
+
+  columns = fill_columns(entries, (body.height() - 2) / line_height)
+  sheets = columns.chunks(column_count).list()
+  List.filled_by(sheets.size, at => {
+    var canvas = furniture.new_sheet(atlas, furniture.numbered("Index", at, sheets.size))
+    for column, lines in sheets[at] {
+      for row, line in lines {
+        start = Point { x: column * (column_width + gutter), y: body.top + 2 + row * line_height }
+        write_line(edit canvas, line, start, column_width)
+      }
+    }
+
+    canvas
+  })
+}

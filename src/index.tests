@@ -1,0 +1,16 @@
+expect ["node-10", "Zoo", "étoile", "node-2", "Fig", "east"].sorted_by(name => sort_key(name))
+  == ["east", "étoile", "Fig", "node-2", "node-10", "Zoo"]
+
+expect repeat_lines(["p1 A1", "p2 B2", "p10 C3"], 14)
+  == [:repeats("also p1 A1,"), :repeats("p2 B2, p10 C3")]
+
+expect repeat_lines([], 14).is_empty()
+
+test "an entry moves whole to the next column, unless no column could hold it" {
+  entries = [2, 2, 5].map(size => List.filled(size, Line.name("x")))
+  expect fill_columns(entries, 3).map(column => column.size) == [2, 3, 3, 1]
+}
+
+test "no column starts with a gap" {
+  expect fill_columns([[:name("a")], [:blank], [:name("b")]], 1) == [[:name("a")], [:name("b")]]
+}
