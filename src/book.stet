@@ -3,10 +3,11 @@ import ./atlas { Atlas }
 import ./canvas { Canvas }
 import ./index
 import ./map_page
+import ./overview
 
 pub data File { name: Text, contents: Text }
 
-type Section = page | index
+type Section = overview | page | index
 
 // The numbers are padded, so that the names sort in order.
 fn sheet_name(section: Section, at: Size, count: Size) -> Text {
@@ -22,7 +23,9 @@ fn section_files(section: Section, sheets: [Canvas]) -> List<File> {
 
 pub fn files(atlas: Atlas) -> List<File> {
   pages = List.filled_by(atlas.layouts.size, page => map_page.draw(atlas, page))
-  section_files(:page, pages) + section_files(:index, index.draw(atlas))
+  section_files(:overview, overview.draw(atlas))
+    + section_files(:page, pages)
+    + section_files(:index, index.draw(atlas))
 }
 
 expect sheet_name(:page, 0, 12) == "page-01.svg"

@@ -15,18 +15,25 @@ pub fn in_ticks(steps: Point) -> Point { steps.scaled(ticks_per_step) }
 pub fn rect_in_ticks(steps: Rect) -> Rect { steps.scaled(ticks_per_step) }
 
 // A pen's width is in tenths of a tick. Figures differ in shape too, for printers with no color.
-pub table Ink    | fill: Str | stroke: Str | pen: Int | is_dashed: Bool = false {
-  home           | "#e8f0fa" | "#1d3557"   | 11
-  reference      | "#ffffff" | "#2a7a62"   | 8        | true
-  tab            | "#fff1d6" | "#a85a00"   | 8
-  wire           | "none"    | "#1d3557"   | 10
-  wire_end       | "#1d3557" | "none"      | 0
-  faint_wire     | "none"    | "#4f9c85"   | 7
-  faint_wire_end | "#4f9c85" | "none"      | 0
-  wire_casing    | "none"    | "#ffffff"   | 50
-  grid_line      | "none"    | "#e6e6e6"   | 5
-  leader         | "none"    | "#b4b8bf"   | 5        | true
-  frame          | "none"    | "#8a8f98"   | 7
+pub table Ink     | fill: Str | stroke: Str | pen: Int | is_dashed: Bool = false {
+  home            | "#e8f0fa" | "#1d3557"   | 11
+  reference       | "#ffffff" | "#2a7a62"   | 8        | true
+  tab             | "#fff1d6" | "#a85a00"   | 8
+  wire            | "none"    | "#1d3557"   | 10
+  wire_end        | "#1d3557" | "none"      | 0
+  faint_wire      | "none"    | "#4f9c85"   | 7
+  faint_wire_end  | "#4f9c85" | "none"      | 0
+  wire_casing     | "none"    | "#ffffff"   | 50
+  grid_line       | "none"    | "#e6e6e6"   | 5
+  leader          | "none"    | "#b4b8bf"   | 5        | true
+  small_home      | "#b9cbe3" | "none"      | 0
+  small_reference | "#c5e2d8" | "none"      | 0
+  small_tab       | "#f5dcae" | "none"      | 0
+  small_wire      | "none"    | "#c9d0da"   | 4
+  tie             | "none"    | "#c46a00"   | 8
+  badge           | "#1d3557" | "#ffffff"   | 10
+  backing         | "#ffffff" | "none"      | 0
+  frame           | "none"    | "#8a8f98"   | 7
 }
 
 pub table Style | color: Str | weight: Str | is_double: Bool = false {
@@ -34,6 +41,7 @@ pub table Style | color: Str | weight: Str | is_double: Bool = false {
   strong        | "#111111"  | "bold"
   plain         | "#111111"  | "normal"
   quiet         | "#5c626b"  | "normal"
+  page_number   | "#ffffff"  | "bold"
   tab_address   | "#8a4500"  | "bold"
   home_address  | "#1f6650"  | "bold"
 }
@@ -79,7 +87,7 @@ pub fn Canvas.write(edit self, text: Str, top: Point, style: Style, anchor: Anch
   })
 }
 
-pub fn Canvas.draw(edit self, segments: [Segment], ink: Ink) {
+pub fn Canvas.draw(edit self, segments: [Segment], ink: Ink, boldness: Int = 1) {
   path = segments
     .map(segment => match segment {
       :move(to) => "M{@pair(to)}"
@@ -88,7 +96,7 @@ pub fn Canvas.draw(edit self, segments: [Segment], ink: Ink) {
       :close => "Z"
     })
     .join(" ")
-  pen = @length(ink.pen).ceil_div(10)
+  pen = @length(boldness * ink.pen).ceil_div(10)
   dashes: Text = if ink.is_dashed { "{@length(3)} {@length(2)}" } else { "none" }
   @shapes.push("""
     <path class="{ink.name}" d="{path}" fill="{ink.fill}" stroke="{ink.stroke}" stroke-width="{pen}" stroke-dasharray="{dashes}"></path>

@@ -7,7 +7,7 @@ import ./lettering
 import ./sheet { heading_height, line_height }
 
 // Lists as many whole names as fit.
-fn listed(names: [Text], columns: Int) -> Text {
+pub fn listed(names: [Text], columns: Int) -> Text {
   var count = names.size
   while count > 0 and lettering.width(names[..count].join(", ")) > columns { count -= 1 }
   names[..count].join(", ")

@@ -30,9 +30,11 @@ pub fn Rect.around(points: [Point]) -> Rect? {
   Rect { left: try xs.min(), top: try ys.min(), right: try xs.max(), bottom: try ys.max() }
 }
 
-pub fn Rect.distance(self, point: Point) -> Int {
-  max(max(@left - point.x, point.x - @right), 0) + max(max(@top - point.y, point.y - @bottom), 0)
+pub fn Rect.nearest(self, point: Point) -> Point {
+  Point { x: point.x.clamp(@left, @right), y: point.y.clamp(@top, @bottom) }
 }
+
+pub fn Rect.distance(self, point: Point) -> Int { @nearest(point).distance(point) }
 
 // Clockwise, from the top right.
 pub fn Rect.corners(self) -> List<Point> {
