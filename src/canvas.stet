@@ -21,8 +21,6 @@ pub table Ink     | fill: Str | stroke: Str | pen: Int | is_dashed: Bool = false
   tab             | "#fff1d6" | "#a85a00"   | 8
   wire            | "none"    | "#1d3557"   | 10
   wire_end        | "#1d3557" | "none"      | 0
-  faint_wire      | "none"    | "#4f9c85"   | 7
-  faint_wire_end  | "#4f9c85" | "none"      | 0
   wire_casing     | "none"    | "#ffffff"   | 50
   grid_line       | "none"    | "#e6e6e6"   | 5
   leader          | "none"    | "#b4b8bf"   | 5        | true
@@ -33,6 +31,7 @@ pub table Ink     | fill: Str | stroke: Str | pen: Int | is_dashed: Bool = false
   tie             | "none"    | "#c46a00"   | 8
   badge           | "#1d3557" | "#ffffff"   | 10
   backing         | "#ffffff" | "none"      | 0
+  rule            | "none"    | "#1d3557"   | 10
   frame           | "none"    | "#8a8f98"   | 7
 }
 

@@ -35,7 +35,7 @@ pub fn new_sheet(atlas: Atlas, heading: Str, topics: [Text] = []) -> Canvas {
   }
 
   rule = in_ticks(Point { x: sheet.width, y: heading_height })
-  canvas.line(Point { x: 0, y: rule.y }, rule, :wire)
+  canvas.line(Point { x: 0, y: rule.y }, rule, :rule)
   for at, line in sheet.key_lines() {
     canvas.write(
       line,

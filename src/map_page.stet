@@ -58,12 +58,12 @@ fn draw_wire(edit canvas: Canvas, wire: Wire, ink: Ink) {
   canvas.draw(rounded(corners, bend_radius), ink)
 }
 
-fn draw_wire_ends(edit canvas: Canvas, wire: Wire, ink: Ink) {
+fn draw_wire_ends(edit canvas: Canvas, wire: Wire) {
   last = wire.corners.size - 1
   end = in_ticks(wire.corners[last])
   if wire.junction is not :neither {
     dot = if wire.junction is :at_end { end } else { in_ticks(wire.corners[0]) }
-    canvas.box(Rect.at(dot).grown(junction_radius), junction_radius, ink)
+    canvas.box(Rect.at(dot).grown(junction_radius), junction_radius, :wire_end)
   }
 
   if wire.junction is not :at_end {
@@ -72,7 +72,7 @@ fn draw_wire_ends(edit canvas: Canvas, wire: Wire, ink: Ink) {
     aside: Side = if back.dx == 0 { :right } else { :bottom }
     canvas.polygon(
       [end, base.moved(aside, arrowhead_half_width), base.moved(aside, -arrowhead_half_width)],
-      ink,
+      :wire_end,
     )
   }
 }
@@ -142,18 +142,12 @@ pub fn draw(atlas: Atlas, page: Size) -> Canvas {
   var canvas = furniture.new_sheet(atlas, "Page {page + 1}", atlas.main_services(page))
   draw_grid(edit canvas, atlas.draft.grid)
 
-  // Each bundle has a white casing, which makes a gap in any wire that it crosses. Those that lead
-  // to references are fainter, and go underneath.
-  for is_faint in [true, false] {
-    for bundle in layout.wiring.bundles {
-      has_reference = atlas.draft.plan.figures[layout.figures[bundle.root]].role is :reference(_)
-      if has_reference != is_faint { continue }
-
-      for wire in bundle.wires { draw_wire(edit canvas, wire, :wire_casing) }
-      for wire in bundle.wires {
-        draw_wire(edit canvas, wire, if is_faint { :faint_wire } else { :wire })
-        draw_wire_ends(edit canvas, wire, if is_faint { :faint_wire_end } else { :wire_end })
-      }
+  // Each bundle has a white casing, which makes a gap in any wire that it crosses.
+  for bundle in layout.wiring.bundles {
+    for wire in bundle.wires { draw_wire(edit canvas, wire, :wire_casing) }
+    for wire in bundle.wires {
+      draw_wire(edit canvas, wire, :wire)
+      draw_wire_ends(edit canvas, wire)
     }
   }
 

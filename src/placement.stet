@@ -11,7 +11,7 @@ const bend_cost = 8
 const uphill_cost = 4  // Callers look best above their callees.
 const crossing_cost = 40
 const crowding_cost = 3  // for each figure in one of the eight squares around
-const tab_pull = 4       // for each step between a tab and its edge
+const tab_pull = 200     // for each square between a tab and its edge
 const moves_per_figure = 1500
 
 type Scene {
@@ -55,16 +55,15 @@ fn Scene.arrow_cost(self, arrow: Arrow, slots: [Size]) -> Int {
 fn Scene.cost_of(self, figure: Size, slots: [Size]) -> Int {
   if figure >= @facings.size { return 0 }  // It's an empty square.
 
-  at = @centers[slots[figure]]
+  here = @squares[slots[figure]]
   pull = match @facings[figure] {
-    none => at.distance(@grid.area.center()) / 5
-    some(:left) => tab_pull * (at.x - @grid.area.left)
-    some(:right) => tab_pull * (@grid.area.right - at.x)
-    some(:top) => tab_pull * (at.y - @grid.area.top)
-    some(:bottom) => tab_pull * (@grid.area.bottom - at.y)
+    none => @centers[slots[figure]].distance(@grid.area.center()) / 5
+    some(:left) => tab_pull * here.column
+    some(:right) => tab_pull * (@grid.columns - 1 - here.column)
+    some(:top) => tab_pull * here.row
+    some(:bottom) => tab_pull * (@grid.rows - 1 - here.row)
   }
 
-  here = @squares[slots[figure]]
   near = slots[..@facings.size].count(slot => {
     (@squares[slot].column - here.column).abs() <= 1 and (@squares[slot].row - here.row).abs() <= 1
   })
