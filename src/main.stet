@@ -58,9 +58,19 @@ fn make_atlas(services: Network, options: Options) -> Atlas {
   }
 }
 
+// Sheets that are left from an earlier, longer atlas are removed, or they'd be printed with this
+// one.
 fn save(folder: Path, files: [book.File]) {
   io.make_folders(folder)
   for file in files { io.save("{folder}/{file.name}", file.contents) }
+
+  for name in io.list_names(folder) {
+    if is_stale(name, files) { io.remove("{folder}/{name}") }
+  }
+}
+
+fn is_stale(name: Str, files: [book.File]) -> Bool {
+  book.is_sheet_name(name) and not files.any(file => file.name == name)
 }
 
 fn summary(made: Atlas) -> Text {

@@ -1,5 +1,6 @@
 // These tests run the real main on a simulated machine.
-import server/scenarios { CommandResult, read_file, run_command }
+import server/scenarios { CommandResult, read_file, run_command, write_file }
+import ./samples
 
 fn with_tool(scene: fn()) {
   scenarios.run(main, autostart: false, files: [("in", "services: web, db\nweb -> db\n")], scene)
@@ -11,6 +12,28 @@ test "saves the pages, and says what it made" with scenarios {
       == CommandResult { stdout: "2 services on 1 page, with 0 of 1 call cut and 0 repeats\n" }
     expect read_file("out/page-1.svg") is some(page) and page.contains(">web</text>")
     expect read_file("out/index-1.svg") is some(index) and index.contains(">web</text>")
+  })
+}
+
+test "sheets from an earlier atlas are removed, and other files are kept" with scenarios {
+  with_tool(() => {
+    write_file("large", samples.gateway(100))
+    expect run_command("large -o out").exit_code == 0
+    expect read_file("out/page-2.svg") is not none
+
+    write_file("out/logo.svg", "mine")
+    expect run_command("in -o out").exit_code == 0
+    expect read_file("out/page-2.svg") is none and read_file("out/page-1.svg") is not none
+    expect read_file("out/logo.svg") == "mine"
+  })
+}
+
+test "the page for printing has every sheet, in order" with scenarios {
+  with_tool(() => {
+    _ = run_command("in -o out")
+    expect read_file("out/print.html") is some(page)
+      and page.lines().filter_map(line => line.strip_prefix("<img src='./")?.cut('.').0)
+        == ["overview-1", "page-1", "index-1"]
   })
 }
 
