@@ -1,0 +1,191 @@
+// Checks the rules in NOTES.md on the finished sheets.
+import ./network { Network }
+import ./reader { Figure, Printed, around }
+import ./samples
+import ./sheet { Paper, Sheet }
+
+// A figure, and its address as someone would read it off the page.
+data Found { page: Int, address: Text, figure: Figure }
+
+fn section(sheets: [File], prefix: Str) -> List<Printed> {
+  sheets.filter(file => file.name.starts_with(prefix)).map(file => reader.read(file.contents))
+}
+
+fn check_text(sheet: Printed, text_size: Int) {
+  for at, words in sheet.words {
+    expect words.size >= 10 * text_size
+    expect sheet.paper.covers(words.area)
+    expect not sheet.words[..at].any(other => other.area.inside().touches(words.area))
+  }
+}
+
+fn check_nothing_overlaps(page: Printed, figures: [Figure]) {
+  pieces = page.strokes.filter(stroke => stroke.kind == "wire").flat_map(wire => wire.pieces())
+  for at, figure in figures {
+    inside = around(figure.outline).inside()
+    expect not pieces.any(piece => piece.touches(inside))
+    expect figures[..at].all(other => {
+      other.square != figure.square and not around(other.outline).touches(inside)
+    })
+  }
+}
+
+fn home_of(found: [Found], name: Str) -> Found {
+  homes = found.filter(each => each.figure.kind == "home" and each.figure.name == name)
+  expect homes.size == 1
+  homes[0]
+}
+
+// A tab's point is its only corner that's in line with the middle.
+fn pointing(tab: Figure) -> (Int, Int) {
+  corners = tab.outline.filter(a => tab.outline.count(b => a.0 == b.0 or a.1 == b.1) > 1)
+  tip = tab.outline.first_where(point => not corners.has(point)) else panic("a tab has no point")
+  (x, y) = around(corners).middle()
+  ((tip.0 - x).sign(), (tip.1 - y).sign())
+}
+
+fn partner_of(found: [Found], tab: Found) -> Found {
+  number = tab.figure.caption.cut(' ').0
+  others = found.filter(
+    each => each.address != tab.address and each.figure.caption.starts_with("{number} ")
+  )
+  expect others.size == 1 and others[0].page != tab.page
+  expect tab.figure.caption == "{number} {others[0].address}"
+  others[0]
+}
+
+fn check_tabs(found: [Found], overviews: [Printed]) {
+  badges = overviews.flat_map(sheet => sheet.words.filter(words => words.kind == "page_number"))
+  for tab in found.filter(each => each.figure.kind == "tab") {
+    partner = partner_of(found, tab)
+    (dx, dy) = pointing(tab.figure)
+    expect pointing(partner.figure) == (-dx, -dy)
+    if overviews.size == 1 {
+      (here, there) = (badges[tab.page - 1].area.middle(), badges[partner.page - 1].area.middle())
+      expect (there.0 - here.0) * dx + (there.1 - here.1) * dy > 0
+    }
+  }
+}
+
+// Follows each arrow, and each tab to its partner, and returns the calls that this finds.
+fn calls_shown(pages: [Printed], found: [Found]) -> List<(Text, Text)> {
+  var arrows = List<(Found, Found)>()
+  for at, page in pages {
+    here = found.filter(each => each.page == at + 1)
+    arrows.extend(
+      page.arrows(here.map(each => each.figure)).map(((from, to)) => (here[from], here[to]))
+    )
+  }
+
+  for tab in found.filter(each => each.figure.kind == "tab") {
+    expect arrows.count(((from, to)) => from == tab or to == tab) == 1
+  }
+
+  arrows.filter(((from, _)) => from.figure.kind != "tab").map(((from, to)) => {
+    if to.figure.kind == "tab" {
+      partner = partner_of(found, to)
+      expect partner.figure.name == from.figure.name
+      expect arrows.has((partner, home_of(found, to.figure.name)))
+    }
+
+    (from.figure.name, to.figure.name)
+  })
+}
+
+fn check_index(sheets: [Printed], found: [Found], names: [Text]) {
+  entries = reader.index_entries(sheets)
+  expect entries.map(entry => entry.0).sorted() == names.sorted()
+  for (name, addresses) in entries {
+    repeats = found.filter(each => each.figure.kind == "reference" and each.figure.name == name)
+    expect addresses == [home_of(found, name).address] + repeats.map(each => each.address)
+    expect repeats.all(each => each.figure.caption == addresses[0])
+  }
+}
+
+fn check_book(text: Str, paper: Paper, is_portrait: Bool, text_size: Int, repeat_from: Int) {
+  services = network.parse(text)
+  sheets = files(atlas.build(services, Sheet.new(paper, is_portrait, text_size), repeat_from))
+  (overviews, pages, indexes) =
+    (section(sheets, "overview"), section(sheets, "page"), section(sheets, "index"))
+  for sheet in overviews + pages + indexes { check_text(sheet, text_size) }
+
+  var found = List<Found>()
+  for at, page in pages {
+    expect page.words[0].text == "Page {at + 1}"
+    figures = page.figures()
+    check_nothing_overlaps(page, figures)
+    found.extend(figures.map(figure => Found {
+      page: at + 1,
+      address: "p{at + 1} {figure.square}",
+      figure,
+    }))
+  }
+
+  names = services.names.map(name => name.replace(" ", ""))
+  expect found.count(each => each.figure.kind == "home") == names.size
+  for group in services.groups {
+    expect Set.of(group.map(service => home_of(found, names[service]).page)).size == 1
+  }
+
+  check_tabs(found, overviews)
+  check_index(indexes, found, names)
+  expect calls_shown(pages, found).sorted()
+    == services.calls.map(call => (names[call.caller], names[call.callee])).sorted()
+}
+
+const shop: Str = embed "../examples/shop.txt"
+
+test "the example keeps every rule" {
+  set_time_limit(120s)
+  check_book(shop, :a4, false, 8, 8)
+}
+
+test "so does the example in large type on upright paper" {
+  set_time_limit(120s)
+  check_book(shop, :letter, true, 12, 8)
+}
+
+test "so do a lone service, a gateway, and a heavily used service that isn't meant to be repeated" {
+  set_time_limit(120s)
+  check_book(each("services: a", samples.gateway(70), samples.teams(6)), :a4, false, 10, 1000)
+}
+
+test "so do services that all call each other" {
+  set_time_limit(120s)
+  all = samples.numbered("s", 12)
+  check_book("services: {all}\n{all} -> {all}", :a4, false, 10, each(8, 1000))
+}
+
+const odd_names: List<Text> = [
+  "a",
+  "db",
+  "R&D <\"lab\">",
+  "注文履歴サービス",
+  "Order History API",
+  "café",
+  "x.y/z_w:v",
+  "averyveryverylongwordindeed",
+  "7",
+  "p1 A1",
+  "UserProfileService",
+  "node-10",
+]
+
+type Service = Int where 0 <= it < 12
+type LargeText = Int where 11 <= it <= 14
+type Few = Int where 1 <= it <= 6
+
+// The text is large, so that a dozen services need several pages.
+test "so does any small network" (
+  calls: List<(Service, Service)>,
+  groups: ((Service, Service), (Service, Service)),
+  is_portrait: Bool,
+  text_size: LargeText,
+  repeat_from: Few,
+) {
+  set_time_limit(120s)
+  var text = "title: {"A long title, ".repeat(9)}\nservices: {odd_names.join(", ")}\n"
+  for (a, b) in calls { text += "{odd_names[a]} -> {odd_names[b]}\n" }
+  for (a, b) in [groups.0, groups.1] { text += "together: {odd_names[a]}, {odd_names[b]}\n" }
+  check_book(text, :a4, is_portrait, text_size, repeat_from)
+}

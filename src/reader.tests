@@ -1,0 +1,174 @@
+// Reads a sheet's SVG as a person would read the paper: by where the ink is. It shares no code with
+// the program, so the tests that use it check the finished drawings.
+import unicode
+
+pub data Area { left: Int, top: Int, right: Int, bottom: Int }
+
+pub fn Area.covers(self, other: Area) -> Bool {
+  @left <= other.left and other.right <= @right and @top <= other.top and other.bottom <= @bottom
+}
+
+pub fn Area.touches(self, other: Area) -> Bool {
+  @left <= other.right and other.left <= @right and @top <= other.bottom and other.top <= @bottom
+}
+
+pub fn Area.inside(self) -> Area {
+  Area { left: @left + 1, top: @top + 1, right: @right - 1, bottom: @bottom - 1 }
+}
+
+pub fn Area.middle(self) -> (Int, Int) { ((@left + @right) / 2, (@top + @bottom) / 2) }
+
+pub fn around(points: [(Int, Int)]) -> Area {
+  xs = points.map(point => point.0).sorted()
+  ys = points.map(point => point.1).sorted()
+  Area { left: xs[0], top: ys[0], right: xs[xs.size - 1], bottom: ys[ys.size - 1] }
+}
+
+pub data Words { kind: Text, text: Text, size: Int, area: Area }
+
+// A rounded corner is read as a sharp one.
+pub data Stroke { kind: Text, points: List<(Int, Int)> }
+
+pub data Printed { paper: Area, words: List<Words>, strokes: List<Stroke> }
+
+fn attribute(line: Str, name: Str) -> Text {
+  (line.cut_text(" {name}=\"").1 else panic("no {name} in {line}")).cut('"').0
+}
+
+fn number(text: Str) -> Int { text.to_int() else panic("{text} isn't a number") }
+
+fn read_words(line: Str) -> Words {
+  escaped = (line.cut('>').1 else panic("an unfinished tag")).cut('<').0
+  text = escaped
+    .replace("&lt;", "<")
+    .replace("&gt;", ">")
+    .replace("&quot;", "\"")
+    .replace("&#39;", "'")
+    .replace("&amp;", "&")
+  size = number(attribute(line, "font-size"))
+  width = unicode.display_width(text) * size * 6 / 10
+  left = number(attribute(line, "x")) - match attribute(line, "text-anchor")[..] {
+    "middle" => width / 2
+    "end" => width
+    else => 0
+  }
+
+  y = number(attribute(line, "y"))
+  area = Area { left, top: y - size * 8 / 10, right: left + width, bottom: y + size / 4 }
+  Words { kind: attribute(line, "class"), text, size, area }
+}
+
+fn read_stroke(line: Str) -> Stroke {
+  path = attribute(line, "d")
+  parts = path.split(' ').list()
+  var points = List<(Int, Int)>()
+  for at, part in parts {
+    leads_to_curve = parts.get(at + 1) is some(next) and next.starts_with("Q")
+    if part[0] is 'M' | 'Q' or (part[0] == 'L' and not leads_to_curve) {
+      (x, y) = part[1..].cut(',')
+      points.push((number(x), number(y else panic("a point has two numbers"))))
+    }
+  }
+
+  Stroke { kind: attribute(line, "class"), points }
+}
+
+pub fn read(svg: Str) -> Printed {
+  lines = svg.lines()
+  sides = attribute(lines[0], "viewBox").split(' ').map(part => number(part))
+  Printed {
+    paper: Area { left: 0, top: 0, right: sides[2], bottom: sides[3] },
+    words: lines.filter(line => line.starts_with("<text")).map(line => read_words(line)),
+    strokes: lines.filter(line => line.starts_with("<path")).map(line => read_stroke(line)),
+  }
+}
+
+// A home, a reference or a tab. Its name has no spaces, since a line may end at one.
+pub data Figure { kind: Text, name: Text, caption: Text, square: Text, outline: List<(Int, Int)> }
+
+// Looks up from an area for the nearest letter, and to the left for the nearest number.
+fn Printed.square_of(self, area: Area) -> Text {
+  frame =
+    around((@strokes.first_where(stroke => stroke.kind == "frame") else panic("no frame")).points)
+  ruler = @words.filter(words => words.kind == "quiet" and words.text.size <= 3)
+  (x, y) = area.middle()
+  letter = ruler
+    .filter(words => words.area.bottom < frame.top)
+    .min_by(words => (words.area.middle().0 - x).abs())
+  digits = ruler
+    .filter(words => words.area.right < frame.left)
+    .min_by(words => (words.area.middle().1 - y).abs())
+  "{letter?.text else panic("no letters")}{digits?.text else panic("no numbers")}"
+}
+
+pub fn Printed.figures(self) -> List<Figure> {
+  @strokes.filter(stroke => stroke.kind[..] is "home" | "reference" | "tab").map(stroke => {
+    inside = @words.filter(words => around(stroke.points).covers(words.area))
+    name = inside.filter(words => not words.kind.ends_with("address")).map(words => words.text)
+    caption = inside.filter(words => words.kind.ends_with("address")).map(words => words.text)
+    Figure {
+      kind: stroke.kind,
+      name: name.join("").replace(" ", ""),
+      caption: caption.join(""),
+      square: @square_of(around(stroke.points)),
+      outline: stroke.points,
+    }
+  })
+}
+
+pub fn Stroke.pieces(self) -> List<Area> {
+  List.filled_by(@points.size - 1, at => around(@points[at..at + 2]))
+}
+
+// Wires that cross at right angles pass each other. Any other contact joins them.
+fn Stroke.is_joined_to(self, other: Stroke) -> Bool {
+  @points.any(point => other.pieces().any(piece => piece.covers(around([point]))))
+    or other.points.any(point => @pieces().any(piece => piece.covers(around([point]))))
+}
+
+// Follows the wires from every bare end to every arrowhead that it's joined to. Returns pairs of
+// positions in `figures`.
+pub fn Printed.arrows(self, figures: [Figure]) -> List<(Int, Int)> {
+  arrowheads = @strokes.filter(stroke => stroke.kind == "wire_end" and stroke.points.size == 3)
+  var rest = @strokes.filter(stroke => stroke.kind == "wire"), arrows = List<(Int, Int)>()
+  while rest.pop() is some(first) {
+    var joined: List<Stroke> = [first], tails = List<Int>(), heads = List<Int>()
+    while rest.find_where(wire => joined.any(other => other.is_joined_to(wire))) is some(at) {
+      joined.push(rest.remove(at))
+    }
+
+    for end in joined.flat_map(wire => [wire.points[0], wire.points[wire.points.size - 1]]) {
+      head = arrowheads.first_where(head => around(head.points[1..]).middle() == end)
+      touching = around([head?.points[0] else end])
+      figure = figures.find_where(figure => around(figure.outline).covers(touching)) else continue
+      if head is none { tails.push(figure) } else { heads.push(figure) }
+    }
+
+    for tail in tails { arrows.extend(heads.map(head => (tail, head))) }
+  }
+
+  arrows
+}
+
+// Returns each name in the index, with its address and then those of its repeats.
+pub fn index_entries(sheets: [Printed]) -> List<(Text, List<Text>)> {
+  var entries = List<(Text, List<Text>)>(), name = ""
+  for sheet in sheets {
+    rule = sheet.strokes[0].points[0].1
+    for words in sheet.words.filter(words => words.area.top > rule) {
+      listed =
+        words.text.trim_prefix("also ").trim_suffix(",").split_text(", ").map(part => Text(part))
+      if words.kind == "plain" {
+        name += words.text.replace(" ", "")
+      } else if words.kind == "strong" {
+        entries.push((replace(edit name, ""), listed))
+      } else if listed.all(
+        part => part.size > 1 and part[0] == 'p' and part[1].is_digit() and part.count(" ") == 1
+      ) {
+        entries[entries.size - 1].1.extend(listed)
+      }
+    }
+  }
+
+  entries
+}
