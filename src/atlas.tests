@@ -39,3 +39,8 @@ test "a group that no page can hold is refused" {
 
   expect false
 }
+
+test "more calls than all the pages have squares for are refused" {
+  all = samples.numbered("a-service-with-a-long-name-", 12)
+  expect built("services: {all}\n{all} -> {all}", text_size: 18) fails TooCrowded { .. }
+}

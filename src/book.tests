@@ -1,4 +1,5 @@
 // Checks the rules in NOTES.md on the finished sheets.
+import random
 import ./network { Network }
 import ./reader { Figure, Printed, around }
 import ./samples
@@ -172,10 +173,25 @@ const odd_names: List<Text> = [
 ]
 
 type Service = Int where 0 <= it < 12
-type LargeText = Int where 11 <= it <= 14
+
+// At these sizes a page has a square for each of the services, so there's no reason to refuse.
+type LargeText = Int where 10 <= it <= 11
 type Few = Int where 1 <= it <= 6
 
 // The text is large, so that a dozen services need several pages.
+fn check_small(
+  calls: [(Service, Service)],
+  pairs: [(Service, Service)],
+  is_portrait: Bool,
+  text_size: Int,
+  repeat_from: Int,
+) {
+  var text = "title: {"A long title, ".repeat(9)}\nservices: {odd_names.join(", ")}\n"
+  for (a, b) in calls { text += "{odd_names[a]} -> {odd_names[b]}\n" }
+  for (a, b) in pairs { text += "together: {odd_names[a]}, {odd_names[b]}\n" }
+  check_book(text, :a4, is_portrait, text_size, repeat_from)
+}
+
 test "so does any small network" (
   calls: List<(Service, Service)>,
   groups: ((Service, Service), (Service, Service)),
@@ -184,8 +200,17 @@ test "so does any small network" (
   repeat_from: Few,
 ) {
   set_time_limit(120s)
-  var text = "title: {"A long title, ".repeat(9)}\nservices: {odd_names.join(", ")}\n"
-  for (a, b) in calls { text += "{odd_names[a]} -> {odd_names[b]}\n" }
-  for (a, b) in [groups.0, groups.1] { text += "together: {odd_names[a]}, {odd_names[b]}\n" }
-  check_book(text, :a4, is_portrait, text_size, repeat_from)
+  check_small(calls, [groups.0, groups.1], is_portrait, text_size, repeat_from)
+}
+
+// A quick run only generates a few networks, which are nearly empty, so these make sure of busy
+// ones.
+test "so do busy small networks" {
+  set_time_limit(120s)
+  for seed in 0..12 {
+    var rng = random.new(seed)
+    pairs =
+      List.filled_by(12 + rng.below(20), _ => (Service(rng.below(12)), Service(rng.below(12))))
+    check_small(pairs[2..], pairs[..2], seed % 2 == 0, rng.between(11, 14), rng.between(1, 6))
+  }
 }
