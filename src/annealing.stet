@@ -6,7 +6,8 @@ pub fn temperature(hot: F64, cold: F64, move: Int, move_count: Int) -> F64 {
   hot * (cold / hot).pow(F64(move) / F64(move_count))
 }
 
-// A move that makes things worse is sometimes kept, so that a search can leave a dead end.
-pub fn accepts(edit rng: random.Rng, added_cost: Int, temperature: F64) -> Bool {
-  added_cost <= 0 or rng.float() < (-F64(added_cost) / temperature).exp()
+// Draws how much worse the next move may make things, which lets a search leave a dead end.
+pub fn allowance(edit rng: random.Rng, temperature: F64) -> Int {
+  (-temperature * (1.0 - rng.float()).ln()).to_int()
+    else panic("the logarithm is of at least 2^-53")
 }

@@ -24,10 +24,15 @@ pub data Atlas {
 // Services that have to share a page, and don't fit on one with their calls.
 pub data TooCrowded { names: List<Text> }
 
-// In loads for each four squares of the grid. A page within the budget has a little over half of
-// its squares filled, and one over the limit has little chance of being drawn.
-const budget_per_four_squares = 9
-const limit_per_four_squares = 16
+// The load that a page can take and still be easy to read. It fills a little over half of an
+// ordinary grid. A larger one is left emptier, since its wires are longer and need more room.
+fn budget(square_count: Int) -> Int {
+  ordinary = min(square_count, 64)
+  (9 * ordinary + 5 * (square_count - ordinary)) / 4
+}
+
+// A page with this load for each square has little chance of being drawn.
+const hopeless_load = 4
 
 pub fn Atlas.spot(self, figure: Size) -> Spot {
   Spot { page: @draft.plan.figures[figure].page, square: @squares[figure] }
@@ -61,8 +66,7 @@ pub fn Atlas.main_services(self, page: Size) -> List<Text> {
 type Cutting { network: Network, grid: Grid, units: Units, crossings: List<Crossing> }
 
 fn Cutting.workload(self) -> Workload {
-  budget = @grid.square_count() * budget_per_four_squares / 4
-  Workload.new(@units, @network.calls, @crossings, budget)
+  Workload.new(@units, @network.calls, @crossings, budget(@grid.square_count()))
 }
 
 fn Cutting.too_crowded(self, unit: Size) -> TooCrowded {
@@ -76,7 +80,7 @@ fn Cutting.too_crowded(self, unit: Size) -> TooCrowded {
 
 // Doing this before the pages are cut lets the cuts make use of the new references.
 fn Cutting.relieve_hopeless_units(edit self) {
-  limit = @grid.square_count() * limit_per_four_squares / 4
+  limit = @grid.square_count() * hopeless_load
   for unit, load in Tally.new(@workload()).loads {
     if load > limit {
       _ = crossing.relieve(edit @crossings, @network.calls, @units.unit_of, unit)

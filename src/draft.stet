@@ -24,6 +24,7 @@ pub data Label { name_lines: List<Text>, caption: Text?, is_inline: Bool = false
 pub data Layout { figures: List<Size>, squares: List<Square>, wiring: Wiring }
 
 const layout_attempts = 4
+const large_page = 100  // With more figures than this, the first layout that works is kept.
 const smallest_home = Point { x: 12, y: 6 }  // so that a reference looks small beside it
 
 // The figure that this one sends the reader to: a tab's partner, or the home of its service.
@@ -117,6 +118,7 @@ pub fn Draft.lay_out(self, page: Size) -> Layout? {
     shapes = List.filled_by(figures.size, at => @shape(figures[at], squares[at]))
     wiring = routing.route(@grid.area, shapes, arrows) else continue
     layouts.push(Layout { figures, squares, wiring })
+    if figures.size > large_page { break }
   }
 
   layouts.min_by(layout => layout.wiring.tangle)

@@ -104,7 +104,7 @@ fn anneal(edit tally: Tally, work: Workload, edit rng: random.Rng) {
     for member in cluster { tally.move(work, member, to) }
     added_cost = tally.cost + price * tally.overload - before
     temperature = annealing.temperature(9.0, 1.0, move, move_count)
-    if not annealing.accepts(edit rng, added_cost, temperature) {
+    if added_cost > annealing.allowance(edit rng, temperature) {
       for member in cluster { tally.move(work, member, from) }
     }
   }

@@ -12,7 +12,8 @@ const uphill_cost = 4  // Callers look best above their callees.
 const crossing_cost = 40
 const crowding_cost = 3  // for each figure in one of the eight squares around
 const tab_pull = 200     // for each square between a tab and its edge
-const moves_per_figure = 1500
+const likely_clutter_saved = 2 * crossing_cost
+const moves_per_figure = 2500
 
 type Scene {
   squares: List<Square>,  // in reading order
@@ -37,23 +38,17 @@ fn do_cross(a: Point, b: Point, c: Point, d: Point) -> Bool {
 }
 
 fn Scene.arrow_cost(self, arrow: Arrow, slots: [Size]) -> Int {
-  from = @centers[slots[arrow.from]]
-  to = @centers[slots[arrow.to]]
-  are_adjacent = (slots[arrow.from] - slots[arrow.to]).abs() == 1 and from.y == to.y
-    or (slots[arrow.from] - slots[arrow.to]).abs() == @grid.columns
-  crossings = @arrows.count(other => {
-    do_cross(from, to, @centers[slots[other.from]], @centers[slots[other.to]])
-  })
-
-  from.distance(to)
+  (from, to) = (@squares[slots[arrow.from]], @squares[slots[arrow.to]])
+  are_adjacent = (from.column - to.column).abs() + (from.row - to.row).abs() == 1
+  @centers[slots[arrow.from]].distance(@centers[slots[arrow.to]])
     + Int(not are_adjacent) * bend_cost
-    + Int(to.y < from.y) * uphill_cost
-    + crossings * crossing_cost
+    + Int(to.row < from.row) * uphill_cost
 }
 
-// The part of the whole cost that changes when this figure moves.
-fn Scene.cost_of(self, figure: Size, slots: [Size]) -> Int {
-  if figure >= @facings.size { return 0 }  // It's an empty square.
+// What it costs that a figure is this far from its neighbors and from where it belongs. A figure
+// past the last one is an empty square.
+fn Scene.stretch(self, figure: Size, slots: [Size]) -> Int {
+  if figure >= @facings.size { return 0 }
 
   here = @squares[slots[figure]]
   pull = match @facings[figure] {
@@ -64,11 +59,41 @@ fn Scene.cost_of(self, figure: Size, slots: [Size]) -> Int {
     some(:bottom) => tab_pull * (@grid.rows - 1 - here.row)
   }
 
+  pull + @arrows_of[figure].sum(arrow => @arrow_cost(arrow, slots))
+}
+
+// What it costs that a figure and its arrows are in the way of others. This looks at the whole
+// page.
+fn Scene.clutter(self, figure: Size, slots: [Size]) -> Int {
+  if figure >= @facings.size { return 0 }
+
+  here = @squares[slots[figure]]
   near = slots[..@facings.size].count(slot => {
     (@squares[slot].column - here.column).abs() <= 1 and (@squares[slot].row - here.row).abs() <= 1
   })
 
-  pull + crowding_cost * near + @arrows_of[figure].sum(arrow => @arrow_cost(arrow, slots))
+  crossings = @arrows_of[figure].sum(arrow => {
+    (from, to) = (@centers[slots[arrow.from]], @centers[slots[arrow.to]])
+    @arrows.count(
+      other => do_cross(from, to, @centers[slots[other.from]], @centers[slots[other.to]])
+    )
+  })
+
+  crowding_cost * near + crossing_cost * crossings
+}
+
+// Whether swapping two figures adds no more than `allowance` to the cost. Clutter is slow to count,
+// so a swap that stretches too far is refused without it.
+fn Scene.is_worth_swapping(self, edit slots: [Size], a: Size, b: Size, allowance: Int) -> Bool {
+  claim slots == old slots
+
+  var added = -@stretch(a, slots) - @stretch(b, slots)
+  slots.swap(a, b)
+  added += @stretch(a, slots) + @stretch(b, slots)
+  is_promising = added <= allowance + likely_clutter_saved
+  if is_promising { added += @clutter(a, slots) + @clutter(b, slots) }
+  slots.swap(a, b)
+  is_promising and added - @clutter(a, slots) - @clutter(b, slots) <= allowance
 }
 
 spec fn are_distinct(slots: [Size]) -> Bool {
@@ -88,11 +113,8 @@ fn Scene.anneal(self, seed: Int) -> List<Size> {
 
     a = rng.below(@facings.size)
     b = rng.below(slots.size)
-    before = @cost_of(a, slots) + @cost_of(b, slots)
-    slots.swap(a, b)
-    added_cost = @cost_of(a, slots) + @cost_of(b, slots) - before
-    temperature = annealing.temperature(150.0, 4.0, move, move_count)
-    if not annealing.accepts(edit rng, added_cost, temperature) { slots.swap(a, b) }
+    allowance = annealing.allowance(edit rng, annealing.temperature(100.0, 4.0, move, move_count))
+    if @is_worth_swapping(edit slots, a, b, allowance) { slots.swap(a, b) }
   }
 
   slots

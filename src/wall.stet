@@ -10,6 +10,7 @@ pub data Wall { page_count: Size, columns: Size }
 // Two pages, and how many calls run between them by tabs.
 pub data Tie { a: Size, b: Size, count: Int }
 
+const attempts = 4
 const moves_per_page = 2000
 
 // The wall is about as many pages wide as high. But the overview needs a grid square for each page,
@@ -43,15 +44,14 @@ fn Wall.strain(self, ties: [Tie], places: [Size]) -> Int {
   ties.sum(tie => tie.count * @position(places[tie.a]).distance(@position(places[tie.b])))
 }
 
-// Returns the place on the wall, and so the new number, for each page.
-pub fn Wall.arrange(self, all_ties: [Tie]) -> List<Size> {
+fn Wall.anneal(self, all_ties: [Tie], seed: Int) -> List<Size> {
   var ties_of = List.filled(@page_count, List<Tie>())
   for tie in all_ties {
     ties_of[tie.a].push(tie)
     ties_of[tie.b].push(tie)
   }
 
-  var places: List<Size> = List.filled_by(@page_count, page => page), rng = random.new(0)
+  var places: List<Size> = List.filled_by(@page_count, page => page), rng = random.new(seed)
   if all_ties.is_empty() { return places }
 
   hot = F64(all_ties.sum(tie => tie.count) * @columns) / F64(@page_count)
@@ -63,8 +63,15 @@ pub fn Wall.arrange(self, all_ties: [Tie]) -> List<Size> {
     places.swap(a, b)
     added_cost = @strain(ties_of[a], places) + @strain(ties_of[b], places) - before
     temperature = annealing.temperature(hot + 1.0, 0.1, move, move_count)
-    if not annealing.accepts(edit rng, added_cost, temperature) { places.swap(a, b) }
+    if added_cost > annealing.allowance(edit rng, temperature) { places.swap(a, b) }
   }
 
   places
+}
+
+// Returns the place on the wall, and so the new number, for each page. One run can end with the
+// wall folded over on itself, so this takes the best of several.
+pub fn Wall.arrange(self, all_ties: [Tie]) -> List<Size> {
+  results = List.filled_by(attempts, seed => @anneal(all_ties, seed))
+  results.min_by(places => @strain(all_ties, places)) else panic("there's at least one attempt")
 }
