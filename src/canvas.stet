@@ -29,6 +29,7 @@ pub table Ink     | fill: Str | stroke: Str | pen: Int | is_dashed: Bool = false
   small_tab       | "#f5dcae" | "none"      | 0
   small_wire      | "none"    | "#c9d0da"   | 4
   tie             | "none"    | "#c46a00"   | 8
+  far_tie         | "none"    | "#e9b878"   | 7
   badge           | "#1d3557" | "#ffffff"   | 10
   backing         | "#ffffff" | "none"      | 0
   rule            | "none"    | "#1d3557"   | 10

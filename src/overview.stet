@@ -112,7 +112,8 @@ fn exit_point(area: Rect, from: Point, to: Point) -> Point {
   }
 }
 
-// A line between distant pages is bowed, so that it doesn't seem to stop at those in between.
+// A line between distant pages is pale and bowed, so that it doesn't seem to stop at those in
+// between.
 fn draw_tie(edit canvas: Canvas, atlas: Atlas, view: View, tie: Tie) {
   (near, far) = if view.shows(tie.a) { (tie.a, tie.b) } else { (tie.b, tie.a) }
   if not view.shows(near) { return }
@@ -120,9 +121,10 @@ fn draw_tie(edit canvas: Canvas, atlas: Atlas, view: View, tie: Tie) {
   from = picture(atlas, near, view.tile(near)).center()
   to = picture(atlas, far, view.tile(far)).center()
   (here, there) = (view.wall.position(near), view.wall.position(far))
+  are_neighbors = (here.x - there.x).abs() <= 1 and (here.y - there.y).abs() <= 1
   onward: Segment = if not view.shows(far) {
     :line(exit_point(view.area, from, to))
-  } else if (here.x - there.x).abs() <= 1 and (here.y - there.y).abs() <= 1 {
+  } else if are_neighbors {
     :line(to)
   } else {
     control = Point {
@@ -133,7 +135,8 @@ fn draw_tie(edit canvas: Canvas, atlas: Atlas, view: View, tie: Tie) {
     :curve(view.area.nearest(control), to)
   }
 
-  canvas.draw([:move(from), onward], :tie, boldness: min(tie.count, boldest_tie))
+  ink: Ink = if are_neighbors { :tie } else { :far_tie }
+  canvas.draw([:move(from), onward], ink, boldness: min(tie.count, boldest_tie))
 }
 
 fn draw_words(edit canvas: Canvas, atlas: Atlas, page: Size, tile: Rect) {
