@@ -39,6 +39,15 @@ pub fn Atlas.spot(self, figure: Size) -> Spot {
 }
 
 pub fn Atlas.label(self, figure: Size) -> Label {
+  // A tab names its partner's page and square, and a reference names those of its service's home.
+  claim if @draft.plan.figures[figure].role is :tab(tab) {
+    result.caption == :partner(tab.number, @spot(tab.partner))
+  }
+
+  claim if @draft.plan.figures[figure].role is :reference(service) {
+    result.caption == :home(@spot(service))
+  }
+
   @draft.label(figure, @squares[@draft.destination(figure)])
 }
 
@@ -88,8 +97,24 @@ fn Cutting.relieve_hopeless_units(edit self) {
   }
 }
 
+spec fn Cutting.respects_groups(self) -> Bool {
+  @units.unit_of.size == @network.names.size
+    and units.keeps_together(@network.groups, @units.unit_of)
+}
+
+// The plan is sound, and the homes of each group's services are on one page.
+spec fn is_faithful(draft: Draft, network: Network) -> Bool {
+  plan.is_sound(draft.plan, network.names.size, network.calls) and every group in network.groups {
+    every service in group {
+      draft.plan.figures[service].page == draft.plan.figures[group[0]].page
+    }
+  }
+}
+
 // Numbers the pages, each of which is given as its units.
 fn Cutting.draft(self, pages: [List<Size>]) -> Draft {
+  claim if @respects_groups() { is_faithful(result, @network) }
+
   var page_of = List.filled(@units.count, Size(0))
   for page, units in pages {
     for unit in units { page_of[unit] = page }
@@ -137,6 +162,8 @@ fn gather_squares(layouts: [Layout], figure_count: Size) -> List<Square> {
 
 pub fn build(network: Network, sheet: Sheet, repeat_from: Int) -> Atlas {
   require not network.names.is_empty()
+  claim if succeeds { is_faithful(result.draft, network) }
+  claim if succeeds { result.sheet == sheet }
 
   var cutting = Cutting {
     network,
@@ -150,6 +177,8 @@ pub fn build(network: Network, sheet: Sheet, repeat_from: Int) -> Atlas {
 
   // Each round that fails splits a page or relieves a unit, and neither can go on forever.
   loop {
+    invariant cutting.network == network and cutting.respects_groups()
+
     draft = cutting.draft(pages)
     attempts = parallel.filled_by(pages.size, page => draft.lay_out(page))
     layouts = attempts.filter_map(attempt => attempt)

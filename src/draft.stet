@@ -17,8 +17,21 @@ pub data Spot { page: Size, square: Square }
 
 pub fn Spot.name(self) -> Text { "p{@page + 1} {@square.name()}" }
 
+pub type Caption =
+  | repeats(Int)  // how many references there are to a home
+  | home(Spot)
+  | partner(number: Int, spot: Spot)
+
+pub fn Caption.text(self) -> Text {
+  match self {
+    :repeats(count) => count.with_noun("repeat", "repeats")
+    :home(spot) => spot.name()
+    :partner(number, spot) => "#{number} {spot.name()}"
+  }
+}
+
 // The words in a figure. An inline caption follows the name, and any other has a line below it.
-pub data Label { name_lines: List<Text>, caption: Text?, is_inline: Bool = false }
+pub data Label { name_lines: List<Text>, caption: Caption?, is_inline: Bool = false }
 
 // The squares are those of `figures`, which are positions in the plan.
 pub data Layout { figures: List<Size>, squares: List<Square>, wiring: Wiring }
@@ -35,8 +48,17 @@ pub fn Draft.destination(self, figure: Size) -> Size {
   }
 }
 
+spec fn Draft.points_toward(self, side: Side, page: Size, other: Size) -> Bool {
+  page == other or geometry.progress(@wall.position(page), @wall.position(other), side) > 0
+}
+
 // The way that a tab points, or none for any other figure.
 pub fn Draft.facing(self, figure: Size) -> Side? {
+  claim if @plan.figures[figure].role is :tab(tab) {
+    result is some(side)
+      and @points_toward(side, @plan.figures[figure].page, @plan.figures[tab.partner].page)
+  }
+
   :tab(tab) = @plan.figures[figure].role else return none
   here = @wall.position(@plan.figures[figure].page)
   geometry.side_toward(here, @wall.position(@plan.figures[tab.partner].page))
@@ -52,8 +74,8 @@ pub fn Draft.references_to(self, service: Size) -> List<Size> {
   found.sorted_by(at => @plan.figures[at].page)
 }
 
-fn Draft.address(self, figure: Size, square: Square) -> Text {
-  Spot { page: @plan.figures[@destination(figure)].page, square }.name()
+fn Draft.address(self, figure: Size, square: Square) -> Spot {
+  Spot { page: @plan.figures[@destination(figure)].page, square }
 }
 
 // No square has a longer name than the last one.
@@ -66,23 +88,20 @@ pub fn Draft.label(self, figure: Size, square: Square) -> Label {
   match @plan.figures[figure].role {
     :home(service) => {
       count = @references_to(service).size
-      Label {
-        name_lines,
-        caption: if count > 0 { count.with_noun("repeat", "repeats") } else { none },
-      }
+      Label { name_lines, caption: if count > 0 { :repeats(count) } else { none } }
     }
     :reference(_) => {
-      one_line = "{name} {@address(figure, @last_square())}"
+      one_line = "{name} {@address(figure, @last_square()).name()}"
       is_inline = lettering.width(one_line) <= @grid.name_width
-      Label { name_lines, caption: @address(figure, square), is_inline }
+      Label { name_lines, caption: :home(@address(figure, square)), is_inline }
     }
-    :tab(tab) => Label { name_lines, caption: "#{tab.number} {@address(figure, square)}" }
+    :tab(tab) => Label { name_lines, caption: :partner(tab.number, @address(figure, square)) }
   }
 }
 
 fn Label.box_size(self) -> Point {
   name_width = lettering.widest(@name_lines)
-  caption = @caption else return box_size(name_width, @name_lines.size)
+  caption = @caption?.text() else return box_size(name_width, @name_lines.size)
   if @is_inline { return box_size(name_width + 1 + caption.size, 1) }
   box_size(max(name_width, caption.size), @name_lines.size + 1)
 }

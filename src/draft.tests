@@ -16,10 +16,10 @@ const c2 = Square { column: 2, row: 1 }
 
 test "each kind of figure has its caption" {
   draft = two_pages()
-  expect draft.label(0, c2) == Label { name_lines: ["web"], caption: none }
-  expect draft.label(3, c2) == Label { name_lines: ["log"], caption: "1 repeat" }
-  expect draft.label(5, c2) == Label { name_lines: ["web"], caption: "#1 p1 C2" }
-  expect draft.label(6, c2) == Label { name_lines: ["log"], caption: "p2 C2", is_inline: true }
+  labels = [0, 3, 5, 6].map(figure => draft.label(figure, c2))
+  expect labels.map(label => label.name_lines) == [["web"], ["log"], ["web"], ["log"]]
+  expect labels.map(label => label.caption?.text()) == [none, "1 repeat", "#1 p1 C2", "p2 C2"]
+  expect labels.map(label => label.is_inline) == [false, false, false, true]
 }
 
 test "a page is laid out with its own figures, and its tab faces the other page" {

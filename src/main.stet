@@ -61,6 +61,8 @@ fn make_atlas(services: Network, options: Options) -> Atlas {
 // Sheets that are left from an earlier, longer atlas are removed, or they'd be printed with this
 // one.
 fn save(folder: Path, files: [book.File]) {
+  claim before io.remove(_, _) { last is_stale returned true }
+
   io.make_folders(folder)
   for file in files { io.save("{folder}/{file.name}", file.contents) }
 

@@ -100,7 +100,7 @@ fn write_label(
   caption_style: Style,
 ) {
   center = body.center()
-  if label.is_inline and label.caption is some(caption) {
+  if label.is_inline and label.caption?.text() is some(caption) {
     half = (lettering.widest(label.name_lines) + 1 + caption.size) * ticks_per_step / 2
     y = center.y - line_ticks / 2
     canvas.write(label.name_lines[0], Point { x: center.x - half, y }, name_style)
@@ -114,7 +114,7 @@ fn write_label(
     top.y += line_ticks
   }
 
-  if label.caption is some(caption) { canvas.write(caption, top, caption_style, :middle) }
+  if label.caption?.text() is some(caption) { canvas.write(caption, top, caption_style, :middle) }
 }
 
 fn draw_figure(edit canvas: Canvas, atlas: Atlas, figure: Size) {

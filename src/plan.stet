@@ -33,11 +33,11 @@ pub fn Figure.service(self) -> Size {
   }
 }
 
-// Service n's home is figure n, on the page that it was given, and no other figure is a home.
-pub spec fn has_one_home_each(figures: [Figure], homes: [Size]) -> Bool {
-  figures.size >= homes.size and every at, figure in figures {
-    if at < homes.size {
-      figure.role is :home(service) and service == at and figure.page == homes[at]
+// Service n's home is figure n, and no other figure is a home.
+spec fn has_one_home_each(figures: [Figure], service_count: Int) -> Bool {
+  figures.size >= service_count and every at, figure in figures {
+    if at < service_count {
+      figure.role is :home(service) and service == at
     } else {
       figure.role is not :home(_)
     }
@@ -45,7 +45,7 @@ pub spec fn has_one_home_each(figures: [Figure], homes: [Size]) -> Bool {
 }
 
 // Each tab has a partner on another page, which has its number and has it as a partner in turn.
-pub spec fn are_tabs_paired(figures: [Figure]) -> Bool {
+spec fn are_tabs_paired(figures: [Figure]) -> Bool {
   every at, figure in figures {
     if figure.role is :tab(tab) {
       tab.partner < figures.size
@@ -57,7 +57,7 @@ pub spec fn are_tabs_paired(figures: [Figure]) -> Bool {
   }
 }
 
-pub spec fn are_tab_numbers_unique(figures: [Figure]) -> Bool {
+spec fn are_tab_numbers_unique(figures: [Figure]) -> Bool {
   every a in 0..figures.size {
     every b in 0..figures.size {
       if figures[a].role is :tab(one)
@@ -81,7 +81,7 @@ spec fn shows(figures: [Figure], arrow: Arrow, call: Call) -> Bool {
 
 // A whole arrow touches no tab. A cut one leads from the caller's home to a tab, and from that
 // tab's partner to the callee's home.
-pub spec fn can_follow(figures: [Figure], drawing: Drawing, call: Call) -> Bool {
+spec fn can_follow(figures: [Figure], drawing: Drawing, call: Call) -> Bool {
   match drawing {
     :whole(arrow) => shows(figures, arrow, call)
       and figures[arrow.from].role is not :tab(_)
@@ -93,6 +93,14 @@ pub spec fn can_follow(figures: [Figure], drawing: Drawing, call: Call) -> Bool 
       and figures[leaving.to].role is :tab(tab)
       and tab.partner == arriving.from
   }
+}
+
+pub spec fn is_sound(plan: Plan, service_count: Int, calls: [Call]) -> Bool {
+  has_one_home_each(plan.figures, service_count)
+    and are_tabs_paired(plan.figures)
+    and are_tab_numbers_unique(plan.figures)
+    and plan.drawings.size == calls.size
+    and every at, call in calls { can_follow(plan.figures, plan.drawings[at], call) }
 }
 
 // A page has one reference to a service, however many arrows it has.
@@ -115,15 +123,14 @@ fn add_tabs(edit figures: List<Figure>, call: Call, number: Int) -> Drawing {
 
 // `homes` has each service's page. Tabs are numbered from 1, in the order of the calls.
 pub fn Plan.new(homes: [Size], calls: [Call], crossings: [Crossing]) -> Plan {
-  claim has_one_home_each(result.figures, homes)
-  claim are_tabs_paired(result.figures), are_tab_numbers_unique(result.figures)
-  claim result.drawings.size == calls.size
-  claim every at, call in calls { can_follow(result.figures, result.drawings[at], call) }
+  claim is_sound(result, homes.size, calls)
+  claim every service, page in homes { result.figures[service].page == page }
 
   var figures = List.filled_by(homes.size, at => Figure { page: homes[at], role: :home(at) })
   var drawings = List<Drawing>(), cut_count = 0
   for at, call in calls {
-    invariant has_one_home_each(figures, homes)
+    invariant has_one_home_each(figures, homes.size)
+    invariant every service, page in homes { figures[service].page == page }
     invariant are_tabs_paired(figures), are_tab_numbers_unique(figures)
     invariant every figure in figures {
       if figure.role is :tab(tab) { tab.number <= cut_count }
