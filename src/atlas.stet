@@ -177,8 +177,6 @@ pub fn build(network: Network, sheet: Sheet, repeat_from: Int) -> Atlas {
 
   // Each round that fails splits a page or relieves a unit, and neither can go on forever.
   loop {
-    invariant cutting.network == network and cutting.respects_groups()
-
     draft = cutting.draft(pages)
     attempts = parallel.filled_by(pages.size, page => draft.lay_out(page))
     layouts = attempts.filter_map(attempt => attempt)

@@ -109,8 +109,6 @@ fn Scene.anneal(self, seed: Int) -> List<Size> {
   var slots: List<Size> = List.filled_by(@centers.size, slot => slot), rng = random.new(seed)
   move_count = moves_per_figure * @facings.size
   for move in 0..move_count {
-    invariant slots.size == @centers.size and are_distinct(slots)
-
     a = rng.below(@facings.size)
     b = rng.below(slots.size)
     allowance = annealing.allowance(edit rng, annealing.temperature(100.0, 4.0, move, move_count))

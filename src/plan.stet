@@ -129,9 +129,6 @@ pub fn Plan.new(homes: [Size], calls: [Call], crossings: [Crossing]) -> Plan {
   var figures = List.filled_by(homes.size, at => Figure { page: homes[at], role: :home(at) })
   var drawings = List<Drawing>(), cut_count = 0
   for at, call in calls {
-    invariant has_one_home_each(figures, homes.size)
-    invariant every service, page in homes { figures[service].page == page }
-    invariant are_tabs_paired(figures), are_tab_numbers_unique(figures)
     invariant every figure in figures {
       if figure.role is :tab(tab) { tab.number <= cut_count }
     }

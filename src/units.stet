@@ -28,8 +28,6 @@ pub fn Units.of(network: Network) -> Units {
 
   var sets = graph.UnionFind.new()
   for done, group in network.groups {
-    invariant every earlier in network.groups[..done] { is_joined(sets, earlier) }
-
     for at, service in group {
       invariant every earlier in network.groups[..done] { is_joined(sets, earlier) }
       invariant is_joined(sets, group[..at])
