@@ -92,6 +92,10 @@ fn Cutting.relieve_hopeless_units(edit self) {
   limit = @grid.square_count() * hopeless_load
   for unit, load in Tally.new(@workload()).loads {
     if load > limit {
+      if @units.unit_of.count(each => each == unit) > @grid.square_count() {
+        fail @too_crowded(unit)
+      }
+
       _ = crossing.relieve(edit @crossings, @network.calls, @units.unit_of, unit)
     }
   }
@@ -151,13 +155,15 @@ fn Cutting.loosen(edit self, page: [Size]) -> List<List<Size>> {
   [first, second]
 }
 
-fn gather_squares(layouts: [Layout], figure_count: Size) -> List<Square> {
-  var squares = Map<Size, Square>()
+fn finished(sheet: Sheet, draft: Draft, layouts: [Layout]) -> Atlas {
+  var square_of = Map<Size, Square>()
   for layout in layouts {
-    for at, figure in layout.figures { squares[figure] = layout.squares[at] }
+    for at, figure in layout.figures { square_of[figure] = layout.squares[at] }
   }
 
-  List.filled_by(figure_count, figure => squares[figure])
+  squares = List.filled_by(draft.plan.figures.size, figure => square_of[figure])
+  edition = crc.crc32(0, "{sheet}{draft.network}{draft.plan}{squares}").hex(8)
+  Atlas { sheet, draft, layouts, squares, edition }
 }
 
 pub fn build(network: Network, sheet: Sheet, repeat_from: Int) -> Atlas {
@@ -178,17 +184,21 @@ pub fn build(network: Network, sheet: Sheet, repeat_from: Int) -> Atlas {
   // Each round that fails splits a page or relieves a unit, and neither can go on forever.
   loop {
     draft = cutting.draft(pages)
-    attempts = parallel.filled_by(pages.size, page => draft.lay_out(page))
-    layouts = attempts.filter_map(attempt => attempt)
-    if layouts.size == pages.size {
-      squares = gather_squares(layouts, draft.plan.figures.size)
-      edition = crc.crc32(0, "{sheet}{network}{draft.plan}{squares}").hex(8)
-      return Atlas { sheet, draft, layouts, squares, edition }
+    var failed = draft.overfull_pages()
+    if failed.is_empty() {
+      attempts = parallel.filled_by(pages.size, page => draft.lay_out(page))
+      for page, attempt in attempts {
+        if attempt is none { failed.add(page) }
+      }
+
+      if failed.is_empty() {
+        return finished(sheet, draft, attempts.filter_map(layout => layout))
+      }
     }
 
     var failed_units = Set<Size>()
     for service, unit in cutting.units.unit_of {
-      if attempts[draft.plan.figures[service].page] is none { failed_units.add(unit) }
+      if failed.has(draft.plan.figures[service].page) { failed_units.add(unit) }
     }
 
     pages =

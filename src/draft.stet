@@ -116,7 +116,14 @@ pub fn Draft.shape(self, figure: Size, square: Square) -> Shape {
   Shape { body: @grid.box_in(square, size), tip: @facing(figure) }
 }
 
-// Returns the least tangled of several layouts, or none if the page is too full to draw.
+// The pages with more figures than squares. This is much quicker to find than a layout.
+pub fn Draft.overfull_pages(self) -> Set<Size> {
+  var counts = Map<Size, Int>()
+  for figure in @plan.figures { counts.increment(figure.page) }
+  Set.of(counts.keys().filter(page => counts[page] > @grid.square_count()))
+}
+
+// Returns the least tangled of several layouts, or none if the wires don't fit.
 pub fn Draft.lay_out(self, page: Size) -> Layout? {
   var positions = Map<Size, Size>()
   for at, figure in @plan.figures {
@@ -124,8 +131,6 @@ pub fn Draft.lay_out(self, page: Size) -> Layout? {
   }
 
   figures = positions.keys()
-  if figures.size > @grid.square_count() { return none }
-
   arrows = @plan.arrows().filter_map(arrow => {
     Arrow { from: try positions.get(arrow.from), to: positions[arrow.to] }
   })

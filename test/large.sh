@@ -1,0 +1,37 @@
+#!/bin/sh
+# Runs 900 services through the built program, and counts what's on the sheets.
+set -eu
+
+awk 'BEGIN {
+  for (i = 0; i < 900; i++) {
+    print "services: service-" i
+    team = i - i % 12
+    print "service-" i " -> service-" team + (i * 5 + 1) % 12 ", service-" team + (i * 7 + 3) % 12
+    if (i % 3 == 0) print "service-" i " -> service-" i % 5
+    if (i % 4 == 0) print "service-" i " -> service-" (i * 37 + 11) % 900
+  }
+}' > in
+
+count() { kind=$1; shift; cat "$@" | grep -c "class=\"$kind\""; }
+
+"$PROGRAM" in -o first > summary
+cut_calls=$(sed 's/.*with \([0-9]*\) of.*/\1/' summary)
+test "$(count home first/page-*.svg)" = 900
+test "$(count tab first/page-*.svg)" = $((2 * cut_calls))
+test "$(count leader first/index-*.svg)" = 900
+test "$(count badge first/overview-*.svg)" = "$(ls first/page-*.svg | wc -l | tr -d ' ')"
+
+# Cutting between the 75 teams would cut about 225 calls.
+test "$cut_calls" -le 250
+
+# The same input gives the same atlas.
+"$PROGRAM" in -o second > /dev/null
+diff -r first second
+
+# A group that can't fit is refused, and nothing is saved.
+awk 'BEGIN { for (i = 1; i < 200; i++) print "together: service-0, service-" i }' >> in
+code=0
+"$PROGRAM" in -o third 2> err || code=$?
+test "$code" = 1
+grep -q 'the 200 services that stay together' err
+test ! -e third
