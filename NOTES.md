@@ -5,7 +5,8 @@
   reference that names the service's home page and square, and it has no tabs. The index lists every
   reference. `--repeat-from` sets how many callers make a service "heavily used".
 - **What if one service has more tabs than a page can hold,** as a gateway that calls a hundred
-  others does? We repeat it too, on the pages of the services at the other end.
+  others does? We repeat it too, on the pages of the services at the other end. The same goes for
+  the busiest members of a group that leaves no room for its tabs.
 - **What does a tab point toward?** We take the pages to be hung on a wall in rows, as the overview
   shows them. A tab points up, down, left or right, toward its partner's page on that wall.
 
@@ -19,3 +20,18 @@
    I didn't list.
 6. Nothing is printed over a name, and no name is cut short or runs off the paper.
 7. The index and the references send me to the square where the service really is.
+
+## Other rules
+- Names are case-sensitive. Runs of spaces count as one, and so do two spellings of the same accent.
+- A name can't have a comma, `->` or a control character, or start with `#` or one of the keywords.
+- Listing a service twice is a mistake. Listing a call twice isn't, and it's drawn once.
+- A service may call itself, which is drawn as a loop and doesn't count toward `--repeat-from`.
+- `together:` lines that share a service make one group.
+- A long name is wrapped, and the longest sets the size of the grid squares on every page.
+- A title that's too long for the heading ends in "…". With no title, it's "Service atlas".
+- A tab sits at the edge that it points to, unless the page is much tidier with it further in.
+- A page is named after the three services with the most arrows on it, as far as they fit.
+- The index ignores case and accents, and puts `node-2` before `node-10`.
+- The overview and the index take as many sheets as they need.
+- The same input and options always give the same atlas. A small change may rearrange all of it.
+- If the input is refused, the folder is left as it was.
