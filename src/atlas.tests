@@ -44,3 +44,11 @@ test "more calls than all the pages have squares for are refused" {
   all = samples.numbered("a-service-with-a-long-name-", 12)
   expect built("services: {all}\n{all} -> {all}", text_size: 18) fails TooCrowded { .. }
 }
+
+test "a group that's crowded out by its tabs has members repeated until it fits" {
+  members = List.filled_by(16, at => "service-{3 * at}").join(", ")
+  atlas = built(samples.teams(6) + "together: {members}", text_size: 11)
+  repeated =
+    List.filled_by(16, at => 1 + 3 * at).count(member => atlas.draft.references_to(member).size > 0)
+  expect 1 < repeated < 16 and atlas.tab_count() > 0
+}

@@ -160,7 +160,7 @@ test "so do services that all call each other" {
 test "so does a group that leaves no room for its tabs" {
   set_time_limit(120s)
   members = List.filled_by(16, at => "service-{3 * at}").join(", ")
-  check_book(samples.teams(6) + "together: {members}", :a4, false, 10, 8)
+  check_book(samples.teams(6) + "together: {members}", :a4, false, each(10, 11), 8)
 }
 
 const odd_names: List<Text> = [
