@@ -44,6 +44,10 @@ fn describe(crowded: TooCrowded) -> Text {
 }
 
 fn make_atlas(services: Network, options: Options) -> Atlas {
+  // The text size and the paper are those that were asked for.
+  claim if succeeds { result.sheet.text_size == options.text_size }
+  claim if succeeds { result.sheet.is_on(options.paper, options.portrait) }
+
   atlas.build(
     services,
     Sheet.new(options.paper, options.portrait, options.text_size),

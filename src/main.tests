@@ -1,5 +1,6 @@
 // These tests run the real main on a simulated machine.
 import server/scenarios { CommandResult, read_file, run_command, write_file }
+import ./reader { Printed }
 import ./samples
 
 fn with_tool(scene: fn()) {
@@ -35,6 +36,82 @@ test "the page for printing has every sheet, in order" with scenarios {
       and page.lines().filter_map(line => line.strip_prefix("<img src='./")?.cut('.').0)
         == ["overview-1", "page-1", "index-1"]
   })
+}
+
+const small_atlas: List<Text> = ["out/overview-1.svg", "out/page-1.svg", "out/index-1.svg"]
+
+fn saved(path: Str) -> Text { read_file(path) else panic("{path} wasn't saved") }
+
+fn smallest_text(sheet: Printed) -> Int? { sheet.words.map(words => words.size).min() }
+
+test "the smallest text on each sheet has the size that was asked for" with scenarios {
+  set_time_limit(120s)
+  with_tool(() => {
+    for points in 4..=24 {
+      expect run_command("in -o out --text-size {points}").exit_code == 0
+      for path in small_atlas {
+        expect smallest_text(reader.read(saved(path))) == 10 * points
+      }
+    }
+  })
+}
+
+// The sides are in tenths of a point, from the papers' standard sizes.
+table Format      | options: Str                 | width: Int | height: Int {
+  unstated        | ""                           | 8419       | 5953
+  upright         | "--portrait"                 | 5953       | 8419
+  a4              | "--paper a4"                 | 8419       | 5953
+  a3              | "--paper a3"                 | 11906      | 8419
+  upright_a2      | "--paper a2 --portrait"      | 11906      | 16838
+  letter          | "--paper letter"             | 7920       | 6120
+  upright_tabloid | "--paper tabloid --portrait" | 7920       | 12240
+}
+
+test "each sheet is printed unscaled on the chosen paper, at 8 points by default" with scenarios {
+  format = each(Format.all)
+  (width, height) = (F64(format.width) / 10.0, F64(format.height) / 10.0)
+  (across, down) = ("{width.to_fixed(1)}pt", "{height.to_fixed(1)}pt")
+  with_tool(() => {
+    expect run_command("in -o out {format.options}").exit_code == 0
+    expect saved("out/print.html").contains("size: {across} {down}; margin: 0")
+    for path in small_atlas {
+      sheet = reader.read(saved(path))
+      expect saved(path).contains(" width=\"{across}\" height=\"{down}\" ")
+      expect (sheet.paper.right, sheet.paper.bottom) == (format.width, format.height)
+      expect smallest_text(sheet) == 80
+    }
+  })
+}
+
+// Returns the names in the dashed boxes of an atlas in which `log` has this many callers, besides
+// itself. Its group and theirs are too large to share a page.
+fn repeated_names(callers: Size, options: Str) -> List<Text> {
+  (near, far) = (samples.numbered("a", 11), samples.numbered("b", 12))
+  input = """
+    services: log, {near}, {far}
+    together: log, {near}
+    together: {far}
+    log, {samples.numbered("b", callers)} -> log
+    """
+  expect run_command("- -o out --text-size 12 {options}", input).stdout.contains("on 2 pages")
+  ["out/page-1.svg", "out/page-2.svg"]
+    .flat_map(path => reader.read(saved(path)).figures())
+    .filter(figure => figure.kind == "reference")
+    .map(figure => figure.name)
+}
+
+test "a service is repeated from exactly the number of callers that was asked for" with scenarios {
+  set_time_limit(120s)
+  (options, callers) = each(("", 8), ("--repeat-from 2", 2), ("--repeat-from 5", 5))
+  with_tool(() => {
+    expect repeated_names(callers, options) == ["log"]
+    expect repeated_names(callers - 1, options).is_empty()
+  })
+}
+
+test "an option that's out of range is refused" with scenarios {
+  options = each("--repeat-from 0", "--text-size 7.5", "--paper a5")
+  with_tool(() => { expect run_command("in -o out {options}").exit_code == 2 })
 }
 
 test "text that's too large is refused, and not shrunk" with scenarios {

@@ -36,8 +36,15 @@ pub data Sheet {
   height: Int,        // in steps, inside the margins
 }
 
+// The sheet has that paper's two sides, and is taller than it's wide only if it's portrait.
+pub spec fn Sheet.is_on(self, paper: Paper, is_portrait: Bool) -> Bool {
+  min(@paper_width, @paper_height) == paper.short_side
+    and max(@paper_width, @paper_height) == paper.long_side
+    and (@paper_height > @paper_width) == is_portrait
+}
+
 pub fn Sheet.new(paper: Paper, is_portrait: Bool, text_size: TextSize) -> Sheet {
-  claim if succeeds { result.text_size == text_size }
+  claim if succeeds { result.text_size == text_size and result.is_on(paper, is_portrait) }
 
   paper_width = if is_portrait { paper.short_side } else { paper.long_side }
   paper_height = if is_portrait { paper.long_side } else { paper.short_side }
