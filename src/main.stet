@@ -76,6 +76,11 @@ fn save(folder: Path, files: [book.File]) {
 }
 
 fn is_stale(name: Str, files: [book.File]) -> Bool {
+  // Neither a file of the user's own nor a sheet that was just saved is stale.
+  claim if result {
+    book.is_sheet_name(name) and every file in files { file.name != name }
+  }
+
   book.is_sheet_name(name) and not files.any(file => file.name == name)
 }
 
@@ -103,6 +108,10 @@ fn report_error(exit_code: u8, message: Str) -> u8 {
 }
 
 fn main() -> u8 {
+  // No file is changed until there's a whole atlas, so a refusal leaves the folder as it was.
+  claim never uses files except [files.read, save]
+  claim before save(_, _) { make_atlas returned _ }
+
   options = cli.read<Options>("atlas") catch e { return cli.report(e) }
   run(options) catch failure {
     return match failure {

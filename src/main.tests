@@ -1,5 +1,5 @@
 // These tests run the real main on a simulated machine.
-import server/scenarios { CommandResult, read_file, run_command, write_file }
+import server/scenarios { CommandResult, main_host, read_file, run_command, write_file }
 import ./reader { Printed }
 import ./samples
 
@@ -140,6 +140,38 @@ test "input that's missing or wrong is refused" with scenarios {
     expect run_command("- -o out", input: "services: a\na -> b") == CommandResult {
       exit_code: 1,
       stderr: "atlas: line 2: \"b\" isn't on any `services:` line\n",
+    }
+  })
+}
+
+fn all_files() -> Map<Text, List<u8>> { main_host().edit_disk(disk => disk.files) }
+
+table Refusal   | arguments: Str           | exit_code: Int {
+  missing_file  | "absent"                 | 2
+  wrong_option  | "in --paper a5"          | 2
+  not_text      | "binary"                 | 1
+  no_services   | "empty"                  | 1
+  typo          | "typo"                   | 1
+  large_text    | "in --text-size 60"      | 1
+  crowded_group | "crowded --text-size 14" | 1
+}
+
+test "a refused run leaves an earlier atlas as it was" with scenarios {
+  set_time_limit(120s)
+  with_tool(() => {
+    group = samples.numbered("s", 30)
+    write_file("binary", [0xff])
+    write_file("empty", "")
+    write_file("typo", "services: web, db\nweb -> bd\n")
+    write_file("crowded", "services: {group}\ntogether: {group}\n")
+    write_file("large", samples.gateway(30))
+    expect run_command("large -o out --text-size 14").exit_code == 0
+
+    earlier = all_files()
+    expect earlier.has("out/page-2.svg")
+    for refusal in Refusal.all {
+      expect run_command("{refusal.arguments} -o out").exit_code == refusal.exit_code
+      expect all_files() == earlier
     }
   })
 }

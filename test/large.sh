@@ -35,3 +35,9 @@ code=0
 test "$code" = 1
 grep -q 'the 200 services that stay together' err
 test ! -e third
+
+# Nor is an earlier atlas touched.
+code=0
+"$PROGRAM" in -o first 2> err || code=$?
+test "$code" = 1
+diff -r first second
