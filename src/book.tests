@@ -1,7 +1,7 @@
 // Checks the rules in NOTES.md on the finished sheets.
 import random
 import ./network { Network }
-import ./reader { Figure, Printed, around }
+import ./reader { Area, Figure, Printed, Stroke, around }
 import ./samples
 import ./sheet { Paper, Sheet }
 
@@ -28,6 +28,50 @@ fn check_nothing_overlaps(page: Printed, figures: [Figure]) {
     expect figures[..at].all(other => {
       other.square != figure.square and not around(other.outline).touches(inside)
     })
+  }
+}
+
+// The places where two strokes' ink meets, each given as a piece of either.
+fn contacts(lower: Stroke, upper: Stroke) -> List<(Area, Area)> {
+  over = upper.ink()
+  lower.ink()
+    .flat_map(below => over.filter(above => above.touches(below)).map(above => (below, above)))
+}
+
+// Whether one of the strokes whitens the paper on both sides of a piece of wire, where it passes
+// over another.
+fn has_gap(between: [Stroke], below: Area, above: Area, width: Int) -> Bool {
+  between.any(stroke => {
+    stroke.pen is :white
+      and stroke.ink().any(band => band.covers(above.grown(width)) and band.crosses(below))
+  })
+}
+
+// Two wires that touch either join at a dot or pass at a gap, and nothing else rubs out a wire.
+fn check_wires_are_unmistakable(page: Printed) {
+  strokes = page.strokes.filter(stroke => stroke.kind.starts_with("wire"))
+  dots = page.dots()
+  for dot in dots {
+    expect strokes.count(stroke => stroke.is_wire() and stroke.has_dot(dot)) == 2
+  }
+
+  extents = strokes.map(stroke => around(stroke.points).grown(stroke.width))
+  for top, upper in strokes {
+    for bottom, lower in strokes[..top] {
+      if lower.pen is :white or not extents[top].touches(extents[bottom]) { continue }
+
+      for (below, above) in contacts(lower, upper) {
+        if upper.pen is :white {
+          center_line = above.grown(-upper.width / 2)
+          expect lower.is_wire() and above.crosses(below) and center_line.crosses(below)
+          expect strokes[top..].any(wire => wire.is_wire() and wire.points == upper.points)
+        } else if upper.is_wire() and lower.is_wire() {
+          has_dot = dots.any(dot => dot.touches(below) and dot.touches(above))
+          expect has_dot != above.crosses(below)
+          expect has_dot or has_gap(strokes[bottom..top], below, above, upper.width)
+        }
+      }
+    }
   }
 }
 
@@ -115,6 +159,7 @@ fn check_book(text: Str, paper: Paper, is_portrait: Bool, text_size: Int, repeat
     expect page.words[0].text == "Page {at + 1}"
     figures = page.figures()
     check_nothing_overlaps(page, figures)
+    check_wires_are_unmistakable(page)
     found.extend(figures.map(figure => Found {
       page: at + 1,
       address: "p{at + 1} {figure.square}",

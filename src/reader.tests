@@ -12,8 +12,22 @@ pub fn Area.touches(self, other: Area) -> Bool {
   @left <= other.right and other.left <= @right and @top <= other.bottom and other.top <= @bottom
 }
 
-pub fn Area.inside(self) -> Area {
-  Area { left: @left + 1, top: @top + 1, right: @right - 1, bottom: @bottom - 1 }
+pub fn Area.grown(self, by: Int) -> Area {
+  Area { left: @left - by, top: @top - by, right: @right + by, bottom: @bottom + by }
+}
+
+pub fn Area.inside(self) -> Area { @grown(-1) }
+
+// Whether the two make a plus sign, with each running right through the other.
+pub fn Area.crosses(self, other: Area) -> Bool {
+  runs_through(self, other) or runs_through(other, self)
+}
+
+fn runs_through(level: Area, upright: Area) -> Bool {
+  level.left < upright.left
+    and upright.right < level.right
+    and upright.top < level.top
+    and level.bottom < upright.bottom
 }
 
 pub fn Area.middle(self) -> (Int, Int) { ((@left + @right) / 2, (@top + @bottom) / 2) }
@@ -26,9 +40,12 @@ pub fn around(points: [(Int, Int)]) -> Area {
 
 pub data Words { kind: Text, text: Text, size: Int, area: Area }
 
-// A rounded corner is read as a sharp one.
-pub data Stroke { kind: Text, points: List<(Int, Int)> }
+pub type Shade = clear | white | pale | dark
 
+// A rounded corner is read as a sharp one.
+pub data Stroke { kind: Text, points: List<(Int, Int)>, fill: Shade, pen: Shade, width: Int }
+
+// The strokes are in the order that they're painted.
 pub data Printed { paper: Area, words: List<Words>, strokes: List<Stroke> }
 
 fn attribute(line: Str, name: Str) -> Text {
@@ -36,6 +53,13 @@ fn attribute(line: Str, name: Str) -> Text {
 }
 
 fn number(text: Str) -> Int { text.to_int() else panic("{text} isn't a number") }
+
+fn shade(color: Str) -> Shade {
+  if color == "none" { return :clear }
+  if color == "#ffffff" { return :white }
+  brightness = [1, 3, 5].sum(at => color[at..at + 2].parse_digits(16) else panic("not a color"))
+  if brightness < 3 * 128 { :dark } else { :pale }
+}
 
 fn read_words(line: Str) -> Words {
   escaped = (line.cut('>').1 else panic("an unfinished tag")).cut('<').0
@@ -70,7 +94,13 @@ fn read_stroke(line: Str) -> Stroke {
     }
   }
 
-  Stroke { kind: attribute(line, "class"), points }
+  Stroke {
+    kind: attribute(line, "class"),
+    points,
+    fill: shade(attribute(line, "fill")),
+    pen: shade(attribute(line, "stroke")),
+    width: number(attribute(line, "stroke-width")),
+  }
 }
 
 pub fn read(svg: Str) -> Printed {
@@ -120,21 +150,41 @@ pub fn Stroke.pieces(self) -> List<Area> {
   List.filled_by(@points.size - 1, at => around(@points[at..at + 2]))
 }
 
-// Wires that cross at right angles pass each other. Any other contact joins them.
-fn Stroke.is_joined_to(self, other: Stroke) -> Bool {
-  @points.any(point => other.pieces().any(piece => piece.covers(around([point]))))
-    or other.points.any(point => @pieces().any(piece => piece.covers(around([point]))))
+// Where the ink is, for a filled shape or for a line of level and upright pieces.
+pub fn Stroke.ink(self) -> List<Area> {
+  if @fill is not :clear { return [around(@points)] }
+  @pieces().map(piece => piece.grown(@width / 2))
 }
 
-// Follows the wires from every bare end to every arrowhead that it's joined to. Returns pairs of
-// positions in `figures`.
+pub fn Stroke.is_wire(self) -> Bool { @kind == "wire" and @pen is :dark and @width > 0 }
+
+fn Stroke.is_mark(self) -> Bool { @kind == "wire_end" and @fill is :dark }
+
+pub fn Printed.dots(self) -> List<Area> {
+  @strokes
+    .filter(stroke => stroke.is_mark() and stroke.points.size > 3)
+    .map(dot => around(dot.points))
+}
+
+// Whether the wire runs through the middle of the dot, and is thin enough for the dot to show.
+pub fn Stroke.has_dot(self, dot: Area) -> Bool {
+  spot = around([dot.middle()])
+  dot.covers(spot.grown(@width)) and @pieces().any(piece => piece.covers(spot))
+}
+
+// Follows the wires from every bare end to every arrowhead that it's joined to. Only a dot joins
+// two wires. Returns pairs of positions in `figures`.
 pub fn Printed.arrows(self, figures: [Figure]) -> List<(Int, Int)> {
-  arrowheads = @strokes.filter(stroke => stroke.kind == "wire_end" and stroke.points.size == 3)
-  var rest = @strokes.filter(stroke => stroke.kind == "wire"), arrows = List<(Int, Int)>()
+  arrowheads = @strokes.filter(stroke => stroke.is_mark() and stroke.points.size == 3)
+  dots = @dots()
+  var rest = @strokes.filter(stroke => stroke.is_wire()), arrows = List<(Int, Int)>()
   while rest.pop() is some(first) {
     var joined: List<Stroke> = [first], tails = List<Int>(), heads = List<Int>()
-    while rest.find_where(wire => joined.any(other => other.is_joined_to(wire))) is some(at) {
-      joined.push(rest.remove(at))
+    var reached = dots.filter(dot => first.has_dot(dot))
+    while rest.find_where(wire => reached.any(dot => wire.has_dot(dot))) is some(at) {
+      wire = rest.remove(at)
+      reached.extend(dots.filter(dot => wire.has_dot(dot)))
+      joined.push(wire)
     }
 
     for end in joined.flat_map(wire => [wire.points[0], wire.points[wire.points.size - 1]]) {

@@ -44,7 +44,9 @@ pub spec fn Sheet.is_on(self, paper: Paper, is_portrait: Bool) -> Bool {
 }
 
 pub fn Sheet.new(paper: Paper, is_portrait: Bool, text_size: TextSize) -> Sheet {
-  claim if succeeds { result.text_size == text_size and result.is_on(paper, is_portrait) }
+  claim if succeeds {
+    result.text_size == text_size and result.is_on(paper, is_portrait)
+  }
 
   paper_width = if is_portrait { paper.short_side } else { paper.long_side }
   paper_height = if is_portrait { paper.long_side } else { paper.short_side }
