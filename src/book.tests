@@ -1,7 +1,7 @@
 // Checks the rules in NOTES.md on the finished sheets.
 import random
 import ./network { Network }
-import ./reader { Area, Figure, Printed, Stroke, around }
+import ./reader { Area, Figure, Printed, Stroke, Wall, around }
 import ./samples
 import ./sheet { Paper, Sheet }
 
@@ -99,16 +99,26 @@ fn partner_of(found: [Found], tab: Found) -> Found {
   others[0]
 }
 
-fn check_tabs(found: [Found], overviews: [Printed]) {
-  badges = overviews.flat_map(sheet => sheet.words.filter(words => words.kind == "page_number"))
+// The overview's sheets have each page once, and fit together into the one wall.
+fn check_wall(overviews: [Printed], wall: Wall, page_count: Size) {
+  pages = overviews.flat_map(sheet => sheet.tiles()).map(tile => tile.page)
+  expect pages.sorted() == List.filled_by(page_count, at => at + 1)
+  for sheet in overviews {
+    tiles = sheet.tiles()
+    corner = tiles.first_where(tile => tile.place == (0, 0)) else panic("a sheet has no first tile")
+    for tile in tiles { expect wall.offset(corner.page, tile.page) == tile.place }
+  }
+}
+
+fn check_tabs(found: [Found], wall: Wall) {
   for tab in found.filter(each => each.figure.kind == "tab") {
     partner = partner_of(found, tab)
     (dx, dy) = pointing(tab.figure)
     expect pointing(partner.figure) == (-dx, -dy)
-    if overviews.size == 1 {
-      (here, there) = (badges[tab.page - 1].area.middle(), badges[partner.page - 1].area.middle())
-      expect (there.0 - here.0) * dx + (there.1 - here.1) * dy > 0
-    }
+
+    // The partner's page lies that way, and no further in any other.
+    (across, down) = wall.offset(tab.page, partner.page)
+    expect across * dx + down * dy == max(across.abs(), down.abs())
   }
 }
 
@@ -150,6 +160,10 @@ fn check_index(sheets: [Printed], found: [Found], names: [Text]) {
 fn check_book(text: Str, paper: Paper, is_portrait: Bool, text_size: Int, repeat_from: Int) {
   services = network.parse(text)
   sheets = files(atlas.build(services, Sheet.new(paper, is_portrait, text_size), repeat_from))
+  check_sheets(sheets, services, text_size)
+}
+
+fn check_sheets(sheets: [File], services: Network, text_size: Int) {
   (overviews, pages, indexes) =
     (section(sheets, "overview"), section(sheets, "page"), section(sheets, "index"))
   for sheet in overviews + pages + indexes { check_text(sheet, text_size) }
@@ -173,7 +187,9 @@ fn check_book(text: Str, paper: Paper, is_portrait: Bool, text_size: Int, repeat
     expect Set.of(group.map(service => home_of(found, names[service]).page)).size == 1
   }
 
-  check_tabs(found, overviews)
+  wall = reader.wall(overviews)
+  check_wall(overviews, wall, pages.size)
+  check_tabs(found, wall)
   check_index(indexes, found, names)
   expect calls_shown(pages, found).sorted()
     == services.calls.map(call => (names[call.caller], names[call.callee])).sorted()
@@ -206,6 +222,17 @@ test "so does a group that leaves no room for its tabs" {
   set_time_limit(120s)
   members = List.filled_by(16, at => "service-{3 * at}").join(", ")
   check_book(samples.teams(6) + "together: {members}", :a4, false, each(10, 11), 8)
+}
+
+test "so does an atlas whose overview is several sheets wide and high" {
+  set_time_limit(120s)
+  services = network.parse(samples.mesh(each(6, 8)))
+  sheets = files(atlas.build(services, Sheet.new(:a4, false, 16), 8))
+  check_sheets(sheets, services, 16)
+
+  overviews = section(sheets, "overview")
+  offsets = overviews.map(sheet => reader.wall(overviews).offset(1, sheet.tiles()[0].page))
+  expect offsets.any(((across, down)) => across > 0 and down > 0)
 }
 
 const odd_names: List<Text> = [

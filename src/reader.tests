@@ -200,6 +200,37 @@ pub fn Printed.arrows(self, figures: [Figure]) -> List<(Int, Int)> {
   arrows
 }
 
+// A page as the overview shows it. Its place is its column and row on that sheet.
+pub data Tile { page: Int, frame: Area, badge: Area, place: (Int, Int) }
+
+pub fn Printed.tiles(self) -> List<Tile> {
+  frames = @strokes.filter(stroke => stroke.kind == "frame").map(stroke => around(stroke.points))
+  (lefts, tops) = (Set.of(frames.map(frame => frame.left)), Set.of(frames.map(frame => frame.top)))
+  frames.map(frame => {
+    [badge] = @words.filter(words => words.kind == "page_number" and frame.covers(words.area))
+      else panic("a tile has one page number")
+    place = (lefts.count(left => left < frame.left), tops.count(top => top < frame.top))
+    Tile { page: number(badge.text), frame, badge: badge.area, place }
+  })
+}
+
+// Pages are numbered row by row, so the number below page 1 tells how long the rows are.
+pub data Wall { columns: Int }
+
+pub fn wall(overviews: [Printed]) -> Wall {
+  first = overviews[0].tiles()
+  below = first.first_where(tile => tile.place == (0, 1)) else {
+    return Wall { columns: overviews.sum(sheet => sheet.tiles().size) }
+  }
+
+  Wall { columns: below.page - 1 }
+}
+
+// How many places to the right and down one page hangs from another.
+pub fn Wall.offset(self, from: Int, to: Int) -> (Int, Int) {
+  ((to - 1) % @columns - (from - 1) % @columns, (to - 1) / @columns - (from - 1) / @columns)
+}
+
 // Returns each name in the index, with its address and then those of its repeats.
 pub fn index_entries(sheets: [Printed]) -> List<(Text, List<Text>)> {
   var entries = List<(Text, List<Text>)>(), name = ""

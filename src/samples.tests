@@ -19,3 +19,14 @@ pub fn teams(count: Size) -> Text {
 pub fn gateway(callees: Size) -> Text {
   "services: gateway, {numbered("s", callees)}\ngateway -> {numbered("s", callees)}\n"
 }
+
+// A square of services, which each call the next across and the next down, around the edges too.
+pub fn mesh(side: Size) -> Text {
+  var text = "services: {numbered("node-", side * side)}\n"
+  for at in 0..side * side {
+    across = at - at % side + (at + 1) % side
+    text += "node-{at} -> node-{across}, node-{(at + side) % (side * side)}\n"
+  }
+
+  text
+}
