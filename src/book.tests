@@ -122,6 +122,80 @@ fn check_tabs(found: [Found], wall: Wall) {
   }
 }
 
+// How many tabs lead from one page to another.
+fn tab_counts(found: [Found]) -> Map<(Int, Int), Int> {
+  var counts = Map<(Int, Int), Int>()
+  for tab in found.filter(each => each.figure.kind == "tab") {
+    counts.increment((tab.page, partner_of(found, tab).page))
+  }
+
+  counts
+}
+
+// A line along a row may slope a little, since a page's number sits lower under a longer name.
+fn heads_for(course: (Int, Int), offset: (Int, Int)) -> Bool {
+  course.0.sign() == offset.0.sign()
+    and if offset.1 == 0 {
+      course.1.abs() < course.0.abs() / 2
+    } else {
+      course.1.sign() == offset.1.sign()
+    }
+}
+
+// There's one line between any two pages that share tabs, and no other. It leaves the sheet toward
+// a page that isn't on it.
+fn check_ties(overview: Printed, wall: Wall, counts: Map<(Int, Int), Int>) {
+  shown = overview.tiles().map(tile => tile.page)
+  ties = overview.ties()
+  joined = ties.filter_map(tie => (min(tie.from, try tie.to), max(tie.from, try tie.to)))
+  expect joined.sorted()
+    == counts.keys().filter(((a, b)) => a < b and shown.has(a) and shown.has(b)).sorted()
+
+  for page in shown {
+    leaving = ties.filter(tie => tie.from == page and tie.to is none)
+    offsets = counts.keys()
+      .filter(((from, to)) => from == page and not shown.has(to))
+      .map(((from, to)) => wall.offset(from, to))
+    expect leaving.size == offsets.size
+    expect offsets.all(offset => leaving.any(tie => heads_for(tie.course, offset)))
+    expect leaving.all(tie => offsets.any(offset => heads_for(tie.course, offset)))
+  }
+
+  // More tabs make a thicker line, up to ten.
+  weighed = ties.filter_map(tie => (tie, min(counts[(tie.from, try tie.to)], 10)))
+  for (tie, count) in weighed {
+    for (other, other_count) in weighed.filter(((other, _)) => other.kind == tie.kind) {
+      expect (tie.width < other.width) == (count < other_count)
+    }
+  }
+}
+
+// Each tile has its page's figures in miniature, under the name of a service that lives there.
+fn check_tiles(overview: Printed, found: [Found]) {
+  for tile in overview.tiles() {
+    figures = found.filter(each => each.page == tile.page).map(each => each.figure)
+    drawn = overview.strokes.filter(stroke => tile.frame.covers(around(stroke.points)))
+    for kind in ["home", "reference", "tab"] {
+      expect drawn.count(stroke => stroke.kind == "small_{kind}")
+        == figures.count(figure => figure.kind == kind)
+    }
+
+    caption =
+      overview.words.filter(words => words.kind == "strong" and tile.frame.covers(words.area))
+    for name in caption.map(words => words.text).join("").replace(" ", "").split(',') {
+      expect figures.any(figure => figure.kind == "home" and figure.name == name)
+    }
+
+    // No line or badge shows through a name.
+    for words in caption {
+      expect overview.strokes.last_where(stroke => around(stroke.points).touches(words.area))
+          is some(last)
+        and last.fill is :white
+        and around(last.points).covers(words.area)
+    }
+  }
+}
+
 // Follows each arrow, and each tab to its partner, and returns the calls that this finds.
 fn calls_shown(pages: [Printed], found: [Found]) -> List<(Text, Text)> {
   var arrows = List<(Found, Found)>()
@@ -190,6 +264,12 @@ fn check_sheets(sheets: [File], services: Network, text_size: Int) {
   wall = reader.wall(overviews)
   check_wall(overviews, wall, pages.size)
   check_tabs(found, wall)
+  counts = tab_counts(found)
+  for overview in overviews {
+    check_ties(overview, wall, counts)
+    check_tiles(overview, found)
+  }
+
   check_index(indexes, found, names)
   expect calls_shown(pages, found).sorted()
     == services.calls.map(call => (names[call.caller], names[call.callee])).sorted()

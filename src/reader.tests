@@ -88,8 +88,9 @@ fn read_stroke(line: Str) -> Stroke {
   var points = List<(Int, Int)>()
   for at, part in parts {
     leads_to_curve = parts.get(at + 1) is some(next) and next.starts_with("Q")
-    if part[0] is 'M' | 'Q' or (part[0] == 'L' and not leads_to_curve) {
-      (x, y) = part[1..].cut(',')
+    ends_in_curve = at == parts.size - 1 and part[0].is_digit()
+    if part[0] is 'M' | 'Q' or (part[0] == 'L' and not leads_to_curve) or ends_in_curve {
+      (x, y) = part[Int(not ends_in_curve)..].cut(',')
       points.push((number(x), number(y else panic("a point has two numbers"))))
     }
   }
@@ -211,6 +212,25 @@ pub fn Printed.tiles(self) -> List<Tile> {
       else panic("a tile has one page number")
     place = (lefts.count(left => left < frame.left), tops.count(top => top < frame.top))
     Tile { page: number(badge.text), frame, badge: badge.area, place }
+  })
+}
+
+// A line in the overview, from one page's number to another's, or else off the sheet.
+pub data Tie { from: Int, to: Int?, course: (Int, Int), kind: Text, width: Int }
+
+pub fn Stroke.is_tie(self) -> Bool { @kind.ends_with("tie") and @pen is :pale | :dark and @width > 0 }
+
+pub fn Printed.ties(self) -> List<Tie> {
+  tiles = @tiles()
+  @strokes.filter(stroke => stroke.is_tie()).map(line => {
+    (start, end) = (line.points[0], line.points[line.points.size - 1])
+    from = tiles.first_where(tile => tile.badge.covers(around([start])))
+      else panic("a line starts at no page")
+    to = tiles.first_where(tile => tile.frame.covers(around([end])))
+    if to is some(tile) and not tile.badge.covers(around([end])) { panic("a line stops short") }
+
+    course = (end.0 - start.0, end.1 - start.1)
+    Tie { from: from.page, to: to?.page, course, kind: line.kind, width: line.width }
   })
 }
 
