@@ -99,15 +99,13 @@ fn partner_of(found: [Found], tab: Found) -> Found {
   others[0]
 }
 
-// The overview's sheets have each page once, and fit together into the one wall.
+// The overview's sheets have each page once, and fit together into rows that are in page order.
 fn check_wall(overviews: [Printed], wall: Wall, page_count: Size) {
   pages = overviews.flat_map(sheet => sheet.tiles()).map(tile => tile.page)
   expect pages.sorted() == List.filled_by(page_count, at => at + 1)
-  for sheet in overviews {
-    tiles = sheet.tiles()
-    corner = tiles.first_where(tile => tile.place == (0, 0)) else panic("a sheet has no first tile")
-    for tile in tiles { expect wall.offset(corner.page, tile.page) == tile.place }
-  }
+
+  columns = wall.places.count((_, place) => place.1 == 0)
+  for at in 0..page_count { expect wall.places[at + 1] == (at % columns, at / columns) }
 }
 
 fn check_tabs(found: [Found], wall: Wall) {
@@ -311,8 +309,18 @@ test "so does an atlas whose overview is several sheets wide and high" {
   check_sheets(sheets, services, 16)
 
   overviews = section(sheets, "overview")
-  offsets = overviews.map(sheet => reader.wall(overviews).offset(1, sheet.tiles()[0].page))
-  expect offsets.any(((across, down)) => across > 0 and down > 0)
+  expect overviews.any(sheet => sheet.words[0].text == "Overview B2")
+}
+
+test "so does one whose overview has just one row of pages on each sheet" {
+  set_time_limit(120s)
+  services = network.parse(samples.chain(12))
+  sheets = files(atlas.build(services, Sheet.new(:a4, false, 22), 8))
+  check_sheets(sheets, services, 22)
+
+  overviews = section(sheets, "overview")
+  expect overviews.size > 2
+  expect overviews.all(sheet => sheet.tiles().all(tile => tile.place.1 == 0))
 }
 
 const odd_names: List<Text> = [

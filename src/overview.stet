@@ -4,6 +4,7 @@ import ./atlas { Atlas }
 import ./canvas { Canvas, Ink, Segment, in_ticks, line_ticks, rect_in_ticks, ticks_per_step }
 import ./furniture
 import ./geometry { Point, Rect }
+import ./grid { Square }
 import ./lettering
 import ./wall { Tie, Wall }
 
@@ -35,13 +36,18 @@ fn View.tile(self, page: Size) -> Rect {
   Rect { left, top, right: left + width, bottom: top + height }.grown(-tile_gap)
 }
 
+// The sheets are named as grid squares are, so that a reader can lay them out as the wall.
+fn View.name(self) -> Text {
+  Square { column: @corner.x / @size.x, row: @corner.y / @size.y }.name()
+}
+
 // No tile is smaller than a grid square, so each has room for a name and a page number.
 fn views(atlas: Atlas) -> List<View> {
-  (hung, grid) = (atlas.draft.wall, atlas.draft.grid)
+  (hung, map_grid) = (atlas.draft.wall, atlas.draft.grid)
   area = rect_in_ticks(atlas.sheet.body().grown(-1))
   size = Point {
-    x: hung.columns.ceil_div(hung.columns.ceil_div(grid.columns)),
-    y: hung.rows().ceil_div(hung.rows().ceil_div(grid.rows)),
+    x: hung.columns.ceil_div(hung.columns.ceil_div(map_grid.columns)),
+    y: hung.rows().ceil_div(hung.rows().ceil_div(map_grid.rows)),
   }
 
   var corners = Set<Point>()
@@ -170,9 +176,8 @@ fn tab_ties(atlas: Atlas) -> List<Tie> {
 pub fn draw(atlas: Atlas) -> List<Canvas> {
   all_views = views(atlas)
   ties = tab_ties(atlas)
-  List.filled_by(all_views.size, at => {
-    view = all_views[at]
-    heading = furniture.numbered("Overview", at, all_views.size)
+  all_views.map(view => {
+    heading: Text = if all_views.size == 1 { "Overview" } else { "Overview {view.name()}" }
     var canvas = furniture.new_sheet(atlas, heading, [
       "How the pages hang",
       "with thicker lines for more tabs",

@@ -218,7 +218,9 @@ pub fn Printed.tiles(self) -> List<Tile> {
 // A line in the overview, from one page's number to another's, or else off the sheet.
 pub data Tie { from: Int, to: Int?, course: (Int, Int), kind: Text, width: Int }
 
-pub fn Stroke.is_tie(self) -> Bool { @kind.ends_with("tie") and @pen is :pale | :dark and @width > 0 }
+pub fn Stroke.is_tie(self) -> Bool {
+  @kind.ends_with("tie") and @pen is :pale | :dark and @width > 0
+}
 
 pub fn Printed.ties(self) -> List<Tie> {
   tiles = @tiles()
@@ -234,21 +236,29 @@ pub fn Printed.ties(self) -> List<Tie> {
   })
 }
 
-// Pages are numbered row by row, so the number below page 1 tells how long the rows are.
-pub data Wall { columns: Int }
+// Each page's column and row.
+pub data Wall { places: Map<Int, (Int, Int)> }
 
+// Lays the overview's sheets side by side, as their headings say: B1 is to the right of A1, and A2
+// is below it.
 pub fn wall(overviews: [Printed]) -> Wall {
   first = overviews[0].tiles()
-  below = first.first_where(tile => tile.place == (0, 1)) else {
-    return Wall { columns: overviews.sum(sheet => sheet.tiles().size) }
+  (columns, rows) = (first.count(tile => tile.place.1 == 0), first.count(tile => tile.place.0 == 0))
+  var places = Map<Int, (Int, Int)>()
+  for sheet in overviews {
+    name = sheet.words[0].text.strip_prefix("Overview ") else "A1"
+    (left, top) = (Int(name[0] - 'A') * columns, (number(name[1..]) - 1) * rows)
+    for tile in sheet.tiles() {
+      places[tile.page] = (left + tile.place.0, top + tile.place.1)
+    }
   }
 
-  Wall { columns: below.page - 1 }
+  Wall { places }
 }
 
 // How many places to the right and down one page hangs from another.
 pub fn Wall.offset(self, from: Int, to: Int) -> (Int, Int) {
-  ((to - 1) % @columns - (from - 1) % @columns, (to - 1) / @columns - (from - 1) / @columns)
+  (@places[to].0 - @places[from].0, @places[to].1 - @places[from].1)
 }
 
 // Returns each name in the index, with its address and then those of its repeats.

@@ -30,3 +30,8 @@ pub fn mesh(side: Size) -> Text {
 
   text
 }
+
+pub fn chain(length: Size) -> Text {
+  calls = List.filled_by(length - 1, at => "s{at} -> s{at + 1}\n")
+  "services: {numbered("s", length)}\n{calls.join("")}"
+}
