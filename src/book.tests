@@ -229,6 +229,13 @@ fn check_index(sheets: [Printed], found: [Found], names: [Text]) {
   }
 }
 
+// The code in the corner, which has to be the same on every sheet.
+fn edition_of(sheets: [Printed]) -> Text {
+  codes = sheets.map(sheet => sheet.words.filter_map(words => words.text.strip_prefix("edition ")))
+  expect codes.all(each => each.size == 1 and each == codes[0])
+  codes[0][0]
+}
+
 fn check_book(text: Str, paper: Paper, is_portrait: Bool, text_size: Int, repeat_from: Int) {
   services = network.parse(text)
   sheets = files(atlas.build(services, Sheet.new(paper, is_portrait, text_size), repeat_from))
@@ -239,6 +246,7 @@ fn check_sheets(sheets: [File], services: Network, text_size: Int) {
   (overviews, pages, indexes) =
     (section(sheets, "overview"), section(sheets, "page"), section(sheets, "index"))
   for sheet in overviews + pages + indexes { check_text(sheet, text_size) }
+  _ = edition_of(overviews + pages + indexes)
 
   var found = List<Found>()
   for at, page in pages {
@@ -379,4 +387,56 @@ test "so do busy small networks" {
       List.filled_by(12 + rng.below(20), _ => (Service(rng.below(12)), Service(rng.below(12))))
     check_small(pairs[2..], pairs[..2], seed % 2 == 0, rng.between(11, 14), rng.between(1, 6))
   }
+}
+
+fn printed_edition(
+  text: Str,
+  paper: Paper = :a4,
+  is_portrait: Bool = false,
+  text_size: Int = 8,
+  repeat_from: Int = 8,
+) -> Text {
+  sheets =
+    files(atlas.build(network.parse(text), Sheet.new(paper, is_portrait, text_size), repeat_from))
+  edition_of(section(sheets, "overview") + section(sheets, "page") + section(sheets, "index"))
+}
+
+const pair = "services: web, db\nweb -> db\n"
+
+test "any change to the network or the sheets gives another edition" {
+  editions = [
+    printed_edition(pair),
+    printed_edition(pair.replace("db", "dc")),
+    printed_edition(pair.replace("web -> db", "db -> web")),
+    printed_edition(pair.replace("web -> db", "")),
+    printed_edition(pair + "db -> db"),
+    printed_edition(pair + "services: cache"),
+    printed_edition(pair + "title: Staging"),
+    printed_edition(pair, paper: :letter),
+    printed_edition(pair, is_portrait: true),
+    printed_edition(pair, text_size: 9),
+  ]
+
+  expect Set.of(editions).size == editions.size
+}
+
+test "so does repeating a service, or renaming the last of many" {
+  set_time_limit(120s)
+  many = samples.chain(120)
+  editions = [
+    printed_edition(many, text_size: 16),
+    printed_edition(many, text_size: 16, repeat_from: 1),
+    printed_edition(many.replace("s119", "t119"), text_size: 16),
+  ]
+
+  expect Set.of(editions).size == editions.size
+}
+
+test "each text size has its own edition, even if no box moves to another square" {
+  editions = List.filled_by(12, at => printed_edition("services: a", text_size: 10 + at))
+  expect Set.of(editions).size == editions.size
+}
+
+test "comments and spacing don't change the edition" {
+  expect printed_edition("# Ours\nweb->db\n\nservices:  web ,db") == printed_edition(pair)
 }
