@@ -1,7 +1,7 @@
 // Checks the rules in NOTES.md on the finished sheets.
 import random
 import ./network { Network }
-import ./reader { Area, Figure, Printed, Stroke, Wall, around }
+import ./reader { Area, Figure, Printed, Shade, Stroke, Wall, around }
 import ./samples
 import ./sheet { Paper, Sheet }
 
@@ -12,10 +12,13 @@ fn section(sheets: [File], prefix: Str) -> List<Printed> {
   sheets.filter(file => file.name.starts_with(prefix)).map(file => reader.read(file.contents))
 }
 
+const unprintable_edge = 283  // 10 mm
+
 fn check_text(sheet: Printed, text_size: Int) {
   for at, words in sheet.words {
     expect words.size >= 10 * text_size
-    expect sheet.paper.covers(words.area)
+    expect sheet.paper.grown(-unprintable_edge).covers(words.area)
+    expect words.shade == if words.kind == "page_number" { Shade.white } else { Shade.dark }
     expect not sheet.words[..at].any(other => other.area.inside().touches(words.area))
   }
 }
@@ -25,6 +28,7 @@ fn check_nothing_overlaps(page: Printed, figures: [Figure]) {
   for at, figure in figures {
     inside = around(figure.outline).inside()
     expect not pieces.any(piece => piece.touches(inside))
+    expect not page.words.any(words => inside.touches(words.area) and not inside.covers(words.area))
     expect figures[..at].all(other => {
       other.square != figure.square and not around(other.outline).touches(inside)
     })
@@ -226,6 +230,11 @@ fn check_index(sheets: [Printed], found: [Found], names: [Text]) {
     repeats = found.filter(each => each.figure.kind == "reference" and each.figure.name == name)
     expect addresses == [home_of(found, name).address] + repeats.map(each => each.address)
     expect repeats.all(each => each.figure.caption == addresses[0])
+    expect home_of(found, name).figure.caption == match repeats.size {
+      0 => ""
+      1 => "1 repeat"
+      else => "{repeats.size} repeats"
+    }
   }
 }
 
@@ -439,4 +448,28 @@ test "each text size has its own edition, even if no box moves to another square
 
 test "comments and spacing don't change the edition" {
   expect printed_edition("# Ours\nweb->db\n\nservices:  web ,db") == printed_edition(pair)
+}
+
+fn first_sheet(text: Str, prefix: Str) -> Printed {
+  section(files(atlas.build(network.parse(text), Sheet.new(:a4, false, 8), 8)), prefix)[0]
+}
+
+test "each sheet has the title, which is cut short with an ellipsis if it has to be" {
+  prefix = each("overview", "page", "index")
+  expect first_sheet(pair, prefix).words[1].text == "Service atlas"
+  expect first_sheet(pair + "title: R&D", prefix).words[1].text == "R&D"
+
+  long = first_sheet(pair + "title: {"x".repeat(200)}", prefix).words[1].text
+  expect long.starts_with("x".repeat(100)) and long.ends_with("x…")
+}
+
+test "a page is named after the three services with the most arrows" {
+  text = "services: a, b, c, d, e, f\nf -> a, b, c, d, e\na, c, e -> d\nd -> c, e"
+  expect first_sheet(text, "page").words.any(words => words.text == "d, f, c")
+}
+
+test "the index is printed in alphabetical order" {
+  index = first_sheet("services: node-10, Zoo, étoile, node-2, Fig, east", "index")
+  expect reader.index_entries([index]).map(entry => entry.0)
+    == ["east", "étoile", "Fig", "node-2", "node-10", "Zoo"]
 }

@@ -38,9 +38,9 @@ pub fn around(points: [(Int, Int)]) -> Area {
   Area { left: xs[0], top: ys[0], right: xs[xs.size - 1], bottom: ys[ys.size - 1] }
 }
 
-pub data Words { kind: Text, text: Text, size: Int, area: Area }
-
 pub type Shade = clear | white | pale | dark
+
+pub data Words { kind: Text, text: Text, size: Int, area: Area, shade: Shade }
 
 // A rounded corner is read as a sharp one.
 pub data Stroke { kind: Text, points: List<(Int, Int)>, fill: Shade, pen: Shade, width: Int }
@@ -79,7 +79,7 @@ fn read_words(line: Str) -> Words {
 
   y = number(attribute(line, "y"))
   area = Area { left, top: y - size * 8 / 10, right: left + width, bottom: y + size / 4 }
-  Words { kind: attribute(line, "class"), text, size, area }
+  Words { kind: attribute(line, "class"), text, size, area, shade: shade(attribute(line, "fill")) }
 }
 
 fn read_stroke(line: Str) -> Stroke {
@@ -106,6 +106,11 @@ fn read_stroke(line: Str) -> Stroke {
 
 pub fn read(svg: Str) -> Printed {
   lines = svg.lines()
+
+  // Text is painted last, so no shape can hide it.
+  first_text = lines.find_where(line => line.starts_with("<text")) else panic("no text")
+  expect lines[first_text..lines.size - 1].all(line => line.starts_with("<text"))
+
   sides = attribute(lines[0], "viewBox").split(' ').map(part => number(part))
   Printed {
     paper: Area { left: 0, top: 0, right: sides[2], bottom: sides[3] },
