@@ -1,6 +1,5 @@
 // Takes a network all the way to pages that are ready to draw.
 import crc
-import parallel
 import ./board { Shape }
 import ./crossing { Crossing }
 import ./draft { Draft, Label, Layout, Spot }
@@ -13,12 +12,25 @@ import ./tally { Tally, Workload }
 import ./units { Units }
 import ./wall { Wall }
 
-pub data Atlas {
-  sheet: Sheet,
-  draft: Draft,
-  layouts: List<Layout>,  // for each page
-  squares: List<Square>,  // for each figure
-  edition: Text,          // Sheets with different codes don't belong together.
+pub type Atlas {
+  pub readonly sheet: Sheet,
+  pub readonly draft: Draft,
+  pub readonly layouts: List<Layout>,  // for each page
+  squares: List<Square>,               // for each figure
+  pub readonly edition: Text,          // Sheets with different codes don't belong together.
+}
+  // Each page's layout has just that page's figures, each in a square of its own.
+  claim every page, layout in @layouts { @draft.is_layout_of(page, layout) }
+
+  // A figure's square is the one that its page's layout gave it.
+  claim @squares.size == @draft.plan.figures.size
+    and every at, figure in @draft.plan.figures { is_at(@layouts, at, figure.page, @squares[at]) }
+
+// Whether someone who turns to that page, and looks in that square, finds the figure.
+spec fn is_at(layouts: [Layout], figure: Int, page: Size, square: Square) -> Bool {
+  page < layouts.size and any at, each in layouts[page].figures {
+    each == figure and layouts[page].squares.get(at) == square
+  }
 }
 
 // Services that have to share a page, and don't fit on one with their calls.
@@ -35,6 +47,8 @@ fn budget(square_count: Int) -> Int {
 const hopeless_load = 4
 
 pub fn Atlas.spot(self, figure: Size) -> Spot {
+  claim is_at(@layouts, figure, result.page, result.square)
+
   Spot { page: @draft.plan.figures[figure].page, square: @squares[figure] }
 }
 
@@ -48,10 +62,26 @@ pub fn Atlas.label(self, figure: Size) -> Label {
     result.caption == :home(@spot(service))
   }
 
+  // The partner or the home really is there.
+  claim if @draft.plan.figures[figure].role is :tab(tab) {
+    result.caption is some(:partner(_, spot))
+      and is_at(@layouts, tab.partner, spot.page, spot.square)
+  }
+
+  claim if @draft.plan.figures[figure].role is :reference(service) {
+    result.caption is some(:home(spot)) and is_at(@layouts, service, spot.page, spot.square)
+  }
+
   @draft.label(figure, @squares[@draft.destination(figure)])
 }
 
-pub fn Atlas.shape(self, figure: Size) -> Shape { @draft.shape(figure, @squares[figure]) }
+pub fn Atlas.shape(self, figure: Size) -> Shape {
+  // A figure is drawn in the middle of the square that captions name for it.
+  claim result.body.center() == @draft.grid.bounds(@spot(figure).square).center()
+  claim result.tip == @draft.facing(figure)
+
+  @draft.shape(figure, @squares[figure])
+}
 
 // Names a page by the few services with the most arrows on it.
 pub fn Atlas.main_services(self, page: Size) -> List<Text> {
@@ -156,12 +186,13 @@ fn Cutting.loosen(edit self, page: [Size]) -> List<List<Size>> {
 }
 
 fn finished(sheet: Sheet, draft: Draft, layouts: [Layout]) -> Atlas {
-  var square_of = Map<Size, Square>()
-  for layout in layouts {
-    for at, figure in layout.figures { square_of[figure] = layout.squares[at] }
-  }
+  proved require every page, layout in layouts { draft.is_layout_of(page, layout) }
 
-  squares = List.filled_by(draft.plan.figures.size, figure => square_of[figure])
+  squares = List.filled_by(draft.plan.figures.size, figure => {
+    layout = layouts[draft.plan.figures[figure].page]
+    layout.squares[layout.figures.find(figure) else panic("a layout has all of its page's figures")]
+  })
+
   edition = crc.crc32(0, "{sheet}{draft.network}{draft.plan}{squares}").hex(8)
   Atlas { sheet, draft, layouts, squares, edition }
 }
@@ -184,16 +215,9 @@ pub fn build(network: Network, sheet: Sheet, repeat_from: Int) -> Atlas {
   // Each round that fails splits a page or relieves a unit, and neither can go on forever.
   loop {
     draft = cutting.draft(pages)
-    var failed = draft.overfull_pages()
-    if failed.is_empty() {
-      attempts = parallel.filled_by(pages.size, page => draft.lay_out(page))
-      for page, attempt in attempts {
-        if attempt is none { failed.add(page) }
-      }
-
-      if failed.is_empty() {
-        return finished(sheet, draft, attempts.filter_map(layout => layout))
-      }
+    failed = match draft.lay_out_pages() {
+      :drawn(layouts) => return finished(sheet, draft, layouts)
+      :stuck(failed) => failed
     }
 
     var failed_units = Set<Size>()

@@ -1,5 +1,6 @@
 // The atlas once its pages are cut and numbered: what each figure says, how large it is, and how
 // one page is laid out.
+import parallel
 import ./board { Shape }
 import ./geometry { Point, Side }
 import ./grid { Grid, Square, box_size }
@@ -35,6 +36,30 @@ pub data Label { name_lines: List<Text>, caption: Caption?, is_inline: Bool = fa
 
 // The squares are those of `figures`, which are positions in the plan.
 pub data Layout { figures: List<Size>, squares: List<Square>, wiring: Wiring }
+
+// A layout for each page, or else the pages that can't be drawn.
+pub type Outcome = drawn(List<Layout>) | stuck(Set<Size>)
+
+// The list has each of that page's figures once, in the plan's order, and no others.
+spec fn Draft.are_figures_of(self, page: Int, figures: [Size]) -> Bool {
+  (every a in 0..figures.size {
+    figures[a] < @plan.figures.size
+      and @plan.figures[figures[a]].page == page
+      and every b in 0..a { figures[b] < figures[a] }
+  })
+    and every at, figure in @plan.figures {
+      if figure.page == page { figures.has(at) }
+    }
+}
+
+// The layout gives each of that page's figures one square of the grid, to itself.
+pub spec fn Draft.is_layout_of(self, page: Int, layout: Layout) -> Bool {
+  @are_figures_of(page, layout.figures)
+    and layout.squares.size == layout.figures.size
+    and every a in 0..layout.squares.size {
+      @grid.has(layout.squares[a]) and every b in 0..a { layout.squares[a] != layout.squares[b] }
+    }
+}
 
 const layout_attempts = 4
 const large_page = 100  // With more figures than this, the first layout that works is kept.
@@ -117,20 +142,41 @@ pub fn Draft.shape(self, figure: Size, square: Square) -> Shape {
 }
 
 // The pages with more figures than squares. This is much quicker to find than a layout.
-pub fn Draft.overfull_pages(self) -> Set<Size> {
+fn Draft.overfull_pages(self) -> Set<Size> {
   var counts = Map<Size, Int>()
   for figure in @plan.figures { counts.increment(figure.page) }
   Set.of(counts.keys().filter(page => counts[page] > @grid.square_count()))
 }
 
-// Returns the least tangled of several layouts, or none if the wires don't fit.
-pub fn Draft.lay_out(self, page: Size) -> Layout? {
-  var positions = Map<Size, Size>()
+fn Draft.figures_on(self, page: Size) -> List<Size> {
+  claim @are_figures_of(page, result)
+
+  var found = List<Size>()
   for at, figure in @plan.figures {
-    if figure.page == page { positions[at] = positions.size }
+    invariant every a in 0..found.size {
+      found[a] < at
+        and @plan.figures[found[a]].page == page
+        and every b in 0..a { found[b] < found[a] }
+    }
+
+    invariant every done in 0..at {
+      if @plan.figures[done].page == page { found.has(done) }
+    }
+
+    if figure.page == page { found.push(at) }
   }
 
-  figures = positions.keys()
+  found
+}
+
+// Returns the least tangled of several layouts, or none if the wires don't fit.
+fn Draft.lay_out(self, page: Size) -> Layout? {
+  claim if result is some(layout) { @is_layout_of(page, layout) }
+
+  figures = @figures_on(page)
+  var positions = Map<Size, Size>()
+  for at, figure in figures { positions[figure] = at }
+
   arrows = @plan.arrows().filter_map(arrow => {
     Arrow { from: try positions.get(arrow.from), to: positions[arrow.to] }
   })
@@ -138,6 +184,8 @@ pub fn Draft.lay_out(self, page: Size) -> Layout? {
   facings = figures.map(figure => @facing(figure))
   var layouts = List<Layout>()
   for seed in 0..layout_attempts {
+    invariant every layout in layouts { @is_layout_of(page, layout) }
+
     squares = placement.place(@grid, facings, arrows, seed)
     shapes = List.filled_by(figures.size, at => @shape(figures[at], squares[at]))
     wiring = routing.route(@grid.area, shapes, arrows) else continue
@@ -146,4 +194,28 @@ pub fn Draft.lay_out(self, page: Size) -> Layout? {
   }
 
   layouts.min_by(layout => layout.wiring.tangle)
+}
+
+pub fn Draft.lay_out_pages(self) -> Outcome {
+  claim if result is :drawn(layouts) {
+    every page, layout in layouts { @is_layout_of(page, layout) }
+  }
+
+  var stuck = @overfull_pages()
+  if not stuck.is_empty() { return :stuck(stuck) }
+
+  var layouts = List<Layout>()
+  attempts = parallel.filled_by(@wall.page_count, page => @lay_out(page))
+  for page, attempt in take attempts {
+    invariant if stuck.is_empty() {
+      layouts.size == page and every done, layout in layouts { @is_layout_of(done, layout) }
+    }
+
+    match take attempt {
+      some(layout) => layouts.push(layout)
+      none => stuck.add(page)
+    }
+  }
+
+  if stuck.is_empty() { :drawn(layouts) } else { :stuck(stuck) }
 }

@@ -77,6 +77,10 @@ pub fn Grid.new(sheet: Sheet, network: Network) -> Grid {
 
 pub fn Grid.square_count(self) -> Int { @columns * @rows }
 
+pub spec fn Grid.has(self, square: Square) -> Bool {
+  square.column < @columns and square.row < @rows
+}
+
 // Squares are counted in reading order.
 pub fn Grid.square_at(self, index: Size) -> Square {
   Square { column: index % @columns, row: index / @columns }

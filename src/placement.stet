@@ -105,6 +105,7 @@ spec fn are_distinct(slots: [Size]) -> Bool {
 // Returns a square's index for each figure, followed by those of the empty squares.
 fn Scene.anneal(self, seed: Int) -> List<Size> {
   claim result.size == @centers.size and are_distinct(result)
+  claim every slot in result { slot < @centers.size }
 
   var slots: List<Size> = List.filled_by(@centers.size, slot => slot), rng = random.new(seed)
   move_count = moves_per_figure * @facings.size
@@ -125,6 +126,8 @@ pub fn place(grid: Grid, facings: [Side?], arrows: [Arrow], seed: Int) -> List<S
   claim every a in 0..result.size {
     every b in 0..a { result[a] != result[b] }
   }
+
+  claim every square in result { grid.has(square) }
 
   var arrows_of = List.filled(facings.size, List<Arrow>())
   for arrow in arrows {
