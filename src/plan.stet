@@ -79,13 +79,14 @@ spec fn shows(figures: [Figure], arrow: Arrow, call: Call) -> Bool {
     and figures[arrow.to].service() == call.callee
 }
 
-// A whole arrow touches no tab. A cut one leads from the caller's home to a tab, and from that
-// tab's partner to the callee's home.
+// A whole arrow touches no tab, and has a home at one end at least. A cut one leads from the
+// caller's home to a tab, and from that tab's partner to the callee's home.
 spec fn can_follow(figures: [Figure], drawing: Drawing, call: Call) -> Bool {
   match drawing {
     :whole(arrow) => shows(figures, arrow, call)
       and figures[arrow.from].role is not :tab(_)
       and figures[arrow.to].role is not :tab(_)
+      and (arrow.from == call.caller or arrow.to == call.callee)
     :cut(leaving, arriving) => shows(figures, leaving, call)
       and shows(figures, arriving, call)
       and leaving.from == call.caller
@@ -95,12 +96,57 @@ spec fn can_follow(figures: [Figure], drawing: Drawing, call: Call) -> Bool {
   }
 }
 
+// A service is repeated at most once on a page, and never on its home page.
+spec fn are_references_apart(figures: [Figure]) -> Bool {
+  every at, figure in figures {
+    if figure.role is :reference(service) {
+      service < figures.size
+        and figures[service].page != figure.page
+        and every earlier in 0..at { figures[earlier] != figure }
+    }
+  }
+}
+
+spec fn Drawing.touches(self, figure: Int) -> Bool {
+  match self {
+    :whole(arrow) => figure == arrow.from or figure == arrow.to
+    :cut(leaving, arriving) => figure == leaving.to or figure == arriving.from
+  }
+}
+
+// Every tab and every reference is there for a call.
+spec fn has_no_strays(figures: [Figure], service_count: Int, drawings: [Drawing]) -> Bool {
+  every figure in service_count..figures.size {
+    any drawing in drawings { drawing.touches(figure) }
+  }
+}
+
 pub spec fn is_sound(plan: Plan, service_count: Int, calls: [Call]) -> Bool {
   has_one_home_each(plan.figures, service_count)
     and are_tabs_paired(plan.figures)
     and are_tab_numbers_unique(plan.figures)
+    and are_references_apart(plan.figures)
+    and has_no_strays(plan.figures, service_count, plan.drawings)
     and plan.drawings.size == calls.size
     and every at, call in calls { can_follow(plan.figures, plan.drawings[at], call) }
+}
+
+// A call within a page runs from home to home. Any other is drawn as its crossing says.
+pub spec fn is_drawn_as(
+  figures: [Figure],
+  drawing: Drawing,
+  call: Call,
+  crossing: Crossing,
+) -> Bool {
+  if figures[call.caller].page == figures[call.callee].page {
+    return drawing is :whole(arrow) and arrow.from == call.caller and arrow.to == call.callee
+  }
+
+  match crossing {
+    :tabs => drawing is :cut(_, _)
+    :repeat_callee => drawing is :whole(arrow) and arrow.from == call.caller
+    :repeat_caller => drawing is :whole(arrow) and arrow.to == call.callee
+  }
 }
 
 // A page has one reference to a service, however many arrows it has.
@@ -123,8 +169,12 @@ fn add_tabs(edit figures: List<Figure>, call: Call, number: Int) -> Drawing {
 
 // `homes` has each service's page. Tabs are numbered from 1, in the order of the calls.
 pub fn Plan.new(homes: [Size], calls: [Call], crossings: [Crossing]) -> Plan {
+  require crossings.size == calls.size
   claim is_sound(result, homes.size, calls)
   claim every service, page in homes { result.figures[service].page == page }
+  claim every at, call in calls {
+    is_drawn_as(result.figures, result.drawings[at], call, crossings[at])
+  }
 
   var figures = List.filled_by(homes.size, at => Figure { page: homes[at], role: :home(at) })
   var drawings = List<Drawing>(), cut_count = 0
@@ -135,6 +185,12 @@ pub fn Plan.new(homes: [Size], calls: [Call], crossings: [Crossing]) -> Plan {
 
     invariant drawings.size == at
     invariant every done in 0..at { can_follow(figures, drawings[done], calls[done]) }
+    invariant every done in 0..at {
+      is_drawn_as(figures, drawings[done], calls[done], crossings[done])
+    }
+
+    invariant are_references_apart(figures)
+    invariant has_no_strays(figures, homes.size, drawings)
 
     caller_page = homes[call.caller]
     callee_page = homes[call.callee]
