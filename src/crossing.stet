@@ -7,11 +7,38 @@ pub type Crossing =
   | repeat_caller  // The callee's page has a reference to the caller.
 
 // A service is heavily used if at least `repeat_from` others call it.
+pub spec fn is_heavily_used(calls: [Call], service: Size, repeat_from: Int) -> Bool {
+  caller_count(calls, service) >= repeat_from
+}
+
+spec fn caller_count(calls: [Call], service: Int) -> Int {
+  calls.count(call => call.callee == service and call.caller != service)
+}
+
+// How a call is drawn while every page has room.
+pub spec fn usual(calls: [Call], call: Call, repeat_from: Int) -> Crossing {
+  if is_heavily_used(calls, call.callee, repeat_from) { :repeat_callee } else { :tabs }
+}
+
+// Whether the service that this crossing repeats is in the unit.
+pub spec fn Crossing.repeats_from(self, call: Call, unit_of: [Size], unit: Size) -> Bool {
+  match self {
+    :tabs => false
+    :repeat_callee => unit_of.get(call.callee) == unit
+    :repeat_caller => unit_of.get(call.caller) == unit
+  }
+}
+
 pub fn choose(network: Network, repeat_from: Int) -> List<Crossing> {
   claim result.size == network.calls.size
+  claim every at, call in network.calls { result[at] == usual(network.calls, call, repeat_from) }
 
   var callers = List.filled(network.names.size, 0)
-  for call in network.calls {
+  for at, call in network.calls {
+    invariant every service, count in callers {
+      count == caller_count(network.calls[..at], service)
+    }
+
     if call.caller != call.callee { callers[call.callee] += 1 }
   }
 
@@ -28,9 +55,23 @@ pub fn choose(network: Network, repeat_from: Int) -> List<Crossing> {
 //
 // No call changes more than twice, so two crowded units can't pass one back and forth.
 pub fn relieve(edit crossings: [Crossing], calls: [Call], unit_of: [Size], unit: Size) -> Bool {
+  require crossings.size == calls.size
+
+  // It repeats no service but the unit's own.
+  claim every at, call in calls {
+    crossings[at] == (old crossings)[at] or crossings[at].repeats_from(call, unit_of, unit)
+  }
+
   for kind in [Crossing.tabs, Crossing.repeat_callee] {
     var calls_of = Map<Size, List<Size>>()
     for index, call in calls {
+      invariant every _, indexes in calls_of {
+        every each in indexes {
+          each < index
+            and (unit_of.get(calls[each].caller) == unit or unit_of.get(calls[each].callee) == unit)
+        }
+      }
+
       if crossings[index] != kind or unit_of[call.caller] == unit_of[call.callee] { continue }
 
       if unit_of[call.caller] == unit {
@@ -42,6 +83,10 @@ pub fn relieve(edit crossings: [Crossing], calls: [Call], unit_of: [Size], unit:
 
     busiest = calls_of.values().max_by(indexes => indexes.size) else continue
     for index in busiest {
+      invariant every at, call in calls {
+        crossings[at] == (old crossings)[at] or crossings[at].repeats_from(call, unit_of, unit)
+      }
+
       is_callers_unit = unit_of[calls[index].caller] == unit
       crossings[index] = if is_callers_unit { :repeat_caller } else { :repeat_callee }
     }

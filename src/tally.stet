@@ -25,12 +25,31 @@ pub data Workload {
   budget: Int,                 // the load that a page can take and still be easy to read
 }
 
+// The most that a unit and these links can put on a page that it has to itself.
+spec fn heaviest(weight: Int, links: [Link], unit: Int) -> Int {
+  weight + (box_load + wire_load) * links.count(link => link.from == unit or link.to == unit)
+}
+
 pub fn Workload.new(units: Units, calls: [Call], crossings: [Crossing], budget: Int) -> Workload {
+  claim every unit, weight in result.weights {
+    heaviest(weight, result.links, unit) <= (box_load + wire_load) * units.bulk(calls, unit)
+  }
+
   var links = List<Link>(), links_of = List.filled(units.count, List<Size>())
   var weights = List.filled(units.count, 0)
-  for unit in units.unit_of { weights[unit] += box_load }
+  for service, unit in units.unit_of {
+    invariant every each, weight in weights {
+      weight == box_load * units.unit_of[..service].count(other => other == each)
+    }
+
+    weights[unit] += box_load
+  }
 
   for index, call in calls {
+    invariant every unit, weight in weights {
+      heaviest(weight, links, unit) <= (box_load + wire_load) * units.bulk(calls[..index], unit)
+    }
+
     from = units.unit_of[call.caller]
     to = units.unit_of[call.callee]
     if from == to {
@@ -64,6 +83,9 @@ pub type Tally {
 
 // Starts with each unit on a page of its own.
 pub fn Tally.new(work: Workload) -> Tally {
+  claim result.loads.size == work.weights.size
+  claim every unit, load in result.loads { load <= heaviest(work.weights[unit], work.links, unit) }
+
   count = work.unit_count()
   var tally = Tally {
     page_of: List.filled_by(count, unit => unit),
@@ -72,8 +94,22 @@ pub fn Tally.new(work: Workload) -> Tally {
     cost: count * page_cost,
   }
 
-  for unit, weight in work.weights { tally.add_load(work, unit, weight) }
-  for link in work.links { tally.count_link(work, link, 1) }
+  for unit, weight in work.weights {
+    invariant every page, load in tally.loads {
+      load == if page < unit { work.weights[page] } else { 0 }
+    }
+
+    tally.add_load(work, unit, weight)
+  }
+
+  for at, link in work.links {
+    invariant every unit, load in tally.loads {
+      load <= heaviest(work.weights[unit], work.links[..at], unit)
+    }
+
+    tally.count_link(work, link, 1)
+  }
+
   tally
 }
 
