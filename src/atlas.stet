@@ -7,6 +7,7 @@ import ./grid { Grid, Square }
 import ./network { Network }
 import ./partition
 import ./plan { Plan }
+import ./repeats
 import ./sheet { Sheet }
 import ./tally { Tally, Workload }
 import ./units { Units }
@@ -102,7 +103,21 @@ pub fn Atlas.main_services(self, page: Size) -> List<Text> {
 }
 
 // The decisions that may have to be revised when a page can't be drawn.
-type Cutting { network: Network, grid: Grid, units: Units, crossings: List<Crossing> }
+type Cutting {
+  network: Network,
+  grid: Grid,
+  units: Units,
+  repeat_from: Int,
+  crossings: List<Crossing>,
+}
+  // A call is only drawn in an unusual way to repeat a service that's crowded.
+  claim @crossings.size == @network.calls.size and every at, call in @network.calls {
+    @crossings[at] == crossing.usual(@network.calls, call, @repeat_from)
+      or @crossings[at] is :repeat_caller
+        and repeats.is_in_crowd(@network, @grid, @units, call.caller)
+      or @crossings[at] is :repeat_callee
+        and repeats.is_in_crowd(@network, @grid, @units, call.callee)
+  }
 
 fn Cutting.workload(self) -> Workload {
   Workload.new(@units, @network.calls, @crossings, budget(@grid.square_count()))
@@ -117,6 +132,13 @@ fn Cutting.too_crowded(self, unit: Size) -> TooCrowded {
   TooCrowded { names }
 }
 
+// Returns false if the unit has no calls left to give up.
+fn Cutting.relieve(edit self, unit: Size) -> Bool {
+  proved require repeats.is_crowded(@network, @grid, @units, unit)
+
+  crossing.relieve(edit @crossings, @network.calls, @units.unit_of, unit)
+}
+
 // Doing this before the pages are cut lets the cuts make use of the new references.
 fn Cutting.relieve_hopeless_units(edit self) {
   limit = @grid.square_count() * hopeless_load
@@ -126,7 +148,7 @@ fn Cutting.relieve_hopeless_units(edit self) {
         fail @too_crowded(unit)
       }
 
-      _ = crossing.relieve(edit @crossings, @network.calls, @units.unit_of, unit)
+      _ = @relieve(unit)
     }
   }
 }
@@ -147,7 +169,13 @@ spec fn is_faithful(draft: Draft, network: Network) -> Bool {
 
 // Numbers the pages, each of which is given as its units.
 fn Cutting.draft(self, pages: [List<Size>]) -> Draft {
+  claim if @respects_groups() { result.is_of(@network, @grid) }
   claim if @respects_groups() { is_faithful(result, @network) }
+  claim if @respects_groups() {
+    repeats.are_calls_drawn_as_allowed(result, @units, @repeat_from)
+  }
+
+  claim if @respects_groups() { repeats.are_all_needed(result, @units, @repeat_from) }
 
   var page_of = List.filled(@units.count, Size(0))
   for page, units in pages {
@@ -171,17 +199,27 @@ fn Cutting.draft(self, pages: [List<Size>]) -> Draft {
   }
 }
 
-// Returns what takes the place of a page that couldn't be drawn.
-fn Cutting.loosen(edit self, page: [Size]) -> List<List<Size>> {
-  if page is [unit] {
-    if not crossing.relieve(edit @crossings, @network.calls, @units.unit_of, unit) {
-      fail @too_crowded(unit)
-    }
+// Whether the homes on that page are the unit's and no others.
+fn Cutting.is_alone(self, draft: Draft, page: Size, unit: Size) -> Bool {
+  for service, each in @units.unit_of {
+    if (draft.plan.figures[service].page == page) != (each == unit) { return false }
+  }
 
+  true
+}
+
+// Returns what takes the place of a page that couldn't be drawn, which has these units.
+fn Cutting.loosen(edit self, draft: Draft, page: Size, units: [Size]) -> List<List<Size>> {
+  proved require draft.is_of(@network, @grid) and draft.cannot_draw(page)
+
+  unit = units[0]
+  if @is_alone(draft, page, unit) {
+    prove repeats.is_stuck_alone(draft, @units, unit, page)
+    if not @relieve(unit) { fail @too_crowded(unit) }
     return [[unit]]
   }
 
-  (first, second) = partition.halve(@workload(), page)
+  (first, second) = partition.halve(@workload(), units)
   [first, second]
 }
 
@@ -201,11 +239,22 @@ pub fn build(network: Network, sheet: Sheet, repeat_from: Int) -> Atlas {
   require not network.names.is_empty()
   claim if succeeds { is_faithful(result.draft, network) }
   claim if succeeds { result.sheet == sheet }
+  claim if succeeds { result.draft.is_of(network, Grid.new(sheet, network)) }
+
+  // A call between two pages has tabs, unless there's a reason to repeat one of its services.
+  claim if succeeds {
+    repeats.are_calls_drawn_as_allowed(result.draft, Units.of(network), repeat_from)
+  }
+
+  claim if succeeds {
+    repeats.are_all_needed(result.draft, Units.of(network), repeat_from)
+  }
 
   var cutting = Cutting {
     network,
     grid: Grid.new(sheet, network),
     units: Units.of(network),
+    repeat_from,
     crossings: crossing.choose(network, repeat_from),
   }
 
@@ -220,12 +269,12 @@ pub fn build(network: Network, sheet: Sheet, repeat_from: Int) -> Atlas {
       :stuck(failed) => failed
     }
 
-    var failed_units = Set<Size>()
-    for service, unit in cutting.units.unit_of {
-      if failed.has(draft.plan.figures[service].page) { failed_units.add(unit) }
-    }
+    var page_of = Map<Size, Size>()
+    for service, unit in cutting.units.unit_of { page_of[unit] = draft.plan.figures[service].page }
 
-    pages =
-      pages.flat_map(page => if failed_units.has(page[0]) { cutting.loosen(page) } else { [page] })
+    pages = pages.flat_map(units => {
+      page = page_of[units[0]]
+      if failed.has(page) { cutting.loosen(draft, page, units) } else { [units] }
+    })
   }
 }

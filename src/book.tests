@@ -294,7 +294,14 @@ const shop: Str = embed "../examples/shop.txt"
 
 test "the example keeps every rule" {
   set_time_limit(120s)
-  check_book(shop, :a4, false, 8, 8)
+  services = network.parse(shop)
+  sheets = files(atlas.build(services, Sheet.new(:a4, false, 8), 8))
+  check_sheets(sheets, services, 8)
+
+  // Just these have eight callers or more, and no page is crowded.
+  figures = section(sheets, "page").flat_map(page => page.figures())
+  repeated = figures.filter(figure => figure.kind == "reference").map(figure => figure.name)
+  expect Set.of(repeated) == Set.of<Text>(["auth", "config", "event-bus", "secrets"])
 }
 
 test "so does the example in large type on upright paper" {

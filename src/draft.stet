@@ -13,6 +13,14 @@ import ./wall { Wall }
 
 pub data Draft { network: Network, grid: Grid, wall: Wall, plan: Plan }
 
+// It's a draft of that network on that grid, and its plan is sound.
+pub spec fn Draft.is_of(self, network: Network, grid: Grid) -> Bool {
+  @network == network
+    and @grid == grid
+    and @wall.columns > 0
+    and plan.is_sound(@plan, network.names.size, network.calls)
+}
+
 // Pages are counted from 0 here, and from 1 on paper.
 pub data Spot { page: Size, square: Square }
 
@@ -141,10 +149,27 @@ pub fn Draft.shape(self, figure: Size, square: Square) -> Shape {
   Shape { body: @grid.box_in(square, size), tip: @facing(figure) }
 }
 
+spec fn Draft.is_overfull(self, page: Size) -> Bool {
+  @plan.figures.count(figure => figure.page == page) > @grid.columns * @grid.rows
+}
+
+pub spec fn Draft.cannot_draw(self, page: Size) -> Bool {
+  @is_overfull(page) or @lay_out(page) is none
+}
+
 // The pages with more figures than squares. This is much quicker to find than a layout.
 fn Draft.overfull_pages(self) -> Set<Size> {
+  claim every page in result { @is_overfull(page) }
+
   var counts = Map<Size, Int>()
-  for figure in @plan.figures { counts.increment(figure.page) }
+  for at, figure in @plan.figures {
+    invariant every page: Size {
+      (counts.get(page) else 0) == @plan.figures[..at].count(each => each.page == page)
+    }
+
+    counts.increment(figure.page)
+  }
+
   Set.of(counts.keys().filter(page => counts[page] > @grid.square_count()))
 }
 
@@ -201,6 +226,10 @@ pub fn Draft.lay_out_pages(self) -> Outcome {
     every page, layout in layouts { @is_layout_of(page, layout) }
   }
 
+  claim if result is :stuck(pages) {
+    every page in pages { @cannot_draw(page) }
+  }
+
   var stuck = @overfull_pages()
   if not stuck.is_empty() { return :stuck(stuck) }
 
@@ -210,6 +239,8 @@ pub fn Draft.lay_out_pages(self) -> Outcome {
     invariant if stuck.is_empty() {
       layouts.size == page and every done, layout in layouts { @is_layout_of(done, layout) }
     }
+
+    invariant every earlier in stuck { @cannot_draw(earlier) }
 
     match take attempt {
       some(layout) => layouts.push(layout)

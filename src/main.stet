@@ -5,7 +5,9 @@ import system
 import ./atlas { Atlas, TooCrowded }
 import ./book
 import ./network { Network }
+import ./repeats
 import ./sheet { Paper, Sheet, TextSize, TextTooLarge }
+import ./units { Units }
 
 // Cuts a map of services and their calls into pages that can be printed.
 data Options {
@@ -47,6 +49,11 @@ fn make_atlas(services: Network, options: Options) -> Atlas {
   // The text size and the paper are those that were asked for.
   claim if succeeds { result.sheet.text_size == options.text_size }
   claim if succeeds { result.sheet.is_on(options.paper, options.portrait) }
+
+  // So is the number of callers that makes a service heavily used.
+  claim if succeeds {
+    repeats.are_calls_drawn_as_allowed(result.draft, Units.of(services), options.repeat_from)
+  }
 
   atlas.build(
     services,

@@ -16,7 +16,7 @@ const moves_per_page = 2000
 // The wall is about as many pages wide as high. But the overview needs a grid square for each page,
 // so the wall takes the grid's shape if that keeps the overview to one sheet.
 pub fn Wall.new(page_count: Size, grid: Grid) -> Wall {
-  claim result.page_count == page_count
+  claim result.page_count == page_count and result.columns > 0
 
   var columns = (page_count - 1).isqrt() + 1
   if page_count <= grid.square_count() {

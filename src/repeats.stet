@@ -1,0 +1,53 @@
+// Which services an atlas may repeat. Any other call between two pages has to have tabs.
+//
+// These definitions are only for claims.
+import ./crossing
+import ./draft { Draft }
+import ./grid { Grid }
+import ./network { Network }
+import ./plan
+import ./units { Units }
+
+// The unit's services have a page to themselves in this draft, and even so it can't be drawn.
+pub spec fn is_stuck_alone(attempt: Draft, units: Units, unit: Size, page: Size) -> Bool {
+  attempt.cannot_draw(page) and every service, each in units.unit_of {
+    service < attempt.plan.figures.size
+      and (attempt.plan.figures[service].page == page) == (each == unit)
+  }
+}
+
+// The unit's services and calls outnumber a page's squares, or they failed to fit on a page that
+// had nothing else.
+pub spec fn is_crowded(network: Network, grid: Grid, units: Units, unit: Size) -> Bool {
+  units.bulk(network.calls, unit) > grid.columns * grid.rows or any attempt: Draft {
+    attempt.is_of(network, grid) and any page: Size { is_stuck_alone(attempt, units, unit, page) }
+  }
+}
+
+pub spec fn is_in_crowd(network: Network, grid: Grid, units: Units, service: Size) -> Bool {
+  service < units.unit_of.size and is_crowded(network, grid, units, units.unit_of[service])
+}
+
+// A call between two pages goes to a repeat if its callee is heavily used, and otherwise has tabs.
+// The only exception is that a crowded service may be repeated.
+pub spec fn are_calls_drawn_as_allowed(draft: Draft, units: Units, repeat_from: Int) -> Bool {
+  (network, figures) = (draft.network, draft.plan.figures)
+  every at, call in network.calls {
+    drawing = draft.plan.drawings[at]
+    plan.is_drawn_as(figures, drawing, call, crossing.usual(network.calls, call, repeat_from))
+      or plan.is_drawn_as(figures, drawing, call, :repeat_caller)
+        and is_in_crowd(network, draft.grid, units, call.caller)
+      or plan.is_drawn_as(figures, drawing, call, :repeat_callee)
+        and is_in_crowd(network, draft.grid, units, call.callee)
+  }
+}
+
+// No service is repeated unless it's heavily used or crowded.
+pub spec fn are_all_needed(draft: Draft, units: Units, repeat_from: Int) -> Bool {
+  every figure in draft.plan.figures {
+    if figure.role is :reference(service) {
+      crossing.is_heavily_used(draft.network.calls, service, repeat_from)
+        or is_in_crowd(draft.network, draft.grid, units, service)
+    }
+  }
+}
