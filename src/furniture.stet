@@ -20,6 +20,8 @@ pub fn numbered(heading: Str, at: Size, count: Size) -> Text {
 
 // The heading is followed by `topics`, if there's room.
 pub fn new_sheet(atlas: Atlas, heading: Str, topics: [Text] = []) -> Canvas {
+  claim result.sheet == atlas.sheet
+
   sheet = atlas.sheet
   var canvas = Canvas.new(sheet)
   canvas.write(heading, Point { x: 0, y: 0 }, :heading)

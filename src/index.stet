@@ -90,7 +90,24 @@ fn write_line(edit canvas: Canvas, line: Line, start: Point, column_width: Int) 
   }
 }
 
+fn draw_sheet(atlas: Atlas, heading: Str, columns: [List<Line>], column_width: Int) -> Canvas {
+  claim result.sheet == atlas.sheet
+
+  top = atlas.sheet.body().top + 2
+  var canvas = furniture.new_sheet(atlas, heading)
+  for column, lines in columns {
+    for row, line in lines {
+      start = Point { x: column * (column_width + gutter), y: top + row * line_height }
+      write_line(edit canvas, line, start, column_width)
+    }
+  }
+
+  canvas
+}
+
 pub fn draw(atlas: Atlas) -> List<Canvas> {
+  claim every canvas in result { canvas.sheet == atlas.sheet }
+
   names = atlas.draft.network.names
   body = atlas.sheet.body()
   address_width =
@@ -111,14 +128,6 @@ pub fn draw(atlas: Atlas) -> List<Canvas> {
   columns = fill_columns(entries, (body.height() - 2) / line_height)
   sheets = columns.chunks(column_count).list()
   List.filled_by(sheets.size, at => {
-    var canvas = furniture.new_sheet(atlas, furniture.numbered("Index", at, sheets.size))
-    for column, lines in sheets[at] {
-      for row, line in lines {
-        start = Point { x: column * (column_width + gutter), y: body.top + 2 + row * line_height }
-        write_line(edit canvas, line, start, column_width)
-      }
-    }
-
-    canvas
+    draw_sheet(atlas, furniture.numbered("Index", at, sheets.size), sheets[at], column_width)
   })
 }

@@ -138,6 +138,8 @@ fn draw_figure(edit canvas: Canvas, atlas: Atlas, figure: Size) {
 }
 
 pub fn draw(atlas: Atlas, page: Size) -> Canvas {
+  claim result.sheet == atlas.sheet
+
   layout = atlas.layouts[page]
   var canvas = furniture.new_sheet(atlas, "Page {page + 1}", atlas.main_services(page))
   draw_grid(edit canvas, atlas.draft.grid)

@@ -174,6 +174,8 @@ fn tab_ties(atlas: Atlas) -> List<Tie> {
 }
 
 pub fn draw(atlas: Atlas) -> List<Canvas> {
+  claim every canvas in result { canvas.sheet == atlas.sheet }
+
   all_views = views(atlas)
   ties = tab_ties(atlas)
   all_views.map(view => {

@@ -28,7 +28,12 @@ pub fn Wall.new(page_count: Size, grid: Grid) -> Wall {
 
 pub fn Wall.rows(self) -> Int { @page_count.ceil_div(@columns) }
 
-pub fn Wall.position(self, page: Size) -> Point { Point { x: page % @columns, y: page / @columns } }
+pub fn Wall.position(self, page: Size) -> Point {
+  // Pages hang row by row, from left to right.
+  claim 0 <= result.x < @columns and result.y * @columns + result.x == page
+
+  Point { x: page % @columns, y: page / @columns }
+}
 
 // Counts the calls between each two pages, given the pages at the ends of each call.
 pub fn ties(ends: [(Size, Size)]) -> List<Tie> {
