@@ -405,6 +405,18 @@ test "so do busy small networks" {
   }
 }
 
+// Long names make large boxes, and so grids of only a few squares.
+test "so do networks with long names, on either paper and either way up" {
+  set_time_limit(120s)
+  part = each("long-name-", "注文", "Wide", "two words ")
+  seed = each(0..4)
+  var rng = random.new(seed)
+  names = List.filled_by(20, at => "{part.repeat(rng.below(7))}x{at}")
+  var text = "services: {names.join(", ")}\ntogether: {names[1]}, {names[2]}\n"
+  for _ in 0..30 { text += "{names[rng.below(20)]} -> {names[rng.below(20)]}\n" }
+  check_book(text, if seed < 2 { :a4 } else { :letter }, seed % 2 == 0, 9 + seed, 3)
+}
+
 fn printed_edition(
   text: Str,
   paper: Paper = :a4,
