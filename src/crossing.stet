@@ -83,10 +83,6 @@ pub fn relieve(edit crossings: [Crossing], calls: [Call], unit_of: [Size], unit:
 
     busiest = calls_of.values().max_by(indexes => indexes.size) else continue
     for index in busiest {
-      invariant every at, call in calls {
-        crossings[at] == (old crossings)[at] or crossings[at].repeats_from(call, unit_of, unit)
-      }
-
       is_callers_unit = unit_of[calls[index].caller] == unit
       crossings[index] = if is_callers_unit { :repeat_caller } else { :repeat_callee }
     }

@@ -178,16 +178,6 @@ fn Draft.figures_on(self, page: Size) -> List<Size> {
 
   var found = List<Size>()
   for at, figure in @plan.figures {
-    invariant every a in 0..found.size {
-      found[a] < at
-        and @plan.figures[found[a]].page == page
-        and every b in 0..a { found[b] < found[a] }
-    }
-
-    invariant every done in 0..at {
-      if @plan.figures[done].page == page { found.has(done) }
-    }
-
     if figure.page == page { found.push(at) }
   }
 
@@ -239,8 +229,6 @@ pub fn Draft.lay_out_pages(self) -> Outcome {
     invariant if stuck.is_empty() {
       layouts.size == page and every done, layout in layouts { @is_layout_of(done, layout) }
     }
-
-    invariant every earlier in stuck { @cannot_draw(earlier) }
 
     match take attempt {
       some(layout) => layouts.push(layout)

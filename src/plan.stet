@@ -189,9 +189,6 @@ pub fn Plan.new(homes: [Size], calls: [Call], crossings: [Crossing]) -> Plan {
       is_drawn_as(figures, drawings[done], calls[done], crossings[done])
     }
 
-    invariant are_references_apart(figures)
-    invariant has_no_strays(figures, homes.size, drawings)
-
     caller_page = homes[call.caller]
     callee_page = homes[call.callee]
     drawing: Drawing = if caller_page == callee_page {

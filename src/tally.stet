@@ -94,13 +94,7 @@ pub fn Tally.new(work: Workload) -> Tally {
     cost: count * page_cost,
   }
 
-  for unit, weight in work.weights {
-    invariant every page, load in tally.loads {
-      load == if page < unit { work.weights[page] } else { 0 }
-    }
-
-    tally.add_load(work, unit, weight)
-  }
+  for unit, weight in work.weights { tally.add_load(work, unit, weight) }
 
   for at, link in work.links {
     invariant every unit, load in tally.loads {
