@@ -6,7 +6,9 @@
   reference. `--repeat-from` sets how many callers make a service "heavily used".
 - **What if one service has more tabs than a page can hold,** as a gateway that calls a hundred
   others does? We repeat it too, on the pages of the services at the other end. The same goes for
-  the busiest members of a group that leaves no room for its tabs.
+  the busiest members of a group that leaves no room for its tabs. For a group that's an estimate,
+  which counts the calls inside it too, so a very dense one may have a member repeated although its
+  tabs might have fitted.
 - **What does a tab point toward?** We take the pages to be hung on a wall in rows, as the overview
   shows them. A tab points up, down, left or right, toward its partner's page on that wall.
 
@@ -20,6 +22,12 @@
    I didn't list.
 6. Nothing is printed over a name, and no name is cut short or runs off the paper.
 7. The index and the references send me to the square where the service really is.
+8. A call between two pages has tabs, unless one of its services is repeated. Only a heavily used or
+   a crowded service is ever repeated.
+9. Wires that join have a dot, and wires that cross have a gap.
+10. The overview shows where each page hangs, and has a line between any two that share tabs.
+11. Sheets from different atlases have different edition codes, short of a chance in four billion.
+12. If the input is refused, the folder is left as it was.
 
 ## Other rules
 - Names are case-sensitive. Runs of spaces count as one, and so do two spellings of the same accent.
@@ -34,4 +42,3 @@
 - The index ignores case and accents, and puts `node-2` before `node-10`.
 - The overview and the index take as many sheets as they need.
 - The same input and options always give the same atlas. A small change may rearrange all of it.
-- If the input is refused, the folder is left as it was.
