@@ -224,6 +224,7 @@ fn Cutting.loosen(edit self, draft: Draft, page: Size, units: [Size]) -> List<Li
 }
 
 fn finished(sheet: Sheet, draft: Draft, layouts: [Layout]) -> Atlas {
+  claim identical(result.sheet, sheet) and identical(result.draft, draft)
   proved require every page, layout in layouts { draft.is_layout_of(page, layout) }
 
   squares = List.filled_by(draft.plan.figures.size, figure => {
@@ -263,6 +264,11 @@ pub fn build(network: Network, sheet: Sheet, repeat_from: Int) -> Atlas {
 
   // Each round that fails splits a page or relieves a unit, and neither can go on forever.
   loop {
+    // Only the crossings and the pages are ever revised.
+    invariant identical(cutting.network, network) and cutting.repeat_from == repeat_from
+    invariant identical(cutting.units, Units.of(network))
+      and cutting.grid == Grid.new(sheet, network)
+
     draft = cutting.draft(pages)
     failed = match draft.lay_out_pages() {
       :drawn(layouts) => return finished(sheet, draft, layouts)

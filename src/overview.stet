@@ -173,6 +173,22 @@ fn tab_ties(atlas: Atlas) -> List<Tie> {
   }))
 }
 
+fn draw_sheet(atlas: Atlas, heading: Str, view: View, ties: [Tie]) -> Canvas {
+  claim result.sheet == atlas.sheet
+
+  var canvas =
+    furniture.new_sheet(atlas, heading, ["How the pages hang", "with thicker lines for more tabs"])
+  pages = List.filled_by(view.wall.page_count, page => page).filter(page => view.shows(page))
+  for page in pages {
+    canvas.polygon(view.tile(page).corners(), :frame)
+    draw_miniature(edit canvas, atlas, page, picture(atlas, page, view.tile(page)))
+  }
+
+  for tie in ties { draw_tie(edit canvas, atlas, view, tie) }
+  for page in pages { draw_words(edit canvas, atlas, page, view.tile(page)) }
+  canvas
+}
+
 pub fn draw(atlas: Atlas) -> List<Canvas> {
   claim every canvas in result { canvas.sheet == atlas.sheet }
 
@@ -180,18 +196,6 @@ pub fn draw(atlas: Atlas) -> List<Canvas> {
   ties = tab_ties(atlas)
   all_views.map(view => {
     heading: Text = if all_views.size == 1 { "Overview" } else { "Overview {view.name()}" }
-    var canvas = furniture.new_sheet(atlas, heading, [
-      "How the pages hang",
-      "with thicker lines for more tabs",
-    ])
-    pages = List.filled_by(view.wall.page_count, page => page).filter(page => view.shows(page))
-    for page in pages {
-      canvas.polygon(view.tile(page).corners(), :frame)
-      draw_miniature(edit canvas, atlas, page, picture(atlas, page, view.tile(page)))
-    }
-
-    for tie in ties { draw_tie(edit canvas, atlas, view, tie) }
-    for page in pages { draw_words(edit canvas, atlas, page, view.tile(page)) }
-    canvas
+    draw_sheet(atlas, heading, view, ties)
   })
 }

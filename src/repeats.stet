@@ -19,6 +19,7 @@ pub spec fn is_stuck_alone(attempt: Draft, units: Units, unit: Size, page: Size)
 // The unit's services and calls outnumber a page's squares, or they failed to fit on a page that
 // had nothing else.
 pub spec fn is_crowded(network: Network, grid: Grid, units: Units, unit: Size) -> Bool {
+  opaque
   units.bulk(network.calls, unit) > grid.columns * grid.rows or any attempt: Draft {
     attempt.is_of(network, grid) and any page: Size { is_stuck_alone(attempt, units, unit, page) }
   }
@@ -31,6 +32,7 @@ pub spec fn is_in_crowd(network: Network, grid: Grid, units: Units, service: Siz
 // A call between two pages goes to a repeat if its callee is heavily used, and otherwise has tabs.
 // The only exception is that a crowded service may be repeated.
 pub spec fn are_calls_drawn_as_allowed(draft: Draft, units: Units, repeat_from: Int) -> Bool {
+  opaque
   (network, figures) = (draft.network, draft.plan.figures)
   every at, call in network.calls {
     drawing = draft.plan.drawings[at]
@@ -44,6 +46,7 @@ pub spec fn are_calls_drawn_as_allowed(draft: Draft, units: Units, repeat_from: 
 
 // No service is repeated unless it's heavily used or crowded.
 pub spec fn are_all_needed(draft: Draft, units: Units, repeat_from: Int) -> Bool {
+  opaque
   every figure in draft.plan.figures {
     if figure.role is :reference(service) {
       crossing.is_heavily_used(draft.network.calls, service, repeat_from)
