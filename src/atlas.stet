@@ -266,6 +266,8 @@ pub fn build(network: Network, sheet: Sheet, repeat_from: Int) -> Atlas {
   loop {
     // Only the crossings and the pages are ever revised.
     invariant identical(cutting.network, network) and cutting.repeat_from == repeat_from
+
+    // So a unit that was crowded in an earlier round is crowded in the finished atlas too.
     invariant identical(cutting.units, Units.of(network))
       and cutting.grid == Grid.new(sheet, network)
 
