@@ -29,6 +29,14 @@ test "sheets from an earlier atlas are removed, and other files are kept" with s
   })
 }
 
+test "a drawing of the user's own is kept, even if it's named like a sheet" with scenarios {
+  with_tool(() => {
+    write_file("out/page-404.svg", "mine")
+    expect run_command("in -o out").exit_code == 0
+    expect read_file("out/page-404.svg") == "mine"
+  })
+}
+
 test "the page for printing has every sheet, in order" with scenarios {
   with_tool(() => {
     _ = run_command("in -o out")
