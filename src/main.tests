@@ -183,3 +183,38 @@ test "a refused run leaves an earlier atlas as it was" with scenarios {
     }
   })
 }
+
+const own_names: List<Text> = [
+  "overview-1.svg",
+  "page-1.svg",
+  "index-1.svg",
+  "print.html",
+  "page-01.svg",
+  "page-2.svg",
+  "index-2024.svg",
+  "overview-0.svg",
+  "page-3.svg/notes",
+]
+
+const own_contents: List<Text> = [
+  "",
+  "services: web\n",
+  "<svg xmlns=\"http://www.w3.org/2000/svg\">\n<text>edition 2</text>\n</svg>\n",
+  "<!doctype html>\n<title>Atlas of the world</title>\n",
+]
+
+test "no run changes a file that no atlas made, and one that's in the way stops it" with scenarios {
+  set_time_limit(120s)
+  (name, contents) = (each(own_names), each(own_contents))
+  with_tool(() => {
+    write_file("out/{name}", contents)
+    earlier = all_files()
+    exit_code = run_command("in -o out").exit_code
+    expect read_file("out/{name}") == contents
+    if name == "print.html" or small_atlas.has("out/{name}") {
+      expect exit_code == 3 and all_files() == earlier
+    } else {
+      expect exit_code == 0 and small_atlas.all(path => read_file(path) is not none)
+    }
+  })
+}
