@@ -28,6 +28,7 @@
 10. The overview shows where each page hangs, and has a line between any two that share tabs.
 11. Sheets from different atlases have different edition codes, short of a chance in four billion.
 12. If the input is refused, the folder is left as it was.
+13. A file that no atlas made is never replaced or removed.
 
 ## Other rules
 - Names are case-sensitive. Runs of spaces count as one, and so do two spellings of the same accent.
@@ -41,4 +42,6 @@
 - A page is named after the three services with the most arrows on it, as far as they fit.
 - The index ignores case and accents, and puts `node-2` before `node-10`.
 - The overview and the index take as many sheets as they need.
+- A file counts as an atlas's if it has a sheet's name and an edition line, or is its `print.html`.
+  So a sheet that you've edited by hand may be replaced.
 - The same input and options always give the same atlas. A small change may rearrange all of it.

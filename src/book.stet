@@ -28,6 +28,14 @@ pub fn is_sheet_name(name: Str) -> Bool {
   Section.from_name(section) is not none and digits.parse_digits(10) is not none
 }
 
+// Whether these are the contents of a sheet or of the page for printing, from any atlas.
+pub fn is_from_atlas(contents: [u8]) -> Bool {
+  lines = (contents.utf8() else return false).lines()
+  lines.any(line => line.starts_with(`<text class="quiet" `) and line.contains(">edition "))
+    or lines.any(line => line.starts_with("<title>Atlas "))
+      and lines.any(line => line.starts_with("<img src='./overview-"))
+}
+
 // A web page that prints every sheet at its true size. It has none of the user's text, so nothing
 // in it needs escaping.
 fn print_page(atlas: Atlas, sheets: [File]) -> File {

@@ -256,6 +256,7 @@ fn check_sheets(sheets: [File], services: Network, text_size: Int) {
     (section(sheets, "overview"), section(sheets, "page"), section(sheets, "index"))
   for sheet in overviews + pages + indexes { check_text(sheet, text_size) }
   _ = edition_of(overviews + pages + indexes)
+  expect sheets.all(file => is_from_atlas(file.contents))
 
   var found = List<Found>()
   for at, page in pages {

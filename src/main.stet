@@ -28,6 +28,9 @@ Options is cli.Cli {
 // The ways that a run can fail. Each one holds the message for the user.
 type Failure = bad_network(Text) | does_not_fit(Text) | read_failed(Text) | write_failed(Text)
 
+// A file that no atlas made has the name of one that this atlas needs.
+data InTheWay { name: Text }
+
 fn read_network(file: cli.FileOrDash) -> Network {
   bytes = io.reader_or_stdin(file.path()).read_all() catch e { fail Failure.read_failed("{e}") }
   text = bytes.utf8() else fail Failure.bad_network("the input isn't UTF-8")
@@ -69,16 +72,34 @@ fn make_atlas(services: Network, options: Options) -> Atlas {
   }
 }
 
+// A file that we aren't allowed to read is taken to be someone else's.
+fn is_atlas_file(path: Path) -> Bool {
+  {
+    io.stat(path)?.kind is some(:file) and book.is_from_atlas(io.read(path))
+  } catch io.Error { reason: :denied, .. } {
+    false
+  }
+}
+
 // Sheets that are left from an earlier, longer atlas are removed, or they'd be printed with this
 // one.
 fn save(folder: Path, files: [book.File]) {
   claim before io.remove(_, _) { last is_stale returned true }
 
+  // Only an atlas's own files are ever removed.
+  claim before io.remove(removed, _) { last is_atlas_file(removed) returned true }
+
   io.make_folders(folder)
+  for file in files {
+    path: Path = "{folder}/{file.name}"
+    if io.exists(path) and not is_atlas_file(path) { fail InTheWay { name: file.name } }
+  }
+
   for file in files { io.save("{folder}/{file.name}", file.contents) }
 
   for name in io.list_names(folder) {
-    if is_stale(name, files) { io.remove("{folder}/{name}") }
+    path: Path = "{folder}/{name}"
+    if is_stale(name, files) and is_atlas_file(path) { io.remove(path) }
   }
 }
 
@@ -104,7 +125,11 @@ fn summary(made: Atlas) -> Text {
 fn run(options: Options) {
   made = make_atlas(read_network(options.file), options)
   save(options.out.path(), book.files(made)) catch e {
-    fail Failure.write_failed("the atlas is incomplete: {e}")
+    fail Failure.write_failed(match e {
+      InTheWay(file) =>
+        "the folder has a {file.name} that isn't an atlas's; move it, or choose another --out"
+      io.Error(reason) => "the atlas is incomplete: {reason}"
+    })
   }
 
   Console.print(summary(made))

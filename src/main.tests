@@ -37,6 +37,15 @@ test "a drawing of the user's own is kept, even if it's named like a sheet" with
   })
 }
 
+test "a file that's in the way is named" with scenarios {
+  with_tool(() => {
+    write_file("out/print.html", "mine")
+    expect run_command("in -o out").stderr
+      == "atlas: the folder has a print.html that isn't an "
+        + "atlas's; move it, or choose another --out\n"
+  })
+}
+
 test "the page for printing has every sheet, in order" with scenarios {
   with_tool(() => {
     _ = run_command("in -o out")
