@@ -24,6 +24,12 @@ test "a service with more calls than a page has squares is repeated" {
   expect atlas.draft.references_to(0).size == atlas.layouts.size - 1
 }
 
+test "a service that many crowded ones call is repeated on their pages" {
+  set_time_limit(120s)
+  atlas = built(samples.gateways(10), text_size: 17, repeat_from: 20)
+  expect atlas.draft.grid.square_count() < 10 and atlas.draft.references_to(0).size > 0
+}
+
 test "services from different teams are kept together" {
   atlas =
     built(samples.teams(12) + "together: service-3, service-50\ntogether: service-50, service-77")

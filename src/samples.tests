@@ -20,6 +20,17 @@ pub fn gateway(callees: Size) -> Text {
   "services: gateway, {numbered("s", callees)}\ngateway -> {numbered("s", callees)}\n"
 }
 
+// Gateways that each call `log`, and as many services of their own as there are gateways.
+pub fn gateways(count: Size) -> Text {
+  var text = ""
+  for at in 0..count {
+    own = numbered("s{at}-", count)
+    text += "services: gateway{at}, {own}\ngateway{at} -> log, {own}\n"
+  }
+
+  text + "services: log\n"
+}
+
 // A square of services, which each call the next across and the next down, around the edges too.
 pub fn mesh(side: Size) -> Text {
   var text = "services: {numbered("node-", side * side)}\n"
