@@ -1,3 +1,4 @@
+import random
 import ./samples
 
 fn built(text: Str, text_size: Int = 8, repeat_from: Int = 8) -> Atlas {
@@ -28,6 +29,22 @@ test "a service that many crowded ones call is repeated on their pages" {
   set_time_limit(120s)
   atlas = built(samples.gateways(10), text_size: 17, repeat_from: 20)
   expect atlas.draft.grid.square_count() < 10 and atlas.draft.references_to(0).size > 0
+}
+
+// Each service gets calls to or from at most two earlier ones. So there's always an atlas, in which
+// it has a page to itself with two repeats, however many calls it gets from later ones.
+test "a network that's known to fit is never refused" {
+  set_time_limit(120s)
+  var rng = random.new(each(0..4)), names = List.filled_by(130, at => "s{at}"), text = ""
+  for at in 1..names.size {
+    for other in [(at - 1) / 8, 0] {
+      text += if rng.below(3) > 0 { "s{at} -> s{other}\n" } else { "s{other} -> s{at}\n" }
+    }
+  }
+
+  rng.shuffle(edit names)
+  text += "services: {names.join(", ")}"
+  expect built(text, text_size: 17, repeat_from: each(1, 3, 100)).draft.grid.square_count() == 6
 }
 
 test "services from different teams are kept together" {
