@@ -109,6 +109,7 @@ type Cutting {
   units: Units,
   repeat_from: Int,
   crossings: List<Crossing>,
+  handed_back: Set<Size> = Set(),  // the calls whose crossings are final
 }
   // A call is only drawn in an unusual way to repeat a service that's crowded.
   claim @crossings.size == @network.calls.size and every at, call in @network.calls {
@@ -136,7 +137,14 @@ fn Cutting.too_crowded(self, unit: Size) -> TooCrowded {
 fn Cutting.relieve(edit self, unit: Size) -> Bool {
   proved require repeats.is_crowded(@network, @grid, @units, unit)
 
-  crossing.relieve(edit @crossings, @network.calls, @units.unit_of, unit)
+  crossing.relieve(edit @crossings, @handed_back, @network.calls, @units.unit_of, unit)
+}
+
+// Returns false if the unit's page repeats none of its callers.
+fn Cutting.hand_back(edit self, unit: Size) -> Bool {
+  proved require repeats.is_crowded(@network, @grid, @units, unit)
+
+  crossing.hand_back(edit @crossings, edit @handed_back, @network.calls, @units.unit_of, unit)
 }
 
 // Doing this before the pages are cut lets the cuts make use of the new references.
@@ -215,7 +223,7 @@ fn Cutting.loosen(edit self, draft: Draft, page: Size, units: [Size]) -> List<Li
   unit = units[0]
   if @is_alone(draft, page, unit) {
     prove repeats.is_stuck_alone(draft, @units, unit, page)
-    if not @relieve(unit) { fail @too_crowded(unit) }
+    if not @relieve(unit) and not @hand_back(unit) { fail @too_crowded(unit) }
     return [[unit]]
   }
 

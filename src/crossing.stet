@@ -53,8 +53,15 @@ pub fn choose(network: Network, repeat_from: Int) -> List<Crossing> {
 // repeated on the other pages instead. Once there are no tabs, the same is done for calls to
 // heavily used services. Returns false if nothing is left to move.
 //
-// No call changes more than twice, so two crowded units can't pass one back and forth.
-pub fn relieve(edit crossings: [Crossing], calls: [Call], unit_of: [Size], unit: Size) -> Bool {
+// The calls that were `handed_back` stay as they are, so two crowded units can't pass one back and
+// forth.
+pub fn relieve(
+  edit crossings: [Crossing],
+  handed_back: Set<Size>,
+  calls: [Call],
+  unit_of: [Size],
+  unit: Size,
+) -> Bool {
   require crossings.size == calls.size
 
   // It repeats no service but the unit's own.
@@ -73,6 +80,7 @@ pub fn relieve(edit crossings: [Crossing], calls: [Call], unit_of: [Size], unit:
       }
 
       if crossings[index] != kind or unit_of[call.caller] == unit_of[call.callee] { continue }
+      if handed_back.has(index) { continue }
 
       if unit_of[call.caller] == unit {
         calls_of.get_or_insert(call.caller, []).push(index)
@@ -93,6 +101,43 @@ pub fn relieve(edit crossings: [Crossing], calls: [Call], unit_of: [Size], unit:
   false
 }
 
+// The last resort for a unit whose page is full of repeats of crowded callers. Half of those calls
+// go back to the callers' pages, starting with the callers that have had the fewest back. Returns
+// false if there are none.
+pub fn hand_back(
+  edit crossings: [Crossing],
+  edit handed_back: Set<Size>,
+  calls: [Call],
+  unit_of: [Size],
+  unit: Size,
+) -> Bool {
+  require crossings.size == calls.size
+
+  // It repeats no service but the unit's own.
+  claim every at, call in calls {
+    crossings[at] == (old crossings)[at] or crossings[at].repeats_from(call, unit_of, unit)
+  }
+
+  var burdens = Map<Size, Int>()
+  for index in handed_back { burdens.increment(unit_of[calls[index].caller]) }
+
+  var hosted = List<Size>()
+  for index, call in calls {
+    invariant every each in hosted { each < index and unit_of.get(calls[each].callee) == unit }
+
+    is_from_outside = unit_of[call.callee] == unit and unit_of[call.caller] != unit
+    if is_from_outside and crossings[index] is :repeat_caller { hosted.push(index) }
+  }
+
+  hosted.sort_by(index => burdens.get(unit_of[calls[index].caller]) else 0)
+  for index in hosted[..hosted.size.ceil_div(2)] {
+    crossings[index] = :repeat_callee
+    handed_back.add(index)
+  }
+
+  not hosted.is_empty()
+}
+
 const sample = "services: a, b, c, log\na -> b, log\nb -> log\nc -> a, c\nb -> c"
 
 expect choose(network.parse(sample), 2)
@@ -101,9 +146,18 @@ expect choose(network.parse(sample), 2)
 test "a crowded service gives up its tabs, and then its references" {
   parsed = network.parse(sample)
   var crossings = choose(parsed, 2)
-  expect relieve(edit crossings, parsed.calls, [0, 1, 2, 3], 0)
+  expect relieve(edit crossings, Set(), parsed.calls, [0, 1, 2, 3], 0)
   expect crossings[..4] == [:repeat_caller, :repeat_callee, :repeat_callee, :repeat_callee]
-  expect relieve(edit crossings, parsed.calls, [0, 1, 2, 3], 0)
+  expect relieve(edit crossings, Set(), parsed.calls, [0, 1, 2, 3], 0)
   expect crossings[..4] == [:repeat_caller, :repeat_caller, :repeat_callee, :repeat_callee]
-  expect not relieve(edit crossings, parsed.calls, [0, 1, 2, 3], 0)
+  expect not relieve(edit crossings, Set(), parsed.calls, [0, 1, 2, 3], 0)
+}
+
+test "a call that's handed back to its caller stays there" {
+  calls = network.parse("services: a, b\na -> b").calls
+  var crossings: List<Crossing> = [:repeat_caller], handed_back = Set<Size>()
+  expect hand_back(edit crossings, edit handed_back, calls, [0, 1], 1)
+  expect crossings == [:repeat_callee]
+  expect not relieve(edit crossings, handed_back, calls, [0, 1], 0)
+  expect not hand_back(edit crossings, edit handed_back, calls, [0, 1], 1)
 }
