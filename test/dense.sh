@@ -34,4 +34,6 @@ expect_within() {
     { echo "no atlas within $limit s of processor time: exit code $?"; exit 1; }
 }
 
+network 0 0 3 | expect_within 6
+network 0 0 3 | expect_within 6 --paper a3
 network 22 7 1 | expect_within 12
