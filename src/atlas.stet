@@ -269,6 +269,7 @@ pub fn build(network: Network, sheet: Sheet, repeat_from: Int) -> Atlas {
 
   cutting.relieve_hopeless_units()
   var pages = partition.cut(cutting.workload())
+  var revised = Set<Size>()  // the units whose pages failed in the last round
 
   // Each round that fails splits a page or relieves a unit, and neither can go on forever.
   loop {
@@ -280,14 +281,15 @@ pub fn build(network: Network, sheet: Sheet, repeat_from: Int) -> Atlas {
       and cutting.grid == Grid.new(sheet, network)
 
     draft = cutting.draft(pages)
-    failed = match draft.lay_out_pages() {
+    var page_of = Map<Size, Size>()
+    for service, unit in cutting.units.unit_of { page_of[unit] = draft.plan.figures[service].page }
+
+    failed = match draft.lay_out_pages(Set.of(revised.map(unit => page_of[unit]))) {
       :drawn(layouts) => return finished(sheet, draft, layouts)
       :stuck(failed) => failed
     }
 
-    var page_of = Map<Size, Size>()
-    for service, unit in cutting.units.unit_of { page_of[unit] = draft.plan.figures[service].page }
-
+    revised = Set.of(page_of.keys().filter(unit => failed.has(page_of[unit])))
     pages = pages.flat_map(units => {
       page = page_of[units[0]]
       if failed.has(page) { cutting.loosen(draft, page, units) } else { [units] }

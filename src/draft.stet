@@ -184,8 +184,8 @@ fn Draft.figures_on(self, page: Size) -> List<Size> {
   found
 }
 
-// Returns the least tangled of several layouts, or none if the wires don't fit.
-fn Draft.lay_out(self, page: Size) -> Layout? {
+// Each seed gives another layout, or none if its wires don't fit.
+fn Draft.try_layout(self, page: Size, seed: Int) -> Layout? {
   claim if result is some(layout) { @is_layout_of(page, layout) }
 
   figures = @figures_on(page)
@@ -197,21 +197,29 @@ fn Draft.lay_out(self, page: Size) -> Layout? {
   })
 
   facings = figures.map(figure => @facing(figure))
-  var layouts = List<Layout>()
-  for seed in 0..layout_attempts {
-    invariant every layout in layouts { @is_layout_of(page, layout) }
-
-    squares = placement.place(@grid, facings, arrows, seed)
-    shapes = List.filled_by(figures.size, at => @shape(figures[at], squares[at]))
-    wiring = routing.route(@grid.area, shapes, arrows) else continue
-    layouts.push(Layout { figures, squares, wiring })
-    if figures.size > large_page { break }
-  }
-
-  layouts.min_by(layout => layout.wiring.tangle)
+  squares = placement.place(@grid, facings, arrows, seed)
+  shapes = List.filled_by(figures.size, at => @shape(figures[at], squares[at]))
+  Layout { figures, squares, wiring: try routing.route(@grid.area, shapes, arrows) }
 }
 
-pub fn Draft.lay_out_pages(self) -> Outcome {
+// Returns the least tangled of several layouts, or none if the wires don't fit.
+fn Draft.lay_out(self, page: Size) -> Layout? {
+  claim if result is some(layout) { @is_layout_of(page, layout) }
+
+  if @figures_on(page).size > large_page {
+    for seed in 0..layout_attempts {
+      if @try_layout(page, seed) is some(layout) { return layout }
+    }
+
+    return none
+  }
+
+  attempts = parallel.filled_by(layout_attempts, seed => @try_layout(page, seed))
+  attempts.filter_map(attempt => attempt).min_by(layout => layout.wiring.tangle)
+}
+
+// The `doubtful` pages are tried first, which saves laying out all the others if one still fails.
+pub fn Draft.lay_out_pages(self, doubtful: Set<Size>) -> Outcome {
   claim if result is :drawn(layouts) {
     every page, layout in layouts { @is_layout_of(page, layout) }
   }
@@ -221,6 +229,12 @@ pub fn Draft.lay_out_pages(self) -> Outcome {
   }
 
   var stuck = @overfull_pages()
+  if not stuck.is_empty() { return :stuck(stuck) }
+
+  for page in doubtful {
+    if @lay_out(page) is none { stuck.add(page) }
+  }
+
   if not stuck.is_empty() { return :stuck(stuck) }
 
   var layouts = List<Layout>()
