@@ -71,6 +71,7 @@ pub spec fn Draft.is_layout_of(self, page: Int, layout: Layout) -> Bool {
 
 const layout_attempts = 4
 const large_page = 100  // With more figures than this, the first layout that works is kept.
+const hub_arrows = 6  // A reference with this many arrows is a hub.
 const smallest_home = Point { x: 12, y: 6 }  // so that a reference looks small beside it
 
 // The figure that this one sends the reader to: a tab's partner, or the home of its service.
@@ -197,7 +198,13 @@ fn Draft.try_layout(self, page: Size, seed: Int) -> Layout? {
   })
 
   facings = figures.map(figure => @facing(figure))
-  squares = placement.place(@grid, facings, arrows, seed)
+  var hubs = Set<Size>()
+  for at, figure in figures {
+    arrow_count = arrows.count(arrow => arrow.from == at or arrow.to == at)
+    if @plan.figures[figure].role is :reference(_) and arrow_count >= hub_arrows { hubs.add(at) }
+  }
+
+  squares = placement.place(@grid, facings, arrows, seed, hubs)
   shapes = List.filled_by(figures.size, at => @shape(figures[at], squares[at]))
   Layout { figures, squares, wiring: try routing.route(@grid.area, shapes, arrows) }
 }

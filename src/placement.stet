@@ -19,8 +19,9 @@ type Scene {
   squares: List<Square>,  // in reading order
   centers: List<Point>,   // of each square
   facings: List<Side?>,   // of each figure. Only tabs have one.
-  arrows: List<Arrow>,
   arrows_of: List<List<Arrow>>,
+  straight: List<Arrow>,  // the arrows that touch no hub
+  straight_of: List<List<Arrow>>,
   grid: Grid,
 }
 
@@ -72,9 +73,9 @@ fn Scene.clutter(self, figure: Size, slots: [Size]) -> Int {
     (@squares[slot].column - here.column).abs() <= 1 and (@squares[slot].row - here.row).abs() <= 1
   })
 
-  crossings = @arrows_of[figure].sum(arrow => {
+  crossings = @straight_of[figure].sum(arrow => {
     (from, to) = (@centers[slots[arrow.from]], @centers[slots[arrow.to]])
-    @arrows.count(
+    @straight.count(
       other => do_cross(from, to, @centers[slots[other.from]], @centers[slots[other.to]])
     )
   })
@@ -119,8 +120,28 @@ fn Scene.anneal(self, seed: Int) -> List<Size> {
   slots
 }
 
-// The arrows' ends are positions in `facings`. Each seed gives another layout.
-pub fn place(grid: Grid, facings: [Side?], arrows: [Arrow], seed: Int) -> List<Square> {
+// Lists the arrows that start or end at each figure.
+fn by_figure(arrows: [Arrow], figure_count: Size) -> List<List<Arrow>> {
+  var arrows_of = List.filled(figure_count, List<Arrow>())
+  for arrow in arrows {
+    arrows_of[arrow.from].push(arrow)
+    arrows_of[arrow.to].push(arrow)
+  }
+
+  arrows_of
+}
+
+// The arrows' ends and the hubs are positions in `facings`. Each seed gives another layout.
+//
+// A hub's crossings aren't counted. Its wires branch from a few trunks, so straight lines say
+// little about them, and counting them would take most of the time.
+pub fn place(
+  grid: Grid,
+  facings: [Side?],
+  arrows: [Arrow],
+  seed: Int,
+  hubs: Set<Size> = Set(),
+) -> List<Square> {
   require facings.size <= grid.square_count()
   claim result.size == facings.size
   claim every a in 0..result.size {
@@ -129,14 +150,11 @@ pub fn place(grid: Grid, facings: [Side?], arrows: [Arrow], seed: Int) -> List<S
 
   claim every square in result { grid.has(square) }
 
-  var arrows_of = List.filled(facings.size, List<Arrow>())
-  for arrow in arrows {
-    arrows_of[arrow.from].push(arrow)
-    arrows_of[arrow.to].push(arrow)
-  }
-
+  arrows_of = by_figure(arrows, facings.size)
+  straight = arrows.filter(arrow => not hubs.has(arrow.from) and not hubs.has(arrow.to))
+  straight_of = by_figure(straight, facings.size)
   squares = List.filled_by(grid.square_count(), slot => grid.square_at(slot))
   centers = squares.map(square => grid.bounds(square).center())
-  slots = Scene { squares, centers, facings, arrows, arrows_of, grid }.anneal(seed)
+  slots = Scene { squares, centers, facings, arrows_of, straight, straight_of, grid }.anneal(seed)
   slots[..facings.size].map(slot => grid.square_at(slot))
 }
