@@ -25,6 +25,10 @@ test "reads a file from Windows, and two spellings of one accent" {
   expect parse("\u{feff}services: caf\u{e9}\r\ncafe\u{301} -> caf\u{e9}\r\n").calls.size == 1
 }
 
+test "two names that differ by a zero-width space are one name" {
+  expect parse("services: db, db\u{200b}") fails BadLine { problem: :listed_twice(_), .. }
+}
+
 table Mistake  | line: Str            | problem: Problem {
   no_arrow     | "a b"                | :unknown_line
   chain        | "a -> b -> a"        | :chained_call
