@@ -29,6 +29,23 @@ test "two names that differ by a zero-width space are one name" {
   expect parse("services: db, db\u{200b}") fails BadLine { problem: :listed_twice(_), .. }
 }
 
+const invisibles = "\u{ad}\u{34f}\u{200b}\u{200c}\u{200d}\u{2060}\u{3164}\u{fe0f}\u{feff}"
+
+test "no invisible character makes a name, or makes one name into another" {
+  invisible = "{each(invisibles.char_list())}"
+  expect parse("services: {invisible}") fails BadLine { problem: :blank_name, .. }
+
+  (name, at) = ("cafe\u{301} db", each(0, 1, 4, 6, 7, 9))
+  twin = name[..at] + invisible + name[at..]
+  expect parse("services: {name}, {twin}") fails BadLine { problem: :listed_twice(_), .. }
+  expect parse("services: a, {name}\na -> {twin}\ntogether: {twin}, a")
+    == parse("services: a, {name}\na -> {name}\ntogether: {name}, a")
+}
+
+test "files that each begin with a byte-order mark can be joined" {
+  expect parse("\u{feff}services: a\n\u{feff}services: b\n").names == ["a", "b"]
+}
+
 table Mistake  | line: Str            | problem: Problem {
   no_arrow     | "a b"                | :unknown_line
   chain        | "a -> b -> a"        | :chained_call
