@@ -44,16 +44,24 @@ type Line =
 
 const line_starts: List<Text> = ["#", "title:", "services:", "together:"]
 
-// Gives one spelling to texts that would look the same on paper.
+// Texts that differ only in spacing, or in how an accent was typed, would look the same on paper.
+fn one_spelling(text: Str) -> Text { unicode.nfc(unicode.words(text).join(" ")) }
+
 fn tidy(text: Str) -> Text {
-  tidied = unicode.nfc(unicode.words(text).join(" "))
+  tidied = one_spelling(text)
   if tidied.chars.any(c => c.is_unsafe_to_print()) { fail Problem.unprintable }
   tidied
 }
 
+// Names are compared by this. They're printed with their invisible characters, since some of those
+// shape the letters around them.
+fn visible_part(name: Str) -> Text {
+  one_spelling(unicode.split_where(name, c => unicode.is_default_ignorable(c)).join(""))
+}
+
 fn parse_name(text: Str) -> Text {
   name = tidy(text)
-  if unicode.display_width(name) == 0 { fail Problem.blank_name }
+  if unicode.display_width(visible_part(name)) == 0 { fail Problem.blank_name }
   if name.contains("->") or line_starts.any(start => name.starts_with(start)) {
     fail Problem.reserved_name(name)
   }
@@ -76,8 +84,8 @@ fn parse_line(line: Str) -> Line {
 // Returns the lines that say something, with their numbers.
 fn parse_lines(text: Str) -> List<(Int, Line)> {
   var lines = List<(Int, Line)>()
-  for index, raw_line in text.trim_prefix("\u{feff}").lines() {
-    trimmed = unicode.trim(raw_line)
+  for index, raw_line in text.lines() {
+    trimmed = unicode.trim(raw_line.trim_prefix("\u{feff}"))
     if trimmed.is_empty() or trimmed.starts_with("#") { continue }
 
     number = index + 1
@@ -90,7 +98,7 @@ fn parse_lines(text: Str) -> List<(Int, Line)> {
 
 fn look_up(services: Map<Text, Size>, names: [Text], number: Int) -> List<Size> {
   names.map(name => {
-    services.get(name) else fail BadLine { number, problem: :unknown_service(name) }
+    services.get(visible_part(name)) else fail BadLine { number, problem: :unknown_service(name) }
   })
 }
 
@@ -98,12 +106,14 @@ pub fn parse(text: Str) -> Network {
   lines = parse_lines(text)
 
   // The services are gathered first, so that a call may come before its services' lines.
-  var services = Map<Text, Size>()
+  var services = Map<Text, Size>(), listed = List<Text>()
   for (number, line) in lines {
     :services(names) = line else continue
     for name in names {
-      if services.has(name) { fail BadLine { number, problem: :listed_twice(name) } }
-      services[name] = services.size
+      key = visible_part(name)
+      if services.has(key) { fail BadLine { number, problem: :listed_twice(name) } }
+      services[key] = listed.size
+      listed.push(name)
     }
   }
 
@@ -122,5 +132,5 @@ pub fn parse(text: Str) -> Network {
     }
   }
 
-  Network { title: title else "Service atlas", names: services.keys(), calls: calls.keys(), groups }
+  Network { title: title else "Service atlas", names: listed, calls: calls.keys(), groups }
 }
