@@ -46,6 +46,10 @@ test "files that each begin with a byte-order mark can be joined" {
   expect parse("\u{feff}services: a\n\u{feff}services: b\n").names == ["a", "b"]
 }
 
+test "a comment that ends in a lone carriage return doesn't swallow the next line" {
+  expect parse("services: a, b\n# Ours\ra -> b\n").calls.size == 1
+}
+
 table Mistake  | line: Str            | problem: Problem {
   no_arrow     | "a b"                | :unknown_line
   chain        | "a -> b -> a"        | :chained_call
