@@ -50,6 +50,16 @@ test "a comment that ends in a lone carriage return doesn't swallow the next lin
   expect parse("services: a, b\n# Ours\ra -> b\n").calls.size == 1
 }
 
+const line_ends: List<Text> = ["\r\n", "\r", "\u{b}", "\u{c}", "\u{85}", "\u{2028}", "\u{2029}"]
+
+test "every kind of line break ends every kind of line, and counts once" {
+  lines = ["title: T", "services: a", "services: b", "# Ours", "a -> b", "together: a, b", "b -> a"]
+  (at, line_end) = (each(1..lines.size), each(line_ends))
+  text = lines[..at].join("\n") + line_end + lines[at..].join("\n")
+  expect parse(text) == parse(lines.join("\n"))
+  expect parse(text + "\n?") fails BadLine { number: 8, .. }
+}
+
 table Mistake  | line: Str            | problem: Problem {
   no_arrow     | "a b"                | :unknown_line
   chain        | "a -> b -> a"        | :chained_call
