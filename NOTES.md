@@ -34,6 +34,7 @@
 - Names are case-sensitive. Runs of spaces count as one, and so do two spellings of the same accent.
   Invisible characters, such as a zero-width space, don't tell two names apart.
 - A name can't have a comma, `->` or a control character, or start with `#` or one of the keywords.
+- Any of Unicode's line breaks ends a line, including a lone carriage return.
 - Listing a service twice is a mistake. Listing a call twice isn't, and it's drawn once.
 - A service may call itself, which is drawn as a loop and doesn't count toward `--repeat-from`.
 - `together:` lines that share a service make one group.

@@ -81,10 +81,20 @@ fn parse_line(line: Str) -> Line {
   :calls(parse_names(callers), parse_names(callees))
 }
 
+// Anything that an editor may show as the end of a line is one.
+fn split_lines(text: Str) -> List<Text> {
+  unicode
+    .split_where(
+      text.replace("\r\n", "\n"),
+      c => c is '\n'..='\r' | '\u{85}' | '\u{2028}' | '\u{2029}',
+    )
+    .map(line => Text(line))
+}
+
 // Returns the lines that say something, with their numbers.
 fn parse_lines(text: Str) -> List<(Int, Line)> {
   var lines = List<(Int, Line)>()
-  for index, raw_line in text.lines() {
+  for index, raw_line in split_lines(text) {
     trimmed = unicode.trim(raw_line.trim_prefix("\u{feff}"))
     if trimmed.is_empty() or trimmed.starts_with("#") { continue }
 
