@@ -1,6 +1,11 @@
 expect ["node-10", "Zoo", "étoile", "node-2", "Fig", "east"].sorted_by(name => sort_key(name))
   == ["east", "étoile", "Fig", "node-2", "node-10", "Zoo"]
 
+test "a letter with a stroke is sorted with the plain letter" {
+  expect ["Zoo", "Øre", "Mike", "Łódź", "pay"].sorted_by(name => sort_key(name))
+    == ["Łódź", "Mike", "Øre", "pay", "Zoo"]
+}
+
 expect repeat_lines(["p1 A1", "p2 B2", "p10 C3"], 14)
   == [:repeats("also p1 A1,"), :repeats("p2 B2, p10 C3")]
 
