@@ -1,4 +1,5 @@
 // The index: each service's home page and square, and those of its repeats.
+import text_search
 import unicode
 import ./atlas { Atlas }
 import ./canvas { Canvas, baseline_ticks, in_ticks }
@@ -23,7 +24,7 @@ type Line =
 // Ignores case and accents, and puts "node-2" before "node-10".
 fn sort_key(name: Str) -> Text {
   var key = "", digits = ""
-  for c in (unicode.nfd(unicode.fold_full(name)) + " ").chars {
+  for c in (text_search.fold(name) + " ").chars {
     if c.is_digit() {
       digits.push_char(c)
     } else if unicode.char_width(c) > 0 {
