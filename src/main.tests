@@ -144,6 +144,12 @@ test "text that's too large is refused, and not shrunk" with scenarios {
   })
 }
 
+test "a short name isn't blamed for text that's too large for the paper" with scenarios {
+  with_tool(() => {
+    expect not run_command("in -o out --portrait --text-size 21").stderr.contains("name")
+  })
+}
+
 test "a folder that can't be written is reported" with scenarios {
   with_tool(() => { expect run_command("in -o in/out").exit_code == 3 })
 }
