@@ -150,6 +150,20 @@ test "a short name isn't blamed for text that's too large for the paper" with sc
   })
 }
 
+test "a refusal blames a name just when a shorter one would do" with scenarios {
+  set_time_limit(120s)
+  way_up = each("", "--portrait")
+  with_tool(() => {
+    for points in 16..=34 {
+      options = "- -o out --text-size {points} {way_up}"
+      short = run_command(options, input: "services: a")
+      long = run_command(options, input: "services: {"x".repeat(2000)}")
+      expect long.exit_code == 1 and not short.stderr.contains("name")
+      expect long.stderr.contains("the longest name") == (short.exit_code == 0)
+    }
+  })
+}
+
 test "a folder that can't be written is reported" with scenarios {
   with_tool(() => { expect run_command("in -o in/out").exit_code == 3 })
 }
