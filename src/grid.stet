@@ -22,6 +22,9 @@ pub data Grid {
   name_width: Int,  // Names are wrapped to this many characters.
 }
 
+// The page would have a square if the names were shorter.
+pub data NameTooLong {}
+
 pub const ruler_width = 4  // The band around the grid, for its letters and numbers.
 const gap_across = 6
 const gap_down = 5
@@ -60,7 +63,10 @@ fn grid_for_width(names: [Text], area: Rect, name_width: Int) -> Grid {
 // this takes the greatest width that gives up no more than an eighth of the squares.
 pub fn Grid.new(sheet: Sheet, network: Network) -> Grid {
   area = sheet.body().grown(-ruler_width)
-  if area.height() < 0 { fail TextTooLarge {} }
+  if area.height() < 0
+      or grid_for_width([], area, caption_width(network, area)).square_count() == 0 {
+    fail TextTooLarge {}
+  }
 
   longest_word = network.names.map(name => lettering.longest_word(name)).max() else 0
   narrowest = max(caption_width(network, area), min(longest_word, longest_unbroken_word))
@@ -71,7 +77,7 @@ pub fn Grid.new(sheet: Sheet, network: Network) -> Grid {
   }
 
   most = grids.map(grid => grid.square_count()).max() else panic("there's at least one width")
-  if most == 0 { fail TextTooLarge {} }
+  if most == 0 { fail NameTooLong {} }
   grids.last_where(grid => 8 * grid.square_count() >= 7 * most) else panic("one has the most")
 }
 

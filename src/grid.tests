@@ -27,5 +27,5 @@ test "larger text gives fewer squares" {
 }
 
 test "a name that no page can hold is refused" {
-  expect Grid.new(Sheet.new(:a4, false, 12), named(["x".repeat(5000)])) fails TextTooLarge {}
+  expect Grid.new(Sheet.new(:a4, false, 12), named(["x".repeat(5000)])) fails NameTooLong {}
 }

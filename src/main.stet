@@ -4,6 +4,7 @@ import io
 import system
 import ./atlas { Atlas, TooCrowded }
 import ./book
+import ./grid { NameTooLong }
 import ./network { Network }
 import ./repeats
 import ./sheet { Paper, Sheet, TextSize, TextTooLarge }
@@ -64,7 +65,8 @@ fn make_atlas(services: Network, options: Options) -> Atlas {
     options.repeat_from,
   ) catch e {
     problem = match e {
-      TextTooLarge(_) => "a page has no room for the longest name at {options.text_size} points"
+      TextTooLarge(_) => "the paper is too small for text of {options.text_size} points"
+      NameTooLong(_) => "a page has no room for the longest name at {options.text_size} points"
       TooCrowded(crowded) => describe(crowded)
     }
 

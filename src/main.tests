@@ -135,7 +135,7 @@ test "text that's too large is refused, and not shrunk" with scenarios {
   with_tool(() => {
     expect run_command("in -o out --text-size 60") == CommandResult {
       exit_code: 1,
-      stderr: "atlas: a page has no room for the longest name at 60 points; "
+      stderr: "atlas: the paper is too small for text of 60 points; "
         + "try a larger --paper or a smaller --text-size\n",
     }
 
