@@ -8,7 +8,12 @@
   others does? We repeat it too, on the pages of the services at the other end. The same goes for
   the busiest members of a group that leaves no room for its tabs. For a group that's an estimate,
   which counts the calls inside it too, so a very dense one may have a member repeated although its
-  tabs might have fitted. So is a service whose page would fill up with repeats of such callers.
+  tabs might have fitted. We also repeat a service whose page would fill up with repeats of its
+  crowded callers.
+- **Should a service be repeated when its tabs fit, but only just?** We keep the tabs. So larger
+  paper can cut many more calls: three monitors of 200 services give 609 cuts on A2, and 40 on A3.
+- **Should names that look alike in different alphabets be refused,** such as `pay` with a Latin and
+  a Cyrillic `a`? We take them as two services.
 - **What does a tab point toward?** We take the pages to be hung on a wall in rows, as the overview
   shows them. A tab points up, down, left or right, toward its partner's page on that wall.
 
