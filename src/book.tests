@@ -305,6 +305,19 @@ test "the example keeps every rule" {
   expect Set.of(repeated) == Set.of<Text>(["auth", "config", "event-bus", "secrets"])
 }
 
+test "so does the example with three monitors, which are repeated and have no tabs" {
+  set_time_limit(120s)
+  watched = network.parse(shop).names.chunks(4).map(names => names[0]).join(", ")
+  services = network.parse("{shop}services: mon1, mon2, mon3\nmon1, mon2, mon3 -> {watched}")
+  sheets = files(atlas.build(services, Sheet.new(:a4, false, 8), 8))
+  check_sheets(sheets, services, 8)
+
+  pages = section(sheets, "page")
+  tabs = pages.flat_map(page => page.figures()).filter(figure => figure.kind == "tab")
+  expect not tabs.any(tab => tab.name.starts_with("mon"))
+  expect pages.size <= 18 and tabs.size <= 2 * 60
+}
+
 test "so does the example in large type on upright paper" {
   set_time_limit(120s)
   check_book(shop, :letter, true, 12, 8)
