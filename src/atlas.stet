@@ -184,6 +184,7 @@ fn Cutting.draft(self, pages: [List<Size>]) -> Draft {
   }
 
   claim if @respects_groups() { repeats.are_all_needed(result, @units, @repeat_from) }
+  claim if @respects_groups() { repeats.are_wide_calls_whole(result, @repeat_from) }
 
   var page_of = List.filled(@units.count, Size(0))
   for page, units in pages {
@@ -258,6 +259,8 @@ pub fn build(network: Network, sheet: Sheet, repeat_from: Int) -> Atlas {
   claim if succeeds {
     repeats.are_all_needed(result.draft, Units.of(network), repeat_from)
   }
+
+  claim if succeeds { repeats.are_wide_calls_whole(result.draft, repeat_from) }
 
   var cutting = Cutting {
     network,

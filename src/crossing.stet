@@ -15,9 +15,19 @@ spec fn caller_count(calls: [Call], service: Int) -> Int {
   calls.count(call => call.callee == service and call.caller != service)
 }
 
+// A service is a wide caller if it calls at least twice `repeat_from` others.
+pub spec fn is_wide_caller(calls: [Call], service: Size, repeat_from: Int) -> Bool {
+  callee_count(calls, service) >= 2 * repeat_from
+}
+
+spec fn callee_count(calls: [Call], service: Int) -> Int {
+  calls.count(call => call.caller == service and call.callee != service)
+}
+
 // How a call is drawn while every page has room.
 pub spec fn usual(calls: [Call], call: Call, repeat_from: Int) -> Crossing {
-  if is_heavily_used(calls, call.callee, repeat_from) { :repeat_callee } else { :tabs }
+  if is_heavily_used(calls, call.callee, repeat_from) { return :repeat_callee }
+  if is_wide_caller(calls, call.caller, repeat_from) { :repeat_caller } else { :tabs }
 }
 
 // Whether the service that this crossing repeats is in the unit.

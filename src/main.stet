@@ -54,7 +54,7 @@ fn make_atlas(services: Network, options: Options) -> Atlas {
   claim if succeeds { result.sheet.text_size == options.text_size }
   claim if succeeds { result.sheet.is_on(options.paper, options.portrait) }
 
-  // So is the number of callers that makes a service heavily used.
+  // So is the number that makes a service heavily used, or a caller wide.
   claim if succeeds {
     repeats.are_calls_drawn_as_allowed(result.draft, Units.of(services), options.repeat_from)
   }

@@ -29,8 +29,9 @@ pub spec fn is_in_crowd(network: Network, grid: Grid, units: Units, service: Siz
   service < units.unit_of.size and is_crowded(network, grid, units, units.unit_of[service])
 }
 
-// A call between two pages goes to a repeat if its callee is heavily used, and otherwise has tabs.
-// The only exception is that a crowded service may be repeated.
+// A call between two pages goes to a repeat if its callee is heavily used, or else comes from one
+// if its caller is wide, and otherwise has tabs. The only exception is that a crowded service may
+// be repeated.
 pub spec fn are_calls_drawn_as_allowed(draft: Draft, units: Units, repeat_from: Int) -> Bool {
   opaque
   (network, figures) = (draft.network, draft.plan.figures)
@@ -44,12 +45,23 @@ pub spec fn are_calls_drawn_as_allowed(draft: Draft, units: Units, repeat_from: 
   }
 }
 
-// No service is repeated unless it's heavily used or crowded.
+// No call from a wide caller is cut, however crowded the pages are.
+pub spec fn are_wide_calls_whole(draft: Draft, repeat_from: Int) -> Bool {
+  opaque
+  every at, call in draft.network.calls {
+    if crossing.is_wide_caller(draft.network.calls, call.caller, repeat_from) {
+      draft.plan.drawings[at] is :whole(_)
+    }
+  }
+}
+
+// No service is repeated unless it's heavily used, a wide caller or crowded.
 pub spec fn are_all_needed(draft: Draft, units: Units, repeat_from: Int) -> Bool {
   opaque
   every figure in draft.plan.figures {
     if figure.role is :reference(service) {
       crossing.is_heavily_used(draft.network.calls, service, repeat_from)
+        or crossing.is_wide_caller(draft.network.calls, service, repeat_from)
         or is_in_crowd(draft.network, draft.grid, units, service)
     }
   }
