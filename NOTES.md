@@ -1,21 +1,7 @@
 # Notes
 
 ## Open questions
-- **Is a call to a repeated service a "cut connection"?** We say no. It's drawn whole, to a small
-  reference that names the service's home page and square, and it has no tabs. The index lists every
-  reference. `--repeat-from` sets how many callers make a service "heavily used".
-- **What if one service has more tabs than a page can hold,** as a gateway that calls a hundred
-  others does? We repeat it too, on the pages of the services at the other end. The same goes for
-  the busiest members of a group that leaves no room for its tabs. For a group that's an estimate,
-  which counts the calls inside it too, so a very dense one may have a member repeated although its
-  tabs might have fitted. We also repeat a service whose page would fill up with repeats of its
-  crowded callers.
-- **Should a service be repeated when its tabs fit, but only just?** We keep the tabs. So larger
-  paper can cut many more calls: three monitors of 200 services give 609 cuts on A2, and 40 on A3.
-- **Should names that look alike in different alphabets be refused,** such as `pay` with a Latin and
-  a Cyrillic `a`? We take them as two services.
-- **What does a tab point toward?** We take the pages to be hung on a wall in rows, as the overview
-  shows them. A tab points up, down, left or right, toward its partner's page on that wall.
+None.
 
 ## Rules that must always hold
 1. Every service has exactly one home page.
@@ -27,15 +13,30 @@
    I didn't list.
 6. Nothing is printed over a name, and no name is cut short or runs off the paper.
 7. The index and the references send me to the square where the service really is.
-8. A call between two pages has tabs, unless one of its services is repeated. Only a heavily used or
-   a crowded service is ever repeated.
+8. A call between two pages has tabs, unless one of its services is repeated. Only a heavily used
+   service, a wide caller or a crowded service is ever repeated.
 9. Wires that join have a dot, and wires that cross have a gap.
 10. The overview shows where each page hangs, and has a line between any two that share tabs.
 11. Sheets from different atlases have different edition codes, short of a chance in four billion.
 12. If the input is refused, the folder is left as it was.
 13. A file that no atlas made is never replaced or removed.
+14. No call from a wide caller is cut.
 
 ## Other rules
+- A call to or from a repeat isn't a cut connection. It's drawn whole, and has no tabs.
+- A service is a wide caller if it calls at least twice `--repeat-from` others, on whatever pages and
+  paper. It's repeated once on each other page that has one of its callees, except that its call to a
+  heavily used service goes to that service's repeat. Calls to it are drawn like any others.
+- A crowded service, which has more tabs than a page can hold, is repeated on the pages at their
+  other ends. So are the busiest members of a group that leaves no room for its tabs. For a group
+  that's an estimate, which counts the calls inside it too, so a very dense one may have a member
+  repeated although its tabs might have fitted.
+- A service whose page would fill up with repeats of its wide or crowded callers is crowded too, and
+  is repeated on their pages instead.
+- A tab points up, down, left or right, toward its partner's page on a wall where the pages hang in
+  rows, as the overview shows them.
+- Names that look alike in different alphabets, such as `pay` with a Latin and a Cyrillic `a`, are
+  different services.
 - Names are case-sensitive. Runs of spaces count as one, and so do two spellings of the same accent.
   Invisible characters, such as a zero-width space, don't tell two names apart.
 - A name can't have a comma, `->` or a control character, or start with `#` or one of the keywords.

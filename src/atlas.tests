@@ -20,9 +20,16 @@ test "a heavily used service is repeated on every other page, and a ring is cut 
 }
 
 test "a service with more calls than a page has squares is repeated" {
-  atlas = built(samples.gateway(200))
+  atlas = built(samples.gateway(200), repeat_from: each(8, 1000))
   expect atlas.tab_count() == 0
   expect atlas.draft.references_to(0).size == atlas.layouts.size - 1
+}
+
+test "a group that fills its page is repeated for a wide caller, and no call is cut" {
+  (members, watched) = (samples.numbered("s", 64), samples.numbered("s", 16))
+  atlas = built("services: monitor, {members}\ntogether: {members}\nmonitor -> {watched}")
+  expect atlas.layouts.size == 2 and atlas.tab_count() == 0
+  expect atlas.draft.references_to(0).is_empty()
 }
 
 test "a service that many crowded ones call is repeated on their pages" {

@@ -43,17 +43,26 @@ pub fn choose(network: Network, repeat_from: Int) -> List<Crossing> {
   claim result.size == network.calls.size
   claim every at, call in network.calls { result[at] == usual(network.calls, call, repeat_from) }
 
-  var callers = List.filled(network.names.size, 0)
+  var callers = List.filled(network.names.size, 0), callees = List.filled(network.names.size, 0)
   for at, call in network.calls {
     invariant every service, count in callers {
       count == caller_count(network.calls[..at], service)
     }
 
-    if call.caller != call.callee { callers[call.callee] += 1 }
+    invariant every service, count in callees {
+      count == callee_count(network.calls[..at], service)
+    }
+
+    if call.caller != call.callee {
+      callers[call.callee] += 1
+      callees[call.caller] += 1
+    }
   }
 
   network.calls.map(call => if callers[call.callee] >= repeat_from {
     :repeat_callee
+  } else if callees[call.caller] / 2 >= repeat_from {
+    :repeat_caller
   } else {
     :tabs
   })
@@ -111,9 +120,9 @@ pub fn relieve(
   false
 }
 
-// The last resort for a unit whose page is full of repeats of crowded callers. Half of those calls
-// go back to the callers' pages, starting with the callers that have had the fewest back. Returns
-// false if there are none.
+// The last resort for a unit whose page is full of repeats of wide or crowded callers. Half of
+// those calls go back to the callers' pages, starting with the callers that have had the fewest
+// back. Returns false if there are none.
 pub fn hand_back(
   edit crossings: [Crossing],
   edit handed_back: Set<Size>,
