@@ -318,6 +318,17 @@ test "so does the example with three monitors, which are repeated and have no ta
   expect pages.size <= 18 and tabs.size <= 2 * 60
 }
 
+test "so does the example with a long name, which costs only a few pages" {
+  set_time_limit(120s)
+  name =
+    each<Text>("payments-reconciliation-worker", "recommendationservice", samples.function_name)
+  (calls, most_pages) = each<(Text, Int)>(("", 15), ("{name} -> cart-api, stock-api", 17))
+  services = network.parse("{shop}services: {name}\n{calls}")
+  sheets = files(atlas.build(services, Sheet.new(:a4, false, 8), 8))
+  expect section(sheets, "page").size <= most_pages
+  check_sheets(sheets, services, 8)
+}
+
 test "so does the example in large type on upright paper" {
   set_time_limit(120s)
   check_book(shop, :letter, true, 12, 8)

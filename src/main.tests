@@ -313,3 +313,22 @@ test "a wide caller whose callees are all on its page isn't repeated" with scena
       == "20 services on 1 page, with 0 of 19 calls cut and 0 repeats\n"
   })
 }
+
+test "a long name doesn't crowd out a group on another page" with scenarios {
+  set_time_limit(120s)
+  input = group_of(team("order", 45))
+    + group_of("{team("stock", 12)}, {samples.function_name}")
+    + "{samples.function_name} -> {team("stock", 2)}\nstockservice03 -> orderservice01\n"
+  with_tool(() => {
+    expect run_command("- --out atlas", input)
+      == CommandResult { stdout: "58 services on 2 pages, with 1 of 3 calls cut and 0 repeats\n" }
+  })
+}
+
+test "a name that fits on no page is refused" with scenarios {
+  set_time_limit(120s)
+  with_tool(() => {
+    result = run_command("- --out atlas", input: "services: web, {"x".repeat(9000)}\n")
+    expect result.exit_code == 1 and result.stdout == "" and result.stderr.contains("longest")
+  })
+}

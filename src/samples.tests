@@ -46,3 +46,6 @@ pub fn chain(length: Size) -> Text {
   calls = List.filled_by(length - 1, at => "s{at} -> s{at + 1}\n")
   "services: {numbered("s", length)}\n{calls.join("")}"
 }
+
+pub const function_name =
+  "arn:aws:lambda:eu-west-1:123456789012:function:settlement-reconciliation-worker-blue-v2x"
