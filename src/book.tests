@@ -442,6 +442,61 @@ test "so do networks with long names, on either paper and either way up" {
   check_book(text, if seed < 2 { :a4 } else { :letter }, seed % 2 == 0, 9 + seed, 3)
 }
 
+// The ways that a service named `long` can be tied to the rest. The last two get it repeated.
+table Tie      | calls: Str {
+  unconnected  | ""
+  caller       | "long -> ordinaryname10"
+  callee       | "ordinaryname10, ordinaryname11 -> long"
+  heavily_used | "ordinaryname10, ordinaryname11, ordinaryname12 -> long"
+  wide_caller  | "long -> ordinaryname10, ordinaryname11, ordinaryname12, ordinaryname13, ordinaryname14, ordinaryname15"
+}
+
+// From a little longer than the others to so long that a page has only a few squares.
+const long_names: List<Text> = [
+  "ordinaryname-and-more",
+  "anunbrokenwordoftwentyfour",
+  "注文".repeat(20),
+  "several words ".repeat(12) + "more",
+]
+
+fn ordinary_names(count: Size) -> Text {
+  List.filled_by(count, at => "ordinaryname{10 + at}").join(", ")
+}
+
+// Checks every rule, and returns the pages.
+fn checked_pages(text: Str) -> List<Printed> {
+  services = network.parse(text)
+  sheets = files(atlas.build(services, Sheet.new(:a4, false, 10), 3))
+  check_sheets(sheets, services, 10)
+  section(sheets, "page")
+}
+
+fn shows(page: Printed, name: Str) -> Bool {
+  page.figures().any(figure => figure.name == name.replace(" ", ""))
+}
+
+test "a page that doesn't show a long name has as many squares as it would without it" {
+  set_time_limit(120s)
+  (name, tie) = (each(long_names), each(Tie.all))
+  chain = List.filled_by(59, at => "ordinaryname{10 + at} -> ordinaryname{11 + at}\n").join("")
+  plain = "services: {ordinary_names(60)}\n{chain}"
+  usual = checked_pages(plain)
+  pages = checked_pages("{plain}services: {name}\n{tie.calls.replace("long", name)}")
+  others = pages.filter(page => not shows(page, name))
+  expect others.all(page => page.square_count() == usual[0].square_count())
+  expect 0 < others.size <= usual.size
+}
+
+test "a group that fills its page isn't refused because of a long name outside it" {
+  set_time_limit(120s)
+  (name, tie) = (each(long_names), each(Tie.all))
+  members = ordinary_names(checked_pages("services: ordinaryname10")[0].square_count())
+  pages = checked_pages(
+    "services: {members}, {name}\ntogether: {members}\n{tie.calls.replace("long", name)}"
+  )
+  expect pages.size == 2
+}
+
 fn printed_edition(
   text: Str,
   paper: Paper = :a4,

@@ -137,6 +137,12 @@ fn Printed.square_of(self, area: Area) -> Text {
   "{letter?.text else panic("no letters")}{digits?.text else panic("no numbers")}"
 }
 
+// Each column and each row of the grid starts with a line.
+pub fn Printed.square_count(self) -> Int {
+  lines = @strokes.filter(stroke => stroke.kind == "grid_line").map(line => around(line.points))
+  lines.count(line => line.left == line.right) * lines.count(line => line.top == line.bottom)
+}
+
 pub fn Printed.figures(self) -> List<Figure> {
   @strokes.filter(stroke => stroke.kind[..] is "home" | "reference" | "tab").map(stroke => {
     inside = @words.filter(words => around(stroke.points).covers(words.area))
