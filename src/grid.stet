@@ -48,8 +48,7 @@ fn caption_width(network: Network, area: Rect) -> Int {
   "#{network.calls.size} p{network.names.size} {corner.name()}".size
 }
 
-fn grid_for_width(names: [Text], area: Rect, name_width: Int) -> Grid {
-  name_lines = names.map(name => lettering.wrap(name, name_width).size).max() else 1
+fn grid_for_width(area: Rect, name_width: Int, name_lines: Int) -> Grid {
   largest = box_size(name_width, name_lines + 1)
   Grid {
     area,
@@ -59,25 +58,68 @@ fn grid_for_width(names: [Text], area: Rect, name_width: Int) -> Grid {
   }
 }
 
-// Wrapping the names more tightly can give more squares, but they're easier to read unbroken. So
-// this takes the greatest width that gives up no more than an eighth of the squares.
-pub fn Grid.new(sheet: Sheet, network: Network) -> Grid {
-  area = sheet.body().grown(-ruler_width)
-  if area.height() < 0
-      or grid_for_width([], area, caption_width(network, area)).square_count() == 0 {
-    fail TextTooLarge {}
+// The room that one name needs.
+data Measure {
+  narrowest: Int,          // It's never wrapped more tightly than this.
+  line_counts: List<Int>,  // at each width from there, until it takes one line or the whole area
+}
+
+fn Measure.new(name: Str, area: Rect, caption_width: Int) -> Measure {
+  narrowest = max(caption_width, min(lettering.longest_word(name), longest_unbroken_word))
+  var line_counts = List<Int>()
+  for name_width in narrowest..=area.width() {
+    line_counts.push(lettering.wrap(name, name_width).size)
+    if line_counts.last() == 1 { break }
   }
 
-  longest_word = network.names.map(name => lettering.longest_word(name)).max() else 0
-  narrowest = max(caption_width(network, area), min(longest_word, longest_unbroken_word))
-  widest = max(narrowest, min(lettering.widest(network.names), area.width()))
+  Measure { narrowest, line_counts }
+}
+
+fn Measure.widest(self) -> Int { @narrowest + @line_counts.size - 1 }
+
+fn Measure.line_count(self, name_width: Int) -> Int {
+  @line_counts[min(name_width, @widest()) - @narrowest]
+}
+
+// Chooses a grid for any of a network's names, which are measured just once.
+pub type Sizing { area: Rect, caption_width: Int, measures: List<Measure> }
+
+pub fn Sizing.new(sheet: Sheet, network: Network) -> Sizing {
+  area = sheet.body().grown(-ruler_width)
+  if area.height() < 0 { fail TextTooLarge {} }
+
+  captions = caption_width(network, area)
+  if grid_for_width(area, captions, 1).square_count() == 0 { fail TextTooLarge {} }
+
+  measures = network.names.map(name => Measure.new(name, area, captions))
+  sizing = Sizing { area, caption_width: captions, measures }
+  if sizing.grid_for_all().square_count() == 0 { fail NameTooLong {} }
+  sizing
+}
+
+// A grid for just some of the names can have at least as many squares as this.
+pub fn Sizing.grid_for_all(self) -> Grid {
+  @grid_for(List.filled_by(@measures.size, service => service))
+}
+
+pub fn Grid.new(sheet: Sheet, network: Network) -> Grid {
+  Sizing.new(sheet, network).grid_for_all()
+}
+
+// Returns the grid for boxes with these services' names.
+//
+// Wrapping the names more tightly can give more squares, but they're easier to read unbroken. So
+// this takes the greatest width that gives up no more than an eighth of the squares.
+pub fn Sizing.grid_for(self, shown: [Size]) -> Grid {
+  narrowest = shown.map(service => @measures[service].narrowest).max() else @caption_width
+  widest = shown.map(service => @measures[service].widest()).max() else @caption_width
   var grids = List<Grid>()
   for name_width in narrowest..=widest {
-    grids.push(grid_for_width(network.names, area, name_width))
+    name_lines = shown.map(service => @measures[service].line_count(name_width)).max() else 1
+    grids.push(grid_for_width(@area, name_width, name_lines))
   }
 
   most = grids.map(grid => grid.square_count()).max() else panic("there's at least one width")
-  if most == 0 { fail NameTooLong {} }
   grids.last_where(grid => 8 * grid.square_count() >= 7 * most) else panic("one has the most")
 }
 

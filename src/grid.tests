@@ -29,3 +29,10 @@ test "larger text gives fewer squares" {
 test "a name that no page can hold is refused" {
   expect Grid.new(Sheet.new(:a4, false, 12), named(["x".repeat(5000)])) fails NameTooLong {}
 }
+
+test "a grid depends on just the names that it's for" {
+  names: List<Text> = ["db", "order-history-api", "x".repeat(70)]
+  (sheet, service) = (Sheet.new(each(Paper.all), each(false, true), 8), each(0..3))
+  expect Sizing.new(sheet, named(names)).grid_for([service])
+    == Grid.new(sheet, named([names[service]]))
+}
