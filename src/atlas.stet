@@ -3,7 +3,7 @@ import crc
 import ./board { Shape }
 import ./crossing { Crossing }
 import ./draft { Draft, Label, Layout, Spot }
-import ./grid { Grid, Square }
+import ./grid { Sizing, Square }
 import ./network { Network }
 import ./partition
 import ./plan { Plan }
@@ -78,34 +78,21 @@ pub fn Atlas.label(self, figure: Size) -> Label {
 
 pub fn Atlas.shape(self, figure: Size) -> Shape {
   // A figure is drawn in the middle of the square that captions name for it.
-  claim result.body.center() == @draft.grid.bounds(@spot(figure).square).center()
+  claim result.body.center() == @draft.grid_of(figure).bounds(@spot(figure).square).center()
   claim result.tip == @draft.facing(figure)
 
   @draft.shape(figure, @squares[figure])
 }
 
-// Names a page by the few services with the most arrows on it.
 pub fn Atlas.main_services(self, page: Size) -> List<Text> {
-  layout = @layouts[page]
-  var arrow_counts = List.filled(layout.figures.size, 0)
-  for bundle in layout.wiring.bundles {
-    arrow_counts[bundle.root] += bundle.leaves.size
-    for leaf in bundle.leaves { arrow_counts[leaf] += 1 }
-  }
-
-  var homes = List<(Int, Text)>()
-  for at, figure in layout.figures {
-    :home(service) = @draft.plan.figures[figure].role else continue
-    homes.push((-arrow_counts[at], @draft.network.names[service]))
-  }
-
-  homes.sorted().first_items(3).map(home => home.1)
+  names = @draft.network.names
+  @draft.plan.main_services(page, names).map(service => names[service])
 }
 
 // The decisions that may have to be revised when a page can't be drawn.
 type Cutting {
   network: Network,
-  grid: Grid,
+  sizing: Sizing,
   units: Units,
   repeat_from: Int,
   crossings: List<Crossing>,
@@ -115,47 +102,61 @@ type Cutting {
   claim @crossings.size == @network.calls.size and every at, call in @network.calls {
     @crossings[at] == crossing.usual(@network.calls, call, @repeat_from)
       or @crossings[at] is :repeat_caller
-        and repeats.is_in_crowd(@network, @grid, @units, call.caller)
+        and repeats.is_in_crowd(@network, @sizing, @units, call.caller)
       or @crossings[at] is :repeat_callee
-        and repeats.is_in_crowd(@network, @grid, @units, call.callee)
+        and repeats.is_in_crowd(@network, @sizing, @units, call.callee)
   }
 
 fn Cutting.workload(self) -> Workload {
-  Workload.new(@units, @network.calls, @crossings, budget(@grid.square_count()))
+  tightest = @sizing.grid_for(List.filled_by(@network.names.size, service => service))
+  Workload.new(@units, @network.calls, @crossings, budget(tightest.square_count()))
 }
 
 fn Cutting.too_crowded(self, unit: Size) -> TooCrowded {
-  var names = List<Text>()
-  for service, name in @network.names {
-    if @units.unit_of[service] == unit { names.push(name) }
-  }
-
-  TooCrowded { names }
+  TooCrowded { names: @units.members(unit).map(service => @network.names[service]) }
 }
 
 // Returns false if the unit has no calls left to give up.
 fn Cutting.relieve(edit self, unit: Size) -> Bool {
-  proved require repeats.is_crowded(@network, @grid, @units, unit)
+  proved require repeats.is_crowded(@network, @sizing, @units, unit)
 
   crossing.relieve(edit @crossings, @handed_back, @network.calls, @units.unit_of, unit)
 }
 
 // Returns false if the unit's page repeats none of its callers.
 fn Cutting.hand_back(edit self, unit: Size) -> Bool {
-  proved require repeats.is_crowded(@network, @grid, @units, unit)
+  proved require repeats.is_crowded(@network, @sizing, @units, unit)
 
   crossing.hand_back(edit @crossings, edit @handed_back, @network.calls, @units.unit_of, unit)
 }
 
+// The services that a unit's page names, even if it has the page to itself.
+fn Cutting.shown_with(self, unit: Size) -> List<Size> {
+  claim every service in result { @units.is_near(@network.calls, unit, service) }
+
+  var shown = @units.members(unit)
+  for at, call in @network.calls {
+    if @units.unit_of[call.caller] == unit and @crossings[at] is not :repeat_caller {
+      _ = shown.push_unique(call.callee)
+    }
+
+    if @units.unit_of[call.callee] == unit and @crossings[at] is not :repeat_callee {
+      _ = shown.push_unique(call.caller)
+    }
+  }
+
+  shown
+}
+
 // Doing this before the pages are cut lets the cuts make use of the new references.
 fn Cutting.relieve_hopeless_units(edit self) {
-  limit = @grid.square_count() * hopeless_load
   for unit, load in Tally.new(@workload()).loads {
-    if load > limit {
-      if @units.unit_of.count(each => each == unit) > @grid.square_count() {
-        fail @too_crowded(unit)
-      }
+    shown = @shown_with(unit)
+    if load > @sizing.grid_for(shown).square_count() * hopeless_load {
+      members = @units.members(unit)
+      if members.size > @sizing.grid_for(members).square_count() { fail @too_crowded(unit) }
 
+      prove repeats.is_too_bulky(@network, @sizing, @units, unit, shown)
       _ = @relieve(unit)
     }
   }
@@ -177,7 +178,7 @@ spec fn is_faithful(draft: Draft, network: Network) -> Bool {
 
 // Numbers the pages, each of which is given as its units.
 fn Cutting.draft(self, pages: [List<Size>]) -> Draft {
-  claim if @respects_groups() { result.is_of(@network, @grid) }
+  claim if @respects_groups() { result.is_of(@network, @sizing) }
   claim if @respects_groups() { is_faithful(result, @network) }
   claim if @respects_groups() {
     repeats.are_calls_drawn_as_allowed(result, @units, @repeat_from)
@@ -197,15 +198,17 @@ fn Cutting.draft(self, pages: [List<Size>]) -> Draft {
     if @crossings[at] is :tabs { ends.push((unordered[call.caller], unordered[call.callee])) }
   }
 
-  hung = Wall.new(pages.size, @grid)
+  // The overview only has to have room for the first name of each page.
+  outline = Plan.new(unordered, @network.calls, @crossings)
+  tiles = @sizing.grid_for(
+    List.filled_by(pages.size, page => outline.main_services(page, @network.names)[0])
+  )
+  hung = Wall.new(pages.size, tiles)
   places = hung.arrange(wall.ties(ends))
   homes = @units.homes(page_of.map(page => places[page]))
-  Draft {
-    network: @network,
-    grid: @grid,
-    wall: hung,
-    plan: Plan.new(homes, @network.calls, @crossings),
-  }
+  ordered = Plan.new(homes, @network.calls, @crossings)
+  grids = List.filled_by(pages.size, page => @sizing.grid_for(ordered.shown_on(page)))
+  Draft { network: @network, sizing: @sizing, wall: hung, plan: ordered, grids, tiles }
 }
 
 // Whether the homes on that page are the unit's and no others.
@@ -219,7 +222,7 @@ fn Cutting.is_alone(self, draft: Draft, page: Size, unit: Size) -> Bool {
 
 // Returns what takes the place of a page that couldn't be drawn, which has these units.
 fn Cutting.loosen(edit self, draft: Draft, page: Size, units: [Size]) -> List<List<Size>> {
-  proved require draft.is_of(@network, @grid) and draft.cannot_draw(page)
+  proved require draft.is_of(@network, @sizing) and draft.cannot_draw(page)
 
   unit = units[0]
   if @is_alone(draft, page, unit) {
@@ -249,7 +252,7 @@ pub fn build(network: Network, sheet: Sheet, repeat_from: Int) -> Atlas {
   require not network.names.is_empty()
   claim if succeeds { is_faithful(result.draft, network) }
   claim if succeeds { result.sheet == sheet }
-  claim if succeeds { result.draft.is_of(network, Grid.new(sheet, network)) }
+  claim if succeeds { result.draft.is_of(network, Sizing.new(sheet, network)) }
 
   // A call between two pages has tabs, unless there's a reason to repeat one of its services.
   claim if succeeds {
@@ -264,7 +267,7 @@ pub fn build(network: Network, sheet: Sheet, repeat_from: Int) -> Atlas {
 
   var cutting = Cutting {
     network,
-    grid: Grid.new(sheet, network),
+    sizing: Sizing.new(sheet, network),
     units: Units.of(network),
     repeat_from,
     crossings: crossing.choose(network, repeat_from),
@@ -281,7 +284,7 @@ pub fn build(network: Network, sheet: Sheet, repeat_from: Int) -> Atlas {
 
     // So a unit that was crowded in an earlier round is crowded in the finished atlas too.
     invariant identical(cutting.units, Units.of(network))
-      and cutting.grid == Grid.new(sheet, network)
+      and cutting.sizing == Sizing.new(sheet, network)
 
     draft = cutting.draft(pages)
     var page_of = Map<Size, Size>()

@@ -35,7 +35,8 @@ test "a group that fills its page is repeated for a wide caller, and no call is 
 test "a service that many crowded ones call is repeated on their pages" {
   set_time_limit(120s)
   atlas = built(samples.gateways(10), text_size: 17, repeat_from: 20)
-  expect atlas.draft.grid.square_count() < 10 and atlas.draft.references_to(0).size > 0
+  expect atlas.draft.grids.all(grid => grid.square_count() < 10)
+    and atlas.draft.references_to(0).size > 0
 }
 
 // Each service gets calls to or from at most two earlier ones. So there's always an atlas, in which
@@ -51,7 +52,8 @@ test "a network that's known to fit is never refused" {
 
   rng.shuffle(edit names)
   text += "services: {names.join(", ")}"
-  expect built(text, text_size: 17, repeat_from: each(1, 3, 100)).draft.grid.square_count() == 6
+  grids = built(text, text_size: 17, repeat_from: each(1, 3, 100)).draft.grids
+  expect grids.all(grid => grid.square_count() == 6)
 }
 
 test "services from different teams are kept together" {

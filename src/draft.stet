@@ -3,7 +3,7 @@
 import parallel
 import ./board { Shape }
 import ./geometry { Point, Side }
-import ./grid { Grid, Square, box_size }
+import ./grid { Grid, Sizing, Square, box_size }
 import ./lettering
 import ./network { Network }
 import ./placement
@@ -11,12 +11,25 @@ import ./plan { Arrow, Plan }
 import ./routing { Wiring }
 import ./wall { Wall }
 
-pub data Draft { network: Network, grid: Grid, wall: Wall, plan: Plan }
+pub data Draft {
+  network: Network,
+  sizing: Sizing,
+  wall: Wall,
+  plan: Plan,
+  grids: List<Grid>,  // for each page
+  tiles: Grid,        // The overview gives each page at least one square of this.
+}
 
-// It's a draft of that network on that grid, and its plan is sound.
-pub spec fn Draft.is_of(self, network: Network, grid: Grid) -> Bool {
+// Each page's grid is chosen for the names that it shows, and for no others.
+pub spec fn Draft.has_own_grids(self) -> Bool {
+  every page, grid in @grids { grid == @sizing.grid_for(@plan.shown_on(page)) }
+}
+
+// It's a draft of that network with that sizing, and its plan is sound.
+pub spec fn Draft.is_of(self, network: Network, sizing: Sizing) -> Bool {
   @network == network
-    and @grid == grid
+    and @sizing == sizing
+    and @has_own_grids()
     and @wall.columns > 0
     and plan.is_sound(@plan, network.names.size, network.calls)
 }
@@ -60,12 +73,14 @@ spec fn Draft.are_figures_of(self, page: Int, figures: [Size]) -> Bool {
     }
 }
 
-// The layout gives each of that page's figures one square of the grid, to itself.
+// The layout gives each of that page's figures one square of its grid, to itself.
 pub spec fn Draft.is_layout_of(self, page: Int, layout: Layout) -> Bool {
   @are_figures_of(page, layout.figures)
     and layout.squares.size == layout.figures.size
+    and 0 <= page < @grids.size
     and every a in 0..layout.squares.size {
-      @grid.has(layout.squares[a]) and every b in 0..a { layout.squares[a] != layout.squares[b] }
+      @grids[page].has(layout.squares[a])
+        and every b in 0..a { layout.squares[a] != layout.squares[b] }
     }
 }
 
@@ -112,21 +127,27 @@ fn Draft.address(self, figure: Size, square: Square) -> Spot {
   Spot { page: @plan.figures[@destination(figure)].page, square }
 }
 
-// No square has a longer name than the last one.
-fn Draft.last_square(self) -> Square { @grid.square_at(@grid.square_count() - 1) }
+pub fn Draft.grid_of(self, figure: Size) -> Grid { @grids[@plan.figures[figure].page] }
+
+// No square on the page of the figure's destination has a longer name than this one.
+fn Draft.last_square(self, figure: Size) -> Square {
+  far_grid = @grid_of(@destination(figure))
+  far_grid.square_at(far_grid.square_count() - 1)
+}
 
 // `square` is where the figure's destination is.
 pub fn Draft.label(self, figure: Size, square: Square) -> Label {
   name = @network.names[@plan.figures[figure].service()]
-  name_lines = lettering.wrap(name, @grid.name_width)
+  name_width = @grid_of(figure).name_width
+  name_lines = lettering.wrap(name, name_width)
   match @plan.figures[figure].role {
     :home(service) => {
       count = @references_to(service).size
       Label { name_lines, caption: if count > 0 { :repeats(count) } else { none } }
     }
     :reference(_) => {
-      one_line = "{name} {@address(figure, @last_square()).name()}"
-      is_inline = lettering.width(one_line) <= @grid.name_width
+      one_line = "{name} {@address(figure, @last_square(figure)).name()}"
+      is_inline = lettering.width(one_line) <= name_width
       Label { name_lines, caption: :home(@address(figure, square)), is_inline }
     }
     :tab(tab) => Label { name_lines, caption: :partner(tab.number, @address(figure, square)) }
@@ -142,16 +163,18 @@ fn Label.box_size(self) -> Point {
 
 // A figure has room to name any square, so each page can be laid out without the others.
 pub fn Draft.shape(self, figure: Size, square: Square) -> Shape {
-  var size = @label(figure, @last_square()).box_size()
+  var size = @label(figure, @last_square(figure)).box_size()
   if @plan.figures[figure].role is :home(_) {
     size = Point { x: max(size.x, smallest_home.x), y: max(size.y, smallest_home.y) }
   }
 
-  Shape { body: @grid.box_in(square, size), tip: @facing(figure) }
+  Shape { body: @grid_of(figure).box_in(square, size), tip: @facing(figure) }
 }
 
 spec fn Draft.is_overfull(self, page: Size) -> Bool {
-  @plan.figures.count(figure => figure.page == page) > @grid.columns * @grid.rows
+  page < @grids.size
+    and @plan.figures.count(figure => figure.page == page)
+      > @grids[page].columns * @grids[page].rows
 }
 
 pub spec fn Draft.cannot_draw(self, page: Size) -> Bool {
@@ -171,7 +194,7 @@ fn Draft.overfull_pages(self) -> Set<Size> {
     counts.increment(figure.page)
   }
 
-  Set.of(counts.keys().filter(page => counts[page] > @grid.square_count()))
+  Set.of(counts.keys().filter(page => counts[page] > @grids[page].square_count()))
 }
 
 fn Draft.figures_on(self, page: Size) -> List<Size> {
@@ -204,9 +227,9 @@ fn Draft.try_layout(self, page: Size, seed: Int) -> Layout? {
     if @plan.figures[figure].role is :reference(_) and arrow_count >= hub_arrows { hubs.add(at) }
   }
 
-  squares = placement.place(@grid, facings, arrows, seed, hubs)
+  squares = placement.place(@grids[page], facings, arrows, seed, hubs)
   shapes = List.filled_by(figures.size, at => @shape(figures[at], squares[at]))
-  Layout { figures, squares, wiring: try routing.route(@grid.area, shapes, arrows) }
+  Layout { figures, squares, wiring: try routing.route(@grids[page].area, shapes, arrows) }
 }
 
 // Returns the least tangled of several layouts, or none if the wires don't fit.

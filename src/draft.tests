@@ -4,11 +4,14 @@ import ./sheet { Sheet }
 fn two_pages() -> Draft {
   services =
     network.parse("services: web, cart, order-history, log\nweb -> cart, order-history, log")
+  sizing = Sizing.new(Sheet.new(:a4, false, 8), services)
   Draft {
     network: services,
-    grid: Grid.new(Sheet.new(:a4, false, 8), services),
+    sizing,
     wall: Wall { page_count: 2, columns: 2 },
     plan: Plan.new([0, 0, 1, 1], services.calls, [:tabs, :tabs, :repeat_callee]),
+    grids: List.filled(2, sizing.grid_for([0, 1, 2, 3])),
+    tiles: sizing.grid_for([0, 2]),
   }
 }
 
@@ -27,6 +30,6 @@ test "a page is laid out with its own figures, and its tab faces the other page"
   expect draft.facing(4) == :right and draft.facing(5) == :left
   expect draft.lay_out(0) is some(layout)
     and layout.figures == [0, 1, 4, 6]
-    and layout.squares[2].column == draft.grid.columns - 1
+    and layout.squares[2].column == draft.grids[0].columns - 1
     and layout.wiring.bundles.sum(bundle => bundle.wires.size) == 3
 }

@@ -1,5 +1,5 @@
-// The grid of squares that every map page has. A square holds at most one box, and is large enough
-// for any of them, with room around it for wires.
+// The grid of squares that a map page has. A square holds at most one box, and is large enough for
+// any of that page's, with room around it for wires.
 import ./geometry { Point, Rect }
 import ./lettering
 import ./network { Network }
@@ -93,23 +93,18 @@ pub fn Sizing.new(sheet: Sheet, network: Network) -> Sizing {
 
   measures = network.names.map(name => Measure.new(name, area, captions))
   sizing = Sizing { area, caption_width: captions, measures }
-  if sizing.grid_for_all().square_count() == 0 { fail NameTooLong {} }
+
+  // If there's a square for all of the names, there's one for any of them.
+  services: List<Size> = List.filled_by(measures.size, service => service)
+  if sizing.grid_for(services).square_count() == 0 { fail NameTooLong {} }
   sizing
 }
 
-// A grid for just some of the names can have at least as many squares as this.
-pub fn Sizing.grid_for_all(self) -> Grid {
-  @grid_for(List.filled_by(@measures.size, service => service))
-}
-
-pub fn Grid.new(sheet: Sheet, network: Network) -> Grid {
-  Sizing.new(sheet, network).grid_for_all()
-}
-
-// Returns the grid for boxes with these services' names.
+// Returns the grid for some boxes, given the service that each one names.
 //
 // Wrapping the names more tightly can give more squares, but they're easier to read unbroken. So
-// this takes the greatest width that gives up no more than an eighth of the squares.
+// this takes the greatest width that gives up no more than an eighth of the squares, and none that
+// the boxes need.
 pub fn Sizing.grid_for(self, shown: [Size]) -> Grid {
   narrowest = shown.map(service => @measures[service].narrowest).max() else @caption_width
   widest = shown.map(service => @measures[service].widest()).max() else @caption_width
@@ -120,7 +115,8 @@ pub fn Sizing.grid_for(self, shown: [Size]) -> Grid {
   }
 
   most = grids.map(grid => grid.square_count()).max() else panic("there's at least one width")
-  grids.last_where(grid => 8 * grid.square_count() >= 7 * most) else panic("one has the most")
+  enough = max((7 * most).ceil_div(8), min(shown.size, most))
+  grids.last_where(grid => grid.square_count() >= enough) else panic("one has the most")
 }
 
 pub fn Grid.square_count(self) -> Int { @columns * @rows }

@@ -7,9 +7,11 @@ expect Square { column: 2, row: 9 }.name() == "C10"
 
 fn named(names: List<Text>) -> Network { Network { title: "", names, calls: [], groups: [] } }
 
+fn lone_grid(sheet: Sheet, name: Str) -> Grid { Sizing.new(sheet, named([name])).grid_for([0]) }
+
 test "a name and a caption fit in every square, with room around them" {
   name = each("db", "order-history-api", "A service whose name goes on and on", "x".repeat(70))
-  grid = Grid.new(Sheet.new(each(Paper.all), each(false, true), each(6, 11)), named([name]))
+  grid = lone_grid(Sheet.new(each(Paper.all), each(false, true), each(6, 11)), name)
   lines = lettering.wrap(name, grid.name_width)
   for index in 0..grid.square_count() {
     square = grid.square_at(index)
@@ -20,19 +22,26 @@ test "a name and a caption fit in every square, with room around them" {
 }
 
 test "larger text gives fewer squares" {
-  network = named(["checkout"])
-  small = Grid.new(Sheet.new(:a4, false, 8), network)
-  large = Grid.new(Sheet.new(:a4, false, 12), network)
+  small = lone_grid(Sheet.new(:a4, false, 8), "checkout")
+  large = lone_grid(Sheet.new(:a4, false, 12), "checkout")
   expect small.square_count() > 2 * large.square_count()
 }
 
 test "a name that no page can hold is refused" {
-  expect Grid.new(Sheet.new(:a4, false, 12), named(["x".repeat(5000)])) fails NameTooLong {}
+  expect Sizing.new(Sheet.new(:a4, false, 12), named(["x".repeat(5000)])) fails NameTooLong {}
 }
 
 test "a grid depends on just the names that it's for" {
   names: List<Text> = ["db", "order-history-api", "x".repeat(70)]
   (sheet, service) = (Sheet.new(each(Paper.all), each(false, true), 8), each(0..3))
-  expect Sizing.new(sheet, named(names)).grid_for([service])
-    == Grid.new(sheet, named([names[service]]))
+  expect Sizing.new(sheet, named(names)).grid_for([service]) == lone_grid(sheet, names[service])
+}
+
+// So a group that had room beside a longer name still has it on a page of its own.
+test "a page has room for as many boxes as it would with another name on it" {
+  names: List<Text> = ["db", "order-history", "catalog-importer", "storefront-image-proxy"]
+  sizing = Sizing.new(Sheet.new(each(Paper.all), each(false, true), each(6, 8, 11)), named(names))
+  (own, other) = (each(0..4), each(0..4))
+  count = sizing.grid_for([own, other]).square_count()
+  expect sizing.grid_for(List.filled(count, own)).square_count() >= count
 }

@@ -142,7 +142,7 @@ pub fn draw(atlas: Atlas, page: Size) -> Canvas {
 
   layout = atlas.layouts[page]
   var canvas = furniture.new_sheet(atlas, "Page {page + 1}", atlas.main_services(page))
-  draw_grid(edit canvas, atlas.draft.grid)
+  draw_grid(edit canvas, atlas.draft.grids[page])
 
   // Each bundle has a white casing, which makes a gap in any wire that it crosses.
   for bundle in layout.wiring.bundles {

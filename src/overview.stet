@@ -41,13 +41,13 @@ fn View.name(self) -> Text {
   Square { column: @corner.x / @size.x, row: @corner.y / @size.y }.name()
 }
 
-// No tile is smaller than a grid square, so each has room for a name and a page number.
+// No tile is smaller than a square of `tiles`, so each has room for its name and page number.
 fn views(atlas: Atlas) -> List<View> {
-  (hung, map_grid) = (atlas.draft.wall, atlas.draft.grid)
+  (hung, tiles) = (atlas.draft.wall, atlas.draft.tiles)
   area = rect_in_ticks(atlas.sheet.body().grown(-1))
   size = Point {
-    x: hung.columns.ceil_div(hung.columns.ceil_div(map_grid.columns)),
-    y: hung.rows().ceil_div(hung.rows().ceil_div(map_grid.rows)),
+    x: hung.columns.ceil_div(hung.columns.ceil_div(tiles.columns)),
+    y: hung.rows().ceil_div(hung.rows().ceil_div(tiles.rows)),
   }
 
   var corners = Set<Point>()
@@ -81,7 +81,7 @@ fn shrunk(point: Point, from: Rect, to: Rect) -> Point {
 
 // A miniature has no words, since they'd have to be shrunk.
 fn draw_miniature(edit canvas: Canvas, atlas: Atlas, page: Size, frame: Rect) {
-  area = atlas.draft.grid.area
+  area = atlas.draft.grids[page].area
   layout = atlas.layouts[page]
   for wire in layout.wiring.bundles.flat_map(bundle => bundle.wires) {
     corners = wire.corners.map(corner => shrunk(corner, area, frame))

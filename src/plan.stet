@@ -228,6 +228,23 @@ pub fn Plan.arrows(self) -> List<Arrow> {
   arrows
 }
 
+// The service that each of a page's figures names.
+pub fn Plan.shown_on(self, page: Size) -> List<Size> {
+  @figures.filter(figure => figure.page == page).map(figure => figure.service())
+}
+
+// Names a page by the few services with the most arrows on it.
+pub fn Plan.main_services(self, page: Size, names: [Text]) -> List<Size> {
+  var arrow_counts = List.filled(@figures.size, 0)
+  for arrow in @arrows() {
+    arrow_counts[arrow.from] += 1
+    arrow_counts[arrow.to] += 1
+  }
+
+  homes = List.filled_by(names.size, home => Size(home)).filter(home => @figures[home].page == page)
+  homes.sorted_by(home => (-arrow_counts[home], names[home][..])).first_items(3)
+}
+
 test "a cut call gets two tabs, and two calls share a reference" {
   calls = network.parse("services: a, b, c, log\na -> b, c, log\nb -> log").calls
   plan = Plan.new([0, 0, 1, 1], calls, [:tabs, :tabs, :repeat_callee, :repeat_callee])

@@ -3,7 +3,7 @@
 // These definitions are only for claims.
 import ./crossing
 import ./draft { Draft }
-import ./grid { Grid }
+import ./grid { Sizing }
 import ./network { Network }
 import ./plan
 import ./units { Units }
@@ -16,17 +16,31 @@ pub spec fn is_stuck_alone(attempt: Draft, units: Units, unit: Size, page: Size)
   }
 }
 
-// The unit's services and calls outnumber a page's squares, or they failed to fit on a page that
-// had nothing else.
-pub spec fn is_crowded(network: Network, grid: Grid, units: Units, unit: Size) -> Bool {
-  opaque
-  units.bulk(network.calls, unit) > grid.columns * grid.rows or any attempt: Draft {
-    attempt.is_of(network, grid) and any page: Size { is_stuck_alone(attempt, units, unit, page) }
-  }
+// The unit's services and calls outnumber the squares of a page that shows these services, which
+// are all its own or at the other ends of its calls.
+pub spec fn is_too_bulky(
+  network: Network,
+  sizing: Sizing,
+  units: Units,
+  unit: Size,
+  shown: [Size],
+) -> Bool {
+  (every service in shown { units.is_near(network.calls, unit, service) })
+    and units.bulk(network.calls, unit) > sizing.grid_for(shown).square_count()
 }
 
-pub spec fn is_in_crowd(network: Network, grid: Grid, units: Units, service: Size) -> Bool {
-  service < units.unit_of.size and is_crowded(network, grid, units, units.unit_of[service])
+// The unit is too bulky for a page, or it failed to fit on one that had nothing else.
+pub spec fn is_crowded(network: Network, sizing: Sizing, units: Units, unit: Size) -> Bool {
+  opaque
+  (any shown: List<Size> { is_too_bulky(network, sizing, units, unit, shown) })
+    or any attempt: Draft {
+      attempt.is_of(network, sizing)
+        and any page: Size { is_stuck_alone(attempt, units, unit, page) }
+    }
+}
+
+pub spec fn is_in_crowd(network: Network, sizing: Sizing, units: Units, service: Size) -> Bool {
+  service < units.unit_of.size and is_crowded(network, sizing, units, units.unit_of[service])
 }
 
 // A call between two pages goes to a repeat if its callee is heavily used, or else comes from one
@@ -39,9 +53,9 @@ pub spec fn are_calls_drawn_as_allowed(draft: Draft, units: Units, repeat_from: 
     drawing = draft.plan.drawings[at]
     plan.is_drawn_as(figures, drawing, call, crossing.usual(network.calls, call, repeat_from))
       or plan.is_drawn_as(figures, drawing, call, :repeat_caller)
-        and is_in_crowd(network, draft.grid, units, call.caller)
+        and is_in_crowd(network, draft.sizing, units, call.caller)
       or plan.is_drawn_as(figures, drawing, call, :repeat_callee)
-        and is_in_crowd(network, draft.grid, units, call.callee)
+        and is_in_crowd(network, draft.sizing, units, call.callee)
   }
 }
 
@@ -62,7 +76,7 @@ pub spec fn are_all_needed(draft: Draft, units: Units, repeat_from: Int) -> Bool
     if figure.role is :reference(service) {
       crossing.is_heavily_used(draft.network.calls, service, repeat_from)
         or crossing.is_wide_caller(draft.network.calls, service, repeat_from)
-        or is_in_crowd(draft.network, draft.grid, units, service)
+        or is_in_crowd(draft.network, draft.sizing, units, service)
     }
   }
 }

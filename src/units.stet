@@ -25,6 +25,14 @@ pub spec fn Units.has(self, unit: Int, service: Size) -> Bool {
   service < @unit_of.size and @unit_of[service] == unit
 }
 
+// The service is in the unit, or calls or is called by one that is.
+pub spec fn Units.is_near(self, calls: [Call], unit: Int, service: Size) -> Bool {
+  @has(unit, service) or any call in calls {
+    call.caller == service and @has(unit, call.callee)
+      or call.callee == service and @has(unit, call.caller)
+  }
+}
+
 spec fn is_grouped(groups: [List<Size>], service: Int) -> Bool {
   any group in groups {
     any member in group { member == service }
@@ -79,6 +87,12 @@ pub fn Units.of(network: Network) -> Units {
   }
 
   Units { unit_of: roots.map(root => numbers[root]), count: numbers.size }
+}
+
+pub fn Units.members(self, unit: Size) -> List<Size> {
+  List
+    .filled_by(@unit_of.size, service => Size(service))
+    .filter(service => @unit_of[service] == unit)
 }
 
 // Returns each service's home page, given each unit's.
