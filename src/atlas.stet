@@ -108,8 +108,11 @@ type Cutting {
   }
 
 fn Cutting.workload(self) -> Workload {
-  tightest = @sizing.grid_for(List.filled_by(@network.names.size, service => service))
-  Workload.new(@units, @network.calls, @crossings, budget(tightest.square_count()))
+  allowed = List.filled_by(
+    @network.names.size,
+    service => budget(@sizing.grid_for([service]).square_count()),
+  )
+  Workload.new(@units, @network.calls, @crossings, allowed)
 }
 
 fn Cutting.too_crowded(self, unit: Size) -> TooCrowded {

@@ -12,7 +12,7 @@ const largest_cluster = 12
 fn try_merge(edit tally: Tally, work: Workload, from: Size, to: Size) -> Bool {
   units = tally.units_on[from]
   for unit in units { tally.move(work, unit, to) }
-  if tally.loads[to] <= work.budget { return true }
+  if tally.excess(to) <= 0 { return true }
 
   for unit in units { tally.move(work, unit, from) }
   false
@@ -54,7 +54,10 @@ fn merge_neighbors(edit tally: Tally, work: Workload) {
 fn pack(edit tally: Tally, work: Workload) {
   var kept = List<Size>()
   for page in tally.used_pages().sorted_by(page => -tally.loads[page]) {
-    room = kept.first_where(other => tally.loads[other] + tally.loads[page] <= work.budget)
+    room = kept.first_where(
+      other => tally.loads[other] + tally.loads[page]
+        <= min(tally.budgets[other], tally.budgets[page])
+    )
     if not (room is some(other) and try_merge(edit tally, work, page, other)) { kept.push(page) }
   }
 }
@@ -113,13 +116,13 @@ fn anneal(edit tally: Tally, work: Workload, edit rng: random.Rng) {
 // Takes units off each page that's over its budget, and gives them pages of their own.
 fn shed_overload(edit tally: Tally, work: Workload) {
   for page in tally.used_pages() {
-    while tally.loads[page] > work.budget and tally.units_on[page].size > 1 {
+    while tally.excess(page) > 0 and tally.units_on[page].size > 1 {
       empty = tally.units_on.find_where(units => units.is_empty())
         else panic("there are as many pages as units, and two units share this one")
       var best = (Int.max_value(), tally.units_on[page][0])
       for unit in copy tally.units_on[page] {
         tally.move(work, unit, empty)
-        best = min(best, (tally.loads[page], unit))
+        best = min(best, (tally.excess(page), unit))
         tally.move(work, unit, page)
       }
 
@@ -131,8 +134,8 @@ fn shed_overload(edit tally: Tally, work: Workload) {
 // A unit that's over the budget all by itself can't be split, so it's counted as just filling its
 // page. It can then still be joined by a neighbor that takes the place of its own tab.
 fn with_large_units_discounted(take work: Workload) -> Workload {
-  alone = Tally.new(work).loads
-  for unit, load in alone { work.weights[unit] -= max(load - work.budget, 0) }
+  alone = Tally.new(work)
+  for unit in 0..work.unit_count() { work.weights[unit] -= max(alone.excess(unit), 0) }
   work
 }
 

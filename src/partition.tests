@@ -4,7 +4,7 @@ import ./units { Units }
 
 fn workload(count: Size, calls: [Call], budget: Int) -> Workload {
   units = Units { unit_of: List.filled_by(count, unit => unit), count }
-  Workload.new(units, calls, List.filled(calls.size, Crossing.tabs), budget)
+  Workload.new(units, calls, List.filled(calls.size, Crossing.tabs), List.filled(count, budget))
 }
 
 // Service n is in team n % teams. Each calls two teammates, and each team calls the next one once.

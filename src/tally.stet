@@ -18,11 +18,16 @@ const page_cost = 15
 pub data Link { call: Call, crossing: Crossing, from: Size, to: Size }
 
 // The network as the cutting sees it.
+//
+// A budget is the load that a page can take and still be easy to read. Each name allows a certain
+// budget, and a page has the least that its names allow. A tier is a position in `budgets`.
 pub data Workload {
   links: List<Link>,
   links_of: List<List<Size>>,  // for each unit
   weights: List<Int>,          // what each unit adds to a page's load, apart from its links
-  budget: Int,                 // the load that a page can take and still be easy to read
+  budgets: List<Int>,          // in rising order
+  service_tiers: List<Size>,
+  unit_tiers: List<Size>,  // the lowest among each unit's services
 }
 
 // The most that a unit and these links can put on a page that it has to itself.
@@ -30,7 +35,13 @@ spec fn heaviest(weight: Int, links: [Link], unit: Int) -> Int {
   weight + (box_load + wire_load) * links.count(link => link.from == unit or link.to == unit)
 }
 
-pub fn Workload.new(units: Units, calls: [Call], crossings: [Crossing], budget: Int) -> Workload {
+// `allowed` has the budget that each service's name allows.
+pub fn Workload.new(
+  units: Units,
+  calls: [Call],
+  crossings: [Crossing],
+  allowed: [Int],
+) -> Workload {
   claim every unit, weight in result.weights {
     heaviest(weight, result.links, unit) <= (box_load + wire_load) * units.bulk(calls, unit)
   }
@@ -62,7 +73,15 @@ pub fn Workload.new(units: Units, calls: [Call], crossings: [Crossing], budget: 
     links.push(Link { call, crossing: crossings[index], from, to })
   }
 
-  Workload { links, links_of, weights, budget }
+  budgets = Set.of(allowed).keys().sorted()
+  service_tiers: List<Size> =
+    allowed.map(budget => budgets.find(budget) else panic("each budget is listed"))
+  var unit_tiers = List.filled(units.count, Size(budgets.size - 1))
+  for service, unit in units.unit_of {
+    unit_tiers[unit] = min(unit_tiers[unit], service_tiers[service])
+  }
+
+  Workload { links, links_of, weights, budgets, service_tiers, unit_tiers }
 }
 
 pub fn Workload.unit_count(self) -> Size { @weights.size }
@@ -76,9 +95,11 @@ pub type Tally {
   pub readonly page_of: List<Size>,
   pub readonly units_on: List<List<Size>>,
   pub readonly loads: List<Int>,
+  pub readonly budgets: List<Int>,
   pub readonly cost: Int = 0,
   pub readonly overload: Int = 0,                  // the load beyond the budget, over all pages
   reference_uses: Map<(Size, Size), Int> = Map(),  // by page and repeated service
+  tier_uses: List<List<Int>>,                      // the names that are shown, by page and tier
 }
 
 // Starts with each unit on a page of its own.
@@ -91,10 +112,15 @@ pub fn Tally.new(work: Workload) -> Tally {
     page_of: List.filled_by(count, unit => unit),
     units_on: List.filled_by(count, unit => [unit]),
     loads: List.filled(count, 0),
+    budgets: List.filled(count, work.budgets[work.budgets.size - 1]),
     cost: count * page_cost,
+    tier_uses: List.filled(count, List.filled(work.budgets.size - 1, 0)),
   }
 
-  for unit, weight in work.weights { tally.add_load(work, unit, weight) }
+  for unit, weight in work.weights {
+    tally.add_load(unit, weight)
+    tally.count_name(work, unit, work.unit_tiers[unit], 1)
+  }
 
   for at, link in work.links {
     invariant every unit, load in tally.loads {
@@ -107,10 +133,24 @@ pub fn Tally.new(work: Workload) -> Tally {
   tally
 }
 
-fn Tally.add_load(edit self, work: Workload, page: Size, load: Int) {
-  @overload -= max(@loads[page] - work.budget, 0)
+// How far a page is over its budget. It's negative if there's room to spare.
+pub fn Tally.excess(self, page: Size) -> Int { @loads[page] - @budgets[page] }
+
+fn Tally.add_load(edit self, page: Size, load: Int) {
+  @overload -= max(@excess(page), 0)
   @loads[page] += load
-  @overload += max(@loads[page] - work.budget, 0)
+  @overload += max(@excess(page), 0)
+}
+
+// A name in the highest tier never lowers a budget, so those aren't counted.
+fn Tally.count_name(edit self, work: Workload, page: Size, tier: Size, sign: Int) {
+  highest = work.budgets.size - 1
+  if tier == highest { return }
+
+  @tier_uses[page][tier] += sign
+  @overload -= max(@excess(page), 0)
+  @budgets[page] = work.budgets[@tier_uses[page].find_where(count => count > 0) else highest]
+  @overload += max(@excess(page), 0)
 }
 
 fn Tally.count_reference(edit self, work: Workload, page: Size, service: Size, sign: Int) {
@@ -123,7 +163,8 @@ fn Tally.count_reference(edit self, work: Workload, page: Size, service: Size, s
   }
 
   boxes = Int(after > 0) - Int(before > 0)
-  @add_load(work, page, boxes * box_load + sign * wire_load)
+  @add_load(page, boxes * box_load + sign * wire_load)
+  @count_name(work, page, work.service_tiers[service], sign)
   @cost += boxes * reference_cost + sign * referred_call_cost
 }
 
@@ -131,12 +172,14 @@ fn Tally.count_reference(edit self, work: Workload, page: Size, service: Size, s
 fn Tally.count_link(edit self, work: Workload, link: Link, sign: Int) {
   from_page = @page_of[link.from]
   to_page = @page_of[link.to]
-  if from_page == to_page { return @add_load(work, from_page, sign * wire_load) }
+  if from_page == to_page { return @add_load(from_page, sign * wire_load) }
 
   match link.crossing {
     :tabs => {
-      @add_load(work, from_page, sign * (box_load + wire_load))
-      @add_load(work, to_page, sign * (box_load + wire_load))
+      @add_load(from_page, sign * (box_load + wire_load))
+      @add_load(to_page, sign * (box_load + wire_load))
+      @count_name(work, from_page, work.service_tiers[link.call.callee], sign)
+      @count_name(work, to_page, work.service_tiers[link.call.caller], sign)
       @cost += sign * cut_cost
     }
     :repeat_callee => @count_reference(work, from_page, link.call.callee, sign)
@@ -147,14 +190,16 @@ fn Tally.count_link(edit self, work: Workload, link: Link, sign: Int) {
 pub fn Tally.move(edit self, work: Workload, unit: Size, page: Size) {
   old_page = @page_of[unit]
   for link in work.links_of[unit] { @count_link(work, work.links[link], -1) }
-  @add_load(work, old_page, -work.weights[unit])
+  @add_load(old_page, -work.weights[unit])
+  @count_name(work, old_page, work.unit_tiers[unit], -1)
   @units_on[old_page].retain(other => other != unit)
   if @units_on[old_page].is_empty() { @cost -= page_cost }
 
   if @units_on[page].is_empty() { @cost += page_cost }
   @units_on[page].push(unit)
   @page_of[unit] = page
-  @add_load(work, page, work.weights[unit])
+  @add_load(page, work.weights[unit])
+  @count_name(work, page, work.unit_tiers[unit], 1)
   for link in work.links_of[unit] { @count_link(work, work.links[link], 1) }
 }
 

@@ -2,6 +2,8 @@ import ./network { Network }
 
 type Six = Int where 0 <= it < 6
 
+const allowed: List<Int> = [10, 20, 4, 20, 10, 7]
+
 // Counts the boxes and wires that one page would show.
 fn model_load(calls: [(Six, Six, Crossing)], page_of: [Size], page: Size) -> Int {
   var boxes = page_of.count(each => each == page), wires = 0, repeated = Set<Int>()
@@ -25,6 +27,21 @@ fn model_load(calls: [(Six, Six, Crossing)], page_of: [Size], page: Size) -> Int
   3 * (boxes + repeated.size) + wires
 }
 
+// The least budget that's allowed by a name on that page, in a home, a tab or a repeat.
+fn model_budget(calls: [(Six, Six, Crossing)], page_of: [Size], page: Size) -> Int {
+  var least = 20
+  for service, budget in allowed {
+    is_shown = page_of[service] == page or calls.any(((caller, callee, crossing)) => {
+      caller == service and page_of[callee] == page and crossing is not :repeat_callee
+        or callee == service and page_of[caller] == page and crossing is not :repeat_caller
+    })
+
+    if is_shown { least = min(least, budget) }
+  }
+
+  least
+}
+
 test "the running counts match a recount" (
   calls: List<(Six, Six, Crossing)>,
   moves: List<(Six, Six)>,
@@ -33,7 +50,7 @@ test "the running counts match a recount" (
     Units { unit_of: [0, 1, 2, 3, 4, 5], count: 6 },
     calls.map(((caller, callee, _)) => Call { caller, callee }),
     calls.map(call => call.2),
-    10,
+    allowed,
   )
   var tally = Tally.new(work)
   first_cost = tally.cost
@@ -41,7 +58,10 @@ test "the running counts match a recount" (
 
   loads = List.filled_by(6, page => model_load(calls, tally.page_of, page))
   expect tally.loads == loads
-  expect tally.overload == loads.sum(load => max(load - 10, 0))
+
+  budgets = List.filled_by(6, page => model_budget(calls, tally.page_of, page))
+  expect tally.budgets == budgets
+  expect tally.overload == List.filled_by(6, page => max(loads[page] - budgets[page], 0)).sum()
 
   for unit in 0..6 { tally.move(work, unit, unit) }
   expect tally.cost == first_cost
