@@ -108,10 +108,7 @@ type Cutting {
   }
 
 fn Cutting.workload(self) -> Workload {
-  allowed = List.filled_by(
-    @network.names.size,
-    service => budget(@sizing.grid_for([service]).square_count()),
-  )
+  allowed = List.filled_by(@network.names.size, service => budget(@sizing.capacity([service])))
   Workload.new(@units, @network.calls, @crossings, allowed)
 }
 
@@ -157,7 +154,7 @@ fn Cutting.relieve_hopeless_units(edit self) {
     shown = @shown_with(unit)
     if load > @sizing.grid_for(shown).square_count() * hopeless_load {
       members = @units.members(unit)
-      if members.size > @sizing.grid_for(members).square_count() { fail @too_crowded(unit) }
+      if members.size > @sizing.capacity(members) { fail @too_crowded(unit) }
 
       prove repeats.is_too_bulky(@network, @sizing, @units, unit, shown)
       _ = @relieve(unit)

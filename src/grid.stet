@@ -96,16 +96,12 @@ pub fn Sizing.new(sheet: Sheet, network: Network) -> Sizing {
 
   // If there's a square for all of the names, there's one for any of them.
   services: List<Size> = List.filled_by(measures.size, service => service)
-  if sizing.grid_for(services).square_count() == 0 { fail NameTooLong {} }
+  if sizing.capacity(services) == 0 { fail NameTooLong {} }
   sizing
 }
 
-// Returns the grid for some boxes, given the service that each one names.
-//
-// Wrapping the names more tightly can give more squares, but they're easier to read unbroken. So
-// this takes the greatest width that gives up no more than an eighth of the squares, and none that
-// the boxes need.
-pub fn Sizing.grid_for(self, shown: [Size]) -> Grid {
+// The grids whose squares have room for these services' names, from the narrowest name width up.
+fn Sizing.choices(self, shown: [Size]) -> List<Grid> {
   narrowest = shown.map(service => @measures[service].narrowest).max() else @caption_width
   widest = shown.map(service => @measures[service].widest()).max() else @caption_width
   var grids = List<Grid>()
@@ -114,9 +110,23 @@ pub fn Sizing.grid_for(self, shown: [Size]) -> Grid {
     grids.push(grid_for_width(@area, name_width, name_lines))
   }
 
-  most = grids.map(grid => grid.square_count()).max() else panic("there's at least one width")
+  grids
+}
+
+// The most squares that a page with these services' names can have. Another name never raises it.
+pub fn Sizing.capacity(self, shown: [Size]) -> Int {
+  @choices(shown).map(grid => grid.square_count()).max() else panic("there's at least one width")
+}
+
+// Returns the grid for some boxes, given the service that each one names.
+//
+// Wrapping the names more tightly can give more squares, but they're easier to read unbroken. So
+// this takes the greatest width that gives up no more than an eighth of the squares, and none that
+// the boxes need.
+pub fn Sizing.grid_for(self, shown: [Size]) -> Grid {
+  most = @capacity(shown)
   enough = max((7 * most).ceil_div(8), min(shown.size, most))
-  grids.last_where(grid => grid.square_count() >= enough) else panic("one has the most")
+  @choices(shown).last_where(grid => grid.square_count() >= enough) else panic("one has the most")
 }
 
 pub fn Grid.square_count(self) -> Int { @columns * @rows }
