@@ -148,6 +148,32 @@ fn Cutting.shown_with(self, unit: Size) -> List<Size> {
   shown
 }
 
+// Whether the unit's own boxes leave no square for one with this outsider's name.
+fn Cutting.has_no_room(self, unit: Size, outsider: Size) -> Bool {
+  proved require @units.is_near(@network.calls, unit, outsider) and not @units.has(unit, outsider)
+  claim if result { repeats.is_crowded(@network, @sizing, @units, unit) }
+
+  shown = @units.members(unit) + [outsider]
+  is_full = shown.size > @sizing.grid_for(shown).square_count()
+  prove if is_full { repeats.is_too_bulky(@network, @sizing, @units, unit, shown) }
+  is_full
+}
+
+// A call is drawn on the other page if one of its names could never fit beside a group. Relieving
+// the group would get there too, but only after repeating its busier members for nothing.
+fn Cutting.avoid_full_pages(edit self) {
+  for at, call in @network.calls {
+    (from, to) = (@units.unit_of[call.caller], @units.unit_of[call.callee])
+    if from == to { continue }
+
+    if @has_no_room(from, call.callee) {
+      @crossings[at] = :repeat_caller
+    } else if @has_no_room(to, call.caller) {
+      @crossings[at] = :repeat_callee
+    }
+  }
+}
+
 // Doing this before the pages are cut lets the cuts make use of the new references.
 fn Cutting.relieve_hopeless_units(edit self) {
   for unit, load in Tally.new(@workload()).loads {
@@ -273,6 +299,7 @@ pub fn build(network: Network, sheet: Sheet, repeat_from: Int) -> Atlas {
     crossings: crossing.choose(network, repeat_from),
   }
 
+  cutting.avoid_full_pages()
   cutting.relieve_hopeless_units()
   var pages = partition.cut(cutting.workload())
   var revised = Set<Size>()  // the units whose pages failed in the last round

@@ -84,3 +84,25 @@ test "a group that's crowded out by its tabs has members repeated until it fits"
     List.filled_by(16, at => 1 + 3 * at).count(member => atlas.draft.references_to(member).size > 0)
   expect 1 < repeated < 16 and atlas.tab_count() > 0
 }
+
+test "a group with no room for a long name has just the member that's tied to it repeated" {
+  set_time_limit(120s)
+  (long, others) = (samples.function_name, samples.numbered("s", 16))
+  members = samples.numbered("member-", 30)
+  calls = each<Text>(
+    "member-29 -> {long}",
+    "{long} -> member-29",
+    "member-29, {others} -> {long}",
+    "{long} -> member-29, {others}",
+  )
+  input = """
+    services: {members}, {long}
+    together: {members}
+    {samples.chain(100)}
+    member-0 -> s40, s60, s80
+    {calls}
+    """
+  made = built(input).draft
+  expect made.references_to(29).size == 1
+  expect List.filled_by(29, member => made.references_to(member).size).sum() == 0
+}

@@ -90,6 +90,9 @@ pub fn Units.of(network: Network) -> Units {
 }
 
 pub fn Units.members(self, unit: Size) -> List<Size> {
+  claim result.size == @unit_of.count(each => each == unit)
+  claim every service in result { @has(unit, service) }
+
   List
     .filled_by(@unit_of.size, service => Size(service))
     .filter(service => @unit_of[service] == unit)
