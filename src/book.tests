@@ -572,3 +572,15 @@ test "the index is printed in alphabetical order" {
   expect reader.index_entries([index]).map(entry => entry.0)
     == ["east", "étoile", "Fig", "node-2", "node-10", "Zoo"]
 }
+
+test "a few long names are wrapped in the index, if that saves a sheet" {
+  set_time_limit(120s)
+  (long, count) = (each(long_names[1..]), each(1, 3))
+  services =
+    network.parse("services: {samples.numbered("s", 200)}, {samples.numbered(long, count)}")
+  sheets = files(atlas.build(services, Sheet.new(:a4, false, 8), 8))
+  [index] = section(sheets, "index") else panic("the index has more than one sheet")
+  check_text(index, 8)
+  expect reader.index_entries([index]).map(entry => entry.0).sorted()
+    == services.names.map(name => name.replace(" ", "")).sorted()
+}
