@@ -1,7 +1,9 @@
 # Notes
 
 ## Open questions
-None.
+- **Should the overview leave out a very long name?** It names every page by at least its busiest
+  service, whole, and its tiles are all one size. So a long name costs room there just when it heads
+  a page. One of 1,000 characters takes the overview of 900 services from 2 sheets to 18.
 
 ## Rules that must always hold
 1. Every service has exactly one home page.
@@ -12,7 +14,8 @@ None.
 5. I can follow every call that I listed from its caller to its callee, and I can't follow one that
    I didn't list.
 6. Nothing is printed over a name, and no name is cut short or runs off the paper.
-7. The index and the references send me to the square where the service really is.
+7. Every tab, repeat and index entry sends me to the right square, as that page's own letters and
+   numbers name it.
 8. A call between two pages has tabs, unless one of its services is repeated. Only a heavily used
    service, a wide caller or a crowded service is ever repeated.
 9. Wires that join have a dot, and wires that cross have a gap.
@@ -21,6 +24,7 @@ None.
 12. If the input is refused, the folder is left as it was.
 13. A file that no atlas made is never replaced or removed.
 14. No call from a wide caller is cut.
+15. A long name costs room only on the map pages that show it.
 
 ## Other rules
 - A call to or from a repeat isn't a cut connection. It's drawn whole, and has no tabs.
@@ -44,12 +48,16 @@ None.
 - Listing a service twice is a mistake. Listing a call twice isn't, and it's drawn once.
 - A service may call itself, which is drawn as a loop and doesn't count toward `--repeat-from`.
 - `together:` lines that share a service make one group.
-- A long name is wrapped, and the longest sets the size of the grid squares on every page.
+- A long name is wrapped. Each page has its own grid, whose squares are sized for the names that it
+  shows in homes, tabs and repeats.
+- If a group's page has no room for an outside name, the member that calls it or is called by it is
+  repeated on that name's page, and counts as crowded.
 - A title that's too long for the heading ends in "…". With no title, it's "Service atlas".
 - A tab sits at the edge that it points to, unless the page is much tidier with it further in.
 - A page is named after the three services with the most arrows on it, as far as they fit.
 - The index ignores case and accents, and puts `node-2` before `node-10`.
-- The overview and the index take as many sheets as they need.
+- The overview and the index take as many sheets as they need. The index wraps the longest twentieth
+  of the names if that saves a sheet.
 - A file counts as an atlas's if it has a sheet's name and an edition line, or is its `print.html`.
   So a sheet that you've edited by hand may be replaced.
 - The same input and options always give the same atlas. A small change may rearrange all of it.

@@ -106,14 +106,15 @@ fn draw_sheet(atlas: Atlas, heading: Str, columns: [List<Line>], column_width: I
   canvas
 }
 
-pub fn draw(atlas: Atlas) -> List<Canvas> {
+// The columns are wide enough for a name of `name_width`, and longer ones may be wrapped.
+fn draw_sheets(atlas: Atlas, name_width: Int) -> List<Canvas> {
   claim every canvas in result { canvas.sheet == atlas.sheet }
 
   names = atlas.draft.network.names
   body = atlas.sheet.body()
   address_width =
     lettering.widest(List.filled_by(names.size, service => atlas.spot(service).name()))
-  wanted = min(lettering.widest(names), longest_unbroken_name) + leader_room + address_width
+  wanted = min(name_width, longest_unbroken_name) + leader_room + address_width
   column_count = max((body.width() + gutter) / (max(wanted, narrowest_column) + gutter), 1)
   column_width = (body.width() + gutter) / column_count - gutter
 
@@ -131,4 +132,14 @@ pub fn draw(atlas: Atlas) -> List<Canvas> {
   List.filled_by(sheets.size, at => {
     draw_sheet(atlas, furniture.numbered("Index", at, sheets.size), sheets[at], column_width)
   })
+}
+
+// The longest twentieth of the names don't widen the columns if that would cost a sheet.
+pub fn draw(atlas: Atlas) -> List<Canvas> {
+  claim every canvas in result { canvas.sheet == atlas.sheet }
+
+  widths = atlas.draft.network.names.map(name => lettering.width(name)).sorted().reversed()
+  wide = draw_sheets(atlas, widths[0])
+  narrow = draw_sheets(atlas, widths[widths.size / 20])
+  if narrow.size < wide.size { narrow } else { wide }
 }
