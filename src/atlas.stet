@@ -108,7 +108,7 @@ type Cutting {
   }
 
 fn Cutting.workload(self) -> Workload {
-  allowed = List.filled_by(@network.names.size, service => budget(@sizing.capacity([service])))
+  allowed = @sizing.capacities.map(squares => budget(squares))
   Workload.new(@units, @network.calls, @crossings, allowed)
 }
 
@@ -130,22 +130,23 @@ fn Cutting.hand_back(edit self, unit: Size) -> Bool {
   crossing.hand_back(edit @crossings, edit @handed_back, @network.calls, @units.unit_of, unit)
 }
 
-// The services that a unit's page names, even if it has the page to itself.
-fn Cutting.shown_with(self, unit: Size) -> List<Size> {
-  claim every service in result { @units.is_near(@network.calls, unit, service) }
+// Of the services that a unit's page names even if it has the page to itself, the one whose name
+// leaves the fewest squares.
+fn Cutting.longest_shown(self, unit: Size) -> Size {
+  claim @units.is_near(@network.calls, unit, result)
 
   var shown = @units.members(unit)
   for at, call in @network.calls {
     if @units.unit_of[call.caller] == unit and @crossings[at] is not :repeat_caller {
-      _ = shown.push_unique(call.callee)
+      shown.push(call.callee)
     }
 
     if @units.unit_of[call.callee] == unit and @crossings[at] is not :repeat_callee {
-      _ = shown.push_unique(call.caller)
+      shown.push(call.caller)
     }
   }
 
-  shown
+  shown.min_by(service => @sizing.capacities[service]) else panic("a unit has a service")
 }
 
 // Whether the unit's own boxes leave no square for one with this outsider's name.
@@ -153,9 +154,11 @@ fn Cutting.has_no_room(self, unit: Size, outsider: Size) -> Bool {
   proved require @units.is_near(@network.calls, unit, outsider) and not @units.has(unit, outsider)
   claim if result { repeats.is_crowded(@network, @sizing, @units, unit) }
 
-  shown = @units.members(unit) + [outsider]
-  is_full = shown.size > @sizing.grid_for(shown).square_count()
-  prove if is_full { repeats.is_too_bulky(@network, @sizing, @units, unit, shown) }
+  is_full = @units.members(unit).size >= @sizing.capacities[outsider]
+  prove if is_full {
+    repeats.is_too_bulky(@network, @sizing, @units, unit, outsider)
+  }
+
   is_full
 }
 
@@ -177,12 +180,12 @@ fn Cutting.avoid_full_pages(edit self) {
 // Doing this before the pages are cut lets the cuts make use of the new references.
 fn Cutting.relieve_hopeless_units(edit self) {
   for unit, load in Tally.new(@workload()).loads {
-    shown = @shown_with(unit)
-    if load > @sizing.grid_for(shown).square_count() * hopeless_load {
+    longest = @longest_shown(unit)
+    if load > @sizing.capacities[longest] * hopeless_load {
       members = @units.members(unit)
       if members.size > @sizing.capacity(members) { fail @too_crowded(unit) }
 
-      prove repeats.is_too_bulky(@network, @sizing, @units, unit, shown)
+      prove repeats.is_too_bulky(@network, @sizing, @units, unit, longest)
       _ = @relieve(unit)
     }
   }

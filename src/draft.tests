@@ -33,3 +33,10 @@ test "a page is laid out with its own figures, and its tab faces the other page"
     and layout.squares[2].column == draft.grids[0].columns - 1
     and layout.wiring.bundles.sum(bundle => bundle.wires.size) == 3
 }
+
+test "a tab has room to name any square of its partner's page, which may have more than its own" {
+  var draft = two_pages()
+  draft.grids[0] = Grid { ..draft.grids[0], columns: 30, rows: 100 }
+  caption = draft.label(5, Square { column: 29, row: 99 }).caption?.text()
+  expect caption == "#1 p1 AD100" and draft.shape(5, c2).body.width() >= "#1 p1 AD100".size + 2
+}

@@ -82,7 +82,12 @@ fn Measure.line_count(self, name_width: Int) -> Int {
 }
 
 // Chooses a grid for any of a network's names, which are measured just once.
-pub type Sizing { area: Rect, caption_width: Int, measures: List<Measure> }
+pub type Sizing {
+  area: Rect,
+  caption_width: Int,
+  measures: List<Measure>,
+  pub readonly capacities: List<Int> = [],  // for each name, if no other on its page is longer
+}
 
 pub fn Sizing.new(sheet: Sheet, network: Network) -> Sizing {
   area = sheet.body().grown(-ruler_width)
@@ -92,11 +97,13 @@ pub fn Sizing.new(sheet: Sheet, network: Network) -> Sizing {
   if grid_for_width(area, captions, 1).square_count() == 0 { fail TextTooLarge {} }
 
   measures = network.names.map(name => Measure.new(name, area, captions))
-  sizing = Sizing { area, caption_width: captions, measures }
+  var sizing = Sizing { area, caption_width: captions, measures }
 
   // If there's a square for all of the names, there's one for any of them.
   services: List<Size> = List.filled_by(measures.size, service => service)
   if sizing.capacity(services) == 0 { fail NameTooLong {} }
+
+  sizing.capacities = services.map(service => sizing.capacity([service]))
   sizing
 }
 

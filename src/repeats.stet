@@ -16,23 +16,24 @@ pub spec fn is_stuck_alone(attempt: Draft, units: Units, unit: Size, page: Size)
   }
 }
 
-// The unit's services and calls outnumber the squares of a page that shows these services, which
-// are all its own or at the other ends of its calls.
+// The unit's services and calls outnumber the squares of any page that names this service, which is
+// one of its own or at the other end of one of its calls.
 pub spec fn is_too_bulky(
   network: Network,
   sizing: Sizing,
   units: Units,
   unit: Size,
-  shown: [Size],
+  service: Size,
 ) -> Bool {
-  (every service in shown { units.is_near(network.calls, unit, service) })
-    and units.bulk(network.calls, unit) > sizing.grid_for(shown).square_count()
+  units.is_near(network.calls, unit, service)
+    and sizing.capacities.get(service) is some(squares)
+    and units.bulk(network.calls, unit) > squares
 }
 
 // The unit is too bulky for a page, or it failed to fit on one that had nothing else.
 pub spec fn is_crowded(network: Network, sizing: Sizing, units: Units, unit: Size) -> Bool {
   opaque
-  (any shown: List<Size> { is_too_bulky(network, sizing, units, unit, shown) })
+  (any service: Size { is_too_bulky(network, sizing, units, unit, service) })
     or any attempt: Draft {
       attempt.is_of(network, sizing)
         and any page: Size { is_stuck_alone(attempt, units, unit, page) }
