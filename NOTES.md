@@ -49,7 +49,7 @@
 - A service may call itself, which is drawn as a loop and doesn't count toward `--repeat-from`.
 - `together:` lines that share a service make one group.
 - A long name is wrapped. Each page has its own grid, whose squares are sized for the names that it
-  shows in homes, tabs and repeats.
+  shows in homes, tabs and repeats. They're made larger if a group's wires don't fit between them.
 - If a group's page has no room for an outside name, the member that calls it or is called by it is
   repeated on that name's page, and counts as crowded.
 - A title that's too long for the heading ends in "…". With no title, it's "Service atlas".

@@ -97,6 +97,7 @@ type Cutting {
   repeat_from: Int,
   crossings: List<Crossing>,
   handed_back: Set<Size> = Set(),  // the calls whose crossings are final
+  spread_out: Set<Size> = Set(),   // the units whose wires need wider gaps than usual
 }
   // A call is only drawn in an unusual way to repeat a service that's crowded.
   claim @crossings.size == @network.calls.size and every at, call in @network.calls {
@@ -236,7 +237,13 @@ fn Cutting.draft(self, pages: [List<Size>]) -> Draft {
   places = hung.arrange(wall.ties(ends))
   homes = @units.homes(page_of.map(page => places[page]))
   ordered = Plan.new(homes, @network.calls, @crossings)
-  grids = List.filled_by(pages.size, page => @sizing.grid_for(ordered.shown_on(page)))
+  spread_pages = @spread_out.map(unit => places[page_of[unit]])
+  grids = List.filled_by(pages.size, page => {
+    shown = ordered.shown_on(page)
+    usual = @sizing.grid_for(shown)
+    if spread_pages.has(page) { usual.spread_out(shown.size) } else { usual }
+  })
+
   Draft { network: @network, sizing: @sizing, wall: hung, plan: ordered, grids, tiles }
 }
 
@@ -255,6 +262,9 @@ fn Cutting.loosen(edit self, draft: Draft, page: Size, units: [Size]) -> List<Li
 
   unit = units[0]
   if @is_alone(draft, page, unit) {
+    has_spare_squares = draft.plan.shown_on(page).size < draft.grids[page].square_count()
+    if has_spare_squares and @spread_out.add(unit) { return [[unit]] }
+
     prove repeats.is_stuck_alone(draft, @units, unit, page)
     if not @relieve(unit) and not @hand_back(unit) { fail @too_crowded(unit) }
     return [[unit]]
@@ -307,9 +317,10 @@ pub fn build(network: Network, sheet: Sheet, repeat_from: Int) -> Atlas {
   var pages = partition.cut(cutting.workload())
   var revised = Set<Size>()  // the units whose pages failed in the last round
 
-  // Each round that fails splits a page or relieves a unit, and neither can go on forever.
+  // Each round that fails splits a page, spreads one out or relieves a unit, and none of those can
+  // go on forever.
   loop {
-    // Only the crossings and the pages are ever revised.
+    // Only the crossings, the pages and their spacing are ever revised.
     invariant identical(cutting.network, network) and cutting.repeat_from == repeat_from
 
     // So a unit that was crowded in an earlier round is crowded in the finished atlas too.

@@ -106,3 +106,19 @@ test "a group with no room for a long name has just the member that's tied to it
   expect made.references_to(29).size == 1
   expect List.filled_by(29, member => made.references_to(member).size).sum() == 0
 }
+
+// These fit when another page's long name made every square wider, so they have to without it.
+test "a tightly knit group gets wider squares than its names need, to make room for its wires" {
+  set_time_limit(120s)
+  (size, calls_each) = each((25, 7), (35, 4))
+  names = List.filled_by(size, at => "orderservice{10 + at}")
+  var rng = random.new(0), text = "services: recommendationservice, {names.join(", ")}\n"
+  for name in names {
+    var callees = copy names
+    rng.shuffle(edit callees)
+    text += "together: {names[0]}, {name}\n{name} -> {callees[..calls_each].join(", ")}\n"
+  }
+
+  atlas = built(text)
+  expect atlas.draft.grid_of(1).square_count() == size
+}

@@ -351,6 +351,13 @@ test "so does a group that leaves no room for its tabs" {
   check_book(samples.teams(6) + "together: {members}", :a4, false, each(10, 11), 8)
 }
 
+test "so does a group whose page is spread out to make room for its wires" {
+  set_time_limit(120s)
+  all = ordinary_names(8)
+  pages = checked_pages("services: {all}\ntogether: {all}\n{all} -> {all}")
+  expect pages[0].square_count() < checked_pages("services: {all}")[0].square_count()
+}
+
 test "so does an atlas whose overview is several sheets wide and high" {
   set_time_limit(120s)
   services = network.parse(samples.mesh(each(6, 8)))

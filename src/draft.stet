@@ -22,7 +22,10 @@ pub data Draft {
 
 // Each page's grid is chosen for the names that it shows, and for no others.
 pub spec fn Draft.has_own_grids(self) -> Bool {
-  every page, grid in @grids { grid == @sizing.grid_for(@plan.shown_on(page)) }
+  every page, grid in @grids {
+    shown = @plan.shown_on(page)
+    grid == @sizing.grid_for(shown) or grid == @sizing.grid_for(shown).spread_out(shown.size)
+  }
 }
 
 // It's a draft of that network with that sizing, and its plan is sound.

@@ -138,6 +138,18 @@ pub fn Sizing.grid_for(self, shown: [Size]) -> Grid {
 
 pub fn Grid.square_count(self) -> Int { @columns * @rows }
 
+// Drops columns and rows in turn for as long as the boxes still fit, which widens the gaps for
+// wires.
+pub fn Grid.spread_out(self, box_count: Size) -> Grid {
+  var columns = @columns, rows = @rows
+  loop {
+    before = columns * rows
+    if columns > 1 and (columns - 1) * rows >= box_count { columns -= 1 }
+    if rows > 1 and columns * (rows - 1) >= box_count { rows -= 1 }
+    if columns * rows == before { return Grid { ..self, columns, rows } }
+  }
+}
+
 pub spec fn Grid.has(self, square: Square) -> Bool {
   square.column < @columns and square.row < @rows
 }

@@ -45,3 +45,10 @@ test "a page has room for as many boxes as it would with another name on it" {
   count = sizing.grid_for([own, other]).square_count()
   expect sizing.grid_for(List.filled(count, own)).square_count() >= count
 }
+
+test "a grid that's spread out keeps a square for each box, and has no column or row to spare" {
+  (usual, count) = (lone_grid(Sheet.new(:a4, each(false, true), 8), "order-history"), each(1..=48))
+  spread = usual.spread_out(count)
+  expect spread.columns <= usual.columns and spread.rows <= usual.rows
+  expect spread.square_count() - min(spread.columns, spread.rows) < count <= spread.square_count()
+}
