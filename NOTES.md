@@ -56,8 +56,8 @@
 - A tab sits at the edge that it points to, unless the page is much tidier with it further in.
 - A page is named after the three services with the most arrows on it, as far as they fit.
 - The index ignores case and accents, and puts `node-2` before `node-10`.
-- The overview and the index take as many sheets as they need. The index wraps the longest twentieth
-  of the names if that saves a sheet.
+- The overview and the index take as many sheets as they need. The index wraps up to a twentieth of
+  the names, longest first, if that saves a sheet.
 - A file counts as an atlas's if it has a sheet's name and an edition line, or is its `print.html`.
   So a sheet that you've edited by hand may be replaced.
 - The same input and options always give the same atlas. A small change may rearrange all of it.

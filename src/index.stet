@@ -114,7 +114,7 @@ fn draw_sheets(atlas: Atlas, name_width: Int) -> List<Canvas> {
   body = atlas.sheet.body()
   address_width =
     lettering.widest(List.filled_by(names.size, service => atlas.spot(service).name()))
-  wanted = min(name_width, longest_unbroken_name) + leader_room + address_width
+  wanted = name_width + leader_room + address_width
   column_count = max((body.width() + gutter) / (max(wanted, narrowest_column) + gutter), 1)
   column_width = (body.width() + gutter) / column_count - gutter
 
@@ -134,12 +134,14 @@ fn draw_sheets(atlas: Atlas, name_width: Int) -> List<Canvas> {
   })
 }
 
-// The longest twentieth of the names don't widen the columns if that would cost a sheet.
+// Up to a twentieth of the names are wrapped to save sheets, but no more than that takes.
 pub fn draw(atlas: Atlas) -> List<Canvas> {
   claim every canvas in result { canvas.sheet == atlas.sheet }
 
-  widths = atlas.draft.network.names.map(name => lettering.width(name)).sorted().reversed()
-  wide = draw_sheets(atlas, widths[0])
-  narrow = draw_sheets(atlas, widths[widths.size / 20])
-  if narrow.size < wide.size { narrow } else { wide }
+  widths = atlas.draft.network.names.map(name => min(lettering.width(name), longest_unbroken_name))
+  var choices = widths.sorted().reversed()
+  choices.truncate(widths.size / 20 + 1)
+  choices.dedup()
+  choices.map(width => draw_sheets(atlas, width)).min_by(sheets => sheets.size)
+    else panic("there's at least one name")
 }
