@@ -28,6 +28,11 @@ test "$cut_calls" -le 250
 "$PROGRAM" in -o second > /dev/null
 diff -r first second
 
+# One long name with a call costs only a few sheets of any kind.
+long=arn:aws:lambda:eu-west-1:123456789012:function:settlement-reconciliation-worker-blue-v2x
+{ cat in; echo "services: $long"; echo "$long -> service-500"; } | "$PROGRAM" - -o long > /dev/null
+test "$(ls long | wc -l)" -le $(($(ls first | wc -l) + 4))
+
 # A group that can't fit is refused, and nothing is saved.
 awk 'BEGIN { for (i = 1; i < 200; i++) print "together: service-0, service-" i }' >> in
 code=0
