@@ -155,12 +155,7 @@ fn Cutting.has_no_room(self, unit: Size, outsider: Size) -> Bool {
   proved require @units.is_near(@network.calls, unit, outsider) and not @units.has(unit, outsider)
   claim if result { repeats.is_crowded(@network, @sizing, @units, unit) }
 
-  is_full = @units.members(unit).size >= @sizing.capacities[outsider]
-  prove if is_full {
-    repeats.is_too_bulky(@network, @sizing, @units, unit, outsider)
-  }
-
-  is_full
+  @units.members(unit).size >= @sizing.capacities[outsider]
 }
 
 // A call is drawn on the other page if one of its names could never fit beside a group. Relieving
