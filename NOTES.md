@@ -24,13 +24,13 @@
 12. If the input is refused, the folder is left as it was.
 13. A file that no atlas made is never replaced or removed.
 14. No call from a wide caller is cut.
-15. A long name costs room only on the map pages that show it.
+15. A long name costs no room on a map page that doesn't show it.
 
 ## Other rules
 - A call to or from a repeat isn't a cut connection. It's drawn whole, and has no tabs.
-- A service is a wide caller if it calls at least twice `--repeat-from` others, on whatever pages and
-  paper. It's repeated once on each other page that has one of its callees, except that its call to a
-  heavily used service goes to that service's repeat. Calls to it are drawn like any others.
+- A service is a wide caller if it calls at least twice `--repeat-from` others, on whatever pages
+  and paper. It's repeated once on each other page that has one of its callees, except that its call
+  to a heavily used service goes to that service's repeat. Calls to it are drawn like any others.
 - A crowded service, which has more tabs than a page can hold, is repeated on the pages at their
   other ends. So are the busiest members of a group that leaves no room for its tabs. For a group
   that's an estimate, which counts the calls inside it too, so a very dense one may have a member
