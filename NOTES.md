@@ -1,9 +1,7 @@
 # Notes
 
 ## Open questions
-- **Should the overview leave out a very long name?** It names every page by at least its busiest
-  service, whole, and its tiles are all one size. So a long name costs room there just when it heads
-  a page. One of 1,000 characters takes the overview of 900 services from 2 sheets to 18.
+None.
 
 ## Rules that must always hold
 1. Every service has exactly one home page.
@@ -20,11 +18,15 @@
    service, a wide caller or a crowded service is ever repeated.
 9. Wires that join have a dot, and wires that cross have a gap.
 10. The overview shows where each page hangs, and has a line between any two that share tabs.
-11. Sheets from different atlases have different edition codes, short of a chance in four billion.
-12. If the input is refused, the folder is left as it was.
+11. Two versions of one sheet have different edition codes, short of a chance in four billion.
+12. If a run is refused, the folder is left as it was.
 13. A file that no atlas made is never replaced or removed.
 14. No call from a wide caller is cut.
 15. A long name costs no room on a map page that doesn't show it.
+16. Swapping the reprinted sheets into my old printout gives exactly the new atlas, and no page is
+    listed that would differ only in its code.
+17. An update moves a service to another page only if a `together:` line joins it to services
+    there, or its own page can no longer be drawn.
 
 ## Other rules
 - A call to or from a repeat isn't a cut connection. It's drawn whole, and has no tabs.
@@ -55,9 +57,27 @@
 - A title that's too long for the heading ends in "…". With no title, it's "Service atlas".
 - A tab sits at the edge that it points to, unless the page is much tidier with it further in.
 - A page is named after the three services with the most arrows on it, as far as they fit.
+- The overview names every page by at least its busiest service, whole, however long the name.
+- The key on each sheet says that wires join only at a dot.
 - The index ignores case and accents, and puts `node-2` before `node-10`.
 - The overview and the index take as many sheets as they need. The index wraps up to a twentieth of
   the names, longest first, if that saves a sheet.
 - A file counts as an atlas's if it has a sheet's name and an edition line, or is its `print.html`.
   So a sheet that you've edited by hand may be replaced.
-- The same input and options always give the same atlas. A small change may rearrange all of it.
+- The same input and options always give the same atlas. Without `--update`, a small change may
+  rearrange all of it, and an earlier `reprint.html` is removed.
+
+## Other rules for updates
+- Pages keep their numbers and their places on the wall, and new ones follow the last. A page that
+  loses all of its services stays, says that it's empty, and still counts.
+- A group gathers on the page that has most of its members, the lowest on a tie, if it fits there.
+- New services join those that they call or are called by, where there's room. Otherwise they take
+  another page, or a new one. A renamed service is a new one.
+- A call that's still cut keeps its tab number.
+- A page is redrawn only if its boxes, captions, arrows or title must change. Its boxes then keep
+  their squares, as far as its grid and wires allow. Reordering the input changes nothing.
+- Who is heavily used or a wide caller goes by the new input.
+- Listed pages, the overview and the index get a new code, and the overview gives every page's. If
+  no page is listed, the sheets and `reprint.html` are left alone.
+- An update inherits the paper, the way up, the text size and `--repeat-from`, and refuses others.
+- Updating 900 services after a small change takes no longer than starting afresh.
