@@ -278,7 +278,7 @@ fn finished(sheet: Sheet, draft: Draft, layouts: [Layout]) -> Atlas {
     layout.squares[layout.figures.find(figure) else panic("a layout has all of its page's figures")]
   })
 
-  edition = crc.crc32(0, "{sheet}{draft.network}{draft.plan}{squares}").hex(8)
+  edition = crc.crc32(0, "{sheet}{sheet.key_lines()}{draft.network}{draft.plan}{squares}").hex(8)
   Atlas { sheet, draft, layouts, squares, edition }
 }
 

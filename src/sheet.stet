@@ -25,8 +25,8 @@ pub const heading_height = 5
 const margin = 284          // 10 mm, which most printers can't reach.
 const narrowest_sheet = 44  // A heading has a page number and an edition code side by side.
 
-const key = "Arrows run from caller to callee. A tab marked #7 p4 C2 is continued by tab #7 on "
-  + "page 4, in square C2. A dashed box repeats a service, and says where its home is."
+const key = "Arrows run from caller to callee. Wires join only at a dot. A tab marked #7 p4 C2 "
+  + "goes to #7 on page 4, in square C2. A dashed box is a repeat, and gives its home."
 
 pub data Sheet {
   text_size: TextSize,
@@ -72,6 +72,16 @@ test "the steps stay inside the margins" {
   expect sheet.width * sheet.step() <= sheet.paper_width - 568
   expect sheet.height * sheet.step() <= sheet.paper_height - 568
   expect sheet.body().height() > 0
+}
+
+// Another line would take room from every page, and so cut the atlas differently.
+test "the key takes just the room that it did before it told of dots" {
+  before = "Arrows run from caller to callee. A tab marked #7 p4 C2 is continued by tab #7 on "
+    + "page 4, in square C2. A dashed box repeats a service, and says where its home is."
+  expect key.size <= before.size
+
+  sheet = Sheet.new(each(Paper.all), each(false, true), each(4..=62)) catch _ { return }
+  expect sheet.key_lines().size == lettering.wrap(before, sheet.width).size
 }
 
 expect Sheet.new(:a4, false, 8).width == 163
