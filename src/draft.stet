@@ -7,7 +7,7 @@ import ./grid { Grid, Sizing, Square, box_size }
 import ./lettering
 import ./network { Network }
 import ./placement
-import ./plan { Arrow, Plan }
+import ./plan { Arrow, Mark, Plan }
 import ./routing { Wiring }
 import ./wall { Wall }
 
@@ -16,8 +16,20 @@ pub data Draft {
   sizing: Sizing,
   wall: Wall,
   plan: Plan,
-  grids: List<Grid>,  // for each page
-  tiles: Grid,        // The overview gives each page at least one square of this.
+  grids: List<Grid>,                 // for each page
+  tiles: Grid,                       // The overview gives each page at least one square of this.
+  precedents: List<Precedent> = [],  // for each page that an earlier atlas had
+}
+
+// Where a figure was. Its caption was given room for the name of `room`.
+pub data Berth { square: Square, room: Square? }
+
+// How a page was drawn in an earlier atlas. The arrows' ends are positions in `shapes`.
+pub data Precedent {
+  berths: Map<Mark, Berth>,
+  shapes: List<Shape>,
+  arrows: List<Arrow>,
+  wiring: Wiring,
 }
 
 // Each page's grid is chosen for the names that it shows, and for no others.
@@ -132,8 +144,16 @@ fn Draft.address(self, figure: Size, square: Square) -> Spot {
 
 pub fn Draft.grid_of(self, figure: Size) -> Grid { @grids[@plan.figures[figure].page] }
 
-// No square on the page of the figure's destination has a longer name than this one.
-fn Draft.last_square(self, figure: Size) -> Square {
+fn Draft.berth(self, figure: Size) -> Berth? {
+  precedent = try @precedents.get(@plan.figures[figure].page)
+  precedent.berths.get(@plan.figures[figure].mark())
+}
+
+// The figure's caption has room for this square's name, which is the longest on its destination's
+// page. But a figure keeps the room that it had before, or a new grid there would change it.
+fn Draft.room(self, figure: Size) -> Square {
+  if @berth(figure)?.room is some(room) { return room }
+
   far_grid = @grid_of(@destination(figure))
   far_grid.square_at(far_grid.square_count() - 1)
 }
@@ -149,7 +169,7 @@ pub fn Draft.label(self, figure: Size, square: Square) -> Label {
       Label { name_lines, caption: if count > 0 { :repeats(count) } else { none } }
     }
     :reference(_) => {
-      one_line = "{name} {@address(figure, @last_square(figure)).name()}"
+      one_line = "{name} {@address(figure, @room(figure)).name()}"
       is_inline = lettering.width(one_line) <= name_width
       Label { name_lines, caption: :home(@address(figure, square)), is_inline }
     }
@@ -166,7 +186,7 @@ fn Label.box_size(self) -> Point {
 
 // A figure has room to name any square, so each page can be laid out without the others.
 pub fn Draft.shape(self, figure: Size, square: Square) -> Shape {
-  var size = @label(figure, @last_square(figure)).box_size()
+  var size = @label(figure, @room(figure)).box_size()
   if @plan.figures[figure].role is :home(_) {
     size = Point { x: max(size.x, smallest_home.x), y: max(size.y, smallest_home.y) }
   }
@@ -211,18 +231,43 @@ fn Draft.figures_on(self, page: Size) -> List<Size> {
   found
 }
 
-// Each seed gives another layout, or none if its wires don't fit.
-fn Draft.try_layout(self, page: Size, seed: Int) -> Layout? {
-  claim if result is some(layout) { @is_layout_of(page, layout) }
-
-  figures = @figures_on(page)
+// The arrows of the page that has these figures, with their ends as positions in that list.
+fn Draft.arrows_among(self, figures: [Size]) -> List<Arrow> {
   var positions = Map<Size, Size>()
   for at, figure in figures { positions[figure] = at }
 
-  arrows = @plan.arrows().filter_map(arrow => {
+  @plan.arrows().filter_map(arrow => {
     Arrow { from: try positions.get(arrow.from), to: positions[arrow.to] }
   })
+}
 
+// What a later atlas needs to draw this page the same way.
+pub fn Draft.precedent(self, layout: Layout) -> Precedent {
+  var berths = Map<Mark, Berth>(), shapes = List<Shape>()
+  for at, figure in layout.figures {
+    square = layout.squares[at]
+    berths[@plan.figures[figure].mark()] = Berth { square, room: @room(figure) }
+    shapes.push(@shape(figure, square))
+  }
+
+  Precedent { berths, shapes, arrows: @arrows_among(layout.figures), wiring: layout.wiring }
+}
+
+// A page whose boxes and arrows are as they were keeps its wires.
+fn Draft.wiring(self, page: Size, shapes: [Shape], arrows: [Arrow]) -> Wiring? {
+  if @precedents.get(page) is some(before) and before.shapes == shapes and before.arrows == arrows {
+    return before.wiring
+  }
+
+  routing.route(@grids[page].area, shapes, arrows)
+}
+
+// Each seed gives another layout, or none if its wires don't fit.
+fn Draft.try_layout(self, page: Size, seed: Int, pins: Map<Size, Square>) -> Layout? {
+  claim if result is some(layout) { @is_layout_of(page, layout) }
+
+  figures = @figures_on(page)
+  arrows = @arrows_among(figures)
   facings = figures.map(figure => @facing(figure))
   var hubs = Set<Size>()
   for at, figure in figures {
@@ -230,25 +275,57 @@ fn Draft.try_layout(self, page: Size, seed: Int) -> Layout? {
     if @plan.figures[figure].role is :reference(_) and arrow_count >= hub_arrows { hubs.add(at) }
   }
 
-  squares = placement.place(@grids[page], facings, arrows, seed, hubs)
+  squares = placement.place(@grids[page], facings, arrows, seed, hubs, pins)
   shapes = List.filled_by(figures.size, at => @shape(figures[at], squares[at]))
-  Layout { figures, squares, wiring: try routing.route(@grids[page].area, shapes, arrows) }
+  Layout { figures, squares, wiring: try @wiring(page, shapes, arrows) }
 }
 
 // Returns the least tangled of several layouts, or none if the wires don't fit.
-fn Draft.lay_out(self, page: Size) -> Layout? {
+fn Draft.best_layout(self, page: Size, pins: Map<Size, Square>) -> Layout? {
   claim if result is some(layout) { @is_layout_of(page, layout) }
 
-  if @figures_on(page).size > large_page {
+  figure_count = @figures_on(page).size
+  if figure_count == pins.size { return @try_layout(page, 0, pins) }
+  if figure_count > large_page {
     for seed in 0..layout_attempts {
-      if @try_layout(page, seed) is some(layout) { return layout }
+      if @try_layout(page, seed, pins) is some(layout) { return layout }
     }
 
     return none
   }
 
-  attempts = parallel.filled_by(layout_attempts, seed => @try_layout(page, seed))
+  attempts = parallel.filled_by(layout_attempts, seed => @try_layout(page, seed, pins))
   attempts.filter_map(attempt => attempt).min_by(layout => layout.wiring.tangle)
+}
+
+// The figures that could keep their squares: all that the grid has room for, then just those that
+// other pages point to, and then none.
+fn Draft.pin_choices(self, page: Size) -> List<Map<Size, Square>> {
+  var all = Map<Size, Square>(), pointed_to = Map<Size, Square>()
+  for at, figure in @figures_on(page) {
+    berth = @berth(figure) else continue
+    if not @grids[page].has(berth.square) { continue }
+
+    all[at] = berth.square
+    if @plan.figures[figure].role is :tab(_) or not @references_to(figure).is_empty() {
+      pointed_to[at] = berth.square
+    }
+  }
+
+  var choices: List<Map<Size, Square>> = [all, pointed_to, Map()]
+  choices.dedup()
+  choices
+}
+
+// Keeps as many figures in their earlier squares as the wires allow.
+fn Draft.lay_out(self, page: Size) -> Layout? {
+  claim if result is some(layout) { @is_layout_of(page, layout) }
+
+  for pins in @pin_choices(page) {
+    if @best_layout(page, pins) is some(layout) { return layout }
+  }
+
+  none
 }
 
 // The `doubtful` pages are tried first, which saves laying out all the others if one still fails.

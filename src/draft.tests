@@ -40,3 +40,38 @@ test "a tab has room to name any square of its partner's page, which may have mo
   caption = draft.label(5, Square { column: 29, row: 99 }).caption?.text()
   expect caption == "#1 p1 AD100" and draft.shape(5, c2).body.width() >= "#1 p1 AD100".size + 2
 }
+
+fn Draft.laid_out(self, page: Size) -> Layout { @lay_out(page) else panic("the page is simple") }
+
+// The first page has its figures in the corners, where no search would put them.
+fn with_precedent() -> Draft {
+  var draft = two_pages()
+  grid = draft.grids[0]
+  corners = [0, grid.columns - 1, grid.square_count() - grid.columns, grid.square_count() - 1]
+  pins = Map.of_pairs(List.filled_by(4, at => (Size(at), grid.square_at(corners[at]))))
+  draft.precedents = [draft.precedent(draft.best_layout(0, pins) else panic("the wires fit"))]
+  draft
+}
+
+test "a page that hasn't changed is drawn as it was, even if its tab leads to another grid" {
+  var draft = with_precedent()
+  before = draft.precedents[0]
+  draft.grids[1] = Grid { ..draft.grids[1], columns: 30, rows: 100 }
+  expect draft.precedent(draft.laid_out(0)) == before
+}
+
+test "a figure that's new to a page leaves the others in their squares" {
+  var draft = with_precedent()
+  before = draft.laid_out(0).squares
+  draft.plan = Plan.new([0, 0, 1, 0], draft.network.calls, [:tabs, :tabs, :repeat_callee])
+  expect draft.laid_out(0).figures == [0, 1, 3, 4]
+  expect [0, 1, 3].map(at => draft.laid_out(0).squares[at]) == before[..3]
+}
+
+test "when a grid loses a row, only the figures that were in it move" {
+  var draft = with_precedent()
+  before = draft.laid_out(0).squares
+  draft.grids[0].rows -= 1
+  after = draft.laid_out(0).squares
+  expect after[..2] == before[..2] and after.all(square => draft.grids[0].has(square))
+}

@@ -150,9 +150,7 @@ pub fn Grid.spread_out(self, box_count: Size) -> Grid {
   }
 }
 
-pub spec fn Grid.has(self, square: Square) -> Bool {
-  square.column < @columns and square.row < @rows
-}
+pub fn Grid.has(self, square: Square) -> Bool { square.column < @columns and square.row < @rows }
 
 // Squares are counted in reading order.
 pub fn Grid.square_at(self, index: Size) -> Square {

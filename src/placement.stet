@@ -104,15 +104,23 @@ spec fn are_distinct(slots: [Size]) -> Bool {
 }
 
 // Returns a square's index for each figure, followed by those of the empty squares.
-fn Scene.anneal(self, seed: Int) -> List<Size> {
+fn Scene.anneal(self, seed: Int, pins: Map<Size, Square>) -> List<Size> {
   claim result.size == @centers.size and are_distinct(result)
   claim every slot in result { slot < @centers.size }
 
   var slots: List<Size> = List.filled_by(@centers.size, slot => slot), rng = random.new(seed)
-  move_count = moves_per_figure * @facings.size
+  for figure, square in pins {
+    holder = slots.find_where(slot => @squares[slot] == square) else panic("a pin is on the grid")
+    slots.swap(figure, holder)
+  }
+
+  // The loose figures come first, and then the empty squares.
+  loose = List.filled_by(slots.size, at => Size(at)).filter(at => not pins.has(at))
+  loose_figures = @facings.size - pins.size
+  move_count = moves_per_figure * loose_figures
   for move in 0..move_count {
-    a = rng.below(@facings.size)
-    b = rng.below(slots.size)
+    a = loose[rng.below(loose_figures)]
+    b = loose[rng.below(loose.size)]
     allowance = annealing.allowance(edit rng, annealing.temperature(100.0, 4.0, move, move_count))
     if @is_worth_swapping(edit slots, a, b, allowance) { slots.swap(a, b) }
   }
@@ -131,7 +139,8 @@ fn by_figure(arrows: [Arrow], figure_count: Size) -> List<List<Arrow>> {
   arrows_of
 }
 
-// The arrows' ends and the hubs are positions in `facings`. Each seed gives another layout.
+// The arrows' ends, the hubs and the keys of `pins` are positions in `facings`. A figure that's
+// pinned to a square stays there. Each seed gives another layout for the rest.
 //
 // A hub's crossings aren't counted. Its wires branch from a few trunks, so straight lines say
 // little about them, and counting them would take most of the time.
@@ -141,6 +150,7 @@ pub fn place(
   arrows: [Arrow],
   seed: Int,
   hubs: Set<Size> = Set(),
+  pins: Map<Size, Square> = Map(),
 ) -> List<Square> {
   require facings.size <= grid.square_count()
   claim result.size == facings.size
@@ -155,6 +165,7 @@ pub fn place(
   straight_of = by_figure(straight, facings.size)
   squares = List.filled_by(grid.square_count(), slot => grid.square_at(slot))
   centers = squares.map(square => grid.bounds(square).center())
-  slots = Scene { squares, centers, facings, arrows_of, straight, straight_of, grid }.anneal(seed)
+  scene = Scene { squares, centers, facings, arrows_of, straight, straight_of, grid }
+  slots = scene.anneal(seed, pins)
   slots[..facings.size].map(slot => grid.square_at(slot))
 }

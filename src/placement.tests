@@ -22,6 +22,15 @@ test "a chain of calls runs through adjacent squares" {
   }
 }
 
+test "pinned figures stay put, and a loose one settles beside its callee" {
+  (a1, b1, e7) =
+    (five_by_seven.square_at(0), five_by_seven.square_at(1), five_by_seven.square_at(34))
+  pins = Map.of_pairs([(Size(0), b1), (Size(1), a1), (Size(3), e7)])
+  arrows = [Arrow { from: 0, to: 3 }, Arrow { from: 2, to: 3 }]
+  squares = place(five_by_seven, [:right, none, none, none], arrows, each(0..3), pins: pins)
+  expect squares == [b1, a1, Square { column: 4, row: 5 }, e7]
+}
+
 test "a full page uses every square" {
   expect Set.of(place(five_by_seven, List.filled(35, none), [], 0)).size == 35
 }

@@ -13,6 +13,9 @@ pub type Role = home(Size) | reference(Size) | tab(Tab)
 
 pub data Figure { page: Size, role: Role }
 
+// What tells a figure from the others on its page, in this atlas and in the next.
+pub type Mark = home(Size) | reference(Size) | tab(number: Int)
+
 // Both ends are positions among the plan's figures.
 pub data Arrow { from: Size, to: Size }
 
@@ -30,6 +33,14 @@ pub fn Figure.service(self) -> Size {
   match @role {
     :home(service) | :reference(service) => service
     :tab(tab) => tab.far_service
+  }
+}
+
+pub fn Figure.mark(self) -> Mark {
+  match @role {
+    :home(service) => :home(service)
+    :reference(service) => :reference(service)
+    :tab(tab) => :tab(tab.number)
   }
 }
 
