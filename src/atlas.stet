@@ -235,7 +235,7 @@ fn Cutting.draft(self, pages: [List<Size>]) -> Draft {
   spread_pages = @spread_out.map(unit => places[page_of[unit]])
   grids = List.filled_by(pages.size, page => {
     shown = ordered.shown_on(page)
-    usual = @sizing.grid_for(shown)
+    usual = @sizing.grid_for(shown, ordered.tab_width(page))
     if spread_pages.has(page) { usual.spread_out(shown.size) } else { usual }
   })
 

@@ -32,11 +32,12 @@ pub data Precedent {
   wiring: Wiring,
 }
 
-// Each page's grid is chosen for the names that it shows, and for no others.
+// Each page's grid is chosen for the names and tabs that it shows, and for no others.
 pub spec fn Draft.has_own_grids(self) -> Bool {
   every page, grid in @grids {
     shown = @plan.shown_on(page)
-    grid == @sizing.grid_for(shown) or grid == @sizing.grid_for(shown).spread_out(shown.size)
+    usual = @sizing.grid_for(shown, @plan.tab_width(page))
+    grid == usual or grid == usual.spread_out(shown.size)
   }
 }
 

@@ -36,16 +36,15 @@ pub fn box_size(text_width: Int, line_count: Int) -> Point {
   Point { x: text_width.round_up(2) + 2, y: line_count * line_height + 2 }
 }
 
-// The width of the longest caption that a tab could need, such as "#120 p48 F10". Its real numbers
-// aren't known until the pages have been cut, which needs the grid.
-fn caption_width(network: Network, area: Rect) -> Int {
+// The width of a tab's caption that starts with so many characters, whichever square it names.
+fn caption_width(tab_width: Int, area: Rect) -> Int {
   smallest = box_size("#1 p1 A1".size, 2)
   corner = Square {
     column: area.width() / (smallest.x + gap_across),
     row: area.height() / (smallest.y + gap_down),
   }
 
-  "#{network.calls.size} p{network.names.size} {corner.name()}".size
+  tab_width + " {corner.name()}".size
 }
 
 fn grid_for_width(area: Rect, name_width: Int, name_lines: Int) -> Grid {
@@ -84,20 +83,24 @@ fn Measure.line_count(self, name_width: Int) -> Int {
 // Chooses a grid for any of a network's names, which are measured just once.
 pub type Sizing {
   area: Rect,
-  caption_width: Int,
+  pub readonly tab_width: Size,  // Every square has room for a caption with so long a start.
   measures: List<Measure>,
   pub readonly capacities: List<Int> = [],  // for each name, if no other on its page is longer
 }
 
-pub fn Sizing.new(sheet: Sheet, network: Network) -> Sizing {
+// A tab's real numbers aren't known until the pages have been cut, which needs the grid. So there's
+// room for the longest that it could have, such as "#120 p48". An update keeps the earlier atlas's
+// width, or its hundredth service would change every grid.
+pub fn Sizing.new(sheet: Sheet, network: Network, earlier_width: Size? = none) -> Sizing {
   area = sheet.body().grown(-ruler_width)
   if area.height() < 0 { fail TextTooLarge {} }
 
-  captions = caption_width(network, area)
+  tab_width = earlier_width else "#{network.calls.size} p{network.names.size}".size
+  captions = caption_width(tab_width, area)
   if grid_for_width(area, captions, 1).square_count() == 0 { fail TextTooLarge {} }
 
   measures = network.names.map(name => Measure.new(name, area, captions))
-  var sizing = Sizing { area, caption_width: captions, measures }
+  var sizing = Sizing { area, tab_width, measures }
 
   // If there's a square for all of the names, there's one for any of them.
   services: List<Size> = List.filled_by(measures.size, service => service)
@@ -108,9 +111,13 @@ pub fn Sizing.new(sheet: Sheet, network: Network) -> Sizing {
 }
 
 // The grids whose squares have room for these services' names, from the narrowest name width up.
-fn Sizing.choices(self, shown: [Size]) -> List<Grid> {
-  narrowest = shown.map(service => @measures[service].narrowest).max() else @caption_width
-  widest = shown.map(service => @measures[service].widest()).max() else @caption_width
+fn Sizing.choices(self, shown: [Size], tab_width: Int) -> List<Grid> {
+  var narrowest = caption_width(max(tab_width, @tab_width), @area), widest = narrowest
+  for service in shown {
+    narrowest = max(narrowest, @measures[service].narrowest)
+    widest = max(widest, @measures[service].widest())
+  }
+
   var grids = List<Grid>()
   for name_width in narrowest..=widest {
     name_lines = shown.map(service => @measures[service].line_count(name_width)).max() else 1
@@ -121,19 +128,22 @@ fn Sizing.choices(self, shown: [Size]) -> List<Grid> {
 }
 
 // The most squares that a page with these services' names can have. Another name never raises it.
-pub fn Sizing.capacity(self, shown: [Size]) -> Int {
-  @choices(shown).map(grid => grid.square_count()).max() else panic("there's at least one width")
+pub fn Sizing.capacity(self, shown: [Size], tab_width: Int = 0) -> Int {
+  @choices(shown, tab_width).map(grid => grid.square_count()).max()
+    else panic("there's at least one width")
 }
 
-// Returns the grid for some boxes, given the service that each one names.
+// Returns the grid for some boxes, given the service that each one names. Their `tab_width` only
+// matters if updates have made it more than the atlas's.
 //
 // Wrapping the names more tightly can give more squares, but they're easier to read unbroken. So
 // this takes the greatest width that gives up no more than an eighth of the squares, and none that
 // the boxes need.
-pub fn Sizing.grid_for(self, shown: [Size]) -> Grid {
-  most = @capacity(shown)
+pub fn Sizing.grid_for(self, shown: [Size], tab_width: Int = 0) -> Grid {
+  most = @capacity(shown, tab_width)
   enough = max((7 * most).ceil_div(8), min(shown.size, most))
-  @choices(shown).last_where(grid => grid.square_count() >= enough) else panic("one has the most")
+  @choices(shown, tab_width).last_where(grid => grid.square_count() >= enough)
+    else panic("one has the most")
 }
 
 pub fn Grid.square_count(self) -> Int { @columns * @rows }

@@ -52,3 +52,13 @@ test "a grid that's spread out keeps a square for each box, and has no column or
   expect spread.columns <= usual.columns and spread.rows <= usual.rows
   expect spread.square_count() - min(spread.columns, spread.rows) < count <= spread.square_count()
 }
+
+test "a network that has grown keeps its grids, but for a page whose own tabs need more room" {
+  sheet = Sheet.new(:a4, false, 8)
+  before = Sizing.new(sheet, named(["a"]))
+  grown = named(List.filled_by(1000, at => "s{at}"))
+  after = Sizing.new(sheet, grown, before.tab_width)
+  expect Sizing.new(sheet, grown).grid_for([0]) != before.grid_for([0])
+  expect after.grid_for([0], "#9 p9".size) == before.grid_for([0])
+  expect after.grid_for([0], "#1000 p10".size).name_width >= "#1000 p10 A1".size
+}

@@ -178,8 +178,14 @@ fn add_tabs(edit figures: List<Figure>, call: Call, number: Int) -> Drawing {
   :cut(Arrow { from: call.caller, to: first }, Arrow { from: second, to: call.callee })
 }
 
-// `homes` has each service's page. Tabs are numbered from 1, in the order of the calls.
-pub fn Plan.new(homes: [Size], calls: [Call], crossings: [Crossing]) -> Plan {
+// `homes` has each service's page. `numbered` has the call that each tab number from 1 up is kept
+// for, if any. Other tabs are numbered from there on, in the order of the calls.
+pub fn Plan.new(
+  homes: [Size],
+  calls: [Call],
+  crossings: [Crossing],
+  numbered: [Size?] = [],
+) -> Plan {
   require crossings.size == calls.size
   claim is_sound(result, homes.size, calls)
   claim every service, page in homes { result.figures[service].page == page }
@@ -188,10 +194,15 @@ pub fn Plan.new(homes: [Size], calls: [Call], crossings: [Crossing]) -> Plan {
   }
 
   var figures = List.filled_by(homes.size, at => Figure { page: homes[at], role: :home(at) })
-  var drawings = List<Drawing>(), cut_count = 0
+  var drawings = List<Drawing>(), highest = numbered.size
   for at, call in calls {
     invariant every figure in figures {
-      if figure.role is :tab(tab) { tab.number <= cut_count }
+      if figure.role is :tab(tab) {
+        tab.number <= highest
+          and if tab.number <= numbered.size {
+            numbered.get(tab.number - 1) is some(some(earlier)) and earlier < at
+          }
+      }
     }
 
     invariant drawings.size == at
@@ -214,9 +225,11 @@ pub fn Plan.new(homes: [Size], calls: [Call], crossings: [Crossing]) -> Plan {
           from: reference_to(edit figures, call.caller, callee_page),
           to: call.callee,
         })
-        :tabs => {
-          cut_count += 1
-          add_tabs(edit figures, call, cut_count)
+        :tabs => if numbered.find(at) is some(kept) {
+          add_tabs(edit figures, call, kept + 1)
+        } else {
+          highest += 1
+          add_tabs(edit figures, call, highest)
         }
       }
     }
@@ -244,6 +257,16 @@ pub fn Plan.shown_on(self, page: Size) -> List<Size> {
   @figures.filter(figure => figure.page == page).map(figure => figure.service())
 }
 
+// The width of the longest start of a tab's caption on this page, such as "#120 p48".
+pub fn Plan.tab_width(self, page: Size) -> Int {
+  widths = @figures.filter_map(figure => {
+    :tab(tab) = figure.role else return none
+    if figure.page == page { "#{tab.number} p{@figures[tab.partner].page + 1}".size } else { none }
+  })
+
+  widths.max() else 0
+}
+
 // Names a page by the few services with the most arrows on it.
 pub fn Plan.main_services(self, page: Size, names: [Text]) -> List<Size> {
   var arrow_counts = List.filled(@figures.size, 0)
@@ -266,4 +289,11 @@ test "a cut call gets two tabs, and two calls share a reference" {
   ]
   expect plan.arrows().map(arrow => (arrow.from, arrow.to))
     == [(0, 1), (0, 4), (5, 2), (0, 6), (1, 6)]
+}
+
+test "a call keeps its tab number, and a new one takes none that's been in use" {
+  calls = network.parse("services: a, b, c, d\na -> b, c, d").calls
+  plan = Plan.new([0, 1, 1, 1], calls, [:tabs, :tabs, :tabs], [2, none, 0, none])
+  expect plan.figures[4..].map(figure => figure.mark())
+    == [:tab(3), :tab(3), :tab(5), :tab(5), :tab(1), :tab(1)]
 }
