@@ -18,7 +18,7 @@ pub type Atlas {
   pub readonly draft: Draft,
   pub readonly layouts: List<Layout>,  // for each page
   squares: List<Square>,               // for each figure
-  pub readonly edition: Text,          // Sheets with different codes don't belong together.
+  pub readonly checksum: Text,         // Edition codes are made from this.
 }
   // Each page's layout has just that page's figures, each in a square of its own.
   claim every page, layout in @layouts { @draft.is_layout_of(page, layout) }
@@ -278,8 +278,8 @@ fn finished(sheet: Sheet, draft: Draft, layouts: [Layout]) -> Atlas {
     layout.squares[layout.figures.find(figure) else panic("a layout has all of its page's figures")]
   })
 
-  edition = crc.crc32(0, "{sheet}{sheet.key_lines()}{draft.network}{draft.plan}{squares}").hex(8)
-  Atlas { sheet, draft, layouts, squares, edition }
+  checksum = crc.crc32(0, "{sheet}{sheet.key_lines()}{draft.network}{draft.plan}{squares}").hex(8)
+  Atlas { sheet, draft, layouts, squares, checksum }
 }
 
 pub fn build(network: Network, sheet: Sheet, repeat_from: Int) -> Atlas {

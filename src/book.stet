@@ -1,6 +1,7 @@
 // The files of a finished atlas, in the order that they're printed.
 import ./atlas { Atlas }
 import ./canvas { Canvas, in_points }
+import ./editions { Editions }
 import ./index
 import ./map_page
 import ./overview
@@ -36,14 +37,14 @@ pub fn is_from_atlas(contents: [u8]) -> Bool {
       and lines.any(line => line.starts_with("<img src='./overview-"))
 }
 
-// A web page that prints every sheet at its true size. It has none of the user's text, so nothing
+// A web page that prints some sheets at its true size. It has none of the user's text, so nothing
 // in it needs escaping.
-fn print_page(atlas: Atlas, sheets: [File]) -> File {
+fn print_page(name: Str, atlas: Atlas, code: Str, sheets: [File]) -> File {
   size = "{in_points(atlas.sheet.paper_width)} {in_points(atlas.sheet.paper_height)}"
   images = sheets.map(sheet => "<img src='./{sheet.name}' alt='{sheet.name}'>\n").join("")
   contents = """
     <!doctype html>
-    <title>Atlas {atlas.edition}</title>
+    <title>Atlas {code}</title>
     <style>
     @page \{ size: {size}; margin: 0 }
     body \{ margin: 0 }
@@ -51,15 +52,29 @@ fn print_page(atlas: Atlas, sheets: [File]) -> File {
     </style>
     {images}
     """
-  File { name: "print.html", contents }
+  File { name, contents }
 }
 
-pub fn files(atlas: Atlas) -> List<File> {
-  pages = List.filled_by(atlas.layouts.size, page => map_page.draw(atlas, page))
-  sheets = section_files(:overview, overview.draw(atlas))
-    + section_files(:page, pages)
-    + section_files(:index, index.draw(atlas))
-  sheets + [print_page(atlas, sheets)]
+pub const reprint_name = "reprint.html"
+
+// If any pages are `listed` for reprinting, there's a second web page for that.
+pub fn files(atlas: Atlas, editions: Editions, listed: [Size] = []) -> List<File> {
+  drawn = List.filled_by(
+    atlas.layouts.size,
+    page => map_page.draw(atlas, page, editions.pages[page].code),
+  )
+  front = section_files(:overview, overview.draw(atlas, editions))
+  pages = section_files(:page, drawn)
+  back = section_files(:index, index.draw(atlas, editions.latest))
+
+  var all = front + pages + back
+  all.push(print_page("print.html", atlas, editions.latest, all))
+  if not listed.is_empty() {
+    reprinted = front + listed.map(page => pages[page]) + back
+    all.push(print_page(reprint_name, atlas, editions.latest, reprinted))
+  }
+
+  all
 }
 
 expect sheet_name(:page, 0, 12) == "page-01.svg"

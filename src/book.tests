@@ -12,6 +12,8 @@ fn section(sheets: [File], prefix: Str) -> List<Printed> {
   sheets.filter(file => file.name.starts_with(prefix)).map(file => reader.read(file.contents))
 }
 
+fn first_files(atlas: Atlas) -> List<File> { files(atlas, Editions.first(atlas)) }
+
 const unprintable_edge = 283  // 10 mm
 
 fn check_text(sheet: Printed, text_size: Int) {
@@ -245,17 +247,34 @@ fn edition_of(sheets: [Printed]) -> Text {
   codes[0][0]
 }
 
+// The pages share the overview's code, unless it gives each one's, with no line showing through.
+fn check_codes(overviews: [Printed], pages: [Printed], indexes: [Printed], is_revised: Bool) {
+  _ = edition_of(if is_revised { overviews + indexes } else { overviews + pages + indexes })
+  if not is_revised { return }
+
+  for sheet in overviews {
+    for tile in sheet.tiles() {
+      code = edition_of([pages[tile.page - 1]])
+      words = sheet.words.first_where(words => words.text == code and tile.frame.covers(words.area))
+        else panic("page {tile.page}'s code isn't given")
+      expect sheet.strokes.last_where(stroke => around(stroke.points).touches(words.area))
+          is some(last)
+        and last.fill is :white
+    }
+  }
+}
+
 fn check_book(text: Str, paper: Paper, is_portrait: Bool, text_size: Int, repeat_from: Int) {
   services = network.parse(text)
-  sheets = files(atlas.build(services, Sheet.new(paper, is_portrait, text_size), repeat_from))
+  sheets = first_files(atlas.build(services, Sheet.new(paper, is_portrait, text_size), repeat_from))
   check_sheets(sheets, services, text_size)
 }
 
-fn check_sheets(sheets: [File], services: Network, text_size: Int) {
+fn check_sheets(sheets: [File], services: Network, text_size: Int, is_revised: Bool = false) {
   (overviews, pages, indexes) =
     (section(sheets, "overview"), section(sheets, "page"), section(sheets, "index"))
   for sheet in overviews + pages + indexes { check_text(sheet, text_size) }
-  _ = edition_of(overviews + pages + indexes)
+  check_codes(overviews, pages, indexes, is_revised)
   expect sheets.all(file => is_from_atlas(file.contents))
 
   var found = List<Found>()
@@ -296,7 +315,7 @@ const shop: Str = embed "../examples/shop.txt"
 test "the example keeps every rule" {
   set_time_limit(120s)
   services = network.parse(shop)
-  sheets = files(atlas.build(services, Sheet.new(:a4, false, 8), 8))
+  sheets = first_files(atlas.build(services, Sheet.new(:a4, false, 8), 8))
   check_sheets(sheets, services, 8)
 
   // Just these have eight callers or more, and no page is crowded.
@@ -309,7 +328,7 @@ test "so does the example with three monitors, which are repeated and have no ta
   set_time_limit(120s)
   watched = network.parse(shop).names.chunks(4).map(names => names[0]).join(", ")
   services = network.parse("{shop}services: mon1, mon2, mon3\nmon1, mon2, mon3 -> {watched}")
-  sheets = files(atlas.build(services, Sheet.new(:a4, false, 8), 8))
+  sheets = first_files(atlas.build(services, Sheet.new(:a4, false, 8), 8))
   check_sheets(sheets, services, 8)
 
   pages = section(sheets, "page")
@@ -324,7 +343,7 @@ test "so does the example with a long name, which costs only a few pages" {
     each<Text>("payments-reconciliation-worker", "recommendationservice", samples.function_name)
   (calls, most_pages) = each<(Text, Int)>(("", 15), ("{name} -> cart-api, stock-api", 17))
   services = network.parse("{shop}services: {name}\n{calls}")
-  sheets = files(atlas.build(services, Sheet.new(:a4, false, 8), 8))
+  sheets = first_files(atlas.build(services, Sheet.new(:a4, false, 8), 8))
   expect section(sheets, "page").size <= most_pages
   check_sheets(sheets, services, 8)
 }
@@ -361,7 +380,7 @@ test "so does a group whose page is spread out to make room for its wires" {
 test "so does an atlas whose overview is several sheets wide and high" {
   set_time_limit(120s)
   services = network.parse(samples.mesh(each(6, 8)))
-  sheets = files(atlas.build(services, Sheet.new(:a4, false, 16), 8))
+  sheets = first_files(atlas.build(services, Sheet.new(:a4, false, 16), 8))
   check_sheets(sheets, services, 16)
 
   overviews = section(sheets, "overview")
@@ -371,7 +390,7 @@ test "so does an atlas whose overview is several sheets wide and high" {
 test "so does one whose overview has just one row of pages on each sheet" {
   set_time_limit(120s)
   services = network.parse(samples.chain(12))
-  sheets = files(atlas.build(services, Sheet.new(:a4, false, 22), 8))
+  sheets = first_files(atlas.build(services, Sheet.new(:a4, false, 22), 8))
   check_sheets(sheets, services, 22)
 
   overviews = section(sheets, "overview")
@@ -473,7 +492,7 @@ fn ordinary_names(count: Size) -> Text {
 // Checks every rule, and returns the pages.
 fn checked_pages(text: Str) -> List<Printed> {
   services = network.parse(text)
-  sheets = files(atlas.build(services, Sheet.new(:a4, false, 10), 3))
+  sheets = first_files(atlas.build(services, Sheet.new(:a4, false, 10), 3))
   check_sheets(sheets, services, 10)
   section(sheets, "page")
 }
@@ -511,8 +530,9 @@ fn printed_edition(
   text_size: Int = 8,
   repeat_from: Int = 8,
 ) -> Text {
-  sheets =
-    files(atlas.build(network.parse(text), Sheet.new(paper, is_portrait, text_size), repeat_from))
+  sheets = first_files(
+    atlas.build(network.parse(text), Sheet.new(paper, is_portrait, text_size), repeat_from)
+  )
   edition_of(section(sheets, "overview") + section(sheets, "page") + section(sheets, "index"))
 }
 
@@ -556,8 +576,20 @@ test "comments and spacing don't change the edition" {
   expect printed_edition("# Ours\nweb->db\n\nservices:  web ,db") == printed_edition(pair)
 }
 
+test "a revised overview gives each page's code, even on the smallest tiles" {
+  set_time_limit(120s)
+  (text, text_size) = each<(Text, Int)>((samples.mesh(8), 16), (samples.chain(12), 22))
+  services = network.parse(text)
+  made = atlas.build(services, Sheet.new(:a4, false, text_size), 8)
+  var editions = Editions.first(made)
+  editions.pages[1].fingerprint = "of an earlier page 2"
+  listed = editions.revise(made)
+  expect listed == [1]
+  check_sheets(files(made, editions, listed), services, text_size, is_revised: true)
+}
+
 fn first_sheet(text: Str, prefix: Str) -> Printed {
-  section(files(atlas.build(network.parse(text), Sheet.new(:a4, false, 8), 8)), prefix)[0]
+  section(first_files(atlas.build(network.parse(text), Sheet.new(:a4, false, 8), 8)), prefix)[0]
 }
 
 test "each sheet has the title, which is cut short with an ellipsis if it has to be" {
@@ -590,7 +622,7 @@ test "a few long names are wrapped in the index, if that saves a sheet" {
   (long, count) = (each(long_names[1..]), each(1, 3))
   services =
     network.parse("services: {samples.numbered("s", 200)}, {samples.numbered(long, count)}")
-  sheets = files(atlas.build(services, Sheet.new(:a4, false, 8), 8))
+  sheets = first_files(atlas.build(services, Sheet.new(:a4, false, 8), 8))
   [index] = section(sheets, "index") else panic("the index has more than one sheet")
   check_text(index, 8)
   expect reader.index_entries([index]).map(entry => entry.0).sorted()

@@ -19,7 +19,7 @@ pub fn numbered(heading: Str, at: Size, count: Size) -> Text {
 }
 
 // The heading is followed by `topics`, if there's room.
-pub fn new_sheet(atlas: Atlas, heading: Str, topics: [Text] = []) -> Canvas {
+pub fn new_sheet(atlas: Atlas, code: Str, heading: Str, topics: [Text] = []) -> Canvas {
   claim result.sheet == atlas.sheet
 
   sheet = atlas.sheet
@@ -28,7 +28,7 @@ pub fn new_sheet(atlas: Atlas, heading: Str, topics: [Text] = []) -> Canvas {
 
   left = 2 * heading.size + 3
   title = unicode.truncate(atlas.draft.network.title, max(sheet.width - left - 1, 0))
-  edition = "edition {atlas.edition}"
+  edition = "edition {code}"
   canvas.write(title, in_ticks(Point { x: sheet.width, y: 0 }), :strong, :end)
   canvas.write(edition, in_ticks(Point { x: sheet.width, y: line_height }), :quiet, :end)
   topic = listed(topics, sheet.width - left - edition.size - 3)

@@ -91,11 +91,17 @@ fn write_line(edit canvas: Canvas, line: Line, start: Point, column_width: Int) 
   }
 }
 
-fn draw_sheet(atlas: Atlas, heading: Str, columns: [List<Line>], column_width: Int) -> Canvas {
+fn draw_sheet(
+  atlas: Atlas,
+  code: Str,
+  heading: Str,
+  columns: [List<Line>],
+  column_width: Int,
+) -> Canvas {
   claim result.sheet == atlas.sheet
 
   top = atlas.sheet.body().top + 2
-  var canvas = furniture.new_sheet(atlas, heading)
+  var canvas = furniture.new_sheet(atlas, code, heading)
   for column, lines in columns {
     for row, line in lines {
       start = Point { x: column * (column_width + gutter), y: top + row * line_height }
@@ -107,7 +113,7 @@ fn draw_sheet(atlas: Atlas, heading: Str, columns: [List<Line>], column_width: I
 }
 
 // The columns are wide enough for a name of `name_width`, and longer ones may be wrapped.
-fn draw_sheets(atlas: Atlas, name_width: Int) -> List<Canvas> {
+fn draw_sheets(atlas: Atlas, code: Str, name_width: Int) -> List<Canvas> {
   claim every canvas in result { canvas.sheet == atlas.sheet }
 
   names = atlas.draft.network.names
@@ -130,18 +136,18 @@ fn draw_sheets(atlas: Atlas, name_width: Int) -> List<Canvas> {
   columns = fill_columns(entries, (body.height() - 2) / line_height)
   sheets = columns.chunks(column_count).list()
   List.filled_by(sheets.size, at => {
-    draw_sheet(atlas, furniture.numbered("Index", at, sheets.size), sheets[at], column_width)
+    draw_sheet(atlas, code, furniture.numbered("Index", at, sheets.size), sheets[at], column_width)
   })
 }
 
 // Up to a twentieth of the names are wrapped to save sheets, but no more than that takes.
-pub fn draw(atlas: Atlas) -> List<Canvas> {
+pub fn draw(atlas: Atlas, code: Str) -> List<Canvas> {
   claim every canvas in result { canvas.sheet == atlas.sheet }
 
   widths = atlas.draft.network.names.map(name => min(lettering.width(name), longest_unbroken_name))
   var choices = widths.sorted().reversed()
   choices.truncate(widths.size / 20 + 1)
   choices.dedup()
-  choices.map(width => draw_sheets(atlas, width)).min_by(sheets => sheets.size)
+  choices.map(width => draw_sheets(atlas, code, width)).min_by(sheets => sheets.size)
     else panic("there's at least one name")
 }

@@ -4,6 +4,7 @@ import io
 import system
 import ./atlas { Atlas, TooCrowded }
 import ./book
+import ./editions { Editions }
 import ./grid { NameTooLong }
 import ./network { Network }
 import ./repeats
@@ -126,7 +127,7 @@ fn summary(made: Atlas) -> Text {
 
 fn run(options: Options) {
   made = make_atlas(read_network(options.file), options)
-  save(options.out.path(), book.files(made)) catch e {
+  save(options.out.path(), book.files(made, Editions.first(made))) catch e {
     fail Failure.write_failed(match e {
       InTheWay(file) =>
         "the folder has a {file.name} that isn't an atlas's; move it, or choose another --out"

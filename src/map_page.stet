@@ -137,11 +137,11 @@ fn draw_figure(edit canvas: Canvas, atlas: Atlas, figure: Size) {
   }
 }
 
-pub fn draw(atlas: Atlas, page: Size) -> Canvas {
+pub fn draw(atlas: Atlas, page: Size, code: Str) -> Canvas {
   claim result.sheet == atlas.sheet
 
   layout = atlas.layouts[page]
-  var canvas = furniture.new_sheet(atlas, "Page {page + 1}", atlas.main_services(page))
+  var canvas = furniture.new_sheet(atlas, code, "Page {page + 1}", atlas.main_services(page))
   draw_grid(edit canvas, atlas.draft.grids[page])
 
   // Each bundle has a white casing, which makes a gap in any wire that it crosses.

@@ -1,7 +1,8 @@
 // The overview: every page in miniature, in its place on the wall, with a line between each two
 // pages that share tabs. A wall that's too large for one sheet is spread over several.
 import ./atlas { Atlas }
-import ./canvas { Canvas, Ink, Segment, in_ticks, line_ticks, rect_in_ticks, ticks_per_step }
+import ./canvas { Canvas, Ink, Segment, Style, in_ticks, line_ticks, rect_in_ticks, ticks_per_step }
+import ./editions { Editions }
 import ./furniture
 import ./geometry { Point, Rect }
 import ./grid { Square }
@@ -17,9 +18,10 @@ const boldest_tie = 10
 // The part of the wall that one sheet shows.
 type View {
   wall: Wall,
-  area: Rect,     // on the sheet, in ticks
-  corner: Point,  // the place on the wall of the top left tile
-  size: Point,    // in tiles
+  area: Rect,       // on the sheet, in ticks
+  corner: Point,    // the place on the wall of the top left tile
+  size: Point,      // in tiles
+  has_codes: Bool,  // whether each tile has its page's code at the bottom
 }
 
 fn View.shows(self, page: Size) -> Bool {
@@ -42,7 +44,7 @@ fn View.name(self) -> Text {
 }
 
 // No tile is smaller than a square of `tiles`, so each has room for its name and page number.
-fn views(atlas: Atlas) -> List<View> {
+fn views(atlas: Atlas, has_codes: Bool = false) -> List<View> {
   (hung, tiles) = (atlas.draft.wall, atlas.draft.tiles)
   area = rect_in_ticks(atlas.sheet.body().grown(-1))
   size = Point {
@@ -56,7 +58,7 @@ fn views(atlas: Atlas) -> List<View> {
     corners.add(Point { x: at.x - at.x % size.x, y: at.y - at.y % size.y })
   }
 
-  corners.map(corner => View { wall: hung, area, corner, size })
+  corners.map(corner => View { wall: hung, area, corner, size, has_codes })
 }
 
 // The words at the top of a tile: the page's main services, or at least the first of them.
@@ -67,9 +69,11 @@ fn caption(atlas: Atlas, page: Size, tile: Rect) -> List<Text> {
   if line.is_empty() { lettering.wrap(names[0], columns) } else { [line] }
 }
 
-// What's left of a tile below its caption.
-fn picture(atlas: Atlas, page: Size, tile: Rect) -> Rect {
-  Rect { ..tile, top: tile.top + caption(atlas, page, tile).size * line_ticks }.grown(-padding)
+// What's left of a tile between its caption and its code.
+fn View.picture(self, atlas: Atlas, page: Size) -> Rect {
+  tile = @tile(page)
+  top = tile.top + caption(atlas, page, tile).size * line_ticks
+  Rect { ..tile, top, bottom: tile.bottom - Int(@has_codes) * line_ticks }.grown(-padding)
 }
 
 fn shrunk(point: Point, from: Rect, to: Rect) -> Point {
@@ -124,8 +128,8 @@ fn draw_tie(edit canvas: Canvas, atlas: Atlas, view: View, tie: Tie) {
   (near, far) = if view.shows(tie.a) { (tie.a, tie.b) } else { (tie.b, tie.a) }
   if not view.shows(near) { return }
 
-  from = picture(atlas, near, view.tile(near)).center()
-  to = picture(atlas, far, view.tile(far)).center()
+  from = view.picture(atlas, near).center()
+  to = view.picture(atlas, far).center()
   (here, there) = (view.wall.position(near), view.wall.position(far))
   are_neighbors = (here.x - there.x).abs() <= 1 and (here.y - there.y).abs() <= 1
   onward: Segment = if not view.shows(far) {
@@ -145,20 +149,31 @@ fn draw_tie(edit canvas: Canvas, atlas: Atlas, view: View, tie: Tie) {
   canvas.draw([:move(from), onward], ink, boldness: min(tie.count, boldest_tie))
 }
 
-fn draw_words(edit canvas: Canvas, atlas: Atlas, page: Size, tile: Rect) {
+// The paper is whitened first, so that no line shows through.
+fn write_clear(edit canvas: Canvas, text: Str, top: Point, style: Style) {
+  right = top.x + lettering.width(text) * ticks_per_step
+  canvas.polygon(
+    Rect { left: top.x, top: top.y, right, bottom: top.y + line_ticks }.corners(),
+    :backing,
+  )
+  canvas.write(text, top, style)
+}
+
+fn draw_words(edit canvas: Canvas, atlas: Atlas, view: View, page: Size, code: Str) {
+  tile = view.tile(page)
   var top = Point { x: tile.left + padding, y: tile.top + padding / 2 }
   for line in caption(atlas, page, tile) {
-    right = top.x + lettering.width(line) * ticks_per_step
-    canvas.polygon(
-      Rect { left: top.x, top: top.y, right, bottom: top.y + line_ticks }.corners(),
-      :backing,
-    )
-    canvas.write(line, top, :strong)
+    write_clear(edit canvas, line, top, :strong)
     top.y += line_ticks
   }
 
+  if view.has_codes {
+    top.y = tile.bottom - padding / 2 - line_ticks
+    write_clear(edit canvas, code, top, :quiet)
+  }
+
   number = "{page + 1}"
-  center = picture(atlas, page, tile).center()
+  center = view.picture(atlas, page).center()
   extra = (number.size - 1) * ticks_per_step / 2
   badge = Rect { left: center.x - extra, top: center.y, right: center.x + extra, bottom: center.y }
   canvas.box(badge.grown(9), 9, :badge)
@@ -173,29 +188,34 @@ fn tab_ties(atlas: Atlas) -> List<Tie> {
   }))
 }
 
-fn draw_sheet(atlas: Atlas, heading: Str, view: View, ties: [Tie]) -> Canvas {
+fn draw_sheet(atlas: Atlas, editions: Editions, heading: Str, view: View, ties: [Tie]) -> Canvas {
   claim result.sheet == atlas.sheet
 
-  var canvas =
-    furniture.new_sheet(atlas, heading, ["How the pages hang", "with thicker lines for more tabs"])
+  var topics: List<Text> = ["How the pages hang", "with thicker lines for more tabs"]
+  if view.has_codes { topics.push("and each page's edition code") }
+
+  var canvas = furniture.new_sheet(atlas, editions.latest, heading, topics)
   pages = List.filled_by(view.wall.page_count, page => page).filter(page => view.shows(page))
   for page in pages {
     canvas.polygon(view.tile(page).corners(), :frame)
-    draw_miniature(edit canvas, atlas, page, picture(atlas, page, view.tile(page)))
+    draw_miniature(edit canvas, atlas, page, view.picture(atlas, page))
   }
 
   for tie in ties { draw_tie(edit canvas, atlas, view, tie) }
-  for page in pages { draw_words(edit canvas, atlas, page, view.tile(page)) }
+  for page in pages {
+    draw_words(edit canvas, atlas, view, page, editions.pages[page].code)
+  }
+
   canvas
 }
 
-pub fn draw(atlas: Atlas) -> List<Canvas> {
+pub fn draw(atlas: Atlas, editions: Editions) -> List<Canvas> {
   claim every canvas in result { canvas.sheet == atlas.sheet }
 
-  all_views = views(atlas)
+  all_views = views(atlas, editions.is_revised)
   ties = tab_ties(atlas)
   all_views.map(view => {
     heading: Text = if all_views.size == 1 { "Overview" } else { "Overview {view.name()}" }
-    draw_sheet(atlas, heading, view, ties)
+    draw_sheet(atlas, editions, heading, view, ties)
   })
 }
