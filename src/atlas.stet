@@ -16,9 +16,10 @@ import ./wall { Wall }
 pub type Atlas {
   pub readonly sheet: Sheet,
   pub readonly draft: Draft,
-  pub readonly layouts: List<Layout>,  // for each page
-  squares: List<Square>,               // for each figure
-  pub readonly checksum: Text,         // Edition codes are made from this.
+  pub readonly crossings: List<Crossing>,  // for each call
+  pub readonly layouts: List<Layout>,      // for each page
+  squares: List<Square>,                   // for each figure
+  pub readonly checksum: Text,             // Edition codes are made from this.
 }
   // Each page's layout has just that page's figures, each in a square of its own.
   claim every page, layout in @layouts { @draft.is_layout_of(page, layout) }
@@ -269,7 +270,7 @@ fn Cutting.loosen(edit self, draft: Draft, page: Size, units: [Size]) -> List<Li
   [first, second]
 }
 
-fn finished(sheet: Sheet, draft: Draft, layouts: [Layout]) -> Atlas {
+fn finished(sheet: Sheet, draft: Draft, crossings: [Crossing], layouts: [Layout]) -> Atlas {
   claim identical(result.sheet, sheet) and identical(result.draft, draft)
   proved require every page, layout in layouts { draft.is_layout_of(page, layout) }
 
@@ -279,7 +280,7 @@ fn finished(sheet: Sheet, draft: Draft, layouts: [Layout]) -> Atlas {
   })
 
   checksum = crc.crc32(0, "{sheet}{sheet.key_lines()}{draft.network}{draft.plan}{squares}").hex(8)
-  Atlas { sheet, draft, layouts, squares, checksum }
+  Atlas { sheet, draft, crossings, layouts, squares, checksum }
 }
 
 pub fn build(network: Network, sheet: Sheet, repeat_from: Int) -> Atlas {
@@ -327,7 +328,7 @@ pub fn build(network: Network, sheet: Sheet, repeat_from: Int) -> Atlas {
     for service, unit in cutting.units.unit_of { page_of[unit] = draft.plan.figures[service].page }
 
     failed = match draft.lay_out_pages(Set.of(revised.map(unit => page_of[unit]))) {
-      :drawn(layouts) => return finished(sheet, draft, layouts)
+      :drawn(layouts) => return finished(sheet, draft, cutting.crossings, layouts)
       :stuck(failed) => failed
     }
 

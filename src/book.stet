@@ -5,6 +5,7 @@ import ./editions { Editions }
 import ./index
 import ./map_page
 import ./overview
+import ./record
 
 pub data File { name: Text, contents: Text }
 
@@ -29,8 +30,10 @@ pub fn is_sheet_name(name: Str) -> Bool {
   Section.from_name(section) is not none and digits.parse_digits(10) is not none
 }
 
-// Whether these are the contents of a sheet or of the page for printing, from any atlas.
+// Whether these are the contents of a sheet, a page for printing or a record, from any atlas.
 pub fn is_from_atlas(contents: [u8]) -> Bool {
+  if record.is_record(contents) { return true }
+
   lines = (contents.utf8() else return false).lines()
   lines.any(line => line.starts_with(`<text class="quiet" `) and line.contains(">edition "))
     or lines.any(line => line.starts_with("<title>Atlas "))

@@ -32,12 +32,16 @@ pub data Precedent {
   wiring: Wiring,
 }
 
+// The grid that a page has unless it's spread out.
+pub fn Draft.usual_grid(self, page: Size) -> Grid {
+  @sizing.grid_for(@plan.shown_on(page), @plan.tab_width(page))
+}
+
 // Each page's grid is chosen for the names and tabs that it shows, and for no others.
 pub spec fn Draft.has_own_grids(self) -> Bool {
   every page, grid in @grids {
-    shown = @plan.shown_on(page)
-    usual = @sizing.grid_for(shown, @plan.tab_width(page))
-    grid == usual or grid == usual.spread_out(shown.size)
+    usual = @usual_grid(page)
+    grid == usual or grid == usual.spread_out(@plan.shown_on(page).size)
   }
 }
 

@@ -44,14 +44,14 @@ pub fn Editions.revise(edit self, atlas: Atlas) -> List<Size> {
 
   claim if result.is_empty() { self == old self }
 
-  // The last code goes into the next, so a page that's changed back still gets a new one.
-  code = crc.crc32(0, @latest + atlas.checksum).hex(8)
   fingerprints = parallel.filled_by(atlas.layouts.size, page => fingerprint(atlas, page))
   listed = List
     .filled_by(fingerprints.size, page => Size(page))
     .filter(page => @pages.get(page)?.fingerprint != fingerprints[page])
   if listed.is_empty() { return listed }
 
+  // The last code goes into the next, so a page that's changed back still gets a new one.
+  code = crc.crc32(0, "{@latest}{atlas.checksum}{fingerprints}").hex(8)
   @pages = List.filled_by(fingerprints.size, page => {
     if listed.has(page) { Version { code, fingerprint: fingerprints[page] } } else { @pages[page] }
   })

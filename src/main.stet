@@ -7,6 +7,7 @@ import ./book
 import ./editions { Editions }
 import ./grid { NameTooLong }
 import ./network { Network }
+import ./record { CallerCount, Record, Settings }
 import ./repeats
 import ./sheet { Paper, Sheet, TextSize, TextTooLarge }
 import ./units { Units }
@@ -20,8 +21,6 @@ data Options {
   text_size: TextSize = 8,       // the size of the smallest text
   repeat_from: CallerCount = 8,  // repeat a service that has this many callers
 }
-
-type CallerCount = Int where it >= 1, "has to be 1 or more"
 
 Options is cli.Cli {
   file as "FILE", out as "-o --out FOLDER", paper as "--paper", text_size as "--text-size POINTS"
@@ -127,7 +126,18 @@ fn summary(made: Atlas) -> Text {
 
 fn run(options: Options) {
   made = make_atlas(read_network(options.file), options)
-  save(options.out.path(), book.files(made, Editions.first(made))) catch e {
+  settings = Settings {
+    paper: options.paper,
+    is_portrait: options.portrait,
+    text_size: options.text_size,
+    repeat_from: options.repeat_from,
+  }
+
+  // The record is saved last, so it never tells of sheets that weren't.
+  editions = Editions.first(made)
+  contents = Record.new(made, settings, editions).contents()
+  files = book.files(made, editions) + [book.File { name: record.file_name, contents }]
+  save(options.out.path(), files) catch e {
     fail Failure.write_failed(match e {
       InTheWay(file) =>
         "the folder has a {file.name} that isn't an atlas's; move it, or choose another --out"

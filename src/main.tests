@@ -55,6 +55,14 @@ test "the page for printing has every sheet, in order" with scenarios {
   })
 }
 
+test "a record for updates is saved with the sheets" with scenarios {
+  with_tool(() => {
+    _ = run_command("in -o out --paper a3")
+    kept = record.parse(saved("out/atlas-record.txt"))
+    expect kept.settings.paper is :a3 and kept.homes.map(home => home.name) == ["web", "db"]
+  })
+}
+
 const small_atlas: List<Text> = ["out/overview-1.svg", "out/page-1.svg", "out/index-1.svg"]
 
 fn saved(path: Str) -> Text { read_file(path) else panic("{path} wasn't saved") }
@@ -218,6 +226,8 @@ const own_names: List<Text> = [
   "page-1.svg",
   "index-1.svg",
   "print.html",
+  "reprint.html",
+  "atlas-record.txt",
   "page-01.svg",
   "page-2.svg",
   "index-2024.svg",
@@ -240,7 +250,7 @@ test "no run changes a file that no atlas made, and one that's in the way stops 
     earlier = all_files()
     exit_code = run_command("in -o out").exit_code
     expect read_file("out/{name}") == contents
-    if name == "print.html" or small_atlas.has("out/{name}") {
+    if name[..] is "print.html" | "atlas-record.txt" or small_atlas.has("out/{name}") {
       expect exit_code == 3 and all_files() == earlier
     } else {
       expect exit_code == 0 and small_atlas.all(path => read_file(path) is not none)
