@@ -11,6 +11,21 @@ pub data Network {
   groups: List<List<Size>>,  // Each lists services that have to share a page.
 } where groups.all(group => group.all(service => service < names.size))
 
+// The same network, with its services listed in this order.
+pub fn Network.renumbered(self, order: [Size]) -> Network {
+  positions: List<Size> =
+    List.filled_by(@names.size, service => order.find(service) else panic("each is listed"))
+  Network {
+    title: @title,
+    names: order.map(service => @names[service]),
+    calls: @calls.map(call => Call {
+      caller: positions[call.caller],
+      callee: positions[call.callee],
+    }),
+    groups: @groups.map(group => group.map(service => positions[service])),
+  }
+}
+
 pub type Problem =
   | unknown_line
   | chained_call
@@ -55,7 +70,7 @@ fn tidy(text: Str) -> Text {
 
 // Names are compared by this. They're printed with their invisible characters, since some of those
 // shape the letters around them.
-fn visible_part(name: Str) -> Text {
+pub fn visible_part(name: Str) -> Text {
   one_spelling(unicode.split_where(name, c => unicode.is_default_ignorable(c)).join(""))
 }
 

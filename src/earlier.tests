@@ -1,0 +1,40 @@
+import ./atlas
+import ./editions { Editions }
+import ./record { Settings }
+import ./samples
+import ./sheet { Sheet }
+
+fn recorded(text: Str, repeat_from: Int = 100) -> Record {
+  made = atlas.build(network.parse(text), Sheet.new(:a4, false, 16), repeat_from)
+  settings = Settings { paper: :a4, is_portrait: false, text_size: 16, repeat_from }
+  Record.new(made, settings, Editions.first(made))
+}
+
+test "services and calls keep their order, and new ones follow in an order of their own" {
+  record = recorded("services: z, gone, m, a\nm -> a\nz -> gone, m")
+  text = each(
+    "services: a, c, b, m, z\nc -> b\na -> z\nz -> m\nm -> a\ntogether: c, z\ntogether: b, a",
+    "services: z, m, b, c, a\nm -> a\nz -> m\na -> z\nc -> b\ntogether: a, b\ntogether: z, c",
+  )
+  expect in_order(network.parse(text), record) == network.parse(
+    "services: z, m, a, b, c\nm -> a\nz -> m\na -> z\nc -> b\ntogether: z, c\ntogether: a, b"
+  )
+}
+
+test "a renamed service is new, but an invisible character doesn't rename one" {
+  earlier =
+    Earlier.new(recorded("services: web, db, log"), network.parse("services: l\u{200b}og, DB, web"))
+  expect earlier.homes == [0, none, 0]
+  expect earlier.precedents[0].berths.keys() == [:home(2), :home(0)]
+}
+
+test "a crowded service is repeated for a new call too, unless that's to a heavily used one" {
+  text = samples.gateway(30)
+  added = "services: new, a, b\ngateway -> new\ngateway, a, b -> s0\n"
+  var record = recorded(text)
+  expect Earlier.new(record, network.parse(text + added)).crossings
+    == List.filled(31, Crossing.repeat_caller) + [Crossing.tabs, Crossing.tabs]
+
+  record.settings.repeat_from = 3
+  expect Earlier.new(record, network.parse(text + added)).crossings[0] is :repeat_callee
+}
