@@ -6,7 +6,7 @@ import ./units { Units }
 
 // What each thing on a page adds to its load.
 pub const box_load = 3
-const wire_load = 1
+pub const wire_load = 1
 
 // What each thing costs a reader.
 pub const cut_cost = 10
@@ -85,6 +85,40 @@ pub fn Workload.new(
 }
 
 pub fn Workload.unit_count(self) -> Size { @weights.size }
+
+// The part of the work that's about these units, which are numbered by their positions. A call to
+// any other unit adds to the weight: a tab with its wire, or just the wire to a shared reference.
+pub fn Workload.among(self, units: [Size]) -> Workload {
+  positions = Map.of_pairs(List.filled_by(units.size, at => (units[at], Size(at))))
+  var links = List<Link>(), links_of = List.filled(units.size, List<Size>())
+  var weights = units.map(unit => @weights[unit])
+  for at, unit in units {
+    for link in @links_of[unit].map(index => @links[index]) {
+      other = positions.get(link.other_end(unit)) else {
+        weights[at] += Int(link.crossing is :tabs) * box_load
+          + Int(link.is_drawn_beside(unit)) * wire_load
+        continue
+      }
+
+      if link.from == unit {
+        links_of[at].push(links.size)
+        links_of[other].push(links.size)
+        links.push(Link { ..link, from: at, to: other })
+      }
+    }
+  }
+
+  Workload { ..self, links, links_of, weights, unit_tiers: units.map(unit => @unit_tiers[unit]) }
+}
+
+// Whether the page of this end has an arrow for the call, if the other end is on another page.
+pub fn Link.is_drawn_beside(self, unit: Size) -> Bool {
+  match @crossing {
+    :tabs => true
+    :repeat_callee => @from == unit
+    :repeat_caller => @to == unit
+  }
+}
 
 pub fn Link.other_end(self, unit: Size) -> Size {
   if @from == unit { @to } else { @from }
