@@ -1,13 +1,18 @@
 // Takes a network all the way to pages that are ready to draw.
+part revision
+
 import crc
 import ./board { Shape }
 import ./crossing { Crossing }
-import ./draft { Draft, Label, Layout, Spot }
-import ./grid { Sizing, Square }
+import ./draft { Draft, Label, Layout, Precedent, Spot }
+import ./earlier { Earlier }
+import ./grid { Grid, Sizing, Square }
 import ./network { Network }
 import ./partition
 import ./plan { Plan }
 import ./repeats
+import ./scales { Scales }
+import ./seating { Company, Seating }
 import ./sheet { Sheet }
 import ./tally { Tally, Workload }
 import ./units { Units }
@@ -109,6 +114,11 @@ type Cutting {
         and repeats.is_in_crowd(@network, @sizing, @units, call.callee)
   }
 
+fn Cutting.new(network: Network, sizing: Sizing, repeat_from: Int) -> Cutting {
+  crossings = crossing.choose(network, repeat_from)
+  Cutting { network, sizing, units: Units.of(network), repeat_from, crossings }
+}
+
 fn Cutting.workload(self) -> Workload {
   allowed = @sizing.capacities.map(squares => budget(squares))
   Workload.new(@units, @network.calls, @crossings, allowed)
@@ -202,8 +212,23 @@ spec fn is_faithful(draft: Draft, network: Network) -> Bool {
   }
 }
 
-// Numbers the pages, each of which is given as its units.
-fn Cutting.draft(self, pages: [List<Size>]) -> Draft {
+// The overview only has to have room for the first name of each page.
+fn Cutting.tiles(self, plan: Plan, page_count: Size) -> Grid {
+  mains = List.filled_by(page_count, page => plan.main_services(page, @network.names))
+  @sizing.grid_for(mains.filter_map(services => services.first()))
+}
+
+// `page_of` has each unit's page.
+fn Cutting.draft_on(
+  self,
+  page_of: [Size],
+  wall: Wall,
+  tiles: Grid,
+  spread_pages: [Size],
+  numbered: [Size?] = [],
+  precedents: [Precedent] = [],
+) -> Draft {
+  proved require wall.columns > 0
   claim if @respects_groups() { result.is_of(@network, @sizing) }
   claim if @respects_groups() { is_faithful(result, @network) }
   claim if @respects_groups() {
@@ -213,6 +238,18 @@ fn Cutting.draft(self, pages: [List<Size>]) -> Draft {
   claim if @respects_groups() { repeats.are_all_needed(result, @units, @repeat_from) }
   claim if @respects_groups() { repeats.are_wide_calls_whole(result, @repeat_from) }
 
+  plan = Plan.new(@units.homes(page_of), @network.calls, @crossings, numbered)
+  grids = List.filled_by(wall.page_count, page => {
+    shown = plan.shown_on(page)
+    usual = @sizing.grid_for(shown, plan.tab_width(page))
+    if spread_pages.has(page) { usual.spread_out(shown.size) } else { usual }
+  })
+
+  Draft { network: @network, sizing: @sizing, wall, plan, grids, tiles, precedents }
+}
+
+// Numbers the pages, each of which is given as its units.
+fn Cutting.draft(self, pages: [List<Size>]) -> Draft {
   var page_of = List.filled(@units.count, Size(0))
   for page, units in pages {
     for unit in units { page_of[unit] = page }
@@ -224,23 +261,11 @@ fn Cutting.draft(self, pages: [List<Size>]) -> Draft {
     if @crossings[at] is :tabs { ends.push((unordered[call.caller], unordered[call.callee])) }
   }
 
-  // The overview only has to have room for the first name of each page.
-  outline = Plan.new(unordered, @network.calls, @crossings)
-  tiles = @sizing.grid_for(
-    List.filled_by(pages.size, page => outline.main_services(page, @network.names)[0])
-  )
+  tiles = @tiles(Plan.new(unordered, @network.calls, @crossings), pages.size)
   hung = Wall.new(pages.size, tiles)
   places = hung.arrange(wall.ties(ends))
-  homes = @units.homes(page_of.map(page => places[page]))
-  ordered = Plan.new(homes, @network.calls, @crossings)
   spread_pages = @spread_out.map(unit => places[page_of[unit]])
-  grids = List.filled_by(pages.size, page => {
-    shown = ordered.shown_on(page)
-    usual = @sizing.grid_for(shown, ordered.tab_width(page))
-    if spread_pages.has(page) { usual.spread_out(shown.size) } else { usual }
-  })
-
-  Draft { network: @network, sizing: @sizing, wall: hung, plan: ordered, grids, tiles }
+  @draft_on(page_of.map(page => places[page]), hung, tiles, spread_pages)
 }
 
 // Whether the homes on that page are the unit's and no others.
@@ -252,6 +277,14 @@ fn Cutting.is_alone(self, draft: Draft, page: Size, unit: Size) -> Bool {
   true
 }
 
+// The last thing to try for a unit that can't be drawn even on a page of its own.
+fn Cutting.rescue(edit self, draft: Draft, page: Size, unit: Size) {
+  proved require draft.is_of(@network, @sizing)
+    and repeats.is_stuck_alone(draft, @units, unit, page)
+
+  if not @relieve(unit) and not @hand_back(unit) { fail @too_crowded(unit) }
+}
+
 // Returns what takes the place of a page that couldn't be drawn, which has these units.
 fn Cutting.loosen(edit self, draft: Draft, page: Size, units: [Size]) -> List<List<Size>> {
   proved require draft.is_of(@network, @sizing) and draft.cannot_draw(page)
@@ -261,8 +294,7 @@ fn Cutting.loosen(edit self, draft: Draft, page: Size, units: [Size]) -> List<Li
     has_spare_squares = draft.plan.shown_on(page).size < draft.grids[page].square_count()
     if has_spare_squares and @spread_out.add(unit) { return [[unit]] }
 
-    prove repeats.is_stuck_alone(draft, @units, unit, page)
-    if not @relieve(unit) and not @hand_back(unit) { fail @too_crowded(unit) }
+    @rescue(draft, page, unit)
     return [[unit]]
   }
 
@@ -300,14 +332,7 @@ pub fn build(network: Network, sheet: Sheet, repeat_from: Int) -> Atlas {
 
   claim if succeeds { repeats.are_wide_calls_whole(result.draft, repeat_from) }
 
-  var cutting = Cutting {
-    network,
-    sizing: Sizing.new(sheet, network),
-    units: Units.of(network),
-    repeat_from,
-    crossings: crossing.choose(network, repeat_from),
-  }
-
+  var cutting = Cutting.new(network, Sizing.new(sheet, network), repeat_from)
   cutting.avoid_full_pages()
   cutting.relieve_hopeless_units()
   var pages = partition.cut(cutting.workload())

@@ -156,7 +156,7 @@ fn Draft.berth(self, figure: Size) -> Berth? {
 
 // The figure's caption has room for this square's name, which is the longest on its destination's
 // page. But a figure keeps the room that it had before, or a new grid there would change it.
-fn Draft.room(self, figure: Size) -> Square {
+pub fn Draft.room(self, figure: Size) -> Square {
   if @berth(figure)?.room is some(room) { return room }
 
   far_grid = @grid_of(@destination(figure))

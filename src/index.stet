@@ -36,6 +36,12 @@ fn sort_key(name: Str) -> Text {
   key
 }
 
+// The services in the order that the index lists them.
+pub fn order(names: [Text]) -> List<Size> {
+  keyed = List.filled_by(names.size, service => (sort_key(names[service]), Size(service)))
+  keyed.sorted().map(((_, service)) => service)
+}
+
 // Never breaks a line between a page and its square.
 fn repeat_lines(addresses: [Text], columns: Int) -> List<Line> {
   var lines = List<Line>(), line = "also"
@@ -124,7 +130,7 @@ fn draw_sheets(atlas: Atlas, code: Str, name_width: Int) -> List<Canvas> {
   column_count = max((body.width() + gutter) / (max(wanted, narrowest_column) + gutter), 1)
   column_width = (body.width() + gutter) / column_count - gutter
 
-  keyed = List.filled_by(names.size, service => (sort_key(names[service]), service)).sorted()
+  keyed = order(names).map(service => (sort_key(names[service]), service))
   var entries = List<List<Line>>()
   for at, (key, service) in keyed {
     if at > 0 and key[0] != keyed[at - 1].0[0] { entries.push([:blank]) }

@@ -144,6 +144,11 @@ pub fn draw(atlas: Atlas, page: Size, code: Str) -> Canvas {
   var canvas = furniture.new_sheet(atlas, code, "Page {page + 1}", atlas.main_services(page))
   draw_grid(edit canvas, atlas.draft.grids[page])
 
+  if layout.figures.is_empty() {
+    center = in_ticks(atlas.draft.grids[page].area.center())
+    canvas.write("This page is empty.", center, :plain, :middle)
+  }
+
   // Each bundle has a white casing, which makes a gap in any wire that it crosses.
   for bundle in layout.wiring.bundles {
     for wire in bundle.wires { draw_wire(edit canvas, wire, :wire_casing) }

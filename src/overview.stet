@@ -65,6 +65,8 @@ fn views(atlas: Atlas, has_codes: Bool = false) -> List<View> {
 fn caption(atlas: Atlas, page: Size, tile: Rect) -> List<Text> {
   columns = (tile.width() - 2 * padding) / ticks_per_step
   names = atlas.main_services(page)
+  if names.is_empty() { return ["(empty)"] }
+
   line = furniture.listed(names, columns)
   if line.is_empty() { lettering.wrap(names[0], columns) } else { [line] }
 }

@@ -203,15 +203,12 @@ pub fn Seating.turn_away_group(edit self, unit: Size, page: Size) {
   @refused_groups.add((unit, page))
 }
 
-// If it was the page's squares that ran out, others may now have room there. If it was its wires,
-// trying them again would take too long.
+// If it was the page's squares that ran out, a group that it turned away may now have room there.
+// If it was the room for wires, trying again would take too long.
 pub fn Seating.evict(edit self, unit: Size, page: Size, is_overfull: Bool) {
   @stays[unit] = none
   @parties.push([unit])
-  if is_overfull {
-    @reopen(page)
-    @refused_groups.retain(((_, each)) => each != page)
-  }
+  if is_overfull { @refused_groups.retain(((_, each)) => each != page) }
 
   @refused_parties.add((unit, page))
 }

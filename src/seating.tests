@@ -70,6 +70,7 @@ test "an evicted unit goes back if there turns out to be room" {
   made.seating.evict(0, 0, true)
   expect made.pages() == ["bcdefg", "a"]
 
+  made.seating.reopen(0)
   made.seating.evict(1, 0, true)
   expect made.pages() == ["adefg", "bc"]
 }

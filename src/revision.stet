@@ -1,0 +1,168 @@
+// Revises an earlier atlas to match a new network, and disturbs as little of it as it can.
+part of atlas
+
+// Whether the unit's services and calls outnumber the squares of a page that shows one of them.
+fn Cutting.is_bulky(self, unit: Size) -> Bool {
+  claim if result { repeats.is_crowded(@network, @sizing, @units, unit) }
+
+  members = @units.members(unit)
+  calls = @network.calls.filter(call => {
+    @units.unit_of[call.caller] == unit or @units.unit_of[call.callee] == unit
+  })
+
+  near = members + calls.map(call => call.caller) + calls.map(call => call.callee)
+  near.any(service => members.size + calls.size > @sizing.capacities[service])
+}
+
+// A service that was repeated for being crowded stays so, as long as it's still that bulky.
+fn Cutting.keep_repeats(edit self, wanted: [Crossing]) {
+  for at, call in @network.calls {
+    if wanted[at] == @crossings[at] { continue }
+
+    if wanted[at] is :repeat_caller and @is_bulky(@units.unit_of[call.caller]) {
+      @crossings[at] = :repeat_caller
+    } else if wanted[at] is :repeat_callee and @is_bulky(@units.unit_of[call.callee]) {
+      @crossings[at] = :repeat_callee
+    }
+  }
+}
+
+fn Cutting.scales(self) -> Scales { Scales.new(@workload(), @sizing, @units) }
+
+// Moving a unit is no use if it would overflow a page of its own. Returns whether it was relieved.
+fn Cutting.relieve_if_overflowing(edit self, scales: Scales, unit: Size) -> Bool {
+  if scales.weigh([unit]).excess <= 0 { return false }
+
+  members = scales.members[unit]
+  if members.size > @sizing.capacity(members) { fail @too_crowded(unit) }
+  @is_bulky(unit) and @relieve(unit)
+}
+
+// As in a fresh atlas, doing this before they're seated lets them make use of the references.
+fn Cutting.relieve_new_units(edit self, homes: [Size?]) {
+  var scales = @scales()
+  for unit in 0..@units.count {
+    if scales.members[unit].any(service => homes[service] is not none) { continue }
+    while @relieve_if_overflowing(scales, unit) { scales = @scales() }
+  }
+}
+
+// The decisions that may have to be revised when a page of an update can't be drawn.
+type Revision {
+  cutting: Cutting,
+  earlier: Earlier,
+  seating: Seating,
+  spread_out: Set<Size> = Set(),  // the pages whose wires have turned out to need wider gaps
+}
+
+fn Revision.new(network: Network, sheet: Sheet, repeat_from: Int, earlier: Earlier) -> Revision {
+  var cutting = Cutting.new(network, Sizing.new(sheet, network, earlier.tab_width), repeat_from)
+  cutting.keep_repeats(earlier.crossings)
+  cutting.avoid_full_pages()
+  cutting.relieve_new_units(earlier.homes)
+
+  taken = earlier.precedents.map(precedent => precedent.berths.map((_, berth) => berth.square))
+  seating = Seating.new(cutting.scales(), earlier.homes, taken)
+  Revision { cutting, earlier, seating }
+}
+
+// A page that was spread out stays so, unless it has lost so many boxes that it would lose squares.
+fn Revision.stays_spread_out(self, plan: Plan, page: Size) -> Bool {
+  shown = plan.shown_on(page)
+  grid = @cutting.sizing.grid_for(shown, plan.tab_width(page)).spread_out(shown.size)
+  @earlier.precedents[page].berths.all((_, berth) => grid.has(berth.square))
+}
+
+fn Revision.draft(self, pages: [Company]) -> Draft {
+  var page_of = List.filled(@cutting.units.count, Size(0))
+  for page, company in pages {
+    for unit in company.units() { page_of[unit] = page }
+  }
+
+  homes = @cutting.units.homes(page_of)
+  outline = Plan.new(homes, @cutting.network.calls, @cutting.crossings, @earlier.numbered)
+  @cutting.draft_on(
+    page_of,
+    Wall { page_count: pages.size, columns: @earlier.wall_columns },
+    @cutting.tiles(outline, pages.size),
+    @spread_out.union(@earlier.spread_out.filter(page => @stays_spread_out(outline, page))).keys(),
+    @earlier.numbered,
+    @earlier.precedents,
+  )
+}
+
+// For a page that can't be drawn with just its residents and the groups that gather there.
+fn Revision.make_room(edit self, scales: Scales, draft: Draft, page: Size, company: Company) {
+  spare_squares = draft.grids[page].square_count() - draft.plan.shown_on(page).size
+  if spare_squares > 0 and @spread_out.add(page) { return }
+
+  first = company.units()[0]
+  if @cutting.is_alone(draft, page, first) { return @cutting.rescue(draft, page, first) }
+
+  // The page may not need wider gaps once a unit has gone.
+  _ = @spread_out.swap_remove(page)
+  if company.groups.last() is some(group) { return @seating.turn_away_group(group, page) }
+
+  @seating.evict(scales.easiest_to_spare(company.residents), page, spare_squares < 0)
+}
+
+// Makes the least change that might let the pages be drawn. Their residents are the last to move.
+fn Revision.loosen(edit self, scales: Scales, draft: Draft, pages: [Company], failed: Set<Size>) {
+  var has_thinned = false
+  for page in failed {
+    if @seating.thin_out(scales, page, pages[page]) { has_thinned = true }
+  }
+
+  if has_thinned { return }
+
+  // What follows frees squares, which the parties that were turned away may then have.
+  for page in failed {
+    if draft.plan.shown_on(page).size > draft.grids[page].square_count() { @seating.reopen(page) }
+  }
+
+  // Repeating the unit with the most tabs may make room on the other pages too.
+  units = failed.keys().flat_map(page => pages[page].units())
+  for unit in units.sorted_by(unit => scales.members[unit].size - scales.weigh([unit]).shown.size) {
+    if @cutting.relieve_if_overflowing(scales, unit) { return }
+  }
+
+  for page in failed { @make_room(scales, draft, page, pages[page]) }
+}
+
+// A caption keeps its earlier room, which is too little if its destination has moved to a square
+// with a longer name. Returns whether any had to be given more.
+fn Revision.widen_captions(edit self, made: Atlas) -> Bool {
+  var has_widened = false
+  for at, figure in made.draft.plan.figures {
+    needed = made.spot(made.draft.destination(at)).square.name().size
+    if figure.role is not :home(_) and made.draft.room(at).name().size < needed {
+      @earlier.precedents[figure.page].berths[figure.mark()].room = none
+      has_widened = true
+    }
+  }
+
+  has_widened
+}
+
+pub fn revise(network: Network, sheet: Sheet, repeat_from: Int, earlier: Earlier) -> Atlas {
+  var revision = Revision.new(network, sheet, repeat_from, earlier)
+  var doubtful = Set<Size>()
+
+  // Evictions, reliefs and splits can't go on forever. Between them, each round that fails turns a
+  // unit away from a page for the first time, or spreads a page out.
+  loop {
+    scales = revision.cutting.scales()
+    pages = revision.seating.arrange(scales)
+    draft = revision.draft(pages)
+    match draft.lay_out_pages(doubtful.filter(page => page < pages.size)) {
+      :drawn(layouts) => {
+        made = finished(sheet, draft, revision.cutting.crossings, layouts)
+        if not revision.widen_captions(made) { return made }
+      }
+      :stuck(failed) => {
+        revision.loosen(scales, draft, pages, failed)
+        doubtful = failed
+      }
+    }
+  }
+}

@@ -1,0 +1,167 @@
+import ./grid { Square }
+import ./plan { Mark }
+import ./record { Settings }
+import ./samples
+
+// An atlas, and its record as a later run would read it.
+data Binder { atlas: Atlas, record: Record, listed: List<Size> = [], moved: List<Text> = [] }
+
+fn started(text: Str, text_size: Int = 8, repeat_from: Int = 8) -> Binder {
+  settings = Settings { paper: :a4, is_portrait: false, text_size, repeat_from }
+  made = atlas.build(network.parse(text), Sheet.new(:a4, false, text_size), repeat_from)
+  Binder { atlas: made, record: Record.new(made, settings, Editions.first(made)) }
+}
+
+fn Binder.updated(self, text: Str) -> Binder {
+  update = Update.new(record.parse(@record.contents()), network.parse(text))
+  kept = Record.new(update.atlas, @record.settings, update.editions)
+  Binder { atlas: update.atlas, record: kept, listed: update.listed, moved: update.moved }
+}
+
+fn Binder.page_of(self, name: Str) -> Size {
+  (@record.homes.first_where(home => home.name == name) else panic("there's no {name}")).page
+}
+
+fn Binder.count(self, is_wanted: fn(Mark) -> Bool) -> Int {
+  @atlas.draft.plan.figures.count(figure => is_wanted(figure.mark()))
+}
+
+// Each box's page, name and square, and its number if it's a tab.
+fn Binder.boxes(self) -> Set<(Size, Text, Square, Int)> {
+  draft = @atlas.draft
+  Set.of(List.filled_by(draft.plan.figures.size, at => {
+    (figure, spot) = (draft.plan.figures[at], @atlas.spot(at))
+    number = if figure.role is :tab(tab) { tab.number } else { 0 }
+    (spot.page, draft.network.names[figure.service()], spot.square, number)
+  }))
+}
+
+fn group(prefix: Str, count: Size) -> Text {
+  names = samples.numbered(prefix, count)
+  "services: {names}\ntogether: {names}\n"
+}
+
+const shop: Str = embed "../examples/shop.txt"
+
+test "gift-wrap joins the cart, and moves no box of the example" {
+  set_time_limit(120s)
+  before = started(shop)
+  after = before.updated("{shop}services: gift-wrap\ngift-wrap -> cart-api, auth")
+  expect 1 <= after.listed.size <= 3 and after.moved.is_empty()
+  expect after.page_of("gift-wrap") == before.page_of("cart-api")
+  expect after.boxes().has_all(before.boxes())
+}
+
+test "the same network in another order changes nothing, even where services are crowded" {
+  set_time_limit(120s)
+  members = List.filled_by(16, at => "service-{3 * at}").join(", ")
+  dense = samples.numbered("ordinaryname1", 8)
+  (text, text_size, repeat_from) = each<(Text, Int, Int)>(
+    (samples.teams(6) + "together: {members}", 11, 8),
+    (samples.gateways(7), 20, 20),
+    (samples.gateway(70), 10, 1000),
+    ("services: {dense}\ntogether: {dense}\n{dense} -> {dense}", 10, 3),
+    (
+      group("member-", 30)
+        + "services: {samples.function_name}\nmember-9 -> {samples.function_name}",
+      8,
+      8,
+    ),
+  )
+  before = started(text, text_size, repeat_from)
+  after = before.updated(text.lines().reversed().join("\n"))
+  expect after.listed.is_empty() and after.record == before.record
+}
+
+test "a network that passes a hundred services and calls keeps its other pages" {
+  set_time_limit(120s)
+  before = started(samples.chain(99))
+  after = before.updated(samples.chain(99) + "services: x, y\nx -> y\ny -> s0")
+  expect after.listed == [before.page_of("s0")]
+}
+
+// Two pages with one tab each. At 7 points the second has ten rows, once it's rid of the long name.
+const two_groups: Text = group("a", 50) + group("b", 30) + "a0 -> b0\n"
+const long_name = "services: order-history-archive\ntogether: b0, order-history-archive\n"
+
+test "a page isn't reprinted because the page that its tab leads to has another grid" {
+  set_time_limit(120s)
+  before = started(two_groups + long_name, text_size: 7)
+  after = before.updated(two_groups)
+  page = before.page_of("b0")
+  expect before.atlas.draft.grids[page].rows < 10 <= after.atlas.draft.grids[page].rows
+  expect after.listed == [page]
+}
+
+test "but its tab is widened if the partner moves to a square with a longer name" {
+  set_time_limit(120s)
+  var before = started(two_groups + long_name, text_size: 7)
+  before.record.pages[before.page_of("b0")].precedent.berths[:tab(1)].square.row = 9
+  after = before.updated(two_groups)
+  expect after.listed == [0, 1]
+    and after.atlas.label(80).caption?.text() is some(caption)
+    and caption.ends_with("10")
+    and after.atlas.shape(80).body.width() >= caption.size + 2
+}
+
+// At 13 points a page has twenty squares. This has sixteen services on one, and twelve on another.
+const loose: Text = group("a", 10) + "services: {samples.numbered("s", 6)}\n" + group("b", 12)
+
+fn well_filled() -> Binder {
+  started("{loose}together: a0, {samples.numbered("s", 6)}", text_size: 13, repeat_from: 100)
+}
+
+fn calls_across(count: Size) -> Text { List.filled_by(count, at => "a{at} -> b{at}\n").join("") }
+
+test "a page gives up a service only for each tab that it has no square for" {
+  set_time_limit(120s)
+  count = each(4, 5, 7)
+  after = well_filled().updated(loose + calls_across(count))
+  expect after.moved.size == count - 4 and after.moved.all(name => name.starts_with("s"))
+}
+
+test "new services take the squares that are left, and move nobody" {
+  set_time_limit(120s)
+  (before, added) = (well_filled(), samples.numbered("new", 4))
+  after = before.updated("{loose}services: {added}, x, y\na0 -> {added}\nx -> y")
+  expect after.moved.is_empty() and after.page_of("new3") == before.page_of("a0")
+  expect after.page_of("x") == after.page_of("y") and after.page_of("y") != before.page_of("a0")
+}
+
+test "a group that doesn't fit where most of it is gathers on its other page" {
+  set_time_limit(120s)
+  before =
+    started(group("a", 6) + group("s", 12) + group("b", 5) + "together: a0, s0", text_size: 13)
+  expect before.page_of("a0") != before.page_of("b0")
+
+  after = before.updated(group("a", 6) + group("s", 12) + group("b", 5) + "together: a0, b0")
+  expect after.moved.join(", ") == samples.numbered("a", 6)
+  expect after.page_of("a0") == before.page_of("b0")
+}
+
+test "a service that gets more tabs than any page could hold is repeated, until it loses them" {
+  set_time_limit(120s)
+  text = loose + group("c", 12)
+  before =
+    started("{text}together: a0, {samples.numbered("s", 6)}", text_size: 13, repeat_from: 100)
+  busy = before.updated("{text}s0 -> {samples.numbered("b", 12)}, {samples.numbered("c", 12)}")
+  expect busy.moved.is_empty() and busy.count(mark => mark is :reference(_)) == 2
+
+  calm = busy.updated("{text}s0 -> b0, c0")
+  expect calm.count(mark => mark is :reference(_)) == 0 and calm.count(mark => mark is :tab(_)) == 4
+}
+
+test "a call that's still cut keeps its number, even if one of its services moves" {
+  set_time_limit(120s)
+  text = loose + group("c", 12)
+  before = started("{text}together: a0, s0\na1 -> b1\ns0 -> b0\na2 -> b2", text_size: 13)
+  after = before.updated("{text}together: c0, s0\na3 -> b3\na2 -> b2\ns0 -> b0")
+  numbers = after.boxes().filter(box => box.3 > 0).map(box => (box.3, box.1))
+  expect after.moved == ["s0"]
+  expect numbers.sorted() == [(2, "b0"), (2, "s0"), (3, "a2"), (3, "b2"), (4, "a3"), (4, "b3")]
+}
+
+test "a group that no page can hold is refused" {
+  set_time_limit(120s)
+  expect well_filled().updated(loose + "together: a0, b0") fails atlas.TooCrowded { .. }
+}
