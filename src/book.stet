@@ -30,14 +30,37 @@ pub fn is_sheet_name(name: Str) -> Bool {
   Section.from_name(section) is not none and digits.parse_digits(10) is not none
 }
 
+pub const print_name = "print.html"
+pub const reprint_name = "reprint.html"
+
+// The line with a sheet's code, or none if these aren't the contents of a sheet.
+fn edition_line(contents: [u8]) -> Text? {
+  lines = (try contents.utf8()).lines()
+  try lines.first_where(line => {
+    line.starts_with(`<text class="quiet" `) and line.contains(">edition ")
+  })
+}
+
+// Returns none if these aren't the contents of a page for printing.
+pub fn edition_of_print_page(contents: [u8]) -> Text? {
+  lines = (try contents.utf8()).lines()
+  if not lines.any(line => line.starts_with("<img src='./overview-")) { return none }
+  (try lines.filter_map(line => line.strip_prefix("<title>Atlas ")).first()).cut('<').0
+}
+
 // Whether these are the contents of a sheet, a page for printing or a record, from any atlas.
 pub fn is_from_atlas(contents: [u8]) -> Bool {
-  if record.is_record(contents) { return true }
+  record.is_record(contents)
+    or edition_line(contents) is not none
+    or edition_of_print_page(contents) is not none
+}
 
-  lines = (contents.utf8() else return false).lines()
-  lines.any(line => line.starts_with(`<text class="quiet" `) and line.contains(">edition "))
-    or lines.any(line => line.starts_with("<title>Atlas "))
-      and lines.any(line => line.starts_with("<img src='./overview-"))
+// A sheet that's whole and has the right code counts, even if it has been edited by hand.
+pub fn is_same_version(contents: [u8], file: File) -> Bool {
+  contents == file.contents.bytes
+    or contents.trim_end().ends_with("</svg>")
+      and edition_line(contents) is some(line)
+      and edition_line(file.contents) == line
 }
 
 // A web page that prints some sheets at its true size. It has none of the user's text, so nothing
@@ -58,8 +81,6 @@ fn print_page(name: Str, atlas: Atlas, code: Str, sheets: [File]) -> File {
   File { name, contents }
 }
 
-pub const reprint_name = "reprint.html"
-
 // If any pages are `listed` for reprinting, there's a second web page for that.
 pub fn files(atlas: Atlas, editions: Editions, listed: [Size] = []) -> List<File> {
   drawn = List.filled_by(
@@ -71,7 +92,7 @@ pub fn files(atlas: Atlas, editions: Editions, listed: [Size] = []) -> List<File
   back = section_files(:index, index.draw(atlas, editions.latest))
 
   var all = front + pages + back
-  all.push(print_page("print.html", atlas, editions.latest, all))
+  all.push(print_page(print_name, atlas, editions.latest, all))
   if not listed.is_empty() {
     reprinted = front + listed.map(page => pages[page]) + back
     all.push(print_page(reprint_name, atlas, editions.latest, reprinted))

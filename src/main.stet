@@ -1,4 +1,4 @@
-// atlas FILE --out FOLDER
+// atlas FILE --out FOLDER [--update]
 import cli
 import io
 import system
@@ -9,25 +9,34 @@ import ./grid { NameTooLong }
 import ./network { Network }
 import ./record { CallerCount, Record, Settings }
 import ./repeats
-import ./sheet { Paper, Sheet, TextSize, TextTooLarge }
+import ./sheet { Paper, TextSize, TextTooLarge }
 import ./units { Units }
+import ./update { Update }
 
 // Cuts a map of services and their calls into pages that can be printed.
 data Options {
-  file: cli.FileOrDash,          // the services and calls, or - for standard input
-  out: cli.File,                 // the folder to save the atlas in
-  paper: Paper = :a4,            // the size of the paper
-  portrait: Bool,                // turn the paper upright
-  text_size: TextSize = 8,       // the size of the smallest text
-  repeat_from: CallerCount = 8,  // repeat a service that has this many callers
+  file: cli.FileOrDash,       // the services and calls, or - for standard input
+  out: cli.File,              // the folder to save the atlas in
+  update: Bool,               // revise the atlas that's in the folder, and keep its options
+  paper: Paper?,              // the size of the paper (default: a4)
+  portrait: Bool,             // turn the paper upright
+  text_size: TextSize?,       // the size of the smallest text (default: 8)
+  repeat_from: CallerCount?,  // repeat a service that has this many callers (default: 8)
 }
+
+const defaults = Settings { paper: :a4, is_portrait: false, text_size: 8, repeat_from: 8 }
 
 Options is cli.Cli {
   file as "FILE", out as "-o --out FOLDER", paper as "--paper", text_size as "--text-size POINTS"
 }
 
 // The ways that a run can fail. Each one holds the message for the user.
-type Failure = bad_network(Text) | does_not_fit(Text) | read_failed(Text) | write_failed(Text)
+type Failure =
+  | bad_network(Text)
+  | does_not_fit(Text)
+  | read_failed(Text)
+  | cannot_update(Text)
+  | write_failed(Text)
 
 // A file that no atlas made has the name of one that this atlas needs.
 data InTheWay { name: Text }
@@ -49,28 +58,82 @@ fn describe(crowded: TooCrowded) -> Text {
   "the {crowded.names.size} services that stay together with {first} don't fit on one page"
 }
 
-fn make_atlas(services: Network, options: Options) -> Atlas {
+// An option that isn't given is taken from `usual`.
+fn Options.settings(self, usual: Settings) -> Settings {
+  Settings {
+    paper: @paper else usual.paper,
+    is_portrait: @portrait or usual.is_portrait,
+    text_size: @text_size else usual.text_size,
+    repeat_from: @repeat_from else usual.repeat_from,
+  }
+}
+
+fn no_atlas(why: Str) -> Failure { :cannot_update("no atlas to update: {why}") }
+
+fn read_record(options: Options) -> Record {
+  // An update has whichever options were given.
+  claim if succeeds { options.settings(result.settings) == result.settings }
+
+  folder = options.out.path()
+  contents = io.read("{folder}/{record.file_name}") catch e {
+    if e.reason is not :missing { fail no_atlas("{e}") }
+    if printed_edition(folder) is none { fail no_atlas("the folder has none") }
+    fail no_atlas("it has no {record.file_name}, so it predates --update or has lost that file")
+  }
+
+  saved = record.parse(contents) catch _ { fail no_atlas("{record.file_name} is damaged") }
+  (kept, asked) = (saved.settings, options.settings(saved.settings))
+  var clashes = List<Text>()
+  if asked.paper != kept.paper { clashes.push("--paper {kept.paper.name}") }
+  if asked.is_portrait != kept.is_portrait { clashes.push("no --portrait") }
+  if asked.text_size != kept.text_size { clashes.push("--text-size {kept.text_size}") }
+  if asked.repeat_from != kept.repeat_from { clashes.push("--repeat-from {kept.repeat_from}") }
+  if not clashes.is_empty() {
+    fail Failure.cannot_update(
+      "the atlas has {clashes.join(" and ")}, which an update can't change"
+    )
+  }
+
+  saved
+}
+
+// The code of the atlas that the folder's page for printing belongs to, if it has one.
+fn printed_edition(folder: Path) -> Text? {
+  book.edition_of_print_page(io.read("{folder}/{book.print_name}") catch _ { return none })
+}
+
+fn make_atlas(services: Network, settings: Settings) -> Atlas {
   // The text size and the paper are those that were asked for.
-  claim if succeeds { result.sheet.text_size == options.text_size }
-  claim if succeeds { result.sheet.is_on(options.paper, options.portrait) }
+  claim if succeeds { result.sheet.text_size == settings.text_size }
+  claim if succeeds { result.sheet.is_on(settings.paper, settings.is_portrait) }
 
   // So is the number that makes a service heavily used, or a caller wide.
   claim if succeeds {
-    repeats.are_calls_drawn_as_allowed(result.draft, Units.of(services), options.repeat_from)
+    repeats.are_calls_drawn_as_allowed(result.draft, Units.of(services), settings.repeat_from)
   }
 
-  atlas.build(
-    services,
-    Sheet.new(options.paper, options.portrait, options.text_size),
-    options.repeat_from,
-  ) catch e {
+  if_it_fits(settings, "", () => atlas.build(services, settings.sheet(), settings.repeat_from))
+}
+
+fn make_update(services: Network, saved: Record) -> Update {
+  if_it_fits(saved.settings, ", without --update", () => Update.new(saved, services))
+}
+
+fn if_it_fits<T: Owned>(
+  settings: Settings,
+  more_advice: Str,
+  make: fn() -> T fails TextTooLarge | NameTooLong | TooCrowded,
+) -> T {
+  make() catch e {
     problem = match e {
-      TextTooLarge(_) => "the paper is too small for text of {options.text_size} points"
-      NameTooLong(_) => "a page has no room for the longest name at {options.text_size} points"
+      TextTooLarge(_) => "the paper is too small for text of {settings.text_size} points"
+      NameTooLong(_) => "a page has no room for the longest name at {settings.text_size} points"
       TooCrowded(crowded) => describe(crowded)
     }
 
-    fail Failure.does_not_fit("{problem}; try a larger --paper or a smaller --text-size")
+    fail Failure.does_not_fit(
+      "{problem}; try a larger --paper or a smaller --text-size{more_advice}"
+    )
   }
 }
 
@@ -84,8 +147,8 @@ fn is_atlas_file(path: Path) -> Bool {
 }
 
 // Sheets that are left from an earlier, longer atlas are removed, or they'd be printed with this
-// one.
-fn save(folder: Path, files: [book.File]) {
+// one. An update leaves alone the files that it doesn't change.
+fn save(folder: Path, files: [book.File], is_update: Bool) {
   claim before io.remove(_, _) { last is_stale returned true }
 
   // Only an atlas's own files are ever removed.
@@ -97,21 +160,27 @@ fn save(folder: Path, files: [book.File]) {
     if io.exists(path) and not is_atlas_file(path) { fail InTheWay { name: file.name } }
   }
 
-  for file in files { io.save("{folder}/{file.name}", file.contents) }
+  for file in files {
+    path: Path = "{folder}/{file.name}"
+    if is_update and io.exists(path) and book.is_same_version(io.read(path), file) { continue }
+    io.save(path, file.contents)
+  }
 
   for name in io.list_names(folder) {
     path: Path = "{folder}/{name}"
-    if is_stale(name, files) and is_atlas_file(path) { io.remove(path) }
+    if is_stale(name, files, is_update) and is_atlas_file(path) { io.remove(path) }
   }
 }
 
-fn is_stale(name: Str, files: [book.File]) -> Bool {
+fn is_stale(name: Str, files: [book.File], is_update: Bool) -> Bool {
   // Neither a file of the user's own nor a sheet that was just saved is stale.
   claim if result {
-    book.is_sheet_name(name) and every file in files { file.name != name }
+    (book.is_sheet_name(name) or name == book.reprint_name and not is_update)
+      and every file in files { file.name != name }
   }
 
-  book.is_sheet_name(name) and not files.any(file => file.name == name)
+  is_outdated = book.is_sheet_name(name) or name == book.reprint_name and not is_update
+  is_outdated and not files.any(file => file.name == name)
 }
 
 fn summary(made: Atlas) -> Text {
@@ -124,28 +193,50 @@ fn summary(made: Atlas) -> Text {
   "{services} on {pages}, with {cut_count} of {calls} cut and {references}"
 }
 
-fn run(options: Options) {
-  made = make_atlas(read_network(options.file), options)
-  settings = Settings {
-    paper: options.paper,
-    is_portrait: options.portrait,
-    text_size: options.text_size,
-    repeat_from: options.repeat_from,
-  }
-
-  // The record is saved last, so it never tells of sheets that weren't.
-  editions = Editions.first(made)
-  contents = Record.new(made, settings, editions).contents()
-  files = book.files(made, editions) + [book.File { name: record.file_name, contents }]
-  save(options.out.path(), files) catch e {
+// The record is saved last, so that an update that's interrupted can be run again.
+fn save_atlas(options: Options, files: [book.File], kept: Record) {
+  all = files + [book.File { name: record.file_name, contents: kept.contents() }]
+  save(options.out.path(), all, options.update) catch e {
     fail Failure.write_failed(match e {
       InTheWay(file) =>
         "the folder has a {file.name} that isn't an atlas's; move it, or choose another --out"
       io.Error(reason) => "the atlas is incomplete: {reason}"
     })
   }
+}
 
+fn start_afresh(options: Options) {
+  settings = options.settings(defaults)
+  made = make_atlas(read_network(options.file), settings)
+  editions = Editions.first(made)
+  save_atlas(options, book.files(made, editions), Record.new(made, settings, editions))
   Console.print(summary(made))
+}
+
+fn listed(items: [Text]) -> Text {
+  if items.is_empty() { "none" } else { items.join(", ") }
+}
+
+fn bring_up_to_date(options: Options) {
+  saved = read_record(options)
+  done = make_update(read_network(options.file), saved)
+
+  // A version from before --update would replace the sheets, and leave the record.
+  if printed_edition(options.out.path()) is some(code)
+      and code != saved.editions.latest
+      and code != done.editions.latest {
+    fail no_atlas("{record.file_name} is from another atlas than the folder's sheets")
+  }
+
+  files = book.files(done.atlas, done.editions, done.listed)
+  save_atlas(options, files, Record.new(done.atlas, saved.settings, done.editions))
+  Console.print(summary(done.atlas))
+  Console.print("pages to reprint: {listed(done.listed.map(page => "{page + 1}"))}")
+  Console.print("services moved: {listed(done.moved)}")
+}
+
+fn run(options: Options) {
+  if options.update { bring_up_to_date(options) } else { start_afresh(options) }
 }
 
 fn report_error(exit_code: u8, message: Str) -> u8 {
@@ -155,13 +246,13 @@ fn report_error(exit_code: u8, message: Str) -> u8 {
 fn main() -> u8 {
   // No file is changed until there's a whole atlas, so a refusal leaves the folder as it was.
   claim never uses files except [files.read, save]
-  claim before save(_, _) { make_atlas returned _ }
+  claim before save(_, _, _) { make_atlas returned _ or make_update returned _ }
 
   options = cli.read<Options>("atlas") catch e { return cli.report(e) }
   run(options) catch failure {
     return match failure {
       :bad_network(message) | :does_not_fit(message) => report_error(1, message)
-      :read_failed(message) => report_error(2, message)
+      :read_failed(message) | :cannot_update(message) => report_error(2, message)
       :write_failed(message) => report_error(3, message)
     }
   }

@@ -1,5 +1,7 @@
 // These tests run the real main on a simulated machine.
-import server/scenarios { CommandResult, main_host, read_file, run_command, write_file }
+import server/scenarios {
+  CommandResult, main_host, read_file, read_file_bytes, run_command, write_file,
+}
 import ./reader { Printed }
 import ./samples
 
@@ -340,5 +342,173 @@ test "a name that fits on no page is refused" with scenarios {
   with_tool(() => {
     result = run_command("- --out atlas", input: "services: web, {"x".repeat(9000)}\n")
     expect result.exit_code == 1 and result.stdout == "" and result.stderr.contains("longest")
+  })
+}
+
+fn update_with(input: Str, options: Str = "") -> CommandResult {
+  run_command("- --out out --update {options}", input)
+}
+
+// The sheets that a page for printing has, in order.
+fn printed_by(page: Str) -> List<Text> {
+  saved("out/{page}")
+    .lines()
+    .filter_map(line => Text(try line.strip_prefix("<img src='./")?.cut('\'').0))
+}
+
+// Expects this report, and that swapping the reprinted sheets into the old ones gives the new ones.
+fn expect_update(input: Str, summary: Str, pages: [Int], moved: Str = "none") {
+  before = all_files()
+  expect update_with(input) == CommandResult {
+    stdout: "{summary}\npages to reprint: {listed(pages.map(page => "{page}"))}\n"
+      + "services moved: {moved}\n",
+  }
+
+  changed = printed_by("print.html")
+    .filter(name => { before.get("out/{name}") != read_file_bytes("out/{name}") })
+
+  expect changed == printed_by("reprint.html")
+  expect changed == ["overview-1.svg"] + pages.map(page => "page-{page}.svg") + ["index-1.svg"]
+}
+
+test "updates follow updates, and each lists what it changed" with scenarios {
+  set_time_limit(120s)
+  (order, stock) = (group_of(team("order", 30)), group_of(team("stock", 30)))
+  (audit, depot) = (group_of(team("audit", 30)), group_of(team("depot", 30)))
+  call = "stockservice02 -> auditservice02\n"
+  first = order + stock + audit + "orderservice01 -> stockservice01\n" + call
+  with_tool(() => {
+    summary = "90 services on 3 pages, with 2 of 2 calls cut and 0 repeats\n"
+    expect run_command("- --out out --repeat-from 2", first).stdout == summary
+
+    before = all_files()
+    expect update_with(first.lines().reversed().join("\n"), "--repeat-from 2 --paper a4").stdout
+      == "{summary}pages to reprint: none\nservices moved: none\n"
+    expect all_files() == before
+
+    expect_update(
+      order + stock + audit + call,
+      "90 services on 3 pages, with 1 of 1 call cut and 0 repeats",
+      [1, 2],
+    )
+
+    calls = "orderservice03 -> giftwrap\n{call}"
+    grown = depot + group_of("{team("order", 30)}, giftwrap") + stock + audit + calls
+    expect_update(grown, "121 services on 4 pages, with 1 of 2 calls cut and 0 repeats", [2, 4])
+
+    second = "depotservice01 -> auditservice02\n"
+    expect_update(grown + second, "121 services on 4 pages, with 0 of 3 calls cut and 2 repeats", [
+      1, 3, 4,
+    ])
+
+    last =
+      group_of("{team("order", 30)}, giftwrap, stockservice02") + audit + depot + calls + second
+    expect_update(
+      last,
+      "92 services on 4 pages, with 0 of 3 calls cut and 2 repeats",
+      [1, 2],
+      "stockservice02",
+    )
+    expect saved("out/page-1.svg").contains(">This page is empty.<")
+
+    refused = update_with(last, "--text-size 10")
+    expect refused.exit_code == 2
+      and refused.stdout == ""
+      and refused.stderr.contains("--text-size")
+  })
+}
+
+const pair = "services: web, db\nweb -> db\n"
+const trio = "services: web, db, cache\nweb -> db, cache\n"
+
+test "an update inherits the options, and refuses any that differs" with scenarios {
+  (given, other) = each(
+    ("--paper a3", "--paper a4"),
+    ("--text-size 9", "--text-size 8"),
+    ("--repeat-from 3", "--repeat-from 8"),
+    ("", "--portrait"),
+  )
+  with_tool(() => {
+    _ = run_command("in -o out {given}")
+    before = all_files()
+    refused = update_with(trio, other)
+    expect refused.exit_code == 2 and refused.stderr.contains(other.cut(' ').0)
+    expect update_with(pair).exit_code == 0 and update_with(pair, given).exit_code == 0
+    expect all_files() == before
+  })
+}
+
+fn remove_file(path: Str) {
+  main_host().edit_disk(disk => { _ = disk.files.swap_remove(path) })
+}
+
+test "without an atlas and its own record, there's nothing to update" with scenarios {
+  why = each("has none", "predates", "is damaged", "another atlas")
+  with_tool(() => {
+    if why != "has none" { _ = run_command("in -o out") }
+    if why == "predates" { remove_file("out/atlas-record.txt") }
+    if why == "is damaged" {
+      write_file("out/atlas-record.txt", saved("out/atlas-record.txt").replace("web", "wet"))
+    }
+
+    if why == "another atlas" {
+      _ = run_command("in -o other --paper a3")
+      write_file("out/atlas-record.txt", saved("other/atlas-record.txt"))
+    }
+
+    before = all_files()
+    refused = update_with(pair)
+    expect refused.exit_code == 2 and refused.stdout == "" and all_files() == before
+    expect refused.stderr.starts_with("atlas: no atlas to update: ")
+      and refused.stderr.contains(why)
+    expect run_command("in -o out").exit_code == 0 and update_with(trio).exit_code == 0
+  })
+}
+
+test "an update that's refused leaves the folder as it was" with scenarios {
+  set_time_limit(120s)
+  with_tool(() => {
+    _ = run_command("in -o out")
+    write_file("out/reprint.html", "mine")
+    before = all_files()
+    expect update_with(pair + "web -> bd").exit_code == 1
+    expect update_with(pair + group_of(team("order", 99))).exit_code == 1
+    expect update_with(trio).exit_code == 3
+    expect all_files() == before
+  })
+}
+
+test "reprint.html outlasts an update that lists nothing, but not a fresh atlas" with scenarios {
+  with_tool(() => {
+    _ = run_command("in -o out")
+    _ = update_with(trio)
+    write_file("out/page-1.svg", saved("out/page-1.svg").replace(">db<", ">db (mine)<"))
+    before = all_files()
+    expect update_with(trio).exit_code == 0 and all_files() == before
+    expect before.has("out/reprint.html")
+    expect run_command("in -o out").exit_code == 0 and read_file("out/reprint.html") is none
+  })
+}
+
+test "an update makes a sheet again if it's missing or cut short" with scenarios {
+  with_tool(() => {
+    _ = run_command("in -o out")
+    before = all_files()
+    remove_file("out/overview-1.svg")
+    write_file("out/page-1.svg", saved("out/page-1.svg").trim_suffix("</svg>\n"))
+    expect update_with(pair).stdout.contains("reprint: none") and all_files() == before
+  })
+}
+
+test "an update that was cut off after any of its files can be run again" with scenarios {
+  names = ["overview-1.svg", "page-1.svg", "index-1.svg", "print.html", "reprint.html"]
+  count = each(1..=5)
+  with_tool(() => {
+    _ = run_command("in -o out")
+    _ = run_command("in -o whole")
+    report = run_command("- -o whole --update", trio)
+    for name in names[..count] { write_file("out/{name}", saved("whole/{name}")) }
+    expect update_with(trio) == report
+    expect names.all(name => saved("out/{name}") == saved("whole/{name}"))
   })
 }

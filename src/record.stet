@@ -6,12 +6,14 @@ import ./crossing { Crossing }
 import ./draft { Precedent }
 import ./editions { Editions }
 import ./network { Call }
-import ./sheet { Paper, TextSize }
+import ./sheet { Paper, Sheet, TextSize }
 
 pub type CallerCount = Int where it >= 1, "has to be 1 or more"
 
 // The options that an update inherits.
 pub data Settings { paper: Paper, is_portrait: Bool, text_size: TextSize, repeat_from: CallerCount }
+
+pub fn Settings.sheet(self) -> Sheet { Sheet.new(@paper, @is_portrait, @text_size) }
 
 pub data Home { name: Text, page: Size }
 

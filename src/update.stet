@@ -5,7 +5,6 @@ import ./editions { Editions }
 import ./index
 import ./network { Network }
 import ./record { Record }
-import ./sheet { Sheet }
 
 pub data Update {
   atlas: Atlas,
@@ -18,8 +17,7 @@ pub fn Update.new(record: Record, services: Network) -> Update {
   settings = record.settings
   ordered = earlier.in_order(services, record)
   before = Earlier.new(record, ordered)
-  sheet = Sheet.new(settings.paper, settings.is_portrait, settings.text_size)
-  made = atlas.revise(ordered, sheet, settings.repeat_from, before)
+  made = atlas.revise(ordered, settings.sheet(), settings.repeat_from, before)
 
   var editions = copy record.editions
   listed = editions.revise(made)

@@ -8,7 +8,7 @@ data Binder { atlas: Atlas, record: Record, listed: List<Size> = [], moved: List
 
 fn started(text: Str, text_size: Int = 8, repeat_from: Int = 8) -> Binder {
   settings = Settings { paper: :a4, is_portrait: false, text_size, repeat_from }
-  made = atlas.build(network.parse(text), Sheet.new(:a4, false, text_size), repeat_from)
+  made = atlas.build(network.parse(text), settings.sheet(), repeat_from)
   Binder { atlas: made, record: Record.new(made, settings, Editions.first(made)) }
 }
 
