@@ -303,11 +303,12 @@ fn Draft.best_layout(self, page: Size, pins: Map<Size, Square>) -> Layout? {
   attempts.filter_map(attempt => attempt).min_by(layout => layout.wiring.tangle)
 }
 
-// The figures that could keep their squares: all that the grid has room for, then just those that
-// other pages point to, and then none.
+// The figures that could keep their squares: all that the grid has room for, then those without a
+// loop, which needs room above its box, then just those that other pages point to, and then none.
 fn Draft.pin_choices(self, page: Size) -> List<Map<Size, Square>> {
+  figures = @figures_on(page)
   var all = Map<Size, Square>(), pointed_to = Map<Size, Square>()
-  for at, figure in @figures_on(page) {
+  for at, figure in figures {
     berth = @berth(figure) else continue
     if not @grids[page].has(berth.square) { continue }
 
@@ -317,7 +318,9 @@ fn Draft.pin_choices(self, page: Size) -> List<Map<Size, Square>> {
     }
   }
 
-  var choices: List<Map<Size, Square>> = [all, pointed_to, Map()]
+  arrows = @arrows_among(figures)
+  without_loops = all.filter((at, _) => not arrows.has(Arrow { from: at, to: at }))
+  var choices: List<Map<Size, Square>> = [all, without_loops, pointed_to, Map()]
   choices.dedup()
   choices
 }

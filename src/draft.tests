@@ -1,10 +1,10 @@
 import ./sheet { Sheet }
 
 // Figures 0 to 3 are homes, 4 and 5 are tabs, and 6 is a reference to log.
-fn two_pages() -> Draft {
+fn two_pages(text_size: Int = 8) -> Draft {
   services =
     network.parse("services: web, cart, order-history, log\nweb -> cart, order-history, log")
-  sizing = Sizing.new(Sheet.new(:a4, false, 8), services)
+  sizing = Sizing.new(Sheet.new(:a4, false, text_size), services)
   Draft {
     network: services,
     sizing,
@@ -44,8 +44,8 @@ test "a tab has room to name any square of its partner's page, which may have mo
 fn Draft.laid_out(self, page: Size) -> Layout { @lay_out(page) else panic("the page is simple") }
 
 // The first page has its figures in the corners, where no search would put them.
-fn with_precedent() -> Draft {
-  var draft = two_pages()
+fn with_precedent(text_size: Int = 8) -> Draft {
+  var draft = two_pages(text_size)
   grid = draft.grids[0]
   corners = [0, grid.columns - 1, grid.square_count() - grid.columns, grid.square_count() - 1]
   pins = Map.of_pairs(List.filled_by(4, at => (Size(at), grid.square_at(corners[at]))))
@@ -74,4 +74,13 @@ test "when a grid loses a row, only the figures that were in it move" {
   draft.grids[0].rows -= 1
   after = draft.laid_out(0).squares
   expect after[..2] == before[..2] and after.all(square => draft.grids[0].has(square))
+}
+
+test "a figure that has no room above it for a new loop is the only one to move" {
+  var draft = with_precedent(text_size: 9)
+  before = draft.laid_out(0).squares
+  draft.network.calls.push(network.Call { caller: 1, callee: 1 })
+  draft.plan = Plan.new([0, 0, 1, 1], draft.network.calls, [:tabs, :tabs, :repeat_callee, :tabs])
+  after = draft.laid_out(0).squares
+  expect [0, 1, 2, 3].filter(at => after[at] != before[at]) == [1]
 }

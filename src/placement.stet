@@ -10,8 +10,9 @@ import ./plan { Arrow }
 const bend_cost = 8
 const uphill_cost = 4  // Callers look best above their callees.
 const crossing_cost = 40
-const crowding_cost = 3  // for each figure in one of the eight squares around
-const tab_pull = 200     // for each square between a tab and its edge
+const crowding_cost = 3    // for each figure in one of the eight squares around
+const tab_pull = 200       // for each square between a tab and its edge
+const headroom_cost = 200  // for a loop in the top row, which may have no room for it
 const likely_clutter_saved = 2 * crossing_cost
 const moves_per_figure = 2500
 
@@ -23,6 +24,7 @@ type Scene {
   straight: List<Arrow>,  // the arrows that touch no hub
   straight_of: List<List<Arrow>>,
   grid: Grid,
+  needs_headroom: List<Bool>,  // for each figure
 }
 
 // Which side of the line from a to b the point c is on.
@@ -54,6 +56,7 @@ fn Scene.stretch(self, figure: Size, slots: [Size]) -> Int {
   here = @squares[slots[figure]]
   pull = match @facings[figure] {
     none => @centers[slots[figure]].distance(@grid.area.center()) / 5
+      + Int(here.row == 0 and @needs_headroom[figure]) * headroom_cost
     some(:left) => tab_pull * here.column
     some(:right) => tab_pull * (@grid.columns - 1 - here.column)
     some(:top) => tab_pull * here.row
@@ -165,7 +168,21 @@ pub fn place(
   straight_of = by_figure(straight, facings.size)
   squares = List.filled_by(grid.square_count(), slot => grid.square_at(slot))
   centers = squares.map(square => grid.bounds(square).center())
-  scene = Scene { squares, centers, facings, arrows_of, straight, straight_of, grid }
+
+  // A free layout gathers in the middle, but pins may draw a figure with a loop to the top.
+  needs_headroom =
+    arrows_of.map(own => not pins.is_empty() and own.any(each => each.from == each.to))
+  scene = Scene {
+    squares,
+    centers,
+    facings,
+    arrows_of,
+    straight,
+    straight_of,
+    grid,
+    needs_headroom,
+  }
+
   slots = scene.anneal(seed, pins)
   slots[..facings.size].map(slot => grid.square_at(slot))
 }
