@@ -133,6 +133,25 @@ fn Seating.choose_page(self, scales: Scales, hall: Hall, party: [Size]) -> Size 
   hall.pages.size
 }
 
+// A page that has too few squares for its tabs takes any waiting unit that would save it some, even
+// from the middle of a party. That may spare it an eviction.
+fn Seating.invite(self, scales: Scales, edit hall: Hall, edit waiting: List<Party>, page: Size) {
+  for edit party in waiting {
+    for unit in copy party {
+      if not hall.ties(scales, [unit]).has(page) or @refused_parties.has((unit, page)) { continue }
+
+      units = hall.pages[page].units()
+      excess = scales.weigh(units).excess
+      if excess > 0 and scales.weigh(units + [unit]).excess < excess {
+        hall.seat(scales, [unit], page)
+        party.retain(other => other != unit)
+      }
+    }
+  }
+
+  waiting.retain(party => not party.is_empty())
+}
+
 // Returns who is on each page. The earlier pages are all there, even if they're empty.
 pub fn Seating.arrange(self, scales: Scales) -> List<Company> {
   claim result.size >= @taken.size
@@ -162,6 +181,10 @@ pub fn Seating.arrange(self, scales: Scales) -> List<Company> {
     }
   }
 
+  for page, weight in weights {
+    if weight.excess > 0 { @invite(scales, edit hall, edit waiting, page) }
+  }
+
   // A party waits for one of its neighbors to be seated, as long as any other can go first.
   while not waiting.is_empty() {
     party =
@@ -187,9 +210,9 @@ pub fn Seating.thin_out(edit self, scales: Scales, page: Size, company: Company)
   [party] = company.parties else return false
   if party.size == 1 { return false }
 
-  (first, second) = partition.halve(scales.work, party)
-  at = @parties.find(party) else panic("a party of several units is a listed one")
-  @parties[at] = first
+  (_, second) = partition.halve(scales.work, party)
+  at = @parties.find_where(each => each.has(party[0])) else panic("it's all or part of one")
+  @parties[at].retain(unit => not second.has(unit))
   @parties.insert(at + 1, second)
   true
 }

@@ -9,11 +9,11 @@ import ./units { Units }
 data Scene { names: List<Text>, scales: Scales, seating: Seating }
 
 // Each letter is a service. `before` has those of each earlier page, and `added` the new ones.
-fn scene(before: [Str], added: Str, lines: Str = "") -> Scene {
+fn scene(before: [Str], added: Str, lines: Str = "", budget: Int = 13) -> Scene {
   names = (before.join("") + added).char_list().map(letter => "{letter}")
   services = network.parse("services: {names.join(", ")}\n{lines}")
   units = Units.of(services)
-  work = Workload.new(units, services.calls, crossing.choose(services, 3), names.map(_ => 13))
+  work = Workload.new(units, services.calls, crossing.choose(services, 3), names.map(_ => budget))
   scales = Scales.new(work, Sizing.new(Sheet.new(:a4, false, 20), services), units)
   homes: List<Size?> = names.map(name => before.find_where(page => page.contains(name)))
   Scene { names, scales, seating: Seating.new(scales, homes, before.map(_ => List<Square>())) }
@@ -47,6 +47,11 @@ test "a new service joins the page that it has most calls with, while there's a 
 
 test "it also joins a page that has too few squares, if that saves the page some tabs" {
   expect scene(["abcdef"], "x", "x -> a, b").pages() == ["abcdefx"]
+}
+
+test "such a page takes just the member that it needs from a party that wouldn't fit" {
+  made = scene(["abcd"], "xyz", "x -> a, b, c, y\ny -> z", budget: 30)
+  expect made.pages() == ["abcdx", "yz"]
 }
 
 test "strangers share a page that has load to spare, or else take an empty or a new one" {
