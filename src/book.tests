@@ -2,8 +2,10 @@
 import random
 import ./network { Network }
 import ./reader { Area, Figure, Printed, Shade, Stroke, Wall, around }
+import ./record { Record, Settings }
 import ./samples
 import ./sheet { Paper, Sheet }
+import ./update { Update }
 
 // A figure, and its address as someone would read it off the page.
 data Found { page: Int, address: Text, figure: Figure }
@@ -186,8 +188,13 @@ fn check_tiles(overview: Printed, found: [Found]) {
 
     caption =
       overview.words.filter(words => words.kind == "strong" and tile.frame.covers(words.area))
-    for name in caption.map(words => words.text).join("").replace(" ", "").split(',') {
-      expect figures.any(figure => figure.kind == "home" and figure.name == name)
+    names = caption.map(words => words.text).join("").replace(" ", "")
+    if figures.is_empty() {
+      expect names == "(empty)"
+    } else {
+      for name in names.split(',') {
+        expect figures.any(figure => figure.kind == "home" and figure.name == name)
+      }
     }
 
     // No line or badge shows through a name.
@@ -281,6 +288,7 @@ fn check_sheets(sheets: [File], services: Network, text_size: Int, is_revised: B
   for at, page in pages {
     expect page.words[0].text == "Page {at + 1}"
     figures = page.figures()
+    expect figures.is_empty() == page.words.any(words => words.text == "This page is empty.")
     check_nothing_overlaps(page, figures)
     check_wires_are_unmistakable(page)
     found.extend(figures.map(figure => Found {
@@ -627,4 +635,135 @@ test "a few long names are wrapped in the index, if that saves a sheet" {
   check_text(index, 8)
   expect reader.index_entries([index]).map(entry => entry.0).sorted()
     == services.names.map(name => name.replace(" ", "")).sorted()
+}
+
+// A printout, and what can be read off it.
+data Binder {
+  pages: List<Text>,
+  codes: List<Text>,
+  wall: Wall,
+  homes: Map<Text, Int>,                 // each service's page
+  tab_numbers: Map<(Text, Text), Text>,  // by caller and callee
+}
+
+fn Binder.new(sheets: [File]) -> Binder {
+  printed = section(sheets, "page")
+  var homes = Map<Text, Int>(), tab_numbers = Map<(Text, Text), Text>()
+  for at, page in printed {
+    figures = page.figures()
+    for figure in figures.filter(figure => figure.kind == "home") { homes[figure.name] = at }
+    for (from, to) in page.arrows(figures).filter(((_, to)) => figures[to].kind == "tab") {
+      tab_numbers[(figures[from].name, figures[to].name)] = figures[to].caption.cut(' ').0
+    }
+  }
+
+  Binder {
+    pages: sheets.filter(file => file.name.starts_with("page")).map(file => file.contents),
+    codes: printed.map(page => edition_of([page])),
+    wall: reader.wall(section(sheets, "overview")),
+    homes,
+    tab_numbers,
+  }
+}
+
+fn check_update(before: Binder, after: Binder, update: Update) {
+  expect after.pages.size >= before.pages.size
+  for at, page in after.pages {
+    if at >= before.pages.size {
+      expect update.listed.has(at) and not before.codes.has(after.codes[at])
+    } else if update.listed.has(at) {
+      expect not before.codes.has(after.codes[at])
+      expect page.replace(after.codes[at], before.codes[at]) != before.pages[at]
+    } else {
+      expect page == before.pages[at]
+    }
+  }
+
+  expect before.wall.places.all((page, place) => after.wall.places[page] == place)
+  expect after.tab_numbers.all(
+    (call, number) => (before.tab_numbers.get(call) else number) == number
+  )
+
+  moved = after.homes.filter((name, page) => (before.homes.get(name) else page) != page).keys()
+  expect update.moved.map(name => name.replace(" ", "")).sorted() == moved.sorted()
+}
+
+// Makes an atlas of the first network, and updates it to each of the others in turn.
+fn check_history(texts: [Text], is_portrait: Bool, text_size: Int, repeat_from: Int) -> Binder {
+  settings = Settings { paper: :a4, is_portrait, text_size, repeat_from }
+  first = atlas.build(network.parse(texts[0]), settings.sheet(), repeat_from)
+  var kept = Record.new(first, settings, Editions.first(first))
+  var binder = Binder.new(first_files(first))
+  for text in texts[1..] {
+    services = network.parse(text)
+    update = Update.new(kept, services)
+    sheets = files(update.atlas, update.editions, update.listed)
+    check_sheets(sheets, services, text_size, update.editions.is_revised)
+    check_update(binder, Binder.new(sheets), update)
+
+    binder = Binder.new(sheets)
+    kept = Record.new(update.atlas, settings, update.editions)
+    expect Update.new(kept, network.parse(text.lines().reversed().join("\n"))).listed.is_empty()
+  }
+
+  binder
+}
+
+// A week takes some of the services out of the network, and adds some calls and a group.
+data Week { absent: List<Service>, calls: List<(Service, Service)>, group: (Service, Service) }
+
+fn check_weeks(weeks: [Week], is_portrait: Bool, text_size: Int, repeat_from: Int) {
+  var texts = List<Text>(), calls = List<(Service, Service)>()
+  for week in weeks {
+    present =
+      odd_names.filter(name => name == "a" or not week.absent.any(at => odd_names[at] == name))
+    calls.extend(week.calls)
+    var text = "services: {present.join(", ")}\n"
+    for at, (a, b) in calls + [week.group] {
+      (one, other) = (odd_names[a], odd_names[b])
+      if not (present.has(one) and present.has(other)) { continue }
+      text += if at < calls.size { "{one} -> {other}\n" } else { "together: {one}, {other}\n" }
+    }
+
+    texts.push(text)
+  }
+
+  _ = check_history(texts, is_portrait, text_size, repeat_from)
+}
+
+test "any small atlas keeps every rule through two updates" (
+  weeks: (Week, Week, Week),
+  is_portrait: Bool,
+  text_size: LargeText,
+  repeat_from: Few,
+) {
+  set_time_limit(120s)
+  check_weeks([weeks.0, weeks.1, weeks.2], is_portrait, text_size, repeat_from)
+}
+
+test "so do busy ones, through four" {
+  set_time_limit(120s)
+  seed = each(0..10)
+  var rng = random.new(seed)
+  weeks = List.filled_by(5, _ => {
+    pairs = List.filled_by(3 + rng.below(8), _ => (Service(rng.below(12)), Service(rng.below(12))))
+    absent = List.filled_by(rng.below(10), _ => Service(rng.below(12)))
+    Week { absent, calls: pairs[1..], group: pairs[0] }
+  })
+
+  check_weeks(weeks, seed % 2 == 0, rng.between(11, 14), rng.between(1, 6))
+}
+
+test "so does one that grows from one service to many pages, and shrinks again" {
+  set_time_limit(120s)
+  texts: List<Text> = ["services: s0", samples.chain(70), samples.gateway(70), "services: s0"]
+  last = check_history(texts, false, 14, each(8, 100))
+  expect last.pages.size >= 7 and last.homes == Map.of_pairs([("s0", 0)])
+}
+
+test "so does a page whose services come to call each other too much for it" {
+  set_time_limit(120s)
+  all = samples.numbered("s", 6)
+  texts: List<Text> = ["services: {all}\ntogether: {all}", "services: {all}\n{all} -> {all}"]
+  expect check_history(texts, false, 20, 8).homes.count((_, page) => page == 0) == 5
 }

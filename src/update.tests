@@ -161,6 +161,21 @@ test "a call that's still cut keeps its number, even if one of its services move
   expect numbers.sorted() == [(2, "b0"), (2, "s0"), (3, "a2"), (3, "b2"), (4, "a3"), (4, "b3")]
 }
 
+test "moved services are listed in the index's order" {
+  set_time_limit(120s)
+  text = group("a", 10) + group("b", 12) + "services: n10, Zoo, n2, east\n"
+  before = started("{text}together: a0, n10, Zoo, n2, east", text_size: 13)
+  after = before.updated("{text}together: b0, n10, Zoo, n2, east")
+  expect after.moved == ["east", "n2", "n10", "Zoo"]
+}
+
+test "a new title reprints every page, and moves no box" {
+  set_time_limit(120s)
+  before = well_filled()
+  after = before.updated("{loose}title: Staging")
+  expect after.listed == [0, 1] and after.boxes() == before.boxes()
+}
+
 test "a group that no page can hold is refused" {
   set_time_limit(120s)
   expect well_filled().updated(loose + "together: a0, b0") fails atlas.TooCrowded { .. }
