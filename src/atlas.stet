@@ -7,6 +7,7 @@ import ./crossing { Crossing }
 import ./draft { Draft, Label, Layout, Precedent, Spot }
 import ./earlier { Earlier }
 import ./grid { Grid, Sizing, Square }
+import ./moves
 import ./network { Network }
 import ./partition
 import ./plan { Plan }
@@ -24,7 +25,7 @@ pub type Atlas {
   pub readonly crossings: List<Crossing>,  // for each call
   pub readonly layouts: List<Layout>,      // for each page
   squares: List<Square>,                   // for each figure
-  pub readonly checksum: Text,             // Edition codes are made from this.
+  pub readonly checksum: Text,             // A fresh atlas has this as its edition code.
 }
   // Each page's layout has just that page's figures, each in a square of its own.
   claim every page, layout in @layouts { @draft.is_layout_of(page, layout) }
@@ -212,6 +213,15 @@ spec fn is_faithful(draft: Draft, network: Network) -> Bool {
   }
 }
 
+// The draft keeps every rule on what's drawn, and on what may be repeated.
+spec fn Cutting.is_obeyed_by(self, draft: Draft) -> Bool {
+  draft.is_of(@network, @sizing)
+    and is_faithful(draft, @network)
+    and repeats.are_calls_drawn_as_allowed(draft, @units, @repeat_from)
+    and repeats.are_all_needed(draft, @units, @repeat_from)
+    and repeats.are_wide_calls_whole(draft, @repeat_from)
+}
+
 // The overview only has to have room for the first name of each page.
 fn Cutting.tiles(self, plan: Plan, page_count: Size) -> Grid {
   mains = List.filled_by(page_count, page => plan.main_services(page, @network.names))
@@ -237,19 +247,25 @@ fn Cutting.draft_on(
 
   claim if @respects_groups() { repeats.are_all_needed(result, @units, @repeat_from) }
   claim if @respects_groups() { repeats.are_wide_calls_whole(result, @repeat_from) }
+  claim result.wall == wall and plan.keeps_numbers(result.plan, numbered)
+  claim every service, unit in @units.unit_of {
+    service < result.plan.figures.size and page_of.get(unit) == result.plan.figures[service].page
+  }
 
-  plan = Plan.new(@units.homes(page_of), @network.calls, @crossings, numbered)
+  planned = Plan.new(@units.homes(page_of), @network.calls, @crossings, numbered)
   grids = List.filled_by(wall.page_count, page => {
-    shown = plan.shown_on(page)
-    usual = @sizing.grid_for(shown, plan.tab_width(page))
+    shown = planned.shown_on(page)
+    usual = @sizing.grid_for(shown, planned.tab_width(page))
     if spread_pages.has(page) { usual.spread_out(shown.size) } else { usual }
   })
 
-  Draft { network: @network, sizing: @sizing, wall, plan, grids, tiles, precedents }
+  Draft { network: @network, sizing: @sizing, wall, plan: planned, grids, tiles, precedents }
 }
 
 // Numbers the pages, each of which is given as its units.
 fn Cutting.draft(self, pages: [List<Size>]) -> Draft {
+  claim if @respects_groups() { @is_obeyed_by(result) }
+
   var page_of = List.filled(@units.count, Size(0))
   for page, units in pages {
     for unit in units { page_of[unit] = page }

@@ -45,8 +45,11 @@ fn origins(found: [Size?], count: Size) -> List<Size?> {
 }
 
 // Lists the services and calls in the order that the record has them, followed by the new ones in
-// an order of their own. So nothing in an update can depend on the order of the input.
+// an order of their own. So nothing in an update can depend on the order of the input, since that
+// of the groups never matters.
 pub fn in_order(network: Network, record: Record) -> Network {
+  claim result.is_rearranged(network)
+
   services = origins(find_services(record, network), network.names.size)
   var ordered = network.renumbered(
     List
@@ -57,7 +60,7 @@ pub fn in_order(network: Network, record: Record) -> Network {
   calls = origins(find_calls(record, ordered, find_services(record, ordered)), ordered.calls.size)
   ranks = Map.of_pairs(List.filled_by(calls.size, at => (ordered.calls[at], calls[at])))
   ordered.calls.sort_by(call => (ranks[call] else record.calls.size, call.caller, call.callee))
-  Network { ..ordered, groups: ordered.groups.map(group => group.sorted()).sorted() }
+  ordered
 }
 
 fn renumbered(precedent: Precedent, services: [Size?]) -> Precedent {

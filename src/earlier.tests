@@ -3,6 +3,7 @@ import ./editions { Editions }
 import ./record { Settings }
 import ./samples
 import ./sheet { Sheet }
+import ./units { Units }
 
 fn recorded(text: Str, repeat_from: Int = 100) -> Record {
   made = atlas.build(network.parse(text), Sheet.new(:a4, false, 16), repeat_from)
@@ -16,9 +17,10 @@ test "services and calls keep their order, and new ones follow in an order of th
     "services: a, c, b, m, z\nc -> b\na -> z\nz -> m\nm -> a\ntogether: c, z\ntogether: b, a",
     "services: z, m, b, c, a\nm -> a\nz -> m\na -> z\nc -> b\ntogether: a, b\ntogether: z, c",
   )
-  expect in_order(network.parse(text), record) == network.parse(
-    "services: z, m, a, b, c\nm -> a\nz -> m\na -> z\nc -> b\ntogether: z, c\ntogether: a, b"
-  )
+  ordered = in_order(network.parse(text), record)
+  expect ordered.names == ["z", "m", "a", "b", "c"]
+  expect ordered.calls.map(call => (call.caller, call.callee)) == [(1, 2), (0, 1), (2, 0), (4, 3)]
+  expect Units.of(ordered).unit_of == [0, 1, 2, 2, 0]
 }
 
 test "a renamed service is new, but an invisible character doesn't rename one" {

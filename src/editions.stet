@@ -51,7 +51,7 @@ pub fn Editions.revise(edit self, atlas: Atlas) -> List<Size> {
   if listed.is_empty() { return listed }
 
   // The last code goes into the next, so a page that's changed back still gets a new one.
-  code = crc.crc32(0, "{@latest}{atlas.checksum}{fingerprints}").hex(8)
+  code = crc.crc32(0, "{@latest}{atlas.draft.network.title}{fingerprints}").hex(8)
   @pages = List.filled_by(fingerprints.size, page => {
     if listed.has(page) { Version { code, fingerprint: fingerprints[page] } } else { @pages[page] }
   })

@@ -60,6 +60,11 @@ fn describe(crowded: TooCrowded) -> Text {
 
 // An option that isn't given is taken from `usual`.
 fn Options.settings(self, usual: Settings) -> Settings {
+  claim if @paper is some(paper) { result.paper == paper }
+  claim if @text_size is some(points) { result.text_size == points }
+  claim if @repeat_from is some(count) { result.repeat_from == count }
+  claim result.is_portrait == (@portrait or usual.is_portrait)
+
   Settings {
     paper: @paper else usual.paper,
     is_portrait: @portrait or usual.is_portrait,

@@ -11,8 +11,44 @@ pub data Network {
   groups: List<List<Size>>,  // Each lists services that have to share a page.
 } where groups.all(group => group.all(service => service < names.size))
 
+spec fn Network.has_call(self, caller: Text?, callee: Text?) -> Bool {
+  any call in @calls {
+    @names.get(call.caller) == caller and @names.get(call.callee) == callee
+  }
+}
+
+spec fn Network.has_calls_of(self, other: Network) -> Bool {
+  every call in other.calls {
+    @has_call(other.names.get(call.caller), other.names.get(call.callee))
+  }
+}
+
+spec fn Network.has_groups_of(self, other: Network) -> Bool {
+  every group in other.groups {
+    any own in @groups {
+      every service in group {
+        any member in own { @names.get(member) == other.names.get(service) }
+      }
+    }
+  }
+}
+
+// Going by their names, the two have the same services, calls and groups.
+pub spec fn Network.is_rearranged(self, other: Network) -> Bool {
+  @title == other.title
+    and @names.size == other.names.size
+    and (every name in other.names { @names.has(name) })
+    and @has_calls_of(other)
+    and other.has_calls_of(self)
+    and @has_groups_of(other)
+    and other.has_groups_of(self)
+}
+
 // The same network, with its services listed in this order.
 pub fn Network.renumbered(self, order: [Size]) -> Network {
+  require order.size == @names.size
+  claim result.is_rearranged(self)
+
   positions: List<Size> =
     List.filled_by(@names.size, service => order.find(service) else panic("each is listed"))
   Network {

@@ -160,6 +160,17 @@ pub spec fn is_drawn_as(
   }
 }
 
+// A cut call has the number that's kept for it, if there is one.
+pub spec fn keeps_number(figures: [Figure], drawing: Drawing, kept: Int?) -> Bool {
+  if drawing is :cut(leaving, _) and kept is some(position) {
+    figures.get(leaving.to)?.role is some(:tab(tab)) and tab.number == position + 1
+  }
+}
+
+pub spec fn keeps_numbers(plan: Plan, numbered: [Size?]) -> Bool {
+  every at, drawing in plan.drawings { keeps_number(plan.figures, drawing, numbered.find(at)) }
+}
+
 // A page has one reference to a service, however many arrows it has.
 fn reference_to(edit figures: List<Figure>, service: Size, page: Size) -> Size {
   wanted = Figure { page, role: :reference(service) }
@@ -188,6 +199,7 @@ pub fn Plan.new(
 ) -> Plan {
   require crossings.size == calls.size
   claim is_sound(result, homes.size, calls)
+  claim keeps_numbers(result, numbered)
   claim every service, page in homes { result.figures[service].page == page }
   claim every at, call in calls {
     is_drawn_as(result.figures, result.drawings[at], call, crossings[at])
@@ -206,6 +218,7 @@ pub fn Plan.new(
     }
 
     invariant drawings.size == at
+    invariant every done in 0..at { keeps_number(figures, drawings[done], numbered.find(done)) }
     invariant every done in 0..at { can_follow(figures, drawings[done], calls[done]) }
     invariant every done in 0..at {
       is_drawn_as(figures, drawings[done], calls[done], crossings[done])

@@ -11,7 +11,11 @@ fn Cutting.is_bulky(self, unit: Size) -> Bool {
   })
 
   near = members + calls.map(call => call.caller) + calls.map(call => call.callee)
-  near.any(service => members.size + calls.size > @sizing.capacities[service])
+  longest = near.min_by(service => @sizing.capacities[service]) else panic("a unit has a service")
+  if members.size + calls.size <= @sizing.capacities[longest] { return false }
+
+  prove repeats.is_too_bulky(@network, @sizing, @units, unit, longest)
+  true
 }
 
 // A service that was repeated for being crowded stays so, as long as it's still that bulky.
@@ -54,6 +58,16 @@ type Revision {
   seating: Seating,
   spread_out: Set<Size> = Set(),  // the pages whose wires have turned out to need wider gaps
 }
+  claim @cutting.respects_groups()
+
+  // A service only ceases to be a resident for a reason that lets it move.
+  claim every service, unit in @cutting.units.unit_of {
+    if @seating.stays.get(unit) is some(stay) {
+      moves.is_allowed(
+        @cutting.network, @cutting.sizing, @cutting.units, @earlier.homes, service, stay,
+      )
+    }
+  }
 
 fn Revision.new(network: Network, sheet: Sheet, repeat_from: Int, earlier: Earlier) -> Revision {
   var cutting = Cutting.new(network, Sizing.new(sheet, network, earlier.tab_width), repeat_from)
@@ -62,23 +76,29 @@ fn Revision.new(network: Network, sheet: Sheet, repeat_from: Int, earlier: Earli
   cutting.relieve_new_units(earlier.homes)
 
   taken = earlier.precedents.map(precedent => precedent.berths.map((_, berth) => berth.square))
-  seating = Seating.new(cutting.scales(), earlier.homes, taken)
+  seating = Seating.new(cutting.scales(), cutting.units, earlier.homes, taken)
   Revision { cutting, earlier, seating }
 }
 
 // A page that was spread out stays so, unless it has lost so many boxes that it would lose squares.
-fn Revision.stays_spread_out(self, plan: Plan, page: Size) -> Bool {
-  shown = plan.shown_on(page)
-  grid = @cutting.sizing.grid_for(shown, plan.tab_width(page)).spread_out(shown.size)
+fn Revision.stays_spread_out(self, outline: Plan, page: Size) -> Bool {
+  shown = outline.shown_on(page)
+  grid = @cutting.sizing.grid_for(shown, outline.tab_width(page)).spread_out(shown.size)
   @earlier.precedents[page].berths.all((_, berth) => grid.has(berth.square))
 }
 
 fn Revision.draft(self, pages: [Company]) -> Draft {
-  var page_of = List.filled(@cutting.units.count, Size(0))
+  claim @cutting.is_obeyed_by(result)
+  claim moves.are_all_allowed(result, @cutting.units, @earlier.homes)
+  claim plan.keeps_numbers(result.plan, @earlier.numbered)
+  claim result.wall.page_count == pages.size and result.wall.columns == @earlier.wall_columns
+
+  var seats = Map<Size, Size>()
   for page, company in pages {
-    for unit in company.units() { page_of[unit] = page }
+    for unit in company.units() { seats[unit] = page }
   }
 
+  page_of = List.filled_by(@seating.stays.size, unit => @seating.stays[unit] else seats[unit])
   homes = @cutting.units.homes(page_of)
   outline = Plan.new(homes, @cutting.network.calls, @cutting.crossings, @earlier.numbered)
   @cutting.draft_on(
@@ -91,8 +111,29 @@ fn Revision.draft(self, pages: [Company]) -> Draft {
   )
 }
 
+// Whether every service that has its home on that page had it there before.
+fn Revision.has_no_strangers(self, draft: Draft, page: Size) -> Bool {
+  claim if result { moves.has_no_strangers(draft, @earlier.homes, page) }
+
+  for service, home in @earlier.homes {
+    if draft.plan.figures[service].page == page and home != page { return false }
+  }
+
+  true
+}
+
+fn Revision.evict(edit self, draft: Draft, page: Size, unit: Size, is_overfull: Bool) {
+  proved require draft.is_of(@cutting.network, @cutting.sizing) and draft.cannot_draw(page)
+  require @has_no_strangers(draft, page) and @seating.stays[unit] == page
+
+  prove moves.is_outgrown(@cutting.network, @cutting.sizing, @earlier.homes, page)
+  @seating.evict(unit, page, is_overfull)
+}
+
 // For a page that can't be drawn with just its residents and the groups that gather there.
 fn Revision.make_room(edit self, scales: Scales, draft: Draft, page: Size, company: Company) {
+  proved require draft.is_of(@cutting.network, @cutting.sizing) and draft.cannot_draw(page)
+
   spare_squares = draft.grids[page].square_count() - draft.plan.shown_on(page).size
   if spare_squares > 0 and @spread_out.add(page) { return }
 
@@ -103,11 +144,14 @@ fn Revision.make_room(edit self, scales: Scales, draft: Draft, page: Size, compa
   _ = @spread_out.swap_remove(page)
   if company.groups.last() is some(group) { return @seating.turn_away_group(group, page) }
 
-  @seating.evict(scales.easiest_to_spare(company.residents), page, spare_squares < 0)
+  @evict(draft, page, scales.easiest_to_spare(company.residents), spare_squares < 0)
 }
 
 // Makes the least change that might let the pages be drawn. Their residents are the last to move.
 fn Revision.loosen(edit self, scales: Scales, draft: Draft, pages: [Company], failed: Set<Size>) {
+  proved require draft.is_of(@cutting.network, @cutting.sizing)
+  proved require every page in failed { draft.cannot_draw(page) }
+
   var has_thinned = false
   for page in failed {
     if @seating.thin_out(scales, page, pages[page]) { has_thinned = true }
@@ -145,12 +189,47 @@ fn Revision.widen_captions(edit self, made: Atlas) -> Bool {
 }
 
 pub fn revise(network: Network, sheet: Sheet, repeat_from: Int, earlier: Earlier) -> Atlas {
+  // It keeps the same rules as a fresh atlas.
+  claim if succeeds { is_faithful(result.draft, network) and result.sheet == sheet }
+  claim if succeeds {
+    result.draft.is_of(network, Sizing.new(sheet, network, earlier.tab_width))
+  }
+
+  claim if succeeds {
+    repeats.are_calls_drawn_as_allowed(result.draft, Units.of(network), repeat_from)
+      and repeats.are_all_needed(result.draft, Units.of(network), repeat_from)
+      and repeats.are_wide_calls_whole(result.draft, repeat_from)
+  }
+
+  // No service moves without a reason, and a call that's still cut keeps its number.
+  claim if succeeds {
+    moves.are_all_allowed(result.draft, Units.of(network), earlier.homes)
+  }
+
+  claim if succeeds { plan.keeps_numbers(result.draft.plan, earlier.numbered) }
+
+  // Every earlier page still hangs where it did.
+  claim if succeeds {
+    result.draft.wall.page_count >= earlier.precedents.size
+      and result.draft.wall.columns == earlier.wall_columns
+  }
+
   var revision = Revision.new(network, sheet, repeat_from, earlier)
   var doubtful = Set<Size>()
 
   // Evictions, reliefs and splits can't go on forever. Between them, each round that fails turns a
   // unit away from a page for the first time, or spreads a page out.
   loop {
+    invariant identical(revision.cutting.network, network)
+      and identical(revision.cutting.units, Units.of(network))
+      and revision.cutting.sizing == Sizing.new(sheet, network, earlier.tab_width)
+      and revision.cutting.repeat_from == repeat_from
+
+    invariant revision.earlier.homes == earlier.homes
+      and revision.earlier.numbered == earlier.numbered
+      and revision.earlier.wall_columns == earlier.wall_columns
+      and revision.seating.page_count() == earlier.precedents.size
+
     scales = revision.cutting.scales()
     pages = revision.seating.arrange(scales)
     draft = revision.draft(pages)

@@ -1,9 +1,11 @@
 // Chooses each unit's page in an update. A unit that's wholly on one page already is a resident,
 // and stays unless it's evicted. The rest are seated afresh whenever a page has turned one away.
 import ./grid { Square }
+import ./moves
 import ./partition
 import ./scales { Scales }
 import ./tally { cut_cost }
+import ./units { Units }
 
 // Units that look for a page together.
 type Party = List<Size>
@@ -33,6 +35,8 @@ pub type Seating {
   refused_parties: Set<(Size, Size)> = Set(),  // by first unit and page
 }
 
+pub spec fn Seating.page_count(self) -> Int { @taken.size }
+
 // New units are cut as a fresh atlas's would be, so that a new team isn't scattered.
 fn parties_of(scales: Scales, units: [Size]) -> List<Party> {
   if units.is_empty() { return [] }
@@ -42,16 +46,35 @@ fn parties_of(scales: Scales, units: [Size]) -> List<Party> {
     .sorted_by(party => -party.sum(unit => scales.members[unit].size))
 }
 
+// The page of each unit whose services were all on it.
+fn resident_pages(units: Units, homes: [Size?]) -> List<Size?> {
+  claim every service, unit in units.unit_of {
+    unit < units.count and result.get(unit) == homes.get(service)
+      or unit >= units.count
+      or moves.is_joined_to_stranger(units, homes, service)
+  }
+
+  List.filled_by(units.count, unit => {
+    members = units.members(unit)
+    if members.all(service => homes[service] == homes[members[0]]) {
+      homes[members[0]]
+    } else {
+      none
+    }
+  })
+}
+
 // `homes` has each service's earlier page.
-pub fn Seating.new(scales: Scales, homes: [Size?], taken: [List<Square>]) -> Seating {
-  var stays = List<Size?>(), origins = List<List<Size>>(), groups = List<Size>()
+pub fn Seating.new(scales: Scales, units: Units, homes: [Size?], taken: [List<Square>]) -> Seating {
+  claim result.stays == resident_pages(units, homes) and result.page_count() == taken.size
+
+  stays = resident_pages(units, homes)
+  var origins = List<List<Size>>(), groups = List<Size>()
   var fresh = List<Size>()
   for unit, members in scales.members {
     pages = members.filter_map(service => homes[service])
     ranked = Set.of(pages).keys().sorted_by(page => (-pages.count(each => each == page), page))
-    is_resident = ranked.size == 1 and pages.size == members.size
-    stays.push(if is_resident { ranked[0] } else { none })
-    if ranked.is_empty() { fresh.push(unit) } else if not is_resident { groups.push(unit) }
+    if ranked.is_empty() { fresh.push(unit) } else if stays[unit] is none { groups.push(unit) }
     origins.push(ranked)
   }
 
@@ -154,7 +177,7 @@ fn Seating.invite(self, scales: Scales, edit hall: Hall, edit waiting: List<Part
 
 // Returns who is on each page. The earlier pages are all there, even if they're empty.
 pub fn Seating.arrange(self, scales: Scales) -> List<Company> {
-  claim result.size >= @taken.size
+  claim result.size >= @page_count()
 
   var pages = List.filled(@taken.size, Company {}), page_of = copy @stays, waiting = List<Party>()
   for unit, stay in @stays {

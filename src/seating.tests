@@ -3,7 +3,6 @@ import ./grid { Sizing }
 import ./network
 import ./sheet { Sheet }
 import ./tally { Workload }
-import ./units { Units }
 
 // The pages have six squares, and a budget for four boxes.
 data Scene { names: List<Text>, scales: Scales, seating: Seating }
@@ -16,7 +15,11 @@ fn scene(before: [Str], added: Str, lines: Str = "", budget: Int = 13) -> Scene 
   work = Workload.new(units, services.calls, crossing.choose(services, 3), names.map(_ => budget))
   scales = Scales.new(work, Sizing.new(Sheet.new(:a4, false, 20), services), units)
   homes: List<Size?> = names.map(name => before.find_where(page => page.contains(name)))
-  Scene { names, scales, seating: Seating.new(scales, homes, before.map(_ => List<Square>())) }
+  Scene {
+    names,
+    scales,
+    seating: Seating.new(scales, units, homes, before.map(_ => List<Square>())),
+  }
 }
 
 fn Scene.pages(self) -> List<Text> {

@@ -3,8 +3,11 @@ import ./atlas { Atlas }
 import ./earlier { Earlier }
 import ./editions { Editions }
 import ./index
+import ./moves
 import ./network { Network }
 import ./record { Record }
+import ./repeats
+import ./units { Units }
 
 pub data Update {
   atlas: Atlas,
@@ -13,11 +16,31 @@ pub data Update {
   moved: List<Text>,   // the services whose home page has changed, in the index's order
 }
 
+fn revised(record: Record, network: Network, before: Earlier) -> Atlas {
+  // The paper, the text size and the number that makes a service heavily used are inherited.
+  claim if succeeds {
+    result.sheet.text_size == record.settings.text_size
+      and result.sheet.is_on(record.settings.paper, record.settings.is_portrait)
+  }
+
+  claim if succeeds {
+    repeats.are_calls_drawn_as_allowed(result.draft, Units.of(network), record.settings.repeat_from)
+  }
+
+  atlas.revise(network, record.settings.sheet(), record.settings.repeat_from, before)
+}
+
 pub fn Update.new(record: Record, services: Network) -> Update {
-  settings = record.settings
+  // It's an atlas of these services, and none has moved without a reason.
+  claim if succeeds { result.atlas.draft.network.is_rearranged(services) }
+  claim if succeeds {
+    draft = result.atlas.draft
+    moves.are_all_allowed(draft, Units.of(draft.network), Earlier.new(record, draft.network).homes)
+  }
+
   ordered = earlier.in_order(services, record)
   before = Earlier.new(record, ordered)
-  made = atlas.revise(ordered, settings.sheet(), settings.repeat_from, before)
+  made = revised(record, ordered, before)
 
   var editions = copy record.editions
   listed = editions.revise(made)
