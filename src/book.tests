@@ -761,6 +761,12 @@ test "so does one that grows from one service to many pages, and shrinks again" 
   expect last.pages.size >= 7 and last.homes == Map.of_pairs([("s0", 0)])
 }
 
+// The tabs outgrow their room, so a page has fewer squares than its names alone would leave.
+test "so does one whose services are crowded only by their tabs' captions" {
+  set_time_limit(120s)
+  _ = check_history(["services: s0", samples.chain(12)], false, 22, 8)
+}
+
 test "so does a page whose services come to call each other too much for it" {
   set_time_limit(120s)
   all = samples.numbered("s", 6)

@@ -160,7 +160,7 @@ pub fn Draft.room(self, figure: Size) -> Square {
   if @berth(figure)?.room is some(room) { return room }
 
   far_grid = @grid_of(@destination(figure))
-  far_grid.square_at(far_grid.square_count() - 1)
+  Square { column: max(far_grid.columns, 1) - 1, row: max(far_grid.rows, 1) - 1 }
 }
 
 // `square` is where the figure's destination is.
@@ -334,6 +334,12 @@ fn Draft.lay_out(self, page: Size) -> Layout? {
   }
 
   none
+}
+
+pub fn Draft.can_draw(self, page: Size) -> Bool {
+  claim result or @cannot_draw(page)
+
+  not @overfull_pages().has(page) and @lay_out(page) is not none
 }
 
 // The `doubtful` pages are tried first, which saves laying out all the others if one still fails.

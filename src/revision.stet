@@ -18,16 +18,55 @@ fn Cutting.is_bulky(self, unit: Size) -> Bool {
   true
 }
 
-// A service that was repeated for being crowded stays so, as long as it's still that bulky.
-fn Cutting.keep_repeats(edit self, wanted: [Crossing]) {
-  for at, call in @network.calls {
-    if wanted[at] == @crossings[at] { continue }
+// Tries the unit on a page of its own, after the earlier ones, with tabs for all of its calls.
+fn Cutting.is_stuck_with_tabs(self, unit: Size, earlier: Earlier) -> Bool {
+  claim if result { repeats.is_crowded(@network, @sizing, @units, unit) }
 
-    if wanted[at] is :repeat_caller and @is_bulky(@units.unit_of[call.caller]) {
-      @crossings[at] = :repeat_caller
-    } else if wanted[at] is :repeat_callee and @is_bulky(@units.unit_of[call.callee]) {
-      @crossings[at] = :repeat_callee
+  last = earlier.precedents.size
+  homes: List<Size> = List.filled_by(@network.names.size, service => {
+    if @units.unit_of[service] == unit { last } else { earlier.homes[service] else 0 }
+  })
+
+  // The tabs are numbered as high as they may have been when the unit was found to be crowded.
+  unused = List.filled_by<Size?>(earlier.numbered.size + @network.calls.size, _ => none)
+  planned = Plan.new(homes, @network.calls, @network.calls.map(_ => Crossing.tabs), unused)
+  grids = List.filled_by(last + 1, page => {
+    @sizing.grid_for(planned.shown_on(page), planned.tab_width(page))
+  })
+
+  wall = Wall { page_count: last + 1, columns: earlier.wall_columns }
+  attempt = Draft {
+    network: @network,
+    sizing: @sizing,
+    wall,
+    plan: planned,
+    grids,
+    tiles: grids[0],
+  }
+
+  if not @is_alone(attempt, last, unit) or attempt.can_draw(last) { return false }
+
+  prove attempt.is_of(@network, @sizing) and repeats.is_stuck_alone(attempt, @units, unit, last)
+  true
+}
+
+// A service that was repeated for being crowded stays so, as long as it can be shown to be crowded.
+fn Cutting.keep_repeats(edit self, earlier: Earlier) {
+  var verdicts = Map<Size, Bool>()
+  for at, call in @network.calls {
+    invariant every unit, is_crowded in verdicts {
+      if is_crowded { repeats.is_crowded(@network, @sizing, @units, unit) }
     }
+
+    wanted = earlier.crossings[at]
+    if wanted == @crossings[at] or wanted is :tabs { continue }
+
+    unit = @units.unit_of[if wanted is :repeat_caller { call.caller } else { call.callee }]
+    if not verdicts.has(unit) {
+      verdicts[unit] = @is_bulky(unit) or @is_stuck_with_tabs(unit, earlier)
+    }
+
+    if verdicts[unit] { @crossings[at] = wanted }
   }
 }
 
@@ -71,7 +110,7 @@ type Revision {
 
 fn Revision.new(network: Network, sheet: Sheet, repeat_from: Int, earlier: Earlier) -> Revision {
   var cutting = Cutting.new(network, Sizing.new(sheet, network, earlier.tab_width), repeat_from)
-  cutting.keep_repeats(earlier.crossings)
+  cutting.keep_repeats(earlier)
   cutting.avoid_full_pages()
   cutting.relieve_new_units(earlier.homes)
 
@@ -144,6 +183,7 @@ fn Revision.make_room(edit self, scales: Scales, draft: Draft, page: Size, compa
   _ = @spread_out.swap_remove(page)
   if company.groups.last() is some(group) { return @seating.turn_away_group(group, page) }
 
+  // allow(slow-guard): It's one pass over the services, after a round that planned all of them.
   @evict(draft, page, scales.easiest_to_spare(company.residents), spare_squares < 0)
 }
 
