@@ -1,7 +1,11 @@
 # Notes
 
 ## Open questions
-None.
+- **Should `reprint.html` add up over updates that weren't printed?** It has only the pages of the
+  last update that listed any. After two updates in a row, the first one's pages have to be found by
+  the codes in the overview.
+- **May a wall get more columns?** Pages keep their places, so it never does. An atlas that began
+  with one page grows into a single column, until it's started afresh.
 
 ## Rules that must always hold
 1. Every service has exactly one home page.
@@ -62,8 +66,9 @@ None.
 - The index ignores case and accents, and puts `node-2` before `node-10`.
 - The overview and the index take as many sheets as they need. The index wraps up to a twentieth of
   the names, longest first, if that saves a sheet.
-- A file counts as an atlas's if it has a sheet's name and an edition line, or is its `print.html`.
-  So a sheet that you've edited by hand may be replaced.
+- A file counts as an atlas's if it has a sheet's name and an edition line, or is its `print.html`,
+  `reprint.html` or `atlas-record.txt`. So a sheet that you've edited by hand may be replaced. A
+  record that has lost its first line counts as yours, and has to be moved before a fresh run.
 - The same input and options always give the same atlas. Without `--update`, a small change may
   rearrange all of it, and an earlier `reprint.html` is removed.
 
@@ -71,13 +76,27 @@ None.
 - Pages keep their numbers and their places on the wall, and new ones follow the last. A page that
   loses all of its services stays, says that it's empty, and still counts.
 - A group gathers on the page that has most of its members, the lowest on a tie, if it fits there.
+  Otherwise it tries its members' other pages, and then any page.
 - New services join those that they call or are called by, where there's room. Otherwise they take
   another page, or a new one. A renamed service is a new one.
-- A call that's still cut keeps its tab number.
+- Beside a neighbor, any free square is room. A page with no neighbor is only filled as far as a
+  fresh one would be, and an empty page may be used again. New services that call each other are
+  kept together where they can be.
+- A page that can't be drawn first turns away new services. Then a service that's crowded even by
+  itself is repeated, or the squares are made larger, before any service is moved off it.
+- A crowded service stays repeated, for its new calls too, for as long as it counts as crowded.
+- A call that's still cut keeps its tab number. New tabs are numbered on from the highest.
+- Squares keep the room for captions that the first atlas gave them. Only a page whose own tabs have
+  outgrown it gets wider ones.
 - A page is redrawn only if its boxes, captions, arrows or title must change. Its boxes then keep
-  their squares, as far as its grid and wires allow. Reordering the input changes nothing.
+  their squares, as far as its grid and wires allow, even a tab that now points another way.
+  Reordering the input changes nothing.
 - Who is heavily used or a wide caller goes by the new input.
 - Listed pages, the overview and the index get a new code, and the overview gives every page's. If
   no page is listed, the sheets and `reprint.html` are left alone.
+- An update makes a sheet again if its file is missing, cut short or has the wrong code, and doesn't
+  list it for that. Otherwise an unlisted page's file is left alone, even if it was edited by hand.
+- Files are renamed when their numbers need another digit, so `page-1.svg` becomes `page-01.svg`.
+- A record that isn't from the atlas in the folder's `print.html` is refused, like a damaged one.
 - An update inherits the paper, the way up, the text size and `--repeat-from`, and refuses others.
 - Updating 900 services after a small change takes no longer than starting afresh.
