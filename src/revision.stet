@@ -165,6 +165,7 @@ fn Revision.evict(edit self, draft: Draft, page: Size, unit: Size, is_overfull: 
   proved require draft.is_of(@cutting.network, @cutting.sizing) and draft.cannot_draw(page)
   require @has_no_strangers(draft, page) and @seating.stays[unit] == page
 
+  // This draft is the failed try that lets the page's residents move.
   prove moves.is_outgrown(@cutting.network, @cutting.sizing, @earlier.homes, page)
   @seating.evict(unit, page, is_overfull)
 }
