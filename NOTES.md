@@ -1,11 +1,9 @@
 # Notes
 
 ## Open questions
-- **Should `reprint.html` add up over updates that weren't printed?** It has only the pages of the
-  last update that listed any. After two updates in a row, the first one's pages have to be found by
-  the codes in the overview.
-- **May a wall get more columns?** Pages keep their places, so it never does. An atlas that began
-  with one page grows into a single column, until it's started afresh.
+- **Should an update's report name the index?** If only contacts have changed, no map page has, so
+  it says `pages to reprint: none`, although the overview and the index have to be reprinted. For
+  now the report keeps its three lines, and a note on standard error says so.
 
 ## Rules that must always hold
 1. Every service has exactly one home page.
@@ -31,6 +29,8 @@
     listed that would differ only in its code.
 17. An update moves a service to another page only if a `together:` line joins it to services
     there, or its own page can no longer be drawn.
+18. The index gives each service just the contact that my input gives it, whole.
+19. Contacts never change which page or square a box is in.
 
 ## Other rules
 - A call to or from a repeat isn't a cut connection. It's drawn whole, and has no tabs.
@@ -49,11 +49,14 @@
   different services.
 - Names are case-sensitive. Runs of spaces count as one, and so do two spellings of the same accent.
   Invisible characters, such as a zero-width space, don't tell two names apart.
-- A name can't have a comma, `->` or a control character, or start with `#` or one of the keywords.
+- A name can't have a comma, `->` or a control character, or start with `#` or one of the keywords,
+  which are `title:`, `services:`, `together:` and `contact:`.
 - Any of Unicode's line breaks ends a line, including a lone carriage return.
 - Listing a service twice is a mistake. Listing a call twice isn't, and it's drawn once.
 - A service may call itself, which is drawn as a loop and doesn't count toward `--repeat-from`.
 - `together:` lines that share a service make one group.
+- Two contacts are the same if they differ only in spacing, or in how an accent was typed. Giving a
+  service a different one is a mistake on the later line. One that's all invisible counts as missing.
 - A long name is wrapped. Each page has its own grid, whose squares are sized for the names that it
   shows in homes, tabs and repeats. They're made larger if a group's wires don't fit between them.
 - If a group's page has no room for an outside name, the member that calls it or is called by it is
@@ -65,7 +68,12 @@
 - The key on each sheet says that wires join only at a dot.
 - The index ignores case and accents, and puts `node-2` before `node-10`.
 - The overview and the index take as many sheets as they need. The index wraps up to a twentieth of
-  the names, longest first, if that saves a sheet.
+  the names, longest first, if that saves a sheet. That's decided as if there were no contacts, so
+  they never change a column's width or how a name is wrapped.
+- A contact is indented and in italics, directly under its service's entry and before any repeats,
+  and is wrapped to the column. It's in the same column as the name, unless the two are too long for
+  one. Then they start a column, and run on into the next.
+- Contacts count toward a fresh atlas's edition code, which all of its sheets share.
 - A file counts as an atlas's if it has a sheet's name and an edition line, or is its `print.html`,
   `reprint.html` or `atlas-record.txt`. So a sheet that you've edited by hand may be replaced. A
   record that has lost its first line counts as yours, and has to be moved before a fresh run.
@@ -73,8 +81,8 @@
   rearrange all of it, and an earlier `reprint.html` is removed.
 
 ## Other rules for updates
-- Pages keep their numbers and their places on the wall, and new ones follow the last. A page that
-  loses all of its services stays, says that it's empty, and still counts.
+- Pages keep their numbers and their places on the wall, and new ones follow the last. A wall never
+  gains columns. A page that loses all of its services stays, says that it's empty, and still counts.
 - A group gathers on the page that has most of its members, the lowest on a tie, if it fits there.
   Otherwise it tries its members' other pages, and then any page.
 - New services join those that they call or are called by, where there's room. Otherwise they take
@@ -93,7 +101,10 @@
   Reordering the input changes nothing.
 - Who is heavily used or a wide caller goes by the new input.
 - Listed pages, the overview and the index get a new code, and the overview gives every page's. If
-  no page is listed, the sheets and `reprint.html` are left alone.
+  no page is listed and no contact has changed, the sheets and `reprint.html` are left alone.
+- Contacts come from the new input alone. Adding, changing or removing one lists no page, but the
+  overview and the index get a new code, and `reprint.html` has them.
+- `reprint.html` has only the sheets of the last update that changed any. It doesn't add up.
 - An update makes a sheet again if its file is missing, cut short or has the wrong code, and doesn't
   list it for that. Otherwise an unlisted page's file is left alone, even if it was edited by hand.
 - Files are renamed when their numbers need another digit, so `page-1.svg` becomes `page-01.svg`.
