@@ -512,3 +512,29 @@ test "an update that was cut off after any of its files can be run again" with s
     expect names.all(name => saved("out/{name}") == saved("whole/{name}"))
   })
 }
+
+test "a wrong contact line is refused, with its number and any service at fault" with scenarios {
+  (input, message) = each(
+    (
+      "{pair}contact: web, ledger -> Finance on-call\n",
+      "line 3: \"ledger\" isn't on any `services:` line",
+    ),
+    (
+      "services: web, orders-db\ncontact: web, orders-db -> Web on-call\nweb -> orders-db\n"
+        + "contact: orders-db -> Storage on-call\n",
+      "line 4: the service \"orders-db\" already has a different contact",
+    ),
+    ("services: web, db\ncontact: db ->   \nweb -> db\n", "line 2: the contact is missing"),
+    (
+      "{pair}contact: db, Storage on-call\n",
+      "line 3: expected `contact: services -> whom to ring`",
+    ),
+    ("{pair}contact: -> Storage on-call\n", "line 3: a name is missing"),
+  )
+  with_tool(() => {
+    before = all_files()
+    expect run_command("- --out atlas", input)
+      == CommandResult { exit_code: 1, stderr: "atlas: {message}\n" }
+    expect all_files() == before
+  })
+}

@@ -1,5 +1,6 @@
 // The services and the calls between them, and the text format that they're read from.
 import unicode
+import ./contacts { Contacts }
 
 // Both ends are positions in the network's list of names.
 pub data Call { caller: Size, callee: Size }
@@ -62,6 +63,8 @@ pub fn Network.renumbered(self, order: [Size]) -> Network {
   }
 }
 
+pub data Input { network: Network, contacts: Contacts }
+
 pub type Problem =
   | unknown_line
   | chained_call
@@ -71,12 +74,15 @@ pub type Problem =
   | second_title
   | listed_twice(Text)
   | unknown_service(Text)
+  | contact_without_arrow
+  | blank_contact
+  | second_contact(Text)
 
 pub data BadLine { number: Int, problem: Problem }
 
 pub fn Problem.message(self) -> Text {
   match self {
-    :unknown_line => "expected `title:`, `services:`, `together:` or `caller -> callee`"
+    :unknown_line => "expected `title:`, `services:`, `together:`, `contact:` or `caller -> callee`"
     :chained_call => "a line can have only one `->`"
     :blank_name => "a name is missing"
     :reserved_name(name) => "\"{name}\" can't be a name, since it reads as another kind of line"
@@ -84,6 +90,9 @@ pub fn Problem.message(self) -> Text {
     :second_title => "there's already a title"
     :listed_twice(name) => "the service \"{name}\" is already listed"
     :unknown_service(name) => "\"{name}\" isn't on any `services:` line"
+    :contact_without_arrow => "expected `contact: services -> whom to ring`"
+    :blank_contact => "the contact is missing"
+    :second_contact(name) => "the service \"{name}\" already has a different contact"
   }
 }
 
@@ -91,9 +100,10 @@ type Line =
   | title(Text)
   | services(List<Text>)
   | together(List<Text>)
+  | contact(names: List<Text>, contact: Text)
   | calls(callers: List<Text>, callees: List<Text>)
 
-const line_starts: List<Text> = ["#", "title:", "services:", "together:"]
+const line_starts: List<Text> = ["#", "title:", "services:", "together:", "contact:"]
 
 // Texts that differ only in spacing, or in how an accent was typed, would look the same on paper.
 fn one_spelling(text: Str) -> Text { unicode.nfc(unicode.words(text).join(" ")) }
@@ -110,9 +120,11 @@ pub fn visible_part(name: Str) -> Text {
   one_spelling(unicode.split_where(name, c => unicode.is_default_ignorable(c)).join(""))
 }
 
+fn is_invisible(text: Str) -> Bool { unicode.display_width(visible_part(text)) == 0 }
+
 fn parse_name(text: Str) -> Text {
   name = tidy(text)
-  if unicode.display_width(visible_part(name)) == 0 { fail Problem.blank_name }
+  if is_invisible(name) { fail Problem.blank_name }
   if name.contains("->") or line_starts.any(start => name.starts_with(start)) {
     fail Problem.reserved_name(name)
   }
@@ -122,10 +134,18 @@ fn parse_name(text: Str) -> Text {
 
 fn parse_names(text: Str) -> List<Text> { text.split(',').map(part => parse_name(part)) }
 
+fn parse_contact(text: Str) -> Line {
+  (names, some(rest)) = text.cut_text("->") else fail Problem.contact_without_arrow
+  contact = tidy(rest)
+  if is_invisible(contact) { fail Problem.blank_contact }
+  :contact(parse_names(names), contact)
+}
+
 fn parse_line(line: Str) -> Line {
   if line.strip_prefix("title:") is some(rest) { return :title(tidy(rest)) }
   if line.strip_prefix("services:") is some(rest) { return :services(parse_names(rest)) }
   if line.strip_prefix("together:") is some(rest) { return :together(parse_names(rest)) }
+  if line.strip_prefix("contact:") is some(rest) { return parse_contact(rest) }
 
   (callers, some(callees)) = line.cut_text("->") else fail Problem.unknown_line
   if callees.contains("->") { fail Problem.chained_call }
@@ -163,7 +183,7 @@ fn look_up(services: Map<Text, Size>, names: [Text], number: Int) -> List<Size> 
   })
 }
 
-pub fn parse(text: Str) -> Network {
+pub fn parse_input(text: Str) -> Input {
   lines = parse_lines(text)
 
   // The services are gathered first, so that a call may come before its services' lines.
@@ -179,6 +199,7 @@ pub fn parse(text: Str) -> Network {
   }
 
   var title: Text? = none, calls = Set<Call>(), groups = List<List<Size>>()
+  var contacts = Contacts.new()
   for (number, line) in lines {
     match line {
       :services(_) => {}
@@ -187,11 +208,27 @@ pub fn parse(text: Str) -> Network {
         title = words
       }
       :together(names) => groups.push(look_up(services, names, number))
+      :contact(names, contact) => for service in look_up(services, names, number) {
+        name = listed[service]
+        if not contacts.add(name, contact) {
+          fail BadLine { number, problem: :second_contact(name) }
+        }
+      }
       :calls(callers, callees) => for caller in look_up(services, callers, number) {
         for callee in look_up(services, callees, number) { calls.add(Call { caller, callee }) }
       }
     }
   }
 
-  Network { title: title else "Service atlas", names: listed, calls: calls.keys(), groups }
+  network = Network {
+    title: title else "Service atlas",
+    names: listed,
+    calls: calls.keys(),
+    groups,
+  }
+
+  Input { network, contacts }
 }
+
+// Just the part of the input that decides the map.
+pub fn parse(text: Str) -> Network { parse_input(text).network }

@@ -60,19 +60,27 @@ test "every kind of line break ends every kind of line, and counts once" {
   expect parse(text + "\n?") fails BadLine { number: 8, .. }
 }
 
-table Mistake  | line: Str            | problem: Problem {
-  no_arrow     | "a b"                | :unknown_line
-  chain        | "a -> b -> a"        | :chained_call
-  no_callee    | "a -> "              | :blank_name
-  extra_comma  | "services: c,"       | :blank_name
-  invisible    | "services: \u{200b}" | :blank_name
-  comment_name | "services: #c"       | :reserved_name("#c")
-  arrow_name   | "services: c->d"     | :reserved_name("c->d")
-  escape       | "services: c\u{1b}"  | :unprintable
-  two_titles   | "title: Other"       | :second_title
-  twice        | "services: a"        | :listed_twice("a")
-  typo         | "a -> B"             | :unknown_service("B")
-  group_typo   | "together: a, c"     | :unknown_service("c")
+table Mistake  | line: Str                | problem: Problem {
+  no_arrow     | "a b"                    | :unknown_line
+  chain        | "a -> b -> a"            | :chained_call
+  no_callee    | "a -> "                  | :blank_name
+  extra_comma  | "services: c,"           | :blank_name
+  invisible    | "services: \u{200b}"     | :blank_name
+  comment_name | "services: #c"           | :reserved_name("#c")
+  arrow_name   | "services: c->d"         | :reserved_name("c->d")
+  escape       | "services: c\u{1b}"      | :unprintable
+  two_titles   | "title: Other"           | :second_title
+  twice        | "services: a"            | :listed_twice("a")
+  typo         | "a -> B"                 | :unknown_service("B")
+  group_typo   | "together: a, c"         | :unknown_service("c")
+  contact_name | "services: contact:c"    | :reserved_name("contact:c")
+  contact_typo | "contact: a, c -> Ops"   | :unknown_service("c")
+  only_commas  | "contact: a, Ops"        | :contact_without_arrow
+  bare_keyword | "contact:"               | :contact_without_arrow
+  no_service   | "contact: -> Ops"        | :blank_name
+  no_contact   | "contact: a ->  "        | :blank_contact
+  unseen       | "contact: a -> \u{200b}" | :blank_contact
+  bell         | "contact: a -> Ops\u{7}" | :unprintable
 }
 
 test "a mistake is reported with its line" {
@@ -90,4 +98,35 @@ test "damaged text is read or refused" (position: u8, insert: Text) {
   at = Int(position) % valid.size
   network = parse("{valid[..at]}{insert}{valid[at..]}") catch _ { return }
   expect network.calls.all(call => max(call.caller, call.callee) < network.names.size)
+}
+
+test "a contact is all that follows the first arrow, and is read as a title is" {
+  words = each("Ops", "R&D <desk>:  #crm-help,\tthen -> web", "# 4411", "-> b", "cafe\u{301}, b")
+  input = parse_input("contact: a,c\u{200b}->{words} \nservices: a, b, c\ntitle: {words}")
+  title = input.network.title
+  expect ["a", "b", "c"].map(name => input.contacts.of(name)) == [title, none, title]
+}
+
+test "a contact line leaves the network as it is, wherever it comes" {
+  lines = ["services: a, contact", "contact -> a", "services: b", "together: b, a"]
+  at = each(0..=lines.size)
+  text = (lines[..at] + ["contact: b, contact -> a"] + lines[at..]).join("\n")
+  expect parse(text) == parse(lines.join("\n"))
+}
+
+test "a service may be given the same contact again, but not a different one" {
+  text = "services: a, b\ncontact: a, a -> Caf\u{e9} desk\ncontact: b, a ->  Cafe\u{301}   desk\n"
+  expect parse_input(text) == parse_input("services: a, b\ncontact: a, b -> Caf\u{e9} desk")
+  expect parse_input("{text}contact: b\u{200b} -> caf\u{e9} desk") fails BadLine {
+    number: 4,
+    problem: :second_contact("b"),
+  }
+}
+
+test "a damaged contact line is read or refused" (position: u8, insert: Text) {
+  valid = "contact: a -> Ops, 4411\n"
+  at = Int(position) % valid.size
+  input = parse_input("{valid[..at]}{insert}{valid[at..]}services: a") catch _ { return }
+  expect input.contacts.of("a") is not some(contact)
+    or not contact.is_blank() and not contact.chars.any(c => c.is_unsafe_to_print())
 }
