@@ -1,6 +1,7 @@
 // The files of a finished atlas, in the order that they're printed.
 import ./atlas { Atlas }
 import ./canvas { Canvas, in_points }
+import ./contacts { Contacts }
 import ./editions { Editions }
 import ./index
 import ./map_page
@@ -82,14 +83,19 @@ fn print_page(name: Str, atlas: Atlas, code: Str, sheets: [File]) -> File {
 }
 
 // If any pages are `listed` for reprinting, there's a second web page for that.
-pub fn files(atlas: Atlas, editions: Editions, listed: [Size] = []) -> List<File> {
+pub fn files(
+  atlas: Atlas,
+  contacts: Contacts,
+  editions: Editions,
+  listed: [Size] = [],
+) -> List<File> {
   drawn = List.filled_by(
     atlas.layouts.size,
     page => map_page.draw(atlas, page, editions.pages[page].code),
   )
   front = section_files(:overview, overview.draw(atlas, editions))
   pages = section_files(:page, drawn)
-  back = section_files(:index, index.draw(atlas, editions.latest))
+  back = section_files(:index, index.draw(atlas, contacts, editions.latest))
 
   var all = front + pages + back
   all.push(print_page(print_name, atlas, editions.latest, all))

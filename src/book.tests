@@ -14,7 +14,9 @@ fn section(sheets: [File], prefix: Str) -> List<Printed> {
   sheets.filter(file => file.name.starts_with(prefix)).map(file => reader.read(file.contents))
 }
 
-fn first_files(atlas: Atlas) -> List<File> { files(atlas, Editions.first(atlas)) }
+fn first_files(atlas: Atlas, contacts: Contacts = Contacts.new()) -> List<File> {
+  files(atlas, contacts, Editions.first(atlas))
+}
 
 const unprintable_edge = 283  // 10 mm
 
@@ -249,7 +251,14 @@ fn check_index(sheets: [Printed], found: [Found], names: [Text]) {
 
 // The code in the corner, which has to be the same on every sheet.
 fn edition_of(sheets: [Printed]) -> Text {
-  codes = sheets.map(sheet => sheet.words.filter_map(words => words.text.strip_prefix("edition ")))
+  codes = sheets.map(sheet => {
+    sheet.words.filter_map(words => if words.is_italic {
+      none
+    } else {
+      words.text.strip_prefix("edition ")
+    })
+  })
+
   expect codes.all(each => each.size == 1 and each == codes[0])
   codes[0][0]
 }
@@ -593,7 +602,7 @@ test "a revised overview gives each page's code, even on the smallest tiles" {
   editions.pages[1].fingerprint = "of an earlier page 2"
   listed = editions.revise(made)
   expect listed == [1]
-  check_sheets(files(made, editions, listed), services, text_size, is_revised: true)
+  check_sheets(files(made, Contacts.new(), editions, listed), services, text_size, is_revised: true)
 }
 
 fn first_sheet(text: Str, prefix: Str) -> Printed {
@@ -635,6 +644,113 @@ test "a few long names are wrapped in the index, if that saves a sheet" {
   check_text(index, 8)
   expect reader.index_entries([index]).map(entry => entry.0).sorted()
     == services.names.map(name => name.replace(" ", "")).sorted()
+}
+
+// The contacts are given by name, so that what's expected doesn't depend on reading their lines.
+fn contact_text(given: Map<Text, Text>) -> Text {
+  given.map((name, contact) => "contact: {name} -> {contact}\n").join("")
+}
+
+fn check_contacts(sheets: [File], given: Map<Text, Text>) {
+  expect reader.index_contacts(section(sheets, "index"))
+    == Map.of_pairs(given.map((name, contact) => (name.replace(" ", ""), contact.replace(" ", ""))))
+  expect (section(sheets, "overview") + section(sheets, "page")).all(
+    sheet => not sheet.words.any(words => words.is_italic)
+  )
+}
+
+fn sheets_for(text: Str, is_portrait: Bool, text_size: Int) -> List<File> {
+  input = network.parse_input(text)
+  first_files(atlas.build(input.network, Sheet.new(:a4, is_portrait, text_size), 2), input.contacts)
+}
+
+// Every sheet before the index, without its code.
+fn map_sheets(sheets: [File]) -> List<Text> {
+  code = edition_of(section(sheets, "index"))
+  sheets
+    .filter(file => file.name.starts_with("overview") or file.name.starts_with("page"))
+    .map(file => file.contents.replace(code, ""))
+}
+
+// The lines of the index's entries, apart from their contacts, and the width of its columns.
+fn index_outline(sheets: [File]) -> (List<Text>, Int) {
+  body = section(sheets, "index").flat_map(sheet => {
+    sheet.words.filter(
+      words => words.area.top > sheet.strokes[0].points[0].1 and not words.is_italic
+    )
+  })
+
+  address = body.first_where(words => words.kind == "strong") else panic("there's no entry")
+  (
+    body.filter(words => words.kind != "quiet").map(words => words.text),
+    address.area.right - body[0].area.left,
+  )
+}
+
+// Checks every rule, and that the contacts add to the index and change nothing else.
+fn check_with_contacts(text: Str, given: Map<Text, Text>, is_portrait: Bool, text_size: Int) {
+  sheets = sheets_for(contact_text(given) + text, is_portrait, text_size)
+  check_sheets(sheets, network.parse(text), text_size)
+  check_contacts(sheets, given)
+
+  without = sheets_for(text, is_portrait, text_size)
+  expect map_sheets(sheets) == map_sheets(without)
+  expect index_outline(sheets) == index_outline(without)
+}
+
+// The last is too long for a column.
+const odd_contacts: List<Text> = [
+  "Payments on-call, ext. 4411",
+  "R&D <desk>: #crm-help, then -> web",
+  "db",
+  "also p1 A1",
+  "edition 12345678",
+  "注文履歴サービスの当番".repeat(5),
+  "wiki/" + "x".repeat(150),
+  List.filled_by(99, at => "If nobody answers, ring extension {4400 + at}.").join(" "),
+]
+
+// Gives about half of the services a contact.
+fn some_contacts(names: [Text], edit rng: random.Rng) -> Map<Text, Text> {
+  var given = Map<Text, Text>()
+  for name in names {
+    if odd_contacts.get(rng.below(2 * odd_contacts.size)) is some(contact) { given[name] = contact }
+  }
+
+  given
+}
+
+test "the index gives each service its own contact, whole, and nothing else changes" {
+  set_time_limit(120s)
+  seed = each(0..10)
+  var rng = random.new(seed)
+  var text = "services: {odd_names.join(", ")}\n"
+  for _ in 0..16 {
+    text += "{odd_names[rng.below(12)]} -> {odd_names[rng.below(12)]}\n"
+  }
+
+  check_with_contacts(text, some_contacts(odd_names, edit rng), seed % 2 == 0, 10 + seed / 2)
+}
+
+test "a contact stays under its name at any row, though its repeats overflow a column" {
+  set_time_limit(120s)
+  services = samples.numbered("s", 60)
+  text =
+    "services: log, {services}\n{services} -> log\nservices: {samples.numbered("a", each(1..=10))}"
+  sheets = sheets_for("contact: log -> Ops\n{text}", false, 24)
+  expect section(sheets, "index").size > 1
+  check_contacts(sheets, Map.of_pairs([("log", "Ops")]))
+}
+
+test "contacts that take another sheet don't widen the columns" {
+  set_time_limit(120s)
+  text = "services: {samples.numbered("s", 200)}, {long_names[3]}\n"
+  plain = sheets_for(text, false, 8)
+  expect section(plain, "index").size == 1
+
+  // With this, the index has two sheets whether or not the long name is wrapped.
+  sheets = sheets_for("{text}contact: {samples.numbered("s", 60)} -> {odd_contacts[0]}", false, 8)
+  expect section(sheets, "index").size == 2 and index_outline(sheets) == index_outline(plain)
 }
 
 // A printout, and what can be read off it.
@@ -697,7 +813,7 @@ fn check_history(texts: [Text], is_portrait: Bool, text_size: Int, repeat_from: 
   for text in texts[1..] {
     services = network.parse(text)
     update = Update.new(kept, services)
-    sheets = files(update.atlas, update.editions, update.listed)
+    sheets = files(update.atlas, Contacts.new(), update.editions, update.listed)
     check_sheets(sheets, services, text_size, update.editions.is_revised)
     check_update(binder, Binder.new(sheets), update)
 

@@ -36,11 +36,12 @@ pub table Ink     | fill: Str | stroke: Str | pen: Int | is_dashed: Bool = false
   frame           | "none"    | "#8a8f98"   | 7
 }
 
-pub table Style | color: Str | weight: Str | is_double: Bool = false {
+pub table Style | color: Str | weight: Str | is_double: Bool = false | is_italic: Bool = false {
   heading       | "#1d3557"  | "bold"      | true
   strong        | "#111111"  | "bold"
   plain         | "#111111"  | "normal"
   quiet         | "#5c626b"  | "normal"
+  contact       | "#1d3557"  | "normal"    | false                   | true
   page_number   | "#ffffff"  | "bold"
   tab_address   | "#8a4500"  | "bold"
   home_address  | "#1f6650"  | "bold"
@@ -139,6 +140,15 @@ pub fn rounded(corners: [Point], radius: Int) -> List<Segment> {
 fn Canvas.inscribe(self, inscription: Inscription) -> Html {
   (x, y) = (@x(inscription.baseline.x), @y(inscription.baseline.y))
   style = inscription.style
+
+  // Upright text has no font-style, or an update would find every page of an older atlas changed.
+  if style.is_italic {
+    return """
+      <text class="{style.name}" x="{x}" y="{y}" font-size="{10 * inscription.points}" font-weight="{style.weight}" font-style="italic" text-anchor="{inscription.anchor.name}" fill="{style.color}">{inscription.text}</text>
+
+      """
+  }
+
   """
     <text class="{style.name}" x="{x}" y="{y}" font-size="{10 * inscription.points}" font-weight="{style.weight}" text-anchor="{inscription.anchor.name}" fill="{style.color}">{inscription.text}</text>
 

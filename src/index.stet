@@ -1,8 +1,9 @@
-// The index: each service's home page and square, and those of its repeats.
+// The index: each service's home page and square, its contact, and where its repeats are.
 import text_search
 import unicode
 import ./atlas { Atlas }
 import ./canvas { Canvas, baseline_ticks, in_ticks }
+import ./contacts { Contacts }
 import ./furniture
 import ./geometry { Point }
 import ./lettering
@@ -18,8 +19,12 @@ const longest_unbroken_name = 36
 type Line =
   | name(Text)  // the start of a name that's too long for one line
   | entry(name: Text, address: Text)
+  | contact(Text)
   | repeats(Text)
   | blank
+
+// The whole index, before it's divided among sheets.
+data Columns { lines: List<List<Line>>, width: Int, per_sheet: Int }
 
 // Ignores case and accents, and puts "node-2" before "node-10".
 fn sort_key(name: Str) -> Text {
@@ -58,20 +63,41 @@ fn repeat_lines(addresses: [Text], columns: Int) -> List<Line> {
   lines
 }
 
-fn entry_lines(atlas: Atlas, service: Size, name_width: Int, column_width: Int) -> List<Line> {
-  var name_lines = lettering.wrap(atlas.draft.network.names[service], name_width)
+fn contact_lines(contact: Text?, columns: Int) -> List<Line> {
+  lettering.wrap(contact else return [], columns).map(line => Line.contact(line))
+}
+
+fn entry_lines(
+  atlas: Atlas,
+  contacts: Contacts,
+  service: Size,
+  name_width: Int,
+  column_width: Int,
+) -> List<Line> {
+  name = atlas.draft.network.names[service]
+  var name_lines = lettering.wrap(name, name_width)
   last = name_lines.pop() else panic("a name has at least one line")
   addresses = atlas.draft.references_to(service).map(figure => atlas.spot(figure).name())
   name_lines.map(line => Line.name(line))
     + [Line.entry(last, atlas.spot(service).name())]
+    + contact_lines(contacts.of(name), column_width - indent)
     + repeat_lines(addresses, column_width - indent)
 }
 
-// An entry that fits in a column is never split between two.
+// How many of an entry's first lines have to be in one column. That's all of them if they fit, and
+// otherwise as much of its name and contact as does.
+fn unbroken_size(entry: [Line], height: Int) -> Int {
+  if entry.size <= height { return entry.size }
+  last = entry.find_last_where(line => line is :contact(_)) else return 0
+  min(last + 1, height)
+}
+
 fn fill_columns(entries: [List<Line>], height: Int) -> List<List<Line>> {
   var columns = List<List<Line>>(), column = List<Line>()
   for entry in entries {
-    if entry.size <= height < column.size + entry.size { columns.push(replace(edit column, [])) }
+    if column.size + unbroken_size(entry, height) > height {
+      columns.push(replace(edit column, []))
+    }
 
     for line in entry {
       if column.size == height { columns.push(replace(edit column, [])) }
@@ -86,6 +112,7 @@ fn write_line(edit canvas: Canvas, line: Line, start: Point, column_width: Int) 
   match line {
     :blank => {}
     :name(name) => canvas.write(name, in_ticks(start), :plain)
+    :contact(text) => canvas.write(text, in_ticks(start.moved(:right, indent)), :contact)
     :repeats(text) => canvas.write(text, in_ticks(start.moved(:right, indent)), :quiet)
     :entry(name, address) => {
       canvas.write(name, in_ticks(start), :plain)
@@ -119,9 +146,7 @@ fn draw_sheet(
 }
 
 // The columns are wide enough for a name of `name_width`, and longer ones may be wrapped.
-fn draw_sheets(atlas: Atlas, code: Str, name_width: Int) -> List<Canvas> {
-  claim every canvas in result { canvas.sheet == atlas.sheet }
-
+fn Columns.new(atlas: Atlas, contacts: Contacts, name_width: Int) -> Columns {
   names = atlas.draft.network.names
   body = atlas.sheet.body()
   address_width =
@@ -135,25 +160,39 @@ fn draw_sheets(atlas: Atlas, code: Str, name_width: Int) -> List<Canvas> {
   for at, (key, service) in keyed {
     if at > 0 and key[0] != keyed[at - 1].0[0] { entries.push([:blank]) }
     entries.push(
-      entry_lines(atlas, service, column_width - leader_room - address_width, column_width)
+      entry_lines(
+        atlas,
+        contacts,
+        service,
+        column_width - leader_room - address_width,
+        column_width,
+      )
     )
   }
 
-  columns = fill_columns(entries, (body.height() - 2) / line_height)
-  sheets = columns.chunks(column_count).list()
-  List.filled_by(sheets.size, at => {
-    draw_sheet(atlas, code, furniture.numbered("Index", at, sheets.size), sheets[at], column_width)
-  })
+  lines = fill_columns(entries, (body.height() - 2) / line_height)
+  Columns { lines, width: column_width, per_sheet: column_count }
 }
 
-// Up to a twentieth of the names are wrapped to save sheets, but no more than that takes.
-pub fn draw(atlas: Atlas, code: Str) -> List<Canvas> {
-  claim every canvas in result { canvas.sheet == atlas.sheet }
+fn Columns.sheet_count(self) -> Int { @lines.size.ceil_div(@per_sheet) }
 
+// Up to a twentieth of the names are wrapped to save sheets, but no more than that takes. The
+// sheets are counted without contacts, or one of those could tip the choice toward wider columns.
+fn chosen_name_width(atlas: Atlas) -> Int {
   widths = atlas.draft.network.names.map(name => min(lettering.width(name), longest_unbroken_name))
   var choices = widths.sorted().reversed()
   choices.truncate(widths.size / 20 + 1)
   choices.dedup()
-  choices.map(width => draw_sheets(atlas, code, width)).min_by(sheets => sheets.size)
+  choices.min_by(width => Columns.new(atlas, Contacts.new(), width).sheet_count())
     else panic("there's at least one name")
+}
+
+pub fn draw(atlas: Atlas, contacts: Contacts, code: Str) -> List<Canvas> {
+  claim every canvas in result { canvas.sheet == atlas.sheet }
+
+  columns = Columns.new(atlas, contacts, chosen_name_width(atlas))
+  sheets = columns.lines.chunks(columns.per_sheet).list()
+  List.filled_by(sheets.size, at => {
+    draw_sheet(atlas, code, furniture.numbered("Index", at, sheets.size), sheets[at], columns.width)
+  })
 }

@@ -19,3 +19,12 @@ test "an entry moves whole to the next column, unless no column could hold it" {
 test "no column starts with a gap" {
   expect fill_columns([[:name("a")], [:blank], [:name("b")]], 1) == [[:name("a")], [:name("b")]]
 }
+
+test "an entry that no column could hold still has its contact under its name" {
+  (contact_size, sizes) =
+    each<(Size, List<Int>)>((0, [4, 3]), (1, [4, 4]), (2, [2, 4, 3]), (6, [2, 4, 4, 3]))
+  entry = [Line.entry("b", "p1 A1")]
+    + List.filled(contact_size, Line.contact("Ops"))
+    + List.filled(4, Line.repeats("p2 A1"))
+  expect fill_columns([[:name("a"), :name("a")], entry], 4).map(column => column.size) == sizes
+}

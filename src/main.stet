@@ -6,7 +6,7 @@ import ./atlas { Atlas, TooCrowded }
 import ./book
 import ./editions { Editions }
 import ./grid { NameTooLong }
-import ./network { Network }
+import ./network { Input, Network }
 import ./record { CallerCount, Record, Settings }
 import ./repeats
 import ./sheet { Paper, TextSize, TextTooLarge }
@@ -41,14 +41,14 @@ type Failure =
 // A file that no atlas made has the name of one that this atlas needs.
 data InTheWay { name: Text }
 
-fn read_network(file: cli.FileOrDash) -> Network {
+fn read_input(file: cli.FileOrDash) -> Input {
   bytes = io.reader_or_stdin(file.path()).read_all() catch e { fail Failure.read_failed("{e}") }
   text = bytes.utf8() else fail Failure.bad_network("the input isn't UTF-8")
-  parsed = network.parse(text) catch e {
+  parsed = network.parse_input(text) catch e {
     fail Failure.bad_network("line {e.number}: {e.problem.message()}")
   }
 
-  if parsed.names.is_empty() { fail Failure.bad_network("there's no `services:` line") }
+  if parsed.network.names.is_empty() { fail Failure.bad_network("there's no `services:` line") }
   parsed
 }
 
@@ -212,9 +212,14 @@ fn save_atlas(options: Options, files: [book.File], kept: Record) {
 
 fn start_afresh(options: Options) {
   settings = options.settings(defaults)
-  made = make_atlas(read_network(options.file), settings)
+  input = read_input(options.file)
+  made = make_atlas(input.network, settings)
   editions = Editions.first(made)
-  save_atlas(options, book.files(made, editions), Record.new(made, settings, editions))
+  save_atlas(
+    options,
+    book.files(made, input.contacts, editions),
+    Record.new(made, settings, editions),
+  )
   Console.print(summary(made))
 }
 
@@ -224,7 +229,8 @@ fn listed(items: [Text]) -> Text {
 
 fn bring_up_to_date(options: Options) {
   saved = read_record(options)
-  done = make_update(read_network(options.file), saved)
+  input = read_input(options.file)
+  done = make_update(input.network, saved)
 
   // A version from before --update would replace the sheets, and leave the record.
   if printed_edition(options.out.path()) is some(code)
@@ -233,7 +239,7 @@ fn bring_up_to_date(options: Options) {
     fail no_atlas("{record.file_name} is from another atlas than the folder's sheets")
   }
 
-  files = book.files(done.atlas, done.editions, done.listed)
+  files = book.files(done.atlas, input.contacts, done.editions, done.listed)
   save_atlas(options, files, Record.new(done.atlas, saved.settings, done.editions))
   Console.print(summary(done.atlas))
   Console.print("pages to reprint: {listed(done.listed.map(page => "{page + 1}"))}")

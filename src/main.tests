@@ -538,3 +538,43 @@ test "a wrong contact line is refused, with its number and any service at fault"
     expect all_files() == before
   })
 }
+
+const payments = "services: web, payment-api, payment-db\nweb -> payment-api\n"
+  + "payment-api -> payment-db\ncontact: payment-api, payment-db -> Payments on-call, ext. 4411\n"
+
+const on_call = "Paymentson-call,ext.4411"
+
+// Each name in the saved index that has a contact, and that contact without its spaces.
+fn saved_contacts() -> List<(Text, Text)> {
+  sheets = printed_by("print.html").filter(name => name.starts_with("index"))
+  reader.index_contacts(sheets.map(name => reader.read(saved("out/{name}"))))
+    .map((name, contact) => (name, contact))
+}
+
+test "contacts are in the index, and not in the summary" with scenarios {
+  desk = "R&D<desk>:#crm-help,then->web"
+  odd = """
+    contact: contact-api -> R&D <desk>: #crm-help, then -> web
+    services: web, contact-api, contact
+    web -> contact-api
+    contact -> web
+    contact: contact,  contact-api ->   R&D <desk>:  #crm-help, then -> web
+    """
+  summary = CommandResult { stdout: "3 services on 1 page, with 0 of 2 calls cut and 0 repeats\n" }
+  with_tool(() => {
+    expect run_command("- --out out", payments) == summary
+    expect saved_contacts() == [("payment-api", on_call), ("payment-db", on_call)]
+    expect run_command("- --out out", odd) == summary
+    expect saved_contacts() == [("contact", desk), ("contact-api", desk)]
+  })
+}
+
+test "a long contact is printed whole" with scenarios {
+  long = List.filled_by(12, at => "If nobody answers, ring extension {4400 + at}. ").join("")
+    + "wiki/{"storage-runbook/".repeat(8)}"
+  with_tool(() => {
+    expect run_command("- --out out --portrait --text-size 12", "{pair}contact: db -> {long}\n")
+      == CommandResult { stdout: "2 services on 1 page, with 0 of 1 call cut and 0 repeats\n" }
+    expect saved_contacts() == [("db", long.replace(" ", ""))]
+  })
+}

@@ -40,7 +40,7 @@ pub fn around(points: [(Int, Int)]) -> Area {
 
 pub type Shade = clear | white | pale | dark
 
-pub data Words { kind: Text, text: Text, size: Int, area: Area, shade: Shade }
+pub data Words { kind: Text, text: Text, size: Int, area: Area, shade: Shade, is_italic: Bool }
 
 // A rounded corner is read as a sharp one.
 pub data Stroke { kind: Text, points: List<(Int, Int)>, fill: Shade, pen: Shade, width: Int }
@@ -79,7 +79,14 @@ fn read_words(line: Str) -> Words {
 
   y = number(attribute(line, "y"))
   area = Area { left, top: y - size * 8 / 10, right: left + width, bottom: y + size / 4 }
-  Words { kind: attribute(line, "class"), text, size, area, shade: shade(attribute(line, "fill")) }
+  Words {
+    kind: attribute(line, "class"),
+    text,
+    size,
+    area,
+    shade: shade(attribute(line, "fill")),
+    is_italic: line.cut('>').0.contains(` font-style="italic"`),
+  }
 }
 
 fn read_stroke(line: Str) -> Stroke {
@@ -284,13 +291,42 @@ pub fn index_entries(sheets: [Printed]) -> List<(Text, List<Text>)> {
         name += words.text.replace(" ", "")
       } else if words.kind == "strong" {
         entries.push((replace(edit name, ""), listed))
-      } else if listed.all(
-        part => part.size > 1 and part[0] == 'p' and part[1].is_digit() and part.count(" ") == 1
-      ) {
+      } else if not words.is_italic
+          and listed.all(
+            part => part.size > 1 and part[0] == 'p' and part[1].is_digit() and part.count(" ") == 1
+          ) {
         entries[entries.size - 1].1.extend(listed)
       }
     }
   }
 
   entries
+}
+
+// Returns each name in the index that has a contact, and that contact, both without their spaces.
+// A contact is in italics, and starts on the line below its entry, further in than the name.
+pub fn index_contacts(sheets: [Printed]) -> Map<Text, Text> {
+  var contacts = Map<Text, Text>(), name = "", owner = ""
+  for sheet in sheets {
+    rule = sheet.strokes[0].points[0].1
+    body = sheet.words.filter(words => words.area.top > rule)
+    for at, words in body {
+      if words.kind == "plain" { name += words.text.replace(" ", "") }
+      if words.kind == "strong" { owner = replace(edit name, "") }
+      if not words.is_italic { continue }
+
+      if not contacts.has(owner) {
+        (entry, address) = (body[at - 2].area, body[at - 1])
+        expect address.kind == "strong" and address.area.top == entry.top
+        expect 0 < words.area.top - entry.bottom < words.size
+        expect entry.left < words.area.left and words.area.right <= address.area.right
+      } else if words.area.top > body[0].area.top {
+        expect body[at - 1].is_italic and body[at - 1].area.left == words.area.left
+      }
+
+      contacts.get_or_insert(owner, "").add(words.text.replace(" ", ""))
+    }
+  }
+
+  contacts
 }
