@@ -25,7 +25,7 @@ pub type Atlas {
   pub readonly crossings: List<Crossing>,  // for each call
   pub readonly layouts: List<Layout>,      // for each page
   squares: List<Square>,                   // for each figure
-  pub readonly checksum: Text,             // A fresh atlas has this as its edition code.
+  pub readonly checksum: Text,             // A fresh atlas's edition code comes from this.
 }
   // Each page's layout has just that page's figures, each in a square of its own.
   claim every page, layout in @layouts { @draft.is_layout_of(page, layout) }

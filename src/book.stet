@@ -82,12 +82,14 @@ fn print_page(name: Str, atlas: Atlas, code: Str, sheets: [File]) -> File {
   File { name, contents }
 }
 
-// If any pages are `listed` for reprinting, there's a second web page for that.
+// If any pages are `listed` for reprinting, or the index has new contacts, there's a second web
+// page for that.
 pub fn files(
   atlas: Atlas,
   contacts: Contacts,
   editions: Editions,
   listed: [Size] = [],
+  has_new_contacts: Bool = false,
 ) -> List<File> {
   drawn = List.filled_by(
     atlas.layouts.size,
@@ -99,7 +101,7 @@ pub fn files(
 
   var all = front + pages + back
   all.push(print_page(print_name, atlas, editions.latest, all))
-  if not listed.is_empty() {
+  if has_new_contacts or not listed.is_empty() {
     reprinted = front + listed.map(page => pages[page]) + back
     all.push(print_page(reprint_name, atlas, editions.latest, reprinted))
   }

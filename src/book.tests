@@ -15,7 +15,7 @@ fn section(sheets: [File], prefix: Str) -> List<Printed> {
 }
 
 fn first_files(atlas: Atlas, contacts: Contacts = Contacts.new()) -> List<File> {
-  files(atlas, contacts, Editions.first(atlas))
+  files(atlas, contacts, Editions.first(atlas, contacts))
 }
 
 const unprintable_edge = 283  // 10 mm
@@ -598,9 +598,9 @@ test "a revised overview gives each page's code, even on the smallest tiles" {
   (text, text_size) = each<(Text, Int)>((samples.mesh(8), 16), (samples.chain(12), 22))
   services = network.parse(text)
   made = atlas.build(services, Sheet.new(:a4, false, text_size), 8)
-  var editions = Editions.first(made)
+  var editions = Editions.first(made, Contacts.new())
   editions.pages[1].fingerprint = "of an earlier page 2"
-  listed = editions.revise(made)
+  listed = editions.revise(made, Contacts.new())
   expect listed == [1]
   check_sheets(files(made, Contacts.new(), editions, listed), services, text_size, is_revised: true)
 }
@@ -808,18 +808,22 @@ fn check_update(before: Binder, after: Binder, update: Update) {
 fn check_history(texts: [Text], is_portrait: Bool, text_size: Int, repeat_from: Int) -> Binder {
   settings = Settings { paper: :a4, is_portrait, text_size, repeat_from }
   first = atlas.build(network.parse(texts[0]), settings.sheet(), repeat_from)
-  var kept = Record.new(first, settings, Editions.first(first))
+  var kept = Record.new(first, settings, Editions.first(first, Contacts.new()))
   var binder = Binder.new(first_files(first))
   for text in texts[1..] {
     services = network.parse(text)
-    update = Update.new(kept, services)
+    update = Update.new(kept, services, Contacts.new())
     sheets = files(update.atlas, Contacts.new(), update.editions, update.listed)
     check_sheets(sheets, services, text_size, update.editions.is_revised)
     check_update(binder, Binder.new(sheets), update)
 
     binder = Binder.new(sheets)
     kept = Record.new(update.atlas, settings, update.editions)
-    expect Update.new(kept, network.parse(text.lines().reversed().join("\n"))).listed.is_empty()
+    expect Update.new(
+      kept,
+      network.parse(text.lines().reversed().join("\n")),
+      Contacts.new(),
+    ).listed.is_empty()
   }
 
   binder
@@ -888,4 +892,32 @@ test "so does a page whose services come to call each other too much for it" {
   all = samples.numbered("s", 6)
   texts: List<Text> = ["services: {all}\ntogether: {all}", "services: {all}\n{all} -> {all}"]
   expect check_history(texts, false, 20, 8).homes.count((_, page) => page == 0) == 5
+}
+
+test "contacts follow their services through updates, and change no page" {
+  set_time_limit(120s)
+  var rng = random.new(each(0..4))
+  settings = Settings { paper: :a4, is_portrait: false, text_size: 14, repeat_from: 2 }
+  first = atlas.build(network.parse("services: a"), settings.sheet(), 2)
+  var kept = Record.new(first, settings, Editions.first(first, Contacts.new()))
+  for _ in 0..4 {
+    var names = copy odd_names
+    rng.shuffle(edit names)
+    names.truncate(9)
+    var text = "services: {names.join(", ")}\n"
+    for _ in 0..8 { text += "{names[rng.below(9)]} -> {names[rng.below(9)]}\n" }
+
+    given = some_contacts(names, edit rng)
+    input = network.parse_input(text + contact_text(given))
+    update = Update.new(kept, input.network, input.contacts)
+    sheets = files(update.atlas, input.contacts, update.editions)
+    check_sheets(sheets, input.network, 14, is_revised: true)
+    check_contacts(sheets, given)
+
+    without = Update.new(kept, network.parse(text), Contacts.new())
+    expect update.listed == without.listed
+    expect update.editions.pages.map(page => page.fingerprint)
+      == without.editions.pages.map(page => page.fingerprint)
+    kept = Record.new(update.atlas, settings, update.editions)
+  }
 }

@@ -1,5 +1,6 @@
 // Whom to ring about each service. They're kept apart from the network, so that the code which cuts
 // it and lays it out is never given them.
+import crc
 
 // A service goes by its name, as its `services:` line spells it.
 pub type Contacts { by_name: Map<Text, Text> = Map() }
@@ -23,4 +24,10 @@ pub fn Contacts.add(edit self, name: Str, contact: Str) -> Bool {
   }
 
   @by_name.get_or_insert(name, contact) == contact
+}
+
+// A checksum of who has which contact, whatever order they were given in. It's none if nobody does.
+pub fn Contacts.fingerprint(self) -> Text? {
+  if @by_name.is_empty() { return none }
+  crc.crc64(0, @by_name.map((name, contact) => "{name}\n{contact}\n").sorted().join("")).hex(16)
 }

@@ -1,4 +1,5 @@
 import ./atlas
+import ./contacts { Contacts }
 import ./editions { Editions }
 import ./record { Settings }
 import ./samples
@@ -8,7 +9,7 @@ import ./units { Units }
 fn recorded(text: Str, repeat_from: Int = 100) -> Record {
   made = atlas.build(network.parse(text), Sheet.new(:a4, false, 16), repeat_from)
   settings = Settings { paper: :a4, is_portrait: false, text_size: 16, repeat_from }
-  Record.new(made, settings, Editions.first(made))
+  Record.new(made, settings, Editions.first(made, Contacts.new()))
 }
 
 test "services and calls keep their order, and new ones follow in an order of their own" {

@@ -120,8 +120,12 @@ fn make_atlas(services: Network, settings: Settings) -> Atlas {
   if_it_fits(settings, "", () => atlas.build(services, settings.sheet(), settings.repeat_from))
 }
 
-fn make_update(services: Network, saved: Record) -> Update {
-  if_it_fits(saved.settings, ", without --update", () => Update.new(saved, services))
+fn make_update(input: Input, saved: Record) -> Update {
+  if_it_fits(
+    saved.settings,
+    ", without --update",
+    () => Update.new(saved, input.network, input.contacts),
+  )
 }
 
 fn if_it_fits<T: Owned>(
@@ -214,7 +218,7 @@ fn start_afresh(options: Options) {
   settings = options.settings(defaults)
   input = read_input(options.file)
   made = make_atlas(input.network, settings)
-  editions = Editions.first(made)
+  editions = Editions.first(made, input.contacts)
   save_atlas(
     options,
     book.files(made, input.contacts, editions),
@@ -230,7 +234,7 @@ fn listed(items: [Text]) -> Text {
 fn bring_up_to_date(options: Options) {
   saved = read_record(options)
   input = read_input(options.file)
-  done = make_update(input.network, saved)
+  done = make_update(input, saved)
 
   // A version from before --update would replace the sheets, and leave the record.
   if printed_edition(options.out.path()) is some(code)
@@ -239,11 +243,14 @@ fn bring_up_to_date(options: Options) {
     fail no_atlas("{record.file_name} is from another atlas than the folder's sheets")
   }
 
-  files = book.files(done.atlas, input.contacts, done.editions, done.listed)
+  files = book.files(done.atlas, input.contacts, done.editions, done.listed, done.has_new_contacts)
   save_atlas(options, files, Record.new(done.atlas, saved.settings, done.editions))
   Console.print(summary(done.atlas))
   Console.print("pages to reprint: {listed(done.listed.map(page => "{page + 1}"))}")
   Console.print("services moved: {listed(done.moved)}")
+  if done.has_new_contacts and done.listed.is_empty() {
+    io.print_error("atlas: the index's contacts have changed, so print {book.reprint_name}")
+  }
 }
 
 fn run(options: Options) {

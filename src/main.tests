@@ -578,3 +578,47 @@ test "a long contact is printed whole" with scenarios {
     expect saved_contacts() == [("db", long.replace(" ", ""))]
   })
 }
+
+test "an update gives a new service its contact" with scenarios {
+  added = "services: refunds\nrefunds -> payment-api\ncontact: refunds -> Returns desk, ext. 4420\n"
+  with_tool(() => {
+    _ = run_command("- --out out", payments)
+    expect_update(payments + added, "4 services on 1 page, with 0 of 3 calls cut and 0 repeats", [
+      1,
+    ])
+    expect saved_contacts()
+      == [("payment-api", on_call), ("payment-db", on_call), ("refunds", "Returnsdesk,ext.4420")]
+  })
+}
+
+test "an update of just the contacts reprints the overview and the index" with scenarios {
+  report = "2 services on 1 page, with 0 of 1 call cut and 0 repeats\n"
+    + "pages to reprint: none\nservices moved: none\n"
+  note = "atlas: the index's contacts have changed, so print reprint.html\n"
+  steps: List<List<(Text, Text)>> = [[("db", "4411")], [("db", "4412")], [("web", "4412")], []]
+  with_tool(() => {
+    _ = run_command("in -o out")
+    page = saved("out/page-1.svg")
+    for given in steps {
+      input = pair + given.map(((name, contact)) => "contact: {name} -> {contact}\n").join("")
+      expect update_with(input) == CommandResult { stdout: report, stderr: note }
+      expect saved_contacts() == given and saved("out/page-1.svg") == page
+      expect printed_by("reprint.html") == ["overview-1.svg", "index-1.svg"]
+      code = book.edition_of_print_page(saved("out/reprint.html")) else panic("it has no code")
+      expect printed_by("reprint.html")
+        .all(name => saved("out/{name}").contains(">edition {code}<"))
+
+      before = all_files()
+      expect update_with(input) == CommandResult { stdout: report } and all_files() == before
+    }
+  })
+}
+
+test "an index sheet goes when the contact that needed it does" with scenarios {
+  with_tool(() => {
+    _ = run_command("- -o out --text-size 20", "{pair}contact: db -> {"Ring 4411. ".repeat(100)}")
+    expect read_file("out/index-2.svg") is not none
+    expect update_with(pair).exit_code == 0 and saved_contacts().is_empty()
+    expect read_file("out/index-2.svg") is none
+  })
+}

@@ -1,10 +1,11 @@
+import ./contacts { Contacts }
 import ./samples
 import ./sheet { Sheet }
 
 fn recorded(text: Str) -> Record {
   made = atlas.build(network.parse(text), Sheet.new(:a4, false, 16), 8)
   settings = Settings { paper: :a4, is_portrait: false, text_size: 16, repeat_from: 8 }
-  Record.new(made, settings, Editions.first(made))
+  Record.new(made, settings, Editions.first(made, Contacts.new()))
 }
 
 test "a record reads back, even if its lines' ends were changed" {

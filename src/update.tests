@@ -9,11 +9,11 @@ data Binder { atlas: Atlas, record: Record, listed: List<Size> = [], moved: List
 fn started(text: Str, text_size: Int = 8, repeat_from: Int = 8) -> Binder {
   settings = Settings { paper: :a4, is_portrait: false, text_size, repeat_from }
   made = atlas.build(network.parse(text), settings.sheet(), repeat_from)
-  Binder { atlas: made, record: Record.new(made, settings, Editions.first(made)) }
+  Binder { atlas: made, record: Record.new(made, settings, Editions.first(made, Contacts.new())) }
 }
 
 fn Binder.updated(self, text: Str) -> Binder {
-  update = Update.new(record.parse(@record.contents()), network.parse(text))
+  update = Update.new(record.parse(@record.contents()), network.parse(text), Contacts.new())
   kept = Record.new(update.atlas, @record.settings, update.editions)
   Binder { atlas: update.atlas, record: kept, listed: update.listed, moved: update.moved }
 }
@@ -179,4 +179,24 @@ test "a new title reprints every page, and moves no box" {
 test "a group that no page can hold is refused" {
   set_time_limit(120s)
   expect well_filled().updated(loose + "together: a0, b0") fails atlas.TooCrowded { .. }
+}
+
+// As the program saved it for `services: a`, before there were contacts.
+const older_record = `Service Diagram Atlas keeps this file for --update. Checksum: f7a8daf8`
+  + "\n"
+  + `{"settings":{"paper":"a4","is_portrait":false,"text_size":8,"repeat_from":8},"tab_width":5,"`
+  + `wall_columns":1,"homes":[{"name":"a","page":0}],"calls":[],"numbered":[],"pages":[{"preceden`
+  + `t":{"berths":[[{"home":0},{"square":{"column":3,"row":4},"room":{"column":8,"row":7}}]],"sha`
+  + `pes":[{"body":{"left":57,"top":60,"right":69,"bottom":66}}],"arrows":[],"wiring":{"bundles":`
+  + `[],"tangle":0}},"is_spread_out":false}],"editions":{"latest":"a15bf81f","pages":[{"code":"a1`
+  + `5bf81f","fingerprint":"8c4108b477cb7288"}],"is_revised":false}}`
+
+test "an atlas from before there were contacts can be given some, and keeps its pages" {
+  saved = record.parse(older_record)
+  input = network.parse_input("services: a\ncontact: a -> Ops")
+  same = Update.new(saved, input.network, Contacts.new())
+  expect same.editions == saved.editions and not same.has_new_contacts
+
+  given = Update.new(saved, input.network, input.contacts)
+  expect given.listed.is_empty() and given.has_new_contacts
 }
