@@ -68,6 +68,10 @@ payment-wallets -> event-bus
 payment-refunds -> payment-db
 payment-webhooks -> config
 payment-disputes -> payment-db
+contact: payment-api, payment-ledger, payment-vault, payment-cards -> Payments on-call, ext. 4411
+contact: payment-wallets, payment-refunds, payment-payouts -> Payments on-call, ext. 4411
+contact: payment-webhooks, payment-db, payment-reconciler -> Payments on-call, ext. 4411
+contact: payment-disputes -> Payments on-call, ext. 4411
 
 # Fraud
 services: fraud-api, fraud-rules, fraud-scorer, fraud-features

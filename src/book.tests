@@ -331,9 +331,13 @@ const shop: Str = embed "../examples/shop.txt"
 
 test "the example keeps every rule" {
   set_time_limit(120s)
-  services = network.parse(shop)
-  sheets = first_files(atlas.build(services, Sheet.new(:a4, false, 8), 8))
+  input = network.parse_input(shop)
+  services = input.network
+  sheets = first_files(atlas.build(services, Sheet.new(:a4, false, 8), 8), input.contacts)
   check_sheets(sheets, services, 8)
+
+  payments = services.names.filter(name => name.starts_with("payment-"))
+  check_contacts(sheets, Map.of(payments, name => (name, Text("Payments on-call, ext. 4411"))))
 
   // Just these have eight callers or more, and no page is crowded.
   figures = section(sheets, "page").flat_map(page => page.figures())

@@ -38,6 +38,17 @@ done
 for sheet in atlas/*.svg; do cmp "$sheet" "first/${sheet#atlas/}"; done
 test "$(grep -c "src='./page-" atlas/reprint.html)" -eq "$(echo $listed | wc -w)"
 
+# Every service gets a contact of its own. No map page changes, and each is under the right name.
+awk 'BEGIN { for (i = 0; i < 900; i++) print "contact: service-" i " -> Desk " i ", ext. 4411" }' >> in
+update < in > report 2> note
+grep -qx 'pages to reprint: none' report
+grep -q 'print reprint.html' note
+for sheet in atlas/page-*.svg; do cmp "$sheet" "first/${sheet#atlas/}"; done
+found=$(cat atlas/index-*.svg | awk -F '[<>]' '
+  /class="plain"/ { name = $3 }
+  /class="contact"/ { print ($3 == "Desk " substr(name, 9) ", ext. 4411" ? "right" : "wrong") }')
+test "$(echo "$found" | sort | uniq -c | tr -d ' ')" = 900right
+
 # A monitor that calls a third of the services reaches nearly every page, and still moves nothing.
 awk 'BEGIN { print "services: monitor"; for (i = 0; i < 900; i += 3) print "monitor -> service-" i }' >> in
 "$PROGRAM" in -o atlas --update > report
