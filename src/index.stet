@@ -49,6 +49,8 @@ pub fn order(names: [Text]) -> List<Size> {
 
 // Never breaks a line between a page and its square.
 fn repeat_lines(addresses: [Text], columns: Int) -> List<Line> {
+  claim every line in result { line is :repeats(_) }
+
   var lines = List<Line>(), line = "also"
   for at, address in addresses {
     item = if at < addresses.size - 1 { "{address}," } else { address }
@@ -64,6 +66,13 @@ fn repeat_lines(addresses: [Text], columns: Int) -> List<Line> {
 }
 
 fn contact_lines(contact: Text?, columns: Int) -> List<Line> {
+  claim result.size == if contact is some(text) { lettering.wrap(text, columns).size } else { 0 }
+  claim if contact is some(text) {
+    every at, line in lettering.wrap(text, columns) { result[at] == :contact(line) }
+  }
+
+  claim every line in result { line is :contact(_) }
+
   lettering.wrap(contact else return [], columns).map(line => Line.contact(line))
 }
 
@@ -74,6 +83,10 @@ fn entry_lines(
   name_width: Int,
   column_width: Int,
 ) -> List<Line> {
+  // An entry has its own service's contact, and no other.
+  claim result.filter(line => line is :contact(_))
+    == contact_lines(contacts.of(atlas.draft.network.names[service]), column_width - indent)
+
   name = atlas.draft.network.names[service]
   var name_lines = lettering.wrap(name, name_width)
   last = name_lines.pop() else panic("a name has at least one line")
@@ -92,14 +105,26 @@ fn unbroken_size(entry: [Line], height: Int) -> Int {
   min(last + 1, height)
 }
 
+spec fn unblank(lines: [Line]) -> List<Line> { lines.filter(line => line is not :blank) }
+
+spec fn printed(runs: [List<Line>]) -> List<Line> { runs.flat_map(lines => unblank(lines)) }
+
 fn fill_columns(entries: [List<Line>], height: Int) -> List<List<Line>> {
+  // Reading down the columns gives every entry's lines, in order.
+  claim printed(result) == printed(entries)
+
   var columns = List<List<Line>>(), column = List<Line>()
-  for entry in entries {
+  for done, entry in entries {
+    invariant printed(columns) + unblank(column) == printed(entries[..done])
+
     if column.size + unbroken_size(entry, height) > height {
       columns.push(replace(edit column, []))
     }
 
-    for line in entry {
+    for at, line in entry {
+      invariant printed(columns) + unblank(column)
+        == printed(entries[..done]) + unblank(entry[..at])
+
       if column.size == height { columns.push(replace(edit column, [])) }
       if line is not :blank or not column.is_empty() { column.push(line) }
     }

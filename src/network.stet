@@ -178,9 +178,83 @@ fn parse_lines(text: Str) -> List<(Int, Line)> {
 }
 
 fn look_up(services: Map<Text, Size>, names: [Text], number: Int) -> List<Size> {
+  claim if succeeds {
+    result.size == names.size
+      and every at, name in names { services.get(visible_part(name)) == result[at] }
+  }
+
   names.map(name => {
     services.get(visible_part(name)) else fail BadLine { number, problem: :unknown_service(name) }
   })
+}
+
+// Whether the line gives that contact to that service.
+spec fn Line.gives(self, services: Map<Text, Size>, service: Int, given: Str) -> Bool {
+  self is :contact(names, contact) and contact == given and any name in names {
+    services.get(visible_part(name)) is some(found) and found == service
+  }
+}
+
+fn gather_contacts(lines: [(Int, Line)], services: Map<Text, Size>, listed: [Text]) -> Contacts {
+  // Each service has the contact that any line gives it, and nobody has one that no line gives.
+  claim if succeeds { has_all_given(result, lines, services, listed) }
+  claim if succeeds { has_only_given(result, lines, services, listed) }
+
+  var contacts = Contacts.new()
+  for done, (number, line) in lines {
+    invariant has_all_given(contacts, lines[..done], services, listed)
+    invariant has_only_given(contacts, lines, services, listed)
+
+    :contact(names, contact) = line else continue
+    found = look_up(services, names, number)
+    for at, service in found {
+      invariant has_all_given(contacts, lines[..done], services, listed)
+      invariant has_only_given(contacts, lines, services, listed)
+      invariant every earlier in found[..at] {
+        earlier < listed.size and contacts.of(listed[earlier]) == contact
+      }
+
+      prove lines[done].1.gives(services, service, contact)
+      name = listed[service]
+      if not contacts.add(name, contact) { fail BadLine { number, problem: :second_contact(name) } }
+    }
+  }
+
+  contacts
+}
+
+spec fn has_all_given(
+  contacts: Contacts,
+  lines: [(Int, Line)],
+  services: Map<Text, Size>,
+  listed: [Text],
+) -> Bool {
+  every numbered in lines {
+    if numbered.1 is :contact(names, contact) {
+      every name in names {
+        services.get(visible_part(name)) is some(service)
+          and service < listed.size
+          and contacts.of(listed[service]) == contact
+      }
+    }
+  }
+}
+
+spec fn has_only_given(
+  contacts: Contacts,
+  lines: [(Int, Line)],
+  services: Map<Text, Size>,
+  listed: [Text],
+) -> Bool {
+  every name: Text {
+    if contacts.of(name) is some(contact) {
+      any numbered in lines {
+        any service, each in listed {
+          each == name and numbered.1.gives(services, service, contact)
+        }
+      }
+    }
+  }
 }
 
 pub fn parse_input(text: Str) -> Input {
@@ -199,21 +273,14 @@ pub fn parse_input(text: Str) -> Input {
   }
 
   var title: Text? = none, calls = Set<Call>(), groups = List<List<Size>>()
-  var contacts = Contacts.new()
   for (number, line) in lines {
     match line {
-      :services(_) => {}
+      :services(_) | :contact(_, _) => {}
       :title(words) => {
         if title is not none { fail BadLine { number, problem: :second_title } }
         title = words
       }
       :together(names) => groups.push(look_up(services, names, number))
-      :contact(names, contact) => for service in look_up(services, names, number) {
-        name = listed[service]
-        if not contacts.add(name, contact) {
-          fail BadLine { number, problem: :second_contact(name) }
-        }
-      }
       :calls(callers, callees) => for caller in look_up(services, callers, number) {
         for callee in look_up(services, callees, number) { calls.add(Call { caller, callee }) }
       }
@@ -227,7 +294,7 @@ pub fn parse_input(text: Str) -> Input {
     groups,
   }
 
-  Input { network, contacts }
+  Input { network, contacts: gather_contacts(lines, services, listed) }
 }
 
 // Just the part of the input that decides the map.
