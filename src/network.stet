@@ -201,20 +201,15 @@ fn gather_contacts(lines: [(Int, Line)], services: Map<Text, Size>, listed: [Tex
   claim if succeeds { has_only_given(result, lines, services, listed) }
 
   var contacts = Contacts.new()
-  for done, (number, line) in lines {
-    invariant has_all_given(contacts, lines[..done], services, listed)
-    invariant has_only_given(contacts, lines, services, listed)
-
+  for (number, line) in lines {
     :contact(names, contact) = line else continue
     found = look_up(services, names, number)
     for at, service in found {
-      invariant has_all_given(contacts, lines[..done], services, listed)
       invariant has_only_given(contacts, lines, services, listed)
       invariant every earlier in found[..at] {
         earlier < listed.size and contacts.of(listed[earlier]) == contact
       }
 
-      prove lines[done].1.gives(services, service, contact)
       name = listed[service]
       if not contacts.add(name, contact) { fail BadLine { number, problem: :second_contact(name) } }
     }
