@@ -419,6 +419,16 @@ test "so does one whose overview has just one row of pages on each sheet" {
   expect overviews.all(sheet => sheet.tiles().all(tile => tile.place.1 == 0))
 }
 
+test "at 13 points, no line touches the number of the example's page 66, which has no tabs" {
+  set_time_limit(120s)
+  sheets = first_files(atlas.build(network.parse(shop), Sheet.new(:a4, false, 13), 8))
+  expect section(sheets, "page-66")[0].figures().all(figure => figure.kind != "tab")
+
+  overview = section(sheets, "overview-7")[0]
+  tile = overview.tiles().first_where(tile => tile.page == 66) else panic("it's on another sheet")
+  expect not overview.strokes.any(stroke => stroke.is_tie() and stroke.runs_over(tile.badge))
+}
+
 const odd_names: List<Text> = [
   "a",
   "db",

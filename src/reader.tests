@@ -8,6 +8,10 @@ pub fn Area.covers(self, other: Area) -> Bool {
   @left <= other.left and other.right <= @right and @top <= other.top and other.bottom <= @bottom
 }
 
+pub fn Area.has(self, spot: (Int, Int)) -> Bool {
+  @left <= spot.0 <= @right and @top <= spot.1 <= @bottom
+}
+
 pub fn Area.touches(self, other: Area) -> Bool {
   @left <= other.right and other.left <= @right and @top <= other.bottom and other.top <= @bottom
 }
@@ -238,6 +242,25 @@ pub data Tie { from: Int, to: Int?, course: (Int, Int), kind: Text, width: Int }
 
 pub fn Stroke.is_tie(self) -> Bool {
   @kind.ends_with("tie") and @pen is :pale | :dark and @width > 0
+}
+
+// Spots along a line, so close that its ink joins them.
+pub fn Stroke.spots(self) -> List<(Int, Int)> {
+  var spots: List<(Int, Int)> = [@points[0]]
+  for at, (x, y) in @points[1..] {
+    (across, down) = (x - @points[at].0, y - @points[at].1)
+    count = max(across.abs(), down.abs()) / @width + 1
+    for left in reverse 0..count {
+      spots.push((x - across * left / count, y - down * left / count))
+    }
+  }
+
+  spots
+}
+
+pub fn Stroke.runs_over(self, area: Area) -> Bool {
+  near = area.grown(@width / 2)
+  around(@points).touches(near) and @spots().any(spot => near.has(spot))
 }
 
 pub fn Printed.ties(self) -> List<Tie> {
