@@ -140,37 +140,24 @@ fn tab_counts(found: [Found]) -> Map<(Int, Int), Int> {
   counts
 }
 
-// A line along a row may slope a little, since a page's number sits lower under a longer name.
-fn heads_for(course: (Int, Int), offset: (Int, Int)) -> Bool {
-  course.0.sign() == offset.0.sign()
-    and if offset.1 == 0 {
-      course.1.abs() < course.0.abs() / 2
-    } else {
-      course.1.sign() == offset.1.sign()
+// There's one line between any two pages that share tabs, and no other. It can be followed from
+// sheet to sheet, and touches no other page's number.
+fn check_ties(overviews: [Printed], counts: Map<(Int, Int), Int>) {
+  ties = reader.ties(overviews)
+  expect ties.map(tie => (min(tie.from, tie.to), max(tie.from, tie.to))).sorted()
+    == counts.keys().filter(((a, b)) => a < b).sorted()
+  for tie in ties { expect tie.touched == Set.of([tie.from, tie.to]) }
+
+  // No two run together for more than a few letters.
+  for sheet in overviews {
+    lines = sheet.strokes.filter(stroke => stroke.is_tie())
+    for at, line in lines {
+      for other in lines[..at] { expect line.stretch_along(other) <= 4 * sheet.words[1].size }
     }
-}
-
-// There's one line between any two pages that share tabs, and no other. It leaves the sheet toward
-// a page that isn't on it.
-fn check_ties(overview: Printed, wall: Wall, counts: Map<(Int, Int), Int>) {
-  shown = overview.tiles().map(tile => tile.page)
-  ties = overview.ties()
-  joined = ties.filter_map(tie => (min(tie.from, try tie.to), max(tie.from, try tie.to)))
-  expect joined.sorted()
-    == counts.keys().filter(((a, b)) => a < b and shown.has(a) and shown.has(b)).sorted()
-
-  for page in shown {
-    leaving = ties.filter(tie => tie.from == page and tie.to is none)
-    offsets = counts.keys()
-      .filter(((from, to)) => from == page and not shown.has(to))
-      .map(((from, to)) => wall.offset(from, to))
-    expect leaving.size == offsets.size
-    expect offsets.all(offset => leaving.any(tie => heads_for(tie.course, offset)))
-    expect leaving.all(tie => offsets.any(offset => heads_for(tie.course, offset)))
   }
 
   // More tabs make a thicker line, up to ten.
-  weighed = ties.filter_map(tie => (tie, min(counts[(tie.from, try tie.to)], 10)))
+  weighed = ties.map(tie => (tie, min(counts[(tie.from, tie.to)], 10)))
   for (tie, count) in weighed {
     for (other, other_count) in weighed.filter(((other, _)) => other.kind == tie.kind) {
       expect (tie.width < other.width) == (count < other_count)
@@ -316,11 +303,8 @@ fn check_sheets(sheets: [File], services: Network, text_size: Int, is_revised: B
   wall = reader.wall(overviews)
   check_wall(overviews, wall, pages.size)
   check_tabs(found, wall)
-  counts = tab_counts(found)
-  for overview in overviews {
-    check_ties(overview, wall, counts)
-    check_tiles(overview, found)
-  }
+  check_ties(overviews, tab_counts(found))
+  for overview in overviews { check_tiles(overview, found) }
 
   check_index(indexes, found, names)
   expect calls_shown(pages, found).sorted()
@@ -419,9 +403,24 @@ test "so does one whose overview has just one row of pages on each sheet" {
   expect overviews.all(sheet => sheet.tiles().all(tile => tile.place.1 == 0))
 }
 
+// Updates leave pages where they hang, so any page may come to share tabs with any other.
+test "so does one whose pages share tabs with others all over the wall" {
+  set_time_limit(120s)
+  (text_size, count) = each((8, 5), (12, 14), (14, 19), (16, 26), (18, 37))
+  var rng = random.new(each(0..3)), groups = "", calls = ""
+  for page in 0..count {
+    names = samples.numbered("s{page}-", 2400 / text_size / text_size - 4)
+    groups += "services: {names}\ntogether: {names}\n"
+    calls += "s{page}-0 -> s{rng.below(count)}-1\n"
+  }
+
+  _ = check_history([groups, groups + calls], false, text_size, 100)
+}
+
 test "at 13 points, no line touches the number of the example's page 66, which has no tabs" {
   set_time_limit(120s)
   sheets = first_files(atlas.build(network.parse(shop), Sheet.new(:a4, false, 13), 8))
+  check_sheets(sheets, network.parse(shop), 13)
   expect section(sheets, "page-66")[0].figures().all(figure => figure.kind != "tab")
 
   overview = section(sheets, "overview-7")[0]

@@ -93,6 +93,17 @@ fn read_words(line: Str) -> Words {
   }
 }
 
+// Points along a curve, given its start, its control point and its end.
+fn along_bow(points: [(Int, Int)]) -> List<(Int, Int)> {
+  List.filled_by(33, at => {
+    (a, b, c) = ((32 - at) * (32 - at), 2 * at * (32 - at), at * at)
+    (
+      (a * points[0].0 + b * points[1].0 + c * points[2].0) / 1024,
+      (a * points[0].1 + b * points[1].1 + c * points[2].1) / 1024,
+    )
+  })
+}
+
 fn read_stroke(line: Str) -> Stroke {
   path = attribute(line, "d")
   parts = path.split(' ').list()
@@ -106,9 +117,10 @@ fn read_stroke(line: Str) -> Stroke {
     }
   }
 
+  is_bowed = parts.size == 3 and parts[1].starts_with("Q")
   Stroke {
     kind: attribute(line, "class"),
-    points,
+    points: if is_bowed { along_bow(points) } else { points },
     fill: shade(attribute(line, "fill")),
     pen: shade(attribute(line, "stroke")),
     width: number(attribute(line, "stroke-width")),
@@ -232,13 +244,13 @@ pub fn Printed.tiles(self) -> List<Tile> {
   frames.map(frame => {
     [badge] = @words.filter(words => words.kind == "page_number" and frame.covers(words.area))
       else panic("a tile has one page number")
+    disc = @strokes
+      .first_where(stroke => stroke.kind == "badge" and around(stroke.points).covers(badge.area))
+      else panic("a page number has a badge")
     place = (lefts.count(left => left < frame.left), tops.count(top => top < frame.top))
-    Tile { page: number(badge.text), frame, badge: badge.area, place }
+    Tile { page: number(badge.text), frame, badge: around(disc.points), place }
   })
 }
-
-// A line in the overview, from one page's number to another's, or else off the sheet.
-pub data Tie { from: Int, to: Int?, course: (Int, Int), kind: Text, width: Int }
 
 pub fn Stroke.is_tie(self) -> Bool {
   @kind.ends_with("tie") and @pen is :pale | :dark and @width > 0
@@ -263,32 +275,132 @@ pub fn Stroke.runs_over(self, area: Area) -> Bool {
   around(@points).touches(near) and @spots().any(spot => near.has(spot))
 }
 
-pub fn Printed.ties(self) -> List<Tie> {
-  tiles = @tiles()
-  @strokes.filter(stroke => stroke.is_tie()).map(line => {
-    (start, end) = (line.points[0], line.points[line.points.size - 1])
-    from = tiles.first_where(tile => tile.badge.covers(around([start])))
-      else panic("a line starts at no page")
-    to = tiles.first_where(tile => tile.frame.covers(around([end])))
-    if to is some(tile) and not tile.badge.covers(around([end])) { panic("a line stops short") }
+// The longest stretch over which the middle of this line is in the other's ink.
+pub fn Stroke.stretch_along(self, other: Stroke) -> Int {
+  if not around(@points).touches(around(other.points).grown(other.width)) { return 0 }
 
-    course = (end.0 - start.0, end.1 - start.1)
-    Tie { from: from.page, to: to?.page, course, kind: line.kind, width: line.width }
-  })
+  pieces = other.ink()
+  var longest = 0, start: (Int, Int)? = none
+  for spot in @spots() {
+    if not other.has_ink_at(pieces, spot) {
+      start = none
+    } else if start is some((x, y)) {
+      longest = max(longest, max((spot.0 - x).abs(), (spot.1 - y).abs()))
+    } else {
+      start = spot
+    }
+  }
+
+  longest
+}
+
+fn Stroke.has_ink_at(self, pieces: [Area], spot: (Int, Int)) -> Bool {
+  for at, piece in pieces {
+    if not piece.has(spot) { continue }
+
+    (x, y) = @points[at]
+    (across, down) = (@points[at + 1].0 - x, @points[at + 1].1 - y)
+    aside = (across * (spot.1 - y) - down * (spot.0 - x)).abs()
+    if 2 * aside <= @width * (across * across + down * down).isqrt() { return true }
+  }
+
+  false
+}
+
+// The part of a line that's on one sheet of the overview, once those are laid edge to edge.
+data Strand { sheet: Size, line: Stroke }
+
+fn Strand.ends(self) -> List<(Int, Int)> { [@line.points[0], @line.points[@line.points.size - 1]] }
+
+// A line in the overview, and each page whose number it touches on its way.
+pub data Tie { from: Int, to: Int, touched: Set<Int>, kind: Text, width: Int }
+
+// Follows each line from a page's number to its other end. At a sheet's edge, it has to carry on at
+// the same spot on the next sheet, where no other line can be taken for it.
+pub fn ties(overviews: [Printed]) -> List<Tie> {
+  frames = overviews[0].tiles().map(tile => tile.frame)
+  edges = around(frames.flat_map(frame => [(frame.left, frame.top), (frame.right, frame.bottom)]))
+    .grown(overviews[0].words[1].size * 4 / 10)
+
+  var strands = List<Strand>(), numbers = Map<Int, Area>()
+  for at, sheet in overviews {
+    (column, row) = sheet.overview_place()
+    shift = (column * (edges.right - edges.left), row * (edges.bottom - edges.top))
+    for tile in sheet.tiles() {
+      Area { left, top, right, bottom } = tile.badge
+      numbers[tile.page] = around(shifted([(left, top), (right, bottom)], shift))
+    }
+
+    for line in sheet.strokes.filter(stroke => stroke.is_tie()) {
+      expect edges.covers(around(line.points))
+      strands.push(Strand { sheet: at, line: Stroke { ..line, points: shifted(line.points, shift) } })
+    }
+  }
+
+  var ties = List<Tie>(), followed = Set<Int>()
+  for first, strand in strands {
+    if followed.has(first) { continue }
+
+    start = strand.ends().first_where(end => page_at(numbers, end) is not none) else continue
+    ties.push(follow(strands, numbers, first, start, edit followed))
+  }
+
+  expect followed.size == strands.size
+  ties
+}
+
+fn shifted(points: [(Int, Int)], by: (Int, Int)) -> List<(Int, Int)> {
+  points.map(((x, y)) => (x + by.0, y + by.1))
+}
+
+fn page_at(numbers: Map<Int, Area>, spot: (Int, Int)) -> Int? {
+  numbers.keys().first_where(page => numbers[page].has(spot))
+}
+
+fn follow(
+  strands: [Strand],
+  numbers: Map<Int, Area>,
+  first: Int,
+  start: (Int, Int),
+  edit followed: Set<Int>,
+) -> Tie {
+  from = page_at(numbers, start) else panic("a line starts at no page")
+  (kind, width) = (strands[first].line.kind, strands[first].line.width)
+  var at = first, spot = start, touched = Set<Int>()
+  loop {
+    strand = strands[at]
+    expect followed.add(at) and strand.line.kind == kind and strand.line.width == width
+    touched.extend(numbers.keys().filter(page => strand.line.runs_over(numbers[page])))
+    spot = strand.ends()[Int(strand.ends()[0] == spot)]
+    if page_at(numbers, spot) is some(to) { return Tie { from, to, touched, kind, width } }
+
+    onward = List.filled_by(strands.size, other => other).filter(other => {
+      near = around([spot]).grown((width + strands[other].line.width) / 2)
+      strands[other].sheet != strand.sheet and strands[other].ends().any(end => near.has(end))
+    })
+
+    expect onward.size == 1 and strands[onward[0]].ends().has(spot)
+    at = onward[0]
+  }
+}
+
+// The column and row that an overview's heading gives it: B1 is to the right of A1, and A2 is below.
+fn Printed.overview_place(self) -> (Int, Int) {
+  name = @words[0].text.strip_prefix("Overview ") else "A1"
+  (Int(name[0] - 'A'), number(name[1..]) - 1)
 }
 
 // Each page's column and row.
 pub data Wall { places: Map<Int, (Int, Int)> }
 
-// Lays the overview's sheets side by side, as their headings say: B1 is to the right of A1, and A2
-// is below it.
+// Lays the overview's sheets side by side, as their headings say.
 pub fn wall(overviews: [Printed]) -> Wall {
   first = overviews[0].tiles()
   (columns, rows) = (first.count(tile => tile.place.1 == 0), first.count(tile => tile.place.0 == 0))
   var places = Map<Int, (Int, Int)>()
   for sheet in overviews {
-    name = sheet.words[0].text.strip_prefix("Overview ") else "A1"
-    (left, top) = (Int(name[0] - 'A') * columns, (number(name[1..]) - 1) * rows)
+    (column, row) = sheet.overview_place()
+    (left, top) = (column * columns, row * rows)
     for tile in sheet.tiles() {
       places[tile.page] = (left + tile.place.0, top + tile.place.1)
     }
