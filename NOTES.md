@@ -19,7 +19,8 @@
 8. A call between two pages has tabs, unless one of its services is repeated. Only a heavily used
    service, a wide caller or a crowded service is ever repeated.
 9. Wires that join have a dot, and wires that cross have a gap.
-10. The overview shows where each page hangs, and has a line between any two that share tabs.
+10. The overview shows where each page hangs, and has a line between any two that share tabs. It
+    leads me to those two pages, across any sheets between them, and touches no other page's number.
 11. Two versions of one sheet have different edition codes, short of a chance in four billion.
 12. If a run is refused, the folder is left as it was.
 13. A file that no atlas made is never replaced or removed.
@@ -65,6 +66,8 @@
 - A tab sits at the edge that it points to, unless the page is much tidier with it further in.
 - A page is named after the three services with the most arrows on it, as far as they fit.
 - The overview names every page by at least its busiest service, whole, however long the name.
+- An overview line bends to pass other pages' numbers, and to keep apart from other lines where
+  there's room. It never crosses a sheet's corner, or a sheet that's left out for having no pages.
 - The key on each sheet says that wires join only at a dot.
 - The index ignores case and accents, and puts `node-2` before `node-10`.
 - The overview and the index take as many sheets as they need. The index wraps up to a twentieth of

@@ -13,6 +13,10 @@ pub fn Rect.at(point: Point) -> Rect {
   Rect { left: point.x, top: point.y, right: point.x, bottom: point.y }
 }
 
+pub fn Rect.between(a: Point, b: Point) -> Rect {
+  Rect { left: min(a.x, b.x), top: min(a.y, b.y), right: max(a.x, b.x), bottom: max(a.y, b.y) }
+}
+
 pub fn Rect.width(self) -> Int { @right - @left }
 
 pub fn Rect.height(self) -> Int { @bottom - @top }
@@ -21,6 +25,28 @@ pub fn Rect.center(self) -> Point { Point { x: @left + @width() / 2, y: @top + @
 
 pub fn Rect.has(self, point: Point) -> Bool {
   @left <= point.x <= @right and @top <= point.y <= @bottom
+}
+
+pub fn Rect.overlaps(self, other: Rect) -> Bool {
+  @left <= other.right and other.left <= @right and @top <= other.bottom and other.top <= @bottom
+}
+
+// The part that's in another rectangle, which it has to overlap.
+pub fn Rect.within(self, other: Rect) -> Rect {
+  Rect.between(
+    other.nearest(Point { x: @left, y: @top }),
+    other.nearest(Point { x: @right, y: @bottom }),
+  )
+}
+
+// Whether the straight line between two points touches the rectangle.
+pub fn Rect.meets(self, from: Point, to: Point) -> Bool {
+  if not @overlaps(Rect.between(from, to)) { return false }
+
+  // The line's distance from the center, and the corners', are both measured across the line.
+  (across, down) = (to.x - from.x, to.y - from.y)
+  aside = across * (@top + @bottom - 2 * from.y) - down * (@left + @right - 2 * from.x)
+  aside.abs() <= across.abs() * @height() + down.abs() * @width()
 }
 
 // Returns the smallest rectangle that has all of the points.
@@ -109,3 +135,18 @@ test "two points face each other" (a: (i8, i8), b: (i8, i8)) {
 
 expect Rect { left: 2, top: 2, right: 6, bottom: 4 }.center() == Point { x: 4, y: 3 }
 expect Rect { left: 2, top: 2, right: 6, bottom: 4 }.grown(1).has(Point { x: 7, y: 1 })
+
+test "a line meets a rectangle just if one of its points is in it" {
+  rect = Rect { left: 2, top: 2, right: 4, bottom: 3 }
+  for from in List.filled_by(49, at => Point { x: at % 7, y: at / 7 }) {
+    for to in List.filled_by(49, at => Point { x: at % 7, y: at / 7 }) {
+      // It can only cross an edge at a multiple of a sixtieth of its way.
+      points = List.filled_by(61, at => Point {
+        x: from.x * (60 - at) + to.x * at,
+        y: from.y * (60 - at) + to.y * at,
+      })
+
+      expect rect.meets(from, to) == points.any(point => rect.scaled(60).has(point))
+    }
+  }
+}

@@ -2,6 +2,7 @@
 // pages that share tabs. A wall that's too large for one sheet is spread over several.
 import ./atlas { Atlas }
 import ./canvas { Canvas, Ink, Segment, Style, in_ticks, line_ticks, rect_in_ticks, ticks_per_step }
+import ./courses { Chart, Leg }
 import ./editions { Editions }
 import ./furniture
 import ./geometry { Point, Rect }
@@ -12,8 +13,7 @@ import ./wall { Tie, Wall }
 // In ticks.
 const tile_gap = 4
 const padding = 5
-
-const boldest_tie = 10
+const badge_radius = 9
 
 // The part of the wall that one sheet shows.
 type View {
@@ -29,19 +29,24 @@ fn View.shows(self, page: Size) -> Bool {
   0 <= at.x - @corner.x < @size.x and 0 <= at.y - @corner.y < @size.y
 }
 
+fn View.pitch(self) -> Point {
+  Point { x: @area.width() / @size.x, y: @area.height() / @size.y }
+}
+
 // A page that isn't shown has its tile off the sheet.
 fn View.tile(self, page: Size) -> Rect {
   at = @wall.position(page)
-  (width, height) = (@area.width() / @size.x, @area.height() / @size.y)
+  (width, height) = (@pitch().x, @pitch().y)
   left = @area.left + (at.x - @corner.x) * width
   top = @area.top + (at.y - @corner.y) * height
   Rect { left, top, right: left + width, bottom: top + height }.grown(-tile_gap)
 }
 
+// The sheet's column and row among the others.
+fn View.place(self) -> Point { Point { x: @corner.x / @size.x, y: @corner.y / @size.y } }
+
 // The sheets are named as grid squares are, so that a reader can lay them out as the wall.
-fn View.name(self) -> Text {
-  Square { column: @corner.x / @size.x, row: @corner.y / @size.y }.name()
-}
+fn View.name(self) -> Text { Square { column: @place().x, row: @place().y }.name() }
 
 // No tile is smaller than a square of `tiles`, so each has room for its name and page number.
 fn views(atlas: Atlas, has_codes: Bool = false) -> List<View> {
@@ -111,75 +116,43 @@ fn draw_miniature(edit canvas: Canvas, atlas: Atlas, page: Size, frame: Rect) {
   }
 }
 
-// Where the line from `from`, which is in the area, toward `to` leaves it.
-fn exit_point(area: Rect, from: Point, to: Point) -> Point {
-  (across, down) = (to.x - from.x, to.y - from.y)
-  edge = area.nearest(to)
-  leaves_by_side = down == 0
-    or across != 0 and (edge.x - from.x).abs() * down.abs() < (edge.y - from.y).abs() * across.abs()
-  if leaves_by_side {
-    Point { x: edge.x, y: from.y + down * (edge.x - from.x) / across }
-  } else {
-    Point { x: from.x + across * (edge.y - from.y) / down, y: edge.y }
-  }
+fn View.badge(self, atlas: Atlas, page: Size) -> Rect {
+  center = @picture(atlas, page).center()
+  extra = ("{page + 1}".size - 1) * ticks_per_step / 2
+  Rect.between(center.moved(:left, extra), center.moved(:right, extra)).grown(badge_radius)
 }
 
-// A line between distant pages is pale and bowed, so that it doesn't seem to stop at those in
-// between.
-fn draw_tie(edit canvas: Canvas, atlas: Atlas, view: View, tie: Tie) {
-  (near, far) = if view.shows(tie.a) { (tie.a, tie.b) } else { (tie.b, tie.a) }
-  if not view.shows(near) { return }
+data Words { text: Text, top: Point, style: Style }
 
-  from = view.picture(atlas, near).center()
-  to = view.picture(atlas, far).center()
-  (here, there) = (view.wall.position(near), view.wall.position(far))
-  are_neighbors = (here.x - there.x).abs() <= 1 and (here.y - there.y).abs() <= 1
-  onward: Segment = if not view.shows(far) {
-    :line(exit_point(view.area, from, to))
-  } else if are_neighbors {
-    :line(to)
-  } else {
-    control = Point {
-      x: (from.x + to.x) / 2 + (to.y - from.y) / 5,
-      y: (from.y + to.y) / 2 - (to.x - from.x) / 7,
-    }
-
-    :curve(view.area.nearest(control), to)
-  }
-
-  ink: Ink = if are_neighbors { :tie } else { :far_tie }
-  canvas.draw([:move(from), onward], ink, boldness: min(tie.count, boldest_tie))
+fn Words.area(self) -> Rect {
+  right = @top.x + lettering.width(@text) * ticks_per_step
+  Rect { left: @top.x, top: @top.y, right, bottom: @top.y + line_ticks }
 }
 
-// The paper is whitened first, so that no line shows through.
-fn write_clear(edit canvas: Canvas, text: Str, top: Point, style: Style) {
-  right = top.x + lettering.width(text) * ticks_per_step
-  canvas.polygon(
-    Rect { left: top.x, top: top.y, right, bottom: top.y + line_ticks }.corners(),
-    :backing,
-  )
-  canvas.write(text, top, style)
-}
-
-fn draw_words(edit canvas: Canvas, atlas: Atlas, view: View, page: Size, code: Str) {
-  tile = view.tile(page)
-  var top = Point { x: tile.left + padding, y: tile.top + padding / 2 }
-  for line in caption(atlas, page, tile) {
-    write_clear(edit canvas, line, top, :strong)
+// The lines of a tile's caption, and then any code.
+fn View.words(self, atlas: Atlas, page: Size, code: Str) -> List<Words> {
+  tile = @tile(page)
+  var words = List<Words>(), top = Point { x: tile.left + padding, y: tile.top + padding / 2 }
+  for text in caption(atlas, page, tile) {
+    words.push(Words { text, top, style: :strong })
     top.y += line_ticks
   }
 
-  if view.has_codes {
-    top.y = tile.bottom - padding / 2 - line_ticks
-    write_clear(edit canvas, code, top, :quiet)
+  top.y = tile.bottom - padding / 2 - line_ticks
+  if @has_codes { words.push(Words { text: code, top, style: :quiet }) }
+  words
+}
+
+fn draw_words(edit canvas: Canvas, atlas: Atlas, view: View, page: Size, code: Str) {
+  // The paper is whitened first, so that no line shows through.
+  for words in view.words(atlas, page, code) {
+    canvas.polygon(words.area().corners(), :backing)
+    canvas.write(words.text, words.top, words.style)
   }
 
-  number = "{page + 1}"
-  center = view.picture(atlas, page).center()
-  extra = (number.size - 1) * ticks_per_step / 2
-  badge = Rect { left: center.x - extra, top: center.y, right: center.x + extra, bottom: center.y }
-  canvas.box(badge.grown(9), 9, :badge)
-  canvas.write(number, center.moved(:top, line_ticks / 2), :page_number, :middle)
+  badge = view.badge(atlas, page)
+  canvas.box(badge, badge_radius, :badge)
+  canvas.write("{page + 1}", badge.center().moved(:top, line_ticks / 2), :page_number, :middle)
 }
 
 fn tab_ties(atlas: Atlas) -> List<Tie> {
@@ -190,7 +163,36 @@ fn tab_ties(atlas: Atlas) -> List<Tie> {
   }))
 }
 
-fn draw_sheet(atlas: Atlas, editions: Editions, heading: Str, view: View, ties: [Tie]) -> Canvas {
+// The whole wall, as the first sheet would show it if it were large enough and had no margins.
+fn View.chart(self, atlas: Atlas, editions: Editions) -> Chart {
+  area = Rect { left: 0, top: 0, right: @area.width(), bottom: @area.height() }
+  (whole, tile) = (View { ..self, area }, @pitch())
+  pages = List.filled_by(@wall.page_count, page => Size(page))
+  Chart {
+    wall: @wall,
+    tile,
+    sheet: Point { x: tile.x * @size.x, y: tile.y * @size.y },
+    numbers: pages.map(page => whole.badge(atlas, page)),
+    words: pages
+      .flat_map(page => whole.words(atlas, page, editions.pages[page].code))
+      .map(words => words.area()),
+  }
+}
+
+// A line between distant pages is pale.
+fn draw_leg(edit canvas: Canvas, view: View, leg: Leg) {
+  (here, there) = (view.wall.position(leg.tie.a), view.wall.position(leg.tie.b))
+  are_neighbors = (here.x - there.x).abs() <= 1 and (here.y - there.y).abs() <= 1
+  points =
+    leg.points.map(point => point.moved(:right, view.area.left).moved(:bottom, view.area.top))
+  canvas.draw(
+    [Segment.move(points[0])] + points[1..].map(point => Segment.line(point)),
+    if are_neighbors { :tie } else { :far_tie },
+    courses.boldness(leg.tie),
+  )
+}
+
+fn draw_sheet(atlas: Atlas, editions: Editions, heading: Str, view: View, legs: [Leg]) -> Canvas {
   claim result.sheet == atlas.sheet
 
   var topics: List<Text> = ["How the pages hang", "with thicker lines for more tabs"]
@@ -203,7 +205,10 @@ fn draw_sheet(atlas: Atlas, editions: Editions, heading: Str, view: View, ties: 
     draw_miniature(edit canvas, atlas, page, view.picture(atlas, page))
   }
 
-  for tie in ties { draw_tie(edit canvas, atlas, view, tie) }
+  for leg in legs {
+    if leg.sheet == view.place() { draw_leg(edit canvas, view, leg) }
+  }
+
   for page in pages {
     draw_words(edit canvas, atlas, view, page, editions.pages[page].code)
   }
@@ -215,9 +220,9 @@ pub fn draw(atlas: Atlas, editions: Editions) -> List<Canvas> {
   claim every canvas in result { canvas.sheet == atlas.sheet }
 
   all_views = views(atlas, editions.is_revised)
-  ties = tab_ties(atlas)
+  legs = all_views[0].chart(atlas, editions).plot(tab_ties(atlas))
   all_views.map(view => {
     heading: Text = if all_views.size == 1 { "Overview" } else { "Overview {view.name()}" }
-    draw_sheet(atlas, editions, heading, view, ties)
+    draw_sheet(atlas, editions, heading, view, legs)
   })
 }

@@ -93,17 +93,6 @@ fn read_words(line: Str) -> Words {
   }
 }
 
-// Points along a curve, given its start, its control point and its end.
-fn along_bow(points: [(Int, Int)]) -> List<(Int, Int)> {
-  List.filled_by(33, at => {
-    (a, b, c) = ((32 - at) * (32 - at), 2 * at * (32 - at), at * at)
-    (
-      (a * points[0].0 + b * points[1].0 + c * points[2].0) / 1024,
-      (a * points[0].1 + b * points[1].1 + c * points[2].1) / 1024,
-    )
-  })
-}
-
 fn read_stroke(line: Str) -> Stroke {
   path = attribute(line, "d")
   parts = path.split(' ').list()
@@ -117,10 +106,9 @@ fn read_stroke(line: Str) -> Stroke {
     }
   }
 
-  is_bowed = parts.size == 3 and parts[1].starts_with("Q")
   Stroke {
     kind: attribute(line, "class"),
-    points: if is_bowed { along_bow(points) } else { points },
+    points,
     fill: shade(attribute(line, "fill")),
     pen: shade(attribute(line, "stroke")),
     width: number(attribute(line, "stroke-width")),
@@ -244,9 +232,9 @@ pub fn Printed.tiles(self) -> List<Tile> {
   frames.map(frame => {
     [badge] = @words.filter(words => words.kind == "page_number" and frame.covers(words.area))
       else panic("a tile has one page number")
-    disc = @strokes
-      .first_where(stroke => stroke.kind == "badge" and around(stroke.points).covers(badge.area))
-      else panic("a page number has a badge")
+    disc = @strokes.first_where(
+      stroke => stroke.kind == "badge" and around(stroke.points).covers(badge.area)
+    ) else panic("a page number has a badge")
     place = (lefts.count(left => left < frame.left), tops.count(top => top < frame.top))
     Tile { page: number(badge.text), frame, badge: around(disc.points), place }
   })
@@ -333,7 +321,10 @@ pub fn ties(overviews: [Printed]) -> List<Tie> {
 
     for line in sheet.strokes.filter(stroke => stroke.is_tie()) {
       expect edges.covers(around(line.points))
-      strands.push(Strand { sheet: at, line: Stroke { ..line, points: shifted(line.points, shift) } })
+      strands.push(Strand {
+        sheet: at,
+        line: Stroke { ..line, points: shifted(line.points, shift) },
+      })
     }
   }
 
@@ -384,7 +375,8 @@ fn follow(
   }
 }
 
-// The column and row that an overview's heading gives it: B1 is to the right of A1, and A2 is below.
+// The column and row that an overview's heading gives it: B1 is to the right of A1, and A2 is
+// below.
 fn Printed.overview_place(self) -> (Int, Int) {
   name = @words[0].text.strip_prefix("Overview ") else "A1"
   (Int(name[0] - 'A'), number(name[1..]) - 1)
