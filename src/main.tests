@@ -622,3 +622,18 @@ test "an index sheet goes when the contact that needed it does" with scenarios {
     expect read_file("out/index-2.svg") is none
   })
 }
+
+fn titled(version: Str) -> Text {
+  "title: Northwind Shop, production services in Europe, {version}\nservices: a\n"
+}
+
+test "a change to the end of the title, which only the index shows, reprints it" with scenarios {
+  summary = "1 service on 1 page, with 0 of 0 calls cut and 0 repeats\n"
+  with_tool(() => {
+    expect run_command("- -o out --portrait --text-size 14", titled("v1")).stdout == summary
+    result = update_with(titled("v2"))
+    expect result.stdout == "{summary}pages to reprint: none\nservices moved: none\n"
+    expect saved("out/index-1.svg").contains("Europe, v2<")
+    expect result.exit_code == 0 and result.stderr.contains("print reprint.html")
+  })
+}
