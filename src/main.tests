@@ -637,3 +637,53 @@ test "a change to the end of the title, which only the index shows, reprints it"
     expect result.exit_code == 0 and result.stderr.contains("print reprint.html")
   })
 }
+
+fn saved_sheets() -> Map<Text, Text> {
+  Map.of(printed_by("print.html"), name => (name, saved("out/{name}")))
+}
+
+// After an update, the sheets are just what the program would draw now. Those that have changed
+// have a new code, and the user is told to reprint them. Doing it again changes nothing.
+fn check_reprints(input: Str) {
+  (before, old_code) = (saved_sheets(), book.edition_of_print_page(saved("out/print.html")))
+  result = update_with(input)
+  after = saved_sheets()
+  changed = after.keys().filter(name => before.get(name) != after[name])
+  expect result.exit_code == 0
+  expect result.stderr.contains("print reprint.html")
+    == (result.stdout.contains("reprint: none") and not changed.is_empty())
+  if not changed.is_empty() {
+    expect printed_by("reprint.html") == changed
+    expect changed.all(name => not after[name].contains(old_code else panic("it has no code")))
+  }
+
+  for name, _ in after { remove_file("out/{name}") }
+  again = update_with(input)
+  expect again.stdout.contains("reprint: none") and again.stderr == "" and saved_sheets() == after
+}
+
+test "an update reprints whichever sheets show a change to the title, wherever it is"
+    with scenarios {
+  set_time_limit(120s)
+
+  // With a hundred services, the index has two sheets and so a longer heading.
+  services = "services: {samples.numbered("s", each(1, 100))}\n"
+  with_tool(() => {
+    var title = "x".repeat(60)
+    _ = run_command("- -o out --portrait --text-size 14", "title: {title}\n{services}")
+    for at in reverse 42..53 {
+      title = title[..at] + "y" + title[at + 1..]
+      check_reprints("title: {title}\n{services}")
+    }
+  })
+}
+
+test "and whichever show a change to a name, even one that a page's wrapping hides" with scenarios {
+  set_time_limit(120s)
+  words = ["order", "history", "archive", "export", "service"]
+  at = each(1..5)
+  with_tool(() => {
+    _ = run_command("- -o out --text-size 16", "services: a, b, c, {words.join("-")}")
+    check_reprints("services: a, b, c, {words[..at].join("-")}- {words[at..].join("-")}")
+  })
+}
