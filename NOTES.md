@@ -1,9 +1,7 @@
 # Notes
 
 ## Open questions
-- **Should an update's report name the index?** If only contacts have changed, no map page has, so
-  it says `pages to reprint: none`, although the overview and the index have to be reprinted. For
-  now the report keeps its three lines, and a note on standard error says so.
+None.
 
 ## Rules that must always hold
 1. Every service has exactly one home page.
@@ -27,7 +25,7 @@
 14. No call from a wide caller is cut.
 15. A long name costs no room on a map page that doesn't show it.
 16. Swapping the reprinted sheets into my old printout gives exactly the new atlas, and no page is
-    listed that would differ only in its code.
+    listed that would differ only in its code. With the same input, an update reprints nothing.
 17. An update moves a service to another page only if a `together:` line joins it to services
     there, or its own page can no longer be drawn.
 18. The index gives each service just the contact that my input gives it, whole.
@@ -104,7 +102,11 @@
   Reordering the input changes nothing.
 - Who is heavily used or a wide caller goes by the new input.
 - Listed pages, the overview and the index get a new code, and the overview gives every page's. If
-  no page is listed and no contact has changed, the sheets and `reprint.html` are left alone.
+  no sheet and no contact has changed, the sheets and `reprint.html` are left alone.
+- If the overview or the index changes and no page is listed, both get a new code and are in
+  `reprint.html`. The report keeps its three lines, and a note on standard error says to print it.
+- An atlas saved before its record described the overview and the index keeps them until the input
+  changes a sheet. If one is lost and may not come out as it was, both get a new code.
 - Contacts come from the new input alone. Adding, changing or removing one lists no page, but the
   overview and the index get a new code, and `reprint.html` has them.
 - `reprint.html` has only the sheets of the last update that changed any. It doesn't add up.

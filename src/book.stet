@@ -42,6 +42,11 @@ fn edition_line(contents: [u8]) -> Text? {
   })
 }
 
+// The line with a sheet's title, as much of it as the heading has room for.
+pub fn title_line(contents: [u8]) -> Text? {
+  try (try contents.utf8()).lines().first_where(line => line.starts_with(`<text class="strong" `))
+}
+
 // Returns none if these aren't the contents of a page for printing.
 pub fn edition_of_print_page(contents: [u8]) -> Text? {
   lines = (try contents.utf8()).lines()
@@ -82,14 +87,13 @@ fn print_page(name: Str, atlas: Atlas, code: Str, sheets: [File]) -> File {
   File { name, contents }
 }
 
-// If any pages are `listed` for reprinting, or the index has new contacts, there's a second web
-// page for that.
+// If an update has given any sheets a new code, there's a second web page for reprinting those.
 pub fn files(
   atlas: Atlas,
   contacts: Contacts,
   editions: Editions,
   listed: [Size] = [],
-  has_new_contacts: Bool = false,
+  has_new_code: Bool = false,
 ) -> List<File> {
   drawn = List.filled_by(
     atlas.layouts.size,
@@ -101,7 +105,7 @@ pub fn files(
 
   var all = front + pages + back
   all.push(print_page(print_name, atlas, editions.latest, all))
-  if has_new_contacts or not listed.is_empty() {
+  if has_new_code or not listed.is_empty() {
     reprinted = front + listed.map(page => pages[page]) + back
     all.push(print_page(reprint_name, atlas, editions.latest, reprinted))
   }

@@ -1,26 +1,42 @@
-// The codes in the sheets' corners, and which pages an update has changed.
+// The codes in the sheets' corners, and which sheets an update has changed.
 import crc
 import parallel
 import ./atlas { Atlas }
+import ./canvas { Canvas }
 import ./contacts { Contacts }
+import ./index
 import ./map_page
+import ./overview
 
 // The fingerprint is a checksum of everything on the page but its code.
 pub data Version { code: Text, fingerprint: Text }
+
+// The fingerprint of each sheet of the overview and the index.
+pub data Guides { overview: List<Text>, index: List<Text> }
 
 pub data Editions {
   latest: Text,  // The overview and the index have this code.
   pages: List<Version>,
   is_revised: Bool,        // Until then, every sheet has the latest code.
   contacts: Text? = none,  // the fingerprint of those in the latest index
+  guides: Guides? = none,  // An older record lacks them, until its index gets a new code.
 }
 
-fn fingerprint(atlas: Atlas, page: Size) -> Text {
-  crc.crc64(0, map_page.draw(atlas, page, "").svg()).hex(16)
+fn checksum(sheet: Canvas) -> Text { crc.crc64(0, sheet.svg()).hex(16) }
+
+fn fingerprint(atlas: Atlas, page: Size) -> Text { checksum(map_page.draw(atlas, page, "")) }
+
+fn Guides.new(atlas: Atlas, contacts: Contacts) -> Guides {
+  pages = atlas.layouts.map(_ => Version { code: "", fingerprint: "" })
+  blank = Editions { latest: "", pages, is_revised: false }
+  Guides {
+    overview: overview.draw(atlas, blank).map(sheet => checksum(sheet)),
+    index: index.draw(atlas, contacts, "").map(sheet => checksum(sheet)),
+  }
 }
 
 pub fn Editions.first(atlas: Atlas, contacts: Contacts) -> Editions {
-  claim result.contacts == contacts.fingerprint()
+  claim result.contacts == contacts.fingerprint() and result.guides == Guides.new(atlas, contacts)
 
   given = contacts.fingerprint()
   latest = if given is some(sum) {
@@ -33,7 +49,13 @@ pub fn Editions.first(atlas: Atlas, contacts: Contacts) -> Editions {
     Version { code: latest, fingerprint: fingerprint(atlas, page) }
   })
 
-  Editions { latest, pages, is_revised: false, contacts: given }
+  Editions {
+    latest,
+    pages,
+    is_revised: false,
+    contacts: given,
+    guides: Guides.new(atlas, contacts),
+  }
 }
 
 // Whether the page is new, or would differ on paper in more than its code.
@@ -41,9 +63,20 @@ spec fn Editions.has_changed(self, atlas: Atlas, page: Size) -> Bool {
   page >= @pages.size or @pages[page].fingerprint != fingerprint(atlas, page)
 }
 
-// Brings the codes up to date with the atlas, and returns the pages to reprint, in order. New
-// contacts list no page, but they need a new code for the index.
-pub fn Editions.revise(edit self, atlas: Atlas, contacts: Contacts) -> List<Size> {
+// Whether the overview and the index are as they were, as far as the record tells.
+spec fn Editions.has_guides(self, atlas: Atlas, contacts: Contacts) -> Bool {
+  @contacts == contacts.fingerprint()
+    and (@guides is none or @guides == Guides.new(atlas, contacts))
+}
+
+// Brings the codes up to date with the atlas, and returns the pages to reprint, in order. The
+// overview and the index may need a new code even if no page does, and `is_forced` gives them one.
+pub fn Editions.revise(
+  edit self,
+  atlas: Atlas,
+  contacts: Contacts,
+  is_forced: Bool = false,
+) -> List<Size> {
   claim every page in 0..atlas.layouts.size {
     result.has(page) == (old self).has_changed(atlas, page)
   }
@@ -54,17 +87,23 @@ pub fn Editions.revise(edit self, atlas: Atlas, contacts: Contacts) -> List<Size
   }
 
   claim @contacts == contacts.fingerprint()
-  claim if result.is_empty() and old @contacts == contacts.fingerprint() { self == old self }
+
+  // The overview and the index keep their code only if they're as they were, or weren't recorded.
+  claim @guides == Guides.new(atlas, contacts) or @guides is none and self == old self
+  claim if result.is_empty() and not is_forced and (old self).has_guides(atlas, contacts) {
+    self == old self
+  }
 
   fingerprints = parallel.filled_by(atlas.layouts.size, page => fingerprint(atlas, page))
   listed = List
     .filled_by(fingerprints.size, page => Size(page))
     .filter(page => @pages.get(page)?.fingerprint != fingerprints[page])
-  given = contacts.fingerprint()
-  if listed.is_empty() and given == @contacts { return listed }
+  (given, guides) = (contacts.fingerprint(), Guides.new(atlas, contacts))
+  has_same_guides = given == @contacts and (@guides is none or @guides == guides)
+  if listed.is_empty() and has_same_guides and not is_forced { return listed }
 
   // The last code goes into the next, so a page that's changed back still gets a new one.
-  code = crc.crc32(0, "{@latest}{atlas.draft.network.title}{fingerprints}{given else ""}").hex(8)
+  code = crc.crc32(0, "{@latest}{fingerprints}{guides}{given else ""}").hex(8)
   @pages = List.filled_by(fingerprints.size, page => {
     if listed.has(page) { Version { code, fingerprint: fingerprints[page] } } else { @pages[page] }
   })
@@ -72,5 +111,6 @@ pub fn Editions.revise(edit self, atlas: Atlas, contacts: Contacts) -> List<Size
   @latest = code
   @is_revised = true
   @contacts = given
+  @guides = guides
   listed
 }

@@ -107,6 +107,20 @@ fn printed_edition(folder: Path) -> Text? {
   book.edition_of_print_page(io.read("{folder}/{book.print_name}") catch _ { return none })
 }
 
+// The sheets of the overview and the index. One that can't be read counts as missing.
+fn read_guides(folder: Path) -> List<book.File> {
+  (io.list_names(folder) catch _ { return [] }).filter_map(name => {
+    path: Path = "{folder}/{name}"
+    if not book.is_sheet_name(name) or name.starts_with("page-") { return none }
+    {
+      if not is_atlas_file(path) { return none }
+      book.File { name, contents: io.read_text(path) }
+    } catch _ {
+      none
+    }
+  })
+}
+
 fn make_atlas(services: Network, settings: Settings) -> Atlas {
   // The text size and the paper are those that were asked for.
   claim if succeeds { result.sheet.text_size == settings.text_size }
@@ -120,11 +134,11 @@ fn make_atlas(services: Network, settings: Settings) -> Atlas {
   if_it_fits(settings, "", () => atlas.build(services, settings.sheet(), settings.repeat_from))
 }
 
-fn make_update(input: Input, saved: Record) -> Update {
+fn make_update(input: Input, saved: Record, found: [book.File]) -> Update {
   if_it_fits(
     saved.settings,
     ", without --update",
-    () => Update.new(saved, input.network, input.contacts),
+    () => Update.new(saved, input.network, input.contacts, found),
   )
 }
 
@@ -234,7 +248,13 @@ fn listed(items: [Text]) -> Text {
 fn bring_up_to_date(options: Options) {
   saved = read_record(options)
   input = read_input(options.file)
-  done = make_update(input, saved)
+  found: List<book.File> = if saved.editions.guides is none {
+    read_guides(options.out.path())
+  } else {
+    []
+  }
+
+  done = make_update(input, saved, found)
 
   // A version from before --update would replace the sheets, and leave the record.
   if printed_edition(options.out.path()) is some(code)
@@ -243,13 +263,19 @@ fn bring_up_to_date(options: Options) {
     fail no_atlas("{record.file_name} is from another atlas than the folder's sheets")
   }
 
-  files = book.files(done.atlas, input.contacts, done.editions, done.listed, done.has_new_contacts)
+  files = book.files(done.atlas, input.contacts, done.editions, done.listed, done.has_new_code)
   save_atlas(options, files, Record.new(done.atlas, saved.settings, done.editions))
   Console.print(summary(done.atlas))
   Console.print("pages to reprint: {listed(done.listed.map(page => "{page + 1}"))}")
   Console.print("services moved: {listed(done.moved)}")
-  if done.has_new_contacts and done.listed.is_empty() {
-    io.print_error("atlas: the index's contacts have changed, so print {book.reprint_name}")
+  if done.has_new_code and done.listed.is_empty() {
+    what = if done.has_new_contacts {
+      "the index's contacts have"
+    } else {
+      "the overview or the index has"
+    }
+
+    io.print_error("atlas: {what} changed, so print {book.reprint_name}")
   }
 }
 

@@ -654,7 +654,8 @@ fn check_reprints(input: Str) {
     == (result.stdout.contains("reprint: none") and not changed.is_empty())
   if not changed.is_empty() {
     expect printed_by("reprint.html") == changed
-    expect changed.all(name => not after[name].contains(old_code else panic("it has no code")))
+    corner = ">edition {old_code else panic("it has no code")}<"
+    expect changed.all(name => not after[name].contains(corner))
   }
 
   for name, _ in after { remove_file("out/{name}") }
@@ -685,5 +686,51 @@ test "and whichever show a change to a name, even one that a page's wrapping hid
   with_tool(() => {
     _ = run_command("- -o out --text-size 16", "services: a, b, c, {words.join("-")}")
     check_reprints("services: a, b, c, {words[..at].join("-")}- {words[at..].join("-")}")
+  })
+}
+
+// Makes the folder's record like one from before the overview and the index had fingerprints.
+fn age_record() {
+  var kept = record.parse(saved("out/atlas-record.txt"))
+  kept.editions.guides = none
+  write_file("out/atlas-record.txt", kept.contents())
+}
+
+test "an older record's index is reprinted just if it changes too" with scenarios {
+  set_time_limit(120s)
+  names = "services: a, b, c, order-history-archive-export-service"
+  (first, options, second) = each<(Text, Text, Text)>(
+    (titled("v1"), "--portrait --text-size 14", titled("v2")),
+    (names, "--text-size 16", names.replace("history-", "history- ")),
+  )
+  with_tool(() => {
+    _ = run_command("- -o out {options}", first)
+    age_record()
+    write_file("out/index-1.svg", saved("out/index-1.svg").replace(">a<", ">a (mine)<"))
+    before = all_files()
+    expect update_with(first).stderr == "" and all_files() == before
+
+    check_reprints(second)
+    expect read_file("out/reprint.html") is not none
+  })
+}
+
+test "and a sheet that it has lost gets a new code just if it may have differed" with scenarios {
+  set_time_limit(120s)
+  (input, lost, may_differ) = each<(Text, Text, Bool)>(
+    (titled("v1"), "index-1.svg", true),
+    (titled("v1"), "overview-1.svg", false),
+    (samples.chain(12), "index-1.svg", false),
+    (samples.chain(12), "overview-1.svg", true),
+  )
+  with_tool(() => {
+    _ = run_command("- -o out --portrait --text-size 14", input)
+    age_record()
+    before = saved("out/{lost}")
+    remove_file("out/{lost}")
+    result = update_with(input)
+    expect result.stdout.contains("reprint: none")
+    expect result.stderr.contains("print reprint.html") == may_differ
+    expect (saved("out/{lost}") != before) == may_differ
   })
 }

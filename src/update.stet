@@ -1,5 +1,6 @@
 // Brings a recorded atlas up to date with a network, and finds what its owner has to be told.
 import ./atlas { Atlas }
+import ./book { File }
 import ./contacts { Contacts }
 import ./earlier { Earlier }
 import ./editions { Editions }
@@ -13,9 +14,10 @@ import ./units { Units }
 pub data Update {
   atlas: Atlas,
   editions: Editions,
-  listed: List<Size>,      // the pages to reprint
-  has_new_contacts: Bool,  // If so, the index has to be reprinted even if no page does.
-  moved: List<Text>,       // the services whose home page has changed, in the index's order
+  listed: List<Size>,  // the pages to reprint
+  has_new_code: Bool,  // If so, the overview and the index are reprinted even if no page is.
+  has_new_contacts: Bool,
+  moved: List<Text>,  // the services whose home page has changed, in the index's order
 }
 
 fn revised(record: Record, network: Network, before: Earlier) -> Atlas {
@@ -32,7 +34,39 @@ fn revised(record: Record, network: Network, before: Earlier) -> Atlas {
   atlas.revise(network, record.settings.sheet(), record.settings.repeat_from, before)
 }
 
-pub fn Update.new(record: Record, services: Network, contacts: Contacts) -> Update {
+// For a record that has no fingerprints of the overview and the index. Unchanged pages vouch for
+// those, except for the end of a title and the spaces where a name is wrapped. And its overview's
+// lines took other courses, so a sheet that has to be made again mustn't keep its code.
+fn are_guides_in_doubt(record: Record, made: Atlas, contacts: Contacts, found: [File]) -> Bool {
+  if record.homes.map(home => home.name) != made.draft.network.names { return true }
+
+  sheets = book.files(made, contacts, record.editions)
+  first_page =
+    sheets.first_where(sheet => sheet.name.starts_with("page-")) else panic("an atlas has a page")
+  sheets.any(sheet => {
+    kept = found.first_where(
+      file => file.name == sheet.name and book.is_same_version(file.contents, sheet)
+    )
+    if sheet.name.starts_with("overview-") {
+      return kept is none and not record.numbered.is_empty()
+    }
+
+    // An index of several sheets has longer headings, and so no more of the title than page 1.
+    title = book.title_line(sheet.contents)
+    sheet.name == "index-1.svg"
+      and title != book.title_line(first_page.contents)
+      and title != book.title_line(kept?.contents else "")
+  })
+}
+
+// `found` has the folder's overview and index, which only matter if the record doesn't describe
+// them.
+pub fn Update.new(
+  record: Record,
+  services: Network,
+  contacts: Contacts,
+  found: [File] = [],
+) -> Update {
   // It's an atlas of these services, and none has moved without a reason.
   claim if succeeds { result.atlas.draft.network.is_rearranged(services) }
   claim if succeeds {
@@ -50,6 +84,10 @@ pub fn Update.new(record: Record, services: Network, contacts: Contacts) -> Upda
 
   var editions = copy record.editions
   listed = editions.revise(made, contacts)
+  if editions.guides is none and are_guides_in_doubt(record, made, contacts, found) {
+    _ = editions.revise(made, contacts, is_forced: true)
+  }
+
   moved = index.order(ordered.names).filter(service => {
     before.homes[service] is some(page) and page != made.spot(service).page
   })
@@ -58,6 +96,7 @@ pub fn Update.new(record: Record, services: Network, contacts: Contacts) -> Upda
     atlas: made,
     editions,
     listed,
+    has_new_code: editions != record.editions,
     has_new_contacts: editions.contacts != record.editions.contacts,
     moved: moved.map(service => ordered.names[service]),
   }
