@@ -734,3 +734,14 @@ test "and a sheet that it has lost gets a new code just if it may have differed"
     expect (saved("out/{lost}") != before) == may_differ
   })
 }
+
+test "a dated copy of the index outlasts an update and a fresh run" with scenarios {
+  options = each("--update", "")
+  with_tool(() => {
+    _ = run_command("in -o out")
+    mine = saved("out/index-1.svg")
+    write_file("out/index-20270109.svg", mine)
+    expect run_command("in -o out {options}").exit_code == 0
+    expect read_file("out/index-20270109.svg") == mine
+  })
+}
