@@ -745,3 +745,64 @@ test "a dated copy of the index outlasts an update and a fresh run" with scenari
     expect read_file("out/index-20270109.svg") == mine
   })
 }
+
+fn loners(count: Size) -> Text {
+  List.filled_by(count, at => "services: s{at + 1}\n").join("")
+}
+
+fn names_in(folder: Str) -> Set<Text> {
+  Set.of(all_files().keys().filter_map(path => Text(try path.strip_prefix("{folder}/"))))
+}
+
+// What the user makes of the files of an atlas with five pages.
+const copies: List<(Text, Text)> = [
+  ("index-1.svg", "index-2.svg"),
+  ("index-1.svg", "index-01.svg"),
+  ("overview-1.svg", "overview-0.svg"),
+  ("page-5.svg", "page-6.svg"),
+  ("page-5.svg", "page-005.svg"),
+  ("page-1.svg", "overview-7.svg"),
+  ("print.html", "page-99.svg"),
+  ("atlas-record.txt", "page-98.svg"),
+]
+
+type Mishap = none_at_all | older_record | lost_record | lost_print_page | print_page_lists_a_copy
+
+test "a run removes the earlier atlas's leftovers, and none of the user's copies" with scenarios {
+  set_time_limit(120s)
+  mishap = each(Mishap.all)
+  (count, options) = each((1, ""), (120, ""), (60, "--update"), (120, "--update"))
+  if mishap is :lost_record and options == "--update" { return }
+
+  with_tool(() => {
+    _ = run_command("- -o out --text-size 14", loners(60))
+    mine = Map.of(copies, ((from, to)) => (to, saved("out/{from}")))
+    for name, contents in mine { write_file("out/{name}", contents) }
+    match mishap {
+      :none_at_all => {}
+      :older_record => age_record()
+      :lost_record => remove_file("out/atlas-record.txt")
+      :lost_print_page => remove_file("out/print.html")
+      :print_page_lists_a_copy =>
+        write_file("out/print.html", saved("out/print.html") + "<img src='./index-2.svg'>\n")
+    }
+
+    expect run_command("- -o out --text-size 14 {options}", loners(count)).exit_code == 0
+    var needed = Set.of(printed_by("print.html") + ["print.html", "atlas-record.txt"])
+    if (count, options) == (120, "--update") { needed.add("reprint.html") }
+    expect names_in("out") == needed.union(Set.of(mine.keys()))
+    expect mine.all((name, contents) => needed.has(name) or saved("out/{name}") == contents)
+  })
+}
+
+test "nor a file that the user has put under one of that atlas's names" with scenarios {
+  set_time_limit(120s)
+  (from, to) = each(("other/page-1.svg", "out/page-2.svg"), ("out/print.html", "out/reprint.html"))
+  with_tool(() => {
+    _ = run_command("in -o other")
+    _ = run_command("- -o out --text-size 14", loners(60))
+    mine = saved(from)
+    write_file(to, mine)
+    expect run_command("in -o out").exit_code == 0 and read_file(to) == mine
+  })
+}
