@@ -21,7 +21,8 @@ None.
     leads me to those two pages, across any sheets between them, and touches no other page's number.
 11. Two versions of one sheet have different edition codes, short of a chance in four billion.
 12. If a run is refused, the folder is left as it was.
-13. A file that no atlas made is never replaced or removed.
+13. A file that no atlas made is never replaced or removed. A run removes only the files of the atlas
+    that was in the folder, under the names that it gave them.
 14. No call from a wide caller is cut.
 15. A long name costs no room on a map page that doesn't show it.
 16. Swapping the reprinted sheets into my old printout gives exactly the new atlas, and no page is
@@ -75,9 +76,13 @@ None.
   and is wrapped to the column. It's in the same column as the name, unless the two are too long for
   one. Then they start a column, and run on into the next.
 - Contacts count toward a fresh atlas's edition code, which all of its sheets share.
-- A file counts as an atlas's if it has a sheet's name and an edition line, or is its `print.html`,
-  `reprint.html` or `atlas-record.txt`. So a sheet that you've edited by hand may be replaced. A
-  record that has lost its first line counts as yours, and has to be moved before a fresh run.
+- A file may be replaced if the new atlas needs its name, and it has an edition line or is an atlas's
+  page for printing or record. That goes for a copy, and for a sheet that you've edited by hand. A
+  sheet that has lost its edition line, or a record that has lost its first line, counts as yours,
+  and has to be moved.
+- A file is removed only if it has a name and the code that the earlier atlas gave it. That atlas's
+  record tells those. Where an older or a lost record doesn't, `print.html` does, and where neither
+  does, the file stays.
 - The same input and options always give the same atlas. Without `--update`, a small change may
   rearrange all of it, and an earlier `reprint.html` is removed.
 

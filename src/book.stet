@@ -34,6 +34,11 @@ pub fn is_sheet_name(name: Str) -> Bool {
 pub const print_name = "print.html"
 pub const reprint_name = "reprint.html"
 
+// Returns none if these aren't the contents of a sheet.
+fn edition_of_sheet(contents: [u8]) -> Text? {
+  Text((try (try edition_line(contents)).cut_text(">edition ").1).first_bytes(8))
+}
+
 // The line with a sheet's code, or none if these aren't the contents of a sheet.
 fn edition_line(contents: [u8]) -> Text? {
   lines = (try contents.utf8()).lines()
@@ -59,6 +64,49 @@ pub fn is_from_atlas(contents: [u8]) -> Bool {
   record.is_record(contents)
     or edition_line(contents) is not none
     or edition_of_print_page(contents) is not none
+}
+
+// The code of a sheet or a page for printing.
+pub fn code_of(contents: [u8]) -> Text? {
+  edition_of_sheet(contents) else edition_of_print_page(contents)
+}
+
+// The names that a saved atlas gave its sheets and its page for reprinting, each with its code. The
+// page for printing tells what an older or a lost record doesn't, and what neither tells is left
+// out.
+pub fn codes_by_name(recorded: Editions?, print_contents: [u8]) -> Map<Text, Text> {
+  printed = edition_of_print_page(print_contents)
+  known: Editions? = if printed is none or printed == recorded?.latest { recorded } else { none }
+  latest = printed else known?.latest else return Map()
+
+  var codes = Map<Text, Text>()
+  for section in Section.all {
+    if known is some(editions) and section.recorded_codes(editions) is some(each) {
+      for at, code in each { codes[sheet_name(section, at, each.size)] = code }
+    } else {
+      for name in section.printed_names(print_contents) { codes[name] = latest }
+    }
+  }
+
+  if known?.is_revised == true { codes[reprint_name] = latest }
+  codes
+}
+
+fn Section.recorded_codes(self, editions: Editions) -> List<Text>? {
+  match self {
+    :overview => (try editions.guides).overview.map(_ => editions.latest)
+    :page => editions.pages.map(page => page.code)
+    :index => (try editions.guides).index.map(_ => editions.latest)
+  }
+}
+
+// Only a name that's in its turn counts, in case the user has added one.
+fn Section.printed_names(self, print_contents: [u8]) -> List<Text> {
+  lines =
+    print_contents.utf8_lossy().lines().filter(line => line.starts_with("<img src='./{@name}-"))
+  List
+    .filled_by(lines.size, at => sheet_name(self, at, lines.size))
+    .filter(name => lines.any(line => line.starts_with("<img src='./{name}'")))
 }
 
 // A sheet that's whole and has the right code counts, even if it has been edited by hand.

@@ -110,14 +110,9 @@ fn printed_edition(folder: Path) -> Text? {
 // The sheets of the overview and the index. One that can't be read counts as missing.
 fn read_guides(folder: Path) -> List<book.File> {
   (io.list_names(folder) catch _ { return [] }).filter_map(name => {
-    path: Path = "{folder}/{name}"
     if not book.is_sheet_name(name) or name.starts_with("page-") { return none }
-    {
-      if not is_atlas_file(path) { return none }
-      book.File { name, contents: io.read_text(path) }
-    } catch _ {
-      none
-    }
+    contents = read_atlas_file("{folder}/{name}") catch _ { return none }
+    book.File { name, contents: contents.utf8_lossy() }
   })
 }
 
@@ -169,13 +164,38 @@ fn is_atlas_file(path: Path) -> Bool {
   }
 }
 
+// Empty if the file is missing, or no atlas made it.
+fn read_atlas_file(path: Path) -> List<u8> {
+  if is_atlas_file(path) { io.read(path) } else { [] }
+}
+
+// The names that the folder's atlas gave its files, each with that file's code.
+fn given_names(folder: Path) -> Map<Text, Text> {
+  recorded: Editions? = record.parse(
+    read_atlas_file("{folder}/{record.file_name}")
+  ).editions catch record.Damaged(_) {
+    none
+  }
+
+  book.codes_by_name(recorded, read_atlas_file("{folder}/{book.print_name}"))
+}
+
+fn has_code(path: Path, code: Str) -> Bool { book.code_of(read_atlas_file(path)) == code }
+
+// An update leaves alone the files that it doesn't change.
+fn save_file(folder: Path, file: book.File, is_update: Bool) {
+  path: Path = "{folder}/{file.name}"
+  if is_update and io.exists(path) and book.is_same_version(io.read(path), file) { return }
+  io.save(path, file.contents)
+}
+
 // Sheets that are left from an earlier, longer atlas are removed, or they'd be printed with this
-// one. An update leaves alone the files that it doesn't change.
+// one. They go before the files that list them do, so that a run which fails can be run again.
 fn save(folder: Path, files: [book.File], is_update: Bool) {
   claim before io.remove(_, _) { last is_stale returned true }
 
-  // Only an atlas's own files are ever removed.
-  claim before io.remove(removed, _) { last is_atlas_file(removed) returned true }
+  // A file is only removed if it's been found to have the code that it was saved with.
+  claim before io.remove(removed, _) { last has_code(removed, _) returned true }
 
   io.make_folders(folder)
   for file in files {
@@ -183,15 +203,18 @@ fn save(folder: Path, files: [book.File], is_update: Bool) {
     if io.exists(path) and not is_atlas_file(path) { fail InTheWay { name: file.name } }
   }
 
+  given = given_names(folder)
   for file in files {
-    path: Path = "{folder}/{file.name}"
-    if is_update and io.exists(path) and book.is_same_version(io.read(path), file) { continue }
-    io.save(path, file.contents)
+    if book.is_sheet_name(file.name) { save_file(folder, file, is_update) }
   }
 
-  for name in io.list_names(folder) {
+  for name, code in given {
     path: Path = "{folder}/{name}"
-    if is_stale(name, files, is_update) and is_atlas_file(path) { io.remove(path) }
+    if is_stale(name, files, is_update) and has_code(path, code) { io.remove(path) }
+  }
+
+  for file in files {
+    if not book.is_sheet_name(file.name) { save_file(folder, file, is_update) }
   }
 }
 
