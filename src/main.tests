@@ -806,3 +806,23 @@ test "nor a file that the user has put under one of that atlas's names" with sce
     expect run_command("in -o out").exit_code == 0 and read_file(to) == mine
   })
 }
+
+fn annotated(sheet: Str) -> Text {
+  sheet.replace("</svg>", `<text y="300">MY NOTE</text></svg>`)
+}
+
+test "a note on an unlisted page outlasts the update that reaches ten pages" with scenarios {
+  set_time_limit(120s)
+  with_tool(() => {
+    expect run_command("- -o out --text-size 14", loners(60)).stdout
+      == "60 services on 5 pages, with 0 of 0 calls cut and 0 repeats\n"
+    mine = annotated(saved("out/page-2.svg"))
+    write_file("out/page-2.svg", mine)
+    expect update_with(loners(120)) == CommandResult {
+      stdout: "120 services on 10 pages, with 0 of 0 calls cut and 0 repeats\n"
+        + "pages to reprint: 6, 7, 8, 9, 10\nservices moved: none\n",
+    }
+
+    expect saved("out/page-02.svg") == mine and read_file("out/page-2.svg") is none
+  })
+}
