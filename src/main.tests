@@ -826,3 +826,88 @@ test "a note on an unlisted page outlasts the update that reaches ten pages" wit
     expect saved("out/page-02.svg") == mine and read_file("out/page-2.svg") is none
   })
 }
+
+// Ways to edit a sheet by hand that leave it whole, and with its code.
+fn edits_of(sheet: Str) -> List<Text> {
+  [
+    annotated(sheet),
+    sheet + "<!-- checked -->\n",
+    sheet.replace("\n", "\r\n"),
+    sheet.replace(`fill="#5c626b"`, `fill="#000000"`),
+    sheet.replace("</text>\n", "</text><!-- checked -->\n"),
+  ]
+}
+
+// At 22 points each of these has a page to itself.
+fn singles(count: Size) -> Text { "services: {samples.numbered("standalone", count)}\n" }
+
+// Makes an atlas, edits every page, and returns those.
+fn edited_pages(count: Size) -> List<Text> {
+  _ = run_command("- -o out --text-size 22", singles(count))
+  names = printed_by("print.html").filter(name => name.starts_with("page-"))
+  expect names.size == count
+  List.filled_by(count, at => {
+    edits = edits_of(saved("out/{names[at]}"))
+    write_file("out/{names[at]}", edits[at % edits.size])
+    edits[at % edits.size]
+  })
+}
+
+// The folder has just the atlas, whose first pages are these.
+fn check_pages_are(pages: [Text]) {
+  sheets = printed_by("print.html")
+  expect names_in("out") == Set.of(sheets + ["print.html", "reprint.html", "atlas-record.txt"])
+  for at, name in sheets.filter(name => name.starts_with("page-")).first_items(pages.size) {
+    expect saved("out/{name}") == pages[at]
+  }
+}
+
+test "an unlisted page keeps any edit, however many pages an update adds" with scenarios {
+  set_time_limit(120s)
+  (count, more) = each((5, 9), (9, 10), (5, 100), (12, 100))
+  mishap: Mishap = each(:none_at_all, :older_record, :lost_print_page)
+  with_tool(() => {
+    pages = edited_pages(count)
+    if mishap is :older_record { age_record() }
+    if mishap is :lost_print_page { remove_file("out/print.html") }
+    expect update_with(singles(more)).stdout.contains("reprint: {count + 1}")
+    expect printed_by("print.html").has("page-{more}.svg")
+    check_pages_are(pages)
+  })
+}
+
+test "even if an unedited copy of it has its new name" with scenarios {
+  set_time_limit(120s)
+  with_tool(() => {
+    _ = run_command("- -o other --text-size 22", singles(5))
+    pages = edited_pages(5)
+    write_file("out/page-01.svg", saved("other/page-1.svg"))
+    expect update_with(singles(10)).exit_code == 0
+    check_pages_are(pages)
+  })
+}
+
+test "and wherever the save fails, after which the same input finishes the update" with scenarios {
+  set_time_limit(120s)
+  with_tool(() => {
+    pages = edited_pages(5)
+    before = all_files()
+    var changes = 0
+    loop {
+      main_host().edit_disk(disk => {
+        disk.files = before
+        disk.failing_changes = [changes]
+      })
+
+      _ = update_with(singles(10))
+      if main_host().edit_disk(disk => not disk.failing_changes.is_empty()) { break }
+
+      expect pages.all(page => all_files().any((_, contents) => contents == page.bytes))
+      expect update_with(singles(10)).exit_code == 0
+      check_pages_are(pages)
+      changes += 1
+    }
+
+    expect changes > 10
+  })
+}
