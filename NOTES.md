@@ -31,6 +31,7 @@ None.
     there, or its own page can no longer be drawn.
 18. The index gives each service just the contact that my input gives it, whole.
 19. Contacts never change which page or square a box is in.
+20. No update loses my edit to a page that it doesn't list, even if its save fails.
 
 ## Other rules
 - A call to or from a repeat isn't a cut connection. It's drawn whole, and has no tabs.
@@ -117,7 +118,8 @@ None.
 - `reprint.html` has only the sheets of the last update that changed any. It doesn't add up.
 - An update makes a sheet again if its file is missing, cut short or has the wrong code, and doesn't
   list it for that. Otherwise an unlisted page's file is left alone, even if it was edited by hand.
-- Files are renamed when their numbers need another digit, so `page-1.svg` becomes `page-01.svg`.
+- Files are renamed when their numbers need another digit, so `page-1.svg` becomes `page-01.svg`. An
+  unlisted page keeps its exact contents.
 - A record that isn't from the atlas in the folder's `print.html` is refused, like a damaged one.
 - An update inherits the paper, the way up, the text size and `--repeat-from`, and refuses others.
 - Updating 900 services after a small change takes no longer than starting afresh.

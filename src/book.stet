@@ -31,20 +31,24 @@ pub fn is_sheet_name(name: Str) -> Bool {
   Section.from_name(section) is not none and digits.parse_digits(10) is not none
 }
 
+// A sheet keeps this much of its name when its number needs another digit.
+pub fn unpadded(name: Str) -> Text {
+  (section, some(rest)) = name.cut('-') else return name
+  "{section}-{rest[rest.skip(0, "0")..]}"
+}
+
+const code_size = 8
+
 pub const print_name = "print.html"
 pub const reprint_name = "reprint.html"
 
 // Returns none if these aren't the contents of a sheet.
 fn edition_of_sheet(contents: [u8]) -> Text? {
-  Text((try (try edition_line(contents)).cut_text(">edition ").1).first_bytes(8))
-}
-
-// The line with a sheet's code, or none if these aren't the contents of a sheet.
-fn edition_line(contents: [u8]) -> Text? {
-  lines = (try contents.utf8()).lines()
-  try lines.first_where(line => {
+  line = try (try contents.utf8()).lines().first_where(line => {
     line.starts_with(`<text class="quiet" `) and line.contains(">edition ")
   })
+
+  Text((try line.cut_text(">edition ").1).first_bytes(code_size))
 }
 
 // The line with a sheet's title, as much of it as the heading has room for.
@@ -62,7 +66,7 @@ pub fn edition_of_print_page(contents: [u8]) -> Text? {
 // Whether these are the contents of a sheet, a page for printing or a record, from any atlas.
 pub fn is_from_atlas(contents: [u8]) -> Bool {
   record.is_record(contents)
-    or edition_line(contents) is not none
+    or edition_of_sheet(contents) is not none
     or edition_of_print_page(contents) is not none
 }
 
@@ -112,9 +116,9 @@ fn Section.printed_names(self, print_contents: [u8]) -> List<Text> {
 // A sheet that's whole and has the right code counts, even if it has been edited by hand.
 pub fn is_same_version(contents: [u8], file: File) -> Bool {
   contents == file.contents.bytes
-    or contents.trim_end().ends_with("</svg>")
-      and edition_line(contents) is some(line)
-      and edition_line(file.contents) == line
+    or contents.contains("</svg>")
+      and edition_of_sheet(contents) is some(code)
+      and edition_of_sheet(file.contents) == code
 }
 
 // A web page that prints some sheets at its true size. It has none of the user's text, so nothing
@@ -162,5 +166,6 @@ pub fn files(
 }
 
 expect sheet_name(:page, 0, 12) == "page-01.svg"
+expect unpadded("page-010.svg") == "page-10.svg"
 expect is_sheet_name(sheet_name(each(Section.all), 4, 100))
 expect not is_sheet_name(each("page-.svg", "page-1.svg.bak", "page-one.svg", "logo-1.svg", "page"))

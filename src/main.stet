@@ -189,6 +189,19 @@ fn save_file(folder: Path, file: book.File, is_update: Bool) {
   io.save(path, file.contents)
 }
 
+// A page that's left alone may need another digit. Its file is moved in one step, so however the
+// run ends, a hand edit is under one name or the other.
+fn rename_kept_pages(folder: Path, files: [book.File], given: [Text]) {
+  old_names = Map.of(given, name => (book.unpadded(name), name))
+  for file in files {
+    old_name = old_names.get(book.unpadded(file.name)) else continue
+    path: Path = "{folder}/{old_name}"
+    if old_name != file.name and book.is_same_version(read_atlas_file(path), file) {
+      io.rename(path, "{folder}/{file.name}")
+    }
+  }
+}
+
 // Sheets that are left from an earlier, longer atlas are removed, or they'd be printed with this
 // one. They go before the files that list them do, so that a run which fails can be run again.
 fn save(folder: Path, files: [book.File], is_update: Bool) {
@@ -204,6 +217,8 @@ fn save(folder: Path, files: [book.File], is_update: Bool) {
   }
 
   given = given_names(folder)
+  if is_update { rename_kept_pages(folder, files, given.keys()) }
+
   for file in files {
     if book.is_sheet_name(file.name) { save_file(folder, file, is_update) }
   }
