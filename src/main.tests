@@ -911,3 +911,19 @@ test "and wherever the save fails, after which the same input finishes the updat
     expect changes > 10
   })
 }
+
+test "at 21 points, an update with the same network lists no page" with scenarios {
+  input = "services: a, b, c\na -> a, b\nb -> a, b, c\nc -> b, c\n"
+  reordered = "c -> c, b\nb -> c, b, a\na -> b, a\nservices: c, b, a\ncontact: a -> ext. 4411\n"
+  summary = "3 services on 3 pages, with 0 of 7 calls cut and 2 repeats\n"
+  report = "{summary}pages to reprint: none\nservices moved: none\n"
+  is_older = each(false, true)
+  with_tool(() => {
+    expect run_command("- -o out --text-size 21", input).stdout == summary
+    if is_older { age_record() }
+    expect update_with(input) == CommandResult { stdout: report }
+
+    result = update_with(reordered)
+    expect result.stdout == report and result.stderr.contains("reprint.html")
+  })
+}
