@@ -1,7 +1,9 @@
+import random
 import ./grid { Square }
 import ./plan { Mark }
 import ./record { Settings }
 import ./samples
+import ./sheet { Paper }
 
 // An atlas, and its record as a later run would read it.
 data Binder { atlas: Atlas, record: Record, listed: List<Size> = [], moved: List<Text> = [] }
@@ -71,6 +73,58 @@ test "the same network in another order changes nothing, even where services are
   before = started(text, text_size, repeat_from)
   after = before.updated(text.lines().reversed().join("\n"))
   expect after.listed.is_empty() and after.record == before.record
+}
+
+// A few services with calls and perhaps a group. Many call themselves, which takes room but no
+// square.
+fn drawn_network(edit rng: random.Rng) -> List<Text> {
+  count = rng.between(2, 7)
+  var lines = List.filled_by(count, at => "services: s{at}")
+  for _ in 0..rng.below(2 * count) { lines.push("s{rng.below(count)} -> s{rng.below(count)}") }
+  for at in 0..count {
+    if rng.chance(0.6) { lines.push("s{at} -> s{at}") }
+  }
+
+  if rng.chance(0.3) { lines.push("together: s0, s{rng.below(count)}") }
+  lines
+}
+
+test "nor does any network, fresh or updated, up to the largest text" {
+  set_time_limit(120s)
+  (paper, is_portrait, text_size) = each<(Paper, Bool, Int)>(
+    (:a4, false, 17),
+    (:a4, false, 21),
+    (:a4, false, 22),
+    (:a4, true, 19),
+    (:a3, false, 30),
+    (:tabloid, false, 28),
+  )
+  var rng = random.new(each(0..3)), checked = 0
+  for _ in 0..10 {
+    settings = Settings { paper, is_portrait, text_size, repeat_from: rng.between(2, 8) }
+    var kept: Record? = none
+    for _ in 0..3 {
+      var lines = drawn_network(edit rng)
+      before = recorded(kept, lines.join("\n"), settings) catch _ { continue }
+      rng.shuffle(edit lines)
+      expect recorded(before, lines.join("\n"), settings) == before
+      kept = before
+      checked += 1
+    }
+  }
+
+  expect checked >= 10
+}
+
+// The record of an update of an earlier atlas, or else of a fresh one.
+fn recorded(earlier: Record?, text: Str, settings: Settings) -> Record {
+  if earlier is some(kept) {
+    update = Update.new(kept, network.parse(text), Contacts.new())
+    return Record.new(update.atlas, settings, update.editions)
+  }
+
+  made = atlas.build(network.parse(text), settings.sheet(), settings.repeat_from)
+  Record.new(made, settings, Editions.first(made, Contacts.new()))
 }
 
 test "a network that passes a hundred services and calls keeps its other pages" {
