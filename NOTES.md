@@ -1,7 +1,10 @@
 # Notes
 
 ## Open questions
-None.
+- **May an atlas saved before records had groups keep a repeat that it no longer needs?** Its record
+  can't show that a `together:` line has gone. If its next update changes only groups, a service
+  that calls itself and was repeated as crowded stays repeated, even if only its old group crowded
+  it. That bends rule 8. Trying it again could list pages when nothing had changed.
 
 ## Rules that must always hold
 1. Every service has exactly one home page.
@@ -99,13 +102,14 @@ None.
   kept together where they can be.
 - A page that can't be drawn first turns away new services. Then a service that's crowded even by
   itself is repeated, or the squares are made larger, before any service is moved off it.
-- A crowded service stays repeated, for its new calls too, for as long as it counts as crowded.
+- A crowded service stays repeated, for its new calls too, for as long as it counts as crowded. It
+  still counts if its group and the group's calls are as they were, and is only tried again if not.
 - A call that's still cut keeps its tab number. New tabs are numbered on from the highest.
 - Squares keep the room for captions that the first atlas gave them. Only a page whose own tabs have
   outgrown it gets wider ones.
 - A page is redrawn only if its boxes, captions, arrows or title must change. Its boxes then keep
   their squares, as far as its grid and wires allow, even a tab that now points another way.
-  Reordering the input changes nothing.
+  The same network, in any order and at any text size, changes nothing.
 - Who is heavily used or a wide caller goes by the new input.
 - Listed pages, the overview and the index get a new code, and the overview gives every page's. If
   no sheet and no contact has changed, the sheets and `reprint.html` are left alone.

@@ -103,6 +103,7 @@ type Cutting {
   units: Units,
   repeat_from: Int,
   crossings: List<Crossing>,
+  still_crowded: List<Size> = [],  // the services that an earlier atlas found to be
   handed_back: Set<Size> = Set(),  // the calls whose crossings are final
   spread_out: Set<Size> = Set(),   // the units whose wires need wider gaps than usual
 }
@@ -110,14 +111,19 @@ type Cutting {
   claim @crossings.size == @network.calls.size and every at, call in @network.calls {
     @crossings[at] == crossing.usual(@network.calls, call, @repeat_from)
       or @crossings[at] is :repeat_caller
-        and repeats.is_in_crowd(@network, @sizing, @units, call.caller)
+        and repeats.is_in_crowd(@network, @sizing, @units, @still_crowded, call.caller)
       or @crossings[at] is :repeat_callee
-        and repeats.is_in_crowd(@network, @sizing, @units, call.callee)
+        and repeats.is_in_crowd(@network, @sizing, @units, @still_crowded, call.callee)
   }
 
-fn Cutting.new(network: Network, sizing: Sizing, repeat_from: Int) -> Cutting {
+fn Cutting.new(
+  network: Network,
+  sizing: Sizing,
+  repeat_from: Int,
+  still_crowded: [Size] = [],
+) -> Cutting {
   crossings = crossing.choose(network, repeat_from)
-  Cutting { network, sizing, units: Units.of(network), repeat_from, crossings }
+  Cutting { network, sizing, units: Units.of(network), repeat_from, crossings, still_crowded }
 }
 
 fn Cutting.workload(self) -> Workload {
@@ -217,8 +223,8 @@ spec fn is_faithful(draft: Draft, network: Network) -> Bool {
 spec fn Cutting.is_obeyed_by(self, draft: Draft) -> Bool {
   draft.is_of(@network, @sizing)
     and is_faithful(draft, @network)
-    and repeats.are_calls_drawn_as_allowed(draft, @units, @repeat_from)
-    and repeats.are_all_needed(draft, @units, @repeat_from)
+    and repeats.are_calls_drawn_as_allowed(draft, @units, @repeat_from, @still_crowded)
+    and repeats.are_all_needed(draft, @units, @repeat_from, @still_crowded)
     and repeats.are_wide_calls_whole(draft, @repeat_from)
 }
 
@@ -242,10 +248,13 @@ fn Cutting.draft_on(
   claim if @respects_groups() { result.is_of(@network, @sizing) }
   claim if @respects_groups() { is_faithful(result, @network) }
   claim if @respects_groups() {
-    repeats.are_calls_drawn_as_allowed(result, @units, @repeat_from)
+    repeats.are_calls_drawn_as_allowed(result, @units, @repeat_from, @still_crowded)
   }
 
-  claim if @respects_groups() { repeats.are_all_needed(result, @units, @repeat_from) }
+  claim if @respects_groups() {
+    repeats.are_all_needed(result, @units, @repeat_from, @still_crowded)
+  }
+
   claim if @respects_groups() { repeats.are_wide_calls_whole(result, @repeat_from) }
   claim result.wall == wall and plan.keeps_numbers(result.plan, numbered)
   claim every service, unit in @units.unit_of {
@@ -339,11 +348,11 @@ pub fn build(network: Network, sheet: Sheet, repeat_from: Int) -> Atlas {
 
   // A call between two pages has tabs, unless there's a reason to repeat one of its services.
   claim if succeeds {
-    repeats.are_calls_drawn_as_allowed(result.draft, Units.of(network), repeat_from)
+    repeats.are_calls_drawn_as_allowed(result.draft, Units.of(network), repeat_from, [])
   }
 
   claim if succeeds {
-    repeats.are_all_needed(result.draft, Units.of(network), repeat_from)
+    repeats.are_all_needed(result.draft, Units.of(network), repeat_from, [])
   }
 
   claim if succeeds { repeats.are_wide_calls_whole(result.draft, repeat_from) }
@@ -363,6 +372,7 @@ pub fn build(network: Network, sheet: Sheet, repeat_from: Int) -> Atlas {
     // So a unit that was crowded in an earlier round is crowded in the finished atlas too.
     invariant identical(cutting.units, Units.of(network))
       and cutting.sizing == Sizing.new(sheet, network)
+      and cutting.still_crowded.is_empty()
 
     draft = cutting.draft(pages)
     var page_of = Map<Size, Size>()

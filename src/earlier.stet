@@ -3,11 +3,13 @@ import ./crossing { Crossing }
 import ./draft { Berth, Precedent }
 import ./network { Call, Network, visible_part }
 import ./plan { Mark }
-import ./record { Record }
+import ./record { DrawnCall, Record }
+import ./units { Units }
 
 pub data Earlier {
   homes: List<Size?>,         // for each service, unless it's new
   crossings: List<Crossing>,  // for each call, if the services that were crowded still are
+  still_crowded: List<Size>,  // the services that were, and whose groups and calls are as they were
   numbered: List<Size?>,      // the call that had each tab number from 1 up, if it's still there
   precedents: List<Precedent>,
   spread_out: Set<Size>,  // pages
@@ -78,6 +80,59 @@ fn renumbered(precedent: Precedent, services: [Size?]) -> Precedent {
   Precedent { ..precedent, berths }
 }
 
+// The service that the call repeats for being crowded, if there is one.
+fn crowded_end(drawn: DrawnCall) -> Size? {
+  if drawn.crossing == drawn.usual { return none }
+  if drawn.crossing is :repeat_caller { drawn.call.caller } else { drawn.call.callee }
+}
+
+// The services that have gained or lost a call.
+fn rewired(record: Record, network: Network, services: [Size?], calls: [Size?]) -> Set<Size> {
+  var found = Set<Size>()
+  for earlier, drawn in record.calls {
+    if calls[earlier] is not none { continue }
+    found.extend([drawn.call.caller, drawn.call.callee].filter_map(end => services[end]))
+  }
+
+  for at, origin in origins(calls, network.calls.size) {
+    if origin is none {
+      found.extend([network.calls[at].caller, network.calls[at].callee])
+    }
+  }
+
+  found
+}
+
+// Those of the record's crowded services whose units have neither gained nor lost a member or a
+// call.
+//
+// An older record has no units, so there a service's is taken to have been all of its page. But a
+// loop can crowd a service on a page that others then join, so one with a loop is given the benefit
+// of the doubt if no call at all has changed.
+fn still_crowded(
+  record: Record,
+  network: Network,
+  services: [Size?],
+  calls: [Size?],
+) -> List<Size> {
+  var members_then = Map<Size, List<Size?>>()
+  for earlier, home in record.homes {
+    members_then.get_or_insert(home.unit else home.page, []).push(services[earlier])
+  }
+
+  (units, changed) = (Units.of(network), rewired(record, network, services, calls))
+  Set.of(record.calls.filter_map(drawn => crowded_end(drawn))).keys().filter_map(earlier => {
+    (service, home) = (try services[earlier], record.homes[earlier])
+    loop_call = Call { caller: service, callee: service }
+    if home.unit is none and changed.is_empty() and network.calls.has(loop_call) { return service }
+
+    (then, now) = (members_then[home.unit else home.page], units.members(units.unit_of[service]))
+    is_same =
+      then.size == now.size and now.all(member => then.has(member) and not changed.has(member))
+    if is_same { service } else { none }
+  })
+}
+
 // A call is drawn as it was, unless one of its services has become or ceased to be heavily used or
 // wide. A service that was repeated in place of its tabs is repeated for its new calls too.
 fn kept_crossings(record: Record, network: Network, calls: [Size?]) -> List<Crossing> {
@@ -114,6 +169,7 @@ pub fn Earlier.new(record: Record, network: Network) -> Earlier {
   Earlier {
     homes: origins(services, network.names.size).map(origin => record.homes[try origin].page),
     crossings: kept_crossings(record, network, calls),
+    still_crowded: still_crowded(record, network, services, calls),
     numbered: record.numbered.map(call => calls[try call]),
     precedents: record.pages.map(page => renumbered(page.precedent, services)),
     spread_out: Set.of(

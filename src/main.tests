@@ -689,10 +689,12 @@ test "and whichever show a change to a name, even one that a page's wrapping hid
   })
 }
 
-// Makes the folder's record like one from before the overview and the index had fingerprints.
+// Makes the folder's record like one from before it described the overview, the index and the
+// groups.
 fn age_record() {
   var kept = record.parse(saved("out/atlas-record.txt"))
   kept.editions.guides = none
+  for edit home in kept.homes { home.unit = none }
   write_file("out/atlas-record.txt", kept.contents())
 }
 
@@ -707,8 +709,9 @@ test "an older record's index is reprinted just if it changes too" with scenario
     _ = run_command("- -o out {options}", first)
     age_record()
     write_file("out/index-1.svg", saved("out/index-1.svg").replace(">a<", ">a (mine)<"))
-    before = all_files()
-    expect update_with(first).stderr == "" and all_files() == before
+    before = saved_sheets()
+    expect update_with(first).stderr == "" and saved_sheets() == before
+    expect read_file("out/reprint.html") is none
 
     check_reprints(second)
     expect read_file("out/reprint.html") is not none

@@ -7,6 +7,7 @@ import ./draft { Precedent }
 import ./editions { Editions }
 import ./network { Call }
 import ./sheet { Paper, Sheet, TextSize }
+import ./units { Units }
 
 pub type CallerCount = Int where it >= 1, "has to be 1 or more"
 
@@ -15,7 +16,8 @@ pub data Settings { paper: Paper, is_portrait: Bool, text_size: TextSize, repeat
 
 pub fn Settings.sheet(self) -> Sheet { Sheet.new(@paper, @is_portrait, @text_size) }
 
-pub data Home { name: Text, page: Size }
+// Services that stay together have the same unit. An older record doesn't say.
+pub data Home { name: Text, page: Size, unit: Size? = none }
 
 // The two crossings differ if the call repeats a crowded service.
 pub data DrawnCall { call: Call, usual: Crossing, crossing: Crossing }
@@ -57,12 +59,17 @@ pub fn Record.new(made: Atlas, settings: Settings, editions: Editions) -> Record
   }
 
   usual = crossing.choose(network, settings.repeat_from)
+  units = Units.of(network)
   Record {
     settings,
     tab_width: draft.sizing.tab_width,
     wall_columns: draft.wall.columns,
     homes: List.filled_by(network.names.size, service => {
-      Home { name: network.names[service], page: draft.plan.figures[service].page }
+      Home {
+        name: network.names[service],
+        page: draft.plan.figures[service].page,
+        unit: units.unit_of[service],
+      }
     }),
     calls: List.filled_by(network.calls.size, at => {
       DrawnCall { call: network.calls[at], usual: usual[at], crossing: made.crossings[at] }

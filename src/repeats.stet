@@ -40,23 +40,36 @@ pub spec fn is_crowded(network: Network, sizing: Sizing, units: Units, unit: Siz
     }
 }
 
-pub spec fn is_in_crowd(network: Network, sizing: Sizing, units: Units, service: Size) -> Bool {
-  service < units.unit_of.size and is_crowded(network, sizing, units, units.unit_of[service])
+// An update doesn't try again the services that are `known` to be crowded from the earlier atlas.
+pub spec fn is_in_crowd(
+  network: Network,
+  sizing: Sizing,
+  units: Units,
+  known: [Size],
+  service: Size,
+) -> Bool {
+  known.has(service)
+    or service < units.unit_of.size and is_crowded(network, sizing, units, units.unit_of[service])
 }
 
 // A call between two pages goes to a repeat if its callee is heavily used, or else comes from one
 // if its caller is wide, and otherwise has tabs. The only exception is that a crowded service may
 // be repeated.
-pub spec fn are_calls_drawn_as_allowed(draft: Draft, units: Units, repeat_from: Int) -> Bool {
+pub spec fn are_calls_drawn_as_allowed(
+  draft: Draft,
+  units: Units,
+  repeat_from: Int,
+  known: [Size],
+) -> Bool {
   opaque
   (network, figures) = (draft.network, draft.plan.figures)
   every at, call in network.calls {
     drawing = draft.plan.drawings[at]
     plan.is_drawn_as(figures, drawing, call, crossing.usual(network.calls, call, repeat_from))
       or plan.is_drawn_as(figures, drawing, call, :repeat_caller)
-        and is_in_crowd(network, draft.sizing, units, call.caller)
+        and is_in_crowd(network, draft.sizing, units, known, call.caller)
       or plan.is_drawn_as(figures, drawing, call, :repeat_callee)
-        and is_in_crowd(network, draft.sizing, units, call.callee)
+        and is_in_crowd(network, draft.sizing, units, known, call.callee)
   }
 }
 
@@ -71,13 +84,13 @@ pub spec fn are_wide_calls_whole(draft: Draft, repeat_from: Int) -> Bool {
 }
 
 // No service is repeated unless it's heavily used, a wide caller or crowded.
-pub spec fn are_all_needed(draft: Draft, units: Units, repeat_from: Int) -> Bool {
+pub spec fn are_all_needed(draft: Draft, units: Units, repeat_from: Int, known: [Size]) -> Bool {
   opaque
   every figure in draft.plan.figures {
     if figure.role is :reference(service) {
       crossing.is_heavily_used(draft.network.calls, service, repeat_from)
         or crossing.is_wide_caller(draft.network.calls, service, repeat_from)
-        or is_in_crowd(draft.network, draft.sizing, units, service)
+        or is_in_crowd(draft.network, draft.sizing, units, known, service)
     }
   }
 }

@@ -50,7 +50,9 @@ fn Cutting.is_stuck_with_tabs(self, unit: Size, earlier: Earlier) -> Bool {
   true
 }
 
-// A service that was repeated for being crowded stays so, as long as it can be shown to be crowded.
+// A service that was repeated for being crowded stays so. If its group or its calls have changed,
+// it has to be shown to be crowded again. Otherwise it isn't tried, since a try with its tabs
+// pointing other ways might happen to fit.
 fn Cutting.keep_repeats(edit self, earlier: Earlier) {
   var verdicts = Map<Size, Bool>()
   for at, call in @network.calls {
@@ -61,7 +63,13 @@ fn Cutting.keep_repeats(edit self, earlier: Earlier) {
     wanted = earlier.crossings[at]
     if wanted == @crossings[at] or wanted is :tabs { continue }
 
-    unit = @units.unit_of[if wanted is :repeat_caller { call.caller } else { call.callee }]
+    service = if wanted is :repeat_caller { call.caller } else { call.callee }
+    if @still_crowded.has(service) {
+      @crossings[at] = wanted
+      continue
+    }
+
+    unit = @units.unit_of[service]
     if not verdicts.has(unit) {
       verdicts[unit] = @is_bulky(unit) or @is_stuck_with_tabs(unit, earlier)
     }
@@ -109,7 +117,12 @@ type Revision {
   }
 
 fn Revision.new(network: Network, sheet: Sheet, repeat_from: Int, earlier: Earlier) -> Revision {
-  var cutting = Cutting.new(network, Sizing.new(sheet, network, earlier.tab_width), repeat_from)
+  var cutting = Cutting.new(
+    network,
+    Sizing.new(sheet, network, earlier.tab_width),
+    repeat_from,
+    earlier.still_crowded,
+  )
   cutting.keep_repeats(earlier)
   cutting.avoid_full_pages()
   cutting.relieve_new_units(earlier.homes)
@@ -237,8 +250,18 @@ pub fn revise(network: Network, sheet: Sheet, repeat_from: Int, earlier: Earlier
   }
 
   claim if succeeds {
-    repeats.are_calls_drawn_as_allowed(result.draft, Units.of(network), repeat_from)
-      and repeats.are_all_needed(result.draft, Units.of(network), repeat_from)
+    repeats.are_calls_drawn_as_allowed(
+      result.draft,
+      Units.of(network),
+      repeat_from,
+      earlier.still_crowded,
+    )
+      and repeats.are_all_needed(
+        result.draft,
+        Units.of(network),
+        repeat_from,
+        earlier.still_crowded,
+      )
       and repeats.are_wide_calls_whole(result.draft, repeat_from)
   }
 
@@ -265,6 +288,7 @@ pub fn revise(network: Network, sheet: Sheet, repeat_from: Int, earlier: Earlier
       and identical(revision.cutting.units, Units.of(network))
       and revision.cutting.sizing == Sizing.new(sheet, network, earlier.tab_width)
       and revision.cutting.repeat_from == repeat_from
+      and revision.cutting.still_crowded == earlier.still_crowded
 
     invariant revision.earlier.homes == earlier.homes
       and revision.earlier.numbered == earlier.numbered

@@ -28,7 +28,12 @@ fn revised(record: Record, network: Network, before: Earlier) -> Atlas {
   }
 
   claim if succeeds {
-    repeats.are_calls_drawn_as_allowed(result.draft, Units.of(network), record.settings.repeat_from)
+    repeats.are_calls_drawn_as_allowed(
+      result.draft,
+      Units.of(network),
+      record.settings.repeat_from,
+      before.still_crowded,
+    )
   }
 
   atlas.revise(network, record.settings.sheet(), record.settings.repeat_from, before)

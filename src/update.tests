@@ -205,6 +205,31 @@ test "a service that gets more tabs than any page could hold is repeated, until 
   expect calm.count(mark => mark is :reference(_)) == 0 and calm.count(mark => mark is :tab(_)) == 4
 }
 
+test "one that its loop crowded stays repeated once others join its page, even in an older record" {
+  text = "services: s0, s1, s2, s3\ns0 -> s0, s1, s2, s3\ns1 -> s0\ns3 -> s2\n"
+  grown = "{text}services: x, y\nx -> s3"
+  var before = started(text, text_size: 21).updated(grown)
+  if each(false, true) {
+    for edit home in before.record.homes { home.unit = none }
+  }
+
+  expect before.record.homes.count(home => home.page == before.page_of("s0")) > 1
+  expect not before.atlas.draft.references_to(0).is_empty()
+  expect before.updated(grown).listed.is_empty()
+}
+
+test "so is a member of a crowded group, until the group is dissolved" {
+  set_time_limit(120s)
+  members = List.filled_by(16, at => "service-{3 * at}").join(", ")
+  var before = started(samples.teams(6) + "together: {members}", text_size: 11)
+  if each(false, true) {
+    for edit home in before.record.homes { home.unit = none }
+  }
+
+  expect before.record.calls.any(drawn => drawn.crossing != drawn.usual)
+  expect before.updated(samples.teams(6)).record.calls.all(drawn => drawn.crossing == drawn.usual)
+}
+
 test "a call that's still cut keeps its number, even if one of its services moves" {
   set_time_limit(120s)
   text = loose + group("c", 12)
