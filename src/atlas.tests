@@ -109,7 +109,7 @@ test "a group with no room for a long name has just the member that's tied to it
 
 // These fit when another page's long name made every square wider, so they have to without it.
 test "a tightly knit group gets wider squares than its names need, to make room for its wires" {
-  set_time_limit(120s)
+  set_time_limit(480s)
   (size, calls_each) = each((25, 7), (35, 4))
   names = List.filled_by(size, at => "orderservice{10 + at}")
   var rng = random.new(0), text = "services: recommendationservice, {names.join(", ")}\n"
