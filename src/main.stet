@@ -192,6 +192,8 @@ fn save_file(folder: Path, file: book.File, is_update: Bool) {
 // A page that's left alone may need another digit. Its file is moved in one step, so however the
 // run ends, a hand edit is under one name or the other.
 fn rename_kept_pages(folder: Path, files: [book.File], given: [Text]) {
+  claim before io.rename(_, _) { last book.is_same_version returned true }
+
   old_names = Map.of(given, name => (book.unpadded(name), name))
   for file in files {
     old_name = old_names.get(book.unpadded(file.name)) else continue
