@@ -5,6 +5,9 @@
   can't show that a `together:` line has gone. If its next update changes only groups, a service
   that calls itself and was repeated as crowded stays repeated, even if only its old group crowded
   it. That bends rule 8. Trying it again could list pages when nothing had changed.
+- **Should a fresh atlas's code change with the program?** Its map pages have to stay as they were,
+  and all of its sheets share their code. So an overview from before lines were kept clear of other
+  numbers has the same code as the one that the same input gives now, which bends rule 11.
 
 ## Rules that must always hold
 1. Every service has exactly one home page.
@@ -24,8 +27,8 @@
     leads me to those two pages, across any sheets between them, and touches no other page's number.
 11. Two versions of one sheet have different edition codes, short of a chance in four billion.
 12. If a run is refused, the folder is left as it was.
-13. A file that no atlas made is never replaced or removed. A run removes only the files of the atlas
-    that was in the folder, under the names that it gave them.
+13. A file that no atlas made is never replaced or removed. A run removes only the files of the
+    atlas that was in the folder, under the names that it gave them.
 14. No call from a wide caller is cut.
 15. A long name costs no room on a map page that doesn't show it.
 16. Swapping the reprinted sheets into my old printout gives exactly the new atlas, and no page is
@@ -52,9 +55,10 @@
 - Names that look alike in different alphabets, such as `pay` with a Latin and a Cyrillic `a`, are
   different services.
 - Names are case-sensitive. Runs of spaces count as one, and so do two spellings of the same accent.
-  Invisible characters, such as a zero-width space, don't tell two names apart.
+  Invisible characters, such as a zero-width space, don't tell two names apart. But direction marks
+  are refused, in a name, a title or a contact.
 - A name can't have a comma, `->` or a control character, or start with `#` or one of the keywords,
-  which are `title:`, `services:`, `together:` and `contact:`.
+  which are `title:`, `services:`, `together:` and `contact:`. A `#` after its start is part of it.
 - Any of Unicode's line breaks ends a line, including a lone carriage return.
 - Listing a service twice is a mistake. Listing a call twice isn't, and it's drawn once.
 - A service may call itself, which is drawn as a loop and doesn't count toward `--repeat-from`.
@@ -79,11 +83,12 @@
 - A contact is indented and in italics, directly under its service's entry and before any repeats,
   and is wrapped to the column. It's in the same column as the name, unless the two are too long for
   one. Then they start a column, and run on into the next.
+- A phone number after a Hebrew or Arabic word has its groups printed in reverse.
 - Contacts count toward a fresh atlas's edition code, which all of its sheets share.
-- A file may be replaced if the new atlas needs its name, and it has an edition line or is an atlas's
-  page for printing or record. That goes for a copy, and for a sheet that you've edited by hand. A
-  sheet that has lost its edition line, or a record that has lost its first line, counts as yours,
-  and has to be moved.
+- A file may be replaced if the new atlas needs its name, and it has an edition line or is an
+  atlas's page for printing or record. That goes for a copy, and for a sheet that you've edited by
+  hand. A sheet that has lost its edition line, or a record that has lost its first line, counts as
+  yours, and has to be moved.
 - A file is removed only if it has a name and the code that the earlier atlas gave it. That atlas's
   record tells those. Where an older or a lost record doesn't, `print.html` does, and where neither
   does, the file stays.
@@ -121,9 +126,13 @@
   overview and the index get a new code, and `reprint.html` has them.
 - `reprint.html` has only the sheets of the last update that changed any. It doesn't add up.
 - An update makes a sheet again if its file is missing, cut short or has the wrong code, and doesn't
-  list it for that. Otherwise an unlisted page's file is left alone, even if it was edited by hand.
+  list it for that. But one that has lost its edition line has to be moved first. Otherwise an
+  unlisted page's file is left alone, even if it was edited by hand.
 - Files are renamed when their numbers need another digit, so `page-1.svg` becomes `page-01.svg`. An
   unlisted page keeps its exact contents.
+- With large text, an update may be refused although a fresh run fits.
+- The rules hold for one update of a folder at a time. After a failed save, the same input finishes
+  the update, and any other may be refused.
 - A record that isn't from the atlas in the folder's `print.html` is refused, like a damaged one.
 - An update inherits the paper, the way up, the text size and `--repeat-from`, and refuses others.
 - Updating 900 services after a small change takes no longer than starting afresh.
