@@ -498,6 +498,16 @@ test "so do networks with long names, on either paper and either way up" {
   check_book(text, if seed < 2 { :a4 } else { :letter }, seed % 2 == 0, 9 + seed, 3)
 }
 
+// A wide tile keeps these long words whole, and so takes more lines than a square that splits them.
+test "so do networks whose names take more lines in a wider box" {
+  set_time_limit(120s)
+  part = "{"x".repeat(33)}-{"y".repeat(8)}-"
+  count = each(12, 16)
+  names = List.filled_by(20, at => "{part.repeat(count)}{at}")
+  calls = List.filled_by(20, at => "{names[at]} -> {names[(7 * at + 3) % 20]}\n")
+  check_book("services: {names.join(", ")}\n{calls.join("")}", :a3, true, 14, 8)
+}
+
 // The ways that a service named `long` can be tied to the rest. The last two get it repeated.
 table Tie      | calls: Str {
   unconnected  | ""
