@@ -73,7 +73,12 @@ fn caption(atlas: Atlas, page: Size, tile: Rect) -> List<Text> {
   if names.is_empty() { return ["(empty)"] }
 
   line = furniture.listed(names, columns)
-  if line.is_empty() { lettering.wrap(names[0], columns) } else { [line] }
+  if not line.is_empty() { return [line] }
+
+  // The tile is sure to have room for the name as a square wraps it, which can take fewer lines.
+  wide = lettering.wrap(names[0], columns)
+  narrow = lettering.wrap(names[0], atlas.draft.tiles.name_width)
+  if narrow.size < wide.size { narrow } else { wide }
 }
 
 // What's left of a tile between its caption and its code.
