@@ -930,3 +930,14 @@ test "at 21 points, an update with the same network lists no page" with scenario
     expect result.stdout == report and result.stderr.contains("reprint.html")
   })
 }
+
+const shop: Str = embed "../examples/shop.txt"
+
+test "the example at 13 points has 77 pages, and nine sheets of overview" with scenarios {
+  set_time_limit(120s)
+  with_tool(() => {
+    expect run_command("- -o out --text-size 13", shop).stdout
+      == "169 services on 77 pages, with 138 of 325 calls cut and 96 repeats\n"
+    expect printed_by("print.html").count(name => name.starts_with("overview-")) == 9
+  })
+}
