@@ -3,7 +3,7 @@ import random
 import ./network { Network }
 import ./reader { Area, Figure, Printed, Shade, Stroke, Wall, around }
 import ./record { Record, Settings }
-import ./samples
+import ./samples { network_of, pair, shop }
 import ./sheet { Paper, Sheet }
 import ./update { Update }
 
@@ -268,7 +268,7 @@ fn check_codes(overviews: [Printed], pages: [Printed], indexes: [Printed], is_re
 }
 
 fn check_book(text: Str, paper: Paper, is_portrait: Bool, text_size: Int, repeat_from: Int) {
-  services = network.parse(text)
+  services = network_of(text)
   sheets = first_files(atlas.build(services, Sheet.new(paper, is_portrait, text_size), repeat_from))
   check_sheets(sheets, services, text_size)
 }
@@ -311,8 +311,6 @@ fn check_sheets(sheets: [File], services: Network, text_size: Int, is_revised: B
     == services.calls.map(call => (names[call.caller], names[call.callee])).sorted()
 }
 
-const shop: Str = embed "../examples/shop.txt"
-
 test "the example keeps every rule" {
   set_time_limit(120s)
   input = network.parse_input(shop)
@@ -331,8 +329,8 @@ test "the example keeps every rule" {
 
 test "so does the example with three monitors, which are repeated and have no tabs" {
   set_time_limit(120s)
-  watched = network.parse(shop).names.chunks(4).map(names => names[0]).join(", ")
-  services = network.parse("{shop}services: mon1, mon2, mon3\nmon1, mon2, mon3 -> {watched}")
+  watched = network_of(shop).names.chunks(4).map(names => names[0]).join(", ")
+  services = network_of("{shop}services: mon1, mon2, mon3\nmon1, mon2, mon3 -> {watched}")
   sheets = first_files(atlas.build(services, Sheet.new(:a4, false, 8), 8))
   check_sheets(sheets, services, 8)
 
@@ -347,7 +345,7 @@ test "so does the example with a long name, which costs only a few pages" {
   name =
     each<Text>("payments-reconciliation-worker", "recommendationservice", samples.function_name)
   (calls, most_pages) = each<(Text, Int)>(("", 15), ("{name} -> cart-api, stock-api", 17))
-  services = network.parse("{shop}services: {name}\n{calls}")
+  services = network_of("{shop}services: {name}\n{calls}")
   sheets = first_files(atlas.build(services, Sheet.new(:a4, false, 8), 8))
   expect section(sheets, "page").size <= most_pages
   check_sheets(sheets, services, 8)
@@ -384,7 +382,7 @@ test "so does a group whose page is spread out to make room for its wires" {
 
 test "so does an atlas whose overview is several sheets wide and high" {
   set_time_limit(120s)
-  services = network.parse(samples.mesh(each(6, 8)))
+  services = network_of(samples.mesh(each(6, 8)))
   sheets = first_files(atlas.build(services, Sheet.new(:a4, false, 16), 8))
   check_sheets(sheets, services, 16)
 
@@ -394,7 +392,7 @@ test "so does an atlas whose overview is several sheets wide and high" {
 
 test "so does one whose overview has just one row of pages on each sheet" {
   set_time_limit(120s)
-  services = network.parse(samples.chain(12))
+  services = network_of(samples.chain(12))
   sheets = first_files(atlas.build(services, Sheet.new(:a4, false, 22), 8))
   check_sheets(sheets, services, 22)
 
@@ -419,8 +417,8 @@ test "so does one whose pages share tabs with others all over the wall" {
 
 test "at 13 points, no line touches the number of the example's page 66, which has no tabs" {
   set_time_limit(120s)
-  sheets = first_files(atlas.build(network.parse(shop), Sheet.new(:a4, false, 13), 8))
-  check_sheets(sheets, network.parse(shop), 13)
+  sheets = first_files(atlas.build(network_of(shop), Sheet.new(:a4, false, 13), 8))
+  check_sheets(sheets, network_of(shop), 13)
   expect section(sheets, "page-66")[0].figures().all(figure => figure.kind != "tab")
 
   overview = section(sheets, "overview-7")[0]
@@ -531,7 +529,7 @@ fn ordinary_names(count: Size) -> Text {
 
 // Checks every rule, and returns the pages.
 fn checked_pages(text: Str) -> List<Printed> {
-  services = network.parse(text)
+  services = network_of(text)
   sheets = first_files(atlas.build(services, Sheet.new(:a4, false, 10), 3))
   check_sheets(sheets, services, 10)
   section(sheets, "page")
@@ -571,12 +569,10 @@ fn printed_edition(
   repeat_from: Int = 8,
 ) -> Text {
   sheets = first_files(
-    atlas.build(network.parse(text), Sheet.new(paper, is_portrait, text_size), repeat_from)
+    atlas.build(network_of(text), Sheet.new(paper, is_portrait, text_size), repeat_from)
   )
   edition_of(section(sheets, "overview") + section(sheets, "page") + section(sheets, "index"))
 }
-
-const pair = "services: web, db\nweb -> db\n"
 
 test "any change to the network or the sheets gives another edition" {
   editions = [
@@ -619,7 +615,7 @@ test "comments and spacing don't change the edition" {
 test "a revised overview gives each page's code, even on the smallest tiles" {
   set_time_limit(120s)
   (text, text_size) = each<(Text, Int)>((samples.mesh(8), 16), (samples.chain(12), 22))
-  services = network.parse(text)
+  services = network_of(text)
   made = atlas.build(services, Sheet.new(:a4, false, text_size), 8)
   var editions = Editions.first(made, Contacts.new())
   editions.pages[1].fingerprint = "of an earlier page 2"
@@ -629,7 +625,7 @@ test "a revised overview gives each page's code, even on the smallest tiles" {
 }
 
 fn first_sheet(text: Str, prefix: Str) -> Printed {
-  section(first_files(atlas.build(network.parse(text), Sheet.new(:a4, false, 8), 8)), prefix)[0]
+  section(first_files(atlas.build(network_of(text), Sheet.new(:a4, false, 8), 8)), prefix)[0]
 }
 
 test "each sheet has the title, which is cut short with an ellipsis if it has to be" {
@@ -660,8 +656,7 @@ test "the index is printed in alphabetical order" {
 test "a few long names are wrapped in the index, if that saves a sheet" {
   set_time_limit(120s)
   (long, count) = (each(long_names[1..]), each(1, 3))
-  services =
-    network.parse("services: {samples.numbered("s", 200)}, {samples.numbered(long, count)}")
+  services = network_of("services: {samples.numbered("s", 200)}, {samples.numbered(long, count)}")
   sheets = first_files(atlas.build(services, Sheet.new(:a4, false, 8), 8))
   [index] = section(sheets, "index") else panic("the index has more than one sheet")
   check_text(index, 8)
@@ -713,7 +708,7 @@ fn index_outline(sheets: [File]) -> (List<Text>, Int) {
 // Checks every rule, and that the contacts add to the index and change nothing else.
 fn check_with_contacts(text: Str, given: Map<Text, Text>, is_portrait: Bool, text_size: Int) {
   sheets = sheets_for(contact_text(given) + text, is_portrait, text_size)
-  check_sheets(sheets, network.parse(text), text_size)
+  check_sheets(sheets, network_of(text), text_size)
   check_contacts(sheets, given)
 
   without = sheets_for(text, is_portrait, text_size)
@@ -830,11 +825,11 @@ fn check_update(before: Binder, after: Binder, update: Update) {
 // Makes an atlas of the first network, and updates it to each of the others in turn.
 fn check_history(texts: [Text], is_portrait: Bool, text_size: Int, repeat_from: Int) -> Binder {
   settings = Settings { paper: :a4, is_portrait, text_size, repeat_from }
-  first = atlas.build(network.parse(texts[0]), settings.sheet(), repeat_from)
+  first = atlas.build(network_of(texts[0]), settings.sheet(), repeat_from)
   var kept = Record.new(first, settings, Editions.first(first, Contacts.new()))
   var binder = Binder.new(first_files(first))
   for text in texts[1..] {
-    services = network.parse(text)
+    services = network_of(text)
     update = Update.new(kept, services, Contacts.new())
     sheets = files(update.atlas, Contacts.new(), update.editions, update.listed)
     check_sheets(sheets, services, text_size, update.editions.is_revised)
@@ -842,11 +837,8 @@ fn check_history(texts: [Text], is_portrait: Bool, text_size: Int, repeat_from: 
 
     binder = Binder.new(sheets)
     kept = Record.new(update.atlas, settings, update.editions)
-    expect Update.new(
-      kept,
-      network.parse(text.lines().reversed().join("\n")),
-      Contacts.new(),
-    ).listed.is_empty()
+    expect Update.new(kept, network_of(text.lines().reversed().join("\n")), Contacts.new()).listed
+      .is_empty()
   }
 
   binder
@@ -921,7 +913,7 @@ test "contacts follow their services through updates, and change no page" {
   set_time_limit(120s)
   var rng = random.new(each(0..4))
   settings = Settings { paper: :a4, is_portrait: false, text_size: 14, repeat_from: 2 }
-  first = atlas.build(network.parse("services: a"), settings.sheet(), 2)
+  first = atlas.build(network_of("services: a"), settings.sheet(), 2)
   var kept = Record.new(first, settings, Editions.first(first, Contacts.new()))
   for _ in 0..4 {
     var names = copy odd_names
@@ -937,7 +929,7 @@ test "contacts follow their services through updates, and change no page" {
     check_sheets(sheets, input.network, 14, is_revised: true)
     check_contacts(sheets, given)
 
-    without = Update.new(kept, network.parse(text), Contacts.new())
+    without = Update.new(kept, network_of(text), Contacts.new())
     expect update.listed == without.listed
     expect update.editions.pages.map(page => page.fingerprint)
       == without.editions.pages.map(page => page.fingerprint)

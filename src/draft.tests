@@ -1,9 +1,9 @@
+import ./samples { network_of }
 import ./sheet { Sheet }
 
 // Figures 0 to 3 are homes, 4 and 5 are tabs, and 6 is a reference to log.
 fn two_pages(text_size: Int = 8) -> Draft {
-  services =
-    network.parse("services: web, cart, order-history, log\nweb -> cart, order-history, log")
+  services = network_of("services: web, cart, order-history, log\nweb -> cart, order-history, log")
   sizing = Sizing.new(Sheet.new(:a4, false, text_size), services)
   Draft {
     network: services,

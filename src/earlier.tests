@@ -2,12 +2,12 @@ import ./atlas
 import ./contacts { Contacts }
 import ./editions { Editions }
 import ./record { Settings }
-import ./samples
+import ./samples { network_of }
 import ./sheet { Sheet }
 import ./units { Units }
 
 fn recorded(text: Str, repeat_from: Int = 100) -> Record {
-  made = atlas.build(network.parse(text), Sheet.new(:a4, false, 16), repeat_from)
+  made = atlas.build(network_of(text), Sheet.new(:a4, false, 16), repeat_from)
   settings = Settings { paper: :a4, is_portrait: false, text_size: 16, repeat_from }
   Record.new(made, settings, Editions.first(made, Contacts.new()))
 }
@@ -18,7 +18,7 @@ test "services and calls keep their order, and new ones follow in an order of th
     "services: a, c, b, m, z\nc -> b\na -> z\nz -> m\nm -> a\ntogether: c, z\ntogether: b, a",
     "services: z, m, b, c, a\nm -> a\nz -> m\na -> z\nc -> b\ntogether: a, b\ntogether: z, c",
   )
-  ordered = in_order(network.parse(text), record)
+  ordered = in_order(network_of(text), record)
   expect ordered.names == ["z", "m", "a", "b", "c"]
   expect ordered.calls.map(call => (call.caller, call.callee)) == [(1, 2), (0, 1), (2, 0), (4, 3)]
   expect Units.of(ordered).unit_of == [0, 1, 2, 2, 0]
@@ -26,7 +26,7 @@ test "services and calls keep their order, and new ones follow in an order of th
 
 test "a renamed service is new, but an invisible character doesn't rename one" {
   earlier =
-    Earlier.new(recorded("services: web, db, log"), network.parse("services: l\u{200b}og, DB, web"))
+    Earlier.new(recorded("services: web, db, log"), network_of("services: l\u{200b}og, DB, web"))
   expect earlier.homes == [0, none, 0]
   expect earlier.precedents[0].berths.keys() == [:home(2), :home(0)]
 }
@@ -35,9 +35,9 @@ test "a crowded service is repeated for a new call too, unless that's to a heavi
   text = samples.gateway(30)
   added = "services: new, a, b\ngateway -> new\ngateway, a, b -> s0\n"
   var record = recorded(text)
-  expect Earlier.new(record, network.parse(text + added)).crossings
+  expect Earlier.new(record, network_of(text + added)).crossings
     == List.filled(31, Crossing.repeat_caller) + [Crossing.tabs, Crossing.tabs]
 
   record.settings.repeat_from = 3
-  expect Earlier.new(record, network.parse(text + added)).crossings[0] is :repeat_callee
+  expect Earlier.new(record, network_of(text + added)).crossings[0] is :repeat_callee
 }

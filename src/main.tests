@@ -3,10 +3,10 @@ import server/scenarios {
   CommandResult, main_host, read_file, read_file_bytes, run_command, write_file,
 }
 import ./reader { Printed }
-import ./samples
+import ./samples { group, pair, shop }
 
 fn with_tool(scene: fn()) {
-  scenarios.run(main, autostart: false, files: [("in", "services: web, db\nweb -> db\n")], scene)
+  scenarios.run(main, autostart: false, files: [("in", pair)], scene)
 }
 
 test "saves the pages, and says what it made" with scenarios {
@@ -206,11 +206,10 @@ table Refusal   | arguments: Str           | exit_code: Int {
 test "a refused run leaves an earlier atlas as it was" with scenarios {
   set_time_limit(120s)
   with_tool(() => {
-    group = samples.numbered("s", 30)
     write_file("binary", [0xff])
     write_file("empty", "")
     write_file("typo", "services: web, db\nweb -> bd\n")
-    write_file("crowded", "services: {group}\ntogether: {group}\n")
+    write_file("crowded", group(samples.numbered("s", 30)))
     write_file("large", samples.gateway(30))
     expect run_command("large -o out --text-size 14").exit_code == 0
 
@@ -265,11 +264,9 @@ fn team(prefix: Str, count: Size) -> Text {
   List.filled_by(count, at => "{prefix}service{(at + 1).zero_pad(2)}").join(", ")
 }
 
-fn group_of(names: Str) -> Text { "services: {names}\ntogether: {names}\n" }
-
 // What's printed for these calls among two groups that are too large to share a page.
 fn summary_for(calls: Str, options: Str = "") -> Text {
-  input = group_of(team("order", 30)) + group_of(team("stock", 30)) + calls
+  input = group(team("order", 30)) + group(team("stock", 30)) + calls
   run_command("- --out atlas {options}", input).stdout
 }
 
@@ -319,7 +316,7 @@ test "a wide caller's call to a heavily used service goes to that one's repeat" 
 test "a wide caller whose callees are all on its page isn't repeated" with scenarios {
   set_time_limit(120s)
   all = team("order", 20)
-  input = group_of(all) + "orderservice01 -> {all.trim_prefix("orderservice01, ")}"
+  input = group(all) + "orderservice01 -> {all.trim_prefix("orderservice01, ")}"
   with_tool(() => {
     expect run_command("- --out atlas", input).stdout
       == "20 services on 1 page, with 0 of 19 calls cut and 0 repeats\n"
@@ -328,8 +325,8 @@ test "a wide caller whose callees are all on its page isn't repeated" with scena
 
 test "a long name doesn't crowd out a group on another page" with scenarios {
   set_time_limit(120s)
-  input = group_of(team("order", 45))
-    + group_of("{team("stock", 12)}, {samples.function_name}")
+  input = group(team("order", 45))
+    + group("{team("stock", 12)}, {samples.function_name}")
     + "{samples.function_name} -> {team("stock", 2)}\nstockservice03 -> orderservice01\n"
   with_tool(() => {
     expect run_command("- --out atlas", input)
@@ -373,8 +370,8 @@ fn expect_update(input: Str, summary: Str, pages: [Int], moved: Str = "none") {
 
 test "updates follow updates, and each lists what it changed" with scenarios {
   set_time_limit(120s)
-  (order, stock) = (group_of(team("order", 30)), group_of(team("stock", 30)))
-  (audit, depot) = (group_of(team("audit", 30)), group_of(team("depot", 30)))
+  (order, stock) = (group(team("order", 30)), group(team("stock", 30)))
+  (audit, depot) = (group(team("audit", 30)), group(team("depot", 30)))
   call = "stockservice02 -> auditservice02\n"
   first = order + stock + audit + "orderservice01 -> stockservice01\n" + call
   with_tool(() => {
@@ -393,7 +390,7 @@ test "updates follow updates, and each lists what it changed" with scenarios {
     )
 
     calls = "orderservice03 -> giftwrap\n{call}"
-    grown = depot + group_of("{team("order", 30)}, giftwrap") + stock + audit + calls
+    grown = depot + group("{team("order", 30)}, giftwrap") + stock + audit + calls
     expect_update(grown, "121 services on 4 pages, with 1 of 2 calls cut and 0 repeats", [2, 4])
 
     second = "depotservice01 -> auditservice02\n"
@@ -401,8 +398,7 @@ test "updates follow updates, and each lists what it changed" with scenarios {
       1, 3, 4,
     ])
 
-    last =
-      group_of("{team("order", 30)}, giftwrap, stockservice02") + audit + depot + calls + second
+    last = group("{team("order", 30)}, giftwrap, stockservice02") + audit + depot + calls + second
     expect_update(
       last,
       "92 services on 4 pages, with 0 of 3 calls cut and 2 repeats",
@@ -418,7 +414,6 @@ test "updates follow updates, and each lists what it changed" with scenarios {
   })
 }
 
-const pair = "services: web, db\nweb -> db\n"
 const trio = "services: web, db, cache\nweb -> db, cache\n"
 
 test "an update inherits the options, and refuses any that differs" with scenarios {
@@ -472,7 +467,7 @@ test "an update that's refused leaves the folder as it was" with scenarios {
     write_file("out/reprint.html", "mine")
     before = all_files()
     expect update_with(pair + "web -> bd").exit_code == 1
-    expect update_with(pair + group_of(team("order", 99))).exit_code == 1
+    expect update_with(pair + group(team("order", 99))).exit_code == 1
     expect update_with(trio).exit_code == 3
     expect all_files() == before
   })
@@ -930,8 +925,6 @@ test "at 21 points, an update with the same network lists no page" with scenario
     expect result.stdout == report and result.stderr.contains("reprint.html")
   })
 }
-
-const shop: Str = embed "../examples/shop.txt"
 
 test "the example at 13 points has 77 pages, and nine sheets of overview" with scenarios {
   set_time_limit(120s)

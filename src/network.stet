@@ -291,6 +291,3 @@ pub fn parse_input(text: Str) -> Input {
 
   Input { network, contacts: gather_contacts(lines, services, listed) }
 }
-
-// Just the part of the input that decides the map.
-pub fn parse(text: Str) -> Network { parse_input(text).network }

@@ -1,3 +1,5 @@
+import ./samples { network_of }
+
 test "reads a title, services, calls and groups" {
   text = """
     # A comment
@@ -8,7 +10,7 @@ test "reads a title, services, calls and groups" {
     services: db
     together: db, web
     """
-  expect parse(text) == Network {
+  expect network_of(text) == Network {
     title: "Shop -> Warehouse",
     names: ["web", "Order API", "db"],
     calls: [Call { caller: 0, callee: 2 }, Call { caller: 1, callee: 2 }],
@@ -17,37 +19,37 @@ test "reads a title, services, calls and groups" {
 }
 
 test "a repeated call counts once, and its reverse is another call" {
-  expect parse("services: a, b\na -> b, b\na->b\nb -> a").calls
+  expect network_of("services: a, b\na -> b, b\na->b\nb -> a").calls
     == [Call { caller: 0, callee: 1 }, Call { caller: 1, callee: 0 }]
 }
 
 test "reads a file from Windows, and two spellings of one accent" {
-  expect parse("\u{feff}services: caf\u{e9}\r\ncafe\u{301} -> caf\u{e9}\r\n").calls.size == 1
+  expect network_of("\u{feff}services: caf\u{e9}\r\ncafe\u{301} -> caf\u{e9}\r\n").calls.size == 1
 }
 
 test "two names that differ by a zero-width space are one name" {
-  expect parse("services: db, db\u{200b}") fails BadLine { problem: :listed_twice(_), .. }
+  expect network_of("services: db, db\u{200b}") fails BadLine { problem: :listed_twice(_), .. }
 }
 
 const invisibles = "\u{ad}\u{34f}\u{200b}\u{200c}\u{200d}\u{2060}\u{3164}\u{fe0f}\u{feff}"
 
 test "no invisible character makes a name, or makes one name into another" {
   invisible = "{each(invisibles.char_list())}"
-  expect parse("services: {invisible}") fails BadLine { problem: :blank_name, .. }
+  expect network_of("services: {invisible}") fails BadLine { problem: :blank_name, .. }
 
   (name, at) = ("cafe\u{301} db", each(0, 1, 4, 6, 7, 9))
   twin = name[..at] + invisible + name[at..]
-  expect parse("services: {name}, {twin}") fails BadLine { problem: :listed_twice(_), .. }
-  expect parse("services: a, {name}\na -> {twin}\ntogether: {twin}, a")
-    == parse("services: a, {name}\na -> {name}\ntogether: {name}, a")
+  expect network_of("services: {name}, {twin}") fails BadLine { problem: :listed_twice(_), .. }
+  expect network_of("services: a, {name}\na -> {twin}\ntogether: {twin}, a")
+    == network_of("services: a, {name}\na -> {name}\ntogether: {name}, a")
 }
 
 test "files that each begin with a byte-order mark can be joined" {
-  expect parse("\u{feff}services: a\n\u{feff}services: b\n").names == ["a", "b"]
+  expect network_of("\u{feff}services: a\n\u{feff}services: b\n").names == ["a", "b"]
 }
 
 test "a comment that ends in a lone carriage return doesn't swallow the next line" {
-  expect parse("services: a, b\n# Ours\ra -> b\n").calls.size == 1
+  expect network_of("services: a, b\n# Ours\ra -> b\n").calls.size == 1
 }
 
 const line_ends: List<Text> = ["\r\n", "\r", "\u{b}", "\u{c}", "\u{85}", "\u{2028}", "\u{2029}"]
@@ -56,8 +58,8 @@ test "every kind of line break ends every kind of line, and counts once" {
   lines = ["title: T", "services: a", "services: b", "# Ours", "a -> b", "together: a, b", "b -> a"]
   (at, line_end) = (each(1..lines.size), each(line_ends))
   text = lines[..at].join("\n") + line_end + lines[at..].join("\n")
-  expect parse(text) == parse(lines.join("\n"))
-  expect parse(text + "\n?") fails BadLine { number: 8, .. }
+  expect network_of(text) == network_of(lines.join("\n"))
+  expect network_of(text + "\n?") fails BadLine { number: 8, .. }
 }
 
 table Mistake  | line: Str                | problem: Problem {
@@ -85,7 +87,7 @@ table Mistake  | line: Str                | problem: Problem {
 
 test "a mistake is reported with its line" {
   mistake = each(Mistake.all)
-  _ = parse("title: T\nservices: a, b\n{mistake.line}") catch e {
+  _ = network_of("title: T\nservices: a, b\n{mistake.line}") catch e {
     expect e == BadLine { number: 3, problem: mistake.problem }
     return
   }
@@ -96,7 +98,7 @@ test "a mistake is reported with its line" {
 test "damaged text is read or refused" (position: u8, insert: Text) {
   valid = "title: T\nservices: a, b\na -> b\ntogether: a, b\n"
   at = Int(position) % valid.size
-  network = parse("{valid[..at]}{insert}{valid[at..]}") catch _ { return }
+  network = network_of("{valid[..at]}{insert}{valid[at..]}") catch _ { return }
   expect network.calls.all(call => max(call.caller, call.callee) < network.names.size)
 }
 
@@ -111,7 +113,7 @@ test "a contact line leaves the network as it is, wherever it comes" {
   lines = ["services: a, contact", "contact -> a", "services: b", "together: b, a"]
   at = each(0..=lines.size)
   text = (lines[..at] + ["contact: b, contact -> a"] + lines[at..]).join("\n")
-  expect parse(text) == parse(lines.join("\n"))
+  expect network_of(text) == network_of(lines.join("\n"))
 }
 
 test "a service may be given the same contact again, but not a different one" {

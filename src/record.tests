@@ -1,9 +1,9 @@
 import ./contacts { Contacts }
-import ./samples
+import ./samples { network_of }
 import ./sheet { Sheet }
 
 fn recorded(text: Str) -> Record {
-  made = atlas.build(network.parse(text), Sheet.new(:a4, false, 16), 8)
+  made = atlas.build(network_of(text), Sheet.new(:a4, false, 16), 8)
   settings = Settings { paper: :a4, is_portrait: false, text_size: 16, repeat_from: 8 }
   Record.new(made, settings, Editions.first(made, Contacts.new()))
 }

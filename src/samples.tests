@@ -1,8 +1,19 @@
 // Networks that several tests use, as the text that a user would write.
+import ./network { Network }
+
+// Reads a network, and leaves out its contacts.
+pub fn network_of(text: Str) -> Network { network.parse_input(text).network }
+
+pub const shop: Str = embed "../examples/shop.txt"
+
+pub const pair = "services: web, db\nweb -> db\n"
 
 pub fn numbered(prefix: Str, count: Size) -> Text {
   List.filled_by(count, at => "{prefix}{at}").join(", ")
 }
+
+// Lists these services, and keeps them together.
+pub fn group(names: Str) -> Text { "services: {names}\ntogether: {names}\n" }
 
 // Teams of eight, which each call the next team once, and all of whose services call `log`.
 pub fn teams(count: Size) -> Text {

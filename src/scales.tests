@@ -1,13 +1,12 @@
 import random
 import ./crossing { Crossing }
-import ./network
 import ./plan { Plan }
-import ./samples
+import ./samples { network_of }
 import ./sheet { Sheet }
 
 // Returns scales for pages of six squares, on which no service is repeated.
 fn scales_for(text: Str) -> Scales {
-  services = network.parse(text)
+  services = network_of(text)
   units = Units.of(services)
   crossings = crossing.choose(services, 100)
   work = Workload.new(units, services.calls, crossings, services.names.map(_ => 13))
@@ -18,7 +17,7 @@ fn scales_for(text: Str) -> Scales {
 
 test "a page weighs what its plan would put on it" (seed: u16) {
   var rng = random.new(seed)
-  services = network.parse(samples.teams(3) + "together: service-1, service-9, service-10")
+  services = network_of(samples.teams(3) + "together: service-1, service-9, service-10")
   units = Units.of(services)
   crossings = services.calls.map(_ => Crossing.all[rng.below(3)])
   work = Workload.new(units, services.calls, crossings, services.names.map(_ => 100))

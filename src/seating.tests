@@ -1,6 +1,6 @@
+import ./samples { network_of }
 import ./crossing
 import ./grid { Sizing }
-import ./network
 import ./sheet { Sheet }
 import ./tally { Workload }
 
@@ -10,7 +10,7 @@ data Scene { names: List<Text>, scales: Scales, seating: Seating }
 // Each letter is a service. `before` has those of each earlier page, and `added` the new ones.
 fn scene(before: [Str], added: Str, lines: Str = "", budget: Int = 13) -> Scene {
   names = (before.join("") + added).char_list().map(letter => "{letter}")
-  services = network.parse("services: {names.join(", ")}\n{lines}")
+  services = network_of("services: {names.join(", ")}\n{lines}")
   units = Units.of(services)
   work = Workload.new(units, services.calls, crossing.choose(services, 3), names.map(_ => budget))
   scales = Scales.new(work, Sizing.new(Sheet.new(:a4, false, 20), services), units)

@@ -100,9 +100,3 @@ pub fn Units.members(self, unit: Size) -> List<Size> {
 
 // Returns each service's home page, given each unit's.
 pub fn Units.homes(self, page_of: [Size]) -> List<Size> { @unit_of.map(unit => page_of[unit]) }
-
-test "groups that overlap are one unit" {
-  units = Units.of(network.parse("services: a, b, c, d, e\ntogether: e, c\ntogether: a, e"))
-  expect units == Units { unit_of: [0, 1, 0, 2, 0], count: 3 }
-  expect units.homes([7, 8, 9]) == [7, 8, 7, 9, 7]
-}

@@ -2,7 +2,7 @@ import random
 import ./grid { Square }
 import ./plan { Mark }
 import ./record { Settings }
-import ./samples
+import ./samples { group, network_of, numbered, shop }
 import ./sheet { Paper }
 
 // An atlas, and its record as a later run would read it.
@@ -10,12 +10,12 @@ data Binder { atlas: Atlas, record: Record, listed: List<Size> = [], moved: List
 
 fn started(text: Str, text_size: Int = 8, repeat_from: Int = 8) -> Binder {
   settings = Settings { paper: :a4, is_portrait: false, text_size, repeat_from }
-  made = atlas.build(network.parse(text), settings.sheet(), repeat_from)
+  made = atlas.build(network_of(text), settings.sheet(), repeat_from)
   Binder { atlas: made, record: Record.new(made, settings, Editions.first(made, Contacts.new())) }
 }
 
 fn Binder.updated(self, text: Str) -> Binder {
-  update = Update.new(record.parse(@record.contents()), network.parse(text), Contacts.new())
+  update = Update.new(record.parse(@record.contents()), network_of(text), Contacts.new())
   kept = Record.new(update.atlas, @record.settings, update.editions)
   Binder { atlas: update.atlas, record: kept, listed: update.listed, moved: update.moved }
 }
@@ -38,13 +38,6 @@ fn Binder.boxes(self) -> Set<(Size, Text, Square, Int)> {
   }))
 }
 
-fn group(prefix: Str, count: Size) -> Text {
-  names = samples.numbered(prefix, count)
-  "services: {names}\ntogether: {names}\n"
-}
-
-const shop: Str = embed "../examples/shop.txt"
-
 test "gift-wrap joins the cart, and moves no box of the example" {
   set_time_limit(120s)
   before = started(shop)
@@ -57,14 +50,14 @@ test "gift-wrap joins the cart, and moves no box of the example" {
 test "the same network in another order changes nothing, even where services are crowded" {
   set_time_limit(120s)
   members = List.filled_by(16, at => "service-{3 * at}").join(", ")
-  dense = samples.numbered("ordinaryname1", 8)
+  dense = numbered("ordinaryname1", 8)
   (text, text_size, repeat_from) = each<(Text, Int, Int)>(
     (samples.teams(6) + "together: {members}", 11, 8),
     (samples.gateways(7), 20, 20),
     (samples.gateway(70), 10, 1000),
     ("services: {dense}\ntogether: {dense}\n{dense} -> {dense}", 10, 3),
     (
-      group("member-", 30)
+      group(numbered("member-", 30))
         + "services: {samples.function_name}\nmember-9 -> {samples.function_name}",
       8,
       8,
@@ -119,11 +112,11 @@ test "nor does any network, fresh or updated, up to the largest text" {
 // The record of an update of an earlier atlas, or else of a fresh one.
 fn recorded(earlier: Record?, text: Str, settings: Settings) -> Record {
   if earlier is some(kept) {
-    update = Update.new(kept, network.parse(text), Contacts.new())
+    update = Update.new(kept, network_of(text), Contacts.new())
     return Record.new(update.atlas, settings, update.editions)
   }
 
-  made = atlas.build(network.parse(text), settings.sheet(), settings.repeat_from)
+  made = atlas.build(network_of(text), settings.sheet(), settings.repeat_from)
   Record.new(made, settings, Editions.first(made, Contacts.new()))
 }
 
@@ -135,7 +128,7 @@ test "a network that passes a hundred services and calls keeps its other pages" 
 }
 
 // Two pages with one tab each. At 7 points the second has ten rows, once it's rid of the long name.
-const two_groups: Text = group("a", 50) + group("b", 30) + "a0 -> b0\n"
+const two_groups: Text = group(numbered("a", 50)) + group(numbered("b", 30)) + "a0 -> b0\n"
 const long_name = "services: order-history-archive\ntogether: b0, order-history-archive\n"
 
 test "a page isn't reprinted because the page that its tab leads to has another grid" {
@@ -159,10 +152,11 @@ test "but its tab is widened if the partner moves to a square with a longer name
 }
 
 // At 13 points a page has twenty squares. This has sixteen services on one, and twelve on another.
-const loose: Text = group("a", 10) + "services: {samples.numbered("s", 6)}\n" + group("b", 12)
+const loose: Text =
+  group(numbered("a", 10)) + "services: {numbered("s", 6)}\n" + group(numbered("b", 12))
 
 fn well_filled() -> Binder {
-  started("{loose}together: a0, {samples.numbered("s", 6)}", text_size: 13, repeat_from: 100)
+  started("{loose}together: a0, {numbered("s", 6)}", text_size: 13, repeat_from: 100)
 }
 
 fn calls_across(count: Size) -> Text { List.filled_by(count, at => "a{at} -> b{at}\n").join("") }
@@ -176,7 +170,7 @@ test "a page gives up a service only for each tab that it has no square for" {
 
 test "new services take the squares that are left, and move nobody" {
   set_time_limit(120s)
-  (before, added) = (well_filled(), samples.numbered("new", 4))
+  (before, added) = (well_filled(), numbered("new", 4))
   after = before.updated("{loose}services: {added}, x, y\na0 -> {added}\nx -> y")
   expect after.moved.is_empty() and after.page_of("new3") == before.page_of("a0")
   expect after.page_of("x") == after.page_of("y") and after.page_of("y") != before.page_of("a0")
@@ -184,21 +178,30 @@ test "new services take the squares that are left, and move nobody" {
 
 test "a group that doesn't fit where most of it is gathers on its other page" {
   set_time_limit(120s)
-  before =
-    started(group("a", 6) + group("s", 12) + group("b", 5) + "together: a0, s0", text_size: 13)
+  before = started(
+    group(numbered("a", 6))
+      + group(numbered("s", 12))
+      + group(numbered("b", 5))
+      + "together: a0, s0",
+    text_size: 13,
+  )
   expect before.page_of("a0") != before.page_of("b0")
 
-  after = before.updated(group("a", 6) + group("s", 12) + group("b", 5) + "together: a0, b0")
-  expect after.moved.join(", ") == samples.numbered("a", 6)
+  after = before.updated(
+    group(numbered("a", 6))
+      + group(numbered("s", 12))
+      + group(numbered("b", 5))
+      + "together: a0, b0"
+  )
+  expect after.moved.join(", ") == numbered("a", 6)
   expect after.page_of("a0") == before.page_of("b0")
 }
 
 test "a service that gets more tabs than any page could hold is repeated, until it loses them" {
   set_time_limit(120s)
-  text = loose + group("c", 12)
-  before =
-    started("{text}together: a0, {samples.numbered("s", 6)}", text_size: 13, repeat_from: 100)
-  busy = before.updated("{text}s0 -> {samples.numbered("b", 12)}, {samples.numbered("c", 12)}")
+  text = loose + group(numbered("c", 12))
+  before = started("{text}together: a0, {numbered("s", 6)}", text_size: 13, repeat_from: 100)
+  busy = before.updated("{text}s0 -> {numbered("b", 12)}, {numbered("c", 12)}")
   expect busy.moved.is_empty() and busy.count(mark => mark is :reference(_)) == 2
 
   calm = busy.updated("{text}s0 -> b0, c0")
@@ -232,7 +235,7 @@ test "so is a member of a crowded group, until the group is dissolved" {
 
 test "a call that's still cut keeps its number, even if one of its services moves" {
   set_time_limit(120s)
-  text = loose + group("c", 12)
+  text = loose + group(numbered("c", 12))
   before = started("{text}together: a0, s0\na1 -> b1\ns0 -> b0\na2 -> b2", text_size: 13)
   after = before.updated("{text}together: c0, s0\na3 -> b3\na2 -> b2\ns0 -> b0")
   numbers = after.boxes().filter(box => box.3 > 0).map(box => (box.3, box.1))
@@ -242,7 +245,7 @@ test "a call that's still cut keeps its number, even if one of its services move
 
 test "moved services are listed in the index's order" {
   set_time_limit(120s)
-  text = group("a", 10) + group("b", 12) + "services: n10, Zoo, n2, east\n"
+  text = group(numbered("a", 10)) + group(numbered("b", 12)) + "services: n10, Zoo, n2, east\n"
   before = started("{text}together: a0, n10, Zoo, n2, east", text_size: 13)
   after = before.updated("{text}together: b0, n10, Zoo, n2, east")
   expect after.moved == ["east", "n2", "n10", "Zoo"]
