@@ -1,9 +1,6 @@
 import random
-import ./samples { network_of }
-
-fn built(text: Str, text_size: Int = 8, repeat_from: Int = 8) -> Atlas {
-  build(network_of(text), Sheet.new(:a4, false, text_size), repeat_from)
-}
+import ./binder { built }
+import ./samples
 
 fn Atlas.tab_count(self) -> Int { @draft.plan.figures.count(figure => figure.role is :tab(_)) }
 

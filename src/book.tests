@@ -1,21 +1,16 @@
 // Checks the rules in NOTES.md on the finished sheets.
 import random
+import ./binder { Binder, built }
 import ./network { Network }
 import ./reader { Area, Figure, Printed, Shade, Stroke, Wall, around }
-import ./record { Record, Settings }
 import ./samples { network_of, pair, shop }
-import ./sheet { Paper, Sheet }
-import ./update { Update }
+import ./sheet { Paper }
 
 // A figure, and its address as someone would read it off the page.
 data Found { page: Int, address: Text, figure: Figure }
 
 fn section(sheets: [File], prefix: Str) -> List<Printed> {
   sheets.filter(file => file.name.starts_with(prefix)).map(file => reader.read(file.contents))
-}
-
-fn first_files(atlas: Atlas, contacts: Contacts = Contacts.new()) -> List<File> {
-  files(atlas, contacts, Editions.first(atlas, contacts))
 }
 
 const unprintable_edge = 283  // 10 mm
@@ -268,9 +263,8 @@ fn check_codes(overviews: [Printed], pages: [Printed], indexes: [Printed], is_re
 }
 
 fn check_book(text: Str, paper: Paper, is_portrait: Bool, text_size: Int, repeat_from: Int) {
-  services = network_of(text)
-  sheets = first_files(atlas.build(services, Sheet.new(paper, is_portrait, text_size), repeat_from))
-  check_sheets(sheets, services, text_size)
+  sheets = Binder(text, text_size, repeat_from, paper, is_portrait).files()
+  check_sheets(sheets, network_of(text), text_size)
 }
 
 fn check_sheets(sheets: [File], services: Network, text_size: Int, is_revised: Bool = false) {
@@ -313,9 +307,7 @@ fn check_sheets(sheets: [File], services: Network, text_size: Int, is_revised: B
 
 test "the example keeps every rule" {
   set_time_limit(120s)
-  input = network.parse_input(shop)
-  services = input.network
-  sheets = first_files(atlas.build(services, Sheet.new(:a4, false, 8), 8), input.contacts)
+  (sheets, services) = (Binder(shop).files(), network_of(shop))
   check_sheets(sheets, services, 8)
 
   payments = services.names.filter(name => name.starts_with("payment-"))
@@ -330,9 +322,9 @@ test "the example keeps every rule" {
 test "so does the example with three monitors, which are repeated and have no tabs" {
   set_time_limit(120s)
   watched = network_of(shop).names.chunks(4).map(names => names[0]).join(", ")
-  services = network_of("{shop}services: mon1, mon2, mon3\nmon1, mon2, mon3 -> {watched}")
-  sheets = first_files(atlas.build(services, Sheet.new(:a4, false, 8), 8))
-  check_sheets(sheets, services, 8)
+  text = "{shop}services: mon1, mon2, mon3\nmon1, mon2, mon3 -> {watched}"
+  sheets = Binder(text).files()
+  check_sheets(sheets, network_of(text), 8)
 
   pages = section(sheets, "page")
   tabs = pages.flat_map(page => page.figures()).filter(figure => figure.kind == "tab")
@@ -345,10 +337,10 @@ test "so does the example with a long name, which costs only a few pages" {
   name =
     each<Text>("payments-reconciliation-worker", "recommendationservice", samples.function_name)
   (calls, most_pages) = each<(Text, Int)>(("", 15), ("{name} -> cart-api, stock-api", 17))
-  services = network_of("{shop}services: {name}\n{calls}")
-  sheets = first_files(atlas.build(services, Sheet.new(:a4, false, 8), 8))
+  text = "{shop}services: {name}\n{calls}"
+  sheets = Binder(text).files()
   expect section(sheets, "page").size <= most_pages
-  check_sheets(sheets, services, 8)
+  check_sheets(sheets, network_of(text), 8)
 }
 
 test "so does the example in large type on upright paper" {
@@ -382,9 +374,9 @@ test "so does a group whose page is spread out to make room for its wires" {
 
 test "so does an atlas whose overview is several sheets wide and high" {
   set_time_limit(120s)
-  services = network_of(samples.mesh(each(6, 8)))
-  sheets = first_files(atlas.build(services, Sheet.new(:a4, false, 16), 8))
-  check_sheets(sheets, services, 16)
+  text = samples.mesh(each(6, 8))
+  sheets = Binder(text, text_size: 16).files()
+  check_sheets(sheets, network_of(text), 16)
 
   overviews = section(sheets, "overview")
   expect overviews.any(sheet => sheet.words[0].text == "Overview B2")
@@ -392,9 +384,9 @@ test "so does an atlas whose overview is several sheets wide and high" {
 
 test "so does one whose overview has just one row of pages on each sheet" {
   set_time_limit(120s)
-  services = network_of(samples.chain(12))
-  sheets = first_files(atlas.build(services, Sheet.new(:a4, false, 22), 8))
-  check_sheets(sheets, services, 22)
+  text = samples.chain(12)
+  sheets = Binder(text, text_size: 22).files()
+  check_sheets(sheets, network_of(text), 22)
 
   overviews = section(sheets, "overview")
   expect overviews.size > 2
@@ -417,7 +409,7 @@ test "so does one whose pages share tabs with others all over the wall" {
 
 test "at 13 points, no line touches the number of the example's page 66, which has no tabs" {
   set_time_limit(120s)
-  sheets = first_files(atlas.build(network_of(shop), Sheet.new(:a4, false, 13), 8))
+  sheets = Binder(shop, text_size: 13).files()
   check_sheets(sheets, network_of(shop), 13)
   expect section(sheets, "page-66")[0].figures().all(figure => figure.kind != "tab")
 
@@ -529,9 +521,8 @@ fn ordinary_names(count: Size) -> Text {
 
 // Checks every rule, and returns the pages.
 fn checked_pages(text: Str) -> List<Printed> {
-  services = network_of(text)
-  sheets = first_files(atlas.build(services, Sheet.new(:a4, false, 10), 3))
-  check_sheets(sheets, services, 10)
+  sheets = Binder(text, text_size: 10, repeat_from: 3).files()
+  check_sheets(sheets, network_of(text), 10)
   section(sheets, "page")
 }
 
@@ -568,9 +559,7 @@ fn printed_edition(
   text_size: Int = 8,
   repeat_from: Int = 8,
 ) -> Text {
-  sheets = first_files(
-    atlas.build(network_of(text), Sheet.new(paper, is_portrait, text_size), repeat_from)
-  )
+  sheets = Binder(text, text_size, repeat_from, paper, is_portrait).files()
   edition_of(section(sheets, "overview") + section(sheets, "page") + section(sheets, "index"))
 }
 
@@ -616,7 +605,7 @@ test "a revised overview gives each page's code, even on the smallest tiles" {
   set_time_limit(120s)
   (text, text_size) = each<(Text, Int)>((samples.mesh(8), 16), (samples.chain(12), 22))
   services = network_of(text)
-  made = atlas.build(services, Sheet.new(:a4, false, text_size), 8)
+  made = built(text, text_size)
   var editions = Editions.first(made, Contacts.new())
   editions.pages[1].fingerprint = "of an earlier page 2"
   listed = editions.revise(made, Contacts.new())
@@ -624,9 +613,7 @@ test "a revised overview gives each page's code, even on the smallest tiles" {
   check_sheets(files(made, Contacts.new(), editions, listed), services, text_size, is_revised: true)
 }
 
-fn first_sheet(text: Str, prefix: Str) -> Printed {
-  section(first_files(atlas.build(network_of(text), Sheet.new(:a4, false, 8), 8)), prefix)[0]
-}
+fn first_sheet(text: Str, prefix: Str) -> Printed { section(Binder(text).files(), prefix)[0] }
 
 test "each sheet has the title, which is cut short with an ellipsis if it has to be" {
   prefix = each("overview", "page", "index")
@@ -656,12 +643,12 @@ test "the index is printed in alphabetical order" {
 test "a few long names are wrapped in the index, if that saves a sheet" {
   set_time_limit(120s)
   (long, count) = (each(long_names[1..]), each(1, 3))
-  services = network_of("services: {samples.numbered("s", 200)}, {samples.numbered(long, count)}")
-  sheets = first_files(atlas.build(services, Sheet.new(:a4, false, 8), 8))
+  text = "services: {samples.numbered("s", 200)}, {samples.numbered(long, count)}"
+  sheets = Binder(text).files()
   [index] = section(sheets, "index") else panic("the index has more than one sheet")
   check_text(index, 8)
   expect reader.index_entries([index]).map(entry => entry.0).sorted()
-    == services.names.map(name => name.replace(" ", "")).sorted()
+    == network_of(text).names.map(name => name.replace(" ", "")).sorted()
 }
 
 // The contacts are given by name, so that what's expected doesn't depend on reading their lines.
@@ -675,11 +662,6 @@ fn check_contacts(sheets: [File], given: Map<Text, Text>) {
   expect (section(sheets, "overview") + section(sheets, "page")).all(
     sheet => not sheet.words.any(words => words.is_italic)
   )
-}
-
-fn sheets_for(text: Str, is_portrait: Bool, text_size: Int) -> List<File> {
-  input = network.parse_input(text)
-  first_files(atlas.build(input.network, Sheet.new(:a4, is_portrait, text_size), 2), input.contacts)
 }
 
 // Every sheet before the index, without its code.
@@ -707,11 +689,11 @@ fn index_outline(sheets: [File]) -> (List<Text>, Int) {
 
 // Checks every rule, and that the contacts add to the index and change nothing else.
 fn check_with_contacts(text: Str, given: Map<Text, Text>, is_portrait: Bool, text_size: Int) {
-  sheets = sheets_for(contact_text(given) + text, is_portrait, text_size)
+  sheets = Binder(contact_text(given) + text, text_size, 2, :a4, is_portrait).files()
   check_sheets(sheets, network_of(text), text_size)
   check_contacts(sheets, given)
 
-  without = sheets_for(text, is_portrait, text_size)
+  without = Binder(text, text_size, 2, :a4, is_portrait).files()
   expect map_sheets(sheets) == map_sheets(without)
   expect index_outline(sheets) == index_outline(without)
 }
@@ -755,7 +737,7 @@ test "a contact stays under its name at any row, though its repeats overflow a c
   services = samples.numbered("s", 60)
   text =
     "services: log, {services}\n{services} -> log\nservices: {samples.numbered("a", each(1..=10))}"
-  sheets = sheets_for("contact: log -> Ops\n{text}", false, 24)
+  sheets = Binder("contact: log -> Ops\n{text}", text_size: 24, repeat_from: 2).files()
   expect section(sheets, "index").size > 1
   check_contacts(sheets, Map.of_pairs([("log", "Ops")]))
 }
@@ -763,16 +745,17 @@ test "a contact stays under its name at any row, though its repeats overflow a c
 test "contacts that take another sheet don't widen the columns" {
   set_time_limit(120s)
   text = "services: {samples.numbered("s", 200)}, {long_names[3]}\n"
-  plain = sheets_for(text, false, 8)
+  plain = Binder(text, repeat_from: 2).files()
   expect section(plain, "index").size == 1
 
   // With this, the index has two sheets whether or not the long name is wrapped.
-  sheets = sheets_for("{text}contact: {samples.numbered("s", 60)} -> {odd_contacts[0]}", false, 8)
+  line = "contact: {samples.numbered("s", 60)} -> {odd_contacts[0]}"
+  sheets = Binder(text + line, repeat_from: 2).files()
   expect section(sheets, "index").size == 2 and index_outline(sheets) == index_outline(plain)
 }
 
-// A printout, and what can be read off it.
-data Binder {
+// The map's pages, and what can be read off the sheets.
+data Printout {
   pages: List<Text>,
   codes: List<Text>,
   wall: Wall,
@@ -780,7 +763,7 @@ data Binder {
   tab_numbers: Map<(Text, Text), Text>,  // by caller and callee
 }
 
-fn Binder.new(sheets: [File]) -> Binder {
+fn Printout.new(sheets: [File]) -> Printout {
   printed = section(sheets, "page")
   var homes = Map<Text, Int>(), tab_numbers = Map<(Text, Text), Text>()
   for at, page in printed {
@@ -791,7 +774,7 @@ fn Binder.new(sheets: [File]) -> Binder {
     }
   }
 
-  Binder {
+  Printout {
     pages: sheets.filter(file => file.name.starts_with("page")).map(file => file.contents),
     codes: printed.map(page => edition_of([page])),
     wall: reader.wall(section(sheets, "overview")),
@@ -800,7 +783,7 @@ fn Binder.new(sheets: [File]) -> Binder {
   }
 }
 
-fn check_update(before: Binder, after: Binder, update: Update) {
+fn check_update(before: Printout, after: Printout, update: Binder) {
   expect after.pages.size >= before.pages.size
   for at, page in after.pages {
     if at >= before.pages.size {
@@ -823,25 +806,20 @@ fn check_update(before: Binder, after: Binder, update: Update) {
 }
 
 // Makes an atlas of the first network, and updates it to each of the others in turn.
-fn check_history(texts: [Text], is_portrait: Bool, text_size: Int, repeat_from: Int) -> Binder {
-  settings = Settings { paper: :a4, is_portrait, text_size, repeat_from }
-  first = atlas.build(network_of(texts[0]), settings.sheet(), repeat_from)
-  var kept = Record.new(first, settings, Editions.first(first, Contacts.new()))
-  var binder = Binder.new(first_files(first))
+fn check_history(texts: [Text], is_portrait: Bool, text_size: Int, repeat_from: Int) -> Printout {
+  var kept = Binder(texts[0], text_size, repeat_from, :a4, is_portrait)
+  var printout = Printout(kept.files())
   for text in texts[1..] {
-    services = network_of(text)
-    update = Update.new(kept, services, Contacts.new())
-    sheets = files(update.atlas, Contacts.new(), update.editions, update.listed)
-    check_sheets(sheets, services, text_size, update.editions.is_revised)
-    check_update(binder, Binder.new(sheets), update)
+    kept = kept.updated(text)
+    sheets = kept.files()
+    check_sheets(sheets, network_of(text), text_size, kept.record.editions.is_revised)
 
-    binder = Binder.new(sheets)
-    kept = Record.new(update.atlas, settings, update.editions)
-    expect Update.new(kept, network_of(text.lines().reversed().join("\n")), Contacts.new()).listed
-      .is_empty()
+    before = replace(edit printout, Printout(sheets))
+    check_update(before, printout, kept)
+    expect kept.updated(text.lines().reversed().join("\n")).listed.is_empty()
   }
 
-  binder
+  printout
 }
 
 // A week takes some of the services out of the network, and adds some calls and a group.
@@ -912,9 +890,7 @@ test "so does a page whose services come to call each other too much for it" {
 test "contacts follow their services through updates, and change no page" {
   set_time_limit(120s)
   var rng = random.new(each(0..4))
-  settings = Settings { paper: :a4, is_portrait: false, text_size: 14, repeat_from: 2 }
-  first = atlas.build(network_of("services: a"), settings.sheet(), 2)
-  var kept = Record.new(first, settings, Editions.first(first, Contacts.new()))
+  var kept = Binder("services: a", text_size: 14, repeat_from: 2)
   for _ in 0..4 {
     var names = copy odd_names
     rng.shuffle(edit names)
@@ -923,16 +899,14 @@ test "contacts follow their services through updates, and change no page" {
     for _ in 0..8 { text += "{names[rng.below(9)]} -> {names[rng.below(9)]}\n" }
 
     given = some_contacts(names, edit rng)
-    input = network.parse_input(text + contact_text(given))
-    update = Update.new(kept, input.network, input.contacts)
-    sheets = files(update.atlas, input.contacts, update.editions)
-    check_sheets(sheets, input.network, 14, is_revised: true)
+    without = kept.updated(text)
+    kept = kept.updated(text + contact_text(given))
+    sheets = kept.files()
+    check_sheets(sheets, network_of(text), 14, is_revised: true)
     check_contacts(sheets, given)
 
-    without = Update.new(kept, network_of(text), Contacts.new())
-    expect update.listed == without.listed
-    expect update.editions.pages.map(page => page.fingerprint)
-      == without.editions.pages.map(page => page.fingerprint)
-    kept = Record.new(update.atlas, settings, update.editions)
+    expect kept.listed == without.listed
+    expect kept.record.editions.pages.map(page => page.fingerprint)
+      == without.record.editions.pages.map(page => page.fingerprint)
   }
 }

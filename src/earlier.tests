@@ -1,19 +1,9 @@
-import ./atlas
-import ./contacts { Contacts }
-import ./editions { Editions }
-import ./record { Settings }
+import ./binder { Binder }
 import ./samples { network_of }
-import ./sheet { Sheet }
-import ./units { Units }
-
-fn recorded(text: Str, repeat_from: Int = 100) -> Record {
-  made = atlas.build(network_of(text), Sheet.new(:a4, false, 16), repeat_from)
-  settings = Settings { paper: :a4, is_portrait: false, text_size: 16, repeat_from }
-  Record.new(made, settings, Editions.first(made, Contacts.new()))
-}
 
 test "services and calls keep their order, and new ones follow in an order of their own" {
-  record = recorded("services: z, gone, m, a\nm -> a\nz -> gone, m")
+  record =
+    Binder("services: z, gone, m, a\nm -> a\nz -> gone, m", text_size: 16, repeat_from: 100).record
   text = each(
     "services: a, c, b, m, z\nc -> b\na -> z\nz -> m\nm -> a\ntogether: c, z\ntogether: b, a",
     "services: z, m, b, c, a\nm -> a\nz -> m\na -> z\nc -> b\ntogether: a, b\ntogether: z, c",
@@ -25,8 +15,8 @@ test "services and calls keep their order, and new ones follow in an order of th
 }
 
 test "a renamed service is new, but an invisible character doesn't rename one" {
-  earlier =
-    Earlier.new(recorded("services: web, db, log"), network_of("services: l\u{200b}og, DB, web"))
+  record = Binder("services: web, db, log", text_size: 16, repeat_from: 100).record
+  earlier = Earlier.new(record, network_of("services: l\u{200b}og, DB, web"))
   expect earlier.homes == [0, none, 0]
   expect earlier.precedents[0].berths.keys() == [:home(2), :home(0)]
 }
@@ -34,7 +24,7 @@ test "a renamed service is new, but an invisible character doesn't rename one" {
 test "a crowded service is repeated for a new call too, unless that's to a heavily used one" {
   text = samples.gateway(30)
   added = "services: new, a, b\ngateway -> new\ngateway, a, b -> s0\n"
-  var record = recorded(text)
+  var record = Binder(text, text_size: 16, repeat_from: 100).record
   expect Earlier.new(record, network_of(text + added)).crossings
     == List.filled(31, Crossing.repeat_caller) + [Crossing.tabs, Crossing.tabs]
 

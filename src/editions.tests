@@ -1,8 +1,5 @@
-import ./samples { network_of }
+import ./binder { built }
 import ./network
-import ./sheet { Sheet }
-
-fn built(text: Str) -> Atlas { atlas.build(network_of(text), Sheet.new(:a4, false, 8), 8) }
 
 test "a page gets a new code each time that it changes, even back to how it was" {
   (one, other) = (built("services: a"), built("services: b"))

@@ -1,8 +1,8 @@
-import ./samples { network_of }
-import ./sheet { Sheet }
+import ./binder { built }
+import ./samples
 
 test "each page is shown on one sheet, however many that takes" {
-  made = atlas.build(network_of(samples.teams(10)), Sheet.new(:a4, false, 15), 8)
+  made = built(samples.teams(10), text_size: 15)
   expect views(made).size > 1
   for page in 0..made.layouts.size { expect views(made).count(view => view.shows(page)) == 1 }
 }

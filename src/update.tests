@@ -1,28 +1,9 @@
 import random
+import ./binder { Binder }
 import ./grid { Square }
 import ./plan { Mark }
-import ./record { Settings }
-import ./samples { group, network_of, numbered, shop }
+import ./samples { group, numbered, shop }
 import ./sheet { Paper }
-
-// An atlas, and its record as a later run would read it.
-data Binder { atlas: Atlas, record: Record, listed: List<Size> = [], moved: List<Text> = [] }
-
-fn started(text: Str, text_size: Int = 8, repeat_from: Int = 8) -> Binder {
-  settings = Settings { paper: :a4, is_portrait: false, text_size, repeat_from }
-  made = atlas.build(network_of(text), settings.sheet(), repeat_from)
-  Binder { atlas: made, record: Record.new(made, settings, Editions.first(made, Contacts.new())) }
-}
-
-fn Binder.updated(self, text: Str) -> Binder {
-  update = Update.new(record.parse(@record.contents()), network_of(text), Contacts.new())
-  kept = Record.new(update.atlas, @record.settings, update.editions)
-  Binder { atlas: update.atlas, record: kept, listed: update.listed, moved: update.moved }
-}
-
-fn Binder.page_of(self, name: Str) -> Size {
-  (@record.homes.first_where(home => home.name == name) else panic("there's no {name}")).page
-}
 
 fn Binder.count(self, is_wanted: fn(Mark) -> Bool) -> Int {
   @atlas.draft.plan.figures.count(figure => is_wanted(figure.mark()))
@@ -40,7 +21,7 @@ fn Binder.boxes(self) -> Set<(Size, Text, Square, Int)> {
 
 test "gift-wrap joins the cart, and moves no box of the example" {
   set_time_limit(120s)
-  before = started(shop)
+  before = Binder(shop)
   after = before.updated("{shop}services: gift-wrap\ngift-wrap -> cart-api, auth")
   expect 1 <= after.listed.size <= 3 and after.moved.is_empty()
   expect after.page_of("gift-wrap") == before.page_of("cart-api")
@@ -63,7 +44,7 @@ test "the same network in another order changes nothing, even where services are
       8,
     ),
   )
-  before = started(text, text_size, repeat_from)
+  before = Binder(text, text_size, repeat_from)
   after = before.updated(text.lines().reversed().join("\n"))
   expect after.listed.is_empty() and after.record == before.record
 }
@@ -94,13 +75,18 @@ test "nor does any network, fresh or updated, up to the largest text" {
   )
   var rng = random.new(each(0..3)), checked = 0
   for _ in 0..10 {
-    settings = Settings { paper, is_portrait, text_size, repeat_from: rng.between(2, 8) }
-    var kept: Record? = none
+    repeat_from = rng.between(2, 8)
+    var kept: Binder? = none
     for _ in 0..3 {
       var lines = drawn_network(edit rng)
-      before = recorded(kept, lines.join("\n"), settings) catch _ { continue }
+      text = lines.join("\n")
+      before = (kept?.updated(text)
+          else Binder(text, text_size, repeat_from, paper, is_portrait)) catch _ {
+        continue
+      }
+
       rng.shuffle(edit lines)
-      expect recorded(before, lines.join("\n"), settings) == before
+      expect before.updated(lines.join("\n")).record == before.record
       kept = before
       checked += 1
     }
@@ -109,20 +95,9 @@ test "nor does any network, fresh or updated, up to the largest text" {
   expect checked >= 10
 }
 
-// The record of an update of an earlier atlas, or else of a fresh one.
-fn recorded(earlier: Record?, text: Str, settings: Settings) -> Record {
-  if earlier is some(kept) {
-    update = Update.new(kept, network_of(text), Contacts.new())
-    return Record.new(update.atlas, settings, update.editions)
-  }
-
-  made = atlas.build(network_of(text), settings.sheet(), settings.repeat_from)
-  Record.new(made, settings, Editions.first(made, Contacts.new()))
-}
-
 test "a network that passes a hundred services and calls keeps its other pages" {
   set_time_limit(120s)
-  before = started(samples.chain(99))
+  before = Binder(samples.chain(99))
   after = before.updated(samples.chain(99) + "services: x, y\nx -> y\ny -> s0")
   expect after.listed == [before.page_of("s0")]
 }
@@ -133,7 +108,7 @@ const long_name = "services: order-history-archive\ntogether: b0, order-history-
 
 test "a page isn't reprinted because the page that its tab leads to has another grid" {
   set_time_limit(120s)
-  before = started(two_groups + long_name, text_size: 7)
+  before = Binder(two_groups + long_name, text_size: 7)
   after = before.updated(two_groups)
   page = before.page_of("b0")
   expect before.atlas.draft.grids[page].rows < 10 <= after.atlas.draft.grids[page].rows
@@ -142,7 +117,7 @@ test "a page isn't reprinted because the page that its tab leads to has another 
 
 test "but its tab is widened if the partner moves to a square with a longer name" {
   set_time_limit(120s)
-  var before = started(two_groups + long_name, text_size: 7)
+  var before = Binder(two_groups + long_name, text_size: 7)
   before.record.pages[before.page_of("b0")].precedent.berths[:tab(1)].square.row = 9
   after = before.updated(two_groups)
   expect after.listed == [0, 1]
@@ -156,7 +131,7 @@ const loose: Text =
   group(numbered("a", 10)) + "services: {numbered("s", 6)}\n" + group(numbered("b", 12))
 
 fn well_filled() -> Binder {
-  started("{loose}together: a0, {numbered("s", 6)}", text_size: 13, repeat_from: 100)
+  Binder("{loose}together: a0, {numbered("s", 6)}", text_size: 13, repeat_from: 100)
 }
 
 fn calls_across(count: Size) -> Text { List.filled_by(count, at => "a{at} -> b{at}\n").join("") }
@@ -178,21 +153,11 @@ test "new services take the squares that are left, and move nobody" {
 
 test "a group that doesn't fit where most of it is gathers on its other page" {
   set_time_limit(120s)
-  before = started(
-    group(numbered("a", 6))
-      + group(numbered("s", 12))
-      + group(numbered("b", 5))
-      + "together: a0, s0",
-    text_size: 13,
-  )
+  text = group(numbered("a", 6)) + group(numbered("s", 12)) + group(numbered("b", 5))
+  before = Binder("{text}together: a0, s0", text_size: 13)
   expect before.page_of("a0") != before.page_of("b0")
 
-  after = before.updated(
-    group(numbered("a", 6))
-      + group(numbered("s", 12))
-      + group(numbered("b", 5))
-      + "together: a0, b0"
-  )
+  after = before.updated("{text}together: a0, b0")
   expect after.moved.join(", ") == numbered("a", 6)
   expect after.page_of("a0") == before.page_of("b0")
 }
@@ -200,7 +165,7 @@ test "a group that doesn't fit where most of it is gathers on its other page" {
 test "a service that gets more tabs than any page could hold is repeated, until it loses them" {
   set_time_limit(120s)
   text = loose + group(numbered("c", 12))
-  before = started("{text}together: a0, {numbered("s", 6)}", text_size: 13, repeat_from: 100)
+  before = Binder("{text}together: a0, {numbered("s", 6)}", text_size: 13, repeat_from: 100)
   busy = before.updated("{text}s0 -> {numbered("b", 12)}, {numbered("c", 12)}")
   expect busy.moved.is_empty() and busy.count(mark => mark is :reference(_)) == 2
 
@@ -211,7 +176,7 @@ test "a service that gets more tabs than any page could hold is repeated, until 
 test "one that its loop crowded stays repeated once others join its page, even in an older record" {
   text = "services: s0, s1, s2, s3\ns0 -> s0, s1, s2, s3\ns1 -> s0\ns3 -> s2\n"
   grown = "{text}services: x, y\nx -> s3"
-  var before = started(text, text_size: 21).updated(grown)
+  var before = Binder(text, text_size: 21).updated(grown)
   if each(false, true) {
     for edit home in before.record.homes { home.unit = none }
   }
@@ -224,7 +189,7 @@ test "one that its loop crowded stays repeated once others join its page, even i
 test "so is a member of a crowded group, until the group is dissolved" {
   set_time_limit(120s)
   members = List.filled_by(16, at => "service-{3 * at}").join(", ")
-  var before = started(samples.teams(6) + "together: {members}", text_size: 11)
+  var before = Binder(samples.teams(6) + "together: {members}", text_size: 11)
   if each(false, true) {
     for edit home in before.record.homes { home.unit = none }
   }
@@ -236,7 +201,7 @@ test "so is a member of a crowded group, until the group is dissolved" {
 test "a call that's still cut keeps its number, even if one of its services moves" {
   set_time_limit(120s)
   text = loose + group(numbered("c", 12))
-  before = started("{text}together: a0, s0\na1 -> b1\ns0 -> b0\na2 -> b2", text_size: 13)
+  before = Binder("{text}together: a0, s0\na1 -> b1\ns0 -> b0\na2 -> b2", text_size: 13)
   after = before.updated("{text}together: c0, s0\na3 -> b3\na2 -> b2\ns0 -> b0")
   numbers = after.boxes().filter(box => box.3 > 0).map(box => (box.3, box.1))
   expect after.moved == ["s0"]
@@ -246,7 +211,7 @@ test "a call that's still cut keeps its number, even if one of its services move
 test "moved services are listed in the index's order" {
   set_time_limit(120s)
   text = group(numbered("a", 10)) + group(numbered("b", 12)) + "services: n10, Zoo, n2, east\n"
-  before = started("{text}together: a0, n10, Zoo, n2, east", text_size: 13)
+  before = Binder("{text}together: a0, n10, Zoo, n2, east", text_size: 13)
   after = before.updated("{text}together: b0, n10, Zoo, n2, east")
   expect after.moved == ["east", "n2", "n10", "Zoo"]
 }
