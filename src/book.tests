@@ -319,7 +319,7 @@ test "the example keeps every rule" {
   expect Set.of(repeated) == Set.of<Text>(["auth", "config", "event-bus", "secrets"])
 }
 
-test "so does the example with three monitors, which are repeated and have no tabs" {
+test "the example keeps every rule with three monitors, which are repeated and have no tabs" {
   set_time_limit(120s)
   watched = network_of(shop).names.chunks(4).map(names => names[0]).join(", ")
   text = "{shop}services: mon1, mon2, mon3\nmon1, mon2, mon3 -> {watched}"
@@ -332,7 +332,7 @@ test "so does the example with three monitors, which are repeated and have no ta
   expect pages.size <= 18 and tabs.size <= 2 * 60
 }
 
-test "so does the example with a long name, which costs only a few pages" {
+test "the example keeps every rule with a long name, which costs only a few pages" {
   set_time_limit(120s)
   name =
     each<Text>("payments-reconciliation-worker", "recommendationservice", samples.function_name)
@@ -343,36 +343,36 @@ test "so does the example with a long name, which costs only a few pages" {
   check_sheets(sheets, network_of(text), 8)
 }
 
-test "so does the example in large type on upright paper" {
+test "the example keeps every rule in large type on upright paper" {
   set_time_limit(120s)
   check_book(shop, :letter, true, 12, 8)
 }
 
-test "so do a lone service, a gateway, and a heavily used service that isn't meant to be repeated" {
+test "a lone service, a gateway, and an unrepeated service that all call keep every rule" {
   set_time_limit(120s)
   check_book(each("services: a", samples.gateway(70), samples.teams(6)), :a4, false, 10, 1000)
 }
 
-test "so do services that all call each other" {
+test "services that all call each other keep every rule" {
   set_time_limit(120s)
   all = samples.numbered("s", 12)
   check_book("services: {all}\n{all} -> {all}", :a4, false, 10, each(8, 1000))
 }
 
-test "so does a group that leaves no room for its tabs" {
+test "a group that leaves no room for its tabs keeps every rule" {
   set_time_limit(120s)
   members = List.filled_by(16, at => "service-{3 * at}").join(", ")
   check_book(samples.teams(6) + "together: {members}", :a4, false, each(10, 11), 8)
 }
 
-test "so does a group whose page is spread out to make room for its wires" {
+test "a group whose page is spread out to make room for its wires keeps every rule" {
   set_time_limit(120s)
   all = ordinary_names(8)
   pages = checked_pages("services: {all}\ntogether: {all}\n{all} -> {all}")
   expect pages[0].square_count() < checked_pages("services: {all}")[0].square_count()
 }
 
-test "so does an atlas whose overview is several sheets wide and high" {
+test "an overview that's several sheets wide and high keeps every rule" {
   set_time_limit(120s)
   text = samples.mesh(each(6, 8))
   sheets = Binder(text, text_size: 16).files()
@@ -382,7 +382,7 @@ test "so does an atlas whose overview is several sheets wide and high" {
   expect overviews.any(sheet => sheet.words[0].text == "Overview B2")
 }
 
-test "so does one whose overview has just one row of pages on each sheet" {
+test "an overview with just one row of pages on each sheet keeps every rule" {
   set_time_limit(120s)
   text = samples.chain(12)
   sheets = Binder(text, text_size: 22).files()
@@ -394,7 +394,7 @@ test "so does one whose overview has just one row of pages on each sheet" {
 }
 
 // Updates leave pages where they hang, so any page may come to share tabs with any other.
-test "so does one whose pages share tabs with others all over the wall" {
+test "an overview of pages that share tabs with others all over the wall keeps every rule" {
   set_time_limit(120s)
   (text_size, count) = each((8, 5), (12, 14), (14, 19), (16, 26), (18, 37))
   var rng = random.new(each(0..3)), groups = "", calls = ""
@@ -453,7 +453,7 @@ fn check_small(
   check_book(text, :a4, is_portrait, text_size, repeat_from)
 }
 
-test "so does any small network" (
+test "any small network keeps every rule" (
   calls: List<(Service, Service)>,
   groups: ((Service, Service), (Service, Service)),
   is_portrait: Bool,
@@ -466,7 +466,7 @@ test "so does any small network" (
 
 // A quick run only generates a few networks, which are nearly empty, so these make sure of busy
 // ones.
-test "so do busy small networks" {
+test "busy small networks keep every rule" {
   set_time_limit(120s)
   for seed in 0..12 {
     var rng = random.new(seed)
@@ -477,7 +477,7 @@ test "so do busy small networks" {
 }
 
 // Long names make large boxes, and so grids of only a few squares.
-test "so do networks with long names, on either paper and either way up" {
+test "networks with long names keep every rule, on either paper and either way up" {
   set_time_limit(120s)
   part = each("long-name-", "注文", "Wide", "two words ")
   seed = each(0..4)
@@ -489,7 +489,7 @@ test "so do networks with long names, on either paper and either way up" {
 }
 
 // A wide tile keeps these long words whole, and so takes more lines than a square that splits them.
-test "so do networks whose names take more lines in a wider box" {
+test "networks whose names take more lines in a wider box keep every rule" {
   set_time_limit(120s)
   part = "{"x".repeat(33)}-{"y".repeat(8)}-"
   count = each(12, 16)
@@ -580,7 +580,7 @@ test "any change to the network or the sheets gives another edition" {
   expect Set.of(editions).size == editions.size
 }
 
-test "so does repeating a service, or renaming the last of many" {
+test "repeating a service, or renaming the last of many, gives another edition" {
   set_time_limit(120s)
   many = samples.chain(120)
   editions = [
@@ -854,7 +854,7 @@ test "any small atlas keeps every rule through two updates" (
   check_weeks([weeks.0, weeks.1, weeks.2], is_portrait, text_size, repeat_from)
 }
 
-test "so do busy ones, through four" {
+test "busy small atlases keep every rule through four updates" {
   set_time_limit(120s)
   seed = each(0..10)
   var rng = random.new(seed)
@@ -867,7 +867,7 @@ test "so do busy ones, through four" {
   check_weeks(weeks, seed % 2 == 0, rng.between(11, 14), rng.between(1, 6))
 }
 
-test "so does one that grows from one service to many pages, and shrinks again" {
+test "an atlas keeps every rule as it grows from one service to many pages, and shrinks again" {
   set_time_limit(120s)
   texts: List<Text> = ["services: s0", samples.chain(70), samples.gateway(70), "services: s0"]
   last = check_history(texts, false, 14, each(8, 100))
@@ -875,12 +875,12 @@ test "so does one that grows from one service to many pages, and shrinks again" 
 }
 
 // The tabs outgrow their room, so a page has fewer squares than its names alone would leave.
-test "so does one whose services are crowded only by their tabs' captions" {
+test "an update keeps every rule if services are crowded only by their tabs' captions" {
   set_time_limit(120s)
   _ = check_history(["services: s0", samples.chain(12)], false, 22, 8)
 }
 
-test "so does a page whose services come to call each other too much for it" {
+test "an update keeps every rule if a page's services come to call each other too much for it" {
   set_time_limit(120s)
   all = samples.numbered("s", 6)
   texts: List<Text> = ["services: {all}\ntogether: {all}", "services: {all}\n{all} -> {all}"]

@@ -51,7 +51,7 @@ test "the staircase between any two pages is clear, even for the thickest line" 
   }
 }
 
-test "so is every line, even with more of them than there's room to keep apart" {
+test "every line is clear of other pages' numbers, even with too many lines to keep apart" {
   set_time_limit(120s)
   chart = cramped(each(17, 21), 5, Point { x: each(1, 2), y: each(1, 2) })
   count = chart.wall.page_count

@@ -674,7 +674,8 @@ test "an update reprints whichever sheets show a change to the title, wherever i
   })
 }
 
-test "and whichever show a change to a name, even one that a page's wrapping hides" with scenarios {
+test "an update reprints the sheets that show a new name, even if a page's wrapping hides it"
+    with scenarios {
   set_time_limit(120s)
   words = ["order", "history", "archive", "export", "service"]
   at = each(1..5)
@@ -693,7 +694,7 @@ fn age_record() {
   write_file("out/atlas-record.txt", kept.contents())
 }
 
-test "an older record's index is reprinted just if it changes too" with scenarios {
+test "with an older record, the index is reprinted just if it changes" with scenarios {
   set_time_limit(120s)
   names = "services: a, b, c, order-history-archive-export-service"
   (first, options, second) = each<(Text, Text, Text)>(
@@ -713,7 +714,8 @@ test "an older record's index is reprinted just if it changes too" with scenario
   })
 }
 
-test "and a sheet that it has lost gets a new code just if it may have differed" with scenarios {
+test "with an older record, a lost sheet gets a new code just if it may have differed"
+    with scenarios {
   set_time_limit(120s)
   (input, lost, may_differ) = each<(Text, Text, Bool)>(
     (titled("v1"), "index-1.svg", true),
@@ -793,7 +795,8 @@ test "a run removes the earlier atlas's leftovers, and none of the user's copies
   })
 }
 
-test "nor a file that the user has put under one of that atlas's names" with scenarios {
+test "a run keeps a file that the user has put under one of the earlier atlas's names"
+    with scenarios {
   set_time_limit(120s)
   (from, to) = each(("other/page-1.svg", "out/page-2.svg"), ("out/print.html", "out/reprint.html"))
   with_tool(() => {
@@ -874,7 +877,8 @@ test "an unlisted page keeps any edit, however many pages an update adds" with s
   })
 }
 
-test "even if an unedited copy of it has its new name" with scenarios {
+test "an unlisted page keeps its edit, even if an unedited copy of it has its new name"
+    with scenarios {
   set_time_limit(120s)
   with_tool(() => {
     _ = run_command("- -o other --text-size 22", singles(5))
@@ -885,7 +889,8 @@ test "even if an unedited copy of it has its new name" with scenarios {
   })
 }
 
-test "and wherever the save fails, after which the same input finishes the update" with scenarios {
+test "an edit outlasts a save that fails anywhere, and the same input then finishes the update"
+    with scenarios {
   set_time_limit(120s)
   with_tool(() => {
     pages = edited_pages(5)

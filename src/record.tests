@@ -17,7 +17,7 @@ test "a record with any byte changed, or cut short anywhere, is damaged" {
   }
 }
 
-test "so is one that has the right checksum, but a home on a page that it lacks" {
+test "a record with the right checksum is damaged if it has a home on a page that it lacks" {
   body = json.encode(Binder("services: a", text_size: 16).record).replace(`"page":0`, `"page":1`)
   expect parse("{first_line(body)}\n{body}\n") fails Damaged {}
 }

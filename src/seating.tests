@@ -48,11 +48,11 @@ test "a new service joins the page that it has most calls with, while there's a 
   expect scene(["ab", "cdefgh"], "x", "a, b, x -> c").pages() == ["ab", "cdefgh", "x"]
 }
 
-test "it also joins a page that has too few squares, if that saves the page some tabs" {
+test "a new service joins a page that has too few squares, if that saves the page some tabs" {
   expect scene(["abcdef"], "x", "x -> a, b").pages() == ["abcdefx"]
 }
 
-test "such a page takes just the member that it needs from a party that wouldn't fit" {
+test "a page with too few squares takes just the member that it needs from a party" {
   made = scene(["abcd"], "xyz", "x -> a, b, c, y\ny -> z", budget: 30)
   expect made.pages() == ["abcdx", "yz"]
 }

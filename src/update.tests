@@ -63,7 +63,7 @@ fn drawn_network(edit rng: random.Rng) -> List<Text> {
   lines
 }
 
-test "nor does any network, fresh or updated, up to the largest text" {
+test "any network in another order changes nothing, fresh or updated, up to the largest text" {
   set_time_limit(120s)
   (paper, is_portrait, text_size) = each<(Paper, Bool, Int)>(
     (:a4, false, 17),
@@ -115,7 +115,7 @@ test "a page isn't reprinted because the page that its tab leads to has another 
   expect after.listed == [page]
 }
 
-test "but its tab is widened if the partner moves to a square with a longer name" {
+test "a tab is widened if its partner moves to a square with a longer name" {
   set_time_limit(120s)
   var before = Binder(two_groups + long_name, text_size: 7)
   before.record.pages[before.page_of("b0")].precedent.berths[:tab(1)].square.row = 9
@@ -173,7 +173,7 @@ test "a service that gets more tabs than any page could hold is repeated, until 
   expect calm.count(mark => mark is :reference(_)) == 0 and calm.count(mark => mark is :tab(_)) == 4
 }
 
-test "one that its loop crowded stays repeated once others join its page, even in an older record" {
+test "a service crowded by its loop stays repeated once others join it, even in an older record" {
   text = "services: s0, s1, s2, s3\ns0 -> s0, s1, s2, s3\ns1 -> s0\ns3 -> s2\n"
   grown = "{text}services: x, y\nx -> s3"
   var before = Binder(text, text_size: 21).updated(grown)
@@ -186,7 +186,7 @@ test "one that its loop crowded stays repeated once others join its page, even i
   expect before.updated(grown).listed.is_empty()
 }
 
-test "so is a member of a crowded group, until the group is dissolved" {
+test "a member of a crowded group is repeated until the group is dissolved" {
   set_time_limit(120s)
   members = List.filled_by(16, at => "service-{3 * at}").join(", ")
   var before = Binder(samples.teams(6) + "together: {members}", text_size: 11)
