@@ -60,3 +60,38 @@ pub fn chain(length: Size) -> Text {
 
 pub const function_name =
   "arn:aws:lambda:eu-west-1:123456789012:function:settlement-reconciliation-worker-blue-v2x"
+
+pub fn ordinary_names(count: Size) -> Text {
+  List.filled_by(count, at => "ordinaryname{10 + at}").join(", ")
+}
+
+pub const odd_names: List<Text> = [
+  "a",
+  "db",
+  "R&D <\"lab\">",
+  "注文履歴サービス",
+  "Order History API",
+  "café",
+  "x.y/z_w:v",
+  "averyveryverylongwordindeed",
+  "7",
+  "p1 A1",
+  "UserProfileService",
+  "node-10",
+]
+
+// A position in `odd_names`.
+pub type Service = Int where 0 <= it < 12
+
+// At these sizes a page has a square for each of the services, so there's no reason to refuse.
+pub type LargeText = Int where 10 <= it <= 11
+
+pub type Few = Int where 1 <= it <= 6
+
+// From a little longer than the others to so long that a page has only a few squares.
+pub const long_names: List<Text> = [
+  "ordinaryname-and-more",
+  "anunbrokenwordoftwentyfour",
+  "注文".repeat(20),
+  "several words ".repeat(12) + "more",
+]
