@@ -327,7 +327,7 @@ fn report_error(exit_code: u8, message: Str) -> u8 {
   io.report(exit_code, "atlas: {system.unquoted_line(message)}")
 }
 
-fn main() -> u8 {
+pub fn main() -> u8 {
   // No file is changed until there's a whole atlas, so a refusal leaves the folder as it was.
   claim never uses files except [files.read, save]
   claim before save(_, _, _) { make_atlas returned _ or make_update returned _ }

@@ -7,6 +7,7 @@ pub fn network_of(text: Str) -> Network { network.parse_input(text).network }
 pub const shop: Str = embed "../examples/shop.txt"
 
 pub const pair = "services: web, db\nweb -> db\n"
+pub const trio = "services: web, db, cache\nweb -> db, cache\n"
 
 pub fn numbered(prefix: Str, count: Size) -> Text {
   List.filled_by(count, at => "{prefix}{at}").join(", ")
@@ -95,3 +96,13 @@ pub const long_names: List<Text> = [
   "注文".repeat(20),
   "several words ".repeat(12) + "more",
 ]
+
+// The first `count` of the names that end in 01, 02 and so on.
+pub fn team(prefix: Str, count: Size) -> Text {
+  List.filled_by(count, at => "{prefix}service{(at + 1).zero_pad(2)}").join(", ")
+}
+
+// Upright at 14 points, only the index has room for the version.
+pub fn titled(version: Str) -> Text {
+  "title: Northwind Shop, production services in Europe, {version}\nservices: a\n"
+}

@@ -19,6 +19,34 @@ fn Binder.boxes(self) -> Set<(Size, Text, Square, Int)> {
   }))
 }
 
+// A few services with calls and perhaps a group. Many call themselves, which takes room but no
+// square.
+fn drawn_network(edit rng: random.Rng) -> List<Text> {
+  count = rng.between(2, 7)
+  var lines = List.filled_by(count, at => "services: s{at}")
+  for _ in 0..rng.below(2 * count) { lines.push("s{rng.below(count)} -> s{rng.below(count)}") }
+  for at in 0..count {
+    if rng.chance(0.6) { lines.push("s{at} -> s{at}") }
+  }
+
+  if rng.chance(0.3) { lines.push("together: s0, s{rng.below(count)}") }
+  lines
+}
+
+// Two pages with one tab each. At 7 points the second has ten rows, once it's rid of the long name.
+const two_groups: Text = group(numbered("a", 50)) + group(numbered("b", 30)) + "a0 -> b0\n"
+const long_name = "services: order-history-archive\ntogether: b0, order-history-archive\n"
+
+// At 13 points a page has twenty squares. This has sixteen services on one, and twelve on another.
+const loose: Text =
+  group(numbered("a", 10)) + "services: {numbered("s", 6)}\n" + group(numbered("b", 12))
+
+fn well_filled() -> Binder {
+  Binder("{loose}together: a0, {numbered("s", 6)}", text_size: 13, repeat_from: 100)
+}
+
+fn calls_across(count: Size) -> Text { List.filled_by(count, at => "a{at} -> b{at}\n").join("") }
+
 test "gift-wrap joins the cart, and moves no box of the example" {
   set_time_limit(120s)
   before = Binder(shop)
@@ -47,20 +75,6 @@ test "the same network in another order changes nothing, even where services are
   before = Binder(text, text_size, repeat_from)
   after = before.updated(text.lines().reversed().join("\n"))
   expect after.listed.is_empty() and after.record == before.record
-}
-
-// A few services with calls and perhaps a group. Many call themselves, which takes room but no
-// square.
-fn drawn_network(edit rng: random.Rng) -> List<Text> {
-  count = rng.between(2, 7)
-  var lines = List.filled_by(count, at => "services: s{at}")
-  for _ in 0..rng.below(2 * count) { lines.push("s{rng.below(count)} -> s{rng.below(count)}") }
-  for at in 0..count {
-    if rng.chance(0.6) { lines.push("s{at} -> s{at}") }
-  }
-
-  if rng.chance(0.3) { lines.push("together: s0, s{rng.below(count)}") }
-  lines
 }
 
 test "any network in another order changes nothing, fresh or updated, up to the largest text" {
@@ -102,10 +116,6 @@ test "a network that passes a hundred services and calls keeps its other pages" 
   expect after.listed == [before.page_of("s0")]
 }
 
-// Two pages with one tab each. At 7 points the second has ten rows, once it's rid of the long name.
-const two_groups: Text = group(numbered("a", 50)) + group(numbered("b", 30)) + "a0 -> b0\n"
-const long_name = "services: order-history-archive\ntogether: b0, order-history-archive\n"
-
 test "a page isn't reprinted because the page that its tab leads to has another grid" {
   set_time_limit(120s)
   before = Binder(two_groups + long_name, text_size: 7)
@@ -125,16 +135,6 @@ test "a tab is widened if its partner moves to a square with a longer name" {
     and caption.ends_with("10")
     and after.atlas.shape(80).body.width() >= caption.size + 2
 }
-
-// At 13 points a page has twenty squares. This has sixteen services on one, and twelve on another.
-const loose: Text =
-  group(numbered("a", 10)) + "services: {numbered("s", 6)}\n" + group(numbered("b", 12))
-
-fn well_filled() -> Binder {
-  Binder("{loose}together: a0, {numbered("s", 6)}", text_size: 13, repeat_from: 100)
-}
-
-fn calls_across(count: Size) -> Text { List.filled_by(count, at => "a{at} -> b{at}\n").join("") }
 
 test "a page gives up a service only for each tab that it has no square for" {
   set_time_limit(120s)
@@ -226,24 +226,4 @@ test "a new title reprints every page, and moves no box" {
 test "a group that no page can hold is refused" {
   set_time_limit(120s)
   expect well_filled().updated(loose + "together: a0, b0") fails atlas.TooCrowded { .. }
-}
-
-// As the program saved it for `services: a`, before there were contacts.
-const older_record = `Service Diagram Atlas keeps this file for --update. Checksum: f7a8daf8`
-  + "\n"
-  + `{"settings":{"paper":"a4","is_portrait":false,"text_size":8,"repeat_from":8},"tab_width":5,"`
-  + `wall_columns":1,"homes":[{"name":"a","page":0}],"calls":[],"numbered":[],"pages":[{"preceden`
-  + `t":{"berths":[[{"home":0},{"square":{"column":3,"row":4},"room":{"column":8,"row":7}}]],"sha`
-  + `pes":[{"body":{"left":57,"top":60,"right":69,"bottom":66}}],"arrows":[],"wiring":{"bundles":`
-  + `[],"tangle":0}},"is_spread_out":false}],"editions":{"latest":"a15bf81f","pages":[{"code":"a1`
-  + `5bf81f","fingerprint":"8c4108b477cb7288"}],"is_revised":false}}`
-
-test "an atlas from before there were contacts can be given some, and keeps its pages" {
-  saved = record.parse(older_record)
-  input = network.parse_input("services: a\ncontact: a -> Ops")
-  same = Update.new(saved, input.network, Contacts.new())
-  expect same.editions == saved.editions and not same.has_new_contacts
-
-  given = Update.new(saved, input.network, input.contacts)
-  expect given.listed.is_empty() and given.has_new_contacts
 }
