@@ -2,15 +2,7 @@
 # Updates an atlas of 900 services with the built program, in a copy of its folder.
 set -eu
 
-awk 'BEGIN {
-  for (i = 0; i < 900; i++) {
-    print "services: service-" i
-    team = i - i % 12
-    print "service-" i " -> service-" team + (i * 5 + 1) % 12 ", service-" team + (i * 7 + 3) % 12
-    if (i % 3 == 0) print "service-" i " -> service-" i % 5
-    if (i % 4 == 0) print "service-" i " -> service-" (i * 37 + 11) % 900
-  }
-}' > in
+awk -f "$(dirname "$0")/teams.awk" > in
 
 "$PROGRAM" in -o first > /dev/null
 times > used
