@@ -34,6 +34,7 @@ const own_contents: List<Text> = [
   "",
   "services: web\n",
   "<svg xmlns=\"http://www.w3.org/2000/svg\">\n<text>edition 2</text>\n</svg>\n",
+  "<!doctype html>\n<title>My own page</title>\n",
   "<!doctype html>\n<title>Atlas of the world</title>\n",
 ]
 

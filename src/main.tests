@@ -63,6 +63,31 @@ test "a long name doesn't crowd out a group on another page" with scenarios {
   })
 }
 
+test "a file from Windows is drawn, updated, and drawn again once its record is damaged"
+    with scenarios {
+  input = "\u{feff}# Saved on Windows\r\nservices: caf\u{e9}, Order   API, db\r\n"
+    + "cafe\u{301} -> Order API\r\ncaf\u{e9} -> Order API\r\nOrder API, db -> db\r\n"
+    + "together: db, Order API\r\n"
+  summary = "3 services on 1 page, with 0 of 3 calls cut and 0 repeats\n"
+  with_tool(() => {
+    write_file("map.txt", input)
+    expect run_command("map.txt --out out") == CommandResult { stdout: summary }
+    expect update_with(input.replace("db", "DB"))
+      == CommandResult { stdout: "{summary}pages to reprint: 1\nservices moved: none\n" }
+
+    write_file(
+      "out/atlas-record.txt",
+      "Service Diagram Atlas keeps this file for --update. Checksum: 00000000\n\{}\n",
+    )
+    expect run_command("map.txt --out out --update") == CommandResult {
+      exit_code: 2,
+      stderr: "atlas: no atlas to update: atlas-record.txt is damaged\n",
+    }
+
+    expect run_command("map.txt --out out --paper letter") == CommandResult { stdout: summary }
+  })
+}
+
 test "the smallest text on each sheet has the size that was asked for" with scenarios {
   set_time_limit(120s)
   with_tool(() => {
@@ -106,6 +131,28 @@ test "input that's missing or wrong is refused" with scenarios {
       exit_code: 1,
       stderr: "atlas: line 2: \"b\" isn't on any `services:` line\n",
     }
+  })
+}
+
+test "a service that's listed again with an invisible character is refused" with scenarios {
+  with_tool(() => {
+    expect run_command("- -o out", "services: web, db\nservices: d\u{200b}b\n") == CommandResult {
+      exit_code: 1,
+      stderr: "atlas: line 2: the service \"d\u{200b}b\" is already listed\n",
+    }
+  })
+}
+
+test "groups that overlap are refused as one, if together they're too large" with scenarios {
+  names = List.filled_by(30, at => "s{at + 1}")
+  lines = [names[..11], names[10..21], names[20..]].map(part => "together: {part.join(", ")}\n")
+  with_tool(() => {
+    expect run_command("- -o out --text-size 14", "services: {names.join(", ")}\n{lines.join("")}")
+      == CommandResult {
+        exit_code: 1,
+        stderr: "atlas: the 30 services that stay together with \"s1\" don't fit on one page; "
+          + "try a larger --paper or a smaller --text-size\n",
+      }
   })
 }
 

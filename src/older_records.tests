@@ -1,6 +1,6 @@
 import server/scenarios { read_file, run_command, write_file }
 import ./command {
-  age_record, check_reprints, remove_file, saved, saved_sheets, update_with, with_tool,
+  age_record, check_reprints, printed_by, remove_file, saved, saved_sheets, update_with, with_tool,
 }
 import ./contacts { Contacts }
 import ./network
@@ -17,6 +17,10 @@ const older_record = `Service Diagram Atlas keeps this file for --update. Checks
   + `pes":[{"body":{"left":57,"top":60,"right":69,"bottom":66}}],"arrows":[],"wiring":{"bundles":`
   + `[],"tangle":0}},"is_spread_out":false}],"editions":{"latest":"a15bf81f","pages":[{"code":"a1`
   + `5bf81f","fingerprint":"8c4108b477cb7288"}],"is_revised":false}}`
+
+test "an older record is written back just as it was read" {
+  expect record.parse(older_record).contents() == older_record + "\n"
+}
 
 test "an atlas from before there were contacts can be given some, and keeps its pages" {
   saved = record.parse(older_record)
@@ -66,5 +70,22 @@ test "with an older record, a lost sheet gets a new code just if it may have dif
     expect result.stdout.contains("reprint: none")
     expect result.stderr.contains("print reprint.html") == may_differ
     expect (saved("out/{lost}") != before) == may_differ
+  })
+}
+
+test "with an older record, a long title casts doubt on a lost index of up to nine sheets"
+    with scenarios {
+  set_time_limit(120s)
+  (words, lost, is_renewed) = each((300, "index-1.svg", true), (3000, "index-01.svg", false))
+  input = "title: {"x".repeat(60)}\nservices: a\ncontact: a -> {"Ring 4411. ".repeat(words)}"
+  with_tool(() => {
+    _ = run_command("- -o out --portrait --text-size 14", input)
+    expect printed_by("print.html").count(name => name.starts_with("index-")) > 1
+
+    age_record()
+    before = saved("out/{lost}")
+    remove_file("out/{lost}")
+    expect update_with(input).stderr.contains("print reprint.html") == is_renewed
+    expect (saved("out/{lost}") != before) == is_renewed
   })
 }
