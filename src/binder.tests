@@ -19,7 +19,7 @@ pub data Binder {
   atlas: Atlas,
   contacts: Contacts,
   record: Record,
-  listed: List<Size> = [],
+  pages_to_reprint: List<Size> = [],
   moved: List<Text> = [],
 }
 
@@ -46,12 +46,14 @@ pub fn Binder.updated(self, text: Str) -> Binder {
     atlas: done.atlas,
     contacts: input.contacts,
     record: Record.new(done.atlas, saved.settings, done.editions),
-    listed: done.listed,
+    pages_to_reprint: done.pages_to_reprint,
     moved: done.moved,
   }
 }
 
-pub fn Binder.files(self) -> List<File> { book.files(@atlas, @contacts, @record.editions, @listed) }
+pub fn Binder.files(self) -> List<File> {
+  book.files(@atlas, @contacts, @record.editions, @pages_to_reprint)
+}
 
 pub fn Binder.page_of(self, name: Str) -> Size {
   (@record.homes.first_where(home => home.name == name) else panic("there's no {name}")).page

@@ -144,7 +144,7 @@ pub fn files(
   atlas: Atlas,
   contacts: Contacts,
   editions: Editions,
-  listed: [Size] = [],
+  pages_to_reprint: [Size] = [],
   has_new_code: Bool = false,
 ) -> List<File> {
   drawn = List.filled_by(
@@ -157,8 +157,8 @@ pub fn files(
 
   var all = front + pages + back
   all.push(print_page(print_name, atlas, editions.latest, all))
-  if has_new_code or not listed.is_empty() {
-    reprinted = front + listed.map(page => pages[page]) + back
+  if has_new_code or not pages_to_reprint.is_empty() {
+    reprinted = front + pages_to_reprint.map(page => pages[page]) + back
     all.push(print_page(reprint_name, atlas, editions.latest, reprinted))
   }
 

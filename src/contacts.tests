@@ -117,7 +117,7 @@ test "contacts follow their services through updates, and change no page" {
     check_sheets(sheets, network_of(text), 14, is_revised: true)
     check_contacts(sheets, given)
 
-    expect kept.listed == without.listed
+    expect kept.pages_to_reprint == without.pages_to_reprint
     expect kept.record.editions.pages.map(page => page.fingerprint)
       == without.record.editions.pages.map(page => page.fingerprint)
   }

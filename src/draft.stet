@@ -1,5 +1,6 @@
 // The atlas once its pages are cut and numbered: what each figure says, how large it is, and how
 // one page is laid out.
+import json { Json }
 import parallel
 import ./board { Shape }
 import ./geometry { Point, Side }
@@ -21,8 +22,11 @@ pub data Draft {
   precedents: List<Precedent> = [],  // for each page that an earlier atlas had
 }
 
-// Where a figure was. Its caption was given room for the name of `room`.
-pub data Berth { square: Square, room: Square? }
+// Where a figure was, and the placeholder that its caption was measured with.
+pub data Berth { square: Square, caption_placeholder: Square? }
+
+// Records have always saved the field under this name.
+pub Berth is Json { caption_placeholder as "room" }
 
 // How a page was drawn in an earlier atlas. The arrows' ends are positions in `shapes`.
 pub data Precedent {
@@ -154,10 +158,11 @@ fn Draft.berth(self, figure: Size) -> Berth? {
   precedent.berths.get(@plan.figures[figure].mark())
 }
 
-// The figure's caption has room for this square's name, which is the longest on its destination's
-// page. But a figure keeps the room that it had before, or a new grid there would change it.
-pub fn Draft.room(self, figure: Size) -> Square {
-  if @berth(figure)?.room is some(room) { return room }
+// A caption is measured before its destination has a square, so this one's name stands in. It's the
+// longest on the destination's page. But a figure keeps its earlier placeholder, or a new grid
+// there would change the figure's size.
+pub fn Draft.caption_placeholder(self, figure: Size) -> Square {
+  if @berth(figure)?.caption_placeholder is some(kept) { return kept }
 
   far_grid = @grid_of(@destination(figure))
   Square { column: max(far_grid.columns, 1) - 1, row: max(far_grid.rows, 1) - 1 }
@@ -174,7 +179,7 @@ pub fn Draft.label(self, figure: Size, square: Square) -> Label {
       Label { name_lines, caption: if count > 0 { :repeats(count) } else { none } }
     }
     :reference(_) => {
-      one_line = "{name} {@address(figure, @room(figure)).name()}"
+      one_line = "{name} {@address(figure, @caption_placeholder(figure)).name()}"
       is_inline = lettering.width(one_line) <= name_width
       Label { name_lines, caption: :home(@address(figure, square)), is_inline }
     }
@@ -191,7 +196,7 @@ fn Label.box_size(self) -> Point {
 
 // A figure has room to name any square, so each page can be laid out without the others.
 pub fn Draft.shape(self, figure: Size, square: Square) -> Shape {
-  var size = @label(figure, @room(figure)).box_size()
+  var size = @label(figure, @caption_placeholder(figure)).box_size()
   if @plan.figures[figure].role is :home(_) {
     size = Point { x: max(size.x, smallest_home.x), y: max(size.y, smallest_home.y) }
   }
@@ -251,7 +256,11 @@ pub fn Draft.precedent(self, layout: Layout) -> Precedent {
   var berths = Map<Mark, Berth>(), shapes = List<Shape>()
   for at, figure in layout.figures {
     square = layout.squares[at]
-    berths[@plan.figures[figure].mark()] = Berth { square, room: @room(figure) }
+    berths[@plan.figures[figure].mark()] = Berth {
+      square,
+      caption_placeholder: @caption_placeholder(figure),
+    }
+
     shapes.push(@shape(figure, square))
   }
 

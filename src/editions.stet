@@ -95,22 +95,22 @@ pub fn Editions.revise(
   }
 
   fingerprints = parallel.filled_by(atlas.layouts.size, page => fingerprint(atlas, page))
-  listed = List
+  changed = List
     .filled_by(fingerprints.size, page => Size(page))
     .filter(page => @pages.get(page)?.fingerprint != fingerprints[page])
   (given, guides) = (contacts.fingerprint(), Guides.new(atlas, contacts))
   has_same_guides = given == @contacts and (@guides is none or @guides == guides)
-  if listed.is_empty() and has_same_guides and not is_forced { return listed }
+  if changed.is_empty() and has_same_guides and not is_forced { return changed }
 
   // The last code goes into the next, so a page that's changed back still gets a new one.
   code = crc.crc32(0, "{@latest}{fingerprints}{guides}{given else ""}").hex(8)
   @pages = List.filled_by(fingerprints.size, page => {
-    if listed.has(page) { Version { code, fingerprint: fingerprints[page] } } else { @pages[page] }
+    if changed.has(page) { Version { code, fingerprint: fingerprints[page] } } else { @pages[page] }
   })
 
   @latest = code
   @is_revised = true
   @contacts = given
   @guides = guides
-  listed
+  changed
 }

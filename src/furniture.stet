@@ -7,7 +7,7 @@ import ./lettering
 import ./sheet { heading_height, line_height }
 
 // Lists as many whole names as fit.
-pub fn listed(names: [Text], columns: Int) -> Text {
+pub fn join_as_many_as_fit(names: [Text], columns: Int) -> Text {
   var count = names.size
   while count > 0 and lettering.width(names[..count].join(", ")) > columns { count -= 1 }
   names[..count].join(", ")
@@ -31,7 +31,7 @@ pub fn new_sheet(atlas: Atlas, code: Str, heading: Str, topics: [Text] = []) -> 
   edition = "edition {code}"
   canvas.write(title, in_ticks(Point { x: sheet.width, y: 0 }), :strong, :end)
   canvas.write(edition, in_ticks(Point { x: sheet.width, y: line_height }), :quiet, :end)
-  topic = listed(topics, sheet.width - left - edition.size - 3)
+  topic = join_as_many_as_fit(topics, sheet.width - left - edition.size - 3)
   if not topic.is_empty() {
     canvas.write(topic, in_ticks(Point { x: left, y: line_height }), :plain)
   }
@@ -49,5 +49,5 @@ pub fn new_sheet(atlas: Atlas, code: Str, heading: Str, topics: [Text] = []) -> 
   canvas
 }
 
-expect listed(["cart", "checkout", "db"], 15) == "cart, checkout"
-expect listed(["checkout"], 7) == ""
+expect join_as_many_as_fit(["cart", "checkout", "db"], 15) == "cart, checkout"
+expect join_as_many_as_fit(["checkout"], 7) == ""

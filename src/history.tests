@@ -39,8 +39,8 @@ fn check_update(before: Printout, after: Printout, update: Binder) {
   expect after.pages.size >= before.pages.size
   for at, page in after.pages {
     if at >= before.pages.size {
-      expect update.listed.has(at) and not before.codes.has(after.codes[at])
-    } else if update.listed.has(at) {
+      expect update.pages_to_reprint.has(at) and not before.codes.has(after.codes[at])
+    } else if update.pages_to_reprint.has(at) {
       expect not before.codes.has(after.codes[at])
       expect page.replace(after.codes[at], before.codes[at]) != before.pages[at]
     } else {
@@ -73,7 +73,7 @@ pub fn check_history(
 
     before = replace(edit printout, Printout(sheets))
     check_update(before, printout, kept)
-    expect kept.updated(text.lines().reversed().join("\n")).listed.is_empty()
+    expect kept.updated(text.lines().reversed().join("\n")).pages_to_reprint.is_empty()
   }
 
   printout

@@ -281,7 +281,7 @@ fn start_afresh(options: Options) {
   Console.print(summary(made))
 }
 
-fn listed(items: [Text]) -> Text {
+fn join_or_none(items: [Text]) -> Text {
   if items.is_empty() { "none" } else { items.join(", ") }
 }
 
@@ -303,12 +303,13 @@ fn bring_up_to_date(options: Options) {
     fail no_atlas("{record.file_name} is from another atlas than the folder's sheets")
   }
 
-  files = book.files(done.atlas, input.contacts, done.editions, done.listed, done.has_new_code)
+  files =
+    book.files(done.atlas, input.contacts, done.editions, done.pages_to_reprint, done.has_new_code)
   save_atlas(options, files, Record.new(done.atlas, saved.settings, done.editions))
   Console.print(summary(done.atlas))
-  Console.print("pages to reprint: {listed(done.listed.map(page => "{page + 1}"))}")
-  Console.print("services moved: {listed(done.moved)}")
-  if done.has_new_code and done.listed.is_empty() {
+  Console.print("pages to reprint: {join_or_none(done.pages_to_reprint.map(page => "{page + 1}"))}")
+  Console.print("services moved: {join_or_none(done.moved)}")
+  if done.has_new_code and done.pages_to_reprint.is_empty() {
     what = if done.has_new_contacts {
       "the index's contacts have"
     } else {

@@ -195,22 +195,26 @@ spec fn Line.gives(self, services: Map<Text, Size>, service: Int, given: Str) ->
   }
 }
 
-fn gather_contacts(lines: [(Int, Line)], services: Map<Text, Size>, listed: [Text]) -> Contacts {
+fn gather_contacts(
+  lines: [(Int, Line)],
+  services: Map<Text, Size>,
+  service_names: [Text],
+) -> Contacts {
   // Each service has the contact that any line gives it, and nobody has one that no line gives.
-  claim if succeeds { has_all_given(result, lines, services, listed) }
-  claim if succeeds { has_only_given(result, lines, services, listed) }
+  claim if succeeds { has_all_given(result, lines, services, service_names) }
+  claim if succeeds { has_only_given(result, lines, services, service_names) }
 
   var contacts = Contacts.new()
   for (number, line) in lines {
     :contact(names, contact) = line else continue
     found = look_up(services, names, number)
     for at, service in found {
-      invariant has_only_given(contacts, lines, services, listed)
+      invariant has_only_given(contacts, lines, services, service_names)
       invariant every earlier in found[..at] {
-        earlier < listed.size and contacts.of(listed[earlier]) == contact
+        earlier < service_names.size and contacts.of(service_names[earlier]) == contact
       }
 
-      name = listed[service]
+      name = service_names[service]
       if not contacts.add(name, contact) { fail BadLine { number, problem: :second_contact(name) } }
     }
   }
@@ -222,14 +226,14 @@ spec fn has_all_given(
   contacts: Contacts,
   lines: [(Int, Line)],
   services: Map<Text, Size>,
-  listed: [Text],
+  service_names: [Text],
 ) -> Bool {
   every numbered in lines {
     if numbered.1 is :contact(names, contact) {
       every name in names {
         services.get(visible_part(name)) is some(service)
-          and service < listed.size
-          and contacts.of(listed[service]) == contact
+          and service < service_names.size
+          and contacts.of(service_names[service]) == contact
       }
     }
   }
@@ -239,12 +243,12 @@ spec fn has_only_given(
   contacts: Contacts,
   lines: [(Int, Line)],
   services: Map<Text, Size>,
-  listed: [Text],
+  service_names: [Text],
 ) -> Bool {
   every name: Text {
     if contacts.of(name) is some(contact) {
       any numbered in lines {
-        any service, each in listed {
+        any service, each in service_names {
           each == name and numbered.1.gives(services, service, contact)
         }
       }
@@ -256,14 +260,14 @@ pub fn parse_input(text: Str) -> Input {
   lines = parse_lines(text)
 
   // The services are gathered first, so that a call may come before its services' lines.
-  var services = Map<Text, Size>(), listed = List<Text>()
+  var services = Map<Text, Size>(), service_names = List<Text>()
   for (number, line) in lines {
     :services(names) = line else continue
     for name in names {
       key = visible_part(name)
       if services.has(key) { fail BadLine { number, problem: :listed_twice(name) } }
-      services[key] = listed.size
-      listed.push(name)
+      services[key] = service_names.size
+      service_names.push(name)
     }
   }
 
@@ -284,10 +288,10 @@ pub fn parse_input(text: Str) -> Input {
 
   network = Network {
     title: title else "Service atlas",
-    names: listed,
+    names: service_names,
     calls: calls.keys(),
     groups,
   }
 
-  Input { network, contacts: gather_contacts(lines, services, listed) }
+  Input { network, contacts: gather_contacts(lines, services, service_names) }
 }

@@ -29,7 +29,7 @@ test "an atlas from before there were contacts can be given some, and keeps its 
   expect same.editions == saved.editions and not same.has_new_contacts
 
   given = Update.new(saved, input.network, input.contacts)
-  expect given.listed.is_empty() and given.has_new_contacts
+  expect given.pages_to_reprint.is_empty() and given.has_new_contacts
 }
 
 test "with an older record, the index is reprinted just if it changes" with scenarios {

@@ -72,7 +72,7 @@ fn caption(atlas: Atlas, page: Size, tile: Rect) -> List<Text> {
   names = atlas.main_services(page)
   if names.is_empty() { return ["(empty)"] }
 
-  line = furniture.listed(names, columns)
+  line = furniture.join_as_many_as_fit(names, columns)
   if not line.is_empty() { return [line] }
 
   // The tile is sure to have room for the name as a square wraps it, which can take fewer lines.

@@ -412,17 +412,17 @@ pub fn index_entries(sheets: [Printed]) -> List<(Text, List<Text>)> {
   for sheet in sheets {
     rule = sheet.strokes[0].points[0].1
     for words in sheet.words.filter(words => words.area.top > rule) {
-      listed =
+      addresses =
         words.text.trim_prefix("also ").trim_suffix(",").split_text(", ").map(part => Text(part))
       if words.kind == "plain" {
         name += words.text.replace(" ", "")
       } else if words.kind == "strong" {
-        entries.push((replace(edit name, ""), listed))
+        entries.push((replace(edit name, ""), addresses))
       } else if not words.is_italic
-          and listed.all(
+          and addresses.all(
             part => part.size > 1 and part[0] == 'p' and part[1].is_digit() and part.count(" ") == 1
           ) {
-        entries[entries.size - 1].1.extend(listed)
+        entries[entries.size - 1].1.extend(addresses)
       }
     }
   }

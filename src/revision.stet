@@ -233,8 +233,8 @@ fn Revision.widen_captions(edit self, made: Atlas) -> Bool {
   var has_widened = false
   for at, figure in made.draft.plan.figures {
     needed = made.spot(made.draft.destination(at)).square.name().size
-    if figure.role is not :home(_) and made.draft.room(at).name().size < needed {
-      @earlier.precedents[figure.page].berths[figure.mark()].room = none
+    if figure.role is not :home(_) and made.draft.caption_placeholder(at).name().size < needed {
+      @earlier.precedents[figure.page].berths[figure.mark()].caption_placeholder = none
       has_widened = true
     }
   }

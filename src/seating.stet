@@ -103,17 +103,17 @@ fn Hall.seat(edit self, scales: Scales, party: [Size], page: Size) {
 }
 
 // The pages of the services that a party calls or is called by, and how much each would save.
-fn Hall.ties(self, scales: Scales, party: [Size]) -> Map<Size, Int> {
-  var ties = Map<Size, Int>()
+fn Hall.savings_by_page(self, scales: Scales, party: [Size]) -> Map<Size, Int> {
+  var savings = Map<Size, Int>()
   for unit in party {
     for index in scales.work.links_of[unit] {
       link = scales.work.links[index]
       page = @page_of[link.other_end(unit)] else continue
-      ties.get_or_insert(page, 0) += if link.crossing is :tabs { cut_cost } else { 1 }
+      savings.get_or_insert(page, 0) += if link.crossing is :tabs { cut_cost } else { 1 }
     }
   }
 
-  ties
+  savings
 }
 
 // There's room beside a neighbor as long as there are squares, or if the party only takes the place
@@ -135,8 +135,8 @@ fn Seating.takes_strangers(self, scales: Scales, page: Size, units: [Size]) -> B
 }
 
 fn Seating.choose_page(self, scales: Scales, hall: Hall, party: [Size]) -> Size {
-  ties = hall.ties(scales, party)
-  for page in ties.keys().sorted_by(page => (-ties[page], page)) {
+  savings = hall.savings_by_page(scales, party)
+  for page in savings.keys().sorted_by(page => (-savings[page], page)) {
     if @refused_parties.has((party[0], page)) { continue }
     if has_room(scales, hall.pages[page], party) { return page }
   }
@@ -161,7 +161,9 @@ fn Seating.choose_page(self, scales: Scales, hall: Hall, party: [Size]) -> Size 
 fn Seating.invite(self, scales: Scales, edit hall: Hall, edit waiting: List<Party>, page: Size) {
   for edit party in waiting {
     for unit in copy party {
-      if not hall.ties(scales, [unit]).has(page) or @refused_parties.has((unit, page)) { continue }
+      if not hall.savings_by_page(scales, [unit]).has(page) or @refused_parties.has((unit, page)) {
+        continue
+      }
 
       units = hall.pages[page].units()
       excess = scales.weigh(units).excess
@@ -210,8 +212,9 @@ pub fn Seating.arrange(self, scales: Scales) -> List<Company> {
 
   // A party waits for one of its neighbors to be seated, as long as any other can go first.
   while not waiting.is_empty() {
-    party =
-      waiting.remove(waiting.find_where(each => not hall.ties(scales, each).is_empty()) else 0)
+    party = waiting.remove(
+      waiting.find_where(each => not hall.savings_by_page(scales, each).is_empty()) else 0
+    )
     hall.seat(scales, party, @choose_page(scales, hall, party))
   }
 

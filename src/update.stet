@@ -14,7 +14,7 @@ import ./units { Units }
 pub data Update {
   atlas: Atlas,
   editions: Editions,
-  listed: List<Size>,  // the pages to reprint
+  pages_to_reprint: List<Size>,
   has_new_code: Bool,  // If so, the overview and the index are reprinted even if no page is.
   has_new_contacts: Bool,
   moved: List<Text>,  // the services whose home page has changed, in the index's order
@@ -88,7 +88,7 @@ pub fn Update.new(
   made = revised(record, ordered, before)
 
   var editions = copy record.editions
-  listed = editions.revise(made, contacts)
+  pages_to_reprint = editions.revise(made, contacts)
   if editions.guides is none and are_guides_in_doubt(record, made, contacts, found) {
     _ = editions.revise(made, contacts, is_forced: true)
   }
@@ -100,7 +100,7 @@ pub fn Update.new(
   Update {
     atlas: made,
     editions,
-    listed,
+    pages_to_reprint,
     has_new_code: editions != record.editions,
     has_new_contacts: editions.contacts != record.editions.contacts,
     moved: moved.map(service => ordered.names[service]),

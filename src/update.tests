@@ -51,7 +51,7 @@ test "gift-wrap joins the cart, and moves no box of the example" {
   set_time_limit(120s)
   before = Binder(shop)
   after = before.updated("{shop}services: gift-wrap\ngift-wrap -> cart-api, auth")
-  expect 1 <= after.listed.size <= 3 and after.moved.is_empty()
+  expect 1 <= after.pages_to_reprint.size <= 3 and after.moved.is_empty()
   expect after.page_of("gift-wrap") == before.page_of("cart-api")
   expect after.boxes().has_all(before.boxes())
 }
@@ -74,7 +74,7 @@ test "the same network in another order changes nothing, even where services are
   )
   before = Binder(text, text_size, repeat_from)
   after = before.updated(text.lines().reversed().join("\n"))
-  expect after.listed.is_empty() and after.record == before.record
+  expect after.pages_to_reprint.is_empty() and after.record == before.record
 }
 
 test "any network in another order changes nothing, fresh or updated, up to the largest text" {
@@ -113,7 +113,7 @@ test "a network that passes a hundred services and calls keeps its other pages" 
   set_time_limit(120s)
   before = Binder(samples.chain(99))
   after = before.updated(samples.chain(99) + "services: x, y\nx -> y\ny -> s0")
-  expect after.listed == [before.page_of("s0")]
+  expect after.pages_to_reprint == [before.page_of("s0")]
 }
 
 test "a page isn't reprinted because the page that its tab leads to has another grid" {
@@ -122,7 +122,7 @@ test "a page isn't reprinted because the page that its tab leads to has another 
   after = before.updated(two_groups)
   page = before.page_of("b0")
   expect before.atlas.draft.grids[page].rows < 10 <= after.atlas.draft.grids[page].rows
-  expect after.listed == [page]
+  expect after.pages_to_reprint == [page]
 }
 
 test "a tab is widened if its partner moves to a square with a longer name" {
@@ -130,7 +130,7 @@ test "a tab is widened if its partner moves to a square with a longer name" {
   var before = Binder(two_groups + long_name, text_size: 7)
   before.record.pages[before.page_of("b0")].precedent.berths[:tab(1)].square.row = 9
   after = before.updated(two_groups)
-  expect after.listed == [0, 1]
+  expect after.pages_to_reprint == [0, 1]
     and after.atlas.label(80).caption?.text() is some(caption)
     and caption.ends_with("10")
     and after.atlas.shape(80).body.width() >= caption.size + 2
@@ -183,7 +183,7 @@ test "a service crowded by its loop stays repeated once others join it, even in 
 
   expect before.record.homes.count(home => home.page == before.page_of("s0")) > 1
   expect not before.atlas.draft.references_to(0).is_empty()
-  expect before.updated(grown).listed.is_empty()
+  expect before.updated(grown).pages_to_reprint.is_empty()
 }
 
 test "a member of a crowded group is repeated until the group is dissolved" {
@@ -220,7 +220,7 @@ test "a new title reprints every page, and moves no box" {
   set_time_limit(120s)
   before = well_filled()
   after = before.updated("{loose}title: Staging")
-  expect after.listed == [0, 1] and after.boxes() == before.boxes()
+  expect after.pages_to_reprint == [0, 1] and after.boxes() == before.boxes()
 }
 
 test "a group that no page can hold is refused" {
