@@ -1,6 +1,6 @@
 // Makes and updates atlases in memory, for the tests that don't need the command or a folder.
 import ./atlas { Atlas }
-import ./book { File }
+import ./book { Book, File }
 import ./contacts { Contacts }
 import ./editions { Editions }
 import ./network
@@ -51,8 +51,10 @@ pub fn Binder.updated(self, text: Str) -> Binder {
   }
 }
 
+// Its sheets, and both of the pages for printing them.
 pub fn Binder.files(self) -> List<File> {
-  book.files(@atlas, @contacts, @record.editions, @pages_to_reprint)
+  drawn = Book.new(@atlas, @contacts, @record.editions)
+  drawn.files() + [drawn.reprint_page(@pages_to_reprint)]
 }
 
 pub fn Binder.page_of(self, name: Str) -> Size {

@@ -1,6 +1,7 @@
 // Checks the rules in NOTES.md on finished sheets, going by what reader.tests finds on them.
 import ./binder { Binder }
 import ./book { File }
+import ./folder
 import ./network { Network }
 import ./reader { Area, Figure, Printed, Shade, Stroke, Wall, around }
 import ./samples { network_of }
@@ -268,7 +269,7 @@ pub fn check_sheets(sheets: [File], services: Network, text_size: Int, is_revise
     (section(sheets, "overview"), section(sheets, "page"), section(sheets, "index"))
   for sheet in overviews + pages + indexes { check_text(sheet, text_size) }
   check_codes(overviews, pages, indexes, is_revised)
-  expect sheets.all(file => book.is_from_atlas(file.contents))
+  expect sheets.all(file => folder.is_from_atlas(file.contents))
 
   var found = List<Found>()
   for at, page in pages {

@@ -2,7 +2,7 @@
 import server/scenarios {
   CommandResult, main_host, read_file, read_file_bytes, run_command, write_file,
 }
-import ./book
+import ./folder
 import ./main
 import ./record
 import ./samples { pair }
@@ -68,7 +68,7 @@ pub fn expect_update(input: Str, summary: Str, pages: [Int], moved: Str = "none"
 // After an update, the sheets are just what the program would draw now. Those that have changed
 // have a new code, and the user is told to reprint them. Doing it again changes nothing.
 pub fn check_reprints(input: Str) {
-  (before, old_code) = (saved_sheets(), book.edition_of_print_page(saved("out/print.html")))
+  (before, old_code) = (saved_sheets(), folder.edition_of_print_page(saved("out/print.html")))
   result = update_with(input)
   after = saved_sheets()
   changed = after.keys().filter(name => before.get(name) != after[name])

@@ -1,7 +1,7 @@
 // What the command makes of `contact:` lines, afresh and in updates.
 import server/scenarios { CommandResult, read_file, run_command }
-import ./book
 import ./command { all_files, expect_update, printed_by, saved, update_with, with_tool }
+import ./folder
 import ./reader
 import ./samples { pair }
 
@@ -96,7 +96,7 @@ test "an update of just the contacts reprints the overview and the index" with s
       expect update_with(input) == CommandResult { stdout: report, stderr: note }
       expect saved_contacts() == given and saved("out/page-1.svg") == page
       expect printed_by("reprint.html") == ["overview-1.svg", "index-1.svg"]
-      code = book.edition_of_print_page(saved("out/reprint.html")) else panic("it has no code")
+      code = folder.edition_of_print_page(saved("out/reprint.html")) else panic("it has no code")
       expect printed_by("reprint.html")
         .all(name => saved("out/{name}").contains(">edition {code}<"))
 

@@ -3,8 +3,9 @@ import cli
 import io
 import system
 import ./atlas { Atlas, TooCrowded }
-import ./book
+import ./book { Book }
 import ./editions { Editions }
+import ./folder { InTheWay }
 import ./grid { NameTooLong }
 import ./network { Input, Network }
 import ./record { CallerCount, Record, Settings }
@@ -37,9 +38,6 @@ type Failure =
   | read_failed(Text)
   | cannot_update(Text)
   | write_failed(Text)
-
-// A file that no atlas made has the name of one that this atlas needs.
-data InTheWay { name: Text }
 
 fn read_input(file: cli.FileOrDash) -> Input {
   bytes = io.reader_or_stdin(file.path()).read_all() catch e { fail Failure.read_failed("{e}") }
@@ -79,10 +77,10 @@ fn read_record(options: Options) -> Record {
   // An update has whichever options were given.
   claim if succeeds { options.settings(result.settings) == result.settings }
 
-  folder = options.out.path()
-  contents = io.read("{folder}/{record.file_name}") catch e {
+  out = options.out.path()
+  contents = io.read("{out}/{record.file_name}") catch e {
     if e.reason is not :missing { fail no_atlas("{e}") }
-    if printed_edition(folder) is none { fail no_atlas("the folder has none") }
+    if folder.printed_edition(out) is none { fail no_atlas("the folder has none") }
     fail no_atlas("it has no {record.file_name}, so it predates --update or has lost that file")
   }
 
@@ -102,16 +100,11 @@ fn read_record(options: Options) -> Record {
   saved
 }
 
-// The code of the atlas that the folder's page for printing belongs to, if it has one.
-fn printed_edition(folder: Path) -> Text? {
-  book.edition_of_print_page(io.read("{folder}/{book.print_name}") catch _ { return none })
-}
-
 // The sheets of the overview and the index. One that can't be read counts as missing.
-fn read_guides(folder: Path) -> List<book.File> {
-  (io.list_names(folder) catch _ { return [] }).filter_map(name => {
-    if not book.is_sheet_name(name) or name.starts_with("page-") { return none }
-    contents = read_atlas_file("{folder}/{name}") catch _ { return none }
+fn read_guides(out: Path) -> List<book.File> {
+  (io.list_names(out) catch _ { return [] }).filter_map(name => {
+    if book.section_of(name) is not some(:overview | :index) { return none }
+    contents = folder.read_atlas_file("{out}/{name}") catch _ { return none }
     book.File { name, contents: contents.utf8_lossy() }
   })
 }
@@ -155,97 +148,6 @@ fn if_it_fits<T: Owned>(
   }
 }
 
-// A file that we aren't allowed to read is taken to be someone else's.
-fn is_atlas_file(path: Path) -> Bool {
-  {
-    io.stat(path)?.kind is some(:file) and book.is_from_atlas(io.read(path))
-  } catch io.Error { reason: :denied, .. } {
-    false
-  }
-}
-
-// Empty if the file is missing, or no atlas made it.
-fn read_atlas_file(path: Path) -> List<u8> {
-  if is_atlas_file(path) { io.read(path) } else { [] }
-}
-
-// The names that the folder's atlas gave its files, each with that file's code.
-fn given_names(folder: Path) -> Map<Text, Text> {
-  recorded: Editions? = record.parse(
-    read_atlas_file("{folder}/{record.file_name}")
-  ).editions catch record.Damaged(_) {
-    none
-  }
-
-  book.codes_by_name(recorded, read_atlas_file("{folder}/{book.print_name}"))
-}
-
-fn has_code(path: Path, code: Str) -> Bool { book.code_of(read_atlas_file(path)) == code }
-
-// An update leaves alone the files that it doesn't change.
-fn save_file(folder: Path, file: book.File, is_update: Bool) {
-  path: Path = "{folder}/{file.name}"
-  if is_update and io.exists(path) and book.is_same_version(io.read(path), file) { return }
-  io.save(path, file.contents)
-}
-
-// A page that's left alone may need another digit. Its file is moved in one step, so however the
-// run ends, a hand edit is under one name or the other.
-fn rename_kept_pages(folder: Path, files: [book.File], given: [Text]) {
-  claim before io.rename(_, _) { last book.is_same_version returned true }
-
-  old_names = Map.of(given, name => (book.unpadded(name), name))
-  for file in files {
-    old_name = old_names.get(book.unpadded(file.name)) else continue
-    path: Path = "{folder}/{old_name}"
-    if old_name != file.name and book.is_same_version(read_atlas_file(path), file) {
-      io.rename(path, "{folder}/{file.name}")
-    }
-  }
-}
-
-// Sheets that are left from an earlier, longer atlas are removed, or they'd be printed with this
-// one. They go before the files that list them do, so that a run which fails can be run again.
-fn save(folder: Path, files: [book.File], is_update: Bool) {
-  claim before io.remove(_, _) { last is_stale returned true }
-
-  // A file is only removed if it's been found to have the code that it was saved with.
-  claim before io.remove(removed, _) { last has_code(removed, _) returned true }
-
-  io.make_folders(folder)
-  for file in files {
-    path: Path = "{folder}/{file.name}"
-    if io.exists(path) and not is_atlas_file(path) { fail InTheWay { name: file.name } }
-  }
-
-  given = given_names(folder)
-  if is_update { rename_kept_pages(folder, files, given.keys()) }
-
-  for file in files {
-    if book.is_sheet_name(file.name) { save_file(folder, file, is_update) }
-  }
-
-  for name, code in given {
-    path: Path = "{folder}/{name}"
-    if is_stale(name, files, is_update) and has_code(path, code) { io.remove(path) }
-  }
-
-  for file in files {
-    if not book.is_sheet_name(file.name) { save_file(folder, file, is_update) }
-  }
-}
-
-fn is_stale(name: Str, files: [book.File], is_update: Bool) -> Bool {
-  // Neither a file of the user's own nor a sheet that was just saved is stale.
-  claim if result {
-    (book.is_sheet_name(name) or name == book.reprint_name and not is_update)
-      and every file in files { file.name != name }
-  }
-
-  is_outdated = book.is_sheet_name(name) or name == book.reprint_name and not is_update
-  is_outdated and not files.any(file => file.name == name)
-}
-
 fn summary(made: Atlas) -> Text {
   figures = made.draft.plan.figures
   services = made.draft.network.names.size.with_noun("service", "services")
@@ -256,10 +158,8 @@ fn summary(made: Atlas) -> Text {
   "{services} on {pages}, with {cut_count} of {calls} cut and {references}"
 }
 
-// The record is saved last, so that an update that's interrupted can be run again.
 fn save_atlas(options: Options, files: [book.File], kept: Record) {
-  all = files + [book.File { name: record.file_name, contents: kept.contents() }]
-  save(options.out.path(), all, options.update) catch e {
+  folder.save(options.out.path(), files, kept, options.update) catch e {
     fail Failure.write_failed(match e {
       InTheWay(file) =>
         "the folder has a {file.name} that isn't an atlas's; move it, or choose another --out"
@@ -273,11 +173,8 @@ fn start_afresh(options: Options) {
   input = read_input(options.file)
   made = make_atlas(input.network, settings)
   editions = Editions.first(made, input.contacts)
-  save_atlas(
-    options,
-    book.files(made, input.contacts, editions),
-    Record.new(made, settings, editions),
-  )
+  files = Book.new(made, input.contacts, editions).files()
+  save_atlas(options, files, Record.new(made, settings, editions))
   Console.print(summary(made))
 }
 
@@ -297,14 +194,13 @@ fn bring_up_to_date(options: Options) {
   done = make_update(input, saved, found)
 
   // A version from before --update would replace the sheets, and leave the record.
-  if printed_edition(options.out.path()) is some(code)
+  if folder.printed_edition(options.out.path()) is some(code)
       and code != saved.editions.latest
       and code != done.editions.latest {
     fail no_atlas("{record.file_name} is from another atlas than the folder's sheets")
   }
 
-  files =
-    book.files(done.atlas, input.contacts, done.editions, done.pages_to_reprint, done.has_new_code)
+  files = done.files(input.contacts)
   save_atlas(options, files, Record.new(done.atlas, saved.settings, done.editions))
   Console.print(summary(done.atlas))
   Console.print("pages to reprint: {join_or_none(done.pages_to_reprint.map(page => "{page + 1}"))}")
@@ -330,8 +226,8 @@ fn report_error(exit_code: u8, message: Str) -> u8 {
 
 pub fn main() -> u8 {
   // No file is changed until there's a whole atlas, so a refusal leaves the folder as it was.
-  claim never uses files except [files.read, save]
-  claim before save(_, _, _) { make_atlas returned _ or make_update returned _ }
+  claim never uses files except [files.read, folder.save]
+  claim before folder.save(_, _, _, _) { make_atlas returned _ or make_update returned _ }
 
   options = cli.read<Options>("atlas") catch e { return cli.report(e) }
   run(options) catch failure {

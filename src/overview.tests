@@ -1,6 +1,6 @@
 import random
 import ./binder { Binder, built }
-import ./book
+import ./book { Book }
 import ./checker { check_sheets, section }
 import ./contacts { Contacts }
 import ./history { check_history }
@@ -67,10 +67,7 @@ test "a revised overview gives each page's code, even on the smallest tiles" {
   editions.pages[1].fingerprint = "of an earlier page 2"
   listed = editions.revise(made, Contacts.new())
   expect listed == [1]
-  check_sheets(
-    book.files(made, Contacts.new(), editions, listed),
-    services,
-    text_size,
-    is_revised: true,
-  )
+  drawn = Book.new(made, Contacts.new(), editions)
+  sheets = drawn.files() + [drawn.reprint_page(listed)]
+  check_sheets(sheets, services, text_size, is_revised: true)
 }

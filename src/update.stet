@@ -1,9 +1,10 @@
 // Brings a recorded atlas up to date with a network, and finds what its owner has to be told.
 import ./atlas { Atlas }
-import ./book { File }
+import ./book { Book, File }
 import ./contacts { Contacts }
 import ./earlier { Earlier }
 import ./editions { Editions }
+import ./folder
 import ./index
 import ./moves
 import ./network { Network }
@@ -45,23 +46,22 @@ fn revised(record: Record, network: Network, before: Earlier) -> Atlas {
 fn are_guides_in_doubt(record: Record, made: Atlas, contacts: Contacts, found: [File]) -> Bool {
   if record.homes.map(home => home.name) != made.draft.network.names { return true }
 
-  sheets = book.files(made, contacts, record.editions)
-  first_page =
-    sheets.first_where(sheet => sheet.name.starts_with("page-")) else panic("an atlas has a page")
-  sheets.any(sheet => {
-    kept = found.first_where(
-      file => file.name == sheet.name and book.is_same_version(file.contents, sheet)
-    )
-    if sheet.name.starts_with("overview-") {
-      return kept is none and not record.numbered.is_empty()
-    }
+  drawn = Book.new(made, contacts, record.editions)
+  if not record.numbered.is_empty() and drawn.overview.any(sheet => kept(found, sheet) is none) {
+    return true
+  }
 
-    // An index of several sheets has longer headings, and so no more of the title than page 1.
-    title = book.title_line(sheet.contents)
-    sheet.name == "index-1.svg"
-      and title != book.title_line(first_page.contents)
-      and title != book.title_line(kept?.contents else "")
-  })
+  // An index of several sheets has longer headings, and so no more of the title than page 1.
+  title = book.title_line(drawn.index[0].contents)
+  drawn.index.size < 10
+    and title != book.title_line(drawn.pages[0].contents)
+    and title != book.title_line(kept(found, drawn.index[0])?.contents else "")
+}
+
+fn kept(found: [File], sheet: File) -> File? {
+  found.first_where(
+    file => file.name == sheet.name and folder.is_same_version(file.contents, sheet)
+  )
 }
 
 // `found` has the folder's overview and index, which only matter if the record doesn't describe
@@ -82,6 +82,9 @@ pub fn Update.new(
   claim if succeeds {
     result.has_new_contacts == (record.editions.contacts != contacts.fingerprint())
   }
+
+  // A listed page always means a new code.
+  claim if succeeds { result.pages_to_reprint.is_empty() or result.has_new_code }
 
   ordered = earlier.in_order(services, record)
   before = Earlier.new(record, ordered)
@@ -105,4 +108,12 @@ pub fn Update.new(
     has_new_contacts: editions.contacts != record.editions.contacts,
     moved: moved.map(service => ordered.names[service]),
   }
+}
+
+// An update that gives no sheet a new code leaves the last one's page for reprinting alone.
+pub fn Update.files(self, contacts: Contacts) -> List<File> {
+  drawn = Book.new(@atlas, contacts, @editions)
+  var files = drawn.files()
+  if @has_new_code { files.push(drawn.reprint_page(@pages_to_reprint)) }
+  files
 }
