@@ -24,14 +24,12 @@ fn section_files(section: Section, sheets: [Canvas]) -> List<File> {
   })
 }
 
-// Returns none if no atlas could have a sheet with this name.
-pub fn section_of(name: Str) -> Section? {
-  (section, some(rest)) = name.cut('-') else return none
-  _ = try (try rest.strip_suffix(".svg")).parse_digits(10)
-  Section.from_name(section)
+// Whether an atlas could have a sheet with this name.
+pub fn is_sheet_name(name: Str) -> Bool {
+  (section, some(rest)) = name.cut('-') else return false
+  digits = rest.strip_suffix(".svg") else return false
+  Section.from_name(section) is not none and digits.parse_digits(10) is not none
 }
-
-pub fn is_sheet_name(name: Str) -> Bool { section_of(name) is not none }
 
 // A sheet keeps this much of its name when its number needs another digit.
 pub fn unpadded(name: Str) -> Text {
@@ -41,11 +39,6 @@ pub fn unpadded(name: Str) -> Text {
 
 pub const print_name = "print.html"
 pub const reprint_name = "reprint.html"
-
-// The line with a sheet's title, as much of it as the heading has room for.
-pub fn title_line(contents: [u8]) -> Text? {
-  try (try contents.utf8()).lines().first_where(line => line.starts_with(`<text class="strong" `))
-}
 
 pub data Book {
   sheet: Sheet,
@@ -102,5 +95,5 @@ pub fn Book.reprint_page(self, pages: [Size]) -> File {
 
 expect sheet_name(:page, 0, 12) == "page-01.svg"
 expect unpadded("page-010.svg") == "page-10.svg"
-expect Section.all.all(section => section_of(sheet_name(section, 4, 100)) == section)
+expect is_sheet_name(sheet_name(each(Section.all), 4, 100))
 expect not is_sheet_name(each("page-.svg", "page-1.svg.bak", "page-one.svg", "logo-1.svg", "page"))

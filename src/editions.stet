@@ -19,7 +19,7 @@ pub data Editions {
   pages: List<Version>,
   is_revised: Bool,        // Until then, every sheet has the latest code.
   contacts: Text? = none,  // the fingerprint of those in the latest index
-  guides: Guides? = none,  // An older record lacks them, until its index gets a new code.
+  guides: Guides? = none,  // older_records.stet makes up for a record that lacks them.
 }
 
 fn checksum(sheet: Canvas) -> Text { crc.crc64(0, sheet.svg()).hex(16) }
@@ -69,14 +69,18 @@ spec fn Editions.has_guides(self, atlas: Atlas, contacts: Contacts) -> Bool {
     and (@guides is none or @guides == Guides.new(atlas, contacts))
 }
 
+// Gives the overview and the index the next code, given the fingerprints of what's on the sheets.
+// The last code goes into it, so a page that's changed back still gets a new one.
+fn Editions.advance(edit self, pages: [Text], guides: Guides, contacts: Text?) {
+  @latest = crc.crc32(0, "{@latest}{pages}{guides}{contacts else ""}").hex(8)
+  @is_revised = true
+  @contacts = contacts
+  @guides = guides
+}
+
 // Brings the codes up to date with the atlas, and returns the pages to reprint, in order. The
-// overview and the index may need a new code even if no page does, and `is_forced` gives them one.
-pub fn Editions.revise(
-  edit self,
-  atlas: Atlas,
-  contacts: Contacts,
-  is_forced: Bool = false,
-) -> List<Size> {
+// overview and the index may need a new code even if no page does.
+pub fn Editions.revise(edit self, atlas: Atlas, contacts: Contacts) -> List<Size> {
   claim every page in 0..atlas.layouts.size {
     result.has(page) == (old self).has_changed(atlas, page)
   }
@@ -90,9 +94,7 @@ pub fn Editions.revise(
 
   // The overview and the index keep their code only if they're as they were, or weren't recorded.
   claim @guides == Guides.new(atlas, contacts) or @guides is none and self == old self
-  claim if result.is_empty() and not is_forced and (old self).has_guides(atlas, contacts) {
-    self == old self
-  }
+  claim if result.is_empty() and (old self).has_guides(atlas, contacts) { self == old self }
 
   fingerprints = parallel.filled_by(atlas.layouts.size, page => fingerprint(atlas, page))
   changed = List
@@ -100,17 +102,24 @@ pub fn Editions.revise(
     .filter(page => @pages.get(page)?.fingerprint != fingerprints[page])
   (given, guides) = (contacts.fingerprint(), Guides.new(atlas, contacts))
   has_same_guides = given == @contacts and (@guides is none or @guides == guides)
-  if changed.is_empty() and has_same_guides and not is_forced { return changed }
+  if changed.is_empty() and has_same_guides { return changed }
 
-  // The last code goes into the next, so a page that's changed back still gets a new one.
-  code = crc.crc32(0, "{@latest}{fingerprints}{guides}{given else ""}").hex(8)
+  @advance(fingerprints, guides, given)
   @pages = List.filled_by(fingerprints.size, page => {
-    if changed.has(page) { Version { code, fingerprint: fingerprints[page] } } else { @pages[page] }
+    if changed.has(page) {
+      Version { code: @latest, fingerprint: fingerprints[page] }
+    } else {
+      @pages[page]
+    }
   })
 
-  @latest = code
-  @is_revised = true
-  @contacts = given
-  @guides = guides
   changed
+}
+
+// Gives the overview and the index a new code, although `revise` found no change.
+pub fn Editions.renew_guides(edit self, atlas: Atlas, contacts: Contacts) {
+  claim @pages == old @pages and @contacts == old @contacts
+  claim @guides == Guides.new(atlas, contacts)
+
+  @advance(@pages.map(page => page.fingerprint), Guides.new(atlas, contacts), @contacts)
 }

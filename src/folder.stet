@@ -41,7 +41,7 @@ pub fn is_from_atlas(contents: [u8]) -> Bool {
 }
 
 // A sheet that's whole and has the right code counts, even if it has been edited by hand.
-pub fn is_same_version(contents: [u8], file: File) -> Bool {
+fn is_same_version(contents: [u8], file: File) -> Bool {
   contents == file.contents.bytes
     or contents.contains("</svg>")
       and edition_of_sheet(contents) is some(code)
@@ -58,8 +58,14 @@ fn is_atlas_file(path: Path) -> Bool {
 }
 
 // Empty if the file is missing, or no atlas made it.
-pub fn read_atlas_file(path: Path) -> List<u8> {
+fn read_atlas_file(path: Path) -> List<u8> {
   if is_atlas_file(path) { io.read(path) } else { [] }
+}
+
+// What the folder has for a sheet, if that's the same version. One that can't be read is missing.
+pub fn saved_version(folder: Path, sheet: File) -> Text? {
+  contents = read_atlas_file("{folder}/{sheet.name}").utf8_lossy() catch _ { return none }
+  if is_same_version(contents, sheet) { contents } else { none }
 }
 
 fn has_code(path: Path, code: Str) -> Bool { code_of(read_atlas_file(path)) == code }
@@ -67,6 +73,12 @@ fn has_code(path: Path, code: Str) -> Bool { code_of(read_atlas_file(path)) == c
 // The code of the atlas that the folder's page for printing belongs to, if it has one.
 pub fn printed_edition(folder: Path) -> Text? {
   edition_of_print_page(io.read("{folder}/{print_name}") catch _ { return none })
+}
+
+// Whether the sheets are from neither the recorded atlas nor an unfinished save of its update. A
+// version from before --update would replace the sheets, and leave the record.
+pub fn has_other_atlas(folder: Path, recorded: Editions, updated: Editions) -> Bool {
+  printed_edition(folder) is some(code) and code != recorded.latest and code != updated.latest
 }
 
 // Returns none if the record is lost or damaged.

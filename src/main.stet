@@ -8,6 +8,7 @@ import ./editions { Editions }
 import ./folder { InTheWay }
 import ./grid { NameTooLong }
 import ./network { Input, Network }
+import ./older_records
 import ./record { CallerCount, Record, Settings }
 import ./repeats
 import ./sheet { Paper, TextSize, TextTooLarge }
@@ -100,15 +101,6 @@ fn read_record(options: Options) -> Record {
   saved
 }
 
-// The sheets of the overview and the index. One that can't be read counts as missing.
-fn read_guides(out: Path) -> List<book.File> {
-  (io.list_names(out) catch _ { return [] }).filter_map(name => {
-    if book.section_of(name) is not some(:overview | :index) { return none }
-    contents = folder.read_atlas_file("{out}/{name}") catch _ { return none }
-    book.File { name, contents: contents.utf8_lossy() }
-  })
-}
-
 fn make_atlas(services: Network, settings: Settings) -> Atlas {
   // The text size and the paper are those that were asked for.
   claim if succeeds { result.sheet.text_size == settings.text_size }
@@ -122,11 +114,11 @@ fn make_atlas(services: Network, settings: Settings) -> Atlas {
   if_it_fits(settings, "", () => atlas.build(services, settings.sheet(), settings.repeat_from))
 }
 
-fn make_update(input: Input, saved: Record, found: [book.File]) -> Update {
+fn make_update(input: Input, saved: Record) -> Update {
   if_it_fits(
     saved.settings,
     ", without --update",
-    () => Update.new(saved, input.network, input.contacts, found),
+    () => Update.new(saved, input.network, input.contacts),
   )
 }
 
@@ -182,26 +174,7 @@ fn join_or_none(items: [Text]) -> Text {
   if items.is_empty() { "none" } else { items.join(", ") }
 }
 
-fn bring_up_to_date(options: Options) {
-  saved = read_record(options)
-  input = read_input(options.file)
-  found: List<book.File> = if saved.editions.guides is none {
-    read_guides(options.out.path())
-  } else {
-    []
-  }
-
-  done = make_update(input, saved, found)
-
-  // A version from before --update would replace the sheets, and leave the record.
-  if folder.printed_edition(options.out.path()) is some(code)
-      and code != saved.editions.latest
-      and code != done.editions.latest {
-    fail no_atlas("{record.file_name} is from another atlas than the folder's sheets")
-  }
-
-  files = done.files(input.contacts)
-  save_atlas(options, files, Record.new(done.atlas, saved.settings, done.editions))
+fn report_update(done: Update) {
   Console.print(summary(done.atlas))
   Console.print("pages to reprint: {join_or_none(done.pages_to_reprint.map(page => "{page + 1}"))}")
   Console.print("services moved: {join_or_none(done.moved)}")
@@ -214,6 +187,21 @@ fn bring_up_to_date(options: Options) {
 
     io.print_error("atlas: {what} changed, so print {book.reprint_name}")
   }
+}
+
+fn bring_up_to_date(options: Options) {
+  out = options.out.path()
+  saved = read_record(options)
+  input = read_input(options.file)
+  var done = make_update(input, saved)
+  older_records.renew_guides_if_in_doubt(edit done, saved, input.contacts, out)
+  if folder.has_other_atlas(out, saved.editions, done.editions) {
+    fail no_atlas("{record.file_name} is from another atlas than the folder's sheets")
+  }
+
+  kept = Record.new(done.atlas, saved.settings, done.editions)
+  save_atlas(options, done.files(input.contacts), kept)
+  report_update(done)
 }
 
 fn run(options: Options) {

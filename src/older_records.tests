@@ -2,11 +2,8 @@ import server/scenarios { read_file, run_command, write_file }
 import ./command {
   age_record, check_reprints, printed_by, remove_file, saved, saved_sheets, update_with, with_tool,
 }
-import ./contacts { Contacts }
 import ./network
-import ./record
 import ./samples { titled }
-import ./update { Update }
 
 // As the program saved it for `services: a`, before there were contacts.
 const older_record = `Service Diagram Atlas keeps this file for --update. Checksum: f7a8daf8`
@@ -30,6 +27,17 @@ test "an atlas from before there were contacts can be given some, and keeps its 
 
   given = Update.new(saved, input.network, input.contacts)
   expect given.pages_to_reprint.is_empty() and given.has_new_contacts
+}
+
+test "a record from before there were contacts gets no new code until it's given one"
+    with scenarios {
+  with_tool(() => {
+    write_file("out/atlas-record.txt", older_record)
+    expect update_with("services: a").stderr == "" and read_file("out/reprint.html") is none
+    expect record.parse(saved("out/atlas-record.txt")).editions
+      == record.parse(older_record).editions
+    expect update_with("services: a\ncontact: a -> Ops").stderr.contains("contacts have changed")
+  })
 }
 
 test "with an older record, the index is reprinted just if it changes" with scenarios {

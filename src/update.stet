@@ -4,7 +4,6 @@ import ./book { Book, File }
 import ./contacts { Contacts }
 import ./earlier { Earlier }
 import ./editions { Editions }
-import ./folder
 import ./index
 import ./moves
 import ./network { Network }
@@ -40,38 +39,7 @@ fn revised(record: Record, network: Network, before: Earlier) -> Atlas {
   atlas.revise(network, record.settings.sheet(), record.settings.repeat_from, before)
 }
 
-// For a record that has no fingerprints of the overview and the index. Unchanged pages vouch for
-// those, except for the end of a title and the spaces where a name is wrapped. And its overview's
-// lines took other courses, so a sheet that has to be made again mustn't keep its code.
-fn are_guides_in_doubt(record: Record, made: Atlas, contacts: Contacts, found: [File]) -> Bool {
-  if record.homes.map(home => home.name) != made.draft.network.names { return true }
-
-  drawn = Book.new(made, contacts, record.editions)
-  if not record.numbered.is_empty() and drawn.overview.any(sheet => kept(found, sheet) is none) {
-    return true
-  }
-
-  // An index of several sheets has longer headings, and so no more of the title than page 1.
-  title = book.title_line(drawn.index[0].contents)
-  drawn.index.size < 10
-    and title != book.title_line(drawn.pages[0].contents)
-    and title != book.title_line(kept(found, drawn.index[0])?.contents else "")
-}
-
-fn kept(found: [File], sheet: File) -> File? {
-  found.first_where(
-    file => file.name == sheet.name and folder.is_same_version(file.contents, sheet)
-  )
-}
-
-// `found` has the folder's overview and index, which only matter if the record doesn't describe
-// them.
-pub fn Update.new(
-  record: Record,
-  services: Network,
-  contacts: Contacts,
-  found: [File] = [],
-) -> Update {
+pub fn Update.new(record: Record, services: Network, contacts: Contacts) -> Update {
   // It's an atlas of these services, and none has moved without a reason.
   claim if succeeds { result.atlas.draft.network.is_rearranged(services) }
   claim if succeeds {
@@ -92,10 +60,6 @@ pub fn Update.new(
 
   var editions = copy record.editions
   pages_to_reprint = editions.revise(made, contacts)
-  if editions.guides is none and are_guides_in_doubt(record, made, contacts, found) {
-    _ = editions.revise(made, contacts, is_forced: true)
-  }
-
   moved = index.order(ordered.names).filter(service => {
     before.homes[service] is some(page) and page != made.spot(service).page
   })
