@@ -103,9 +103,9 @@ type Cutting {
   units: Units,
   repeat_from: Int,
   crossings: List<Crossing>,
-  still_crowded: List<Size> = [],  // the services that an earlier atlas found to be
-  handed_back: Set<Size> = Set(),  // the calls whose crossings are final
-  spread_out: Set<Size> = Set(),   // the units whose wires need wider gaps than usual
+  still_crowded: List<Size> = [],   // in an update, `Earlier.still_crowded`
+  handed_back: Set<Size> = Set(),   // the calls whose crossings are final
+  spread_units: Set<Size> = Set(),  // those whose wires need wider gaps than usual
 }
   // A call is only drawn in an unusual way to repeat a service that's crowded.
   claim @crossings.size == @network.calls.size and every at, call in @network.calls {
@@ -289,7 +289,7 @@ fn Cutting.draft(self, pages: [List<Size>]) -> Draft {
   tiles = @tiles(Plan.new(unordered, @network.calls, @crossings), pages.size)
   hung = Wall.new(pages.size, tiles)
   places = hung.arrange(wall.ties(ends))
-  spread_pages = @spread_out.map(unit => places[page_of[unit]])
+  spread_pages = @spread_units.map(unit => places[page_of[unit]])
   @draft_on(page_of.map(page => places[page]), hung, tiles, spread_pages)
 }
 
@@ -317,7 +317,7 @@ fn Cutting.loosen(edit self, draft: Draft, page: Size, units: [Size]) -> List<Li
   unit = units[0]
   if @is_alone(draft, page, unit) {
     has_spare_squares = draft.plan.shown_on(page).size < draft.grids[page].square_count()
-    if has_spare_squares and @spread_out.add(unit) { return [[unit]] }
+    if has_spare_squares and @spread_units.add(unit) { return [[unit]] }
 
     @rescue(draft, page, unit)
     return [[unit]]
@@ -348,11 +348,21 @@ pub fn build(network: Network, sheet: Sheet, repeat_from: Int) -> Atlas {
 
   // A call between two pages has tabs, unless there's a reason to repeat one of its services.
   claim if succeeds {
-    repeats.are_calls_drawn_as_allowed(result.draft, Units.of(network), repeat_from, [])
+    repeats.are_calls_drawn_as_allowed(
+      result.draft,
+      Units.of(network),
+      repeat_from,
+      repeats.none_still_crowded(),
+    )
   }
 
   claim if succeeds {
-    repeats.are_all_needed(result.draft, Units.of(network), repeat_from, [])
+    repeats.are_all_needed(
+      result.draft,
+      Units.of(network),
+      repeat_from,
+      repeats.none_still_crowded(),
+    )
   }
 
   claim if succeeds { repeats.are_wide_calls_whole(result.draft, repeat_from) }

@@ -39,6 +39,13 @@ pub spec fn Crossing.repeats_from(self, call: Call, unit_of: [Size], unit: Size)
   }
 }
 
+// The crossing that repeats this end of the call.
+pub fn repeating(service: Size, call: Call) -> Crossing {
+  require service == call.caller or service == call.callee
+
+  if service == call.caller { :repeat_caller } else { :repeat_callee }
+}
+
 pub fn choose(network: Network, repeat_from: Int) -> List<Crossing> {
   claim result.size == network.calls.size
   claim every at, call in network.calls { result[at] == usual(network.calls, call, repeat_from) }

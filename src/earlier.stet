@@ -1,21 +1,33 @@
 // An earlier atlas, told in terms of the new network's services and calls.
-import ./crossing { Crossing }
+import ./crossing
 import ./draft { Berth, Precedent }
 import ./network { Call, Network, visible_part }
+import ./older_records
 import ./plan { Mark }
-import ./record { DrawnCall, Record }
+import ./record { DrawnCall, Home, Record }
 import ./units { Units }
 
+// A service that the earlier atlas repeated for being crowded.
+pub data Crowded {
+  service: Size,
+  calls: List<Size>,   // those that repeat it if it still is
+  is_unchanged: Bool,  // whether its unit has the same members and calls as it had then
+}
+
 pub data Earlier {
-  homes: List<Size?>,         // for each service, unless it's new
-  crossings: List<Crossing>,  // for each call, if the services that were crowded still are
-  still_crowded: List<Size>,  // the services that were, and whose groups and calls are as they were
-  numbered: List<Size?>,      // the call that had each tab number from 1 up, if it's still there
+  homes: List<Size?>,  // for each service, unless it's new
+  crowded: List<Crowded>,
+  numbered: List<Size?>,  // the call that had each tab number from 1 up, if it's still there
   precedents: List<Precedent>,
-  spread_out: Set<Size>,  // pages
+  spread_pages: Set<Size>,  // those whose wires needed wider gaps
   tab_width: Size,
   wall_columns: Size,
 } where wall_columns > 0
+
+// The services that an update takes to be crowded on the record's word, without trying them again.
+pub fn Earlier.still_crowded(self) -> List<Size> {
+  @crowded.filter(each => each.is_unchanged).map(each => each.service)
+}
 
 // Where each of the record's services is in the network. A renamed one is gone.
 fn find_services(record: Record, network: Network) -> List<Size?> {
@@ -83,7 +95,44 @@ fn renumbered(precedent: Precedent, services: [Size?]) -> Precedent {
 // The service that the call repeats for being crowded, if there is one.
 fn crowded_end(drawn: DrawnCall) -> Size? {
   if drawn.crossing == drawn.usual { return none }
-  if drawn.crossing is :repeat_caller { drawn.call.caller } else { drawn.call.callee }
+  match drawn.crossing {
+    :tabs => none
+    :repeat_caller => drawn.call.caller
+    :repeat_callee => drawn.call.callee
+  }
+}
+
+// The calls that repeat each crowded service, if it still is. A call is drawn as it was, unless one
+// of its services has become or ceased to be heavily used or wide.
+fn repeating_calls(
+  record: Record,
+  network: Network,
+  services: [Size?],
+  calls: [Size?],
+) -> Map<Size, List<Size>> {
+  usual = crossing.choose(network, record.settings.repeat_from)
+  var repeating = Map<Size, List<Size>>(), kept = Set<Size>(), gave_up_tabs = Set<Size>()
+  for earlier, drawn in record.calls {
+    at = calls[earlier] else continue
+    if usual[at] != drawn.usual { continue }
+
+    kept.add(at)
+    end = crowded_end(drawn) else continue
+    service = services[end] else panic("a call that's still there has both of its services")
+    repeating.get_or_insert(service, []).push(at)
+    if drawn.usual is :tabs { gave_up_tabs.add(service) }
+  }
+
+  // A service that gave up tabs has no room for new ones either. One that only stood in for another
+  // service's repeat may have, so its new calls get tabs.
+  for at, call in network.calls {
+    if kept.has(at) or usual[at] is not :tabs { continue }
+
+    service = [call.caller, call.callee].first_where(end => gave_up_tabs.has(end)) else continue
+    repeating[service].push(at)
+  }
+
+  repeating
 }
 
 // The services that have gained or lost a call.
@@ -103,64 +152,52 @@ fn rewired(record: Record, network: Network, services: [Size?], calls: [Size?]) 
   found
 }
 
-// Those of the record's crowded services whose units have neither gained nor lost a member or a
-// call.
-//
-// An older record has no units, so there a service's is taken to have been all of its page. But a
-// loop can crowd a service on a page that others then join, so one with a loop is given the benefit
-// of the doubt if no call at all has changed.
-fn still_crowded(
+// What tells whether a unit is as it was.
+pub data Changes {
+  services: List<Size?>,  // where each of the record's is now
+  units: Units,
+  rewired: Set<Size>,
+}
+
+// Whether the service's unit has just its earlier members, none of which has gained or lost a call.
+pub fn Changes.is_unit_same(
+  self,
+  record: Record,
+  service: Size,
+  was_member: fn(Home) -> Bool,
+) -> Bool {
+  var then = List<Size?>()
+  for earlier, home in record.homes {
+    if was_member(home) { then.push(@services[earlier]) }
+  }
+
+  now = @units.members(@units.unit_of[service])
+  then.size == now.size and now.all(member => then.has(member) and not @rewired.has(member))
+}
+
+fn find_crowded(
   record: Record,
   network: Network,
   services: [Size?],
   calls: [Size?],
-) -> List<Size> {
-  var members_then = Map<Size, List<Size?>>()
-  for earlier, home in record.homes {
-    members_then.get_or_insert(home.unit else home.page, []).push(services[earlier])
+) -> List<Crowded> {
+  repeating = repeating_calls(record, network, services, calls)
+  changes = Changes {
+    services,
+    units: Units.of(network),
+    rewired: rewired(record, network, services, calls),
   }
 
-  (units, changed) = (Units.of(network), rewired(record, network, services, calls))
   Set.of(record.calls.filter_map(drawn => crowded_end(drawn))).keys().filter_map(earlier => {
     (service, home) = (try services[earlier], record.homes[earlier])
-    loop_call = Call { caller: service, callee: service }
-    if home.unit is none and changed.is_empty() and network.calls.has(loop_call) { return service }
+    is_unchanged = if home.unit is some(unit) {
+      changes.is_unit_same(record, service, other => other.unit == unit)
+    } else {
+      older_records.is_unit_presumed_same(record, network, changes, service, home.page)
+    }
 
-    (then, now) = (members_then[home.unit else home.page], units.members(units.unit_of[service]))
-    is_same =
-      then.size == now.size and now.all(member => then.has(member) and not changed.has(member))
-    if is_same { service } else { none }
+    Crowded { service, calls: try repeating.get(service), is_unchanged }
   })
-}
-
-// A call is drawn as it was, unless one of its services has become or ceased to be heavily used or
-// wide. A service that was repeated in place of its tabs is repeated for its new calls too.
-fn kept_crossings(record: Record, network: Network, calls: [Size?]) -> List<Crossing> {
-  var crossings = crossing.choose(network, record.settings.repeat_from)
-  var crowded = Set<Size>(), kept = Set<Size>()
-  for earlier, drawn in record.calls {
-    at = calls[earlier] else continue
-    if crossings[at] != drawn.usual { continue }
-
-    kept.add(at)
-    crossings[at] = drawn.crossing
-    if drawn.usual is :tabs and drawn.crossing is not :tabs {
-      call = network.calls[at]
-      crowded.add(if drawn.crossing is :repeat_caller { call.caller } else { call.callee })
-    }
-  }
-
-  for at, call in network.calls {
-    if kept.has(at) or crossings[at] is not :tabs { continue }
-
-    if crowded.has(call.caller) {
-      crossings[at] = :repeat_caller
-    } else if crowded.has(call.callee) {
-      crossings[at] = :repeat_callee
-    }
-  }
-
-  crossings
 }
 
 pub fn Earlier.new(record: Record, network: Network) -> Earlier {
@@ -168,11 +205,10 @@ pub fn Earlier.new(record: Record, network: Network) -> Earlier {
   calls = find_calls(record, network, services)
   Earlier {
     homes: origins(services, network.names.size).map(origin => record.homes[try origin].page),
-    crossings: kept_crossings(record, network, calls),
-    still_crowded: still_crowded(record, network, services, calls),
+    crowded: find_crowded(record, network, services, calls),
     numbered: record.numbered.map(call => calls[try call]),
     precedents: record.pages.map(page => renumbered(page.precedent, services)),
-    spread_out: Set.of(
+    spread_pages: Set.of(
       List
         .filled_by(record.pages.size, page => Size(page))
         .filter(page => record.pages[page].is_spread_out)

@@ -1,5 +1,19 @@
 import ./binder { Binder }
+import ./crossing { Crossing }
 import ./samples { network_of }
+
+// How each call would be drawn between two pages, if the crowded services still are.
+fn kept_crossings(record: Record, text: Str) -> List<Crossing> {
+  now = network_of(text)
+  var crossings = crossing.choose(now, record.settings.repeat_from)
+  for crowded in Earlier.new(record, now).crowded {
+    for at in crowded.calls {
+      crossings[at] = crossing.repeating(crowded.service, now.calls[at])
+    }
+  }
+
+  crossings
+}
 
 test "services and calls keep their order, and new ones follow in an order of their own" {
   record =
@@ -25,9 +39,28 @@ test "a crowded service is repeated for a new call too, unless that's to a heavi
   text = samples.gateway(30)
   added = "services: new, a, b\ngateway -> new\ngateway, a, b -> s0\n"
   var record = Binder(text, text_size: 16, repeat_from: 100).record
-  expect Earlier.new(record, network_of(text + added)).crossings
+  expect kept_crossings(record, text + added)
     == List.filled(31, Crossing.repeat_caller) + [Crossing.tabs, Crossing.tabs]
 
   record.settings.repeat_from = 3
-  expect Earlier.new(record, network_of(text + added)).crossings[0] is :repeat_callee
+  expect kept_crossings(record, text + added)[0] is :repeat_callee
+}
+
+test "a crowded service that gave up no tabs gets tabs for a new call" {
+  text = "services: a, b, log\na, b -> log\n"
+  var record = Binder(text, repeat_from: 2).record
+  record.calls[0].crossing = :repeat_caller
+  expect kept_crossings(record, "{text}a -> b") == [:repeat_caller, :repeat_callee, :tabs]
+}
+
+test "a service is still crowded only while its unit has the same members and calls" {
+  text = samples.gateway(30)
+  record = Binder(text, text_size: 16, repeat_from: 100).record
+  (added, still_crowded) = each<(Text, List<Size>)>(
+    ("", [0]),
+    ("services: new\ns0 -> new", [0]),
+    ("services: new\ngateway -> new", []),
+    ("together: gateway, s0", []),
+  )
+  expect Earlier.new(record, network_of(text + added)).still_crowded() == still_crowded
 }

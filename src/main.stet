@@ -108,7 +108,12 @@ fn make_atlas(services: Network, settings: Settings) -> Atlas {
 
   // So is the number that makes a service heavily used, or a caller wide.
   claim if succeeds {
-    repeats.are_calls_drawn_as_allowed(result.draft, Units.of(services), settings.repeat_from, [])
+    repeats.are_calls_drawn_as_allowed(
+      result.draft,
+      Units.of(services),
+      settings.repeat_from,
+      repeats.none_still_crowded(),
+    )
   }
 
   if_it_fits(settings, "", () => atlas.build(services, settings.sheet(), settings.repeat_from))

@@ -6,12 +6,15 @@
 // - Before `Editions.guides`, nothing described the overview and the index. The page for printing
 //   tells which sheets they had, and `renew_guides_if_in_doubt` judges whether they've changed. A
 //   record goes on lacking them until an update gives some sheet a new code.
-// - Before `Home.unit`, nothing said which services stayed together, so earlier.stet has to guess.
-//   Any update fills that in.
+// - Before `Home.unit`, nothing said which services stayed together, so
+//   `is_unit_presumed_same` judges whether a crowded service's group has changed. Any update fills
+//   the units in.
 import ./atlas { Atlas }
 import ./book { Book }
 import ./contacts { Contacts }
+import ./earlier { Changes }
 import ./folder
+import ./network { Call, Network }
 import ./record { Record }
 import ./update { Update }
 
@@ -64,4 +67,18 @@ pub fn renew_guides_if_in_doubt(edit done: Update, record: Record, contacts: Con
     done.editions.renew_guides(done.atlas, contacts)
     done.has_new_code = true
   }
+}
+
+// A crowded service's unit is taken to have been all of its earlier page. But a loop can crowd a
+// service on a page that others then join, so one with a loop is given the benefit of the doubt if
+// no call at all has changed.
+pub fn is_unit_presumed_same(
+  record: Record,
+  network: Network,
+  changes: Changes,
+  service: Size,
+  page: Size,
+) -> Bool {
+  changes.rewired.is_empty() and network.calls.has(Call { caller: service, callee: service })
+    or changes.is_unit_same(record, service, home => home.page == page)
 }

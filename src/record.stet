@@ -16,7 +16,8 @@ pub data Settings { paper: Paper, is_portrait: Bool, text_size: TextSize, repeat
 
 pub fn Settings.sheet(self) -> Sheet { Sheet.new(@paper, @is_portrait, @text_size) }
 
-// Services that stay together have the same unit. An older record doesn't say.
+// Services that stay together have the same unit. older_records.stet makes up for a record that
+// doesn't say.
 pub data Home { name: Text, page: Size, unit: Size? = none }
 
 // The two crossings differ if the call repeats a crowded service.

@@ -40,15 +40,19 @@ pub spec fn is_crowded(network: Network, sizing: Sizing, units: Units, unit: Siz
     }
 }
 
-// An update doesn't try again the services that are `known` to be crowded from the earlier atlas.
+// The claims on an update pass `Earlier.still_crowded`, which has the services that it doesn't try
+// again. A fresh atlas has no record to take the word of, so the claims on it pass this.
+pub spec fn none_still_crowded() -> [Size] { [] }
+
+// The service's unit is crowded, or an update takes the record's word that it is.
 pub spec fn is_in_crowd(
   network: Network,
   sizing: Sizing,
   units: Units,
-  known: [Size],
+  still_crowded: [Size],
   service: Size,
 ) -> Bool {
-  known.has(service)
+  still_crowded.has(service)
     or service < units.unit_of.size and is_crowded(network, sizing, units, units.unit_of[service])
 }
 
@@ -59,7 +63,7 @@ pub spec fn are_calls_drawn_as_allowed(
   draft: Draft,
   units: Units,
   repeat_from: Int,
-  known: [Size],
+  still_crowded: [Size],
 ) -> Bool {
   opaque
   (network, figures) = (draft.network, draft.plan.figures)
@@ -67,9 +71,9 @@ pub spec fn are_calls_drawn_as_allowed(
     drawing = draft.plan.drawings[at]
     plan.is_drawn_as(figures, drawing, call, crossing.usual(network.calls, call, repeat_from))
       or plan.is_drawn_as(figures, drawing, call, :repeat_caller)
-        and is_in_crowd(network, draft.sizing, units, known, call.caller)
+        and is_in_crowd(network, draft.sizing, units, still_crowded, call.caller)
       or plan.is_drawn_as(figures, drawing, call, :repeat_callee)
-        and is_in_crowd(network, draft.sizing, units, known, call.callee)
+        and is_in_crowd(network, draft.sizing, units, still_crowded, call.callee)
   }
 }
 
@@ -84,13 +88,18 @@ pub spec fn are_wide_calls_whole(draft: Draft, repeat_from: Int) -> Bool {
 }
 
 // No service is repeated unless it's heavily used, a wide caller or crowded.
-pub spec fn are_all_needed(draft: Draft, units: Units, repeat_from: Int, known: [Size]) -> Bool {
+pub spec fn are_all_needed(
+  draft: Draft,
+  units: Units,
+  repeat_from: Int,
+  still_crowded: [Size],
+) -> Bool {
   opaque
   every figure in draft.plan.figures {
     if figure.role is :reference(service) {
       crossing.is_heavily_used(draft.network.calls, service, repeat_from)
         or crossing.is_wide_caller(draft.network.calls, service, repeat_from)
-        or is_in_crowd(draft.network, draft.sizing, units, known, service)
+        or is_in_crowd(draft.network, draft.sizing, units, still_crowded, service)
     }
   }
 }

@@ -55,26 +55,23 @@ fn Cutting.is_stuck_with_tabs(self, unit: Size, earlier: Earlier) -> Bool {
 // pointing other ways might happen to fit.
 fn Cutting.keep_repeats(edit self, earlier: Earlier) {
   var verdicts = Map<Size, Bool>()
-  for at, call in @network.calls {
+  for crowded in earlier.crowded {
     invariant every unit, is_crowded in verdicts {
       if is_crowded { repeats.is_crowded(@network, @sizing, @units, unit) }
     }
 
-    wanted = earlier.crossings[at]
-    if wanted == @crossings[at] or wanted is :tabs { continue }
+    if not @still_crowded.has(crowded.service) {
+      unit = @units.unit_of[crowded.service]
+      if not verdicts.has(unit) {
+        verdicts[unit] = @is_bulky(unit) or @is_stuck_with_tabs(unit, earlier)
+      }
 
-    service = if wanted is :repeat_caller { call.caller } else { call.callee }
-    if @still_crowded.has(service) {
-      @crossings[at] = wanted
-      continue
+      if not verdicts[unit] { continue }
     }
 
-    unit = @units.unit_of[service]
-    if not verdicts.has(unit) {
-      verdicts[unit] = @is_bulky(unit) or @is_stuck_with_tabs(unit, earlier)
+    for at in crowded.calls {
+      @crossings[at] = crossing.repeating(crowded.service, @network.calls[at])
     }
-
-    if verdicts[unit] { @crossings[at] = wanted }
   }
 }
 
@@ -103,7 +100,7 @@ type Revision {
   cutting: Cutting,
   earlier: Earlier,
   seating: Seating,
-  spread_out: Set<Size> = Set(),  // the pages whose wires have turned out to need wider gaps
+  spread_pages: Set<Size> = Set(),  // those whose wires have turned out to need wider gaps
 }
   claim @cutting.respects_groups()
 
@@ -121,7 +118,7 @@ fn Revision.new(network: Network, sheet: Sheet, repeat_from: Int, earlier: Earli
     network,
     Sizing.new(sheet, network, earlier.tab_width),
     repeat_from,
-    earlier.still_crowded,
+    earlier.still_crowded(),
   )
   cutting.keep_repeats(earlier)
   cutting.avoid_full_pages()
@@ -157,7 +154,8 @@ fn Revision.draft(self, pages: [Company]) -> Draft {
     page_of,
     Wall { page_count: pages.size, columns: @earlier.wall_columns },
     @cutting.tiles(outline, pages.size),
-    @spread_out.union(@earlier.spread_out.filter(page => @stays_spread_out(outline, page))).keys(),
+    @spread_pages.union(@earlier.spread_pages.filter(page => @stays_spread_out(outline, page)))
+      .keys(),
     @earlier.numbered,
     @earlier.precedents,
   )
@@ -188,13 +186,13 @@ fn Revision.make_room(edit self, scales: Scales, draft: Draft, page: Size, compa
   proved require draft.is_of(@cutting.network, @cutting.sizing) and draft.cannot_draw(page)
 
   spare_squares = draft.grids[page].square_count() - draft.plan.shown_on(page).size
-  if spare_squares > 0 and @spread_out.add(page) { return }
+  if spare_squares > 0 and @spread_pages.add(page) { return }
 
   first = company.units()[0]
   if @cutting.is_alone(draft, page, first) { return @cutting.rescue(draft, page, first) }
 
   // The page may not need wider gaps once a unit has gone.
-  _ = @spread_out.swap_remove(page)
+  _ = @spread_pages.swap_remove(page)
   if company.groups.last() is some(group) { return @seating.turn_away_group(group, page) }
 
   // allow(slow-guard): It's one pass over the services, after a round that planned all of them.
@@ -254,13 +252,13 @@ pub fn revise(network: Network, sheet: Sheet, repeat_from: Int, earlier: Earlier
       result.draft,
       Units.of(network),
       repeat_from,
-      earlier.still_crowded,
+      earlier.still_crowded(),
     )
       and repeats.are_all_needed(
         result.draft,
         Units.of(network),
         repeat_from,
-        earlier.still_crowded,
+        earlier.still_crowded(),
       )
       and repeats.are_wide_calls_whole(result.draft, repeat_from)
   }
@@ -288,7 +286,7 @@ pub fn revise(network: Network, sheet: Sheet, repeat_from: Int, earlier: Earlier
       and identical(revision.cutting.units, Units.of(network))
       and revision.cutting.sizing == Sizing.new(sheet, network, earlier.tab_width)
       and revision.cutting.repeat_from == repeat_from
-      and revision.cutting.still_crowded == earlier.still_crowded
+      and revision.cutting.still_crowded == earlier.still_crowded()
 
     invariant revision.earlier.homes == earlier.homes
       and revision.earlier.numbered == earlier.numbered

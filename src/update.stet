@@ -32,7 +32,7 @@ fn revised(record: Record, network: Network, before: Earlier) -> Atlas {
       result.draft,
       Units.of(network),
       record.settings.repeat_from,
-      before.still_crowded,
+      before.still_crowded(),
     )
   }
 
