@@ -29,8 +29,39 @@ pub fn Earlier.still_crowded(self) -> List<Size> {
   @crowded.filter(each => each.is_unchanged).map(each => each.service)
 }
 
+// The record has a call that isn't drawn in the usual way, and repeats its service of this name.
+spec fn is_repeated_as_crowded(record: Record, name: Str) -> Bool {
+  any drawn in record.calls {
+    drawn.crossing != drawn.usual
+      and (drawn.crossing is :repeat_caller and is_named(record, drawn.call.caller, name)
+        or drawn.crossing is :repeat_callee and is_named(record, drawn.call.callee, name))
+  }
+}
+
+spec fn is_named(record: Record, service: Size, name: Str) -> Bool {
+  service < record.homes.size and visible_part(record.homes[service].name) == visible_part(name)
+}
+
+// Any of the record's services that's given a position has the name that's there in the network.
+spec fn are_matched(record: Record, network: Network, services: [Size?]) -> Bool {
+  every earlier, position in services {
+    if position is some(now) {
+      now < network.names.size and is_named(record, earlier, network.names[now])
+    }
+  }
+}
+
+// Each of these services of the network is one that the record repeats as crowded.
+pub spec fn were_all_crowded(record: Record, network: Network, services: [Size]) -> Bool {
+  every service in services {
+    service < network.names.size and is_repeated_as_crowded(record, network.names[service])
+  }
+}
+
 // Where each of the record's services is in the network. A renamed one is gone.
 fn find_services(record: Record, network: Network) -> List<Size?> {
+  claim are_matched(record, network, result)
+
   var positions = Map<Text, Size>()
   for service, name in network.names { positions[visible_part(name)] = service }
   record.homes.map(home => positions.get(visible_part(home.name)))
@@ -181,6 +212,12 @@ fn find_crowded(
   services: [Size?],
   calls: [Size?],
 ) -> List<Crowded> {
+  proved require are_matched(record, network, services)
+  claim every each in result {
+    each.service < network.names.size
+      and is_repeated_as_crowded(record, network.names[each.service])
+  }
+
   repeating = repeating_calls(record, network, services, calls)
   changes = Changes {
     services,
@@ -201,6 +238,9 @@ fn find_crowded(
 }
 
 pub fn Earlier.new(record: Record, network: Network) -> Earlier {
+  // An update takes the record's word only for services that the record repeats as crowded.
+  claim were_all_crowded(record, network, result.still_crowded())
+
   services = find_services(record, network)
   calls = find_calls(record, network, services)
   Earlier {

@@ -85,6 +85,8 @@ pub fn Editions.revise(edit self, atlas: Atlas, contacts: Contacts) -> List<Size
     result.has(page) == (old self).has_changed(atlas, page)
   }
 
+  claim result.is_empty() or self != old self
+
   // Any other page keeps its code.
   claim every page in 0..atlas.layouts.size {
     if result.has(page) { @pages[page].code == @latest } else { @pages[page] == (old @pages)[page] }

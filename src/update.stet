@@ -21,6 +21,9 @@ pub data Update {
 }
 
 fn revised(record: Record, network: Network, before: Earlier) -> Atlas {
+  // The claim on repeats lets these services off, so they have to come from the record.
+  proved require earlier.were_all_crowded(record, network, before.still_crowded())
+
   // The paper, the text size and the number that makes a service heavily used are inherited.
   claim if succeeds {
     result.sheet.text_size == record.settings.text_size
