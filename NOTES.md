@@ -46,7 +46,8 @@ These are the ones that neither SPEC.md nor README.md gives.
 - A service may call itself, which is drawn as a loop and doesn't count toward `--repeat-from`.
 - `together:` lines that share a service make one group.
 - Two contacts are the same if they differ only in spacing, or in how an accent was typed. Giving a
-  service a different one is a mistake on the later line. One that's all invisible counts as missing.
+  service a different one is a mistake on the later line. One that's all invisible counts as
+  missing.
 - The same input and options always give the same fresh atlas, but a small change may rearrange all
   of it.
 

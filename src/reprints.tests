@@ -3,7 +3,21 @@ import server/scenarios { CommandResult, run_command }
 import ./command {
   age_record, all_files, check_reprints, expect_update, saved, update_with, with_tool,
 }
-import ./samples { group, team, titled }
+import ./samples { group, shop, team, titled }
+
+const gift_wrap: Str = embed "../examples/gift-wrap.txt"
+
+test "the example is made and updated as README.md shows" with scenarios {
+  set_time_limit(120s)
+  with_tool(() => {
+    expect run_command("- --out out", shop).stdout
+      == "169 services on 13 pages, with 47 of 325 calls cut and 40 repeats\n"
+    expect update_with(shop + gift_wrap) == CommandResult {
+      stdout: "170 services on 13 pages, with 47 of 327 calls cut and 40 repeats\n"
+        + "pages to reprint: 6\nservices moved: none\n",
+    }
+  })
+}
 
 test "updates follow updates, and each lists what it changed" with scenarios {
   set_time_limit(120s)

@@ -1,0 +1,3 @@
+# A new service for the shop. Give these lines together with those of shop.txt.
+services: gift-wrap
+gift-wrap -> cart-api, auth
